@@ -1,0 +1,12 @@
+# Notes
+
+## Open questions
+- **How high do point numbers go?** SPEC.md speaks of a hundred million points and gives no limit. A point number here is a `u32`, which is enough for 42 such scans. A scan of more than 4,294,967,296 points would need wider chunk keys and a new version of the saved format.
+
+## Rules that must always hold
+1. Every answer I get is the one that a plain, uncompressed bitmap would give, whichever forms the chunks have taken.
+2. Changing a result never alters the sets that it came from, and changing those never alters the result.
+3. A set that I save loads back identical.
+4. Malformed bytes are refused. They never crash my program, or give me a set that misbehaves later.
+5. A sparse or unbroken selection takes little memory, however I arrived at it.
+6. Hundreds of operations on layers of a hundred million points take seconds at most.
