@@ -1,0 +1,90 @@
+// The form for dense, broken selections: one bit for each offset, lowest first.
+
+import masks
+import ./offsets { Edge, Run, Tally, chunk_size }
+
+pub const word_count = chunk_size / 64
+
+pub type Words = [u64; word_count]
+
+const all_bits = u64.max_value()
+
+pub fn empty() -> Box<Words> { Box.of([u64(0); word_count]) }
+
+pub fn of_offsets(offsets: [u16]) -> Box<Words> {
+  var words = empty()
+  for offset in offsets { words[offset / 64] |= bit_of(offset) }
+  words
+}
+
+pub fn of_runs(runs: [Run]) -> Box<Words> {
+  var words = empty()
+  for run in runs {
+    each_word(run, (at, mask) => { words[at] |= mask })
+  }
+
+  words
+}
+
+pub fn has(words: Words, offset: u16) -> Bool { words[offset / 64] & bit_of(offset) != 0 }
+
+pub simd fn tally(words: Words) -> Tally {
+  var points = words[0].count_ones(), runs = run_starts(words[0], 0).count_ones()
+  for at in 1..word_count {
+    points += words[at].count_ones()
+    runs += run_starts(words[at], words[at - 1]).count_ones()
+  }
+
+  Tally { points, runs }
+}
+
+pub simd fn append_offsets(words: Words, edit out: List<u16>) {
+  for at, word in words { each_bit(word, bit => out.push(u16(at * 64 + bit))) }
+}
+
+pub simd fn to_runs(words: Words) -> List<Run> {
+  var runs = List<Run>(), start: Edge = 0, previous = u64(0)
+  for at, word in words {
+    // These are the bits that differ from the one before, so each starts a run or ends one.
+    each_bit(word ^ shifted_up(word, previous), bit => {
+      edge = at * 64 + bit
+      if (word >> bit) & 1 == 1 { start = edge } else { runs.push(Run.between(start, edge)) }
+    })
+
+    previous = word
+  }
+
+  if previous >> 63 == 1 { runs.push(Run.between(start, chunk_size)) }
+  runs
+}
+
+fn bit_of(offset: u16) -> u64 { u64(1) << (offset % 64) }
+
+// Moves each bit up by one place, and brings in the top bit of the previous word.
+fn shifted_up(word: u64, previous: u64) -> u64 { (word <<% 1) | (previous >> 63) }
+
+fn run_starts(word: u64, previous: u64) -> u64 { word & ~shifted_up(word, previous) }
+
+inline fn each_bit(word: u64, visit: fn(masks.Lane64)) {
+  var left = word
+  while left != 0 {
+    visit(masks.first_set_bit(left))
+    left = masks.clear_first_set_bit(left)
+  }
+}
+
+// Calls visit with the position of each word that a run reaches, and the run's bits in that word.
+inline fn each_word(run: Run, visit: fn(Int, u64)) {
+  first_word = Int(run.first) / 64
+  last_word = Int(run.last) / 64
+  first_mask = all_bits <<% (run.first % 64)
+  last_mask = all_bits >> (63 - run.last % 64)
+  if first_word == last_word {
+    visit(first_word, first_mask & last_mask)
+    return
+  }
+
+  visit(first_word, first_mask)
+  for at in first_word + 1..last_word { visit(at, all_bits) }
+  visit(last_word, last_mask)
+}

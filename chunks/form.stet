@@ -1,0 +1,76 @@
+// The three ways to store a chunk's points, and the rule that chooses among them.
+
+import ./array
+import ./bitmap { Words }
+import ./offsets { Run, Tally }
+import ./runs
+
+pub type Kind = array | bitmap | runs
+
+pub type Form = array(List<u16>) | bitmap(Box<Words>) | runs(List<Run>)
+
+// The bytes that points with this tally would take in one kind of form.
+pub fn Kind.bytes_for(self, tally: Tally) -> Size {
+  match self {
+    :array => 2 * tally.points
+    :bitmap => 8 * bitmap.word_count
+    :runs => 4 * tally.runs
+  }
+}
+
+// A tie goes to an array, and then to a bitmap.
+pub fn smallest_kind(tally: Tally) -> Kind {
+  claim every kind: Kind { result.bytes_for(tally) <= kind.bytes_for(tally) }
+
+  if tally.points <= min(4096, 2 * tally.runs) { return :array }
+  if tally.runs < 2048 { :runs } else { :bitmap }
+}
+
+pub fn Form.kind(self) -> Kind {
+  match self {
+    :array(_) => :array
+    :bitmap(_) => :bitmap
+    :runs(_) => :runs
+  }
+}
+
+pub fn Form.tally(self) -> Tally {
+  match self {
+    :array(offsets) => array.tally(offsets)
+    :bitmap(words) => bitmap.tally(words)
+    :runs(list) => runs.tally(list)
+  }
+}
+
+pub fn Form.has(self, offset: u16) -> Bool {
+  match self {
+    :array(offsets) => array.has(offsets, offset)
+    :bitmap(words) => bitmap.has(words, offset)
+    :runs(list) => runs.has(list, offset)
+  }
+}
+
+// Adds the offsets to the end of a list, in rising order.
+pub fn Form.append_offsets(self, edit out: List<u16>) {
+  match self {
+    :array(offsets) => out.extend(offsets)
+    :bitmap(words) => bitmap.append_offsets(words, edit out)
+    :runs(list) => runs.append_offsets(list, edit out)
+  }
+}
+
+// Returns the same points in the given kind of form.
+pub fn Form.converted(self, kind: Kind) -> Form {
+  match (self, kind) {
+    (:array(offsets), :bitmap) => :bitmap(bitmap.of_offsets(offsets))
+    (:array(offsets), :runs) => :runs(array.to_runs(offsets))
+    (:bitmap(words), :runs) => :runs(bitmap.to_runs(words))
+    (:runs(list), :bitmap) => :bitmap(bitmap.of_runs(list))
+    (_, :array) => {
+      var offsets = List<u16>()
+      @append_offsets(edit offsets)
+      :array(offsets)
+    }
+    (:bitmap(_), :bitmap) | (:runs(_), :runs) => self
+  }
+}

@@ -1,0 +1,28 @@
+// The terms that all three forms of a chunk share.
+//
+// A chunk covers 65,536 consecutive point numbers. A point's offset is its place in its chunk.
+
+pub const chunk_size = 65_536
+
+// A place between offsets, such as the start or the end of a range.
+pub type Edge = Int where 0 <= it <= chunk_size
+
+pub type Count = Int where 0 <= it <= chunk_size
+
+// Consecutive offsets. It holds its last offset and not its end, which wouldn't always fit a u16.
+pub data Run { first: u16, last: u16 } where first <= last
+
+pub fn Run.between(start: Edge, end: Edge) -> Run {
+  require start < end
+
+  Run { first: u16(start), last: u16(end - 1) }
+}
+
+pub fn Run.start(self) -> Edge { Int(@first) }
+
+pub fn Run.end(self) -> Edge { Int(@last) + 1 }
+
+pub fn Run.size(self) -> Count { @end() - @start() }
+
+// How many points a chunk has, and how many runs they make. Those decide which form is smallest.
+pub data Tally { points: Count, runs: Count }
