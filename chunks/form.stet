@@ -74,3 +74,11 @@ pub fn Form.converted(self, kind: Kind) -> Form {
     (:bitmap(_), :bitmap) | (:runs(_), :runs) => self
   }
 }
+
+pub fn Form.release_spare_room(edit self) {
+  match edit self {
+    :array(offsets) => offsets.shrink_to_fit()
+    :bitmap(_) => {}
+    :runs(list) => list.shrink_to_fit()
+  }
+}

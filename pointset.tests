@@ -1,0 +1,47 @@
+import random
+import ./tests/layers { Layer, limit }
+
+fn PointSet.kinds(self) -> List<Str> { @chunks.map(chunk => chunk.form.value.kind().name) }
+
+test "an empty set has no points" {
+  set = PointSet.new()
+  expect set.is_empty() and set.size == 0 and not set.has(0)
+  expect set.points().list() == [] and set.points(start: 7).list() == []
+  expect set == PointSet.of([])
+}
+
+test "points can come in any order, and repeat" {
+  set = PointSet.of([70_000, 5, 0xffff_ffff, 5, 0])
+  expect set.points().list() == [0, 5, 70_000, 0xffff_ffff]
+  expect set.size == 4 and set.has(0xffff_ffff) and not set.has(0xffff_fffe)
+  expect set == PointSet.of([0, 0, 5, 70_000, 0xffff_ffff])
+  expect set != PointSet.of([0, 6, 70_000, 0xffff_ffff])
+}
+
+test "each chunk takes the form that suits it" {
+  plain = Layer { textures: [:scatter, :noise, :patches], seed: 1 }.plain()
+  expect PointSet.of(plain.points()).kinds() == ["array", "bitmap", "runs"]
+}
+
+test "a set has the points of its plain bitmap, in order" (layer: Layer) {
+  plain = layer.plain()
+  points = plain.points()
+  set = PointSet.of(points)
+  expect set.size == plain.size() and set.points().list() == points
+
+  var rng = random.new(layer.seed)
+  for _ in 0..200 {
+    point = rng.below(limit)
+    expect set.has(u32(point)) == plain.has(point)
+  }
+}
+
+test "iteration can start at any number" (points: List<u32>, start: u32) {
+  in_order = Set.of(points).keys().sorted()
+  set = PointSet.of(points)
+  for from in points + [start] {
+    for near in [from -% 1, from, from +% 1] {
+      expect set.points(near).list() == in_order.filter(point => point >= near)
+    }
+  }
+}
