@@ -9,6 +9,12 @@ import sorted/numbers
 import ./chunks/chunk { Chunk }
 import ./chunks/offsets { chunk_size }
 
+// One more than the highest point number.
+pub const point_limit = 1 << 32
+
+// The start or the end of a range. A range includes its start, and leaves out its end.
+pub type Bound = Int where 0 <= it <= point_limit
+
 // A set is a value, so changing one never changes another. Two sets are equal if they have the same
 // points.
 pub type PointSet {
@@ -33,6 +39,24 @@ pub fn PointSet.is_empty(self) -> Bool { @size == 0 }
 pub fn PointSet.has(self, point: u32) -> Bool {
   at = @find(key_of(point)) else return false
   @chunks[at].form.value.has(offset_of(point))
+}
+
+// Counts the points below a number. So the lowest point has rank 0, and the next has rank 1.
+pub fn PointSet.rank(self, number: Bound) -> Size {
+  point = u32.of(number) else return @size
+  at = @chunks_below(key_of(point))
+  in_earlier_chunks = @chunks[..at].sum(chunk => chunk.tally.points)
+  if @chunks.get(at) is some(chunk) and chunk.key == key_of(point) {
+    in_earlier_chunks + chunk.form.value.count_below(offset_of(point))
+  } else {
+    in_earlier_chunks
+  }
+}
+
+pub fn PointSet.count_range(self, start: Bound, end: Bound) -> Size {
+  require start <= end
+
+  @rank(end) - @rank(start)
 }
 
 // Returns the points in rising order, beginning with the lowest that's at least `start`.

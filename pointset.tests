@@ -45,3 +45,22 @@ test "iteration can start at any number" (points: List<u32>, start: u32) {
     }
   }
 }
+
+test "rank counts the points below a number" {
+  set = PointSet.of([0, 10, 11, 12, 65_536, 0xffff_ffff])
+  ranks = [0, 1, 10, 11, 13, 65_536, 65_537, point_limit - 1, point_limit].map(n => set.rank(n))
+  expect ranks == [0, 1, 1, 2, 4, 4, 5, 5, 6]
+  expect set.count_range(10, 12) == 2 and set.count_range(11, 11) == 0
+  expect set.count_range(0, point_limit) == 6 and PointSet.new().rank(9) == 0
+}
+
+test "ranks and counts agree with a plain bitmap" (layer: Layer) {
+  plain = layer.plain()
+  set = PointSet.of(plain.points())
+  var rng = random.new(layer.seed)
+  for start in [0, 63, 64, 65_535, 65_536, limit] + List.filled_by(20, _ => rng.below(limit)) {
+    end = start + rng.below(limit - start + 1)
+    expect set.rank(start) == plain.rank(start)
+    expect set.count_range(start, end) == plain.rank(end) - plain.rank(start)
+  }
+}

@@ -28,6 +28,12 @@ pub fn of_runs(runs: [Run]) -> Box<Words> {
 
 pub fn has(words: Words, offset: u16) -> Bool { words[offset / 64] & bit_of(offset) != 0 }
 
+pub simd fn count_below(words: Words, offset: u16) -> Size {
+  var count = (words[offset / 64] & (bit_of(offset) - 1)).count_ones()
+  for word in words[..offset / 64] { count += word.count_ones() }
+  count
+}
+
 pub simd fn tally(words: Words) -> Tally {
   var points = words[0].count_ones(), runs = run_starts(words[0], 0).count_ones()
   for at in 1..word_count {

@@ -50,6 +50,14 @@ pub fn Form.has(self, offset: u16) -> Bool {
   }
 }
 
+pub fn Form.count_below(self, offset: u16) -> Size {
+  match self {
+    :array(offsets) => array.count_below(offsets, offset)
+    :bitmap(words) => bitmap.count_below(words, offset)
+    :runs(list) => runs.count_below(list, offset)
+  }
+}
+
 // Adds the offsets to the end of a list, in rising order.
 pub fn Form.append_offsets(self, edit out: List<u16>) {
   match self {

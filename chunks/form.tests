@@ -30,11 +30,14 @@ test "empty, full and alternating chunks convert too" {
   check_every_form(List.filled_by(32_768, i => u16(2 * i + 1)))
 }
 
-test "each form has its own points, and not their neighbors" (stretches: Stretches, kind: Kind) {
+test "each form finds and ranks its points and their neighbors" (stretches: Stretches, kind: Kind) {
   offsets = offsets_of(stretches)
   members = Set.of(offsets)
   form = plain_form(offsets, kind)
   for offset in offsets + [0, 65_535] {
-    for near in [offset -% 1, offset, offset +% 1] { expect form.has(near) == members.has(near) }
+    for near in [offset -% 1, offset, offset +% 1] {
+      expect form.has(near) == members.has(near)
+      expect form.count_below(near) == offsets.partition_point(other => other < near)
+    }
   }
 }

@@ -16,6 +16,12 @@ pub fn PlainBitmap.put(edit self, point: Size, is_in: Bool) {
 
 pub fn PlainBitmap.size(self) -> Size { @words.sum(word => word.count_ones()) }
 
+pub fn PlainBitmap.rank(self, number: Size) -> Size {
+  var count = @words[..number / 64].sum(word => word.count_ones())
+  for point in number / 64 * 64..number { count += Int(@has(point)) }
+  count
+}
+
 pub fn PlainBitmap.points(self) -> List<u32> {
   var points = List<u32>()
   for at, word in @words {
