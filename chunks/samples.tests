@@ -2,6 +2,7 @@
 
 import ./form { Form, Kind }
 import ./offsets { Run, Tally, chunk_size }
+import ./operation { Operation }
 
 // A short pattern, placed where mistakes are likely: at either end of the chunk, or across words.
 pub type Stretches = List<Stretch> where it.size <= 8
@@ -23,6 +24,28 @@ pub fn offsets_of(stretches: [Stretch]) -> List<u16> {
 
   offsets.sort()
   offsets.dedup()
+  offsets
+}
+
+pub fn plain_combine(operation: Operation, left: [u16], right: [u16]) -> List<u16> {
+  (a, b) = (Set.of(left), Set.of(right))
+  combined = match operation {
+    :union => a.union(b)
+    :intersection => a.intersection(b)
+    :difference => a.difference(b)
+    :symmetric_difference => a.union(b).difference(a.intersection(b))
+  }
+
+  combined.keys().sorted()
+}
+
+// The offsets that a small number's bits stand for, beginning at `start`.
+pub fn offsets_of_bits(bits: Int, start: Int) -> List<u16> {
+  var offsets = List<u16>()
+  for bit in 0..bits.bit_width() {
+    if (bits >> bit) & 1 == 1 { offsets.push(u16(start + bit)) }
+  }
+
   offsets
 }
 
