@@ -2,6 +2,7 @@
 
 import masks
 import ./offsets { Edge, Run, Tally, chunk_size }
+import ./operation { Operation }
 
 pub const word_count = chunk_size / 64
 
@@ -64,6 +65,62 @@ pub simd fn to_runs(words: Words) -> List<Run> {
   runs
 }
 
+// Makes `words` the result of the operation, with itself on the left.
+pub simd fn apply(edit words: Words, operation: Operation, right: Words) {
+  for at in 0..word_count { words[at] = combine_words(operation, words[at], right[at]) }
+}
+
+// Makes `words` the result of an operation that leaves alone whatever isn't on its right.
+pub fn apply_offsets(edit words: Words, operation: Operation, right: [u16]) {
+  require operation.keeps_left_only
+
+  for offset in right {
+    words[offset / 64] = combine_words(operation, words[offset / 64], bit_of(offset))
+  }
+}
+
+// Makes `words` the result of the operation, with itself on the left.
+pub simd fn apply_runs(edit words: Words, operation: Operation, right: [Run]) {
+  if operation is :intersection {
+    each_gap(right, gap => apply_run(edit words, :difference, gap))
+  } else {
+    for run in right { apply_run(edit words, operation, run) }
+  }
+}
+
+pub simd fn invert(edit words: Words) {
+  for edit word in words { word = ~word }
+}
+
+// Returns the offsets whose bits are set, or else those whose bits are clear, without branching.
+pub simd fn filter(words: Words, offsets: [u16], keeps_inside: Bool) -> List<u16> {
+  var out = List.filled(offsets.size, u16(0)), kept: Size = 0
+  for offset in offsets {
+    out[kept] = offset
+    kept += Int(has(words, offset) == keeps_inside)
+  }
+
+  out.truncate(kept)
+  out
+}
+
+inline fn apply_run(edit words: Words, operation: Operation, run: Run) {
+  each_word(run, (at, mask) => { words[at] = combine_words(operation, words[at], mask) })
+}
+
+inline fn combine_words(operation: Operation, left: u64, right: u64) -> u64 {
+  claim every bit in 0..64 {
+    has_bit(result, bit) == operation.keeps(has_bit(left, bit), has_bit(right, bit))
+  }
+
+  match operation {
+    :union => left | right
+    :intersection => left & right
+    :difference => left & ~right
+    :symmetric_difference => left ^ right
+  }
+}
+
 fn bit_of(offset: u16) -> u64 { u64(1) << (offset % 64) }
 
 // Moves each bit up by one place, and brings in the top bit of the previous word.
@@ -93,4 +150,15 @@ inline fn each_word(run: Run, visit: fn(Int, u64)) {
   visit(first_word, first_mask)
   for at in first_word + 1..last_word { visit(at, all_bits) }
   visit(last_word, last_mask)
+}
+
+// Calls visit with each stretch of the chunk that the runs leave out.
+inline fn each_gap(runs: [Run], visit: fn(Run)) {
+  var start: Edge = 0
+  for run in runs {
+    if start < run.start() { visit(Run.between(start, run.start())) }
+    start = run.end()
+  }
+
+  if start < chunk_size { visit(Run.between(start, chunk_size)) }
 }

@@ -62,6 +62,12 @@ pub fn plain_runs(offsets: [u16]) -> List<Run> {
   runs
 }
 
+pub fn plain_words(offsets: [u16]) -> [u64; 1024] {
+  var words = [u64(0); 1024]
+  for offset in offsets { words[offset / 64] += u64(1) << (offset % 64) }
+  words
+}
+
 pub fn plain_tally(offsets: [u16]) -> Tally {
   Tally { points: offsets.size, runs: plain_runs(offsets).size }
 }
@@ -71,10 +77,6 @@ pub fn plain_form(offsets: [u16], kind: Kind) -> Form {
   match kind {
     :array => :array(offsets)
     :runs => :runs(plain_runs(offsets))
-    :bitmap => {
-      var words = [u64(0); 1024]
-      for offset in offsets { words[offset / 64] += u64(1) << (offset % 64) }
-      :bitmap(Box.of(words))
-    }
+    :bitmap => :bitmap(Box.of(plain_words(offsets)))
   }
 }
