@@ -8,6 +8,7 @@ pub module
 import sorted/numbers
 import ./chunks/chunk { Chunk }
 import ./chunks/offsets { chunk_size }
+import ./chunks/operation { Operation }
 
 // One more than the highest point number.
 pub const point_limit = 1 << 32
@@ -59,6 +60,20 @@ pub fn PointSet.count_range(self, start: Bound, end: Bound) -> Size {
   @rank(end) - @rank(start)
 }
 
+// Returns the points that are in either set.
+pub fn PointSet.union(self, other: PointSet) -> PointSet { @combine(:union, other) }
+
+// Returns the points that are in both sets.
+pub fn PointSet.intersection(self, other: PointSet) -> PointSet { @combine(:intersection, other) }
+
+// Returns the points that are in this set and not in the other.
+pub fn PointSet.difference(self, other: PointSet) -> PointSet { @combine(:difference, other) }
+
+// Returns the points that are in exactly one of the two sets.
+pub fn PointSet.symmetric_difference(self, other: PointSet) -> PointSet {
+  @combine(:symmetric_difference, other)
+}
+
 // Returns the points in rising order, beginning with the lowest that's at least `start`.
 pub fn PointSet.points(self, start: u32 = 0) -> Points {
   var points = Points { rest: @chunks[@chunks_below(key_of(start))..] }
@@ -105,6 +120,27 @@ fn PointSet.chunks_below(self, key: Int) -> Size {
 fn PointSet.find(self, key: u16) -> Size? {
   at = @chunks_below(key)
   if @chunks.get(at)?.key == key { at } else { none }
+}
+
+// A chunk that only one of the sets has is shared with the result, and not copied.
+fn PointSet.combine(self, operation: Operation, other: PointSet) -> PointSet {
+  var chunks = List<Chunk>(), left = @chunks[..], right = other.chunks[..]
+  while left.first() is some(a) and right.first() is some(b) {
+    if a.key < b.key {
+      if operation.keeps_left_only { chunks.push(a) }
+      left = left[1..]
+    } else if b.key < a.key {
+      if operation.keeps_right_only { chunks.push(b) }
+      right = right[1..]
+    } else {
+      if a.combine(operation, b) is some(chunk) { chunks.push(chunk) }
+      (left, right) = (left[1..], right[1..])
+    }
+  }
+
+  if operation.keeps_left_only { chunks.extend(left) }
+  if operation.keeps_right_only { chunks.extend(right) }
+  of_chunks(chunks)
 }
 
 fn of_chunks(take chunks: List<Chunk>) -> PointSet {

@@ -1,7 +1,15 @@
 import random
-import ./tests/layers { Layer, limit }
+import ./plain/bitmap { PlainBitmap }
+import ./tests/layers { Layer, Texture, limit }
 
 fn PointSet.kinds(self) -> List<Str> { @chunks.map(chunk => chunk.form.value.kind().name) }
+
+// Comparing with a set that's built afresh also checks each chunk's form and tally.
+fn check_same(set: PointSet, plain: PlainBitmap) {
+  points = plain.points()
+  expect set.size == points.size and set.points().list() == points
+  expect set == PointSet.of(points)
+}
 
 test "an empty set has no points" {
   set = PointSet.new()
@@ -63,4 +71,33 @@ test "ranks and counts agree with a plain bitmap" (layer: Layer) {
     expect set.rank(start) == plain.rank(start)
     expect set.count_range(start, end) == plain.rank(end) - plain.rank(start)
   }
+}
+
+test "the four operations, worked by hand" {
+  a = PointSet.of([1, 2, 70_000, 200_000])
+  b = PointSet.of([2, 3, 140_000, 200_000, 0xffff_ffff])
+  expect a.union(b).points().list() == [1, 2, 3, 70_000, 140_000, 200_000, 0xffff_ffff]
+  expect a.intersection(b).points().list() == [2, 200_000]
+  expect a.difference(b).points().list() == [1, 70_000]
+  expect b.difference(a).points().list() == [3, 140_000, 0xffff_ffff]
+  expect a.symmetric_difference(b).points().list() == [1, 3, 70_000, 140_000, 0xffff_ffff]
+  expect a.difference(a) == PointSet.new() and a.symmetric_difference(a) == PointSet.new()
+}
+
+fn check_operations(left: PlainBitmap, right: PlainBitmap) {
+  (a, b) = (PointSet.of(left.points()), PointSet.of(right.points()))
+  check_same(a.union(b), left.union(right))
+  check_same(a.intersection(b), left.intersection(right))
+  check_same(a.difference(b), left.difference(right))
+  check_same(a.symmetric_difference(b), left.symmetric_difference(right))
+}
+
+test "the four operations agree with a plain bitmap" (left: Layer, right: Layer) {
+  check_operations(left.plain(), right.plain())
+}
+
+test "every texture of chunk combines with every other" {
+  left = Layer { textures: [:empty, each(Texture.all), :dust], seed: 1 }
+  right = Layer { textures: [:dust, each(Texture.all), :empty], seed: 2 }
+  check_operations(left.plain(), right.plain())
 }

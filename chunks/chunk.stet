@@ -1,7 +1,9 @@
 // The points that a set has among 65,536 consecutive point numbers.
 
 import ./form { Form, smallest_kind }
-import ./offsets { Tally }
+import ./offsets { Tally, chunk_size }
+import ./operation { Operation }
+import ./pairing
 
 // A chunk is never empty, and is always in its smallest form. So two chunks with the same points
 // are equal part by part.
@@ -19,6 +21,22 @@ pub fn Chunk.of(key: u16, take form: Form) -> Chunk? {
   if tally.points == 0 { return none }
   Chunk { key, tally, form: Frozen.of(smallest(form, tally)) }
 }
+
+// Returns none if no points are left.
+pub fn Chunk.combine(self, operation: Operation, right: Chunk) -> Chunk? {
+  require @key == right.key
+
+  match operation {
+    :union if @is_full() => self
+    :union if right.is_full() => right
+    :intersection if @is_full() => right
+    :intersection if right.is_full() => self
+    :difference if right.is_full() => none
+    else => Chunk.of(@key, pairing.combine(operation, @form.value, right.form.value))
+  }
+}
+
+fn Chunk.is_full(self) -> Bool { @tally.points == chunk_size }
 
 fn smallest(take form: Form, tally: Tally) -> Form {
   kind = smallest_kind(tally)

@@ -14,6 +14,20 @@ pub fn PlainBitmap.put(edit self, point: Size, is_in: Bool) {
   if @has(point) != is_in { @words[point / 64] ^= u64(1) << (point % 64) }
 }
 
+pub fn PlainBitmap.union(self, other: PlainBitmap) -> PlainBitmap { @zip(other, (a, b) => a | b) }
+
+pub fn PlainBitmap.intersection(self, other: PlainBitmap) -> PlainBitmap {
+  @zip(other, (a, b) => a & b)
+}
+
+pub fn PlainBitmap.difference(self, other: PlainBitmap) -> PlainBitmap {
+  @zip(other, (a, b) => a & ~b)
+}
+
+pub fn PlainBitmap.symmetric_difference(self, other: PlainBitmap) -> PlainBitmap {
+  @zip(other, (a, b) => a ^ b)
+}
+
 pub fn PlainBitmap.size(self) -> Size { @words.sum(word => word.count_ones()) }
 
 pub fn PlainBitmap.rank(self, number: Size) -> Size {
@@ -32,4 +46,10 @@ pub fn PlainBitmap.points(self) -> List<u32> {
   }
 
   points
+}
+
+fn PlainBitmap.zip(self, other: PlainBitmap, combine: fn(u64, u64) -> u64) -> PlainBitmap {
+  require @words.size == other.words.size
+
+  PlainBitmap { words: List.filled_by(@words.size, at => combine(@words[at], other.words[at])) }
 }

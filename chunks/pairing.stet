@@ -1,0 +1,106 @@
+// Chooses the routine for each operation and each pairing of forms.
+//
+//   pairing         result is part of an array    otherwise
+//   array, array    probe a bitmap of the other   merge, or search the longer one
+//   array, bitmap   probe the bitmap              edit a copy of the bitmap, bit by bit
+//   array, runs     search the two in turn        sweep, with the array as runs
+//   bitmap, bitmap                                combine them word by word
+//   bitmap, runs                                  edit a copy of the bitmap, run by run
+//   runs, runs                                    sweep
+//
+// Long arrays and lists of runs are spread into a bitmap instead, where that's faster.
+
+import ./array
+import ./bitmap { Words }
+import ./form { Form }
+import ./offsets { Run }
+import ./operation { Operation }
+import ./runs
+
+// If two lists both have more items than this, making a bitmap of one to probe pays for itself.
+const short_list = 24
+
+// With more offsets than this, a result would probably have to be converted to a bitmap anyway.
+const long_arrays = 4096
+
+// A sweep of more runs than this is slower than going through a bitmap.
+const long_sweep = 1024
+
+// The result may be empty, and may not be in its smallest form.
+pub fn combine(operation: Operation, left: Form, right: Form) -> Form {
+  match (left, right) {
+    (:array(a), :array(b)) => array_with_array(operation, a, b)
+    (:array(a), :bitmap(b)) => array_with_bitmap(operation, a, b)
+    (:array(a), :runs(b)) => array_with_runs(operation, a, b)
+    (:bitmap(a), :array(b)) => bitmap_with_array(operation, a, b)
+    (:bitmap(a), :bitmap(b)) => bitmap_with_bitmap(operation, a, b)
+    (:bitmap(a), :runs(b)) => bitmap_with_runs(operation, a, b)
+    (:runs(a), :array(b)) => runs_with_array(operation, a, b)
+    (:runs(a), :bitmap(b)) => runs_with_bitmap(operation, a, b)
+    (:runs(a), :runs(b)) => :runs(runs.combine(operation, a, b))
+  }
+}
+
+fn array_with_array(operation: Operation, left: [u16], right: [u16]) -> Form {
+  if operation.keeps_right_only {
+    if left.size + right.size > long_arrays {
+      return bitmap_with_array(operation, bitmap.of_offsets(left), right)
+    }
+  } else if min(left.size, right.size) > short_list {
+    return array_with_bitmap(operation, left, bitmap.of_offsets(right))
+  }
+
+  :array(array.combine(operation, left, right))
+}
+
+fn array_with_bitmap(operation: Operation, left: [u16], right: Box<Words>) -> Form {
+  match operation {
+    :intersection | :difference => :array(bitmap.filter(right, left, operation.keeps_both))
+    :union | :symmetric_difference => bitmap_with_array(operation, right, left)
+  }
+}
+
+fn array_with_runs(operation: Operation, left: [u16], right: [Run]) -> Form {
+  match operation {
+    :intersection | :difference => if min(left.size, right.size) > short_list {
+      array_with_bitmap(operation, left, bitmap.of_runs(right))
+    } else {
+      :array(runs.filter(right, left, operation.keeps_both))
+    }
+    :union | :symmetric_difference => runs_with_array(operation, right, left)
+  }
+}
+
+fn bitmap_with_array(operation: Operation, left: Box<Words>, right: [u16]) -> Form {
+  if operation is :intersection { return :array(bitmap.filter(left, right, true)) }
+  var words = copy left
+  bitmap.apply_offsets(edit words, operation, right)
+  :bitmap(words)
+}
+
+fn bitmap_with_bitmap(operation: Operation, take left: Box<Words>, right: Words) -> Form {
+  bitmap.apply(edit left, operation, right)
+  :bitmap(left)
+}
+
+fn bitmap_with_runs(operation: Operation, take left: Box<Words>, right: [Run]) -> Form {
+  bitmap.apply_runs(edit left, operation, right)
+  :bitmap(left)
+}
+
+fn runs_with_array(operation: Operation, left: [Run], right: [u16]) -> Form {
+  if operation is :intersection { return array_with_runs(operation, right, left) }
+  if left.size + right.size > long_sweep {
+    return bitmap_with_array(operation, bitmap.of_runs(left), right)
+  }
+
+  :runs(runs.combine(operation, left, array.to_runs(right)))
+}
+
+fn runs_with_bitmap(operation: Operation, left: [Run], take right: Box<Words>) -> Form {
+  if operation is not :difference { return bitmap_with_runs(operation, right, left) }
+
+  // Taking the bitmap's points from the runs leaves what the runs share with its inverse.
+  bitmap.invert(edit right)
+  bitmap_with_runs(:intersection, right, left)
+}
