@@ -6,8 +6,8 @@
 pub module
 
 import sorted/numbers
-import ./chunks/chunk { Chunk }
-import ./chunks/offsets { chunk_size }
+import ./chunks/chunk { Chunk, has_shrunk }
+import ./chunks/offsets { Run, chunk_size }
 import ./chunks/operation { Operation }
 
 // One more than the highest point number.
@@ -19,7 +19,7 @@ pub type Bound = Int where 0 <= it <= point_limit
 // A set is a value, so changing one never changes another. Two sets are equal if they have the same
 // points.
 pub type PointSet {
-  chunks: List<Chunk>,      // In rising order of their keys.
+  chunks: List<Chunk>,      // In rising order of their keys. None is empty.
   pub readonly size: Size,  // How many points it has.
 }
 
@@ -58,6 +58,20 @@ pub fn PointSet.count_range(self, start: Bound, end: Bound) -> Size {
   require start <= end
 
   @rank(end) - @rank(start)
+}
+
+// Returns true if the point is new to the set.
+pub fn PointSet.add(edit self, point: u32) -> ignorable Bool {
+  if @has(point) { return false }
+  @edit_chunk(key_of(point), :union, Run { first: offset_of(point), last: offset_of(point) })
+  true
+}
+
+// Returns true if the set had the point.
+pub fn PointSet.remove(edit self, point: u32) -> ignorable Bool {
+  if not @has(point) { return false }
+  @edit_chunk(key_of(point), :difference, Run { first: offset_of(point), last: offset_of(point) })
+  true
 }
 
 // Returns the points that are in either set.
@@ -120,6 +134,22 @@ fn PointSet.chunks_below(self, key: Int) -> Size {
 fn PointSet.find(self, key: u16) -> Size? {
   at = @chunks_below(key)
   if @chunks.get(at)?.key == key { at } else { none }
+}
+
+fn PointSet.edit_chunk(edit self, key: u16, operation: Operation, run: Run) {
+  at = @chunks_below(key)
+  if @chunks.get(at)?.key != key {
+    if operation is :difference { return }
+    @chunks.insert(at, Chunk.empty(key))
+  }
+
+  points_before = @chunks[at].tally.points
+  @chunks[at].edit_run(operation, run)
+  @size += @chunks[at].tally.points - points_before
+  if @chunks[at].tally.points == 0 {
+    @chunks.remove(at)
+    if has_shrunk(@chunks.size + 1, @chunks.size) { @chunks.shrink_to_fit() }
+  }
 }
 
 // A chunk that only one of the sets has is shared with the result, and not copied.

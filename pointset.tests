@@ -101,3 +101,38 @@ test "every texture of chunk combines with every other" {
   right = Layer { textures: [:dust, each(Texture.all), :empty], seed: 2 }
   check_operations(left.plain(), right.plain())
 }
+
+test "adding and removing say whether they changed anything" {
+  var set = PointSet.new()
+  expect set.add(0xffff_ffff) and set.add(7) and not set.add(7)
+  expect set == PointSet.of([7, 0xffff_ffff])
+  expect not set.remove(8) and not set.remove(70_000)
+  expect set.remove(7) and set.remove(0xffff_ffff)
+  expect set == PointSet.new()
+}
+
+test "one point can change a chunk from any form to any other" {
+  var dots = PointSet.of(List.filled_by(4096, i => u32(2 * i)))
+  var stripes = PointSet.of(List.filled_by(3 * 2047, i => u32(i / 3 * 4 + i % 3)))
+  var pair = PointSet.of([9998, 9999])
+  expect dots.kinds() + stripes.kinds() + pair.kinds() == ["array", "runs", "array"]
+  expect dots.add(10_000) and stripes.add(10_000) and pair.add(10_000)
+  expect dots.kinds() + stripes.kinds() + pair.kinds() == ["bitmap", "bitmap", "runs"]
+  expect dots.remove(10_000) and stripes.remove(10_000) and pair.remove(10_000)
+  expect dots.kinds() + stripes.kinds() + pair.kinds() == ["array", "runs", "array"]
+}
+
+test "edits of single points agree with a plain bitmap" (layer: Layer) {
+  var plain = layer.plain(), rng = random.new(layer.seed)
+  var set = PointSet.of(plain.points())
+  for _ in 0..300 {
+    // The edits are near the edge of a chunk, so that they touch each other.
+    point = (rng.below(3) * 65_536 + rng.below(40) - 20).floor_mod(limit)
+    is_in = rng.chance(0.5)
+    has_changed = if is_in { set.add(u32(point)) } else { set.remove(u32(point)) }
+    expect has_changed == (plain.has(point) != is_in)
+    plain.put(point, is_in)
+  }
+
+  check_same(set, plain)
+}

@@ -39,6 +39,26 @@ pub fn to_runs(offsets: [u16]) -> List<Run> {
   runs
 }
 
+// Adds, removes or flips a run's offsets in place, and keeps the array's tally up to date.
+pub fn edit_run(edit offsets: List<u16>, edit total: Tally, operation: Operation, run: Run) {
+  start = count_below(offsets, run.start())
+  end = start + count_below(offsets[start..].first_items(run.size()), run.end())
+  window_start = max(start - 1, 0)
+  after_window = max(offsets.size - end - 1, 0)
+  before = tally(offsets[window_start..offsets.size - after_window])
+
+  if operation is :difference {
+    offsets.remove_range(start, end)
+  } else if run.size() == 1 and start == end {
+    offsets.insert(start, run.first)
+  } else {
+    in_run = List.filled_by(run.size(), i => u16(run.start() + i))
+    offsets.replace_range(start, end, combine(operation, offsets[start..end], in_run))
+  }
+
+  total = total.after_edit(before, tally(offsets[window_start..offsets.size - after_window]))
+}
+
 pub fn is_lopsided(left: [u16], right: [u16]) -> Bool {
   min(left.size, right.size) * lopsided_ratio <= max(left.size, right.size)
 }

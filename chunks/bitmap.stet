@@ -35,9 +35,12 @@ pub simd fn count_below(words: Words, offset: u16) -> Size {
   count
 }
 
-pub simd fn tally(words: Words) -> Tally {
+// Takes all of a bitmap's words, or a window of them.
+pub simd fn tally(words: [u64]) -> Tally {
+  require 1 <= words.size <= word_count
+
   var points = words[0].count_ones(), runs = run_starts(words[0], 0).count_ones()
-  for at in 1..word_count {
+  for at in 1..words.size {
     points += words[at].count_ones()
     runs += run_starts(words[at], words[at - 1]).count_ones()
   }
@@ -86,6 +89,15 @@ pub simd fn apply_runs(edit words: Words, operation: Operation, right: [Run]) {
   } else {
     for run in right { apply_run(edit words, operation, run) }
   }
+}
+
+// Adds, removes or flips a run's offsets in place, and keeps the bitmap's tally up to date.
+pub fn edit_run(edit words: Words, edit total: Tally, operation: Operation, run: Run) {
+  start = max(run.start() - 1, 0) / 64
+  end = min(run.end() / 64 + 1, word_count)
+  before = tally(words[start..end])
+  apply_run(edit words, operation, run)
+  total = total.after_edit(before, tally(words[start..end]))
 }
 
 pub simd fn invert(edit words: Words) {

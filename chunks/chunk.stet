@@ -1,12 +1,12 @@
 // The points that a set has among 65,536 consecutive point numbers.
 
 import ./form { Form, smallest_kind }
-import ./offsets { Tally, chunk_size }
+import ./offsets { Run, Tally, chunk_size }
 import ./operation { Operation }
 import ./pairing
 
-// A chunk is never empty, and is always in its smallest form. So two chunks with the same points
-// are equal part by part.
+// A chunk is always in its smallest form, so two chunks with the same points are equal part by
+// part.
 pub type Chunk {
   pub readonly key: u16,  // The high half of each of its point numbers.
   pub readonly tally: Tally,
@@ -20,6 +20,34 @@ pub fn Chunk.of(key: u16, take form: Form) -> Chunk? {
   tally = form.tally()
   if tally.points == 0 { return none }
   Chunk { key, tally, form: Frozen.of(smallest(form, tally)) }
+}
+
+pub fn Chunk.empty(key: u16) -> Chunk {
+  Chunk { key, tally: Tally { points: 0, runs: 0 }, form: Frozen.of(:array([])) }
+}
+
+// Adds, removes or flips a run's offsets, which may leave the chunk empty.
+pub fn Chunk.edit_run(edit self, operation: Operation, run: Run) {
+  var tally = @tally
+  bytes_before = smallest_kind(tally).bytes_for(tally)
+  @form.edit_value(form => {
+    form.edit_run(edit tally, operation, run)
+    kind = smallest_kind(tally)
+    if kind != form.kind() {
+      form = form.converted(kind)
+      form.release_spare_room()
+    } else if has_shrunk(bytes_before, kind.bytes_for(tally)) {
+      form.release_spare_room()
+    }
+  })
+
+  @tally = tally
+}
+
+// Whether a list should give back its spare room. Doing that whenever its size falls below a power
+// of two keeps its memory in proportion to its items, without a copy on every removal.
+pub fn has_shrunk(size_before: Size, size_after: Size) -> Bool {
+  size_after.bit_width() < size_before.bit_width()
 }
 
 // Returns none if no points are left.

@@ -3,6 +3,7 @@
 import ./array
 import ./bitmap { Words }
 import ./offsets { Run, Tally }
+import ./operation { Operation }
 import ./runs
 
 pub type Kind = array | bitmap | runs
@@ -80,6 +81,17 @@ pub fn Form.converted(self, kind: Kind) -> Form {
       :array(offsets)
     }
     (:bitmap(_), :bitmap) | (:runs(_), :runs) => self
+  }
+}
+
+// Adds, removes or flips a run's offsets in place, and keeps the form's tally up to date.
+pub fn Form.edit_run(edit self, edit tally: Tally, operation: Operation, run: Run) {
+  require operation.keeps_left_only
+
+  match edit self {
+    :array(offsets) => array.edit_run(edit offsets, edit tally, operation, run)
+    :bitmap(words) => bitmap.edit_run(edit words, edit tally, operation, run)
+    :runs(list) => runs.edit_run(edit list, edit tally, operation, run)
   }
 }
 

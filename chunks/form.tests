@@ -1,4 +1,4 @@
-import ./samples { Stretches, offsets_of, plain_form, plain_tally }
+import ./samples { Stretches, offsets_of, plain_combine, plain_form, plain_runs, plain_tally }
 
 test smallest_kind {
   Tally { points: 1, runs: 1 }           => :array
@@ -38,6 +38,22 @@ test "each form finds and ranks its points and their neighbors" (stretches: Stre
     for near in [offset -% 1, offset, offset +% 1] {
       expect form.has(near) == members.has(near)
       expect form.count_below(near) == offsets.partition_point(other => other < near)
+    }
+  }
+}
+
+test "an edit in place keeps a form and its tally right" (stretches: Stretches, edits: Stretches) {
+  for operation in [Operation.union, :difference, :symmetric_difference] {
+    for kind in Kind.all {
+      var offsets = offsets_of(stretches)
+      var form = plain_form(offsets, kind), tally = plain_tally(offsets)
+      for stretch in edits {
+        run = plain_runs(offsets_of([stretch])).first() else continue
+        form.edit_run(edit tally, operation, run)
+        offsets =
+          plain_combine(operation, offsets, List.filled_by(run.size(), i => run.first + u16(i)))
+        expect form == plain_form(offsets, kind) and tally == plain_tally(offsets)
+      }
     }
   }
 }

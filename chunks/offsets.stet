@@ -26,3 +26,12 @@ pub fn Run.size(self) -> Count { @end() - @start() }
 
 // How many points a chunk has, and how many runs they make. Those decide which form is smallest.
 pub data Tally { points: Count, runs: Count }
+
+// Updates a chunk's tally after an edit, from the tallies of a window around it. The window has to
+// include any point that's next to the edit, since runs may have joined or split there.
+pub fn Tally.after_edit(self, window_before: Tally, window_after: Tally) -> Tally {
+  Tally {
+    points: @points - window_before.points + window_after.points,
+    runs: @runs - window_before.runs + window_after.runs,
+  }
+}

@@ -25,6 +25,16 @@ pub simd fn append_offsets(runs: [Run], edit out: List<u16>) {
   }
 }
 
+// Adds, removes or flips a run's offsets in place, and keeps the list's tally up to date.
+pub fn edit_run(edit runs: List<Run>, edit total: Tally, operation: Operation, run: Run) {
+  // The window has the runs that overlap this one, or touch it.
+  start = runs.partition_point(other => other.end() < run.start())
+  end = start + runs[start..].partition_point(other => other.start() <= run.end())
+  edited = combine(operation, runs[start..end], [run])
+  total = total.after_edit(tally(runs[start..end]), tally(edited))
+  runs.replace_range(start, end, edited)
+}
+
 pub fn combine(operation: Operation, left: [Run], right: [Run]) -> List<Run> {
   // Each call is compiled to a loop of its own, with the operation folded in.
   match operation {
