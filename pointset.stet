@@ -6,7 +6,7 @@
 pub module
 
 import sorted/numbers
-import ./chunks/chunk { Chunk, has_shrunk }
+import ./chunks/chunk { Chunk, full_chunks, has_shrunk }
 import ./chunks/offsets { Run, chunk_size }
 import ./chunks/operation { Operation }
 
@@ -35,6 +35,15 @@ pub fn PointSet.of(points: [u32]) -> PointSet {
   of_sorted(in_order)
 }
 
+// Makes a set of every point from `start` up to `end`, which is left out.
+pub fn PointSet.of_range(start: Bound, end: Bound) -> PointSet {
+  require start <= end
+
+  var set = PointSet.new()
+  set.add_range(start, end)
+  set
+}
+
 pub fn PointSet.is_empty(self) -> Bool { @size == 0 }
 
 pub fn PointSet.has(self, point: u32) -> Bool {
@@ -46,7 +55,7 @@ pub fn PointSet.has(self, point: u32) -> Bool {
 pub fn PointSet.rank(self, number: Bound) -> Size {
   point = u32.of(number) else return @size
   at = @chunks_below(key_of(point))
-  in_earlier_chunks = @chunks[..at].sum(chunk => chunk.tally.points)
+  in_earlier_chunks = count_points(@chunks[..at])
   if @chunks.get(at) is some(chunk) and chunk.key == key_of(point) {
     in_earlier_chunks + chunk.form.value.count_below(offset_of(point))
   } else {
@@ -72,6 +81,25 @@ pub fn PointSet.remove(edit self, point: u32) -> ignorable Bool {
   if not @has(point) { return false }
   @edit_chunk(key_of(point), :difference, Run { first: offset_of(point), last: offset_of(point) })
   true
+}
+
+pub fn PointSet.add_range(edit self, start: Bound, end: Bound) {
+  require start <= end
+
+  @edit_range(:union, start, end)
+}
+
+pub fn PointSet.remove_range(edit self, start: Bound, end: Bound) {
+  require start <= end
+
+  @edit_range(:difference, start, end)
+}
+
+// Removes the range's points that the set has, and adds those that it lacks.
+pub fn PointSet.flip_range(edit self, start: Bound, end: Bound) {
+  require start <= end
+
+  @edit_range(:symmetric_difference, start, end)
 }
 
 // Returns the points that are in either set.
@@ -136,6 +164,39 @@ fn PointSet.find(self, key: u16) -> Size? {
   if @chunks.get(at)?.key == key { at } else { none }
 }
 
+// A range is the end of one chunk, some whole chunks, and the start of another. Any of the three
+// may be missing.
+fn PointSet.edit_range(edit self, operation: Operation, start: Bound, end: Bound) {
+  whole_start = min(start.round_up(chunk_size), end)
+  whole_end = max(end.round_down(chunk_size), whole_start)
+  @edit_part_of_chunk(operation, start, whole_start)
+  if whole_start < whole_end {
+    @edit_whole_chunks(operation, whole_start / chunk_size, whole_end / chunk_size)
+  }
+
+  @edit_part_of_chunk(operation, whole_end, end)
+}
+
+fn PointSet.edit_part_of_chunk(edit self, operation: Operation, start: Bound, end: Bound) {
+  if start == end { return }
+  (first, last) = (u32(start), u32(end - 1))
+  @edit_chunk(key_of(first), operation, Run { first: offset_of(first), last: offset_of(last) })
+}
+
+fn PointSet.edit_whole_chunks(edit self, operation: Operation, start_key: Size, end_key: Size) {
+  (start, end) = (@chunks_below(start_key), @chunks_below(end_key))
+  edited = if operation is :difference {
+    List<Chunk>()
+  } else {
+    combine_chunks(operation, @chunks[start..end], full_chunks(start_key, end_key))
+  }
+
+  @size += count_points(edited) - count_points(@chunks[start..end])
+  chunks_before = @chunks.size
+  @chunks.replace_range(start, end, edited)
+  if has_shrunk(chunks_before, @chunks.size) { @chunks.shrink_to_fit() }
+}
+
 fn PointSet.edit_chunk(edit self, key: u16, operation: Operation, run: Run) {
   at = @chunks_below(key)
   if @chunks.get(at)?.key != key {
@@ -152,9 +213,13 @@ fn PointSet.edit_chunk(edit self, key: u16, operation: Operation, run: Run) {
   }
 }
 
-// A chunk that only one of the sets has is shared with the result, and not copied.
 fn PointSet.combine(self, operation: Operation, other: PointSet) -> PointSet {
-  var chunks = List<Chunk>(), left = @chunks[..], right = other.chunks[..]
+  of_chunks(combine_chunks(operation, @chunks, other.chunks))
+}
+
+// A chunk that only one side has is shared with the result, and not copied.
+fn combine_chunks(operation: Operation, all_left: [Chunk], all_right: [Chunk]) -> List<Chunk> {
+  var chunks = List<Chunk>(), left = all_left, right = all_right
   while left.first() is some(a) and right.first() is some(b) {
     if a.key < b.key {
       if operation.keeps_left_only { chunks.push(a) }
@@ -170,11 +235,13 @@ fn PointSet.combine(self, operation: Operation, other: PointSet) -> PointSet {
 
   if operation.keeps_left_only { chunks.extend(left) }
   if operation.keeps_right_only { chunks.extend(right) }
-  of_chunks(chunks)
+  chunks
 }
 
+fn count_points(chunks: [Chunk]) -> Size { chunks.sum(chunk => chunk.tally.points) }
+
 fn of_chunks(take chunks: List<Chunk>) -> PointSet {
-  size = chunks.sum(chunk => chunk.tally.points)
+  size = count_points(chunks)
   chunks.shrink_to_fit()
   PointSet { chunks, size }
 }

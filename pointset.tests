@@ -136,3 +136,128 @@ test "edits of single points agree with a plain bitmap" (layer: Layer) {
 
   check_same(set, plain)
 }
+
+test "range edits, worked by hand" {
+  var set = PointSet.of_range(65_533, 65_540)
+  set.remove_range(65_535, 65_537)
+  set.flip_range(65_538, 65_542)
+  set.add_range(3, 5)
+  set.add_range(9, 9)
+  expect set == PointSet.of([3, 4, 65_533, 65_534, 65_537, 65_540, 65_541])
+}
+
+test "a range can cover every point number" {
+  var set = PointSet.of([0, 70_000, 0xffff_ffff])
+  set.flip_range(0, point_limit)
+  expect set.size == point_limit - 3 and set.rank(point_limit - 1) == point_limit - 3
+  expect set.points(start: 0xffff_fffd).list() == [0xffff_fffd, 0xffff_fffe]
+  set.add_range(0, point_limit)
+  set.flip_range(point_limit, point_limit)
+  expect set == PointSet.of_range(0, point_limit) and set.size == point_limit
+  set.remove_range(1, point_limit - 1)
+  expect set == PointSet.of([0, 0xffff_ffff])
+}
+
+// A bound near the edge of a chunk, or near a place inside one.
+type Place { chunk: Int where 0 <= it <= 3, inside: Inside, shift: i8 }
+type Inside = Int where 0 <= it <= 2
+
+fn Place.bound(self) -> Bound {
+  (@chunk * 65_536 + [0, 1000, 30_000][@inside] + @shift).clamp(0, limit)
+}
+
+type Slot = Int where 0 <= it < 3
+
+type Action =
+  | add(Place)
+  | remove(Place)
+  | add_range(Place, Place)
+  | remove_range(Place, Place)
+  | flip_range(Place, Place)
+  | copy_of(Slot)
+  | combine(Operation, Slot, Slot)
+
+type Steps = List<(Slot, Action)> where it.size <= 12
+
+fn in_order(a: Place, b: Place) -> (Bound, Bound) {
+  (min(a.bound(), b.bound()), max(a.bound(), b.bound()))
+}
+
+fn take_step(edit sets: [PointSet], edit plains: [PlainBitmap], slot: Slot, action: Action) {
+  match action {
+    :add(place) => {
+      point = place.bound() % limit
+      expect sets[slot].add(u32(point)) == not plains[slot].has(point)
+      plains[slot].put(point, true)
+    }
+    :remove(place) => {
+      point = place.bound() % limit
+      expect sets[slot].remove(u32(point)) == plains[slot].has(point)
+      plains[slot].put(point, false)
+    }
+    :add_range(a, b) => {
+      (start, end) = in_order(a, b)
+      sets[slot].add_range(start, end)
+      plains[slot].put_range(start, end, true)
+    }
+    :remove_range(a, b) => {
+      (start, end) = in_order(a, b)
+      sets[slot].remove_range(start, end)
+      plains[slot].put_range(start, end, false)
+    }
+    :flip_range(a, b) => {
+      (start, end) = in_order(a, b)
+      sets[slot].flip_range(start, end)
+      plains[slot].flip_range(start, end)
+    }
+    :copy_of(other) => (sets[slot], plains[slot]) = (copy sets[other], copy plains[other])
+    :combine(operation, a, b) => (sets[slot], plains[slot]) = match operation {
+      :union => (sets[a].union(sets[b]), plains[a].union(plains[b]))
+      :intersection => (sets[a].intersection(sets[b]), plains[a].intersection(plains[b]))
+      :difference => (sets[a].difference(sets[b]), plains[a].difference(plains[b]))
+      :symmetric_difference =>
+        (sets[a].symmetric_difference(sets[b]), plains[a].symmetric_difference(plains[b]))
+    }
+  }
+}
+
+// Results become the operands of later steps, and all three sets are checked at the end, so an edit
+// that reached a chunk shared with another set would show.
+test "any series of steps agrees with plain bitmaps" (layers: [Layer; 3], steps: Steps) {
+  var plains = layers.map(layer => layer.plain())
+  var sets = plains.map(plain => PointSet.of(plain.points()))
+  for (slot, action) in steps {
+    take_step(edit sets, edit plains, slot, action)
+    expect sets[slot].size == plains[slot].size()
+  }
+
+  for slot, set in sets { check_same(set, plains[slot]) }
+}
+
+test "a result and the sets that it came from never change each other" {
+  plain = Layer { textures: [:scatter, :noise, :patches], seed: 1 }.plain()
+  var source = PointSet.of(plain.points())
+  var results = [
+    source.union(PointSet.new()),
+    source.intersection(PointSet.of_range(0, limit)),
+    source.difference(PointSet.new()),
+    PointSet.new().symmetric_difference(source),
+    copy source,
+  ]
+
+  for edit result in results {
+    for key in 0..3 { result.flip_range(key * 65_536 + 5, key * 65_536 + 90) }
+    check_same(source, plain)
+  }
+
+  kept = source.union(PointSet.new())
+  for key in 0..3 { source.flip_range(key * 65_536 + 5, key * 65_536 + 90) }
+  check_same(kept, plain)
+  expect results.all(result => result == source)
+}
+
+test "full chunks share a form, but are edited one by one" {
+  var set = PointSet.of_range(0, limit)
+  set.remove(70_000)
+  expect set.has(70_000 - 65_536) and set.has(70_000 + 65_536) and set.size == limit - 1
+}

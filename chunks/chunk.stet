@@ -5,6 +5,9 @@ import ./offsets { Run, Tally, chunk_size }
 import ./operation { Operation }
 import ./pairing
 
+// Writing out a longer run's offsets in an array costs more than making a new chunk does.
+const long_run = 1024
+
 // A chunk is always in its smallest form, so two chunks with the same points are equal part by
 // part.
 pub type Chunk {
@@ -26,8 +29,24 @@ pub fn Chunk.empty(key: u16) -> Chunk {
   Chunk { key, tally: Tally { points: 0, runs: 0 }, form: Frozen.of(:array([])) }
 }
 
+pub fn Chunk.of_run(key: u16, run: Run) -> Chunk {
+  tally = Tally { points: run.size(), runs: 1 }
+  Chunk { key, tally, form: Frozen.of(smallest(:runs([run]), tally)) }
+}
+
+// Returns a full chunk for each key from `start` up to `end`. They all share one form.
+pub fn full_chunks(start: Size, end: Size) -> List<Chunk> {
+  full = Chunk.of_run(0, Run.between(0, chunk_size))
+  List.filled_by(end - start, i => Chunk { ..full, key: u16(start + i) })
+}
+
 // Adds, removes or flips a run's offsets, which may leave the chunk empty.
 pub fn Chunk.edit_run(edit self, operation: Operation, run: Run) {
+  if run.size() > long_run and @form.value is :array(_) {
+    self = @combine(operation, Chunk.of_run(@key, run)) else Chunk.empty(@key)
+    return
+  }
+
   var tally = @tally
   bytes_before = smallest_kind(tally).bytes_for(tally)
   @form.edit_value(form => {

@@ -14,6 +14,14 @@ pub fn PlainBitmap.put(edit self, point: Size, is_in: Bool) {
   if @has(point) != is_in { @words[point / 64] ^= u64(1) << (point % 64) }
 }
 
+pub fn PlainBitmap.put_range(edit self, start: Size, end: Size, is_in: Bool) {
+  for point in start..end { @put(point, is_in) }
+}
+
+pub fn PlainBitmap.flip_range(edit self, start: Size, end: Size) {
+  for point in start..end { @put(point, not @has(point)) }
+}
+
 pub fn PlainBitmap.union(self, other: PlainBitmap) -> PlainBitmap { @zip(other, (a, b) => a | b) }
 
 pub fn PlainBitmap.intersection(self, other: PlainBitmap) -> PlainBitmap {
