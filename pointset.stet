@@ -9,12 +9,16 @@ import sorted/numbers
 import ./chunks/chunk { Chunk, full_chunks, has_shrunk }
 import ./chunks/offsets { Run, chunk_size }
 import ./chunks/operation { Operation }
+import ./saved
 
 // One more than the highest point number.
 pub const point_limit = 1 << 32
 
 // The start or the end of a range. A range includes its start, and leaves out its end.
 pub type Bound = Int where 0 <= it <= point_limit
+
+// Why `load` refused its bytes.
+pub type Malformed = saved.Malformed
 
 // A set is a value, so changing one never changes another. Two sets are equal if they have the same
 // points.
@@ -115,6 +119,15 @@ pub fn PointSet.difference(self, other: PointSet) -> PointSet { @combine(:differ
 pub fn PointSet.symmetric_difference(self, other: PointSet) -> PointSet {
   @combine(:symmetric_difference, other)
 }
+
+// Returns bytes that `load` turns back into this set. Equal sets give equal bytes.
+pub fn PointSet.save(self) -> List<u8> { saved.encode(@chunks) }
+
+// Reads what `save` wrote, and refuses any other bytes.
+pub fn PointSet.load(bytes: [u8]) -> PointSet fails Malformed { of_chunks(saved.decode(bytes)) }
+
+// The number of bytes that `save` would return.
+pub fn PointSet.saved_size(self) -> Size { saved.encoded_size(@chunks) }
 
 // Returns the points in rising order, beginning with the lowest that's at least `start`.
 pub fn PointSet.points(self, start: u32 = 0) -> Points {

@@ -4,11 +4,14 @@ import ./tests/layers { Layer, Texture, limit }
 
 fn PointSet.kinds(self) -> List<Str> { @chunks.map(chunk => chunk.form.value.kind().name) }
 
-// Comparing with a set that's built afresh also checks each chunk's form and tally.
+// Comparing with a set that's built afresh also checks each chunk's form and tally. Every set that
+// comes here is saved and loaded too.
 fn check_same(set: PointSet, plain: PlainBitmap) {
   points = plain.points()
   expect set.size == points.size and set.points().list() == points
   expect set == PointSet.of(points)
+  bytes = set.save()
+  expect PointSet.load(bytes) == set and bytes.size == set.saved_size()
 }
 
 test "an empty set has no points" {

@@ -25,6 +25,13 @@ pub fn Chunk.of(key: u16, take form: Form) -> Chunk? {
   Chunk { key, tally, form: Frozen.of(smallest(form, tally)) }
 }
 
+// Returns none unless the form has points, and is already the smallest for them.
+pub fn Chunk.of_smallest(key: u16, take form: Form) -> Chunk? {
+  tally = form.tally()
+  if tally.points == 0 or form.kind() != smallest_kind(tally) { return none }
+  Chunk { key, tally, form: Frozen.of(form) }
+}
+
 pub fn Chunk.empty(key: u16) -> Chunk {
   Chunk { key, tally: Tally { points: 0, runs: 0 }, form: Frozen.of(:array([])) }
 }
@@ -48,7 +55,7 @@ pub fn Chunk.edit_run(edit self, operation: Operation, run: Run) {
   }
 
   var tally = @tally
-  bytes_before = smallest_kind(tally).bytes_for(tally)
+  bytes_before = @data_size()
   @form.edit_value(form => {
     form.edit_run(edit tally, operation, run)
     kind = smallest_kind(tally)
@@ -82,6 +89,9 @@ pub fn Chunk.combine(self, operation: Operation, right: Chunk) -> Chunk? {
     else => Chunk.of(@key, pairing.combine(operation, @form.value, right.form.value))
   }
 }
+
+// The bytes that its offsets, words or runs take.
+pub fn Chunk.data_size(self) -> Size { smallest_kind(@tally).bytes_for(@tally) }
 
 fn Chunk.is_full(self) -> Bool { @tally.points == chunk_size }
 

@@ -1,0 +1,105 @@
+import crc
+import pointset { PointSet, point_limit }
+import ./layers { Layer }
+
+fn sealed(body: [u8]) -> List<u8> { concat([body, crc.crc32(0, body).le_bytes()]) }
+
+// Builds a file by hand, with a checksum that's right, so that only its chunks can be at fault.
+fn file_of(chunks: [List<u8>]) -> List<u8> {
+  sealed(concat(["PSET", [1], u32(chunks.size).le_bytes(), chunks.flatten()]))
+}
+
+fn chunk(key: u16, code: u8, count: Int, numbers: [u16]) -> List<u8> {
+  var bytes = concat([key.le_bytes(), [code], u16(count).le_bytes()])
+  bytes.put_le16s(numbers, number => number)
+  bytes
+}
+
+fn small_set() -> PointSet {
+  PointSet.of([1, 258, 131_075, 131_076, 131_077, 131_078, 131_079])
+}
+
+test "the format, worked by hand" {
+  body: List<u8> =
+    ['P', 'S', 'E', 'T', 1, 2, 0, 0, 0] + [0, 0, 0, 2, 0, 1, 0, 2, 1] + [2, 0, 2, 1, 0, 3, 0, 7, 0]
+  expect small_set().save() == sealed(body) and PointSet.load(sealed(body)) == small_set()
+
+  evens = PointSet.of(List.filled_by(32_768, i => u32(65_536 + 2 * i)))
+  bytes = file_of([chunk(1, 1, 1024, List.filled(4096, u16(0x5555)))])
+  expect evens.save() == bytes and PointSet.load(bytes) == evens
+}
+
+test "the empty set and the full one load back" {
+  expect PointSet.new().save() == file_of([])
+  for set in [PointSet.new(), PointSet.of_range(0, point_limit)] {
+    expect PointSet.load(set.save()) == set
+  }
+}
+
+test "a saved set loads back identical" (layer: Layer, more: List<u32>) {
+  set = PointSet.of(layer.plain().points() + more)
+  expect PointSet.load(set.save()) == set
+}
+
+test "a refusal says what's wrong" {
+  bytes = small_set().save()
+  expect PointSet.load("PNG") fails :not_a_set
+  expect PointSet.load(sealed(concat(["PSET", [2, 0, 0, 0, 0]]))) fails :unknown_version(2)
+  expect PointSet.load(bytes + [0]) fails :trailing_bytes
+  expect PointSet.load(concat([bytes[..bytes.size - 4], [0, 0, 0, 0]])) fails :bad_checksum
+  expect PointSet.load(concat(["PSET", [1, 255, 255, 255, 255]])) fails :truncated
+  for size in 4..bytes.size { expect PointSet.load(bytes[..size]) fails :truncated }
+}
+
+test "a chunk that save would never write is refused, even with the right checksum" {
+  bad = each([
+    chunk(0, 3, 1, [5]),  // An unknown form.
+    chunk(0, 0, 0, []),   // No points.
+    chunk(0, 2, 0, []),
+    chunk(0, 1, 1024, List.filled(4096, u16(0))),
+    chunk(0, 0, 2, [7, 5]),  // Offsets that are out of order, or repeat.
+    chunk(0, 0, 2, [5, 5]),
+    chunk(0, 2, 1, [9, 5]),  // Runs that are backward, out of order, overlap or touch.
+    chunk(0, 2, 2, [20, 29, 0, 9]),
+    chunk(0, 2, 2, [0, 65_535, 0, 65_535]),
+    chunk(0, 2, 2, [0, 9, 10, 19]),
+    chunk(0, 1, 1023, List.filled(4092, u16(0x5555))),  // A bitmap of the wrong size.
+    chunk(0, 0, 3, [1, 2, 3]),                          // Forms that aren't the smallest.
+    chunk(0, 0, 4097, List.filled_by(4097, i => u16(2 * i))),
+    chunk(0, 1, 1024, List.filled(4096, u16(0xffff))),
+    chunk(0, 2, 1, [5, 5]),
+  ])
+
+  expect PointSet.load(file_of([bad])) fails :bad_chunk(9)
+}
+
+test "chunks that are out of order, or repeat, are refused" {
+  bytes = file_of([chunk(4, 0, 1, [5]), chunk(each(3, 4), 0, 1, [6])])
+  expect PointSet.load(bytes) fails :bad_chunk(16)
+}
+
+fn try_load(bytes: [u8]) -> PointSet? {
+  PointSet.load(bytes) catch _ { none }
+}
+
+test "any one damaged byte is noticed" {
+  bytes = small_set().save()
+  for at in 0..bytes.size {
+    for change in 1..256 {
+      var damaged = copy bytes
+      damaged[at] ^= u8(change)
+      expect try_load(damaged) is none
+    }
+  }
+}
+
+// The checksum is mended after the damage, as someone who forged a file would mend it.
+test "whatever loads is a sound set, with just those bytes" (layer: Layer, at: u16, byte: u8) {
+  for set in [small_set(), PointSet.of(layer.plain().points())] {
+    var body = set.save()
+    body.truncate(body.size - 4)
+    body[at % body.size] = byte
+    loaded = try_load(sealed(body)) else continue
+    expect loaded == PointSet.of(loaded.points().list()) and loaded.save() == sealed(body)
+  }
+}
