@@ -62,11 +62,7 @@ fn array_with_bitmap(operation: Operation, left: [u16], right: Box<Words>) -> Fo
 
 fn array_with_runs(operation: Operation, left: [u16], right: [Run]) -> Form {
   match operation {
-    :intersection | :difference => if min(left.size, right.size) > short_list {
-      array_with_bitmap(operation, left, bitmap.of_runs(right))
-    } else {
-      :array(runs.filter(right, left, operation.keeps_both))
-    }
+    :intersection | :difference => filter_by_runs(right, left, operation.keeps_both)
     :union | :symmetric_difference => runs_with_array(operation, right, left)
   }
 }
@@ -89,7 +85,7 @@ fn bitmap_with_runs(operation: Operation, take left: Box<Words>, right: [Run]) -
 }
 
 fn runs_with_array(operation: Operation, left: [Run], right: [u16]) -> Form {
-  if operation is :intersection { return array_with_runs(operation, right, left) }
+  if operation is :intersection { return filter_by_runs(left, right, true) }
   if left.size + right.size > long_sweep {
     return bitmap_with_array(operation, bitmap.of_runs(left), right)
   }
@@ -103,4 +99,12 @@ fn runs_with_bitmap(operation: Operation, left: [Run], take right: Box<Words>) -
   // Taking the bitmap's points from the runs leaves what the runs share with its inverse.
   bitmap.invert(edit right)
   bitmap_with_runs(:intersection, right, left)
+}
+
+fn filter_by_runs(list: [Run], offsets: [u16], keeps_inside: Bool) -> Form {
+  if min(list.size, offsets.size) > short_list {
+    :array(bitmap.filter(bitmap.of_runs(list), offsets, keeps_inside))
+  } else {
+    :array(runs.filter(list, offsets, keeps_inside))
+  }
 }
