@@ -1,0 +1,55 @@
+// Made-up layers over a scan of a hundred million points, for tests and benchmarks.
+
+import pointset { PointSet }
+import random
+import ./bitmap { PlainBitmap }
+
+pub const scan_size = 100_000_000
+
+// A layer is a series of stretches and gaps, each of a random size up to these.
+pub table Layer | longest_stretch: Int | longest_gap: Int {
+  stalactites   | 1                    | 20_000
+  scatter       | 1                    | 200
+  thick_spray   | 1                    | 32
+  noise         | 3                    | 3
+  floor         | 400                  | 1200
+  scan_lines    | 30                   | 60
+  chambers      | 10_000_000           | 10_000_000
+}
+
+pub fn Layer.plain(self, seed: Int) -> PlainBitmap {
+  var plain = PlainBitmap.new(scan_size), rng = random.stream(seed, Int(self))
+  var start = rng.below(@longest_gap)
+  while start < scan_size {
+    end = min(start + 1 + rng.below(@longest_stretch), scan_size)
+    plain.put_range(start, end, true)
+    start = end + 1 + rng.below(@longest_gap)
+  }
+
+  plain
+}
+
+pub table Operation    | sign: Str {
+  union                | "or"
+  intersection         | "and"
+  difference           | "minus"
+  symmetric_difference | "xor"
+}
+
+pub fn Operation.of_sets(self, a: PointSet, b: PointSet) -> PointSet {
+  match self {
+    :union => a.union(b)
+    :intersection => a.intersection(b)
+    :difference => a.difference(b)
+    :symmetric_difference => a.symmetric_difference(b)
+  }
+}
+
+pub fn Operation.of_plain(self, a: PlainBitmap, b: PlainBitmap) -> PlainBitmap {
+  match self {
+    :union => a.union(b)
+    :intersection => a.intersection(b)
+    :difference => a.difference(b)
+    :symmetric_difference => a.symmetric_difference(b)
+  }
+}
