@@ -53,3 +53,16 @@ pub fn Operation.of_plain(self, a: PlainBitmap, b: PlainBitmap) -> PlainBitmap {
     :symmetric_difference => a.symmetric_difference(b)
   }
 }
+
+// Panics unless the set has exactly the bitmap's points, in order, and loads back.
+pub fn check_same(what: Str, set: PointSet, plain: PlainBitmap) {
+  var count = 0, previous = -1
+  for point in set.points() {
+    if point <= previous or not plain.has(point) { panic("{what}: point {point} is wrong") }
+    previous = point
+    count += 1
+  }
+
+  if count != plain.size() or count != set.size { panic("{what}: the count is wrong") }
+  if PointSet.load(set.save()) != set { panic("{what}: it doesn't load back") }
+}
