@@ -22,20 +22,17 @@ pub simd fn tally(offsets: [u16]) -> Tally {
 }
 
 pub fn to_runs(offsets: [u16]) -> List<Run> {
-  var runs = List<Run>()
-  var first = offsets.first() else return runs
-  runs.reserve_exact(tally(offsets).runs)
-  var last = first
-  for offset in offsets[1..] {
-    if offset - last > 1 {
-      runs.push(Run { first, last })
-      first = offset
-    }
+  var first = offsets.first() else return []
+  var runs = List.filled(tally(offsets).runs, Run { first, last: first }), at: Size = 0
 
-    last = offset
+  // Each offset rewrites its run, which avoids a branch on whether it starts a new one.
+  for i in 1..offsets.size {
+    is_new = offsets[i] - offsets[i - 1] > 1
+    at += Int(is_new)
+    first = if is_new { offsets[i] } else { first }
+    runs[at] = Run { first, last: offsets[i] }
   }
 
-  runs.push(Run { first, last })
   runs
 }
 

@@ -35,37 +35,46 @@ pub fn edit_run(edit runs: List<Run>, edit total: Tally, operation: Operation, r
   runs.replace_range(start, end, edited)
 }
 
-pub fn combine(operation: Operation, left: [Run], right: [Run]) -> List<Run> {
+pub simd fn combine(operation: Operation, left: [Run], right: [Run]) -> List<Run> {
+  (a, b) = (edges_of(left), edges_of(right))
+
   // Each call is compiled to a loop of its own, with the operation folded in.
-  match operation {
-    :union => sweep(:union, left, right)
-    :intersection => sweep(:intersection, left, right)
-    :difference => sweep(:difference, left, right)
-    :symmetric_difference => sweep(:symmetric_difference, left, right)
+  edges = match operation {
+    :union => sweep(:union, a, b)
+    :intersection => sweep(:intersection, a, b)
+    :difference => sweep(:difference, a, b)
+    :symmetric_difference => sweep(:symmetric_difference, a, b)
   }
+
+  List.filled_by(edges.size / 2, at => Run.between(edges[2 * at], edges[2 * at + 1]))
 }
 
-// Visits the starts and ends of both lists in order, and keeps those at which the result changes.
-// After an odd number of a list's edges, the sweep is inside one of its runs. Like an array's
-// merge, it doesn't branch on which list is ahead.
-inline fn sweep(operation: Operation, left: [Run], right: [Run]) -> List<Run> {
-  var edges = List.filled(2 * (left.size + right.size), u32(0))
+// Lists each run's start and end, and then a place above any edge, which a sweep never passes.
+inline fn edges_of(runs: [Run]) -> List<u32> {
+  var edges = List.filled(2 * runs.size + 1, u32(chunk_size + 1))
+  for at, run in runs {
+    (edges[2 * at], edges[2 * at + 1]) = (u32(run.start()), u32(run.end()))
+  }
+
+  edges
+}
+
+// Visits both lists' edges in order, and keeps those at which the result changes. After an odd
+// number of a list's edges, the sweep is inside one of its runs. Like an array's merge, it doesn't
+// branch on which list is ahead.
+inline fn sweep(operation: Operation, left: [u32], right: [u32]) -> List<u32> {
+  var edges = List.filled(left.size + right.size - 2, u32(0))
   var i: Size = 0, j: Size = 0, kept: Size = 0
   while i + j < edges.size {
-    (a, b) = (edge_at(left, i), edge_at(right, j))
+    (a, b) = (left[i], right[j])
     i += Int(a <= b)
     j += Int(b <= a)
     edges[kept] = min(a, b)
     kept += Int(operation.keeps(i % 2 == 1, j % 2 == 1) != (kept % 2 == 1))
   }
 
-  List.filled_by(kept / 2, at => Run.between(edges[2 * at], edges[2 * at + 1]))
-}
-
-// Numbers the starts and ends of the runs from 0. Past the last, it returns a place above any edge.
-inline fn edge_at(runs: [Run], number: Size) -> u32 {
-  run = runs.get(number / 2) else return chunk_size + 1
-  u32(if number % 2 == 0 { run.start() } else { run.end() })
+  edges.truncate(kept)
+  edges
 }
 
 // Returns the offsets that are inside the runs, or else those that are outside. Searches in the two
