@@ -3,10 +3,10 @@
 //   pairing         result is part of an array    otherwise
 //   array, array    probe a bitmap of the other   merge, or search the longer one
 //   array, bitmap   probe the bitmap              edit a copy of the bitmap, bit by bit
-//   array, runs     search the two in turn        sweep, with the array as runs
+//   array, runs     search the two in turn        treat the array as runs
 //   bitmap, bitmap                                combine them word by word
 //   bitmap, runs                                  edit a copy of the bitmap, run by run
-//   runs, runs                                    sweep
+//   runs, runs                                    sweep, or patch a copy of the longer list
 //
 // Long arrays and lists of runs are spread into a bitmap instead, where that's faster.
 
@@ -37,7 +37,7 @@ pub fn combine(operation: Operation, left: Form, right: Form) -> Form {
     (:bitmap(a), :runs(b)) => bitmap_with_runs(operation, a, b)
     (:runs(a), :array(b)) => runs_with_array(operation, a, b)
     (:runs(a), :bitmap(b)) => runs_with_bitmap(operation, a, b)
-    (:runs(a), :runs(b)) => :runs(runs.combine(operation, a, b))
+    (:runs(a), :runs(b)) => runs_with_runs(operation, a, b)
   }
 }
 
@@ -86,11 +86,11 @@ fn bitmap_with_runs(operation: Operation, take left: Box<Words>, right: [Run]) -
 
 fn runs_with_array(operation: Operation, left: [Run], right: [u16]) -> Form {
   if operation is :intersection { return filter_by_runs(left, right, true) }
-  if left.size + right.size > long_sweep {
+  if left.size + right.size > long_sweep and not runs.is_worth_patching(left, right.size) {
     return bitmap_with_array(operation, bitmap.of_runs(left), right)
   }
 
-  :runs(runs.combine(operation, left, array.to_runs(right)))
+  runs_with_runs(operation, left, array.to_runs(right))
 }
 
 fn runs_with_bitmap(operation: Operation, left: [Run], take right: Box<Words>) -> Form {
@@ -99,6 +99,18 @@ fn runs_with_bitmap(operation: Operation, left: [Run], take right: Box<Words>) -
   // Taking the bitmap's points from the runs leaves what the runs share with its inverse.
   bitmap.invert(edit right)
   bitmap_with_runs(:intersection, right, left)
+}
+
+fn runs_with_runs(operation: Operation, left: [Run], right: [Run]) -> Form {
+  :runs(match operation {
+    :union | :symmetric_difference if runs.is_worth_patching(right, left.size) => {
+      runs.patched(operation, right, left)
+    }
+    :union | :symmetric_difference | :difference if runs.is_worth_patching(left, right.size) => {
+      runs.patched(operation, left, right)
+    }
+    else => runs.combine(operation, left, right)
+  })
 }
 
 fn filter_by_runs(list: [Run], offsets: [u16], keeps_inside: Bool) -> Form {

@@ -1,5 +1,5 @@
 import ./form { Kind }
-import ./samples { Stretches, offsets_of, plain_combine, plain_form }
+import ./samples { Stretch, Stretches, offsets_of, plain_combine, plain_form, plain_runs }
 
 fn check_every_pairing(left: [u16], right: [u16]) {
   lefts = Kind.all.map(kind => plain_form(left, kind))
@@ -22,4 +22,12 @@ test "so do lists on each side of the sizes at which the routine changes" {
   left = List.filled_by(each(sizes), i => u16(6 * i))
   right = List.filled_by(each(sizes), i => u16(10 * i))
   check_every_pairing(left, right)
+}
+
+test "a few stretches are patched into many runs" (stretches: Stretches) {
+  few = offsets_of(stretches.map(stretch => Stretch { ..stretch, is_dotted: false }))
+  many = List.filled_by(3 * 400, i => u16(i / 3 * 164 + i % 3))
+  expect runs.is_worth_patching(plain_runs(many), plain_runs(few).size)
+  check_every_pairing(many, few)
+  check_every_pairing(few, many)
 }

@@ -4,6 +4,9 @@ import ./array
 import ./offsets { Run, Tally, chunk_size }
 import ./operation { Operation }
 
+// An edit in place takes about as long as sweeping this many runs.
+const patch_ratio = 32
+
 pub fn has(runs: [Run], offset: u16) -> Bool {
   at = runs.partition_point(run => run.last < offset)
   at < runs.size and runs[at].first <= offset
@@ -33,6 +36,19 @@ pub fn edit_run(edit runs: List<Run>, edit total: Tally, operation: Operation, r
   edited = combine(operation, runs[start..end], [run])
   total = total.after_edit(tally(runs[start..end]), tally(edited))
   runs.replace_range(start, end, edited)
+}
+
+pub fn is_worth_patching(many: [Run], patch_count: Size) -> Bool {
+  patch_count * patch_ratio <= many.size
+}
+
+// Combines many runs with a few by editing a copy, which moves the runs between edits in bulk.
+pub fn patched(operation: Operation, many: [Run], few: [Run]) -> List<Run> {
+  require operation.keeps_left_only
+
+  var runs = copy many, total = tally(many)
+  for run in few { edit_run(edit runs, edit total, operation, run) }
+  runs
 }
 
 pub simd fn combine(operation: Operation, left: [Run], right: [Run]) -> List<Run> {
