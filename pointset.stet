@@ -124,7 +124,12 @@ pub fn PointSet.symmetric_difference(self, other: PointSet) -> PointSet {
 pub fn PointSet.save(self) -> List<u8> { saved.encode(@chunks) }
 
 // Reads what `save` wrote, and refuses any other bytes.
-pub fn PointSet.load(bytes: [u8]) -> PointSet fails Malformed { of_chunks(saved.decode(bytes)) }
+pub fn PointSet.load(bytes: [u8]) -> PointSet fails Malformed {
+  claim never panics
+  claim terminates
+
+  of_chunks(saved.decode(bytes))
+}
 
 // The number of bytes that `save` would return.
 pub fn PointSet.saved_size(self) -> Size { saved.encoded_size(@chunks) }
@@ -234,6 +239,8 @@ fn PointSet.combine(self, operation: Operation, other: PointSet) -> PointSet {
 fn combine_chunks(operation: Operation, all_left: [Chunk], all_right: [Chunk]) -> List<Chunk> {
   var chunks = List<Chunk>(), left = all_left, right = all_right
   while left.first() is some(a) and right.first() is some(b) {
+    decreases left.size + right.size
+
     if a.key < b.key {
       if operation.keeps_left_only { chunks.push(a) }
       left = left[1..]
@@ -262,8 +269,10 @@ fn of_chunks(take chunks: List<Chunk>) -> PointSet {
 fn of_sorted(points: [u32]) -> PointSet {
   var chunks = List<Chunk>(), rest = points
   while rest.first() is some(first) {
+    decreases rest.size
+
     key = key_of(first)
-    count = rest.partition_point(point => key_of(point) == key)
+    count = 1 + rest[1..].partition_point(point => key_of(point) == key)
     var offsets = rest[..count].map(offset_of)
     offsets.dedup()
     if Chunk.of(key, :array(offsets)) is some(chunk) { chunks.push(chunk) }

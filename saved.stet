@@ -20,7 +20,7 @@ import cursor { Cursor }
 import ./chunks/bitmap { word_count }
 import ./chunks/chunk { Chunk }
 import ./chunks/form { Form, Kind }
-import ./chunks/offsets { Run }
+import ./chunks/offsets { Run, chunk_size }
 
 const magic = "PSET"
 const version = 1
@@ -70,6 +70,11 @@ pub fn encode(chunks: [Chunk]) -> List<u8> {
 }
 
 pub fn decode(bytes: [u8]) -> List<Chunk> fails Malformed {
+  // Nothing is accepted unless its last four bytes are the checksum of all the others.
+  claim if succeeds {
+    bytes.size >= 4 and bytes.le32(bytes.size - 4) == crc.crc32(0, bytes[..bytes.size - 4])
+  }
+
   if not bytes.starts_with(magic) { fail :not_a_set }
   var input = cursor.new(bytes)
   {
@@ -112,6 +117,8 @@ fn write_form(form: Form, edit out: List<u8>) {
 
 // The list grows as chunks are read, so a false count can't make it reserve memory.
 fn read_chunks(edit input: Cursor) -> List<Chunk> {
+  claim if succeeds { result.size <= u32.max_value() }
+
   var chunks = List<Chunk>()
   count = input.le32()
   for _ in 0..count {
@@ -126,6 +133,8 @@ fn read_chunks(edit input: Cursor) -> List<Chunk> {
 }
 
 fn read_form(edit input: Cursor) -> Form? {
+  claim if succeeds and result is some(form) { form.fits() }
+
   code = input.u8()
   count = Int(input.le16())
   match try Kind.all.first_where(kind => code_of(kind) == code) {
@@ -150,9 +159,13 @@ fn read_bitmap(bytes: [u8]) -> Form? {
 }
 
 fn read_runs(bytes: [u8]) -> Form? {
+  claim if result is some(form) { form.fits() }
+
   var runs = List<Run>(), earliest_start = 0
   runs.reserve_exact(bytes.size / 4)
   for at in 0..bytes.size / 4 {
+    invariant runs.size <= runs.sum(run => run.size()) <= min(earliest_start, chunk_size)
+
     (first, last) = (bytes.load_le16(4 * at), bytes.load_le16(4 * at + 2))
     if first < earliest_start or last < first { return none }
     runs.push(Run { first, last })

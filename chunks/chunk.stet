@@ -17,6 +17,7 @@ pub type Chunk {
   // Sets that have a chunk in common share its memory, until one of them changes it.
   pub readonly form: Frozen<Form>,
 }
+  claim @form.value.kind() == smallest_kind(@tally)
 
 // Takes a form of any kind. Returns none if it has no points.
 pub fn Chunk.of(key: u16, take form: Form) -> Chunk? {

@@ -2,7 +2,7 @@
 
 import ./array
 import ./bitmap { Words }
-import ./offsets { Run, Tally }
+import ./offsets { Run, Tally, chunk_size }
 import ./operation { Operation }
 import ./runs
 
@@ -23,6 +23,13 @@ pub fn Kind.bytes_for(self, tally: Tally) -> Size {
 pub fn smallest_kind(tally: Tally) -> Kind {
   claim every kind: Kind { result.bytes_for(tally) <= kind.bytes_for(tally) }
 
+  // No chunk's data outgrows a plain bitmap of it, a list of its offsets or a list of its runs.
+  claim match result {
+    :array => tally.points <= 4096 and tally.points <= 2 * tally.runs
+    :bitmap => tally.points >= 4096 and tally.runs >= 2048
+    :runs => tally.runs <= 2048 and 2 * tally.runs <= tally.points
+  }
+
   if tally.points <= min(4096, 2 * tally.runs) { return :array }
   if tally.runs < 2048 { :runs } else { :bitmap }
 }
@@ -32,6 +39,15 @@ pub fn Form.kind(self) -> Kind {
     :array(_) => :array
     :bitmap(_) => :bitmap
     :runs(_) => :runs
+  }
+}
+
+// Whether the form has no more points than a chunk has room for, so that they can be tallied.
+pub spec fn Form.fits(self) -> Bool {
+  match self {
+    :array(offsets) => offsets.size <= chunk_size
+    :bitmap(_) => true
+    :runs(list) => list.size <= chunk_size and list.sum(run => run.size()) <= chunk_size
   }
 }
 
