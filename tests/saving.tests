@@ -1,5 +1,5 @@
 import crc
-import pointset { PointSet, point_limit }
+import pointset { Malformed, PointSet, point_limit }
 import ./layers { Layer }
 
 fn sealed(body: [u8]) -> List<u8> { concat([body, crc.crc32(0, body).le_bytes()]) }
@@ -49,6 +49,11 @@ test "a refusal says what's wrong" {
   expect PointSet.load(concat([bytes[..bytes.size - 4], [0, 0, 0, 0]])) fails :bad_checksum
   expect PointSet.load(concat(["PSET", [1, 255, 255, 255, 255]])) fails :truncated
   for size in 4..bytes.size { expect PointSet.load(bytes[..size]) fails :truncated }
+}
+
+test "a refusal can be shown to a person" {
+  expect "{Malformed.bad_chunk(9)}" == "the point set's chunk at byte 9 is invalid"
+  expect "{Malformed.truncated}" == "the point set is cut short"
 }
 
 test "a chunk that save would never write is refused, even with the right checksum" {
