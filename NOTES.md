@@ -10,3 +10,10 @@
 4. Malformed bytes are refused. They never crash my program, or give me a set that misbehaves later.
 5. A sparse or unbroken selection takes little memory, however I arrived at it.
 6. Hundreds of operations on layers of a hundred million points take seconds at most.
+
+## Other rules
+- `rank` doesn't count the number itself, so the lowest point has rank 0.
+- A range whose start equals its end is empty, and editing it does nothing.
+- Sets with the same points save to the same bytes, however they were built.
+- `load` takes exactly one set, so it refuses bytes that have anything after it.
+- The checksum catches accidents. It doesn't show who wrote a file, since anyone can work it out.
