@@ -1,14 +1,16 @@
 // A compressed set of point numbers, for the selections and layers of a large scan.
 //
 // The numbers are divided into chunks of 65,536. Each chunk that has any points is stored as a
-// sorted array, a bitmap or a list of runs, whichever is smallest.
+// sorted array, a bitmap or a list of runs, whichever is smallest. Chunks are grouped into pages.
 
 pub module
 
 import sorted/numbers
-import ./chunks/chunk { Chunk, full_chunks, has_shrunk }
-import ./chunks/offsets { Run, chunk_size }
+import ./chunks/chunk { Chunk, has_shrunk }
+import ./chunks/offsets { chunk_size }
 import ./chunks/operation { Operation }
+import ./chunks/page { Page, page_size, slot_count }
+import ./chunks/pages { Entry, key_of, offset_of, slot_of }
 import ./saved
 
 // One more than the highest point number.
@@ -23,13 +25,14 @@ pub type Malformed = saved.Malformed
 // A set is a value, so changing one never changes another. Two sets are equal if they have the same
 // points.
 pub type PointSet {
-  chunks: List<Chunk>,      // In rising order of their keys. None is empty.
+  pages: List<Entry>,
+  below: List<u32>,         // How many points are in the pages before each.
   pub readonly size: Size,  // How many points it has.
 }
 
 PointSet is Equal
 
-pub fn PointSet.new() -> PointSet { PointSet { chunks: [], size: 0 } }
+pub fn PointSet.new() -> PointSet { PointSet { pages: [], below: [], size: 0 } }
 
 // Makes a set from points in any order, which may repeat.
 pub fn PointSet.of(points: [u32]) -> PointSet {
@@ -50,21 +53,18 @@ pub fn PointSet.of_range(start: Bound, end: Bound) -> PointSet {
 
 pub fn PointSet.is_empty(self) -> Bool { @size == 0 }
 
-pub fn PointSet.has(self, point: u32) -> Bool {
-  at = @find(key_of(point)) else return false
-  @chunks[at].form.value.has(offset_of(point))
+pub simd fn PointSet.has(self, point: u32) -> Bool {
+  entry = @pages.get(pages.position_of(@pages, key_of(point))) else return false
+  entry.key == key_of(point) and entry.page.has(slot_of(point), offset_of(point))
 }
 
 // Counts the points below a number. So the lowest point has rank 0, and the next has rank 1.
-pub fn PointSet.rank(self, number: Bound) -> Size {
+pub simd fn PointSet.rank(self, number: Bound) -> Size {
   point = u32.of(number) else return @size
-  at = @chunks_below(key_of(point))
-  in_earlier_chunks = count_points(@chunks[..at])
-  if @chunks.get(at) is some(chunk) and chunk.key == key_of(point) {
-    in_earlier_chunks + chunk.form.value.count_below(offset_of(point))
-  } else {
-    in_earlier_chunks
-  }
+  at = pages.position_of(@pages, key_of(point))
+  entry = @pages.get(at) else return @size
+  if entry.key != key_of(point) { return @below[at] }
+  @below[at] + entry.page.count_below(slot_of(point), offset_of(point))
 }
 
 pub fn PointSet.count_range(self, start: Bound, end: Bound) -> Size {
@@ -76,14 +76,14 @@ pub fn PointSet.count_range(self, start: Bound, end: Bound) -> Size {
 // Returns true if the point is new to the set.
 pub fn PointSet.add(edit self, point: u32) -> ignorable Bool {
   if @has(point) { return false }
-  @edit_chunk(key_of(point), :union, Run { first: offset_of(point), last: offset_of(point) })
+  @edit_part_of_page(:union, point, Int(point) + 1)
   true
 }
 
 // Returns true if the set had the point.
 pub fn PointSet.remove(edit self, point: u32) -> ignorable Bool {
   if not @has(point) { return false }
-  @edit_chunk(key_of(point), :difference, Run { first: offset_of(point), last: offset_of(point) })
+  @edit_part_of_page(:difference, point, Int(point) + 1)
   true
 }
 
@@ -121,163 +121,140 @@ pub fn PointSet.symmetric_difference(self, other: PointSet) -> PointSet {
 }
 
 // Returns bytes that `load` turns back into this set. Equal sets give equal bytes.
-pub fn PointSet.save(self) -> List<u8> { saved.encode(@chunks) }
+pub fn PointSet.save(self) -> List<u8> { saved.encode(@pages) }
 
 // Reads what `save` wrote, and refuses any other bytes.
 pub fn PointSet.load(bytes: [u8]) -> PointSet fails Malformed {
-  claim never panics
-  claim terminates
+  tested claim never panics
 
-  of_chunks(saved.decode(bytes))
+  of_pages(saved.decode(bytes))
 }
 
 // The number of bytes that `save` would return.
-pub fn PointSet.saved_size(self) -> Size { saved.encoded_size(@chunks) }
+pub fn PointSet.saved_size(self) -> Size { saved.encoded_size(@pages) }
 
 // Returns the points in rising order, beginning with the lowest that's at least `start`.
 pub fn PointSet.points(self, start: u32 = 0) -> Points {
-  var points = Points { rest: @chunks[@chunks_below(key_of(start))..] }
-  if points.rest.first()?.key == key_of(start) {
-    points.unpack_next_chunk()
-    points.at = points.offsets.partition_point(offset => offset < offset_of(start))
+  var points = Points { rest: @pages[pages.position_of(@pages, key_of(start))..] }
+  if points.rest.first() is some(entry) and entry.key == key_of(start) {
+    points.slot = slot_of(start)
+    if entry.page.has_slot(slot_of(start)) {
+      points.unpack_next_chunk()
+      points.at = points.offsets.partition_point(offset => offset < offset_of(start))
+    }
   }
 
   points
 }
 
 // Goes through a set's points, and unpacks only one chunk at a time.
-pub type Points { rest: [Chunk], key: u16 = 0, offsets: List<u16> = [], at: Size = 0 }
+pub type Points {
+  rest: [Entry],
+  slot: Size = 0,  // The first slot of `rest[0]` that hasn't been unpacked.
+  base: u32 = 0,   // The point number that the offsets count from.
+  offsets: List<u16> = [],
+  at: Size = 0,
+}
 
 pub Points is Iterator {
   fn next(edit self) -> u32? {
-    if @at == @offsets.size {
-      if @rest.is_empty() { return none }
-      @unpack_next_chunk()
+    if @at == @offsets.size and not @unpack_next_chunk() { return none }
+    @at += 1
+    @base | u32(@offsets[@at - 1])
+  }
+}
+
+// Returns false if there are no more.
+fn Points.unpack_next_chunk(edit self) -> ignorable Bool {
+  while @rest.first() is some(entry) {
+    for slot in @slot..slot_count {
+      chunk = entry.page.get(slot) else continue
+      @offsets.clear()
+      chunk.form.append_offsets(edit @offsets)
+      (@slot, @base, @at) = (slot + 1, u32(Int(entry.key) * page_size + slot * chunk_size), 0)
+      return true
     }
 
-    @at += 1
-    (u32(@key) << 16) | u32(@offsets[@at - 1])
+    (@rest, @slot) = (@rest[1..], 0)
   }
+
+  false
 }
 
-fn Points.unpack_next_chunk(edit self) {
-  @key = @rest[0].key
-  @offsets.clear()
-  @rest[0].form.value.append_offsets(edit @offsets)
-  @rest = @rest[1..]
-  @at = 0
-}
-
-fn key_of(point: u32) -> u16 { u16(point / chunk_size) }
-
-fn offset_of(point: u32) -> u16 { u16(point % chunk_size) }
-
-// Counts the chunks with a lower key, which is also where a chunk with this key belongs.
-fn PointSet.chunks_below(self, key: Int) -> Size {
-  @chunks.partition_point(chunk => chunk.key < key)
-}
-
-fn PointSet.find(self, key: u16) -> Size? {
-  at = @chunks_below(key)
-  if @chunks.get(at)?.key == key { at } else { none }
-}
-
-// A range is the end of one chunk, some whole chunks, and the start of another. Any of the three
-// may be missing.
+// A range is the end of one page, some whole pages, and the start of another. Any of the three may
+// be missing.
 fn PointSet.edit_range(edit self, operation: Operation, start: Bound, end: Bound) {
-  whole_start = min(start.round_up(chunk_size), end)
-  whole_end = max(end.round_down(chunk_size), whole_start)
-  @edit_part_of_chunk(operation, start, whole_start)
+  whole_start = min(start.round_up(page_size), end)
+  whole_end = max(end.round_down(page_size), whole_start)
+  if start < whole_start { @edit_part_of_page(operation, start, whole_start) }
   if whole_start < whole_end {
-    @edit_whole_chunks(operation, whole_start / chunk_size, whole_end / chunk_size)
+    @edit_whole_pages(operation, whole_start / page_size, whole_end / page_size)
   }
 
-  @edit_part_of_chunk(operation, whole_end, end)
+  if whole_end < end { @edit_part_of_page(operation, whole_end, end) }
 }
 
-fn PointSet.edit_part_of_chunk(edit self, operation: Operation, start: Bound, end: Bound) {
-  if start == end { return }
-  (first, last) = (u32(start), u32(end - 1))
-  @edit_chunk(key_of(first), operation, Run { first: offset_of(first), last: offset_of(last) })
+fn PointSet.edit_whole_pages(edit self, operation: Operation, start_key: Size, end_key: Size) {
+  (start, end) = (pages.position_of(@pages, start_key), pages.position_of(@pages, end_key))
+  edited = pages.combine(operation, @pages[start..end], pages.full(start_key, end_key))
+  @pages.replace_range(start, end, edited)
+  self = of_pages(@pages.take())
 }
 
-fn PointSet.edit_whole_chunks(edit self, operation: Operation, start_key: Size, end_key: Size) {
-  (start, end) = (@chunks_below(start_key), @chunks_below(end_key))
-  edited = if operation is :difference {
-    List<Chunk>()
-  } else {
-    combine_chunks(operation, @chunks[start..end], full_chunks(start_key, end_key))
-  }
-
-  @size += count_points(edited) - count_points(@chunks[start..end])
-  chunks_before = @chunks.size
-  @chunks.replace_range(start, end, edited)
-  if has_shrunk(chunks_before, @chunks.size) { @chunks.shrink_to_fit() }
-}
-
-fn PointSet.edit_chunk(edit self, key: u16, operation: Operation, run: Run) {
-  at = @chunks_below(key)
-  if @chunks.get(at)?.key != key {
+simd fn PointSet.edit_part_of_page(edit self, operation: Operation, start: Bound, end: Bound) {
+  key = key_of(u32(start))
+  at = pages.position_of(@pages, key)
+  if @pages.get(at)?.key != key {
     if operation is :difference { return }
-    @chunks.insert(at, Chunk.empty(key))
+    @pages.insert(at, Entry { key, page: Frozen.of(Page.empty()) })
+    @below.insert(at, @below.get(at) else u32(@size))
   }
 
-  points_before = @chunks[at].tally.points
-  @chunks[at].edit_run(operation, run)
-  @size += @chunks[at].tally.points - points_before
-  if @chunks[at].tally.points == 0 {
-    @chunks.remove(at)
-    if has_shrunk(@chunks.size + 1, @chunks.size) { @chunks.shrink_to_fit() }
+  base = Int(key) * page_size
+  size_before = @pages[at].page.size
+  @pages[at].page.edit_value(page => page.edit_range(operation, start - base, end - base))
+  change = Int(@pages[at].page.size) - size_before
+  @size += change
+  for edit count in @below[at + 1..] { count = u32(count + change) }
+  if @pages[at].page.size == 0 { @remove_page(at) }
+}
+
+fn PointSet.remove_page(edit self, at: Size) {
+  @pages.remove(at)
+  @below.remove(at)
+  if has_shrunk(@pages.size + 1, @pages.size) {
+    @pages.shrink_to_fit()
+    @below.shrink_to_fit()
   }
 }
 
 fn PointSet.combine(self, operation: Operation, other: PointSet) -> PointSet {
-  of_chunks(combine_chunks(operation, @chunks, other.chunks))
+  of_pages(pages.combine(operation, @pages, other.pages))
 }
 
-// A chunk that only one side has is shared with the result, and not copied.
-fn combine_chunks(operation: Operation, all_left: [Chunk], all_right: [Chunk]) -> List<Chunk> {
-  var chunks = List<Chunk>(), left = all_left, right = all_right
-  while left.first() is some(a) and right.first() is some(b) {
-    decreases left.size + right.size
-
-    if a.key < b.key {
-      if operation.keeps_left_only { chunks.push(a) }
-      left = left[1..]
-    } else if b.key < a.key {
-      if operation.keeps_right_only { chunks.push(b) }
-      right = right[1..]
-    } else {
-      if a.combine(operation, b) is some(chunk) { chunks.push(chunk) }
-      (left, right) = (left[1..], right[1..])
-    }
+fn of_pages(take entries: List<Entry>) -> PointSet {
+  var below = List.filled(entries.size, u32(0)), size = 0
+  for at, entry in entries {
+    below[at] = u32(size)
+    size += entry.page.size
   }
 
-  if operation.keeps_left_only { chunks.extend(left) }
-  if operation.keeps_right_only { chunks.extend(right) }
-  chunks
-}
-
-fn count_points(chunks: [Chunk]) -> Size { chunks.sum(chunk => chunk.tally.points) }
-
-fn of_chunks(take chunks: List<Chunk>) -> PointSet {
-  size = count_points(chunks)
-  chunks.shrink_to_fit()
-  PointSet { chunks, size }
+  entries.shrink_to_fit()
+  PointSet { pages: entries, below, size }
 }
 
 fn of_sorted(points: [u32]) -> PointSet {
-  var chunks = List<Chunk>(), rest = points
+  var chunks = List<(u16, Chunk)>(), rest = points
   while rest.first() is some(first) {
     decreases rest.size
 
-    key = key_of(first)
-    count = 1 + rest[1..].partition_point(point => key_of(point) == key)
+    high = first / chunk_size
+    count = 1 + rest[1..].partition_point(point => point / chunk_size == high)
     var offsets = rest[..count].map(offset_of)
     offsets.dedup()
-    if Chunk.of(key, :array(offsets)) is some(chunk) { chunks.push(chunk) }
+    if Chunk.of(:array(offsets)) is some(chunk) { chunks.push((u16(high), chunk)) }
     rest = rest[count..]
   }
 
-  of_chunks(chunks)
+  of_pages(pages.of_chunks(chunks))
 }

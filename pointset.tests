@@ -2,7 +2,9 @@ import random
 import ./plain/bitmap { PlainBitmap }
 import ./tests/layers { Layer, Texture, limit }
 
-fn PointSet.kinds(self) -> List<Str> { @chunks.map(chunk => chunk.form.value.kind().name) }
+fn PointSet.kinds(self) -> List<Str> {
+  @pages.flat_map(entry => entry.page.chunks.map(chunk => chunk.form.kind().name))
+}
 
 // Comparing with a set that's built afresh also checks each chunk's form and tally. Every set that
 // comes here is saved and loaded too.
@@ -263,4 +265,70 @@ test "full chunks share a form, but are edited one by one" {
   var set = PointSet.of_range(0, limit)
   set.remove(70_000)
   expect set.has(70_000 - 65_536) and set.has(70_000 + 65_536) and set.size == limit - 1
+}
+
+// A bound near the edge of a page, or of a chunk inside one. Some pages are far apart.
+type FarPlace { page: Int where 0 <= it <= 5, slot: Int where 0 <= it <= 2, shift: i8 }
+
+fn FarPlace.bound(self) -> Bound {
+  base = [0, 1, 2, 7, 2047, 2048][@page] * page_size + [0, 1, 31][@slot] * chunk_size
+  (base + @shift).clamp(0, point_limit)
+}
+
+type FarRanges = List<(Operation, FarPlace, FarPlace)> where it.size <= 6
+
+// No plain bitmap has room for every page. So this one has a bit for each stretch between two
+// neighboring bounds, whose points are all in a set or all out of it.
+fn far_set(ranges: FarRanges, bounds: [Bound]) -> (PointSet, PlainBitmap) {
+  var set = PointSet.new(), plain = PlainBitmap.new(bounds.size)
+  for (operation, a, b) in ranges {
+    (start, end) = (min(a.bound(), b.bound()), max(a.bound(), b.bound()))
+    (first, last) = (bounds.count(bound => bound < start), bounds.count(bound => bound < end))
+    match operation {
+      :union | :intersection => {
+        set.add_range(start, end)
+        plain.put_range(first, last, true)
+      }
+      :difference => {
+        set.remove_range(start, end)
+        plain.put_range(first, last, false)
+      }
+      :symmetric_difference => {
+        set.flip_range(start, end)
+        plain.flip_range(first, last)
+      }
+    }
+  }
+
+  (set, plain)
+}
+
+fn check_stretches(set: PointSet, plain: PlainBitmap, bounds: [Bound]) {
+  var rank = 0, afresh = PointSet.new()
+  for at in 0..bounds.size - 1 {
+    (start, end) = (bounds[at], bounds[at + 1])
+    expect set.has(u32(start)) == plain.has(at) and set.has(u32(end - 1)) == plain.has(at)
+    expect set.rank(start) == rank
+    next = plain.points().first_where(later => later >= at).map(later => u32(bounds[later]))
+    expect set.points(u32(start)).first() == next
+    if plain.has(at) {
+      rank += end - start
+      afresh.add_range(start, end)
+    }
+  }
+
+  expect set.size == rank and set == afresh
+}
+
+test "edits, operations and ranks agree across pages" (left: FarRanges, right: FarRanges) {
+  places = (left + right).flat_map(((_, a, b)) => [a.bound(), b.bound()])
+  bounds = Set.of(places + [0, point_limit]).keys().sorted()
+  (a, plain_a) = far_set(left, bounds)
+  (b, plain_b) = far_set(right, bounds)
+  check_stretches(a.union(b), plain_a.union(plain_b), bounds)
+  check_stretches(a.intersection(b), plain_a.intersection(plain_b), bounds)
+  check_stretches(a.difference(b), plain_a.difference(plain_b), bounds)
+  check_stretches(a.symmetric_difference(b), plain_a.symmetric_difference(plain_b), bounds)
+  check_stretches(a, plain_a, bounds)
+  check_stretches(b, plain_b, bounds)
 }

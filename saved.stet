@@ -21,6 +21,7 @@ import ./chunks/bitmap { word_count }
 import ./chunks/chunk { Chunk }
 import ./chunks/form { Form, Kind }
 import ./chunks/offsets { Run, chunk_size }
+import ./chunks/pages { Entry }
 
 const magic = "PSET"
 const version = 1
@@ -50,28 +51,34 @@ Malformed is Shown {
   }
 }
 
-pub fn encoded_size(chunks: [Chunk]) -> Size {
-  header_size + chunks.sum(chunk => chunk_header_size + chunk.data_size()) + checksum_size
+pub fn encoded_size(entries: [Entry]) -> Size {
+  header_size + entries.sum(page_bytes) + checksum_size
 }
 
-pub fn encode(chunks: [Chunk]) -> List<u8> {
+fn page_bytes(entry: Entry) -> Size {
+  entry.page.chunks.sum(chunk => chunk_header_size + chunk.data_size())
+}
+
+pub fn encode(entries: [Entry]) -> List<u8> {
   var out = List<u8>()
-  out.reserve_exact(encoded_size(chunks))
+  out.reserve_exact(encoded_size(entries))
   out.extend(magic)
   out.push(version)
-  out.put_le32(u32(chunks.size))
-  for chunk in chunks {
-    out.put_le16(chunk.key)
-    write_form(chunk.form.value, edit out)
+  out.put_le32(u32(entries.sum(entry => entry.page.chunks.size)))
+  for entry in entries {
+    pages.each_chunk(entry, (key, chunk) => {
+      out.put_le16(key)
+      write_form(chunk.form.value, edit out)
+    })
   }
 
   out.put_le32(crc.crc32(0, out))
   out
 }
 
-pub fn decode(bytes: [u8]) -> List<Chunk> fails Malformed {
+pub fn decode(bytes: [u8]) -> List<Entry> fails Malformed {
   // Nothing is accepted unless its last four bytes are the checksum of all the others.
-  claim if succeeds {
+  tested claim if succeeds {
     bytes.size >= 4 and bytes.le32(bytes.size - 4) == crc.crc32(0, bytes[..bytes.size - 4])
   }
 
@@ -85,7 +92,7 @@ pub fn decode(bytes: [u8]) -> List<Chunk> fails Malformed {
     checksum = crc.crc32(0, bytes[..input.position()])
     if input.le32() != checksum { fail Malformed.bad_checksum }
     if not input.is_at_end() { fail Malformed.trailing_bytes }
-    chunks
+    pages.of_chunks(chunks)
   } catch cursor.Error(_) {
     fail :truncated
   }
@@ -116,24 +123,24 @@ fn write_form(form: Form, edit out: List<u8>) {
 }
 
 // The list grows as chunks are read, so a false count can't make it reserve memory.
-fn read_chunks(edit input: Cursor) -> List<Chunk> {
-  claim if succeeds { result.size <= u32.max_value() }
+fn read_chunks(edit input: Cursor) -> List<(u16, Chunk)> {
+  tested claim if succeeds { result.size <= u32.max_value() }
 
-  var chunks = List<Chunk>()
+  var chunks = List<(u16, Chunk)>()
   count = input.le32()
   for _ in 0..count {
     position = input.position()
     key = input.le16()
-    if chunks.last() is some(last) and key <= last.key { fail Malformed.bad_chunk(position) }
+    if chunks.last() is some((last, _)) and key <= last { fail Malformed.bad_chunk(position) }
     form = read_form(edit input) else fail Malformed.bad_chunk(position)
-    chunks.push(Chunk.of_smallest(key, form) else fail Malformed.bad_chunk(position))
+    chunks.push((key, Chunk.of_smallest(form) else fail Malformed.bad_chunk(position)))
   }
 
   chunks
 }
 
 fn read_form(edit input: Cursor) -> Form? {
-  claim if succeeds and result is some(form) { form.fits() }
+  tested claim if succeeds and result is some(form) { form.fits() }
 
   code = input.u8()
   count = Int(input.le16())
@@ -159,7 +166,7 @@ fn read_bitmap(bytes: [u8]) -> Form? {
 }
 
 fn read_runs(bytes: [u8]) -> Form? {
-  claim if result is some(form) { form.fits() }
+  tested claim if result is some(form) { form.fits() }
 
   var runs = List<Run>(), earliest_start = 0
   runs.reserve_exact(bytes.size / 4)

@@ -11,47 +11,47 @@ const long_run = 1024
 // A chunk is always in its smallest form, so two chunks with the same points are equal part by
 // part.
 pub type Chunk {
-  pub readonly key: u16,  // The high half of each of its point numbers.
   pub readonly tally: Tally,
 
   // Sets that have a chunk in common share its memory, until one of them changes it.
   pub readonly form: Frozen<Form>,
 }
-  claim @form.value.kind() == smallest_kind(@tally)
+  tested claim @form.value.kind() == smallest_kind(@tally)
 
 // Takes a form of any kind. Returns none if it has no points.
-pub fn Chunk.of(key: u16, take form: Form) -> Chunk? {
+pub fn Chunk.of(take form: Form) -> Chunk? {
   tally = form.tally()
   if tally.points == 0 { return none }
-  Chunk { key, tally, form: Frozen.of(smallest(form, tally)) }
+  Chunk { tally, form: Frozen.of(smallest(form, tally)) }
 }
 
 // Returns none unless the form has points, and is already the smallest for them.
-pub fn Chunk.of_smallest(key: u16, take form: Form) -> Chunk? {
+pub fn Chunk.of_smallest(take form: Form) -> Chunk? {
   tally = form.tally()
   if tally.points == 0 or form.kind() != smallest_kind(tally) { return none }
-  Chunk { key, tally, form: Frozen.of(form) }
+  Chunk { tally, form: Frozen.of(form) }
 }
 
-pub fn Chunk.empty(key: u16) -> Chunk {
-  Chunk { key, tally: Tally { points: 0, runs: 0 }, form: Frozen.of(:array([])) }
+pub fn Chunk.empty() -> Chunk {
+  Chunk { tally: Tally { points: 0, runs: 0 }, form: Frozen.of(:array([])) }
 }
 
-pub fn Chunk.of_run(key: u16, run: Run) -> Chunk {
+pub fn Chunk.of_run(run: Run) -> Chunk {
   tally = Tally { points: run.size(), runs: 1 }
-  Chunk { key, tally, form: Frozen.of(smallest(:runs([run]), tally)) }
+  Chunk { tally, form: Frozen.of(smallest(:runs([run]), tally)) }
 }
 
-// Returns a full chunk for each key from `start` up to `end`. They all share one form.
-pub fn full_chunks(start: Size, end: Size) -> List<Chunk> {
-  full = Chunk.of_run(0, Run.between(0, chunk_size))
-  List.filled_by(end - start, i => Chunk { ..full, key: u16(start + i) })
-}
+pub fn Chunk.full() -> Chunk { Chunk.of_run(Run.between(0, chunk_size)) }
 
 // Adds, removes or flips a run's offsets, which may leave the chunk empty.
 pub fn Chunk.edit_run(edit self, operation: Operation, run: Run) {
+  if run.size() == chunk_size and operation is not :symmetric_difference {
+    self = if operation is :union { Chunk.full() } else { Chunk.empty() }
+    return
+  }
+
   if run.size() > long_run and @form.value is :array(_) {
-    self = @combine(operation, Chunk.of_run(@key, run)) else Chunk.empty(@key)
+    self = @combine(operation, Chunk.of_run(run)) else Chunk.empty()
     return
   }
 
@@ -79,15 +79,13 @@ pub fn has_shrunk(size_before: Size, size_after: Size) -> Bool {
 
 // Returns none if no points are left.
 pub fn Chunk.combine(self, operation: Operation, right: Chunk) -> Chunk? {
-  require @key == right.key
-
   match operation {
     :union if @is_full() => self
     :union if right.is_full() => right
     :intersection if @is_full() => right
     :intersection if right.is_full() => self
     :difference if right.is_full() => none
-    else => Chunk.of(@key, pairing.combine(operation, @form.value, right.form.value))
+    else => Chunk.of(pairing.combine(operation, @form.value, right.form.value))
   }
 }
 

@@ -1,0 +1,118 @@
+// The chunks that a set has among 32 consecutive ones. A page is what sets share, and what a rank
+// skips over.
+
+import masks
+import ./chunk { Chunk, has_shrunk }
+import ./offsets { Run, chunk_size }
+import ./operation { Operation }
+
+pub const slot_count = 32
+pub const page_size = slot_count * chunk_size
+
+// A chunk's place in its page.
+pub type Slot = Int where 0 <= it < slot_count
+
+// The start or the end of a range within a page.
+pub type PageEdge = Int where 0 <= it <= page_size
+
+pub type Page {
+  pub readonly occupied: u32 = 0,         // A bit for each slot that has a chunk.
+  pub readonly chunks: List<Chunk> = [],  // In the order of their slots. None is empty.
+  pub readonly size: u32 = 0,
+  below: [u32; slot_count] = [0; slot_count],  // How many points are in the slots before each.
+}
+
+Page is Equal
+
+pub fn Page.empty() -> Page { Page {} }
+
+pub fn Page.full() -> Page { Page.of(u32.max_value(), _ => Chunk.full()) }
+
+// Asks for the chunk in each slot whose bit is set, in rising order.
+pub inline fn Page.of<E>(slots: u32, chunk_in: fn(Slot) -> Chunk? fails E) -> Page fails E {
+  var chunks = List<Chunk>(), occupied: u32 = 0, rest = u64(slots)
+  chunks.reserve_exact(slots.count_ones())
+  while rest != 0 {
+    slot = masks.first_set_bit(rest)
+    rest = masks.clear_first_set_bit(rest)
+    chunks.push(chunk_in(slot) else continue)
+    occupied |= bit_of(slot)
+  }
+
+  chunks.shrink_to_fit()
+  var page = Page { occupied, chunks }
+  page.recount()
+  page
+}
+
+pub fn Page.has_slot(self, slot: Slot) -> Bool { @occupied & bit_of(slot) != 0 }
+
+pub inline fn Page.get(self, slot: Slot) -> read Chunk? {
+  if @has_slot(slot) { @chunks[@position_of(slot)] } else { none }
+}
+
+// Counts the chunks in earlier slots, which is also where this slot's chunk belongs.
+pub fn Page.position_of(self, slot: Slot) -> Size { (@occupied & (bit_of(slot) - 1)).count_ones() }
+
+pub inline fn Page.has(self, slot: Slot, offset: u16) -> Bool {
+  @get(slot) is some(chunk) and chunk.form.has(offset)
+}
+
+pub inline fn Page.count_below(self, slot: Slot, offset: u16) -> Size {
+  Int(@below[slot]) + if @get(slot) is some(chunk) { chunk.form.count_below(offset) } else { 0 }
+}
+
+pub fn Page.is_full(self) -> Bool { @size == page_size }
+
+pub fn Page.combine(self, operation: Operation, right: Page) -> Page {
+  slots = (@occupied & right.occupied)
+    | (if operation.keeps_left_only { @occupied } else { 0 })
+    | (if operation.keeps_right_only { right.occupied } else { 0 })
+  Page.of(slots, slot => {
+    a = @get(slot) else return copy right.get(slot)
+    b = right.get(slot) else return copy a
+    a.combine(operation, b)
+  })
+}
+
+// Adds, removes or flips a range, which may leave the page empty.
+pub fn Page.edit_range(edit self, operation: Operation, start: PageEdge, end: PageEdge) {
+  require start < end
+
+  for slot in start / chunk_size..=(end - 1) / chunk_size {
+    base = slot * chunk_size
+    @edit_chunk(slot, operation, Run.between(max(start - base, 0), min(end - base, chunk_size)))
+  }
+}
+
+simd fn Page.edit_chunk(edit self, slot: Slot, operation: Operation, run: Run) {
+  at = @position_of(slot)
+  if not @has_slot(slot) {
+    if operation is :difference { return }
+    @chunks.insert(at, Chunk.empty())
+    @occupied |= bit_of(slot)
+  }
+
+  points_before = @chunks[at].tally.points
+  @chunks[at].edit_run(operation, run)
+  change = Int(@chunks[at].tally.points) - points_before
+  @size = u32(@size + change)
+  for edit count in @below[slot + 1..] { count = u32(count + change) }
+  if @chunks[at].tally.points == 0 {
+    @chunks.remove(at)
+    @occupied ^= bit_of(slot)
+    if has_shrunk(@chunks.size + 1, @chunks.size) { @chunks.shrink_to_fit() }
+  }
+}
+
+fn Page.recount(edit self) {
+  var size = 0
+  for slot in 0..slot_count {
+    @below[slot] = u32(size)
+    if @get(slot) is some(chunk) { size += chunk.tally.points }
+  }
+
+  @size = u32(size)
+}
+
+fn bit_of(slot: Slot) -> u32 { u32(1) << slot }
