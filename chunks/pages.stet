@@ -4,6 +4,7 @@ import ./chunk { Chunk }
 import ./offsets { chunk_size }
 import ./operation { Operation }
 import ./page { Page, Slot, page_size, slot_count }
+import ./spread
 
 // Sets that have a page in common share its memory, until one of them changes it.
 pub data Entry { key: u16, page: Frozen<Page> }
@@ -49,27 +50,43 @@ pub fn of_chunks(chunks: [(u16, Chunk)]) -> List<Entry> {
   })
 }
 
-// A page that only one side has is shared with the result, and not copied.
-pub fn combine(operation: Operation, all_left: [Entry], all_right: [Entry]) -> List<Entry> {
-  var pages = List<Entry>(), left = all_left, right = all_right
-  while left.first() is some(a) and right.first() is some(b) {
-    decreases left.size + right.size
+// Where the page of a result comes from, by its position in the left set, the right or both.
+type Source = left(Size) | right(Size) | both(Size, Size)
 
-    if a.key < b.key {
-      if operation.keeps_left_only { pages.push(a) }
-      left = left[1..]
-    } else if b.key < a.key {
-      if operation.keeps_right_only { pages.push(b) }
-      right = right[1..]
+// A page that only one side has is shared with the result, and not copied.
+pub fn combine(operation: Operation, left: [Entry], right: [Entry]) -> List<Entry> {
+  sources = sources_of(operation, left, right)
+  chunks = sources.sum(source => if source is :both(i, _) { left[i].page.chunks.size } else { 0 })
+  without_gaps(spread.results(sources.size, chunks, at => match sources[at] {
+    :left(i) => some(left[i])
+    :right(j) => some(right[j])
+    :both(i, j) => combine_pair(operation, left[i], right[j])
+  }))
+}
+
+fn sources_of(operation: Operation, left: [Entry], right: [Entry]) -> List<Source> {
+  var sources = List<Source>(), i: Size = 0, j: Size = 0
+  while i < left.size or j < right.size {
+    if j == right.size or (i < left.size and left[i].key < right[j].key) {
+      if operation.keeps_left_only { sources.push(:left(i)) }
+      i += 1
+    } else if i == left.size or right[j].key < left[i].key {
+      if operation.keeps_right_only { sources.push(:right(j)) }
+      j += 1
     } else {
-      if combine_pair(operation, a, b) is some(entry) { pages.push(entry) }
-      (left, right) = (left[1..], right[1..])
+      sources.push(:both(i, j))
+      (i, j) = (i + 1, j + 1)
     }
   }
 
-  if operation.keeps_left_only { pages.extend(left) }
-  if operation.keeps_right_only { pages.extend(right) }
-  pages
+  sources
+}
+
+fn without_gaps(take results: List<Entry?>) -> List<Entry> {
+  var entries = List<Entry>()
+  entries.reserve_exact(results.count(result => result is not none))
+  for result in take results { entries.push(take result else continue) }
+  entries
 }
 
 // Returns none if no points are left.

@@ -1,0 +1,15 @@
+// Shares work among the processor's cores, where there's enough of it.
+
+import parallel
+
+// Handing out the work on fewer chunks than this can cost more than it saves.
+const chunks_worth_sharing = 64
+
+// Returns the results of the jobs numbered up to `count`, which work on `chunks` chunks in all.
+pub inline fn results<T: Owned>(count: Size, chunks: Int, job: pure fn(Int) -> T) -> List<T> {
+  if chunks < chunks_worth_sharing {
+    List.filled_by(count, at => job(at))
+  } else {
+    parallel.filled_by(count, at => job(at))
+  }
+}
