@@ -68,7 +68,7 @@ pub fn encode(entries: [Entry]) -> List<u8> {
   for entry in entries {
     pages.each_chunk(entry, (key, chunk) => {
       out.put_le16(key)
-      write_form(chunk.form.value, edit out)
+      write_form(chunk.form, edit out)
     })
   }
 
@@ -111,9 +111,9 @@ fn write_form(form: Form, edit out: List<u8>) {
       out.put_le16(u16(offsets.size))
       out.put_le16s(offsets, offset => offset)
     }
-    :bitmap(words) => {
+    :bitmap(bits) => {
       out.put_le16(word_count)
-      out.put_le64s(words, word => word)
+      out.put_le64s(bits.words, word => word)
     }
     :runs(runs) => {
       out.put_le16(u16(runs.size))
@@ -162,7 +162,7 @@ fn read_bitmap(bytes: [u8]) -> Form? {
   if bytes.size != 8 * word_count { return none }
   var words = bitmap.empty()
   for at in 0..word_count { words[at] = bytes.load_le64(8 * at) }
-  :bitmap(words)
+  Form.of_words(words)
 }
 
 fn read_runs(bytes: [u8]) -> Form? {

@@ -30,14 +30,8 @@ pub fn of_runs(runs: [Run]) -> Box<Words> {
 
 pub fn has(words: Words, offset: u16) -> Bool { words[offset / 64] & bit_of(offset) != 0 }
 
-pub simd fn count_below(words: Words, offset: u16) -> Size {
-  var count = (words[offset / 64] & (bit_of(offset) - 1)).count_ones()
-  for word in words[..offset / 64] { count += word.count_ones() }
-  count
-}
-
 // Takes all of a bitmap's words, or a window of them.
-pub simd fn tally(words: [u64]) -> Tally {
+pub inline fn tally(words: [u64]) -> Tally {
   require 1 <= words.size <= word_count
 
   var points = words[0].count_ones(), runs = run_starts(words[0], 0).count_ones()
@@ -95,7 +89,7 @@ pub simd fn apply_runs(edit words: Words, operation: Operation, right: [Run]) {
 }
 
 // Adds, removes or flips a run's offsets in place, and keeps the bitmap's tally up to date.
-pub fn edit_run(edit words: Words, edit total: Tally, operation: Operation, run: Run) {
+pub inline fn edit_run(edit words: Words, edit total: Tally, operation: Operation, run: Run) {
   start = max(run.start() - 1, 0) / 64
   end = min(run.end() / 64 + 1, word_count)
   before = tally(words[start..end])
@@ -136,12 +130,12 @@ inline fn combine_words(operation: Operation, left: u64, right: u64) -> u64 {
   }
 }
 
-fn bit_of(offset: u16) -> u64 { u64(1) << (offset % 64) }
+pub fn bit_of(offset: u16) -> u64 { u64(1) << (offset % 64) }
 
 // Moves each bit up by one place, and brings in the top bit of the previous word.
 fn shifted_up(word: u64, previous: u64) -> u64 { (word <<% 1) | (previous >> 63) }
 
-fn run_starts(word: u64, previous: u64) -> u64 { word & ~shifted_up(word, previous) }
+pub fn run_starts(word: u64, previous: u64) -> u64 { word & ~shifted_up(word, previous) }
 
 // Adds the offsets of a bitmap's set bits to a list, given how many there are. A loop over each
 // word's bits would be mispredicted at almost every word. So this writes a fixed number of offsets

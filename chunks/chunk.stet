@@ -10,35 +10,30 @@ const long_run = 1024
 
 // A chunk is always in its smallest form, so two chunks with the same points are equal part by
 // part.
-pub type Chunk {
-  pub readonly tally: Tally,
-
-  // Sets that have a chunk in common share its memory, until one of them changes it.
-  pub readonly form: Frozen<Form>,
-}
-  tested claim @form.value.kind() == smallest_kind(@tally)
+pub type Chunk { pub readonly tally: Tally, pub readonly form: Form }
+  tested claim @form.kind() == smallest_kind(@tally)
 
 // Takes a form of any kind. Returns none if it has no points.
 pub fn Chunk.of(take form: Form) -> Chunk? {
   tally = form.tally()
   if tally.points == 0 { return none }
-  Chunk { tally, form: Frozen.of(smallest(form, tally)) }
+  Chunk { tally, form: smallest(form, tally) }
 }
 
 // Returns none unless the form has points, and is already the smallest for them.
 pub fn Chunk.of_smallest(take form: Form) -> Chunk? {
   tally = form.tally()
   if tally.points == 0 or form.kind() != smallest_kind(tally) { return none }
-  Chunk { tally, form: Frozen.of(form) }
+  Chunk { tally, form }
 }
 
 pub fn Chunk.empty() -> Chunk {
-  Chunk { tally: Tally { points: 0, runs: 0 }, form: Frozen.of(:array([])) }
+  Chunk { tally: Tally { points: 0, runs: 0 }, form: :array([]) }
 }
 
 pub fn Chunk.of_run(run: Run) -> Chunk {
   tally = Tally { points: run.size(), runs: 1 }
-  Chunk { tally, form: Frozen.of(smallest(:runs([run]), tally)) }
+  Chunk { tally, form: smallest(:runs([run]), tally) }
 }
 
 pub fn Chunk.full() -> Chunk { Chunk.of_run(Run.between(0, chunk_size)) }
@@ -50,25 +45,20 @@ pub fn Chunk.edit_run(edit self, operation: Operation, run: Run) {
     return
   }
 
-  if run.size() > long_run and @form.value is :array(_) {
+  if run.size() > long_run and @form is :array(_) {
     self = @combine(operation, Chunk.of_run(run)) else Chunk.empty()
     return
   }
 
-  var tally = @tally
   bytes_before = @data_size()
-  @form.edit_value(form => {
-    form.edit_run(edit tally, operation, run)
-    kind = smallest_kind(tally)
-    if kind != form.kind() {
-      form = form.converted(kind)
-      form.release_spare_room()
-    } else if has_shrunk(bytes_before, kind.bytes_for(tally)) {
-      form.release_spare_room()
-    }
-  })
-
-  @tally = tally
+  @form.edit_run(edit @tally, operation, run)
+  kind = smallest_kind(@tally)
+  if kind != @form.kind() {
+    @form = @form.converted(kind)
+    @form.release_spare_room()
+  } else if has_shrunk(bytes_before, kind.bytes_for(@tally)) {
+    @form.release_spare_room()
+  }
 }
 
 // Whether a list should give back its spare room. Doing that whenever its size falls below a power
@@ -85,7 +75,7 @@ pub fn Chunk.combine(self, operation: Operation, right: Chunk) -> Chunk? {
     :intersection if @is_full() => right
     :intersection if right.is_full() => self
     :difference if right.is_full() => none
-    else => Chunk.of(pairing.combine(operation, @form.value, right.form.value))
+    else => Chunk.of(pairing.combine(operation, @form, right.form))
   }
 }
 

@@ -2,13 +2,18 @@
 
 import ./array
 import ./bitmap { Words }
+import ./indexed { Indexed }
 import ./offsets { Run, Tally, chunk_size }
 import ./operation { Operation }
 import ./runs
 
 pub type Kind = array | bitmap | runs
 
-pub type Form = array(List<u16>) | bitmap(Box<Words>) | runs(List<Run>)
+// Sets that have a bitmap in common share its memory, until one of them changes it. A list is
+// small enough to copy.
+pub type Form = array(List<u16>) | bitmap(Frozen<Indexed>) | runs(List<Run>)
+
+pub fn Form.of_words(take words: Box<Words>) -> Form { :bitmap(Frozen.of(Indexed.of(words))) }
 
 // The bytes that points with this tally would take in one kind of form.
 pub fn Kind.bytes_for(self, tally: Tally) -> Size {
@@ -54,23 +59,23 @@ pub spec fn Form.fits(self) -> Bool {
 pub fn Form.tally(self) -> Tally {
   match self {
     :array(offsets) => array.tally(offsets)
-    :bitmap(words) => bitmap.tally(words)
+    :bitmap(bits) => bits.tally
     :runs(list) => runs.tally(list)
   }
 }
 
-pub fn Form.has(self, offset: u16) -> Bool {
+pub inline fn Form.has(self, offset: u16) -> Bool {
   match self {
     :array(offsets) => array.has(offsets, offset)
-    :bitmap(words) => bitmap.has(words, offset)
+    :bitmap(bits) => bitmap.has(bits.words, offset)
     :runs(list) => runs.has(list, offset)
   }
 }
 
-pub fn Form.count_below(self, offset: u16) -> Size {
+pub inline fn Form.count_below(self, offset: u16) -> Size {
   match self {
     :array(offsets) => array.count_below(offsets, offset)
-    :bitmap(words) => bitmap.count_below(words, offset)
+    :bitmap(bits) => bits.count_below(offset)
     :runs(list) => runs.count_below(list, offset)
   }
 }
@@ -79,7 +84,7 @@ pub fn Form.count_below(self, offset: u16) -> Size {
 pub fn Form.append_offsets(self, edit out: List<u16>) {
   match self {
     :array(offsets) => out.extend(offsets)
-    :bitmap(words) => bitmap.append_offsets(words, edit out)
+    :bitmap(bits) => bitmap.append_offsets(bits.words, edit out)
     :runs(list) => runs.append_offsets(list, edit out)
   }
 }
@@ -87,10 +92,10 @@ pub fn Form.append_offsets(self, edit out: List<u16>) {
 // Returns the same points in the given kind of form.
 pub fn Form.converted(self, kind: Kind) -> Form {
   match (self, kind) {
-    (:array(offsets), :bitmap) => :bitmap(bitmap.of_offsets(offsets))
+    (:array(offsets), :bitmap) => Form.of_words(bitmap.of_offsets(offsets))
     (:array(offsets), :runs) => :runs(array.to_runs(offsets))
-    (:bitmap(words), :runs) => :runs(bitmap.to_runs(words))
-    (:runs(list), :bitmap) => :bitmap(bitmap.of_runs(list))
+    (:bitmap(bits), :runs) => :runs(bitmap.to_runs(bits.words))
+    (:runs(list), :bitmap) => Form.of_words(bitmap.of_runs(list))
     (_, :array) => {
       var offsets = List<u16>()
       @append_offsets(edit offsets)
@@ -106,7 +111,10 @@ pub fn Form.edit_run(edit self, edit tally: Tally, operation: Operation, run: Ru
 
   match edit self {
     :array(offsets) => array.edit_run(edit offsets, edit tally, operation, run)
-    :bitmap(words) => bitmap.edit_run(edit words, edit tally, operation, run)
+    :bitmap(bits) => {
+      bits.edit_value(unshared => unshared.edit_run(operation, run))
+      tally = bits.tally
+    }
     :runs(list) => runs.edit_run(edit list, edit tally, operation, run)
   }
 }

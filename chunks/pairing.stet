@@ -30,13 +30,13 @@ const long_sweep = 1024
 pub fn combine(operation: Operation, left: Form, right: Form) -> Form {
   match (left, right) {
     (:array(a), :array(b)) => array_with_array(operation, a, b)
-    (:array(a), :bitmap(b)) => array_with_bitmap(operation, a, b)
+    (:array(a), :bitmap(b)) => array_with_bitmap(operation, a, b.words)
     (:array(a), :runs(b)) => array_with_runs(operation, a, b)
-    (:bitmap(a), :array(b)) => bitmap_with_array(operation, a, b)
-    (:bitmap(a), :bitmap(b)) => bitmap_with_bitmap(operation, a, b)
-    (:bitmap(a), :runs(b)) => bitmap_with_runs(operation, a, b)
+    (:bitmap(a), :array(b)) => bitmap_with_array(operation, a.words, b)
+    (:bitmap(a), :bitmap(b)) => bitmap_with_bitmap(operation, a.words, b.words)
+    (:bitmap(a), :runs(b)) => bitmap_with_runs(operation, a.words, b)
     (:runs(a), :array(b)) => runs_with_array(operation, a, b)
-    (:runs(a), :bitmap(b)) => runs_with_bitmap(operation, a, b)
+    (:runs(a), :bitmap(b)) => runs_with_bitmap(operation, a, b.words)
     (:runs(a), :runs(b)) => runs_with_runs(operation, a, b)
   }
 }
@@ -71,17 +71,17 @@ fn bitmap_with_array(operation: Operation, left: Box<Words>, right: [u16]) -> Fo
   if operation is :intersection { return :array(bitmap.filter(left, right, true)) }
   var words = copy left
   bitmap.apply_offsets(edit words, operation, right)
-  :bitmap(words)
+  Form.of_words(words)
 }
 
 fn bitmap_with_bitmap(operation: Operation, take left: Box<Words>, right: Words) -> Form {
   bitmap.apply(edit left, operation, right)
-  :bitmap(left)
+  Form.of_words(left)
 }
 
 fn bitmap_with_runs(operation: Operation, take left: Box<Words>, right: [Run]) -> Form {
   bitmap.apply_runs(edit left, operation, right)
-  :bitmap(left)
+  Form.of_words(left)
 }
 
 fn runs_with_array(operation: Operation, left: [Run], right: [u16]) -> Form {

@@ -77,6 +77,6 @@ pub fn plain_form(offsets: [u16], kind: Kind) -> Form {
   match kind {
     :array => :array(offsets)
     :runs => :runs(plain_runs(offsets))
-    :bitmap => :bitmap(Box.of(plain_words(offsets)))
+    :bitmap => Form.of_words(Box.of(plain_words(offsets)))
   }
 }
