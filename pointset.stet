@@ -1,7 +1,8 @@
 // A compressed set of point numbers, for the selections and layers of a large scan.
 //
 // The numbers are divided into chunks of 65,536. Each chunk that has any points is stored as a
-// sorted array, a bitmap or a list of runs, whichever is smallest. Chunks are grouped into pages.
+// sorted array, a bitmap or a list of runs, whichever suits its points. Chunks are grouped into
+// pages.
 
 pub module
 

@@ -1,4 +1,5 @@
 import random
+import ./chunks/form { most_offsets, most_runs }
 import ./plain/bitmap { PlainBitmap }
 import ./tests/layers { Layer, Texture, limit }
 
@@ -117,8 +118,8 @@ test "adding and removing say whether they changed anything" {
 }
 
 test "one point can change a chunk from any form to any other" {
-  var dots = PointSet.of(List.filled_by(4096, i => u32(2 * i)))
-  var stripes = PointSet.of(List.filled_by(3 * 2047, i => u32(i / 3 * 4 + i % 3)))
+  var dots = PointSet.of(List.filled_by(most_offsets, i => u32(2 * i)))
+  var stripes = PointSet.of(List.filled_by(7 * most_runs, i => u32(i / 7 * 8 + i % 7)))
   var pair = PointSet.of([9998, 9999])
   expect dots.kinds() + stripes.kinds() + pair.kinds() == ["array", "runs", "array"]
   expect dots.add(10_000) and stripes.add(10_000) and pair.add(10_000)

@@ -19,7 +19,7 @@ import crc
 import cursor { Cursor }
 import ./chunks/bitmap { word_count }
 import ./chunks/chunk { Chunk }
-import ./chunks/form { Form, Kind }
+import ./chunks/form { Form, Kind, smallest_kind }
 import ./chunks/offsets { Run, chunk_size }
 import ./chunks/pages { Entry }
 
@@ -56,7 +56,9 @@ pub fn encoded_size(entries: [Entry]) -> Size {
 }
 
 fn page_bytes(entry: Entry) -> Size {
-  entry.page.chunks.sum(chunk => chunk_header_size + chunk.data_size())
+  entry.page.chunks.sum(
+    chunk => chunk_header_size + smallest_kind(chunk.tally).bytes_for(chunk.tally)
+  )
 }
 
 pub fn encode(entries: [Entry]) -> List<u8> {
@@ -68,7 +70,12 @@ pub fn encode(entries: [Entry]) -> List<u8> {
   for entry in entries {
     pages.each_chunk(entry, (key, chunk) => {
       out.put_le16(key)
-      write_form(chunk.form, edit out)
+      kind = smallest_kind(chunk.tally)
+      if kind == chunk.form.kind() {
+        write_form(chunk.form, edit out)
+      } else {
+        write_form(chunk.form.converted(kind), edit out)
+      }
     })
   }
 
@@ -133,7 +140,8 @@ fn read_chunks(edit input: Cursor) -> List<(u16, Chunk)> {
     key = input.le16()
     if chunks.last() is some((last, _)) and key <= last { fail Malformed.bad_chunk(position) }
     form = read_form(edit input) else fail Malformed.bad_chunk(position)
-    chunks.push((key, Chunk.of_smallest(form) else fail Malformed.bad_chunk(position)))
+    if form.kind() != smallest_kind(form.tally()) { fail Malformed.bad_chunk(position) }
+    chunks.push((key, Chunk.of(form) else fail Malformed.bad_chunk(position)))
   }
 
   chunks

@@ -1,6 +1,6 @@
 // The points that a set has among 65,536 consecutive point numbers.
 
-import ./form { Form, smallest_kind }
+import ./form { Form, working_kind }
 import ./offsets { Run, Tally, chunk_size }
 import ./operation { Operation }
 import ./pairing
@@ -8,23 +8,16 @@ import ./pairing
 // Writing out a longer run's offsets in an array costs more than making a new chunk does.
 const long_run = 1024
 
-// A chunk is always in its smallest form, so two chunks with the same points are equal part by
+// A chunk's form depends only on its points, so two chunks with the same points are equal part by
 // part.
 pub type Chunk { pub readonly tally: Tally, pub readonly form: Form }
-  tested claim @form.kind() == smallest_kind(@tally)
+  tested claim @form.kind() == working_kind(@tally)
 
 // Takes a form of any kind. Returns none if it has no points.
 pub fn Chunk.of(take form: Form) -> Chunk? {
   tally = form.tally()
   if tally.points == 0 { return none }
-  Chunk { tally, form: smallest(form, tally) }
-}
-
-// Returns none unless the form has points, and is already the smallest for them.
-pub fn Chunk.of_smallest(take form: Form) -> Chunk? {
-  tally = form.tally()
-  if tally.points == 0 or form.kind() != smallest_kind(tally) { return none }
-  Chunk { tally, form }
+  Chunk { tally, form: working_form(form, tally) }
 }
 
 pub fn Chunk.empty() -> Chunk {
@@ -33,7 +26,7 @@ pub fn Chunk.empty() -> Chunk {
 
 pub fn Chunk.of_run(run: Run) -> Chunk {
   tally = Tally { points: run.size(), runs: 1 }
-  Chunk { tally, form: smallest(:runs([run]), tally) }
+  Chunk { tally, form: working_form(:runs([run]), tally) }
 }
 
 pub fn Chunk.full() -> Chunk { Chunk.of_run(Run.between(0, chunk_size)) }
@@ -50,9 +43,9 @@ pub fn Chunk.edit_run(edit self, operation: Operation, run: Run) {
     return
   }
 
-  bytes_before = @data_size()
+  bytes_before = @form.kind().bytes_for(@tally)
   @form.edit_run(edit @tally, operation, run)
-  kind = smallest_kind(@tally)
+  kind = working_kind(@tally)
   if kind != @form.kind() {
     @form = @form.converted(kind)
     @form.release_spare_room()
@@ -79,13 +72,10 @@ pub fn Chunk.combine(self, operation: Operation, right: Chunk) -> Chunk? {
   }
 }
 
-// The bytes that its offsets, words or runs take.
-pub fn Chunk.data_size(self) -> Size { smallest_kind(@tally).bytes_for(@tally) }
-
 fn Chunk.is_full(self) -> Bool { @tally.points == chunk_size }
 
-fn smallest(take form: Form, tally: Tally) -> Form {
-  kind = smallest_kind(tally)
+fn working_form(take form: Form, tally: Tally) -> Form {
+  kind = working_kind(tally)
   var best = if form.kind() == kind { form } else { form.converted(kind) }
   best.release_spare_room()
   best

@@ -24,7 +24,26 @@ pub fn Kind.bytes_for(self, tally: Tally) -> Size {
   }
 }
 
-// A tie goes to an array, and then to a bitmap.
+// A list that's longer than these is smaller than a bitmap, but much slower to work on.
+pub const most_offsets = 1024
+pub const most_runs = 256
+
+// The kind of form that a chunk has in memory.
+pub fn working_kind(tally: Tally) -> Kind {
+  // A list never gets long, and a bitmap is never spent on a few points or a few runs.
+  claim match result {
+    :array => tally.points <= 1024
+    :bitmap => tally.points > 1024 and tally.runs > 256
+    :runs => tally.runs <= 256
+  }
+
+  claim every kind: Kind { result.bytes_for(tally) <= 8 * kind.bytes_for(tally) }
+
+  if tally.runs <= most_runs and 2 * tally.runs < tally.points { return :runs }
+  if tally.points <= most_offsets { :array } else { :bitmap }
+}
+
+// The kind of form that a chunk is saved in. A tie goes to an array, and then to a bitmap.
 pub fn smallest_kind(tally: Tally) -> Kind {
   claim every kind: Kind { result.bytes_for(tally) <= kind.bytes_for(tally) }
 

@@ -1,12 +1,24 @@
 // Made-up layers over three chunks, for comparing a PointSet with a plain bitmap.
 
 import random
+import ../chunks/form { most_offsets, most_runs }
 import ../plain/bitmap { PlainBitmap }
 
 pub const limit = 3 * 65_536
 
-// What one chunk of a layer looks like. The last two are a few points from a change of form.
-pub type Texture = empty | full | dust | scatter | noise | patches | most_dots | most_stripes
+// What one chunk of a layer looks like. The last four are a few points from a change of form, in
+// memory or when it's saved.
+pub type Texture =
+  | empty
+  | full
+  | dust
+  | scatter
+  | noise
+  | patches
+  | most_dots
+  | most_stripes
+  | most_saved_dots
+  | most_saved_stripes
 
 pub data Layer { textures: [Texture; 3], seed: u16 }
 
@@ -18,11 +30,13 @@ pub fn Layer.plain(self) -> PlainBitmap {
       :empty => (0, 1, 1)
       :full => (1, 65_536, 1)
       :dust => (5, 1, 20_000)
-      :scatter => (3000, 1, 40)
+      :scatter => (600, 1, 200)
       :noise => (5000, 3, 20)
       :patches => (60, 300, 1800)
-      :most_dots => (4094 + rng.below(5), 1, 10)
-      :most_stripes => (2045 + rng.below(5), 4, 10)
+      :most_dots => (most_offsets - 2 + rng.below(5), 1, 10)
+      :most_stripes => (most_runs - 2 + rng.below(5), 7, 10)
+      :most_saved_dots => (4094 + rng.below(5), 1, 10)
+      :most_saved_stripes => (2045 + rng.below(5), 4, 10)
     }
 
     var start = key * 65_536 + rng.below(2) * (gap - 1)
