@@ -6,9 +6,10 @@
 
 pub module
 
+import hint
 import sorted/numbers
 import ./chunks/chunk { Chunk, has_shrunk }
-import ./chunks/offsets { chunk_size }
+import ./chunks/offsets { Count, chunk_size }
 import ./chunks/operation { Operation }
 import ./chunks/page { Page, page_size, slot_count }
 import ./chunks/pages { Entry, key_of, offset_of, slot_of }
@@ -141,7 +142,7 @@ pub fn PointSet.points(self, start: u32 = 0) -> Points {
     points.slot = slot_of(start)
     if entry.page.has_slot(slot_of(start)) {
       points.unpack_next_chunk()
-      points.at = points.offsets.partition_point(offset => offset < offset_of(start))
+      points.at = points.offsets[..points.end].partition_point(offset => offset < offset_of(start))
     }
   }
 
@@ -155,23 +156,35 @@ pub type Points {
   base: u32 = 0,   // The point number that the offsets count from.
   offsets: List<u16> = [],
   at: Size = 0,
-}
+  end: Count = 0,  // Any items after this are left over from earlier chunks.
+} where end <= offsets.size
 
 pub Points is Iterator {
   fn next(edit self) -> u32? {
-    if @at == @offsets.size and not @unpack_next_chunk() { return none }
-    @at += 1
-    @base | u32(@offsets[@at - 1])
+    // With the usual case first and on its own, a caller's loop is twice as fast.
+    if @at < @end {
+      point = @base | u32(@offsets[@at])
+      @at += 1
+      return point
+    }
+
+    if not @unpack_next_chunk() { return none }
+    @at = 1
+    @base | u32(@offsets[0])
   }
 }
 
 // Returns false if there are no more.
 fn Points.unpack_next_chunk(edit self) -> ignorable Bool {
+  hint.no_inline()
   while @rest.first() is some(entry) {
     for slot in @slot..slot_count {
       chunk = entry.page.get(slot) else continue
-      @offsets.clear()
-      chunk.form.append_offsets(edit @offsets)
+      @end = 0
+      var offsets = @offsets.take()
+      chunk.form.write_offsets(chunk.tally.points, edit offsets)
+      @offsets = offsets
+      @end = chunk.tally.points
       (@slot, @base, @at) = (slot + 1, u32(Int(entry.key) * page_size + slot * chunk_size), 0)
       return true
     }

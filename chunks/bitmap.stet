@@ -1,15 +1,14 @@
 // The form for dense, broken selections: one bit for each offset, lowest first.
 
-import masks
-import ./offsets { Edge, Run, Tally, chunk_size }
+import ./offsets { Count, Edge, Run, Tally, chunk_size }
 import ./operation { Operation }
+import ./unpack
 
 pub const word_count = chunk_size / 64
 
 pub type Words = [u64; word_count]
 
 const all_bits = u64.max_value()
-const bits_at_once = 6
 
 pub fn empty() -> Box<Words> { Box.of([u64(0); word_count]) }
 
@@ -43,25 +42,21 @@ pub inline fn tally(words: [u64]) -> Tally {
   Tally { points, runs }
 }
 
-pub simd fn append_offsets(words: Words, edit out: List<u16>) {
-  var count = 0
-  for word in words { count += word.count_ones() }
-  append_bits(count, at => words[at], edit out)
-}
-
-pub simd fn to_runs(words: Words) -> List<Run> {
+pub simd fn to_runs(words: Words, run_count: Count) -> List<Run> {
   // The bits that differ from the one before are the starts and ends of runs, in turn. A run that
   // reaches the end of the chunk has no such bit to end it.
-  run_count = tally(words).runs
-  var edges = List<u16>()
-  append_bits(
-    2 * run_count - Int(words[word_count - 1] >> 63),
-    at => words[at] ^ shifted_up(words[at], if at == 0 { 0 } else { words[at - 1] }),
-    edit edges,
-  )
+  var changes = [u64(0); word_count]
+  changes[0] = words[0] ^ shifted_up(words[0], 0)
+  for at in 1..word_count {
+    changes[at] = words[at] ^ shifted_up(words[at], words[at - 1])
+  }
+
+  edge_count = 2 * run_count - Int(words[word_count - 1] >> 63)
+  var edges = List.filled(edge_count + unpack.overrun, u16(0))
+  unpack.write_offsets(changes, edge_count, edit edges)
 
   // So it's given 65,536 as its end, which wraps to 0, and back again when 1 is subtracted.
-  edges.push(0)
+  edges[edge_count] = 0
   List.filled_by(run_count, at => Run { first: edges[2 * at], last: edges[2 * at + 1] -% 1 })
 }
 
@@ -136,30 +131,6 @@ pub fn bit_of(offset: u16) -> u64 { u64(1) << (offset % 64) }
 fn shifted_up(word: u64, previous: u64) -> u64 { (word <<% 1) | (previous >> 63) }
 
 pub fn run_starts(word: u64, previous: u64) -> u64 { word & ~shifted_up(word, previous) }
-
-// Adds the offsets of a bitmap's set bits to a list, given how many there are. A loop over each
-// word's bits would be mispredicted at almost every word. So this writes a fixed number of offsets
-// at a time, and the next word's overwrite any that were too many.
-inline fn append_bits(count: Size, word_at: fn(Int) -> u64, edit out: List<u16>) {
-  var end = out.size
-  out.grow_by(count + bits_at_once, 0)
-  for at in 0..word_count {
-    var left = word_at(at), next = end
-    end += left.count_ones()
-    loop {
-      edit group = out[next..next + bits_at_once]
-      for i in 0..bits_at_once {
-        group[i] = u16.wrap(at * 64 + masks.first_set_bit(left))
-        left = masks.clear_first_set_bit(left)
-      }
-
-      if left == 0 { break }
-      next += bits_at_once
-    }
-  }
-
-  out.truncate(end)
-}
 
 // Calls visit with the position of each word that a run reaches, and the run's bits in that word.
 inline fn each_word(run: Run, visit: fn(Int, u64)) {

@@ -24,5 +24,5 @@ test "a bitmap filters an array" (a: Stretches, b: Stretches) {
 test "inverting a bitmap flips every bit" {
   var words = plain_words([0, 65_535])
   invert(edit words)
-  expect to_runs(words) == [Run { first: 1, last: 65_534 }]
+  expect to_runs(words, 1) == [Run { first: 1, last: 65_534 }]
 }

@@ -3,9 +3,10 @@
 import ./array
 import ./bitmap { Words }
 import ./indexed { Indexed }
-import ./offsets { Run, Tally, chunk_size }
+import ./offsets { Count, Run, Tally, chunk_size }
 import ./operation { Operation }
 import ./runs
+import ./unpack
 
 pub type Kind = array | bitmap | runs
 
@@ -99,12 +100,16 @@ pub inline fn Form.count_below(self, offset: u16) -> Size {
   }
 }
 
-// Adds the offsets to the end of a list, in rising order.
-pub fn Form.append_offsets(self, edit out: List<u16>) {
+// Writes the offsets at the start of a buffer, in rising order. The buffer grows if it has to, and
+// never shrinks, so that it needn't be cleared when it's used again.
+pub fn Form.write_offsets(self, points: Count, edit out: List<u16>) {
+  claim out.size >= points
+
+  out.grow_to(points + unpack.overrun, 0)
   match self {
-    :array(offsets) => out.extend(offsets)
-    :bitmap(bits) => bitmap.append_offsets(bits.words, edit out)
-    :runs(list) => runs.append_offsets(list, edit out)
+    :array(offsets) => out[..points].copy_from(offsets)
+    :bitmap(bits) => unpack.write_offsets(bits.words, points, edit out)
+    :runs(list) => runs.write_offsets(list, edit out)
   }
 }
 
@@ -113,11 +118,13 @@ pub fn Form.converted(self, kind: Kind) -> Form {
   match (self, kind) {
     (:array(offsets), :bitmap) => Form.of_words(bitmap.of_offsets(offsets))
     (:array(offsets), :runs) => :runs(array.to_runs(offsets))
-    (:bitmap(bits), :runs) => :runs(bitmap.to_runs(bits.words))
+    (:bitmap(bits), :runs) => :runs(bitmap.to_runs(bits.words, bits.tally.runs))
     (:runs(list), :bitmap) => Form.of_words(bitmap.of_runs(list))
     (_, :array) => {
       var offsets = List<u16>()
-      @append_offsets(edit offsets)
+      points = @tally().points
+      @write_offsets(points, edit offsets)
+      offsets.truncate(points)
       :array(offsets)
     }
     (:bitmap(_), :bitmap) | (:runs(_), :runs) => self

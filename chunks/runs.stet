@@ -22,9 +22,17 @@ pub fn tally(runs: [Run]) -> Tally {
   Tally { points: runs.sum(run => run.size()), runs: runs.size }
 }
 
-pub simd fn append_offsets(runs: [Run], edit out: List<u16>) {
+// Writes a row of offsets at a time, so it may write over some items past the last of them.
+pub simd fn write_offsets(runs: [Run], edit out: [u16]) {
+  var end: Size = 0
   for run in runs {
-    for offset in run.start()..run.end() { out.push(u16(offset)) }
+    for done in 0..run.size() by 32 {
+      edit row = out[end + done..end + done + 32]
+      first = u16(run.start() + done)
+      for k in 0..32 { row[k] = first +% u16(k) }  // Only those past the run's end can wrap.
+    }
+
+    end += run.size()
   }
 }
 
