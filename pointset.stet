@@ -7,8 +7,8 @@
 pub module
 
 import hint
-import sorted/numbers
 import ./chunks/chunk { Chunk, has_shrunk }
+import ./chunks/gather
 import ./chunks/offsets { Count, chunk_size }
 import ./chunks/operation { Operation }
 import ./chunks/page { Page, page_size, slot_count }
@@ -37,12 +37,7 @@ PointSet is Equal
 pub fn PointSet.new() -> PointSet { PointSet { pages: [], below: [], size: 0 } }
 
 // Makes a set from points in any order, which may repeat.
-pub fn PointSet.of(points: [u32]) -> PointSet {
-  if points.is_sorted() { return of_sorted(points) }
-  var in_order = copy points
-  numbers.sort_u32s(edit in_order)
-  of_sorted(in_order)
-}
+pub fn PointSet.of(points: [u32]) -> PointSet { of_pages(gather.pages_of(points)) }
 
 // Makes a set of every point from `start` up to `end`, which is left out.
 pub fn PointSet.of_range(start: Bound, end: Bound) -> PointSet {
@@ -255,20 +250,4 @@ fn of_pages(take entries: List<Entry>) -> PointSet {
 
   entries.shrink_to_fit()
   PointSet { pages: entries, below, size }
-}
-
-fn of_sorted(points: [u32]) -> PointSet {
-  var chunks = List<(u16, Chunk)>(), rest = points
-  while rest.first() is some(first) {
-    decreases rest.size
-
-    high = first / chunk_size
-    count = 1 + rest[1..].partition_point(point => point / chunk_size == high)
-    var offsets = rest[..count].map(offset_of)
-    offsets.dedup()
-    if Chunk.of(:array(offsets)) is some(chunk) { chunks.push((u16(high), chunk)) }
-    rest = rest[count..]
-  }
-
-  of_pages(pages.of_chunks(chunks))
 }

@@ -333,3 +333,34 @@ test "edits, operations and ranks agree across pages" (left: FarRanges, right: F
   check_stretches(a, plain_a, bounds)
   check_stretches(b, plain_b, bounds)
 }
+
+// The sizes are on each side of those at which a list is gathered in another way.
+test "a list gives the same set in any order" {
+  set_time_limit(120s)
+  var rng = random.new(1), plain = PlainBitmap.new(3 * page_size)
+  span = each(100, chunk_size, 3 * page_size)
+  var points = List.filled_by(each(2, 64, 65, 200, 3000, 70_000), _ => u32(rng.below(span)))
+  for point in points { plain.put(point, true) }
+  set = PointSet.of(points)
+  check_same(set, plain)
+  points.sort()
+  expect PointSet.of(points) == set
+
+  // A list that's nearly in order can look sorted to a binary search.
+  for _ in 0..3 {
+    var nearly = copy points
+    nearly.swap(rng.below(points.size), rng.below(points.size))
+    expect PointSet.of(nearly) == set
+  }
+
+  points.reverse()
+  expect PointSet.of(points) == set
+}
+
+type Pick = Int where 0 <= it < 7
+
+test "a few points at the edges of chunks and pages can come in any order" (picks: List<Pick>) {
+  places = [0, 1, chunk_size, page_size - 1, page_size, 2 * page_size, point_limit - 1]
+  points = picks.map(pick => u32(places[pick]))
+  expect PointSet.of(points).points().list() == Set.of(points).keys().sorted()
+}

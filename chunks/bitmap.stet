@@ -14,7 +14,7 @@ pub fn empty() -> Box<Words> { Box.of([u64(0); word_count]) }
 
 pub fn of_offsets(offsets: [u16]) -> Box<Words> {
   var words = empty()
-  for offset in offsets { words[offset / 64] |= bit_of(offset) }
+  for offset in offsets { add(edit words, offset) }
   words
 }
 
@@ -26,6 +26,8 @@ pub fn of_runs(runs: [Run]) -> Box<Words> {
 
   words
 }
+
+pub fn add(edit words: Words, offset: u16) { words[offset / 64] |= bit_of(offset) }
 
 pub fn has(words: Words, offset: u16) -> Bool { words[offset / 64] & bit_of(offset) != 0 }
 

@@ -18,8 +18,8 @@ pub type PageEdge = Int where 0 <= it <= page_size
 pub type Page {
   pub readonly occupied: u32 = 0,         // A bit for each slot that has a chunk.
   pub readonly chunks: List<Chunk> = [],  // In the order of their slots. None is empty.
-  pub readonly size: u32 = 0,
-  below: [u32; slot_count] = [0; slot_count],  // How many points are in the slots before each.
+  pub readonly size: PageEdge = 0,
+  below: [i32; slot_count] = [0; slot_count],  // How many points are in the slots before each.
 }
 
 Page is Equal
@@ -30,20 +30,28 @@ pub fn Page.full() -> Page { Page.of(u32.max_value(), _ => Chunk.full()) }
 
 // Asks for the chunk in each slot whose bit is set, in rising order.
 pub inline fn Page.of<E>(slots: u32, chunk_in: fn(Slot) -> Chunk? fails E) -> Page fails E {
-  var chunks = List<Chunk>(), occupied: u32 = 0, rest = u64(slots)
-  chunks.reserve_exact(slots.count_ones())
+  var page = Page.empty(), rest = u64(slots)
+  page.chunks.reserve_exact(slots.count_ones())
   while rest != 0 {
     slot = masks.first_set_bit(rest)
     rest = masks.clear_first_set_bit(rest)
-    chunks.push(chunk_in(slot) else continue)
-    occupied |= bit_of(slot)
+    page.push(slot, chunk_in(slot) else continue)
   }
 
-  chunks.shrink_to_fit()
-  var page = Page { occupied, chunks }
-  page.recount()
+  page.release_spare_room()
   page
 }
+
+// Adds a chunk that has points, after all of the others.
+pub simd fn Page.push(edit self, slot: Slot, take chunk: Chunk) {
+  require @occupied >> slot == 0
+
+  @count_change(slot, chunk.tally.points)
+  @chunks.push(chunk)
+  @occupied |= bit_of(slot)
+}
+
+pub fn Page.release_spare_room(edit self) { @chunks.shrink_to_fit() }
 
 pub fn Page.has_slot(self, slot: Slot) -> Bool { @occupied & bit_of(slot) != 0 }
 
@@ -95,9 +103,7 @@ simd fn Page.edit_chunk(edit self, slot: Slot, operation: Operation, run: Run) {
 
   points_before = @chunks[at].tally.points
   @chunks[at].edit_run(operation, run)
-  change = Int(@chunks[at].tally.points) - points_before
-  @size = u32(@size + change)
-  for edit count in @below[slot + 1..] { count = u32(count + change) }
+  @count_change(slot, @chunks[at].tally.points - points_before)
   if @chunks[at].tally.points == 0 {
     @chunks.remove(at)
     @occupied ^= bit_of(slot)
@@ -105,14 +111,14 @@ simd fn Page.edit_chunk(edit self, slot: Slot, operation: Operation, run: Run) {
   }
 }
 
-fn Page.recount(edit self) {
-  var size = 0
-  for slot in 0..slot_count {
-    @below[slot] = u32(size)
-    if @get(slot) is some(chunk) { size += chunk.tally.points }
-  }
+// Goes through every slot, since that's a few vector instructions and no branch.
+inline fn Page.count_change(edit self, slot: Slot, change: Int) {
+  require -chunk_size <= change <= chunk_size
 
-  @size = u32(size)
+  @size += change
+  for later in 0..slot_count {
+    @below[later] += if later > slot { i32(change) } else { 0 }
+  }
 }
 
 fn bit_of(slot: Slot) -> u32 { u32(1) << slot }

@@ -9,6 +9,11 @@ import ./spread
 // Sets that have a page in common share its memory, until one of them changes it.
 pub data Entry { key: u16, page: Frozen<Page> }
 
+// Returns none if the page has no points.
+pub fn Entry.of(key: u16, take page: Page) -> Entry? {
+  if page.size == 0 { none } else { Entry { key, page: Frozen.of(page) } }
+}
+
 pub fn key_of(point: u32) -> u16 { u16(point / page_size) }
 
 pub fn slot_of(point: u32) -> Slot { Int(point / chunk_size % slot_count) }
@@ -82,7 +87,7 @@ fn sources_of(operation: Operation, left: [Entry], right: [Entry]) -> List<Sourc
   sources
 }
 
-fn without_gaps(take results: List<Entry?>) -> List<Entry> {
+pub fn without_gaps(take results: List<Entry?>) -> List<Entry> {
   var entries = List<Entry>()
   entries.reserve_exact(results.count(result => result is not none))
   for result in take results { entries.push(take result else continue) }
@@ -97,9 +102,6 @@ fn combine_pair(operation: Operation, left: Entry, right: Entry) -> Entry? {
     :intersection if left.page.is_full() => right
     :intersection if right.page.is_full() => left
     :difference if right.page.is_full() => none
-    else => {
-      page = left.page.combine(operation, right.page.value)
-      if page.size == 0 { none } else { Entry { key: left.key, page: Frozen.of(page) } }
-    }
+    else => Entry.of(left.key, left.page.combine(operation, right.page.value))
   }
 }

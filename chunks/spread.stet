@@ -6,7 +6,11 @@ import parallel
 const chunks_worth_sharing = 64
 
 // Returns the results of the jobs numbered up to `count`, which work on `chunks` chunks in all.
-pub inline fn results<T: Owned>(count: Size, chunks: Int, job: pure fn(Int) -> T) -> List<T> {
+pub inline fn results<T: Owned, E>(
+  count: Size,
+  chunks: Int,
+  job: pure fn(Int) -> T fails E,
+) -> List<T> fails E {
   if chunks < chunks_worth_sharing {
     List.filled_by(count, at => job(at))
   } else {
