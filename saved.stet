@@ -16,12 +16,14 @@
 // encoding, and a change to that rule needs a new version.
 
 import crc
-import cursor { Cursor }
+import cursor
 import ./chunks/bitmap { word_count }
 import ./chunks/chunk { Chunk }
 import ./chunks/form { Form, Kind, smallest_kind }
 import ./chunks/offsets { Run, chunk_size }
+import ./chunks/page { Page, slot_count }
 import ./chunks/pages { Entry }
+import ./chunks/spread
 
 const magic = "PSET"
 const version = 1
@@ -55,54 +57,45 @@ pub fn encoded_size(entries: [Entry]) -> Size {
   header_size + entries.sum(page_bytes) + checksum_size
 }
 
-fn page_bytes(entry: Entry) -> Size {
-  entry.page.chunks.sum(
-    chunk => chunk_header_size + smallest_kind(chunk.tally).bytes_for(chunk.tally)
-  )
-}
-
 pub fn encode(entries: [Entry]) -> List<u8> {
-  var out = List<u8>()
-  out.reserve_exact(encoded_size(entries))
-  out.extend(magic)
-  out.push(version)
-  out.put_le32(u32(entries.sum(entry => entry.page.chunks.size)))
+  var bounds: List<Int> = [header_size], end = header_size
   for entry in entries {
-    pages.each_chunk(entry, (key, chunk) => {
-      out.put_le16(key)
-      kind = smallest_kind(chunk.tally)
-      if kind == chunk.form.kind() {
-        write_form(chunk.form, edit out)
-      } else {
-        write_form(chunk.form.converted(kind), edit out)
-      }
-    })
+    end += page_bytes(entry)
+    bounds.push(end)
   }
 
-  out.put_le32(crc.crc32(0, out))
+  chunk_count = entries.sum(entry => entry.page.chunks.size)
+  var out = List.filled(end + checksum_size, u8(0))
+  out[..magic.size].copy_from(magic)
+  out[magic.size] = version
+  out.store_le32(magic.size + 1, u32(chunk_count))
+  spread.parts(edit out, bounds, chunk_count, (at, edit part) => write_page(entries[at], edit part))
+  out.store_le32(end, crc.crc32(0, out[..end]))
   out
 }
 
+// The last four bytes are the checksum of all the others.
+spec fn has_right_checksum(bytes: [u8]) -> Bool {
+  bytes.size >= 4 and bytes.le32(bytes.size - 4) == crc.crc32(0, bytes[..bytes.size - 4])
+}
+
 pub fn decode(bytes: [u8]) -> List<Entry> fails Malformed {
-  // Nothing is accepted unless its last four bytes are the checksum of all the others.
-  tested claim if succeeds {
-    bytes.size >= 4 and bytes.le32(bytes.size - 4) == crc.crc32(0, bytes[..bytes.size - 4])
-  }
+  tested claim if succeeds { has_right_checksum(bytes) }
 
   if not bytes.starts_with(magic) { fail :not_a_set }
-  var input = cursor.new(bytes)
-  {
-    _ = input.bytes(magic.size)
-    saved_version = input.u8()
-    if saved_version != version { fail Malformed.unknown_version(saved_version) }
-    chunks = read_chunks(edit input)
-    checksum = crc.crc32(0, bytes[..input.position()])
-    if input.le32() != checksum { fail Malformed.bad_checksum }
-    if not input.is_at_end() { fail Malformed.trailing_bytes }
-    pages.of_chunks(chunks)
-  } catch cursor.Error(_) {
-    fail :truncated
+  var frames = List<Frame>(), problem: Malformed? = none
+  read_frames(bytes, edit frames) catch e {
+    problem = match e {
+      Malformed(malformed) => malformed
+      cursor.Error(_) => Malformed.truncated
+    }
   }
+
+  // The first thing that's wrong is the one to report, and that may be inside an earlier chunk.
+  groups = frames.chunks_by(frame => frame.key / slot_count)
+  entries = spread.results(groups.size, frames.size, at => read_page(groups[at]))
+  if problem is some(malformed) { fail malformed }
+  entries
 }
 
 table code_of(kind: Kind) -> u8 {
@@ -111,52 +104,105 @@ table code_of(kind: Kind) -> u8 {
   :runs   => 2
 }
 
-fn write_form(form: Form, edit out: List<u8>) {
-  out.push(code_of(form.kind()))
+table item_size(kind: Kind) -> Size {
+  :array  => 2
+  :bitmap => 8
+  :runs   => 4
+}
+
+fn page_bytes(entry: Entry) -> Size { entry.page.chunks.sum(chunk_bytes) }
+
+fn chunk_bytes(chunk: Chunk) -> Size {
+  chunk_header_size + smallest_kind(chunk.tally).bytes_for(chunk.tally)
+}
+
+fn write_page(entry: Entry, edit out: [u8]) {
+  var start: Size = 0
+  for slot in 0..slot_count {
+    chunk = entry.page.get(slot) else continue
+    (kind, end) = (smallest_kind(chunk.tally), start + chunk_bytes(chunk))
+    out.store_le16(start, u16(entry.key * slot_count + slot))
+    out[start + 2] = code_of(kind)
+    out.store_le16(start + 3, u16(kind.bytes_for(chunk.tally) / item_size(kind)))
+    if kind == chunk.form.kind() {
+      write_items(chunk.form, edit out[start + chunk_header_size..end])
+    } else {
+      write_items(chunk.form.converted(kind), edit out[start + chunk_header_size..end])
+    }
+
+    start = end
+  }
+}
+
+simd fn write_items(form: Form, edit out: [u8]) {
   match form {
     :array(offsets) => {
-      out.put_le16(u16(offsets.size))
-      out.put_le16s(offsets, offset => offset)
+      edit items = out[..2 * offsets.size]
+      for at, offset in offsets { items.store_le16(2 * at, offset) }
     }
     :bitmap(bits) => {
-      out.put_le16(word_count)
-      out.put_le64s(bits.words, word => word)
+      edit items = out[..8 * word_count]
+      for at, word in bits.words { items.store_le64(8 * at, word) }
     }
     :runs(runs) => {
-      out.put_le16(u16(runs.size))
-      out.put_le32s(runs, run => u32(run.first) | (u32(run.last) << 16))
+      edit items = out[..4 * runs.size]
+      for at, run in runs {
+        items.store_le32(4 * at, u32(run.first) | (u32(run.last) << 16))
+      }
     }
   }
 }
 
-// The list grows as chunks are read, so a false count can't make it reserve memory.
-fn read_chunks(edit input: Cursor) -> List<(u16, Chunk)> {
-  tested claim if succeeds { result.size <= u32.max_value() }
+// A saved chunk whose items haven't been looked at yet.
+type Frame { position: Size, key: u16, kind: Kind, items: [u8] }
 
-  var chunks = List<(u16, Chunk)>()
-  count = input.le32()
-  for _ in 0..count {
+// Checks everything but the magic and the chunks' items. The list grows as frames are found, so a
+// false count can't make it reserve memory.
+fn read_frames(bytes: [u8], edit frames: List<Frame>) {
+  from bytes
+
+  tested claim if succeeds { has_right_checksum(bytes) }
+
+  var input = cursor.new(bytes)
+  _ = input.bytes(magic.size)
+  saved_version = input.u8()
+  if saved_version != version { fail Malformed.unknown_version(saved_version) }
+  for _ in 0..input.le32() {
     position = input.position()
     key = input.le16()
-    if chunks.last() is some((last, _)) and key <= last { fail Malformed.bad_chunk(position) }
-    form = read_form(edit input) else fail Malformed.bad_chunk(position)
-    if form.kind() != smallest_kind(form.tally()) { fail Malformed.bad_chunk(position) }
-    chunks.push((key, Chunk.of(form) else fail Malformed.bad_chunk(position)))
+    if frames.last() is some(last) and key <= last.key { fail Malformed.bad_chunk(position) }
+    code = input.u8()
+    count = Int(input.le16())
+    kind =
+      Kind.all.first_where(each => code_of(each) == code) else fail Malformed.bad_chunk(position)
+    frames.push(Frame { position, key, kind, items: input.bytes(count * item_size(kind)) })
   }
 
-  chunks
+  checksum = crc.crc32(0, bytes[..input.position()])
+  if input.le32() != checksum { fail Malformed.bad_checksum }
+  if not input.is_at_end() { fail Malformed.trailing_bytes }
 }
 
-fn read_form(edit input: Cursor) -> Form? {
-  tested claim if succeeds and result is some(form) { form.fits() }
-
-  code = input.u8()
-  count = Int(input.le16())
-  match try Kind.all.first_where(kind => code_of(kind) == code) {
-    :array => read_array(input.bytes(2 * count))
-    :bitmap => read_bitmap(input.bytes(8 * count))
-    :runs => read_runs(input.bytes(4 * count))
+// The frames are all of one page, and there's at least one.
+fn read_page(frames: [Frame]) -> Entry fails Malformed {
+  var page = Page.empty()
+  for frame in frames {
+    page.push(frame.key % slot_count, read_chunk(frame) else fail :bad_chunk(frame.position))
   }
+
+  page.release_spare_room()
+  Entry { key: frames[0].key / slot_count, page: Frozen.of(page) }
+}
+
+// Returns none unless `encode` would write these items.
+fn read_chunk(frame: Frame) -> Chunk? {
+  chunk = try Chunk.of(try match frame.kind {
+    :array => read_array(frame.items)
+    :bitmap => read_bitmap(frame.items)
+    :runs => read_runs(frame.items)
+  })
+
+  if smallest_kind(chunk.tally) == frame.kind { chunk } else { none }
 }
 
 simd fn read_array(bytes: [u8]) -> Form? {
@@ -166,7 +212,7 @@ simd fn read_array(bytes: [u8]) -> Form? {
   if is_rising { :array(offsets) } else { none }
 }
 
-fn read_bitmap(bytes: [u8]) -> Form? {
+simd fn read_bitmap(bytes: [u8]) -> Form? {
   if bytes.size != 8 * word_count { return none }
   var words = bitmap.empty()
   for at in 0..word_count { words[at] = bytes.load_le64(8 * at) }

@@ -1,6 +1,5 @@
 // A set's pages, in rising order of their keys. None is empty.
 
-import ./chunk { Chunk }
 import ./offsets { chunk_size }
 import ./operation { Operation }
 import ./page { Page, Slot, page_size, slot_count }
@@ -32,27 +31,6 @@ pub inline fn position_of(pages: [Entry], key: Int) -> Size {
 pub fn full(start: Size, end: Size) -> List<Entry> {
   page = Frozen.of(Page.full())
   List.filled_by(end - start, i => Entry { key: u16(start + i), page })
-}
-
-// Calls visit with each chunk in order, and the high half of its point numbers.
-pub inline fn each_chunk(entry: Entry, visit: fn(u16, Chunk)) {
-  for slot in 0..slot_count {
-    if entry.page.get(slot) is some(chunk) { visit(u16(entry.key * slot_count + slot), chunk) }
-  }
-}
-
-// Gathers chunks into pages. They come in rising order, with the high half of their point numbers.
-pub fn of_chunks(chunks: [(u16, Chunk)]) -> List<Entry> {
-  chunks.chunks_by(((high, _)) => high / slot_count).map(group => {
-    var slots: u32 = 0, at = 0
-    for (high, _) in group { slots |= u32(1) << (high % slot_count) }
-    page = Page.of(slots, _ => {
-      at += 1
-      copy group[at - 1].1
-    })
-
-    Entry { key: group[0].0 / slot_count, page: Frozen.of(page) }
-  })
 }
 
 // Where the page of a result comes from, by its position in the left set, the right or both.

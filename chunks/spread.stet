@@ -17,3 +17,12 @@ pub inline fn results<T: Owned, E>(
     parallel.filled_by(count, at => job(at))
   }
 }
+
+// Runs a job on each part of a list, from one of the bounds up to the next.
+pub inline fn parts(edit bytes: [u8], bounds: [Int], chunks: Int, job: pure fn(Int, edit [u8])) {
+  if chunks < chunks_worth_sharing {
+    for at in 0..bounds.size - 1 { job(at, edit bytes[bounds[at]..bounds[at + 1]]) }
+  } else {
+    parallel.parts(edit bytes, bounds, (at, edit part) => job(at, edit part))
+  }
+}

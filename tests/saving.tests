@@ -108,3 +108,23 @@ test "whatever loads is a sound set, with just those bytes" (layer: Layer, at: u
     expect loaded == PointSet.of(loaded.points().list()) and loaded.save() == sealed(body)
   }
 }
+
+test "the first thing that's wrong is the one reported, among many pages" {
+  var chunks = List.filled_by(200, at => chunk(u16(5 * at), 0, 2, [5, 7]))
+  expect PointSet.load(file_of(chunks)).save() == file_of(chunks)
+
+  chunks[70] = chunk(350, 0, 2, [7, 5])
+  chunks[150] = each([chunk(750, 0, 2, [7, 5]), chunk(750, 3, 2, [5, 7]), chunk(0, 0, 2, [5, 7])])
+  bytes = file_of(chunks)
+  expect PointSet.load(bytes[..bytes.size - each(0, 1, 20)]) fails :bad_chunk(639)
+}
+
+// These are bitmaps in memory.
+test "a long array or a long list of runs is still saved as one" {
+  dots = List.filled_by(4096, i => u16(3 * i))
+  stripes = List.filled_by(2 * 2047, i => u16(i / 2 * 10 + i % 2 * 3))
+  bytes = file_of([chunk(0, 0, 4096, dots), chunk(1, 2, 2047, stripes)])
+  points =
+    dots.map(dot => u32(dot)) + List.filled_by(4 * 2047, i => u32(65_536 + i / 4 * 10 + i % 4))
+  expect PointSet.of(points).save() == bytes and PointSet.load(bytes) == PointSet.of(points)
+}
