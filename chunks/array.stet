@@ -1,10 +1,11 @@
 // The form for scattered points: their offsets, in rising order and without repeats.
 
+import masks
 import ./offsets { Edge, Run, Tally }
 import ./operation { Operation }
 
-// Once one array is this many times as long as the other, searching it beats walking through it.
-const lopsided_ratio = 16
+// How many offsets are compared and copied at once.
+const row_size = 32
 
 pub fn has(offsets: [u16], offset: u16) -> Bool {
   at = count_below(offsets, offset)
@@ -56,60 +57,77 @@ pub fn edit_run(edit offsets: List<u16>, edit total: Tally, operation: Operation
   total = total.after_edit(before, tally(offsets[window_start..offsets.size - after_window]))
 }
 
-pub fn is_lopsided(left: [u16], right: [u16]) -> Bool {
-  min(left.size, right.size) * lopsided_ratio <= max(left.size, right.size)
-}
-
-pub fn combine(operation: Operation, left: [u16], right: [u16]) -> List<u16> {
-  if is_lopsided(left, right) {
-    if left.size < right.size {
-      return search(left, right, (in_few, in_many) => operation.keeps(in_few, in_many))
-    }
-
-    return search(right, left, (in_few, in_many) => operation.keeps(in_many, in_few))
-  }
-
-  // Each call is compiled to a loop of its own, with the operation folded in.
-  match operation {
-    :union => merge(:union, left, right)
-    :intersection => merge(:intersection, left, right)
-    :difference => merge(:difference, left, right)
-    :symmetric_difference => merge(:symmetric_difference, left, right)
-  }
-}
-
-// Walks through both arrays at once. Which one is ahead can't be predicted, so it doesn't branch on
-// that: it writes every offset, and only moves past those that it keeps.
-inline fn merge(operation: Operation, left: [u16], right: [u16]) -> List<u16> {
-  var out = List.filled(left.size + right.size, u16(0))
-  var i: Size = 0, j: Size = 0, kept: Size = 0
-  while i < left.size and j < right.size {
-    (a, b) = (left[i], right[j])
-    out[kept] = min(a, b)
-    kept += Int(operation.keeps(a <= b, b <= a))
-    i += Int(a <= b)
-    j += Int(b <= a)
+// Returns the offsets that pass a test. It doesn't branch on the test: it writes every offset, and
+// only moves past those that it keeps.
+pub inline fn filter(offsets: [u16], keeps: fn(u16) -> Bool) -> List<u16> {
+  var out = List.filled(offsets.size, u16(0)), kept: Size = 0
+  for offset in offsets {
+    out[kept] = offset
+    kept += Int(keeps(offset))
   }
 
   out.truncate(kept)
-  if operation.keeps_left_only { out.extend(left[i..]) }
-  if operation.keeps_right_only { out.extend(right[j..]) }
   out
 }
 
-// Finds each of a few offsets in a long array, and copies or skips the stretches between them.
-inline fn search(few: [u16], many: [u16], keeps: fn(Bool, Bool) -> Bool) -> List<u16> {
-  keeps_stretches = keeps(false, true)
-  var out = List<u16>(), rest = many
-  out.reserve_exact(few.size + if keeps_stretches { many.size } else { 0 })
+pub simd fn combine(operation: Operation, left: [u16], right: [u16]) -> List<u16> {
+  if left.size <= right.size {
+    splice(left, right, (in_few, in_many) => operation.keeps(in_few, in_many))
+  } else {
+    splice(right, left, (in_few, in_many) => operation.keeps(in_many, in_few))
+  }
+}
+
+// Takes a step for each offset of the shorter array, and copies or skips the stretches of the
+// longer one between them.
+inline fn splice(few: [u16], many: [u16], keeps: fn(Bool, Bool) -> Bool) -> List<u16> {
+  var walk = Walk.of(many, few.size)
   for offset in few {
-    at = count_below(rest, offset)
-    is_in_many = rest.get(at) == offset
-    if keeps_stretches { out.extend(rest[..at]) }
-    if keeps(true, is_in_many) { out.push(offset) }
-    rest = rest[at + Int(is_in_many)..]
+    walk.pass_below(offset, keeps(false, true))
+    walk.pass_at(offset, is_in_many => keeps(true, is_in_many))
   }
 
-  if keeps_stretches { out.extend(rest) }
+  walk.finish(keeps(false, true))
+}
+
+// Goes through an array a row at a time, and builds another from parts of it.
+pub type Walk {
+  padded: List<u16>,  // The array, and then a row that's below no offset.
+  passed: Size = 0,
+  out: List<u16>,
+  kept: Size = 0,
+}
+
+// `room` is the most offsets that the result can have besides the array's.
+pub inline fn Walk.of(offsets: [u16], room: Size) -> Walk {
+  var padded = List.filled(offsets.size + row_size, u16.max_value())
+  padded[..offsets.size].copy_from(offsets)
+  Walk { out: List.filled(padded.size + room, u16(0)), padded }
+}
+
+// Passes the array's offsets that are below a limit.
+pub inline fn Walk.pass_below(edit self, limit: u16, keeps_them: Bool) {
+  loop {
+    row = @padded[@passed..@passed + row_size]
+    @out[@kept..@kept + row_size].copy_from(row)
+    below = masks.bitmask_x32(k => row[k] < limit).count_ones()
+    @passed += below
+    @kept += if keeps_them { below } else { 0 }
+    if below < row_size { return }
+  }
+}
+
+// Passes an offset if it's the array's next. `keeps` is told whether it was.
+pub inline fn Walk.pass_at(edit self, offset: u16, keeps: fn(Bool) -> Bool) {
+  is_there = (@padded[@passed] == offset) & (@passed < @padded.size - row_size)
+  @out[@kept] = offset
+  @passed += Int(is_there)
+  @kept += Int(keeps(is_there))
+}
+
+pub inline fn Walk.finish(take self, keeps_rest: Bool) -> List<u16> {
+  var out = take @out
+  out.truncate(@kept)
+  if keeps_rest { out.extend(@padded[@passed..@padded.size - row_size]) }
   out
 }

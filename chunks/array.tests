@@ -13,11 +13,7 @@ test "two arrays combine as plain sets do" (left: Stretches, right: Stretches) {
 
 test "a few offsets are found at the ends of a long array, and between its items" {
   many = List.filled_by(80, i => u16(100 + 2 * i))
-  for start in [97, 150, 256] {
-    for bits in 0..32 {
-      few = offsets_of_bits(bits, start)
-      expect is_lopsided(few, many)
-      check_operations(few, many)
-    }
+  for start in [97, 150, 160, 256] {
+    for bits in 0..32 { check_operations(offsets_of_bits(bits, start), many) }
   }
 }

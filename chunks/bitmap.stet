@@ -1,5 +1,6 @@
 // The form for dense, broken selections: one bit for each offset, lowest first.
 
+import ./array
 import ./offsets { Count, Edge, Run, Tally, chunk_size }
 import ./operation { Operation }
 import ./unpack
@@ -100,14 +101,7 @@ pub simd fn invert(edit words: Words) {
 
 // Returns the offsets whose bits are set, or else those whose bits are clear, without branching.
 pub simd fn filter(words: Words, offsets: [u16], keeps_inside: Bool) -> List<u16> {
-  var out = List.filled(offsets.size, u16(0)), kept: Size = 0
-  for offset in offsets {
-    out[kept] = offset
-    kept += Int(has(words, offset) == keeps_inside)
-  }
-
-  out.truncate(kept)
-  out
+  array.filter(offsets, offset => has(words, offset) == keeps_inside)
 }
 
 inline fn apply_run(edit words: Words, operation: Operation, run: Run) {

@@ -1,12 +1,12 @@
 // Chooses the routine for each operation and each pairing of forms.
 //
 //   pairing         result is part of an array    otherwise
-//   array, array    probe a bitmap of the other   merge, or search the longer one
+//   array, array    probe a bitmap of the other   splice the shorter into the longer
 //   array, bitmap   probe the bitmap              edit a copy of the bitmap, bit by bit
-//   array, runs     search the two in turn        treat the array as runs
+//   array, runs     walk the shorter list         treat the array as runs
 //   bitmap, bitmap                                combine them word by word
 //   bitmap, runs                                  edit a copy of the bitmap, run by run
-//   runs, runs                                    sweep, or patch a copy of the longer list
+//   runs, runs                                    splice the shorter into the longer
 //
 // Long arrays and lists of runs are spread into a bitmap instead, where that's faster.
 
@@ -18,13 +18,10 @@ import ./operation { Operation }
 import ./runs
 
 // If two lists both have more items than this, making a bitmap of one to probe pays for itself.
-const short_list = 24
+const short_list = 128
 
-// With more offsets than this, a result would probably have to be converted to a bitmap anyway.
-const long_arrays = 4096
-
-// A sweep of more runs than this is slower than going through a bitmap.
-const long_sweep = 1024
+// With more runs and offsets than this, a result would probably have to be converted to a bitmap.
+const long_lists = 384
 
 // The result may be empty, and may not be in its smallest form.
 pub fn combine(operation: Operation, left: Form, right: Form) -> Form {
@@ -37,16 +34,12 @@ pub fn combine(operation: Operation, left: Form, right: Form) -> Form {
     (:bitmap(a), :runs(b)) => bitmap_with_runs(operation, a.words, b)
     (:runs(a), :array(b)) => runs_with_array(operation, a, b)
     (:runs(a), :bitmap(b)) => runs_with_bitmap(operation, a, b.words)
-    (:runs(a), :runs(b)) => runs_with_runs(operation, a, b)
+    (:runs(a), :runs(b)) => :runs(runs.combine(operation, a, b))
   }
 }
 
 fn array_with_array(operation: Operation, left: [u16], right: [u16]) -> Form {
-  if operation.keeps_right_only {
-    if left.size + right.size > long_arrays {
-      return bitmap_with_array(operation, bitmap.of_offsets(left), right)
-    }
-  } else if min(left.size, right.size) > short_list {
+  if min(left.size, right.size) > short_list {
     return array_with_bitmap(operation, left, bitmap.of_offsets(right))
   }
 
@@ -86,11 +79,11 @@ fn bitmap_with_runs(operation: Operation, take left: Box<Words>, right: [Run]) -
 
 fn runs_with_array(operation: Operation, left: [Run], right: [u16]) -> Form {
   if operation is :intersection { return filter_by_runs(left, right, true) }
-  if left.size + right.size > long_sweep and not runs.is_worth_patching(left, right.size) {
+  if left.size + right.size > long_lists {
     return bitmap_with_array(operation, bitmap.of_runs(left), right)
   }
 
-  runs_with_runs(operation, left, array.to_runs(right))
+  :runs(runs.combine(operation, left, array.to_runs(right)))
 }
 
 fn runs_with_bitmap(operation: Operation, left: [Run], take right: Box<Words>) -> Form {
@@ -99,18 +92,6 @@ fn runs_with_bitmap(operation: Operation, left: [Run], take right: Box<Words>) -
   // Taking the bitmap's points from the runs leaves what the runs share with its inverse.
   bitmap.invert(edit right)
   bitmap_with_runs(:intersection, right, left)
-}
-
-fn runs_with_runs(operation: Operation, left: [Run], right: [Run]) -> Form {
-  :runs(match operation {
-    :union | :symmetric_difference if runs.is_worth_patching(right, left.size) => {
-      runs.patched(operation, right, left)
-    }
-    :union | :symmetric_difference | :difference if runs.is_worth_patching(left, right.size) => {
-      runs.patched(operation, left, right)
-    }
-    else => runs.combine(operation, left, right)
-  })
 }
 
 fn filter_by_runs(list: [Run], offsets: [u16], keeps_inside: Bool) -> Form {

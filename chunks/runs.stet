@@ -1,11 +1,12 @@
 // The form for unbroken stretches: runs in rising order, with a gap between each and the next.
 
+import masks
 import ./array
 import ./offsets { Run, Tally, chunk_size }
 import ./operation { Operation }
 
-// An edit in place takes about as long as sweeping this many runs.
-const patch_ratio = 32
+// How many edges are compared and copied at once.
+const row_size = 16
 
 pub fn has(runs: [Run], offset: u16) -> Bool {
   at = runs.partition_point(run => run.last < offset)
@@ -38,83 +39,92 @@ pub simd fn write_offsets(runs: [Run], edit out: [u16]) {
 
 // Adds, removes or flips a run's offsets in place, and keeps the list's tally up to date.
 pub fn edit_run(edit runs: List<Run>, edit total: Tally, operation: Operation, run: Run) {
+  // A layer is usually built in the scanner's order, so the run often belongs at the end.
+  if runs.last() is some(last) and last.end() < run.start() {
+    if operation is :difference { return }
+    runs.push(run)
+    total = Tally { points: total.points + run.size(), runs: total.runs + 1 }
+    return
+  }
+
   // The window has the runs that overlap this one, or touch it.
   start = runs.partition_point(other => other.end() < run.start())
   end = start + runs[start..].partition_point(other => other.start() <= run.end())
+  if start == end {
+    if operation is :difference { return }
+    runs.insert(start, run)
+    total = Tally { points: total.points + run.size(), runs: total.runs + 1 }
+    return
+  }
+
   edited = combine(operation, runs[start..end], [run])
   total = total.after_edit(tally(runs[start..end]), tally(edited))
   runs.replace_range(start, end, edited)
 }
 
-pub fn is_worth_patching(many: [Run], patch_count: Size) -> Bool {
-  patch_count * patch_ratio <= many.size
-}
-
-// Combines many runs with a few by editing a copy, which moves the runs between edits in bulk.
-pub fn patched(operation: Operation, many: [Run], few: [Run]) -> List<Run> {
-  require operation.keeps_left_only
-
-  var runs = copy many, total = tally(many)
-  for run in few { edit_run(edit runs, edit total, operation, run) }
-  runs
-}
-
 pub simd fn combine(operation: Operation, left: [Run], right: [Run]) -> List<Run> {
-  (a, b) = (edges_of(left), edges_of(right))
-
-  // Each call is compiled to a loop of its own, with the operation folded in.
-  edges = match operation {
-    :union => sweep(:union, a, b)
-    :intersection => sweep(:intersection, a, b)
-    :difference => sweep(:difference, a, b)
-    :symmetric_difference => sweep(:symmetric_difference, a, b)
+  edges = if left.size <= right.size {
+    splice(left, right, (in_few, in_many) => operation.keeps(in_few, in_many))
+  } else {
+    splice(right, left, (in_few, in_many) => operation.keeps(in_many, in_few))
   }
 
   List.filled_by(edges.size / 2, at => Run.between(edges[2 * at], edges[2 * at + 1]))
 }
 
-// Lists each run's start and end, and then a place above any edge, which a sweep never passes.
-inline fn edges_of(runs: [Run]) -> List<u32> {
-  var edges = List.filled(2 * runs.size + 1, u32(chunk_size + 1))
-  for at, run in runs {
-    (edges[2 * at], edges[2 * at + 1]) = (u32(run.start()), u32(run.end()))
+// Returns the starts and ends of the result's runs. Between two edges of the shorter list, the
+// result has either all of the longer list's edges or none of them. So this takes one step for each
+// edge of the shorter list, and copies a row of the other's edges without looking at them singly.
+// After an odd number of a list's edges, it's inside one of that list's runs.
+inline fn splice(few: [Run], many: [Run], keeps: fn(Bool, Bool) -> Bool) -> List<i32> {
+  edges = padded_edges(many)
+  var out = List.filled(2 * few.size + edges.size, i32(0)), passed: Size = 0, kept: Size = 0
+  for run in few {
+    for side in 0..2 {
+      (edge, was_in_few) = (i32(if side == 0 { run.start() } else { run.end() }), side == 1)
+      is_copied = keeps(was_in_few, false) != keeps(was_in_few, true)
+      loop {
+        row = edges[passed..passed + row_size]
+        out[kept..kept + row_size].copy_from(row)
+        below = masks.bitmask_x16(k => row[k] < edge).count_ones()
+        passed += masks.bitmask_x16(k => row[k] <= edge).count_ones()
+        kept += if is_copied { below } else { 0 }
+        if below < row_size { break }
+      }
+
+      out[kept] = edge
+      kept += Int(keeps(not was_in_few, passed % 2 == 1) != (kept % 2 == 1))
+    }
   }
 
-  edges
-}
-
-// Visits both lists' edges in order, and keeps those at which the result changes. After an odd
-// number of a list's edges, the sweep is inside one of its runs. Like an array's merge, it doesn't
-// branch on which list is ahead.
-inline fn sweep(operation: Operation, left: [u32], right: [u32]) -> List<u32> {
-  var edges = List.filled(left.size + right.size - 2, u32(0))
-  var i: Size = 0, j: Size = 0, kept: Size = 0
-  while i + j < edges.size {
-    (a, b) = (left[i], right[j])
-    i += Int(a <= b)
-    j += Int(b <= a)
-    edges[kept] = min(a, b)
-    kept += Int(operation.keeps(i % 2 == 1, j % 2 == 1) != (kept % 2 == 1))
-  }
-
-  edges.truncate(kept)
-  edges
-}
-
-// Returns the offsets that are inside the runs, or else those that are outside. Searches in the two
-// lists take turns, so the shorter list limits the number of passes.
-pub fn filter(runs: [Run], offsets: [u16], keeps_inside: Bool) -> List<u16> {
-  var out = List<u16>(), runs_left = runs, rest = offsets
-  while rest.first() is some(offset) {
-    runs_left = runs_left[runs_left.partition_point(run => run.last < offset)..]
-    run = runs_left.first() else break
-    start = array.count_below(rest, run.start())
-    end = array.count_below(rest, run.end())
-    out.extend(if keeps_inside { rest[start..end] } else { rest[..start] })
-    rest = rest[end..]
-    runs_left = runs_left[1..]
-  }
-
-  if not keeps_inside { out.extend(rest) }
+  out.truncate(kept)
+  if keeps(false, true) { out.extend(edges[passed..2 * many.size]) }
   out
+}
+
+// Lists each run's start and end, and then a row of places above any edge.
+inline fn padded_edges(runs: [Run]) -> List<i32> {
+  var edges = List.filled(2 * runs.size + row_size, i32(chunk_size + 1))
+  for at, run in runs {
+    (edges[2 * at], edges[2 * at + 1]) = (i32(run.start()), i32(run.end()))
+  }
+
+  edges
+}
+
+// Returns the offsets that are inside the runs, or else those that are outside. It takes a step for
+// each item of the shorter list.
+pub simd fn filter(runs: [Run], offsets: [u16], keeps_inside: Bool) -> List<u16> {
+  if offsets.size <= runs.size {
+    return array.filter(offsets, at => has(runs, at) == keeps_inside)
+  }
+
+  var walk = array.Walk.of(offsets, 0)
+  for run in runs {
+    walk.pass_below(run.first, not keeps_inside)
+    walk.pass_below(run.last, keeps_inside)
+    walk.pass_at(run.last, is_there => is_there & keeps_inside)
+  }
+
+  walk.finish(not keeps_inside)
 }
