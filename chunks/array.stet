@@ -1,19 +1,19 @@
 // The form for scattered points: their offsets, in rising order and without repeats.
 
 import masks
-import ./offsets { Edge, Run, Tally }
+import ./offsets { Run, Tally }
 import ./operation { Operation }
+import ./search
 
 // How many offsets are compared and copied at once.
 const row_size = 32
 
-pub fn has(offsets: [u16], offset: u16) -> Bool {
-  at = count_below(offsets, offset)
-  at < offsets.size and offsets[at] == offset
+pub inline fn has(offsets: [u16], offset: u16) -> Bool {
+  offsets.get(count_below(offsets, offset)) == offset
 }
 
-pub fn count_below(offsets: [u16], edge: Edge) -> Size {
-  offsets.partition_point(offset => offset < edge)
+pub inline fn count_below(offsets: [u16], offset: u16) -> Size {
+  search.count_before<2, u16>(offsets, offset, other => other < offset)
 }
 
 pub simd fn tally(offsets: [u16]) -> Tally {
@@ -38,9 +38,9 @@ pub fn to_runs(offsets: [u16]) -> List<Run> {
 }
 
 // Adds, removes or flips a run's offsets in place, and keeps the array's tally up to date.
-pub fn edit_run(edit offsets: List<u16>, edit total: Tally, operation: Operation, run: Run) {
-  start = count_below(offsets, run.start())
-  end = start + count_below(offsets[start..].first_items(run.size()), run.end())
+pub simd fn edit_run(edit offsets: List<u16>, edit total: Tally, operation: Operation, run: Run) {
+  start = count_below(offsets, run.first)
+  end = start + offsets[start..].first_items(run.size()).partition_point(other => other <= run.last)
   window_start = max(start - 1, 0)
   after_window = max(offsets.size - end - 1, 0)
   before = tally(offsets[window_start..offsets.size - after_window])

@@ -4,19 +4,39 @@ import masks
 import ./array
 import ./offsets { Run, Tally, chunk_size }
 import ./operation { Operation }
+import ./search
 
-// How many edges are compared and copied at once.
+// How many edges or runs are worked on at once.
 const row_size = 16
 
-pub fn has(runs: [Run], offset: u16) -> Bool {
-  at = runs.partition_point(run => run.last < offset)
-  at < runs.size and runs[at].first <= offset
+pub inline fn has(runs: [Run], offset: u16) -> Bool {
+  at = search.count_before<1, Run>(runs, offset, run => run.last < offset)
+  runs.get(at) is some(run) and run.first <= offset
 }
 
-pub fn count_below(runs: [Run], offset: u16) -> Size {
-  at = runs.partition_point(run => run.last < offset)
-  whole = runs[..at].sum(run => run.size())
-  if runs.get(at) is some(run) and run.first < offset { whole + offset - run.first } else { whole }
+// Goes through every run, since that takes vector instructions and needs no search.
+pub inline fn count_below(runs: [Run], offset: u16) -> Size {
+  if runs.size < row_size { return runs.sum(run => part_below(run, offset)) }
+  var count: Size = 0
+  for start in 0..runs.size by row_size {
+    // The last row may overlap the one before it.
+    overlap = i32(max(start + row_size - runs.size, 0))
+    row = runs[start - overlap..start - overlap + row_size]
+    var parts = [i32(0); row_size], sum: i32 = 0
+    for k in 0..row_size { parts[k] = part_below(row[k], offset) }
+    for k in 0..row_size {
+      parts[k] = if i32(k) >= overlap { parts[k] } else { 0 }
+    }
+
+    for k in 0..row_size { sum += parts[k] }
+    count += sum
+  }
+
+  count
+}
+
+inline fn part_below(run: Run, offset: u16) -> i32 {
+  max(min(i32(run.last) + 1, i32(offset)) - i32(run.first), 0)
 }
 
 pub fn tally(runs: [Run]) -> Tally {
