@@ -364,3 +364,13 @@ test "a few points at the edges of chunks and pages can come in any order" (pick
   points = picks.map(pick => u32(places[pick]))
   expect PointSet.of(points).points().list() == Set.of(points).keys().sorted()
 }
+
+test "a chunk combines with itself, with part of itself, and with another of the same size" {
+  whole = Layer { textures: [:scatter, :noise, :patches], seed: 1 }.plain()
+  var part = copy whole, shifted = PlainBitmap.new(limit)
+  for key in 0..3 { part.put_range(key * 65_536, key * 65_536 + 9000, false) }
+  for point in whole.points() { shifted.put(point ^ 0xffff, true) }
+  other = each([copy whole, part, shifted])
+  check_operations(whole, other)
+  check_operations(other, whole)
+}

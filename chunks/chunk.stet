@@ -1,7 +1,7 @@
 // The points that a set has among 65,536 consecutive point numbers.
 
 import ./form { Form, working_kind }
-import ./offsets { Run, Tally, chunk_size }
+import ./offsets { Count, Run, Tally, chunk_size }
 import ./operation { Operation }
 import ./pairing
 
@@ -12,6 +12,8 @@ const long_run = 1024
 // part.
 pub type Chunk { pub readonly tally: Tally, pub readonly form: Form }
   tested claim @form.kind() == working_kind(@tally)
+
+Chunk is Equal
 
 // Takes a form of any kind. Returns none if it has no points.
 pub fn Chunk.of(take form: Form) -> Chunk? {
@@ -68,7 +70,26 @@ pub fn Chunk.combine(self, operation: Operation, right: Chunk) -> Chunk? {
     :intersection if @is_full() => right
     :intersection if right.is_full() => self
     :difference if right.is_full() => none
-    else => Chunk.of(pairing.combine(operation, @form, right.form))
+    :union | :intersection if self == right => self
+    :difference | :symmetric_difference if self == right => none
+    else => {
+      form = pairing.combine(operation, @form, right.form)
+      if form is :bitmap(bits) and @same_side(operation, right, bits.tally.points) is some(side) {
+        return side
+      }
+
+      Chunk.of(form)
+    }
+  }
+}
+
+// Returns the side that a result with this many points must equal, so that they can share a bitmap.
+// If one set contains another and they're the same size, they're the same set.
+fn Chunk.same_side(self, operation: Operation, right: Chunk, points: Count) -> Chunk? {
+  match operation {
+    :union | :intersection | :difference if points == @tally.points => self
+    :union | :intersection if points == right.tally.points => right
+    else => none
   }
 }
 
