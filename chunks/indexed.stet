@@ -55,27 +55,50 @@ pub simd fn Indexed.edit_run(edit self, operation: Operation, run: Run) {
   }
 }
 
-// Adding up a vector's lanes is slow. So four blocks are counted in the four quarters of each lane,
-// and one sum serves them all.
 simd fn count_all(words: Words, edit below: [u16; block_count]) -> Tally {
   var points = 0
-  for group in 0..block_count / 4 {
-    var lanes = [u64(0); 8], sum: u64 = 0
-    for row in 0..4 * block_words / 8 {
-      at = group * 4 * block_words + row * 8
-      for k in 0..8 {
-        lanes[k] += u64(words[at + k].count_ones()) << (row * 8 / block_words * 16)
-      }
-    }
-
-    for k in 0..8 { sum += lanes[k] }
-    for quarter in 0..4 {
-      below[group * 4 + quarter] = u16(points)
-      points += Int((sum >> (16 * quarter)) & 0xffff)
-    }
+  for block in 0..block_count {
+    below[block] = u16(points)
+    var row = [u64(0); block_words], count = 0
+    for k in 0..block_words { row[k] = words[block * block_words + k] }
+    for k in 0..block_words { count += row[k].count_ones() }
+    points += count
   }
 
-  var runs = run_starts(words[0], 0).count_ones()
-  for at in 1..word_count { runs += run_starts(words[at], words[at - 1]).count_ones() }
-  Tally { points, runs }
+  Tally { points, runs: count_runs(words) }
 }
+
+// Most processors have no vector instruction that counts bits. So rows of run starts are added bit
+// by bit, into binary digits, and only what carries out of those is counted.
+inline fn count_runs(words: Words) -> Int {
+  var ones = [u64(0); 8], twos = [u64(0); 8], fours = [u64(0); 8], eights = [u64(0); 8]
+  var runs = run_starts(words[0], 0).count_ones()
+  for start in 1..word_count - 63 by 64 {
+    for k in 0..8 {
+      at = start + k
+      (one_a, two_a) = add_bits(ones[k], starts_at(words, at), starts_at(words, at + 8))
+      (one_b, two_b) = add_bits(one_a, starts_at(words, at + 16), starts_at(words, at + 24))
+      (one_c, two_c) = add_bits(one_b, starts_at(words, at + 32), starts_at(words, at + 40))
+      (one_d, two_d) = add_bits(one_c, starts_at(words, at + 48), starts_at(words, at + 56))
+      (two_e, four_a) = add_bits(twos[k], two_a, two_b)
+      (two_f, four_b) = add_bits(two_e, two_c, two_d)
+      (four_c, eight) = add_bits(fours[k], four_a, four_b)
+      (ones[k], twos[k], fours[k]) = (one_d, two_f, four_c)
+      eights[k] = eight
+    }
+
+    for k in 0..8 { runs += 8 * eights[k].count_ones() }
+  }
+
+  for at in word_count - 63..word_count { runs += starts_at(words, at).count_ones() }
+  for k in 0..8 {
+    runs += ones[k].count_ones() + 2 * twos[k].count_ones() + 4 * fours[k].count_ones()
+  }
+
+  runs
+}
+
+inline fn starts_at(words: Words, at: Int) -> u64 { run_starts(words[at], words[at - 1]) }
+
+// Returns the sum and the carry at each bit.
+inline fn add_bits(a: u64, b: u64, c: u64) -> (u64, u64) { (a ^ b ^ c, (a & b) | (c & (a ^ b))) }
