@@ -29,7 +29,7 @@ pub fn Page.empty() -> Page { Page {} }
 pub fn Page.full() -> Page { Page.of(u32.max_value(), _ => Chunk.full()) }
 
 // Asks for the chunk in each slot whose bit is set, in rising order.
-pub inline fn Page.of<E>(slots: u32, chunk_in: fn(Slot) -> Chunk? fails E) -> Page fails E {
+pub inline fn Page.of(slots: u32, chunk_in: fn(Slot) -> Chunk?) -> Page {
   var page = Page.empty(), rest = u64(slots)
   page.chunks.reserve_exact(slots.count_ones())
   while rest != 0 {

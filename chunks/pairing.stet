@@ -23,7 +23,7 @@ const short_list = 128
 // With more runs and offsets than this, a result would probably have to be converted to a bitmap.
 const long_lists = 384
 
-// The result may be empty, and may not be in its smallest form.
+// The result may be empty, and may not be in the form that suits it.
 pub fn combine(operation: Operation, left: Form, right: Form) -> Form {
   match (left, right) {
     (:array(a), :array(b)) => array_with_array(operation, a, b)
@@ -40,7 +40,9 @@ pub fn combine(operation: Operation, left: Form, right: Form) -> Form {
 
 fn array_with_array(operation: Operation, left: [u16], right: [u16]) -> Form {
   if min(left.size, right.size) > short_list {
-    return array_with_bitmap(operation, left, bitmap.of_offsets(right))
+    words = bitmap.of_offsets(right)
+    if operation.keeps_right_only { return with_offsets(operation, words, left) }
+    return array_with_bitmap(operation, left, words)
   }
 
   :array(array.combine(operation, left, right))
@@ -49,7 +51,7 @@ fn array_with_array(operation: Operation, left: [u16], right: [u16]) -> Form {
 fn array_with_bitmap(operation: Operation, left: [u16], right: Box<Words>) -> Form {
   match operation {
     :intersection | :difference => :array(bitmap.filter(right, left, operation.keeps_both))
-    :union | :symmetric_difference => bitmap_with_array(operation, right, left)
+    :union | :symmetric_difference => with_offsets(operation, right, left)
   }
 }
 
@@ -62,7 +64,10 @@ fn array_with_runs(operation: Operation, left: [u16], right: [Run]) -> Form {
 
 fn bitmap_with_array(operation: Operation, left: Box<Words>, right: [u16]) -> Form {
   if operation is :intersection { return :array(bitmap.filter(left, right, true)) }
-  var words = copy left
+  with_offsets(operation, left, right)
+}
+
+fn with_offsets(operation: Operation, take words: Box<Words>, right: [u16]) -> Form {
   bitmap.apply_offsets(edit words, operation, right)
   Form.of_words(words)
 }
@@ -80,7 +85,7 @@ fn bitmap_with_runs(operation: Operation, take left: Box<Words>, right: [Run]) -
 fn runs_with_array(operation: Operation, left: [Run], right: [u16]) -> Form {
   if operation is :intersection { return filter_by_runs(left, right, true) }
   if left.size + right.size > long_lists {
-    return bitmap_with_array(operation, bitmap.of_runs(left), right)
+    return with_offsets(operation, bitmap.of_runs(left), right)
   }
 
   :runs(runs.combine(operation, left, array.to_runs(right)))
