@@ -1,6 +1,8 @@
 // One plain, uncompressed bitmap, which says what each of a PointSet's answers should be. It's only
 // for tests and benchmarks, and shares no code with the package.
 
+import crc
+
 pub type PlainBitmap { words: List<u64> }
 
 // Makes an empty bitmap with room for the points below a limit.
@@ -54,6 +56,39 @@ pub fn PlainBitmap.points(self) -> List<u32> {
   }
 
   points
+}
+
+// The bytes of version 1 of the saved format, worked out a point at a time.
+pub fn PlainBitmap.saved(self) -> List<u8> {
+  points = @points()
+  chunks = points.chunks_by(point => point >> 16)
+  var out = concat(["PSET", [1], u32(chunks.size).le_bytes()])
+  for chunk in chunks {
+    out.put_le16(u16(chunk[0] >> 16))
+    (code, count, numbers) = smallest_items(chunk.map(point => u16(point & 0xffff)))
+    out.push(code)
+    out.put_le16(u16(count))
+    for number in numbers { out.put_le16(number) }
+  }
+
+  out.put_le32(crc.crc32(0, out))
+  out
+}
+
+// Returns the code of a chunk's smallest form, its number of items, and the items in 16-bit pieces.
+fn smallest_items(offsets: [u16]) -> (u8, Size, List<u16>) {
+  var bits = List.filled(4096, u16(0)), runs = List<u16>()
+  for offset in offsets {
+    bits[offset / 16] |= u16(1) << (offset % 16)
+    if runs.last() is some(last) and Int(last) + 1 == offset {
+      runs[runs.size - 1] = offset
+    } else {
+      runs.extend([offset, offset])
+    }
+  }
+
+  if offsets.size <= min(bits.size, runs.size) { return (0, offsets.size, offsets) }
+  if bits.size <= runs.size { (1, 1024, bits) } else { (2, runs.size / 2, runs) }
 }
 
 fn PlainBitmap.zip(self, other: PlainBitmap, combine: fn(u64, u64) -> u64) -> PlainBitmap {

@@ -41,6 +41,11 @@ test "a saved set loads back identical" (layer: Layer, more: List<u32>) {
   expect PointSet.load(set.save()) == set
 }
 
+test "a set is saved as the plain version saves it" (layer: Layer) {
+  plain = layer.plain()
+  expect PointSet.of(plain.points()).save() == plain.saved()
+}
+
 test "a refusal says what's wrong" {
   bytes = small_set().save()
   expect PointSet.load("PNG") fails :not_a_set
@@ -127,4 +132,33 @@ test "a long array or a long list of runs is still saved as one" {
   points =
     dots.map(dot => u32(dot)) + List.filled_by(4 * 2047, i => u32(65_536 + i / 4 * 10 + i % 4))
   expect PointSet.of(points).save() == bytes and PointSet.load(bytes) == PointSet.of(points)
+}
+
+// Some numbers at a fixed distance from each other, which wrap around if there are too many.
+data Series { first: u16, step: u8, size: Int where 0 <= it <= 9000 }
+
+type Forgery = List<Series> where it.size <= 3
+
+test "a forged chunk of any size is refused, or is a sound set" (forgery: Forgery, key: u16) {
+  numbers = forgery.flat_map(series => {
+    List.filled_by(series.size, i => u16.wrap(series.first + i * (series.step % 16)))
+  })
+
+  for (code, per_item) in [(u8(0), 1), (1, 4), (2, 2)] {
+    count = numbers.size / per_item
+    bytes = file_of([chunk(key, code, count, numbers[..count * per_item])])
+    loaded = try_load(bytes) else continue
+    expect loaded == PointSet.of(loaded.points().list()) and loaded.save() == bytes
+  }
+}
+
+test "the longest lists that a chunk can hold are refused" {
+  bad = each([
+    chunk(0, 0, 65_535, List.filled_by(65_535, i => u16(i))),
+    chunk(0, 0, 32_768, List.filled_by(32_768, i => u16(2 * i + 1))),
+    chunk(0, 2, 32_768, List.filled_by(65_536, i => u16(i | 1))),
+    chunk(0, 2, 65_535, List.filled(2 * 65_535, u16(0xffff))),
+  ])
+
+  expect PointSet.load(file_of([bad])) fails :bad_chunk(9)
 }
