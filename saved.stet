@@ -80,7 +80,7 @@ spec fn has_right_checksum(bytes: [u8]) -> Bool {
 }
 
 pub fn decode(bytes: [u8]) -> List<Entry> fails Malformed {
-  tested claim if succeeds { has_right_checksum(bytes) }
+  claim if succeeds { has_right_checksum(bytes) }
 
   if not bytes.starts_with(magic) { fail :not_a_set }
   var frames = List<Frame>(), problem: Malformed? = none
@@ -161,7 +161,7 @@ type Frame { position: Size, key: u16, kind: Kind, items: [u8] }
 fn read_frames(bytes: [u8], edit frames: List<Frame>) {
   from bytes
 
-  tested claim if succeeds { has_right_checksum(bytes) }
+  claim if succeeds { has_right_checksum(bytes) }
 
   var input = cursor.new(bytes)
   _ = input.bytes(magic.size)
@@ -220,7 +220,7 @@ simd fn read_bitmap(bytes: [u8]) -> Form? {
 }
 
 fn read_runs(bytes: [u8]) -> Form? {
-  tested claim if result is some(form) { form.fits() }
+  claim if result is some(form) { form.fits() }
 
   var runs = List<Run>(), earliest_start = 0
   runs.reserve_exact(bytes.size / 4)

@@ -11,9 +11,7 @@ const long_run = 1024
 // A chunk's form depends only on its points, so two chunks with the same points are equal part by
 // part.
 pub type Chunk { pub readonly tally: Tally, pub readonly form: Form }
-  tested claim @form.kind() == working_kind(@tally)
-
-Chunk is Equal
+  claim @form.kind() == working_kind(@tally)
 
 // Takes a form of any kind. Returns none if it has no points.
 pub fn Chunk.of(take form: Form) -> Chunk? {
