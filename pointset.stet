@@ -6,7 +6,6 @@
 
 pub module
 
-import hint
 import ./chunks/chunk { Chunk, has_shrunk }
 import ./chunks/gather
 import ./chunks/offsets { Count, chunk_size }
@@ -171,7 +170,6 @@ pub Points is Iterator {
 
 // Returns false if there are no more.
 fn Points.unpack_next_chunk(edit self) -> ignorable Bool {
-  hint.no_inline()
   while @rest.first() is some(entry) {
     for slot in @slot..slot_count {
       chunk = entry.page.get(slot) else continue

@@ -3,7 +3,6 @@
 // A loop over each word's bits would be mispredicted at almost every word. So each routine here
 // writes a fixed number of offsets at a time, and the next ones overwrite any that were too many.
 
-import arrays
 import masks
 import ./bitmap { Words, word_count }
 import ./offsets { Count }
@@ -16,7 +15,7 @@ const few_bits = 1600
 const some_bits = 6000
 
 // The places of each byte's set bits, lowest first, followed by zeros.
-const places_in_byte = arrays.filled_by<256, [u16; 8]>(byte => places_in(u8(byte)))
+const places_in_byte = places_in_every_byte()
 
 // `count` is the number of set bits.
 pub fn write_offsets(words: Words, count: Count, edit out: [u16]) {
@@ -92,12 +91,15 @@ inline fn write_byte(bits: u8, base: u16, edit out: [u16]) -> Int {
   bits.count_ones()
 }
 
-fn places_in(byte: u8) -> [u16; 8] {
-  var places = [u16(0); 8], count = 0
-  for bit in 0..8 {
-    if (byte >> bit) & 1 == 0 { continue }
-    places[count] = u16(bit)
-    count += 1
+fn places_in_every_byte() -> [[u16; 8]; 256] {
+  var places = [[u16(0); 8]; 256]
+  for byte in 0..256 {
+    var count = 0
+    for bit in 0..8 {
+      if (byte >> bit) & 1 == 0 { continue }
+      places[byte][count] = u16(bit)
+      count += 1
+    }
   }
 
   places
