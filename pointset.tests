@@ -268,11 +268,11 @@ test "full chunks share a form, but are edited one by one" {
   expect set.has(70_000 - 65_536) and set.has(70_000 + 65_536) and set.size == limit - 1
 }
 
-// A bound near the edge of a page, or of a chunk inside one. Some pages are far apart.
+// A bound near the edge of a page, or of a chunk inside one. Some pages have others between them.
 type FarPlace { page: Int where 0 <= it <= 5, slot: Int where 0 <= it <= 2, shift: i8 }
 
-fn FarPlace.bound(self) -> Bound {
-  base = [0, 1, 2, 7, 2047, 2048][@page] * page_size + [0, 1, 31][@slot] * chunk_size
+fn FarPlace.bound(self, first_page: Int) -> Bound {
+  base = (first_page + [0, 1, 2, 5, 8, 9][@page]) * page_size + [0, 1, 31][@slot] * chunk_size
   (base + @shift).clamp(0, point_limit)
 }
 
@@ -280,10 +280,11 @@ type FarRanges = List<(Operation, FarPlace, FarPlace)> where it.size <= 6
 
 // No plain bitmap has room for every page. So this one has a bit for each stretch between two
 // neighboring bounds, whose points are all in a set or all out of it.
-fn far_set(ranges: FarRanges, bounds: [Bound]) -> (PointSet, PlainBitmap) {
+fn far_set(ranges: FarRanges, first_page: Int, bounds: [Bound]) -> (PointSet, PlainBitmap) {
   var set = PointSet.new(), plain = PlainBitmap.new(bounds.size)
   for (operation, a, b) in ranges {
-    (start, end) = (min(a.bound(), b.bound()), max(a.bound(), b.bound()))
+    (one, other) = (a.bound(first_page), b.bound(first_page))
+    (start, end) = (min(one, other), max(one, other))
     (first, last) = (bounds.count(bound => bound < start), bounds.count(bound => bound < end))
     match operation {
       :union | :intersection => {
@@ -322,10 +323,11 @@ fn check_stretches(set: PointSet, plain: PlainBitmap, bounds: [Bound]) {
 }
 
 test "edits, operations and ranks agree across pages" (left: FarRanges, right: FarRanges) {
-  places = (left + right).flat_map(((_, a, b)) => [a.bound(), b.bound()])
+  first_page = each(0, point_limit / page_size - 9)
+  places = (left + right).flat_map(((_, a, b)) => [a.bound(first_page), b.bound(first_page)])
   bounds = Set.of(places + [0, point_limit]).keys().sorted()
-  (a, plain_a) = far_set(left, bounds)
-  (b, plain_b) = far_set(right, bounds)
+  (a, plain_a) = far_set(left, first_page, bounds)
+  (b, plain_b) = far_set(right, first_page, bounds)
   check_stretches(a.union(b), plain_a.union(plain_b), bounds)
   check_stretches(a.intersection(b), plain_a.intersection(plain_b), bounds)
   check_stretches(a.difference(b), plain_a.difference(plain_b), bounds)
