@@ -1,5 +1,5 @@
 # pointset
-A compressed set of point numbers, for the selections and layers of a large laser scan. It divides the numbers into chunks of 65,536, and stores each as a sorted array, a bitmap or a list of runs, whichever is smallest at the time.
+A compressed set of point numbers, for the selections and layers of a large laser scan. It divides the numbers into chunks of 65,536, and stores each as a sorted array, a bitmap or a list of runs, switching as its contents change.
 
 Add it to a Stet program with `stet add DIR cave/pointset`, where DIR is this folder.
 
@@ -37,33 +37,39 @@ demo/main.stet is a longer example. Build it with `stet build demo/main.stet -o 
 
 A point is a `u32`. A range leaves out its end, which can be up to `point_limit`, or 2^32. A range that ends before it starts is the caller's mistake, and panics.
 
-A set is a value, and `==` compares its points. A copy or a result shares the chunks that it has in common with its sources until one of them is edited, so keeping old selections for undo is cheap.
+A set is a value, and `==` compares its points. A copy shares its memory with the original until one of them is edited. Even then they share every page of 32 chunks, and every bitmap, that the edit left alone, so keeping old selections for undo is cheap.
+
+The four operations, `of`, `save`, `load` and long range edits use all of the cores on a large set. Set `STET_CORES` to limit that. The answers are the same on any number.
 
 ## Speed and memory
-These are for a hundred million points, on one core of a shared server. bench/main.stet measures the times, and test/memory.stet the memory.
+These are for a hundred million points, on four cores of a shared server with AVX-512. bench/session.stet times an editing session, bench/main.stet single calls, and bench/unusual.stet tiny and unusual sets. test/memory.stet measures the memory.
 
 | | |
 |-|-|
-| 196 operations, which are all four on each pair of seven kinds of layer | 1 to 2 s in all |
-| One operation with an unbroken selection, or on two sparse ones | 0.02 to 17 ms |
-| The slowest, on two layers of two million short runs each | 30 to 80 ms |
-| `has`, `rank`, or an edit of a point or a short range | 0.03 to 1.5 µs |
-| Going through the points | 1 to 4 ns each |
-| The whole scan as one selection | 55 KB |
-| 10,000 scattered points | 175 KB |
-| Random noise | 12.5 MB, as for a plain bitmap |
+| An editing session with 556 operations, 1.2 million lookups and 230 million points visited | 0.56 s, or 1.1 s on one core |
+| One operation with an unbroken selection, or on two sparse ones | 0.01 to 1.5 ms |
+| One operation on layers that are broken up all over | 0.4 to 3 ms |
+| `has` or `rank` | 15 to 60 ns |
+| An edit of a point or a short range | 0.1 to 0.4 µs, and about 1 µs more if it changes a chunk's form |
+| Going through the points | 0.4 to 3 ns each |
+| Building a set from a list | 0.25 ns a point if it's dense and in order, and 2 ns if it's shuffled |
+| The whole scan as one selection | 6 KB |
+| 10,000 scattered points | 130 KB |
+| Random noise | 12.9 MB, against a plain bitmap's 12.5 |
 
-On layers that are broken up all over, an operation is slower than a plain bitmap's, which takes about 4 ms. An edit that changes a chunk's form takes about 8 µs.
+Speed comes before size. A chunk with more than 1,024 points and more than 256 runs is a bitmap in memory, even where a list would be smaller. It's always saved in its smallest form.
 
 ## What's proved
-- No bytes can make `load` panic or run forever, short of running out of memory. It accepts none whose checksum is wrong.
-- Each chunk is in the form that takes the fewest bytes for the numbers of points and runs that it records. Keeping those numbers right is only tested.
+- `load` accepts no bytes whose checksum is wrong.
+- Going by the numbers of points and runs that a chunk records, an array has at most 1,024 points, a list at most 256 runs, and a bitmap more than both. No chunk's form takes more than eight times the bytes of its smallest one. Keeping those numbers right is only tested.
+- The rule that chooses a chunk's saved form picks the one with the fewest bytes. That `save` follows it is only tested.
 - The step that combines two 64-bit words of a bitmap is right for each operation and each bit.
 
 ## What's only tested
-- **Answers.** Generated layers and series of edits are compared with a plain bitmap, and each of the 36 pairings of an operation and two forms with plain sets. test/full_size.stet does that for a session on a hundred million points, and slow/every_pairing.stet for all 196 operations.
+- **Answers.** Generated layers and series of edits are compared with a plain bitmap, and each of the 36 pairings of an operation and two forms with plain sets. test/full_size.stet does that for a session on a hundred million points, test/cave.stet for a cave's eight layers and the counts of every operation on them, and slow/every_pairing.stet for every point of 196 operations.
 - **Independence.** Changing a result doesn't alter its sources. That follows from the language's rules for values, and is tested where chunks are shared.
-- **Saving.** A saved set loads back identical. `load` refuses bytes that are cut short or damaged, and any chunk that `save` wouldn't write, even if its checksum is right.
-- **Time and memory,** by the two scripts in test/.
+- **Saving.** A saved set has the bytes that a plain version writes, and loads back identical. `load` refuses bytes that are cut short or damaged, and any chunk that `save` wouldn't write, even if its checksum is right.
+- **That no bytes make `load` panic or run forever.** It's tried on damaged and forged files.
+- **Time and memory,** by test/full_size.stet and test/memory.stet.
 
-Outside `load`, the indexes and sums that aren't proved safe are checked at run time.
+The indexes and sums that aren't proved safe are checked at run time.
