@@ -217,12 +217,14 @@ simd fn PointSet.edit_part_of_page(edit self, operation: Operation, start: Bound
     @below.insert(at, @below.get(at) else u32(@size))
   }
 
+  if operation is :union and @pages[at].page.is_full() { return }
   base = Int(key) * page_size
   size_before = @pages[at].page.size
   @pages[at].page.edit_value(page => page.edit_range(operation, start - base, end - base))
   change = Int(@pages[at].page.size) - size_before
   @size += change
   for edit count in @below[at + 1..] { count = u32(count + change) }
+  if @pages[at].page.is_full() { pages.share_one(edit @pages, at) }
   if @pages[at].page.size == 0 { @remove_page(at) }
 }
 
@@ -240,6 +242,7 @@ fn PointSet.combine(self, operation: Operation, other: PointSet) -> PointSet {
 }
 
 fn of_pages(take entries: List<Entry>) -> PointSet {
+  pages.share_full(edit entries)
   var below = List.filled(entries.size, u32(0)), size = 0
   for at, entry in entries {
     below[at] = u32(size)

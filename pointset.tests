@@ -268,6 +268,19 @@ test "full chunks share a form, but are edited one by one" {
   expect set.has(70_000 - 65_536) and set.has(70_000 + 65_536) and set.size == limit - 1
 }
 
+test "full pages come to share their memory, but are edited one by one" {
+  var set = PointSet.new()
+  for start in 0..3 * page_size by page_size / 2 { set.add_range(start, start + page_size / 2) }
+  if each(false, true) { set = PointSet.load(set.save()) }
+  expect set == PointSet.of_range(0, 3 * page_size)
+
+  set.remove(page_size + 7)
+  expect set.has(7) and set.has(2 * page_size + 7) and set.size == 3 * page_size - 1
+  set.add(page_size + 7)
+  set.remove(7)
+  expect set.has(page_size + 7) and set.rank(2 * page_size) == 2 * page_size - 1
+}
+
 // A bound near the edge of a page, or of a chunk inside one. Some pages have others between them.
 type FarPlace { page: Int where 0 <= it <= 5, slot: Int where 0 <= it <= 2, shift: i8 }
 

@@ -33,6 +33,22 @@ pub fn full(start: Size, end: Size) -> List<Entry> {
   List.filled_by(end - start, i => Entry { key: u16(start + i), page })
 }
 
+// Has all the full pages share their memory, so that an unbroken stretch is small however it was
+// made.
+pub fn share_full(edit entries: [Entry]) {
+  first = entries.find_where(entry => entry.page.is_full()) else return
+  for at in first + 1..entries.size {
+    if entries[at].page.is_full() { entries[at].page = entries[first].page }
+  }
+}
+
+// Does the same for one page that has just become full.
+pub fn share_one(edit entries: [Entry], at: Size) {
+  key = entries[at].key
+  other = entries.find_where(entry => entry.key != key and entry.page.is_full()) else return
+  entries[at].page = entries[other].page
+}
+
 // Where the page of a result comes from, by its position in the left set, the right or both.
 type Source = left(Size) | right(Size) | both(Size, Size)
 
