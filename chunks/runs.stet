@@ -2,12 +2,21 @@
 
 import masks
 import ./array
-import ./offsets { Run, Tally, chunk_size }
-import ./operation { Operation }
+import ./offsets { Goal, Run, Tally, chunk_size }
+import ./operation { Operation, filtered }
 import ./search
 
 // How many edges or runs are worked on at once.
 const row_size = 16
+
+pub spec fn bits_of(runs: [Run]) -> [Bool] {
+  opaque
+
+  claim result.size == chunk_size
+  claim every at in 0..chunk_size { result[at] == runs.any(run => run.covers(at)) }
+
+  range_list(0, chunk_size).map(at => runs.any(run => run.covers(at)))
+}
 
 pub inline fn has(runs: [Run], offset: u16) -> Bool {
   at = search.count_before<1, Run>(runs, offset, run => run.last < offset)
@@ -139,7 +148,8 @@ pub simd fn filter(runs: [Run], offsets: [u16], keeps_inside: Bool) -> List<u16>
     return array.filter(offsets, at => has(runs, at) == keeps_inside)
   }
 
-  var walk = array.Walk.of(offsets, 0)
+  goal: Goal = proof_only(filtered(array.bits_of(offsets), bits_of(runs), keeps_inside))
+  var walk = array.Walk.of(offsets, 0, goal)
   for run in runs {
     walk.pass_below(run.first, not keeps_inside)
     walk.pass_below(run.last, keeps_inside)

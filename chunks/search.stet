@@ -1,6 +1,7 @@
 // Searches a chunk's offsets or runs.
 
 import masks
+import ../model/words { low_bits_are_counted }
 import ./offsets { Edge, chunk_size }
 
 const row_size = 32
@@ -14,13 +15,28 @@ pub inline fn count_before<rows, T: Plain>(
   place: Edge,
   is_before: fn(T) -> Bool,
 ) -> Size {
+  proved require items.size <= chunk_size and items.is_partitioned(is_before)
+  claim result <= items.size
+  claim every i in 0..items.size { is_before(items[i]) == (i < result) }
+
   window_size = rows * row_size
   if items.size < window_size { return items.partition_point(item => is_before(item)) }
   start = (place * items.size / chunk_size - window_size / 2).clamp(0, items.size - window_size)
   window = items[start..start + window_size]
   var count = 0
   for row in 0..rows {
-    count += masks.bitmask_x32(k => is_before(window[row * row_size + k])).count_ones()
+    invariant 0 <= count <= row * row_size
+    invariant every i in start..start + row * row_size {
+      is_before(items[i]) == (i < start + count)
+    }
+
+    mask = masks.bitmask_x32(k => is_before(window[row * row_size + k]))
+    prove every i in start + row * row_size..start + (row + 1) * row_size {
+      is_before(items[i]) == has_bit(mask, i - start - row * row_size)
+    }
+
+    proof low_bits_are_counted(mask)
+    count += mask.count_ones()
   }
 
   if count == 0 {

@@ -60,6 +60,14 @@ pub proof fn counts_low_bits(mask: u64, count: Int) {
   all_ones_below(mask, count)
 }
 
+pub proof fn low_bits_are_counted(mask: u64) {
+  require every k in 1..64 {
+    if has_bit(mask, k) { has_bit(mask, k - 1) }
+  }
+
+  claim every k in 0..64 { has_bit(mask, k) == (k < mask.count_ones()) } by bits
+}
+
 pub proof fn same_bits(a: u64, b: u64) {
   require every k in 0..64 { has_bit(a, k) == has_bit(b, k) }
   claim a == b

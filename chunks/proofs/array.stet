@@ -1,0 +1,134 @@
+part of array
+
+// Counts the numbers that don't follow straight on from the one before.
+spec fn runs_in(list: [Int]) -> Int {
+  opaque
+
+  decreases list.size
+  claim min(list.size, 1) <= result <= list.size
+
+  if list.size <= 1 { return list.size }
+  runs_in(list[..list.size - 1]) + Int(list[list.size - 2] + 1 != list[list.size - 1])
+}
+
+proof fn runs_step(list: [Int], i: Int) {
+  require 1 <= i < list.size
+  claim runs_in(list[..i + 1]) == runs_in(list[..i]) + Int(list[i - 1] + 1 != list[i])
+
+  unfold runs_in(list[..i + 1])
+  prove list[..i + 1][..i] == list[..i]
+}
+
+proof fn runs_in_members(bits: [Bool], end: Int) {
+  require 0 <= end <= bits.size
+  decreases end
+  claim rank(bits, end) <= total(bits)
+  claim runs_in(members(bits)[..rank(bits, end)]) == rank(starts(bits), end)
+
+  place_of(bits, end)
+  if end > 0 {
+    runs_in_members(bits, end - 1)
+    rank_step(bits, end - 1)
+    rank_step(starts(bits), end - 1)
+    member_by_rank(bits, end - 1)
+    count = rank(bits, end - 1)
+    if end > 1 {
+      rank_step(bits, end - 2)
+      member_by_rank(bits, end - 2)
+    }
+
+    if bits[end - 1] and count > 0 {
+      runs_step(members(bits), count)
+      member_at(bits, count - 1)
+    }
+  }
+}
+
+// A rising array has the tally of its bitmap.
+pub proof fn lists_its_bits(offsets: [u16]) {
+  require is_rising(offsets)
+  claim offsets == members(bits_of(offsets)), offsets.size <= chunk_size
+  claim runs_in(offsets) == total(starts(bits_of(offsets)))
+
+  rising_is_members(offsets, chunk_size)
+  runs_in_members(bits_of(offsets), chunk_size)
+  prove members(bits_of(offsets))[..offsets.size] == offsets
+}
+
+proof fn runs_join(a: [Int], b: [Int]) {
+  decreases b.size
+  claim runs_in(a + b)
+    == runs_in(a) + runs_in(b) - Int(a.size > 0 and b.size > 0 and a[a.size - 1] + 1 == b[0])
+
+  unfold runs_in(a + b)
+  unfold runs_in(b)
+  if b.size > 0 {
+    runs_join(a, b[..b.size - 1])
+    prove (a + b)[..a.size + b.size - 1] == a + b[..b.size - 1]
+  }
+}
+
+proof fn runs_around_window(list: [Int], start: Int, end: Int) {
+  require 0 <= start <= end <= list.size, start < end or (start == 0 and end == list.size)
+  claim runs_in(list)
+    == runs_in(list[..start])
+      + runs_in(list[start..end])
+      + runs_in(list[end..])
+      - Int(start > 0 and list[start - 1] + 1 == list[start])
+      - Int(end < list.size and list[end - 1] + 1 == list[end])
+
+  runs_join(list[..start], list[start..end])
+  runs_join(list[..end], list[end..])
+  prove list[..start] + list[start..end] == list[..end]
+  prove list[..end] + list[end..] == list
+}
+
+// Replacing the offsets in a run with others in that run changes the runs only in a window that has
+// one more offset on each side.
+proof fn window_shows_edit(before: [Int], after: [Int], start: Int, kept: Int) {
+  require 0 <= start, 0 <= kept, start + kept <= min(before.size, after.size)
+  require before[..start] == after[..start]
+  require before[before.size - kept..] == after[after.size - kept..]
+  claim runs_in(after) - runs_in(before)
+    == runs_in(after[max(start - 1, 0)..after.size - max(kept - 1, 0)])
+      - runs_in(before[max(start - 1, 0)..before.size - max(kept - 1, 0)])
+
+  (first, rest) = (max(start - 1, 0), max(kept - 1, 0))
+  runs_around_window(before, first, before.size - rest)
+  runs_around_window(after, first, after.size - rest)
+  prove before[..first] == after[..first]
+  prove before[before.size - rest..] == after[after.size - rest..]
+}
+
+proof fn replaces_a_run(
+  offsets: [u16],
+  start: Int,
+  end: Int,
+  middle: [u16],
+  operation: Operation,
+  run: Run,
+) {
+  require operation.keeps_left_only, is_rising(offsets), is_rising(middle)
+  require 0 <= start <= end <= offsets.size
+  require every i in 0..offsets.size {
+    (offsets[i] < run.first) == (i < start) and (offsets[i] <= run.last) == (i < end)
+  }
+
+  require every at in 0..chunk_size {
+    middle.has(at) == operation.keeps(offsets[start..end].has(at), run.covers(at))
+  }
+
+  claim is_rising(offsets[..start] + middle + offsets[end..])
+  claim bits_of(offsets[..start] + middle + offsets[end..])
+    == operation.applied(bits_of(offsets), run.bits())
+
+  edited = offsets[..start] + middle + offsets[end..]
+  prove every i in 0..middle.size { run.covers(middle[i]) } by { prove middle.has(middle[i]) }
+  prove every at in 0..chunk_size {
+    edited.has(at) == operation.keeps(offsets.has(at), run.covers(at))
+  } by {
+    prove offsets == offsets[..start] + offsets[start..end] + offsets[end..]
+    prove edited.has(at) == (offsets[..start].has(at) or middle.has(at) or offsets[end..].has(at))
+    cases run.covers(at)
+  }
+}
