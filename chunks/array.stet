@@ -5,8 +5,8 @@ must not panic
 part proofs/array
 
 import masks
-import ../model/bits { is_rising, members, of_list, rank, starts, total }
-import ../model/counting { none_between, rank_grows, rank_of_cover, rank_step }
+import ../model/bits { changes, is_rising, members, of_list, rank, starts, total }
+import ../model/counting { none_between, rank_grows, rank_of_cover, rank_step, two_changes_a_run }
 import ../model/listing {
   lists_below, member_at, member_by_rank, members_rise, place_of, rising_is_members,
   same_members_between,
@@ -14,6 +14,7 @@ import ../model/listing {
 import ../model/words { counts_low_bits }
 import ./offsets { Goal, Run, Tally, chunk_size }
 import ./operation { Operation }
+import ./runs
 import ./search
 
 // How many offsets are compared and copied at once.
@@ -68,19 +69,37 @@ pub simd fn tally(offsets: [u16]) -> Tally {
 
 pub fn to_runs(offsets: [u16]) -> List<Run> {
   proved require is_rising(offsets)
+  claim runs.holds(result, bits_of(offsets))
 
+  spec bits = bits_of(offsets)
   var first = offsets.first() else return []
-  var runs = List.filled(tally(offsets).runs, Run { first, last: first }), at: Size = 0
+  var list = List.filled(tally(offsets).runs, Run { first, last: first }), at: Size = 0
+  proof {
+    two_changes_a_run(bits)
+    changes_around_gap(offsets, 0)
+  }
 
   // Each offset rewrites its run, which avoids a branch on whether it starts a new one.
   for i in 1..offsets.size {
+    invariant 2 * list.size == total(changes(bits)) and at < list.size
+    invariant rank(changes(bits), offsets[i - 1] + 1) == 2 * at + 1
+    invariant list[at].first == first and first == members(changes(bits))[2 * at]
+    invariant list[at].last == offsets[i - 1]
+    invariant every j in 0..at { runs.is_run_of(list[j], bits, j) }
+
+    proof changes_around_gap(offsets, i)
     is_new = offsets[i] - offsets[i - 1] > 1
     at += Int(is_new)
     first = if is_new { offsets[i] } else { first }
-    runs[at] = Run { first, last: offsets[i] }
+    list[at] = Run { first, last: offsets[i] }
   }
 
-  runs
+  proof {
+    changes_around_gap(offsets, offsets.size)
+    runs.made_from_changes(list, bits)
+  }
+
+  list
 }
 
 // Adds, removes or flips a run's offsets in place, and keeps the array's tally up to date.
@@ -137,18 +156,34 @@ pub simd fn edit_run(edit offsets: List<u16>, edit total: Tally, operation: Oper
 
 // Returns the offsets that pass a test. It doesn't branch on the test: it writes every offset, and
 // only moves past those that it keeps.
-pub inline fn filter(offsets: [u16], keeps: fn(u16) -> Bool) -> List<u16> {
-  claim result == offsets.filter(keeps)
+pub inline fn filter(offsets: [u16], goal: Goal, keeps: fn(u16) -> Bool) -> List<u16> {
+  proved require is_rising(offsets) and goal.size == chunk_size
+  proved require every at in 0..chunk_size { goal[at] == (bits_of(offsets)[at] and keeps(u16(at))) }
+  claim holds(result, goal)
 
   var out = List.filled(offsets.size, u16(0)), kept: Size = 0
-  for at, offset in offsets {
-    invariant kept <= at and out[..kept] == offsets[..at].filter(keeps)
+  for i, offset in offsets {
+    invariant kept <= i and kept == rank(goal, place_after(offsets, i)) and out.size == offsets.size
+    invariant lists_below(out, goal, place_after(offsets, i))
+
+    proof {
+      none_between(goal, place_after(offsets, i), offset)
+      member_by_rank(goal, offset)
+      rank_step(goal, offset)
+      prove bits_of(offsets)[offset]
+    }
 
     out[kept] = offset
     kept += Int(keeps(offset))
   }
 
+  proof {
+    none_between(goal, place_after(offsets, offsets.size), chunk_size)
+    members_rise(goal)
+  }
+
   out.truncate(kept)
+  prove out == members(goal)
   out
 }
 
@@ -184,7 +219,7 @@ inline fn splice(few: [u16], many: [u16], goal: Goal, keeps: fn(Bool, Bool) -> B
   var walk = Walk.of(many, few.size, goal)
   for i, offset in few {
     invariant walk.source == bits_of(many) and walk.goal == goal
-    invariant walk.place == if i == 0 { 0 } else { few[i - 1] + 1 }
+    invariant walk.place == place_after(few, i)
 
     prove every at in walk.place..offset { not bits_of(few)[at] }
     walk.pass_below(offset, keeps(false, true))

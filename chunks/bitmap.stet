@@ -101,7 +101,7 @@ pub simd fn invert(edit words: Words) {
 
 // Returns the offsets whose bits are set, or else those whose bits are clear, without branching.
 pub simd fn filter(words: Words, offsets: [u16], keeps_inside: Bool) -> List<u16> {
-  array.filter(offsets, offset => has(words, offset) == keeps_inside)
+  array.filter(offsets, proof_only([]), offset => has(words, offset) == keeps_inside)
 }
 
 inline fn apply_run(edit words: Words, operation: Operation, run: Run) {

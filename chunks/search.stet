@@ -15,19 +15,21 @@ pub inline fn count_before<rows, T: Plain>(
   place: Edge,
   is_before: fn(T) -> Bool,
 ) -> Size {
-  proved require items.size <= chunk_size and items.is_partitioned(is_before)
   claim result <= items.size
-  claim every i in 0..items.size { is_before(items[i]) == (i < result) }
+  claim if items.is_partitioned(is_before) {
+    every i in 0..items.size { is_before(items[i]) == (i < result) }
+  }
 
   window_size = rows * row_size
   if items.size < window_size { return items.partition_point(item => is_before(item)) }
-  start = (place * items.size / chunk_size - window_size / 2).clamp(0, items.size - window_size)
+  guess = place * min(items.size, chunk_size) / chunk_size  // Any guess gives the same answer.
+  start = (guess - window_size / 2).clamp(0, items.size - window_size)
   window = items[start..start + window_size]
   var count = 0
   for row in 0..rows {
     invariant 0 <= count <= row * row_size
-    invariant every i in start..start + row * row_size {
-      is_before(items[i]) == (i < start + count)
+    invariant if items.is_partitioned(is_before) {
+      every i in start..start + row * row_size { is_before(items[i]) == (i < start + count) }
     }
 
     mask = masks.bitmask_x32(k => is_before(window[row * row_size + k]))

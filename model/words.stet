@@ -61,11 +61,9 @@ pub proof fn counts_low_bits(mask: u64, count: Int) {
 }
 
 pub proof fn low_bits_are_counted(mask: u64) {
-  require every k in 1..64 {
-    if has_bit(mask, k) { has_bit(mask, k - 1) }
-  }
-
-  claim every k in 0..64 { has_bit(mask, k) == (k < mask.count_ones()) } by bits
+  claim if every k in 1..64 { has_bit(mask, k - 1) or not has_bit(mask, k) } {
+    every k in 0..64 { has_bit(mask, k) == (k < mask.count_ones()) }
+  } by bits
 }
 
 pub proof fn same_bits(a: u64, b: u64) {

@@ -132,3 +132,39 @@ proof fn replaces_a_run(
     cases run.covers(at)
   }
 }
+
+// The place just after the first few offsets.
+pub spec fn place_after(offsets: [u16], count: Int) -> Int {
+  if 0 < count <= offsets.size { offsets[count - 1] + 1 } else { 0 }
+}
+
+// A gap between two offsets ends one run and starts another.
+proof fn changes_around_gap(offsets: [u16], i: Int) {
+  require is_rising(offsets), 0 <= i <= offsets.size, offsets.size > 0
+
+  spec edges = changes(bits_of(offsets))
+  spec start = place_after(offsets, i)
+  spec passed = rank(edges, start)
+  spec is_gap = i == 0 or i == offsets.size or start < offsets[i]
+  claim if is_gap and i > 0 { passed < total(edges) and members(edges)[passed] == start }
+  claim if i == offsets.size { total(edges) == passed + 1 }
+  claim if i < offsets.size and not is_gap { rank(edges, offsets[i] + 1) == passed }
+  claim if i < offsets.size and is_gap {
+    rank(edges, offsets[i] + 1) == passed + Int(i > 0) + 1
+      and passed + Int(i > 0) < total(edges)
+      and members(edges)[passed + Int(i > 0)] == offsets[i]
+  }
+
+  bits = bits_of(offsets)
+  end = if i < offsets.size { Int(offsets[i]) } else { chunk_size + 1 }
+  prove every at in start..min(end, chunk_size) { not bits[at] }
+  prove i == 0 or bits[offsets[i - 1]]
+  prove i == offsets.size or bits[offsets[i]]
+  rank_step(edges, start)
+  member_by_rank(edges, start)
+  if is_gap { none_between(edges, start + Int(i > 0), end) }
+  if i < offsets.size {
+    rank_step(edges, end)
+    member_by_rank(edges, end)
+  }
+}
