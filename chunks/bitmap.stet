@@ -1,8 +1,16 @@
 // The form for dense, broken selections: one bit for each offset, lowest first.
 
+must not panic
+
+part proofs/bitmap
+
+import ../model/bits { is_rising, is_set, of_range, rank, starts }
+import ../model/counting { window_shows_edit }
+import ../model/words { same_bits, word_in_bits }
 import ./array
-import ./offsets { Count, Edge, Run, Tally, chunk_size }
-import ./operation { Operation }
+import ./offsets { Count, Edge, Goal, Run, Tally, chunk_size }
+import ./operation { Operation, filtered }
+import ./runs { are_spaced, gap_start, gap_then_run }
 import ./unpack
 
 pub const word_count = chunk_size / 64
@@ -11,38 +19,88 @@ pub type Words = [u64; word_count]
 
 const all_bits = u64.max_value()
 
-pub fn empty() -> Box<Words> { Box.of([u64(0); word_count]) }
+pub spec fn bits_of(words: [u64]) -> [Bool] {
+  opaque
 
-pub fn of_offsets(offsets: [u16]) -> Box<Words> {
-  var words = empty()
-  for offset in offsets { add(edit words, offset) }
-  words
+  claim result.size == 64 * words.size
+  claim every at in 0..64 * words.size { result[at] == has_bit(words[at / 64], at % 64) }
+
+  range_list(0, 64 * words.size).map(at => has_bit(words[at / 64], at % 64))
 }
 
-pub fn of_runs(runs: [Run]) -> Box<Words> {
+pub fn empty() -> Box<Words> {
+  claim every at in 0..chunk_size { not bits_of(result)[at] }
+
+  Box.of([u64(0); word_count])
+}
+
+pub fn of_offsets(offsets: [u16]) -> Box<Words> {
+  claim bits_of(result) == array.bits_of(offsets)
+
   var words = empty()
-  for run in runs {
-    each_word(run, (at, mask) => { words[at] |= mask })
+  for i, offset in offsets {
+    invariant every at in 0..chunk_size { bits_of(words)[at] == offsets[..i].has(at) }
+
+    add(edit words, offset)
   }
 
   words
 }
 
-pub fn add(edit words: Words, offset: u16) { words[offset / 64] |= bit_of(offset) }
+pub fn of_runs(list: [Run]) -> Box<Words> {
+  claim bits_of(result) == runs.bits_of(list)
 
-pub fn has(words: Words, offset: u16) -> Bool { words[offset / 64] & bit_of(offset) != 0 }
+  var words = empty()
+  for i, run in list {
+    invariant every at in 0..chunk_size {
+      bits_of(words)[at] == list[..i].any(each => each.covers(at))
+    }
+
+    apply_run(edit words, :union, run)
+  }
+
+  words
+}
+
+pub fn add(edit words: Words, offset: u16) {
+  claim every at in 0..chunk_size {
+    bits_of(words)[at] == (bits_of(old words)[at] or at == offset)
+  }
+
+  words[offset / 64] = combine_words(:union, words[offset / 64], bit_of(offset))
+}
+
+pub fn has(words: Words, offset: u16) -> Bool {
+  claim result == bits_of(words)[offset]
+
+  words[offset / 64] & bit_of(offset) != 0
+}
 
 // Takes all of a bitmap's words, or a window of them.
 pub inline fn tally(words: [u64]) -> Tally {
   require 1 <= words.size <= word_count
+  claim result.counts(bits_of(words))
 
-  var points = words[0].count_ones(), runs = run_starts(words[0], 0).count_ones()
-  for at in 1..words.size {
-    points += words[at].count_ones()
-    runs += run_starts(words[at], words[at - 1]).count_ones()
+  proof {
+    word_is_counted(words, 0)
+    starts_are_counted(words, 0)
   }
 
-  Tally { points, runs }
+  var points = words[0].count_ones(), run_count = run_starts(words[0], 0).count_ones()
+  for at in 1..words.size {
+    invariant points == rank(bits_of(words), 64 * at)
+    invariant run_count == rank(starts(bits_of(words)), 64 * at)
+
+    proof {
+      word_is_counted(words, at)
+      starts_are_counted(words, at)
+    }
+
+    points += words[at].count_ones()
+    run_count += run_starts(words[at], words[at - 1]).count_ones()
+  }
+
+  Tally { points, runs: run_count }
 }
 
 pub simd fn to_runs(words: Words, run_count: Count) -> List<Run> {
@@ -65,47 +123,187 @@ pub simd fn to_runs(words: Words, run_count: Count) -> List<Run> {
 
 // Makes `words` the result of the operation, with itself on the left.
 pub simd fn apply(edit words: Words, operation: Operation, right: Words) {
-  for at in 0..word_count { words[at] = combine_words(operation, words[at], right[at]) }
+  claim bits_of(words) == operation.applied(bits_of(old words), bits_of(right))
+
+  for at in 0..word_count {
+    invariant every i in 0..word_count {
+      words[i]
+        == if i < at { combine_words(operation, (old words)[i], right[i]) } else { (old words)[i] }
+    }
+
+    words[at] = combine_words(operation, words[at], right[at])
+  }
 }
 
 // Makes `words` the result of an operation that leaves alone whatever isn't on its right.
 pub fn apply_offsets(edit words: Words, operation: Operation, right: [u16]) {
   require operation.keeps_left_only
+  proved require is_rising(right)
+  claim bits_of(words) == operation.applied(bits_of(old words), array.bits_of(right))
 
-  for offset in right {
-    words[offset / 64] = combine_words(operation, words[offset / 64], bit_of(offset))
+  for i, offset in right {
+    invariant is_applied_below(
+      words,
+      old words,
+      operation,
+      array.bits_of(right),
+      array.place_after(right, i),
+    )
+
+    prove every at in array.place_after(right, i)..offset + 1 {
+      array.bits_of(right)[at] == (at == offset)
+    }
+
+    apply_offset(edit words, operation, offset)
   }
+
+  prove every at in array.place_after(right, right.size)..chunk_size {
+    not array.bits_of(right)[at]
+  }
+}
+
+inline fn apply_offset(edit words: Words, operation: Operation, offset: u16) {
+  proved require operation.keeps_left_only
+  claim every at in 0..chunk_size {
+    bits_of(words)[at] == operation.keeps(bits_of(old words)[at], at == offset)
+  }
+
+  words[offset / 64] = combine_words(operation, words[offset / 64], bit_of(offset))
 }
 
 // Makes `words` the result of the operation, with itself on the left.
 pub simd fn apply_runs(edit words: Words, operation: Operation, right: [Run]) {
+  proved require are_spaced(right)
+  claim bits_of(words) == operation.applied(bits_of(old words), runs.bits_of(right))
+
   if operation is :intersection {
-    each_gap(right, gap => apply_run(edit words, :difference, gap))
-  } else {
-    for run in right { apply_run(edit words, operation, run) }
+    clear_gaps(edit words, right)
+    return
+  }
+
+  for i, run in right {
+    invariant is_applied_below(
+      words,
+      old words,
+      operation,
+      runs.bits_of(right),
+      gap_start(right, i),
+    )
+
+    proof gap_then_run(right, i)
+    apply_run(edit words, operation, run)
+  }
+
+  proof gap_then_run(right, right.size)
+}
+
+// Clears each stretch of the chunk that the runs leave out.
+inline fn clear_gaps(edit words: Words, list: [Run]) {
+  proved require are_spaced(list)
+  claim is_applied_below(words, old words, :intersection, runs.bits_of(list), chunk_size)
+
+  var start: Edge = 0
+  for i, run in list {
+    invariant start == gap_start(list, i)
+    invariant is_applied_below(words, old words, :intersection, runs.bits_of(list), start)
+
+    proof gap_then_run(list, i)
+    if start < run.start() {
+      apply_run(edit words, :difference, Run.between(start, run.start()))
+    }
+
+    start = run.end()
+  }
+
+  proof gap_then_run(list, list.size)
+  if start < chunk_size {
+    apply_run(edit words, :difference, Run.between(start, chunk_size))
   }
 }
 
 // Adds, removes or flips a run's offsets in place, and keeps the bitmap's tally up to date.
 pub inline fn edit_run(edit words: Words, edit total: Tally, operation: Operation, run: Run) {
+  proved require operation.keeps_left_only and total.counts(bits_of(words))
+  claim bits_of(words) == operation.applied(bits_of(old words), run.bits())
+  claim total.counts(bits_of(words))
+
   start = max(run.start() - 1, 0) / 64
   end = min(run.end() / 64 + 1, word_count)
   before = tally(words[start..end])
   apply_run(edit words, operation, run)
+  proof {
+    window_has_bits(old words, start, end)
+    window_has_bits(words, start, end)
+    window_shows_edit(
+      bits_of(old words),
+      bits_of(words),
+      bits_of((old words)[start..end]),
+      bits_of(words[start..end]),
+      64 * start,
+    )
+  }
+
   total = total.after_edit(before, tally(words[start..end]))
 }
 
 pub simd fn invert(edit words: Words) {
+  claim every at in 0..chunk_size { bits_of(words)[at] == not bits_of(old words)[at] }
+
   for edit word in words { word = ~word }
 }
 
 // Returns the offsets whose bits are set, or else those whose bits are clear, without branching.
 pub simd fn filter(words: Words, offsets: [u16], keeps_inside: Bool) -> List<u16> {
-  array.filter(offsets, proof_only([]), offset => has(words, offset) == keeps_inside)
+  proved require is_rising(offsets)
+  claim array.holds(result, filtered(array.bits_of(offsets), bits_of(words), keeps_inside))
+
+  goal: Goal = proof_only(filtered(array.bits_of(offsets), bits_of(words), keeps_inside))
+  array.filter(offsets, goal, offset => has(words, offset) == keeps_inside)
 }
 
 inline fn apply_run(edit words: Words, operation: Operation, run: Run) {
-  each_word(run, (at, mask) => { words[at] = combine_words(operation, words[at], mask) })
+  proved require operation.keeps_left_only
+  claim every at in 0..chunk_size {
+    bits_of(words)[at] == operation.keeps(bits_of(old words)[at], run.covers(at))
+  }
+
+  (first_word, last_word) = (Int(run.first) / 64, Int(run.last) / 64)
+  (first_mask, last_mask) = (bits_from(run.first % 64), bits_through(run.last % 64))
+  if first_word == last_word {
+    words[first_word] = combine_words(operation, words[first_word], first_mask & last_mask)
+    return
+  }
+
+  words[first_word] = combine_words(operation, words[first_word], first_mask)
+  spec after_first = words
+  for at in first_word + 1..last_word {
+    invariant every i in 0..word_count {
+      words[i]
+        == if first_word < i < at {
+          combine_words(operation, after_first[i], all_bits)
+        } else {
+          after_first[i]
+        }
+    }
+
+    words[at] = combine_words(operation, words[at], all_bits)
+  }
+
+  words[last_word] = combine_words(operation, words[last_word], last_mask)
+}
+
+inline fn bits_from(first: u16) -> u64 {
+  require first < 64
+  claim every k in 0..64 { has_bit(result, k) == (k >= first) }
+
+  all_bits <<% first
+}
+
+inline fn bits_through(last: u16) -> u64 {
+  require last < 64
+  claim every k in 0..64 { has_bit(result, k) == (k <= last) }
+
+  all_bits >> (63 - last)
 }
 
 inline fn combine_words(operation: Operation, left: u64, right: u64) -> u64 {
@@ -121,36 +319,19 @@ inline fn combine_words(operation: Operation, left: u64, right: u64) -> u64 {
   }
 }
 
-pub fn bit_of(offset: u16) -> u64 { u64(1) << (offset % 64) }
+pub fn bit_of(offset: u16) -> u64 {
+  claim every k in 0..64 { has_bit(result, k) == (k == offset % 64) }
+
+  u64(1) << (offset % 64)
+}
 
 // Moves each bit up by one place, and brings in the top bit of the previous word.
-fn shifted_up(word: u64, previous: u64) -> u64 { (word <<% 1) | (previous >> 63) }
+fn shifted_up(word: u64, previous: u64) -> u64 {
+  claim every k in 0..64 {
+    has_bit(result, k) == if k == 0 { has_bit(previous, 63) } else { has_bit(word, k - 1) }
+  }
+
+  (word <<% 1) | (previous >> 63)
+}
 
 pub fn run_starts(word: u64, previous: u64) -> u64 { word & ~shifted_up(word, previous) }
-
-// Calls visit with the position of each word that a run reaches, and the run's bits in that word.
-inline fn each_word(run: Run, visit: fn(Int, u64)) {
-  first_word = Int(run.first) / 64
-  last_word = Int(run.last) / 64
-  first_mask = all_bits <<% (run.first % 64)
-  last_mask = all_bits >> (63 - run.last % 64)
-  if first_word == last_word {
-    visit(first_word, first_mask & last_mask)
-    return
-  }
-
-  visit(first_word, first_mask)
-  for at in first_word + 1..last_word { visit(at, all_bits) }
-  visit(last_word, last_mask)
-}
-
-// Calls visit with each stretch of the chunk that the runs leave out.
-inline fn each_gap(runs: [Run], visit: fn(Run)) {
-  var start: Edge = 0
-  for run in runs {
-    if start < run.start() { visit(Run.between(start, run.start())) }
-    start = run.end()
-  }
-
-  if start < chunk_size { visit(Run.between(start, chunk_size)) }
-}

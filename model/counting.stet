@@ -56,6 +56,55 @@ pub proof fn ranks_around_edit(before: [Bool], after: [Bool], start: Int, end: I
   }
 }
 
+proof fn starts_in_part(whole: [Bool], part: [Bool], start: Int, end: Int) {
+  require 0 <= start, 1 <= end <= part.size, start + part.size <= whole.size
+  require every at in 0..part.size { part[at] == whole[start + at] }
+  decreases end
+
+  claim rank(starts(part), end)
+    == rank(starts(whole), start + end)
+      - rank(starts(whole), start)
+      + Int(whole[start] and is_set(whole, start - 1))
+
+  rank_step(starts(whole), start + end - 1)
+  rank_step(starts(part), end - 1)
+  if end > 1 { starts_in_part(whole, part, start, end - 1) }
+}
+
+// An edit changes a bitmap's points and runs by as much as it changes those of a window, if that
+// has one more bit on each side.
+pub proof fn window_shows_edit(
+  before: [Bool],
+  after: [Bool],
+  was: [Bool],
+  now: [Bool],
+  start: Int,
+) {
+  require before.size == after.size, was.size == now.size, 0 <= start, 0 < was.size
+  require start + was.size <= before.size
+  require every at in 0..was.size { was[at] == before[start + at] }
+  require every at in 0..now.size { now[at] == after[start + at] }
+  require every at in 0..before.size {
+    if (start > 0 and at <= start)
+        or (start + was.size < before.size and at >= start + was.size - 1) {
+      before[at] == after[at]
+    }
+  }
+
+  claim total(after) - total(before) == total(now) - total(was)
+  claim total(starts(after)) - total(starts(before)) == total(starts(now)) - total(starts(was))
+
+  end = start + was.size
+  rank_in_part(before, was, start, was.size)
+  rank_in_part(after, now, start, was.size)
+  starts_in_part(before, was, start, was.size)
+  starts_in_part(after, now, start, was.size)
+  same_between(before, after, 0, start)
+  same_between(before, after, end, before.size)
+  same_between(starts(before), starts(after), 0, start)
+  same_between(starts(before), starts(after), end, before.size)
+}
+
 pub proof fn empty_or_full(bits: [Bool]) {
   claim (total(bits) == 0) == every at in 0..bits.size { not bits[at] }
   claim (total(bits) == bits.size) == every at in 0..bits.size { bits[at] }

@@ -1,0 +1,78 @@
+part of bitmap
+
+pub proof fn word_has_bits(words: [u64], at: Int) {
+  require 0 <= at < words.size
+  claim every k in 0..64 { has_bit(words[at], k) == bits_of(words)[64 * at + k] }
+}
+
+pub proof fn word_is_counted(words: [u64], at: Int) {
+  require 0 <= at < words.size
+  claim rank(bits_of(words), 64 * at + 64) == rank(bits_of(words), 64 * at) + words[at].count_ones()
+
+  word_has_bits(words, at)
+  word_in_bits(words[at], bits_of(words), 64 * at, 64)
+}
+
+pub spec fn word_before(words: [u64], at: Int) -> u64 {
+  if 0 < at <= words.size { words[at - 1] } else { 0 }
+}
+
+proof fn shift_has_bits(words: [u64], at: Int) {
+  require 0 <= at < words.size
+  claim every k in 0..64 {
+    has_bit(shifted_up(words[at], word_before(words, at)), k)
+      == is_set(bits_of(words), 64 * at + k - 1)
+  }
+
+  word_has_bits(words, at)
+  if at > 0 { word_has_bits(words, at - 1) }
+  prove has_bit(word_before(words, at), 63) == is_set(bits_of(words), 64 * at - 1)
+}
+
+pub proof fn starts_are_counted(words: [u64], at: Int) {
+  require 0 <= at < words.size
+  claim rank(starts(bits_of(words)), 64 * at + 64)
+    == rank(starts(bits_of(words)), 64 * at)
+      + run_starts(words[at], word_before(words, at)).count_ones()
+
+  word_has_bits(words, at)
+  shift_has_bits(words, at)
+  word_in_bits(run_starts(words[at], word_before(words, at)), starts(bits_of(words)), 64 * at, 64)
+}
+
+// So there's only one array of words for each bitmap.
+pub proof fn same_bits_same_words(a: [u64], b: [u64]) {
+  require bits_of(a) == bits_of(b)
+  claim a == b
+
+  prove every at in 0..a.size { a[at] == b[at] } by {
+    word_has_bits(a, at)
+    word_has_bits(b, at)
+    same_bits(a[at], b[at])
+  }
+}
+
+// The operation has been applied below `end`, and the rest is as it was.
+spec fn is_applied_below(
+  words: [u64],
+  was: [u64],
+  operation: Operation,
+  right: [Bool],
+  end: Int,
+) -> Bool {
+  words.size == was.size and every at in 0..64 * words.size {
+    bits_of(words)[at]
+      == if at < end {
+        operation.keeps(bits_of(was)[at], is_set(right, at))
+      } else {
+        bits_of(was)[at]
+      }
+  }
+}
+
+proof fn window_has_bits(words: [u64], start: Int, end: Int) {
+  require 0 <= start <= end <= words.size
+  claim every at in 0..64 * (end - start) {
+    bits_of(words[start..end])[at] == bits_of(words)[64 * start + at]
+  }
+}
