@@ -4,8 +4,9 @@ must not panic
 
 part proofs/bitmap
 
-import ../model/bits { is_rising, is_set, of_range, rank, starts }
-import ../model/counting { window_shows_edit }
+import ../model/bits { changes, is_rising, is_set, members, rank, starts, total }
+import ../model/counting { rank_step, two_changes_a_run, window_shows_edit }
+import ../model/listing { member_by_rank, members_rise, same_members_between }
 import ../model/words { same_bits, word_in_bits }
 import ./array
 import ./offsets { Count, Edge, Goal, Run, Tally, chunk_size }
@@ -104,21 +105,39 @@ pub inline fn tally(words: [u64]) -> Tally {
 }
 
 pub simd fn to_runs(words: Words, run_count: Count) -> List<Run> {
+  proved require run_count == total(starts(bits_of(words)))
+  claim runs.holds(result, bits_of(words))
+
   // The bits that differ from the one before are the starts and ends of runs, in turn. A run that
   // reaches the end of the chunk has no such bit to end it.
-  var changes = [u64(0); word_count]
-  changes[0] = words[0] ^ shifted_up(words[0], 0)
+  var changed = [u64(0); word_count]
+  changed[0] = words[0] ^ shifted_up(words[0], 0)
   for at in 1..word_count {
-    changes[at] = words[at] ^ shifted_up(words[at], words[at - 1])
+    invariant every i in 0..at {
+      changed[i] == words[i] ^ shifted_up(words[i], word_before(words, i))
+    }
+
+    changed[at] = words[at] ^ shifted_up(words[at], words[at - 1])
   }
 
+  proof lists_changes(words, changed)
   edge_count = 2 * run_count - Int(words[word_count - 1] >> 63)
   var edges = List.filled(edge_count + unpack.overrun, u16(0))
-  unpack.write_offsets(changes, edge_count, edit edges)
+  unpack.write_offsets(changed, edge_count, edit edges)
 
   // So it's given 65,536 as its end, which wraps to 0, and back again when 1 is subtracted.
   edges[edge_count] = 0
-  List.filled_by(run_count, at => Run { first: edges[2 * at], last: edges[2 * at + 1] -% 1 })
+  spec ends = members(changes(bits_of(words)))
+  proof members_rise(changes(bits_of(words)))
+  prove every at in 0..run_count {
+    edges[2 * at] == ends[2 * at]
+      and (edges[2 * at + 1] -% 1) + 1 == ends[2 * at + 1]
+      and ends[2 * at] < ends[2 * at + 1]
+  }
+
+  list = List.filled_by(run_count, at => Run { first: edges[2 * at], last: edges[2 * at + 1] -% 1 })
+  proof runs.made_from_changes(list, bits_of(words))
+  list
 }
 
 // Makes `words` the result of the operation, with itself on the left.

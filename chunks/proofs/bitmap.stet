@@ -76,3 +76,30 @@ proof fn window_has_bits(words: [u64], start: Int, end: Int) {
     bits_of(words[start..end])[at] == bits_of(words)[64 * start + at]
   }
 }
+
+// The words have all of the bitmap's changes but the one at the very end.
+proof fn lists_changes(words: Words, changed: Words) {
+  require every i in 0..word_count {
+    changed[i] == words[i] ^ shifted_up(words[i], word_before(words, i))
+  }
+
+  spec all = changes(bits_of(words))
+  spec count = total(bits_of(changed))
+  claim total(all) == 2 * total(starts(bits_of(words)))
+  claim total(all) == count + Int(words[word_count - 1] >> 63)
+  claim every i in 0..count { members(bits_of(changed))[i] == members(all)[i] }
+  claim every i in count..total(all) { members(all)[i] == chunk_size }
+
+  prove every at in 0..chunk_size { bits_of(changed)[at] == all[at] } by {
+    shift_has_bits(words, at / 64)
+    prove has_bit(changed[at / 64], at % 64)
+      == (has_bit(words[at / 64], at % 64)
+        != has_bit(shifted_up(words[at / 64], word_before(words, at / 64)), at % 64))
+  }
+
+  two_changes_a_run(bits_of(words))
+  same_members_between(bits_of(changed), all, 0, chunk_size)
+  prove all[chunk_size] == has_bit(words[word_count - 1], 63)
+  rank_step(all, chunk_size)
+  member_by_rank(all, chunk_size)
+}
