@@ -220,7 +220,7 @@ simd fn read_bitmap(bytes: [u8]) -> Form? {
 }
 
 fn read_runs(bytes: [u8]) -> Form? {
-  claim if result is some(form) { form.fits() }
+  claim if result is some(form) { form.is_sound() }
 
   var runs = List<Run>(), earliest_start = 0
   runs.reserve_exact(bytes.size / 4)

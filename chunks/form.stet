@@ -1,5 +1,9 @@
 // The three ways to store a chunk's points, and the rule that chooses among them.
 
+must not panic
+
+import ../model/bits { is_rising, members, rank, total }
+import ../model/listing { lists_below, members_rise }
 import ./array
 import ./bitmap { Words }
 import ./indexed { Indexed }
@@ -14,7 +18,50 @@ pub type Kind = array | bitmap | runs
 // small enough to copy.
 pub type Form = array(List<u16>) | bitmap(Frozen<Indexed>) | runs(List<Run>)
 
-pub fn Form.of_words(take words: Box<Words>) -> Form { :bitmap(Frozen.of(Indexed.of(words))) }
+pub spec fn Form.bits(self) -> [Bool] {
+  claim result.size == chunk_size
+
+  match self {
+    :array(offsets) => array.bits_of(offsets)
+    :bitmap(bits) => bitmap.bits_of(bits.words)
+    :runs(list) => runs.bits_of(list)
+  }
+}
+
+// Whether a list's items are in order. A bitmap's type says all that it needs.
+pub spec fn Form.is_sound(self) -> Bool {
+  match self {
+    :array(offsets) => is_rising(offsets)
+    :bitmap(_) => true
+    :runs(list) => runs.are_spaced(list)
+  }
+}
+
+pub spec fn Form.holds(self, bits: [Bool]) -> Bool { @is_sound() and @bits() == bits }
+
+// Each kind of form has only one way to hold some points.
+pub proof fn same_bits_same_form(a: Form, b: Form) {
+  require a.is_sound(), b.holds(a.bits()), a.kind() == b.kind()
+  claim a == b
+
+  if a is :array(left) and b is :array(right) {
+    array.lists_its_bits(left)
+    array.lists_its_bits(right)
+  }
+
+  if a is :bitmap(left) and b is :bitmap(right) { indexed.same_bits_same_index(left, right) }
+  if a is :runs(left) and b is :runs(right) {
+    runs.lists_its_changes(left)
+    runs.lists_its_changes(right)
+    prove every i in 0..left.size { left[i] == right[i] }
+  }
+}
+
+pub fn Form.of_words(take words: Box<Words>) -> Form {
+  claim result is :bitmap(_) and result.holds(bitmap.bits_of(old words))
+
+  :bitmap(Frozen.of(Indexed.of(words)))
+}
 
 // The bytes that points with this tally would take in one kind of form.
 pub fn Kind.bytes_for(self, tally: Tally) -> Size {
@@ -67,16 +114,10 @@ pub fn Form.kind(self) -> Kind {
   }
 }
 
-// Whether the form has no more points than a chunk has room for, so that they can be tallied.
-pub spec fn Form.fits(self) -> Bool {
-  match self {
-    :array(offsets) => offsets.size <= chunk_size
-    :bitmap(_) => true
-    :runs(list) => list.size <= chunk_size and list.sum(run => run.size()) <= chunk_size
-  }
-}
-
 pub fn Form.tally(self) -> Tally {
+  proved require @is_sound()
+  claim result.counts(@bits())
+
   match self {
     :array(offsets) => array.tally(offsets)
     :bitmap(bits) => bits.tally
@@ -85,6 +126,9 @@ pub fn Form.tally(self) -> Tally {
 }
 
 pub inline fn Form.has(self, offset: u16) -> Bool {
+  proved require @is_sound()
+  claim result == @bits()[offset]
+
   match self {
     :array(offsets) => array.has(offsets, offset)
     :bitmap(bits) => bitmap.has(bits.words, offset)
@@ -93,6 +137,9 @@ pub inline fn Form.has(self, offset: u16) -> Bool {
 }
 
 pub inline fn Form.count_below(self, offset: u16) -> Size {
+  proved require @is_sound()
+  claim result == rank(@bits(), offset)
+
   match self {
     :array(offsets) => array.count_below(offsets, offset)
     :bitmap(bits) => bits.count_below(offset)
@@ -103,8 +150,10 @@ pub inline fn Form.count_below(self, offset: u16) -> Size {
 // Writes the offsets at the start of a buffer, in rising order. The buffer grows if it has to, and
 // never shrinks, so that it needn't be cleared when it's used again.
 pub fn Form.write_offsets(self, points: Count, edit out: List<u16>) {
-  claim out.size >= points
+  proved require @is_sound() and points == total(@bits())
+  claim out.size >= points and lists_below(out, @bits(), chunk_size)
 
+  proof if self is :array(offsets) { array.lists_its_bits(offsets) }
   out.grow_to(points + unpack.overrun, 0)
   match self {
     :array(offsets) => out[..points].copy_from(offsets)
@@ -115,6 +164,9 @@ pub fn Form.write_offsets(self, points: Count, edit out: List<u16>) {
 
 // Returns the same points in the given kind of form.
 pub fn Form.converted(self, kind: Kind) -> Form {
+  proved require @is_sound()
+  claim result.holds(@bits()) and result.kind() == kind
+
   match (self, kind) {
     (:array(offsets), :bitmap) => Form.of_words(bitmap.of_offsets(offsets))
     (:array(offsets), :runs) => :runs(array.to_runs(offsets))
@@ -125,6 +177,8 @@ pub fn Form.converted(self, kind: Kind) -> Form {
       points = @tally().points
       @write_offsets(points, edit offsets)
       offsets.truncate(points)
+      prove offsets == members(@bits())
+      proof members_rise(@bits())
       :array(offsets)
     }
     (:bitmap(_), :bitmap) | (:runs(_), :runs) => self
@@ -134,6 +188,8 @@ pub fn Form.converted(self, kind: Kind) -> Form {
 // Adds, removes or flips a run's offsets in place, and keeps the form's tally up to date.
 pub fn Form.edit_run(edit self, edit tally: Tally, operation: Operation, run: Run) {
   require operation.keeps_left_only
+  proved require @is_sound() and tally.counts(@bits())
+  claim @holds(operation.applied((old self).bits(), run.bits())) and tally.counts(@bits())
 
   match edit self {
     :array(offsets) => array.edit_run(edit offsets, edit tally, operation, run)
@@ -146,6 +202,8 @@ pub fn Form.edit_run(edit self, edit tally: Tally, operation: Operation, run: Ru
 }
 
 pub fn Form.release_spare_room(edit self) {
+  claim identical(self, old self)
+
   match edit self {
     :array(offsets) => offsets.shrink_to_fit()
     :bitmap(_) => {}

@@ -127,9 +127,9 @@ proof fn rank_by_runs(runs: [Run], at: Int) {
   rank_by_first_runs(runs, runs.size, at)
 }
 
-spec fn points_in(runs: [Run]) -> Int { runs.sum(run => run.last + 1 - run.first) }
+pub spec fn points_in(runs: [Run]) -> Int { runs.sum(run => run.last + 1 - run.first) }
 
-proof fn has_its_tally(runs: [Run]) {
+pub proof fn has_its_tally(runs: [Run]) {
   require are_spaced(runs)
   claim total(bits_of(runs)) == points_in(runs)
   claim total(starts(bits_of(runs))) == runs.size, runs.size <= chunk_size
@@ -161,7 +161,7 @@ proof fn members_of_run(runs: [Run], i: Int) {
   }
 }
 
-proof fn bits_of_one(run: Run) { claim holds([run], run.bits()) }
+pub proof fn bits_of_one(run: Run) { claim holds([run], run.bits()) }
 
 // The window from `start` up to `end` has the runs that overlap the edit, or touch it.
 proof fn replaces_a_window(
