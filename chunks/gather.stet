@@ -135,8 +135,7 @@ fn of_shuffled(points: [u32]) -> List<Entry> {
   })
 
   pages.without_gaps(spread.results(page_count, work + page_count * slot_count, at => {
-    page = Page.of(u32.max_value(), slot => bucket_chunk(batches, at * slot_count + slot))
-    Entry.of(u16(first_key + at), page)
+    Entry.of(u16(first_key + at), bucket_page(batches, at))
   }))
 }
 
@@ -147,6 +146,16 @@ simd fn key_range(points: [u32]) -> (Size, Size) {
   }
 
   (key_of(lowest), key_of(highest))
+}
+
+fn bucket_page(batches: [Batch], at: Size) -> Page {
+  var page = Page.empty(room: slot_count)
+  for slot in 0..slot_count {
+    page.push(slot, bucket_chunk(batches, at * slot_count + slot) else continue)
+  }
+
+  page.release_spare_room()
+  page
 }
 
 simd fn bucket_chunk(batches: [Batch], at: Size) -> Chunk? {

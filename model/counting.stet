@@ -56,6 +56,29 @@ pub proof fn ranks_around_edit(before: [Bool], after: [Bool], start: Int, end: I
   }
 }
 
+// `part` is what `whole` has from `start` on.
+pub spec fn has_part(whole: [Bool], part: [Bool], start: Int) -> Bool {
+  0 <= start
+    and start + part.size <= whole.size
+    and every at in 0..part.size { part[at] == whole[start + at] }
+}
+
+// Replacing a part moves the ranks after it by the change in its total.
+pub proof fn part_replaced(before: [Bool], after: [Bool], was: [Bool], now: [Bool], start: Int) {
+  require has_part(before, was, start), has_part(after, now, start)
+  require before.size == after.size, was.size == now.size
+  require every at in 0..before.size { start <= at < start + was.size or before[at] == after[at] }
+  claim total(after) - total(before) == total(now) - total(was)
+  claim every at in 0..start + 1 { rank(after, at) == rank(before, at) }
+  claim every at in start + was.size..before.size + 1 {
+    rank(after, at) - rank(before, at) == total(now) - total(was)
+  }
+
+  ranks_around_edit(before, after, start, start + was.size)
+  rank_in_part(before, was, start, was.size)
+  rank_in_part(after, now, start, now.size)
+}
+
 proof fn starts_in_part(whole: [Bool], part: [Bool], start: Int, end: Int) {
   require 0 <= start, 1 <= end <= part.size, start + part.size <= whole.size
   require every at in 0..part.size { part[at] == whole[start + at] }

@@ -29,7 +29,7 @@ pub proof fn ones_in_bits(word: u64, bits: [Bool], start: Int, end: Int) {
   }
 }
 
-proof fn no_ones_between(word: u64, start: Int, end: Int) {
+pub proof fn no_ones_between(word: u64, start: Int, end: Int) {
   require 0 <= start <= end <= 64, every k in start..end { not has_bit(word, k) }
   claim ones_below(word, end) == ones_below(word, start)
 }
