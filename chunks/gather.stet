@@ -134,9 +134,13 @@ fn of_shuffled(points: [u32]) -> List<Entry> {
     Batch.of(parts[at], first_key * slot_count, page_count * slot_count)
   })
 
-  pages.without_gaps(spread.results(page_count, work + page_count * slot_count, at => {
-    Entry.of(u16(first_key + at), bucket_page(batches, at))
-  }))
+  pages.without_gaps(
+    spread.results(page_count, work + page_count * slot_count, at => {
+      Entry.of(u16(first_key + at), bucket_page(batches, at))
+    }),
+    proof_only([]),
+    proof_only([]),
+  )
 }
 
 simd fn key_range(points: [u32]) -> (Size, Size) {
