@@ -39,13 +39,23 @@ pub fn of_offsets(offsets: [u16]) -> Box<Words> {
   claim bits_of(result) == array.bits_of(offsets)
 
   var words = empty()
+  add_all(edit words, offsets)
+  words
+}
+
+// The offsets can be in any order.
+pub inline fn add_all(edit words: Words, offsets: [u16]) {
+  claim every at in 0..chunk_size {
+    bits_of(words)[at] == (bits_of(old words)[at] or array.bits_of(offsets)[at])
+  }
+
   for i, offset in offsets {
-    invariant every at in 0..chunk_size { bits_of(words)[at] == offsets[..i].has(at) }
+    invariant every at in 0..chunk_size {
+      bits_of(words)[at] == (bits_of(old words)[at] or offsets[..i].has(at))
+    }
 
     add(edit words, offset)
   }
-
-  words
 }
 
 pub fn of_runs(list: [Run]) -> Box<Words> {
