@@ -12,6 +12,7 @@ import ./chunks/offsets { Count, chunk_size }
 import ./chunks/operation { Operation }
 import ./chunks/page { Page, page_size, slot_count }
 import ./chunks/pages { Entry, key_of, offset_of, slot_of }
+import ./model/format { is_well_formed }
 import ./saved
 
 // One more than the highest point number.
@@ -121,7 +122,9 @@ pub fn PointSet.save(self) -> List<u8> { saved.encode(@pages) }
 
 // Reads what `save` wrote, and refuses any other bytes.
 pub fn PointSet.load(bytes: [u8]) -> PointSet fails Malformed {
-  tested claim never panics
+  claim never panics
+  claim terminates
+  claim succeeds == is_well_formed(bytes)
 
   of_pages(saved.decode(bytes))
 }
@@ -242,9 +245,16 @@ fn PointSet.combine(self, operation: Operation, other: PointSet) -> PointSet {
 }
 
 fn of_pages(take entries: List<Entry>) -> PointSet {
+  proved require pages.are_sound(entries)
+  claim result.pages == old entries
+
   pages.share_full(edit entries)
+  proof pages.gap_before(entries, 0, 0)
   var below = List.filled(entries.size, u32(0)), size = 0
   for at, entry in entries {
+    invariant below.size == entries.size and size == pages.points_before(entries, at)
+
+    proof pages.page_is_counted(entries, at)
     below[at] = u32(size)
     size += entry.page.size
   }

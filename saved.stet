@@ -15,15 +15,26 @@
 // No chunk is empty, and each is in the form that `smallest_kind` chooses. So a set has exactly one
 // encoding, and a change to that rule needs a new version.
 
+part proofs/saved
+
 import crc
 import cursor
+import ./chunks/array
 import ./chunks/bitmap { word_count }
 import ./chunks/chunk { Chunk }
 import ./chunks/form { Form, Kind, smallest_kind }
 import ./chunks/offsets { Run, chunk_size }
-import ./chunks/page { Page, slot_count }
-import ./chunks/pages { Entry }
+import ./chunks/page { Page, page_size, slot_count }
+import ./chunks/pages { Entry, number_count }
+import ./chunks/runs { are_spaced }
 import ./chunks/spread
+import ./model/bits { is_rising }
+import ./model/counting { empty_or_full }
+import ./model/format {
+  are_good_items, are_in_order, bits_saved_in, count_in, has_frame, has_good_items, has_point,
+  has_right_checksum, is_framed, is_well_formed, item_bits, items_of, key_of, kind_of, offsets_in,
+  runs_in, start_of, words_in,
+}
 
 const magic = "PSET"
 const version = 1
@@ -74,13 +85,9 @@ pub fn encode(entries: [Entry]) -> List<u8> {
   out
 }
 
-// The last four bytes are the checksum of all the others.
-spec fn has_right_checksum(bytes: [u8]) -> Bool {
-  bytes.size >= 4 and bytes.le32(bytes.size - 4) == crc.crc32(0, bytes[..bytes.size - 4])
-}
-
 pub fn decode(bytes: [u8]) -> List<Entry> fails Malformed {
-  claim if succeeds { has_right_checksum(bytes) }
+  claim succeeds == is_well_formed(bytes)
+  claim if succeeds { pages.holds(result, bits_saved_in(bytes)) }
 
   if not bytes.starts_with(magic) { fail :not_a_set }
   var frames = List<Frame>(), problem: Malformed? = none
@@ -91,9 +98,10 @@ pub fn decode(bytes: [u8]) -> List<Entry> fails Malformed {
     }
   }
 
+  proof frames_are_file(frames, bytes)
+
   // The first thing that's wrong is the one to report, and that may be inside an earlier chunk.
-  groups = frames.chunks_by(frame => frame.key / slot_count)
-  entries = spread.results(groups.size, frames.size, at => read_page(groups[at]))
+  entries = read_pages(frames)
   if problem is some(malformed) { fail malformed }
   entries
 }
@@ -144,9 +152,9 @@ simd fn write_items(form: Form, edit out: [u8]) {
       edit items = out[..8 * word_count]
       for at, word in bits.words { items.store_le64(8 * at, word) }
     }
-    :runs(runs) => {
-      edit items = out[..4 * runs.size]
-      for at, run in runs {
+    :runs(list) => {
+      edit items = out[..4 * list.size]
+      for at, run in list {
         items.store_le32(4 * at, u32(run.first) | (u32(run.last) << 16))
       }
     }
@@ -161,21 +169,23 @@ type Frame { position: Size, key: u16, kind: Kind, items: [u8] }
 fn read_frames(bytes: [u8], edit frames: List<Frame>) {
   from bytes
 
-  claim if succeeds { has_right_checksum(bytes) }
+  proved require frames.size == 0 and bytes.starts_with(magic)
+  claim are_first_frames(frames, bytes)
+  claim succeeds == is_framed(bytes)
+  claim if succeeds { frames.size == count_in(bytes) }
 
   var input = cursor.new(bytes)
   _ = input.bytes(magic.size)
   saved_version = input.u8()
   if saved_version != version { fail Malformed.unknown_version(saved_version) }
-  for _ in 0..input.le32() {
-    position = input.position()
-    key = input.le16()
-    if frames.last() is some(last) and key <= last.key { fail Malformed.bad_chunk(position) }
-    code = input.u8()
-    count = Int(input.le16())
-    kind =
-      Kind.all.first_where(each => code_of(each) == code) else fail Malformed.bad_chunk(position)
-    frames.push(Frame { position, key, kind, items: input.bytes(count * item_size(kind)) })
+  count = input.le32()
+  proof unfold start_of(bytes, 0)
+  for i in 0..count {
+    invariant frames.size == i and are_first_frames(frames, bytes)
+    invariant input.position() == start_of(bytes, i) and is_reading(input, bytes)
+    invariant every k in 0..i { has_frame(bytes, k) }
+
+    frames.push(read_frame(edit input, frames.last()?.key, proof_only((bytes, Int(i)))))
   }
 
   checksum = crc.crc32(0, bytes[..input.position()])
@@ -183,19 +193,122 @@ fn read_frames(bytes: [u8], edit frames: List<Frame>) {
   if not input.is_at_end() { fail Malformed.trailing_bytes }
 }
 
-// The frames are all of one page, and there's at least one.
+// For proofs, `place` has the whole file, and how many frames have been read.
+inline fn read_frame(
+  edit input: cursor.Cursor,
+  last_key: u16?,
+  place: ProofOnly<(List<u8>, Int)>,
+) -> Frame {
+  from input
+
+  spec bytes = place.0
+  spec i = place.1
+  proved require 0 <= i and is_reading(input, bytes) and input.position() == start_of(bytes, i)
+  proved require if last_key is some(last) {
+    i > 0 and last == key_of(bytes, i - 1)
+  } else {
+    i == 0
+  }
+
+  claim succeeds == has_frame(bytes, i)
+  claim if succeeds {
+    result.is_in(bytes, i)
+      and is_reading(input, bytes)
+      and input.position() == start_of(bytes, i + 1)
+  }
+
+  proof unfold start_of(bytes, i + 1)
+  position = input.position()
+  key = input.le16()
+  if last_key is some(last) and key <= last { fail Malformed.bad_chunk(position) }
+  code = input.u8()
+  count = Int(input.le16())
+  kind = Kind.all.first_where(each => code_of(each) == code) else fail Malformed.bad_chunk(position)
+  Frame { position, key, kind, items: input.bytes(count * item_size(kind)) }
+}
+
+fn read_pages(frames: [Frame]) -> List<Entry> fails Malformed {
+  proved require are_rising(frames)
+  claim succeeds == are_good(frames)
+  claim if succeeds { pages.holds(result, bits_of(frames)) }
+
+  groups = by_page(frames)
+  entries = read_groups(groups, frames.size)
+  proof pages_hold_frames(entries, groups, frames)
+  entries
+}
+
+inline fn by_page(frames: [Frame]) -> List<[Frame]> {
+  proved require are_rising(frames)
+  claim are_pages_of(result, frames)
+
+  proof groups_are_pages(frames)
+  frames.chunks_by(page_key)
+}
+
+fn page_key(frame: Frame) -> u16 { frame.key / slot_count }
+
+fn read_groups(groups: [[Frame]], chunks: Size) -> List<Entry> fails Malformed {
+  proved require every group in groups { is_one_page(group) }
+  claim succeeds == every group in groups { are_good(group) }
+  claim if succeeds {
+    result.size == groups.size and every i in 0..groups.size { is_page_with(result[i], groups[i]) }
+  }
+
+  spread.results(groups.size, chunks, at => read_page(groups[at]))
+}
+
 fn read_page(frames: [Frame]) -> Entry fails Malformed {
+  proved require is_one_page(frames)
+  claim succeeds == are_good(frames)
+  claim if succeeds { is_page_with(result, frames) }
+
+  spec base = frames[0].key / slot_count * page_size
   var page = Page.empty()
-  for frame in frames {
-    page.push(frame.key % slot_count, read_chunk(frame) else fail :bad_chunk(frame.position))
+  for i, frame in frames {
+    invariant page.is_empty_from(if i == 0 { 0 } else { frames[i - 1].key % slot_count + 1 })
+    invariant (i == 0 or page.size > 0) and every k in 0..i { frames[k].is_good() }
+    invariant every at in 0..page_size {
+      page.bits()[at] == any k in 0..i { frames[k].has(base + at) }
+    }
+
+    push_frame(edit page, frame)
   }
 
   page.release_spare_room()
   Entry { key: frames[0].key / slot_count, page: Frozen.of(page) }
 }
 
+inline fn push_frame(edit page: Page, frame: Frame) fails Malformed {
+  spec base = frame.key / slot_count * page_size
+  proved require page.is_empty_from(frame.key % slot_count) and frame.items.size % 2 == 0
+  claim succeeds == frame.is_good()
+  claim if succeeds {
+    page.is_empty_from(frame.key % slot_count + 1) and page.size > 0
+  }
+
+  claim if succeeds {
+    every at in 0..page_size {
+      page.bits()[at] == ((old page).bits()[at] or frame.has(base + at))
+    }
+  }
+
+  page.push(frame.key % slot_count, read_chunk(frame) else fail :bad_chunk(frame.position))
+}
+
 // Returns none unless `encode` would write these items.
 fn read_chunk(frame: Frame) -> Chunk? {
+  spec bits = item_bits(frame.kind, frame.items)
+  proved require frame.items.size % 2 == 0
+  claim (result is not none) == frame.is_good()
+  claim if result is some(chunk) { chunk.bits() == bits and chunk.tally.points > 0 }
+
+  proof {
+    unfold are_good_items(frame.kind, frame.items)
+    unfold item_bits(frame.kind, frame.items)
+    empty_or_full(bits)
+  }
+
   chunk = try Chunk.of(try match frame.kind {
     :array => read_array(frame.items)
     :bitmap => read_bitmap(frame.items)
@@ -206,32 +319,54 @@ fn read_chunk(frame: Frame) -> Chunk? {
 }
 
 simd fn read_array(bytes: [u8]) -> Form? {
+  proved require bytes.size % 2 == 0
+  claim (result is not none) == are_in_order(:array, bytes)
+  claim if result is some(form) { form.holds(array.bits_of(offsets_in(bytes))) }
+
   offsets = bytes.load_le16s(offset => offset)
-  var is_rising = true
-  for i in 1..offsets.size { is_rising &= offsets[i - 1] < offsets[i] }
-  if is_rising { :array(offsets) } else { none }
+  prove offsets == offsets_in(bytes)
+  var is_in_order = true
+  for i in 1..offsets.size {
+    invariant is_in_order == is_rising(offsets[..min(i, offsets.size)])
+
+    is_in_order &= offsets[i - 1] < offsets[i]
+  }
+
+  if is_in_order { :array(offsets) } else { none }
 }
 
 simd fn read_bitmap(bytes: [u8]) -> Form? {
+  claim (result is not none) == are_in_order(:bitmap, bytes)
+  claim if result is some(form) { form.holds(bitmap.bits_of(words_in(bytes))) }
+
   if bytes.size != 8 * word_count { return none }
   var words = bitmap.empty()
-  for at in 0..word_count { words[at] = bytes.load_le64(8 * at) }
+  for at in 0..word_count {
+    invariant every i in 0..at { words[i] == words_in(bytes)[i] }
+
+    words[at] = bytes.load_le64(8 * at)
+  }
+
   Form.of_words(words)
 }
 
 fn read_runs(bytes: [u8]) -> Form? {
-  claim if result is some(form) { form.is_sound() }
+  claim (result is not none) == are_in_order(:runs, bytes)
+  claim if result is some(form) { form.holds(runs.bits_of(runs_in(bytes))) }
 
-  var runs = List<Run>(), earliest_start = 0
-  runs.reserve_exact(bytes.size / 4)
+  var list = List<Run>(), earliest_start = 0
+  list.reserve_exact(bytes.size / 4)
   for at in 0..bytes.size / 4 {
-    invariant runs.size <= runs.sum(run => run.size()) <= min(earliest_start, chunk_size)
+    invariant list == runs_in(bytes)[..at] and are_spaced(list)
+    invariant earliest_start == if at == 0 { 0 } else { list[at - 1].last + 2 }
+    invariant every i in 0..at { bytes.load_le16(4 * i) <= bytes.load_le16(4 * i + 2) }
 
     (first, last) = (bytes.load_le16(4 * at), bytes.load_le16(4 * at + 2))
+    prove first == runs_in(bytes)[at].first
     if first < earliest_start or last < first { return none }
-    runs.push(Run { first, last })
+    list.push(Run { first, last })
     earliest_start = Int(last) + 2
   }
 
-  :runs(runs)
+  :runs(list)
 }

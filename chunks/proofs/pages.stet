@@ -87,3 +87,31 @@ pub proof fn next_page(entries: [Entry], bits: [Bool], end: Int, key: Int, entry
     }
   }
 }
+
+// The numbers between two pages have no points. `i` is the position of the later one.
+pub proof fn gap_before(entries: [Entry], i: Int, number: Int) {
+  spec end = key_or_end(entries, i) * page_size
+
+  require are_in_order(entries), 0 <= i <= entries.size, 0 <= number <= end
+  require i == 0 or (entries[i - 1].key + 1) * page_size <= number
+
+  claim every at in number..end { not bits_of(entries)[at] }
+  claim rank(bits_of(entries), number) == rank(bits_of(entries), end)
+
+  prove every at in number..end { not bits_of(entries)[at] }
+  none_between(bits_of(entries), number, end)
+}
+
+// How many points are in the pages before a position.
+pub spec fn points_before(entries: [Entry], i: Int) -> Int {
+  rank(bits_of(entries), key_or_end(entries, i) * page_size)
+}
+
+pub proof fn page_is_counted(entries: [Entry], i: Int) {
+  require are_in_order(entries), 0 <= i < entries.size
+  claim points_before(entries, i + 1) == points_before(entries, i) + entries[i].page.size
+
+  entry_is_part(entries, i)
+  rank_in_part(bits_of(entries), entries[i].page.bits(), entries[i].key * page_size, page_size)
+  gap_before(entries, i + 1, (entries[i].key + 1) * page_size)
+}

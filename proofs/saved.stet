@@ -1,0 +1,129 @@
+part of saved
+
+spec fn Frame.is_good(self) -> Bool { are_good_items(@kind, @items) }
+
+spec fn Frame.has(self, at: Int) -> Bool {
+  0 <= at and at / chunk_size == @key and item_bits(@kind, @items)[at % chunk_size]
+}
+
+// Whether it's the file's chunk with this index.
+spec fn Frame.is_in(self, bytes: [u8], i: Int) -> Bool {
+  @key == key_of(bytes, i)
+    and @kind == kind_of(bytes, i)
+    and @items == items_of(bytes, i)
+    and @items.size % 2 == 0
+}
+
+spec fn are_good(frames: [Frame]) -> Bool {
+  every frame in frames { frame.is_good() }
+}
+
+spec fn are_rising(frames: [Frame]) -> Bool {
+  every j in 0..frames.size {
+    frames[j].items.size % 2 == 0 and every i in 0..j { frames[i].key < frames[j].key }
+  }
+}
+
+spec fn bits_of(frames: [Frame]) -> [Bool] {
+  opaque
+
+  claim result.size == number_count
+  claim every at in 0..number_count { result[at] == frames.any(frame => frame.has(at)) }
+
+  range_list(0, number_count).map(at => frames.any(frame => frame.has(at)))
+}
+
+spec fn is_reading(input: cursor.Cursor, bytes: [u8]) -> Bool {
+  input.position() <= bytes.size and input.rest == bytes[input.position()..]
+}
+
+spec fn are_first_frames(frames: [Frame], bytes: [u8]) -> Bool {
+  frames.size <= count_in(bytes)
+    and are_rising(frames)
+    and every i in 0..frames.size { frames[i].is_in(bytes, i) }
+}
+
+proof fn frames_are_file(frames: [Frame], bytes: [u8]) {
+  require are_first_frames(frames, bytes)
+  claim if frames.size == count_in(bytes) { bits_of(frames) == bits_saved_in(bytes) }
+  claim are_good(frames) == every i in 0..frames.size { has_good_items(bytes, i) }
+
+  prove every i in 0..frames.size { frames[i].is_good() == has_good_items(bytes, i) }
+  prove every i in 0..frames.size {
+    every at in 0..number_count { frames[i].has(at) == has_point(bytes, i, at) }
+  }
+}
+
+spec fn is_one_page(frames: [Frame]) -> Bool {
+  frames.size > 0
+    and are_rising(frames)
+    and every frame in frames { frame.key / slot_count == frames[0].key / slot_count }
+}
+
+spec fn are_pages_of(groups: [[Frame]], frames: [Frame]) -> Bool {
+  (every group in groups { is_one_page(group) })
+    and (every j in 0..groups.size {
+      every i in 0..j {
+        groups[i][0].key / slot_count < groups[j][0].key / slot_count
+      }
+    })
+    and are_good(frames) == (every group in groups { are_good(group) })
+    and every at in 0..number_count {
+      bits_of(frames)[at] == groups.any(group => bits_of(group)[at])
+    }
+}
+
+proof fn groups_are_pages(frames: [Frame]) {
+  require are_rising(frames)
+  decreases frames.size
+
+  spec groups = frames.chunks_by(page_key)
+  claim are_pages_of(groups, frames)
+  claim frames.size == 0 or groups[0][0].key == frames[0].key
+
+  if frames.size > 0 {
+    end = groups[0].size
+    rest = frames[end..].chunks_by(page_key)
+    prove identical(groups, [frames[..end]] + rest)
+    prove every i in 0..end { page_key(frames[i]) == page_key(frames[0]) }
+    prove end == frames.size or page_key(frames[end]) != page_key(frames[0])
+    groups_are_pages(frames[end..])
+    one_more_page(frames, end, rest)
+  }
+}
+
+proof fn one_more_page(frames: [Frame], end: Int, rest: [[Frame]]) {
+  require are_rising(frames), 0 < end <= frames.size, are_pages_of(rest, frames[end..])
+  require every i in 0..end { page_key(frames[i]) == page_key(frames[0]) }
+  require rest.size == 0 or page_key(rest[0][0]) > page_key(frames[0])
+  claim are_pages_of([frames[..end]] + rest, frames)
+
+  prove is_one_page(frames[..end])
+  prove are_good(frames) == (are_good(frames[..end]) and are_good(frames[end..]))
+  prove every at in 0..number_count {
+    bits_of(frames)[at] == (bits_of(frames[..end])[at] or bits_of(frames[end..])[at])
+  }
+}
+
+spec fn is_page_with(entry: Entry, frames: [Frame]) -> Bool {
+  opaque
+
+  frames.size > 0
+    and entry.key == frames[0].key / slot_count
+    and entry.page.size > 0
+    and every at in 0..number_count { entry.has(at) == bits_of(frames)[at] }
+}
+
+proof fn pages_hold_frames(entries: [Entry], groups: [[Frame]], frames: [Frame]) {
+  require are_pages_of(groups, frames), entries.size == groups.size
+  require every i in 0..groups.size { is_page_with(entries[i], groups[i]) }
+  claim pages.holds(entries, bits_of(frames))
+
+  prove every i in 0..groups.size {
+    entries[i].key == groups[i][0].key / slot_count
+      and entries[i].page.size > 0
+      and every at in 0..number_count { entries[i].has(at) == bits_of(groups[i])[at] }
+  } by {
+    unfold is_page_with(entries[i], groups[i])
+  }
+}
