@@ -6,13 +6,17 @@
 
 pub module
 
+part proofs/pointset
+
 import ./chunks/chunk { Chunk, has_shrunk }
 import ./chunks/gather
 import ./chunks/offsets { Count, chunk_size }
 import ./chunks/operation { Operation }
 import ./chunks/page { Page, page_size, slot_count }
-import ./chunks/pages { Entry, key_of, offset_of, slot_of }
-import ./model/format { is_well_formed }
+import ./chunks/pages { Entry, key_count, key_of, offset_of, points_before, slot_of }
+import ./model/bits { of_list, of_range, rank, total }
+import ./model/counting { empty_or_full, rank_grows }
+import ./model/format { bits_saved_in, is_well_formed }
 import ./saved
 
 // One more than the highest point number.
@@ -31,34 +35,78 @@ pub type PointSet {
   below: List<u32>,         // How many points are in the pages before each.
   pub readonly size: Size,  // How many points it has.
 }
+  claim pages.are_sound(@pages) and are_counted(@pages, @below, @size)
+  claim @size == total(pages.bits_of(@pages))
 
 PointSet is Equal
 
-pub fn PointSet.new() -> PointSet { PointSet { pages: [], below: [], size: 0 } }
+// The plain bitmap that a set stands for, with a Bool for each point number.
+pub spec fn PointSet.bits(self) -> [Bool] { pages.bits_of(@pages) }
+
+// `==` compares the points of two sets, however they were built.
+pub proof fn equal_if_same_points(a: PointSet, b: PointSet) {
+  claim (a == b) == (a.bits() == b.bits())
+
+  if a.bits() == b.bits() {
+    pages.same_bits_same_pages(a.pages, b.pages)
+    prove every i in 0..a.below.size { a.below[i] == b.below[i] } by {
+      counts_are_ranks(a.pages, a.below, a.size, i)
+      counts_are_ranks(b.pages, b.below, b.size, i)
+    }
+  }
+}
+
+pub fn PointSet.new() -> PointSet {
+  claim every at in 0..point_limit { not result.bits()[at] }
+
+  proof pages.gap_before([], 0, 0)
+  PointSet { pages: [], below: [], size: 0 }
+}
 
 // Makes a set from points in any order, which may repeat.
-pub fn PointSet.of(points: [u32]) -> PointSet { of_pages(gather.pages_of(points)) }
+pub fn PointSet.of(points: [u32]) -> PointSet {
+  claim every at in 0..point_limit { result.bits()[at] == points.has(at) }
+
+  of_pages(gather.pages_of(points))
+}
 
 // Makes a set of every point from `start` up to `end`, which is left out.
 pub fn PointSet.of_range(start: Bound, end: Bound) -> PointSet {
   require start <= end
+  claim every at in 0..point_limit { result.bits()[at] == (start <= at < end) }
 
   var set = PointSet.new()
   set.add_range(start, end)
   set
 }
 
-pub fn PointSet.is_empty(self) -> Bool { @size == 0 }
+pub fn PointSet.is_empty(self) -> Bool {
+  claim result == every at in 0..point_limit { not @bits()[at] }
+
+  proof empty_or_full(@bits())
+  @size == 0
+}
 
 pub simd fn PointSet.has(self, point: u32) -> Bool {
-  entry = @pages.get(pages.position_of(@pages, key_of(point))) else return false
+  claim result == @bits()[point]
+
+  at = pages.position_of(@pages, key_of(point))
+  proof pages.find_number(@pages, at, point)
+  entry = @pages.get(at) else return false
   entry.key == key_of(point) and entry.page.has(slot_of(point), offset_of(point))
 }
 
 // Counts the points below a number. So the lowest point has rank 0, and the next has rank 1.
 pub simd fn PointSet.rank(self, number: Bound) -> Size {
+  claim result == rank(@bits(), number)
+
   point = u32.of(number) else return @size
   at = pages.position_of(@pages, key_of(point))
+  proof {
+    pages.find_number(@pages, at, point)
+    counts_are_ranks(@pages, @below, @size, at)
+  }
+
   entry = @pages.get(at) else return @size
   if entry.key != key_of(point) { return @below[at] }
   @below[at] + entry.page.count_below(slot_of(point), offset_of(point))
@@ -66,12 +114,17 @@ pub simd fn PointSet.rank(self, number: Bound) -> Size {
 
 pub fn PointSet.count_range(self, start: Bound, end: Bound) -> Size {
   require start <= end
+  claim result == rank(@bits(), end) - rank(@bits(), start)
 
+  proof rank_grows(@bits(), start, end)
   @rank(end) - @rank(start)
 }
 
 // Returns true if the point is new to the set.
 pub fn PointSet.add(edit self, point: u32) -> ignorable Bool {
+  claim result == not (old self).bits()[point]
+  claim every at in 0..point_limit { @bits()[at] == ((old self).bits()[at] or at == point) }
+
   if @has(point) { return false }
   @edit_part_of_page(:union, point, Int(point) + 1)
   true
@@ -79,6 +132,9 @@ pub fn PointSet.add(edit self, point: u32) -> ignorable Bool {
 
 // Returns true if the set had the point.
 pub fn PointSet.remove(edit self, point: u32) -> ignorable Bool {
+  claim result == (old self).bits()[point]
+  claim every at in 0..point_limit { @bits()[at] == ((old self).bits()[at] and at != point) }
+
   if not @has(point) { return false }
   @edit_part_of_page(:difference, point, Int(point) + 1)
   true
@@ -86,12 +142,16 @@ pub fn PointSet.remove(edit self, point: u32) -> ignorable Bool {
 
 pub fn PointSet.add_range(edit self, start: Bound, end: Bound) {
   require start <= end
+  claim every at in 0..point_limit { @bits()[at] == ((old self).bits()[at] or start <= at < end) }
 
   @edit_range(:union, start, end)
 }
 
 pub fn PointSet.remove_range(edit self, start: Bound, end: Bound) {
   require start <= end
+  claim every at in 0..point_limit {
+    @bits()[at] == ((old self).bits()[at] and not (start <= at < end))
+  }
 
   @edit_range(:difference, start, end)
 }
@@ -99,21 +159,38 @@ pub fn PointSet.remove_range(edit self, start: Bound, end: Bound) {
 // Removes the range's points that the set has, and adds those that it lacks.
 pub fn PointSet.flip_range(edit self, start: Bound, end: Bound) {
   require start <= end
+  claim every at in 0..point_limit {
+    @bits()[at] == ((old self).bits()[at] != (start <= at < end))
+  }
 
   @edit_range(:symmetric_difference, start, end)
 }
 
 // Returns the points that are in either set.
-pub fn PointSet.union(self, other: PointSet) -> PointSet { @combine(:union, other) }
+pub fn PointSet.union(self, other: PointSet) -> PointSet {
+  claim every at in 0..point_limit { result.bits()[at] == (@bits()[at] or other.bits()[at]) }
+
+  @combine(:union, other)
+}
 
 // Returns the points that are in both sets.
-pub fn PointSet.intersection(self, other: PointSet) -> PointSet { @combine(:intersection, other) }
+pub fn PointSet.intersection(self, other: PointSet) -> PointSet {
+  claim every at in 0..point_limit { result.bits()[at] == (@bits()[at] and other.bits()[at]) }
+
+  @combine(:intersection, other)
+}
 
 // Returns the points that are in this set and not in the other.
-pub fn PointSet.difference(self, other: PointSet) -> PointSet { @combine(:difference, other) }
+pub fn PointSet.difference(self, other: PointSet) -> PointSet {
+  claim every at in 0..point_limit { result.bits()[at] == (@bits()[at] and not other.bits()[at]) }
+
+  @combine(:difference, other)
+}
 
 // Returns the points that are in exactly one of the two sets.
 pub fn PointSet.symmetric_difference(self, other: PointSet) -> PointSet {
+  claim every at in 0..point_limit { result.bits()[at] == (@bits()[at] != other.bits()[at]) }
+
   @combine(:symmetric_difference, other)
 }
 
@@ -125,6 +202,7 @@ pub fn PointSet.load(bytes: [u8]) -> PointSet fails Malformed {
   claim never panics
   claim terminates
   claim succeeds == is_well_formed(bytes)
+  claim if succeeds { result.bits() == bits_saved_in(bytes) }
 
   of_pages(saved.decode(bytes))
 }
@@ -194,53 +272,158 @@ fn Points.unpack_next_chunk(edit self) -> ignorable Bool {
 // A range is the end of one page, some whole pages, and the start of another. Any of the three may
 // be missing.
 fn PointSet.edit_range(edit self, operation: Operation, start: Bound, end: Bound) {
+  proved require operation.keeps_left_only and start <= end
+  claim is_edited(@bits(), (old self).bits(), operation, start, end)
+
   whole_start = min(start.round_up(page_size), end)
   whole_end = max(end.round_down(page_size), whole_start)
   if start < whole_start { @edit_part_of_page(operation, start, whole_start) }
+  prove is_edited(@bits(), (old self).bits(), operation, start, whole_start)
   if whole_start < whole_end {
     @edit_whole_pages(operation, whole_start / page_size, whole_end / page_size)
   }
 
+  prove is_edited(@bits(), (old self).bits(), operation, start, whole_end)
   if whole_end < end { @edit_part_of_page(operation, whole_end, end) }
 }
 
 fn PointSet.edit_whole_pages(edit self, operation: Operation, start_key: Size, end_key: Size) {
+  proved require operation.keeps_left_only and start_key <= end_key <= key_count
+  claim is_edited(@bits(), (old self).bits(), operation, start_key * page_size, end_key * page_size)
+
   (start, end) = (pages.position_of(@pages, start_key), pages.position_of(@pages, end_key))
+  proof pages.pages_replaced(@pages, start, end, [], start_key, end_key)
   edited = pages.combine(operation, @pages[start..end], pages.full(start_key, end_key))
+  proof {
+    pages.bits_bound_keys(edited, start_key, end_key)
+    pages.pages_replaced(@pages, start, end, edited, start_key, end_key)
+  }
+
   @pages.replace_range(start, end, edited)
   self = of_pages(@pages.take())
 }
 
 simd fn PointSet.edit_part_of_page(edit self, operation: Operation, start: Bound, end: Bound) {
+  proved require operation.keeps_left_only and start < end <= (start / page_size + 1) * page_size
+  claim is_edited(@bits(), (old self).bits(), operation, start, end)
+
   key = key_of(u32(start))
   at = pages.position_of(@pages, key)
   if @pages.get(at)?.key != key {
+    proof pages.gap_before(@pages, at, start)
     if operation is :difference { return }
-    @pages.insert(at, Entry { key, page: Frozen.of(Page.empty()) })
-    @below.insert(at, @below.get(at) else u32(@size))
+    insert_page(edit @pages, edit @below, @size, at, key)
   }
 
-  if operation is :union and @pages[at].page.is_full() { return }
-  base = Int(key) * page_size
-  size_before = @pages[at].page.size
-  @pages[at].page.edit_value(page => page.edit_range(operation, start - base, end - base))
-  change = Int(@pages[at].page.size) - size_before
+  if operation is :union and @pages[at].page.is_full() {
+    proof {
+      pages.entry_is_part(@pages, at)
+      empty_or_full(@pages[at].page.bits())
+      counts_are_ranks(@pages, @below, @size, @pages.size)
+    }
+
+    return
+  }
+
+  change = edit_page(edit @pages, at, operation, start, end, proof_only((@below, @size)))
   @size += change
-  for edit count in @below[at + 1..] { count = u32(count + change) }
+  count_change(edit @below, at, change)
   if @pages[at].page.is_full() { pages.share_one(edit @pages, at) }
-  if @pages[at].page.size == 0 { @remove_page(at) }
+  if @pages[at].page.size == 0 { remove_page(edit @pages, edit @below, at, proof_only(@size)) }
+  proof counts_are_ranks(@pages, @below, @size, @pages.size)
 }
 
-fn PointSet.remove_page(edit self, at: Size) {
-  @pages.remove(at)
-  @below.remove(at)
-  if has_shrunk(@pages.size + 1, @pages.size) {
-    @pages.shrink_to_fit()
-    @below.shrink_to_fit()
+// Makes room for an edit, with a page that has no points yet.
+inline fn insert_page(
+  edit entries: List<Entry>,
+  edit below: List<u32>,
+  size: Size,
+  at: Size,
+  key: u16,
+) {
+  proved require pages.are_sound(entries)
+    and are_counted(entries, below, size)
+    and at <= entries.size
+  proved require (at == 0 or entries[at - 1].key < key) and key < pages.key_or_end(entries, at)
+  claim are_sound_but(entries, at) and entries[at].key == key and are_counted(entries, below, size)
+  claim pages.bits_of(entries) == pages.bits_of(old entries)
+
+  proof {
+    counts_are_ranks(entries, below, size, at)
+    pages.gap_before(entries, at, key * page_size)
+  }
+
+  entries.insert(at, Entry { key, page: Frozen.of(Page.empty()) })
+  below.insert(at, below.get(at) else u32(size))
+  prove entries.without(at) == old entries
+  proof empty_page_adds_nothing(entries, at)
+}
+
+// Returns how many points the page gained. For proofs, `counts` has the set's counts before that.
+inline fn edit_page(
+  edit entries: [Entry],
+  at: Size,
+  operation: Operation,
+  start: Bound,
+  end: Bound,
+  counts: ProofOnly<(List<u32>, Int)>,
+) -> Int {
+  proved require are_sound_but(entries, at) and operation.keeps_left_only
+  proved require entries[at].key * page_size <= start < end <= (entries[at].key + 1) * page_size
+  proved require are_counted(entries, counts.0, counts.1)
+  claim are_sound_but(entries, at)
+    and is_edited(pages.bits_of(entries), pages.bits_of(old entries), operation, start, end)
+  claim result == entries[at].page.size - (old entries)[at].page.size
+  claim every i in 0..entries.size {
+    i == at or entries[i].page.size == (old entries)[i].page.size
+  }
+
+  claim 0 <= counts.1 + result <= point_limit
+  claim every i in at + 1..entries.size { 0 <= counts.0[i] + result < point_limit }
+
+  base = Int(entries[at].key) * page_size
+  size_before = entries[at].page.size
+  entries[at].page.edit_value(page => page.edit_range(operation, start - base, end - base))
+  proof page_is_edited(old entries, entries, at, operation, start, end)
+  prove every i in at + 1..entries.size + 1 {
+    0
+      <= count_at(counts.0, counts.1, i) - size_before
+      <= (pages.key_or_end(old entries, i) - 1) * page_size
+  } by {
+    others_are_bounded(old entries, counts.0, counts.1, at, i)
+  }
+
+  Int(entries[at].page.size) - size_before
+}
+
+inline fn count_change(edit below: [u32], at: Size, change: Int) {
+  proved require at < below.size and -page_size <= change <= page_size
+  proved require every i in at + 1..below.size { 0 <= below[i] + change < point_limit }
+  claim every i in 0..below.size {
+    below[i] == (old below)[i] + if i > at { change } else { 0 }
+  }
+
+  for edit count in below[at + 1..] { count = u32(count + change) }
+}
+
+fn remove_page(edit entries: List<Entry>, edit below: List<u32>, at: Size, size: ProofOnly<Size>) {
+  proved require are_sound_but(entries, at)
+    and entries[at].page.size == 0
+    and are_counted(entries, below, size)
+  claim pages.holds(entries, pages.bits_of(old entries)) and are_counted(entries, below, size)
+
+  proof empty_page_adds_nothing(entries, at)
+  entries.remove(at)
+  below.remove(at)
+  if has_shrunk(entries.size + 1, entries.size) {
+    entries.shrink_to_fit()
+    below.shrink_to_fit()
   }
 }
 
 fn PointSet.combine(self, operation: Operation, other: PointSet) -> PointSet {
+  claim result.bits() == operation.applied(@bits(), other.bits())
+
   of_pages(pages.combine(operation, @pages, other.pages))
 }
 
@@ -252,11 +435,18 @@ fn of_pages(take entries: List<Entry>) -> PointSet {
   proof pages.gap_before(entries, 0, 0)
   var below = List.filled(entries.size, u32(0)), size = 0
   for at, entry in entries {
-    invariant below.size == entries.size and size == pages.points_before(entries, at)
+    invariant below.size == entries.size and size == points_before(entries, at)
+    invariant every i in 0..at { below[i] == points_before(entries, i) }
 
     proof pages.page_is_counted(entries, at)
     below[at] = u32(size)
     size += entry.page.size
+  }
+
+  prove every i in 0..entries.size {
+    count_at(below, size, i + 1) == below[i] + entries[i].page.size
+  } by {
+    pages.page_is_counted(entries, i)
   }
 
   entries.shrink_to_fit()

@@ -4,8 +4,9 @@ must not panic
 
 part proofs/pages
 
-import ../model/bits { is_rising, of_range, rank, total }
+import ../model/bits { is_rising, is_set, members, of_range, rank, total }
 import ../model/counting { empty_or_full, has_part, none_between, part_replaced, rank_in_part }
+import ../model/listing { member_at }
 import ./offsets { chunk_size }
 import ./operation { Operation }
 import ./page { Page, Slot, page_size, same_bits_same_page, slot_count }

@@ -115,3 +115,148 @@ pub proof fn page_is_counted(entries: [Entry], i: Int) {
   rank_in_part(bits_of(entries), entries[i].page.bits(), entries[i].key * page_size, page_size)
   gap_before(entries, i + 1, (entries[i].key + 1) * page_size)
 }
+
+// `i` is where the number's page is, or would be.
+pub proof fn find_number(entries: [Entry], i: Int, number: Int) {
+  spec is_there = key_or_end(entries, i) == number / page_size
+
+  require are_in_order(entries), 0 <= i <= entries.size, 0 <= number < number_count
+  require every k in 0..entries.size { (entries[k].key < number / page_size) == (k < i) }
+
+  claim bits_of(entries)[number] == (is_there and entries[i].page.bits()[number % page_size])
+  claim rank(bits_of(entries), number)
+    == points_before(entries, i)
+      + if is_there { rank(entries[i].page.bits(), number % page_size) } else { 0 }
+
+  if is_there {
+    entry_is_part(entries, i)
+    rank_in_part(
+      bits_of(entries),
+      entries[i].page.bits(),
+      entries[i].key * page_size,
+      number % page_size,
+    )
+  } else {
+    gap_before(entries, i, number)
+  }
+}
+
+// The pages from `start` up to `end` are those with some range of keys, and others replace them.
+pub proof fn pages_replaced(
+  entries: [Entry],
+  start: Int,
+  end: Int,
+  middle: [Entry],
+  start_key: Int,
+  end_key: Int,
+) {
+  spec after = entries[..start] + middle + entries[end..]
+
+  require 0 <= start <= end <= entries.size,
+    are_sound(entries),
+    are_sound(middle),
+    start_key <= end_key
+  require every k in 0..entries.size {
+    (entries[k].key < start_key) == (k < start) and (entries[k].key < end_key) == (k < end)
+  }
+
+  require every entry in middle { start_key <= entry.key < end_key }
+
+  claim are_sound(after)
+  claim every at in 0..number_count {
+    bits_of(after)[at]
+      == if start_key <= at / page_size < end_key {
+        bits_of(middle)[at]
+      } else {
+        bits_of(entries)[at]
+      }
+  }
+
+  claim every at in 0..number_count {
+    bits_of(entries[start..end])[at]
+      == (start_key <= at / page_size < end_key and bits_of(entries)[at])
+  }
+
+  bits_of_joined(entries[..start], middle, entries[end..])
+  bits_of_joined(entries[..start], entries[start..end], entries[end..])
+  prove entries == entries[..start] + entries[start..end] + entries[end..]
+  keys_bound_bits(entries[..start], 0, start_key)
+  keys_bound_bits(middle, start_key, end_key)
+  keys_bound_bits(entries[start..end], start_key, end_key)
+  keys_bound_bits(entries[end..], end_key, key_count)
+}
+
+proof fn bits_of_joined(a: [Entry], b: [Entry], c: [Entry]) {
+  claim every at in 0..number_count {
+    bits_of(a + b + c)[at] == (bits_of(a)[at] or bits_of(b)[at] or bits_of(c)[at])
+  }
+}
+
+proof fn keys_bound_bits(entries: [Entry], start_key: Int, end_key: Int) {
+  require every entry in entries { start_key <= entry.key < end_key }
+  claim every at in 0..number_count {
+    start_key <= at / page_size < end_key or not bits_of(entries)[at]
+  }
+}
+
+// Returns a number that a page has.
+spec fn point_of(entry: Entry) -> Int {
+  entry.key * page_size + (members(entry.page.bits()).first() else 0)
+}
+
+proof fn has_a_point(entries: [Entry], i: Int) {
+  require are_sound(entries), 0 <= i < entries.size
+  claim is_set(bits_of(entries), point_of(entries[i]))
+    and point_of(entries[i]) / page_size == entries[i].key
+
+  member_at(entries[i].page.bits(), 0)
+  entry_is_part(entries, i)
+}
+
+pub proof fn bits_bound_keys(entries: [Entry], start_key: Int, end_key: Int) {
+  require are_sound(entries)
+  require every at in 0..number_count {
+    start_key <= at / page_size < end_key or not bits_of(entries)[at]
+  }
+
+  claim every i in 0..entries.size { start_key <= entries[i].key < end_key } by {
+    has_a_point(entries, i)
+  }
+}
+
+proof fn same_first_pages(a: [Entry], b: [Entry], count: Int) {
+  require are_sound(a), holds(b, bits_of(a)), 0 <= count <= a.size + 1
+  decreases count
+  claim every i in 0..count { a.get(i) == b.get(i) }
+
+  if count > 0 {
+    i = count - 1
+    same_first_pages(a, b, i)
+    prove i <= b.size and (i == 0 or a[i - 1].key == b[i - 1].key)
+    no_earlier_page(a, b, i)
+    no_earlier_page(b, a, i)
+    if i < a.size {
+      entry_is_part(a, i)
+      entry_is_part(b, i)
+      prove a[i].page.bits() == b[i].page.bits()
+      same_bits_same_page(a[i].page, b[i].page)
+    }
+  }
+}
+
+proof fn no_earlier_page(a: [Entry], b: [Entry], i: Int) {
+  require are_sound(a), holds(b, bits_of(a)), 0 <= i <= min(a.size, b.size)
+  require i == 0 or a[i - 1].key == b[i - 1].key
+  claim key_or_end(b, i) <= key_or_end(a, i)
+
+  if i < a.size { has_a_point(a, i) }
+}
+
+pub proof fn same_bits_same_pages(a: [Entry], b: [Entry]) {
+  require are_sound(a), holds(b, bits_of(a))
+  claim a == b
+
+  same_first_pages(a, b, a.size + 1)
+  prove a.get(a.size) == b.get(a.size)
+  prove every i in 0..a.size { a.get(i) == b.get(i) }
+}

@@ -1,0 +1,101 @@
+part of pointset
+
+spec fn count_at(below: [u32], size: Int, i: Int) -> Int {
+  if 0 <= i < below.size { Int(below[i]) } else { size }
+}
+
+// Each count is the one before it plus that page's points, and `size` is the last of them.
+spec fn are_counted(entries: [Entry], below: [u32], size: Int) -> Bool {
+  below.size == entries.size and count_at(below, size, 0) == 0 and every i in 0..entries.size {
+    count_at(below, size, i + 1) == below[i] + entries[i].page.size
+  }
+}
+
+// One page may be empty while it's being edited.
+spec fn are_sound_but(entries: [Entry], at: Int) -> Bool {
+  0 <= at < entries.size
+    and pages.are_in_order(entries)
+    and every i in 0..entries.size { i == at or entries[i].page.size > 0 }
+}
+
+spec fn is_edited(
+  after: [Bool],
+  before: [Bool],
+  operation: Operation,
+  start: Int,
+  end: Int,
+) -> Bool {
+  after.size == point_limit
+    and before.size == point_limit
+    and every at in 0..point_limit { after[at] == operation.keeps(before[at], start <= at < end) }
+}
+
+proof fn counts_are_ranks(entries: [Entry], below: [u32], size: Int, i: Int) {
+  require pages.are_in_order(entries), are_counted(entries, below, size), 0 <= i <= entries.size
+  decreases i
+  claim count_at(below, size, i) == points_before(entries, i)
+
+  if i == 0 {
+    pages.gap_before(entries, 0, 0)
+  } else {
+    counts_are_ranks(entries, below, size, i - 1)
+    pages.page_is_counted(entries, i - 1)
+  }
+}
+
+// However one page changes, the counts after it still fit.
+proof fn others_are_bounded(entries: [Entry], below: [u32], size: Int, at: Int, i: Int) {
+  require pages.are_in_order(entries),
+    are_counted(entries, below, size),
+    0 <= at < i <= entries.size
+  decreases i
+  claim 0
+    <= count_at(below, size, i) - entries[at].page.size
+    <= (pages.key_or_end(entries, i) - 1) * page_size
+
+  if i == at + 1 {
+    counts_are_ranks(entries, below, size, at)
+  } else {
+    others_are_bounded(entries, below, size, at, i - 1)
+  }
+}
+
+proof fn empty_page_adds_nothing(entries: [Entry], at: Int) {
+  require 0 <= at < entries.size, entries[at].page.size == 0
+  claim pages.bits_of(entries.without(at)) == pages.bits_of(entries)
+
+  empty_or_full(entries[at].page.bits())
+  prove every number in 0..point_limit { not entries[at].has(number) }
+}
+
+proof fn page_is_edited(
+  before: [Entry],
+  after: [Entry],
+  at: Int,
+  operation: Operation,
+  start: Int,
+  end: Int,
+) {
+  spec base = before[at].key * page_size
+
+  require 0 <= at < before.size,
+    before.size == after.size,
+    pages.are_in_order(before),
+    operation.keeps_left_only
+  require base <= start < end <= base + page_size, after[at].key == before[at].key
+  require every i in 0..before.size { i == at or after[i] == before[i] }
+  require every k in 0..page_size {
+    after[at].page.bits()[k] == operation.keeps(before[at].page.bits()[k], start <= base + k < end)
+  }
+
+  claim pages.are_in_order(after)
+  claim is_edited(pages.bits_of(after), pages.bits_of(before), operation, start, end)
+
+  prove every i in 0..before.size { after[i].key == before[i].key }
+  pages.entry_is_part(before, at)
+  pages.entry_is_part(after, at)
+  prove every number in 0..point_limit {
+    number / page_size == before[at].key
+      or pages.bits_of(after)[number] == pages.bits_of(before)[number]
+  }
+}
