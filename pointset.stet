@@ -6,17 +6,18 @@
 
 pub module
 
-part proofs/pointset
+part proofs/points, proofs/pointset
 
 import ./chunks/chunk { Chunk, has_shrunk }
 import ./chunks/gather
 import ./chunks/offsets { Count, chunk_size }
 import ./chunks/operation { Operation }
-import ./chunks/page { Page, page_size, slot_count }
+import ./chunks/page { Page, page_size, slot_count, slot_has_points, slot_is_part }
 import ./chunks/pages { Entry, key_count, key_of, offset_of, points_before, slot_of }
-import ./model/bits { of_list, of_range, rank, total }
-import ./model/counting { empty_or_full, rank_grows }
+import ./model/bits { members, of_list, of_range, rank, total }
+import ./model/counting { has_part, none_between, rank_in_part, empty_or_full, rank_grows }
 import ./model/format { bits_saved_in, is_well_formed }
+import ./model/listing { members_of_part, place_of }
 import ./saved
 
 // One more than the highest point number.
@@ -212,11 +213,20 @@ pub fn PointSet.saved_size(self) -> Size { saved.encoded_size(@pages) }
 
 // Returns the points in rising order, beginning with the lowest that's at least `start`.
 pub fn PointSet.points(self, start: u32 = 0) -> Points {
-  var points = Points { rest: @pages[pages.position_of(@pages, key_of(start))..] }
+  claim result.remaining() == members(@bits())[rank(@bits(), start)..]
+
+  at = pages.position_of(@pages, key_of(start))
+  proof starts_from(@pages, at, start)
+  var points = Points { rest: @pages[at..], bits: proof_only(@bits()) }
   if points.rest.first() is some(entry) and entry.key == key_of(start) {
     points.slot = slot_of(start)
     if entry.page.has_slot(slot_of(start)) {
       points.unpack_next_chunk()
+      prove every i in 0..points.end {
+        (points.offsets[i] < offset_of(start))
+          == (i < rank(@bits(), start) - rank(@bits(), points.base))
+      }
+
       points.at = points.offsets[..points.end].partition_point(offset => offset < offset_of(start))
     }
   }
@@ -231,28 +241,80 @@ pub type Points {
   base: u32 = 0,   // The point number that the offsets count from.
   offsets: List<u16> = [],
   at: Size = 0,
-  end: Count = 0,  // Any items after this are left over from earlier chunks.
+  end: Count = 0,               // Any items after this are left over from earlier chunks.
+  bits: ProofOnly<List<Bool>>,  // The whole set's.
 } where end <= offsets.size
+  claim is_rest_of(@rest, @slot, @bits)
+  claim @at <= @end <= unpacked(@rest, @slot, @bits) <= total(@bits) and @base % chunk_size == 0
+  claim every i in 0..@end {
+    @base + @offsets[i] == members(@bits)[unpacked(@rest, @slot, @bits) - @end + i]
+  }
+
+// The points that it has yet to give.
+pub spec fn Points.remaining(self) -> [Int] {
+  members(@bits)[unpacked(@rest, @slot, @bits) - @end + @at..]
+}
 
 pub Points is Iterator {
   fn next(edit self) -> u32? {
+    claim match result {
+      some(point) => (old self).remaining() == [Int(point)] + @remaining()
+      none => (old self).remaining().size == 0 and @remaining().size == 0
+    }
+
     // With the usual case first and on its own, a caller's loop is twice as fast.
     if @at < @end {
-      point = @base | u32(@offsets[@at])
+      point = point_at(@base, @offsets[@at])
       @at += 1
       return point
     }
 
     if not @unpack_next_chunk() { return none }
     @at = 1
-    @base | u32(@offsets[0])
+    point_at(@base, @offsets[0])
   }
+}
+
+inline fn point_at(base: u32, offset: u16) -> u32 {
+  claim if base % chunk_size == 0 { result == Int(base) + offset }
+
+  base | u32(offset)
 }
 
 // Returns false if there are no more.
 fn Points.unpack_next_chunk(edit self) -> ignorable Bool {
+  spec passed = unpacked(old @rest, old @slot, old @bits)
+  proved require @at == @end
+  claim @bits == old @bits and @at + Int(result) <= @end
+  claim if result {
+    @at == 0
+      and rank(@bits, @base) == passed
+      and unpacked(@rest, @slot, @bits) == passed + @end
+      and @base + chunk_size == place_in(@rest, @slot)
+  } else {
+    @at == @end and passed == total(@bits) and unpacked(@rest, @slot, @bits) == passed
+  }
+
+  claim if (old @rest).first() is some(entry)
+      and old @slot < slot_count
+      and has_bit(entry.page.occupied, old @slot) {
+    result and @base == place_in(old @rest, old @slot)
+  }
+
   while @rest.first() is some(entry) {
+    invariant is_rest_of(@rest, @slot, @bits) and unpacked(@rest, @slot, @bits) == passed
+    invariant @rest.size <= old @rest.size
+    invariant if @rest.size == old @rest.size {
+      @rest == old @rest and @slot == old @slot
+    } else {
+      old @slot == slot_count or not has_bit((old @rest)[0].page.occupied, old @slot)
+    }
+
     for slot in @slot..slot_count {
+      invariant unpacked(@rest, slot, @bits) == passed
+        and (slot == @slot or not has_bit(entry.page.occupied, @slot))
+
+      proof next_slot(@rest, slot, @bits)
       chunk = entry.page.get(slot) else continue
       @end = 0
       var offsets = @offsets.take()
@@ -263,6 +325,7 @@ fn Points.unpack_next_chunk(edit self) -> ignorable Bool {
       return true
     }
 
+    proof next_page(@rest, @bits)
     (@rest, @slot) = (@rest[1..], 0)
   }
 

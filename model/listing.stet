@@ -1,7 +1,7 @@
 // Lemmas on listing a plain bitmap's numbers.
 
 import ./bits { is_rising, is_set, members, members_below, of_list, rank, total }
-import ./counting { none_between, rank_grows, rank_step, same_between }
+import ./counting { has_part, none_between, rank_grows, rank_in_part, rank_step, same_between }
 
 // The list begins with the set numbers that are below `end`. Anything may come after those.
 pub spec fn lists_below(list: [Int], bits: [Bool], end: Int) -> Bool {
@@ -122,5 +122,23 @@ pub proof fn same_members_between(a: [Bool], b: [Bool], start: Int, end: Int) {
     member_at(a, i)
     same_between(a, b, start, members(a)[i])
     member_by_rank(b, members(a)[i])
+  }
+}
+
+pub proof fn members_of_part(whole: [Bool], part: [Bool], start: Int) {
+  require has_part(whole, part, start)
+  claim rank(whole, start + part.size) == rank(whole, start) + total(part) <= total(whole)
+  claim every i in 0..total(part) {
+    members(whole)[rank(whole, start) + i] == start + members(part)[i]
+  }
+
+  rank_in_part(whole, part, start, part.size)
+  place_of(whole, start + part.size)
+  prove every i in 0..total(part) {
+    members(whole)[rank(whole, start) + i] == start + members(part)[i]
+  } by {
+    member_at(part, i)
+    rank_in_part(whole, part, start, members(part)[i])
+    member_by_rank(whole, start + members(part)[i])
   }
 }

@@ -32,7 +32,7 @@ proof fn positions_move(before: u32, after: u32, slot: Int, end: Int) {
   if end > 0 { positions_move(before, after, slot, end - 1) }
 }
 
-proof fn slot_is_part(occupied: u32, chunks: [Chunk], slot: Slot) {
+pub proof fn slot_is_part(occupied: u32, chunks: [Chunk], slot: Slot) {
   claim has_part(
     bits_of(occupied, chunks),
     bits_in(chunk_in(occupied, chunks, slot)),
