@@ -6,6 +6,8 @@
 
 pub module
 
+must not panic
+
 part proofs/points, proofs/pointset
 
 import ./chunks/chunk { Chunk, has_shrunk }
@@ -196,7 +198,12 @@ pub fn PointSet.symmetric_difference(self, other: PointSet) -> PointSet {
 }
 
 // Returns bytes that `load` turns back into this set. Equal sets give equal bytes.
-pub fn PointSet.save(self) -> List<u8> { saved.encode(@pages) }
+pub fn PointSet.save(self) -> List<u8> {
+  claim is_well_formed(result) and bits_saved_in(result) == @bits()
+  claim result.size == @saved_size()
+
+  saved.encode(@pages)
+}
 
 // Reads what `save` wrote, and refuses any other bytes.
 pub fn PointSet.load(bytes: [u8]) -> PointSet fails Malformed {

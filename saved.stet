@@ -15,25 +15,28 @@
 // No chunk is empty, and each is in the form that `smallest_kind` chooses. So a set has exactly one
 // encoding, and a change to that rule needs a new version.
 
-part proofs/saved
+must not panic
+
+part proofs/saved, proofs/writing
 
 import crc
 import cursor
 import ./chunks/array
-import ./chunks/bitmap { word_count }
+import ./chunks/bitmap { Words, word_count }
 import ./chunks/chunk { Chunk }
 import ./chunks/form { Form, Kind, smallest_kind }
 import ./chunks/offsets { Run, chunk_size }
-import ./chunks/page { Page, page_size, slot_count }
-import ./chunks/pages { Entry, number_count }
+import ./chunks/page { Page, chunk_in, page_size, slot_count, slot_has_points, slot_is_part }
+import ./chunks/pages { Entry, key_count, key_or_end, number_count }
 import ./chunks/runs { are_spaced }
 import ./chunks/spread
-import ./model/bits { is_rising }
-import ./model/counting { empty_or_full }
+import ./model/bits { is_rising, starts, total }
+import ./model/counting { empty_or_full, has_part }
+import ./model/words { ones_below }
 import ./model/format {
-  are_good_items, are_in_order, bits_saved_in, count_in, has_frame, has_good_items, has_point,
-  has_right_checksum, is_framed, is_well_formed, item_bits, items_of, key_of, kind_of, offsets_in,
-  runs_in, start_of, words_in,
+  byte_at, has_header, items_size, kind_at, u16_at, are_good_items, are_in_order, bits_saved_in,
+  count_in, has_frame, has_good_items, has_point, has_right_checksum, is_framed, is_well_formed,
+  item_bits, items_of, key_of, kind_of, offsets_in, runs_in, start_of, words_in,
 }
 
 const magic = "PSET"
@@ -41,6 +44,7 @@ const version = 1
 const header_size = 9
 const chunk_header_size = 5
 const checksum_size = 4
+const most_chunk_bytes = chunk_header_size + 8 * word_count
 
 // `bad_chunk` has the position of the chunk's first byte.
 pub type Malformed =
@@ -65,23 +69,47 @@ Malformed is Shown {
 }
 
 pub fn encoded_size(entries: [Entry]) -> Size {
-  header_size + entries.sum(page_bytes) + checksum_size
+  proved require pages.are_in_order(entries)
+  claim result == page_start(entries, entries.size) + checksum_size
+
+  proof pages.keys_limit_size(entries)
+  var size = header_size + checksum_size
+  for i, entry in entries {
+    invariant size == page_start(entries, i) + checksum_size
+
+    size += page_bytes(entry)
+  }
+
+  size
 }
 
 pub fn encode(entries: [Entry]) -> List<u8> {
-  var bounds: List<Int> = [header_size], end = header_size
-  for entry in entries {
+  proved require pages.are_sound(entries)
+  claim is_well_formed(result) and bits_saved_in(result) == pages.bits_of(entries)
+  claim result.size == page_start(entries, entries.size) + checksum_size
+
+  proof pages.keys_limit_size(entries)
+  var bounds: List<Int> = [header_size], end = header_size, chunk_count = 0
+  for i, entry in entries {
+    invariant bounds.size == i + 1 and every k in 0..i + 1 { bounds[k] == page_start(entries, k) }
+    invariant end == page_start(entries, i) and chunk_count == chunks_before(entries, i)
+
     end += page_bytes(entry)
     bounds.push(end)
+    chunk_count += entry.page.chunks.size
   }
 
-  chunk_count = entries.sum(entry => entry.page.chunks.size)
   var out = List.filled(end + checksum_size, u8(0))
-  out[..magic.size].copy_from(magic)
-  out[magic.size] = version
-  out.store_le32(magic.size + 1, u32(chunk_count))
-  spread.parts(edit out, bounds, chunk_count, (at, edit part) => write_page(entries[at], edit part))
+  write_header(u32(chunk_count), edit out[..header_size])
+  write_pages(entries, bounds, chunk_count, edit out)
+  spec body = out[..end]
   out.store_le32(end, crc.crc32(0, out[..end]))
+  prove out[..end] == body
+  proof {
+    pages_stay_saved(body, out, entries)
+    file_is_saved(out, entries)
+  }
+
   out
 }
 
@@ -118,47 +146,150 @@ table item_size(kind: Kind) -> Size {
   :runs   => 4
 }
 
-fn page_bytes(entry: Entry) -> Size { entry.page.chunks.sum(chunk_bytes) }
+fn page_bytes(entry: Entry) -> Size {
+  claim result == bytes_before(entry.page, slot_count)
+
+  proof slots_add_up(entry.page, slot_count)
+  entry.page.chunks.sum(chunk_bytes)
+}
 
 fn chunk_bytes(chunk: Chunk) -> Size {
+  claim result <= most_chunk_bytes
+
   chunk_header_size + smallest_kind(chunk.tally).bytes_for(chunk.tally)
 }
 
+inline fn write_header(chunk_count: u32, edit out: [u8]) {
+  require out.size == header_size
+  claim has_header(out) and count_in(out) == chunk_count
+
+  out[..magic.size].copy_from(magic)
+  out[magic.size] = version
+  out.store_le32(magic.size + 1, chunk_count)
+}
+
+// Each page goes from one of the bounds up to the next.
+fn write_pages(entries: [Entry], bounds: [Int], chunk_count: Int, edit out: [u8]) {
+  require bounds.size == entries.size + 1
+  proved require pages.are_in_order(entries)
+  proved require every i in 0..bounds.size { bounds[i] == page_start(entries, i) }
+  proved require page_start(entries, entries.size) <= out.size
+  claim out[..header_size] == (old out)[..header_size]
+  claim are_saved_pages(out[..page_start(entries, entries.size)], entries)
+
+  proof starts_rise(entries)
+  prove every i in 0..entries.size {
+    bounds[i + 1] - bounds[i] == bytes_before(entries[i].page, slot_count)
+  }
+
+  spread.parts(edit out, bounds, chunk_count, (at, edit part) => {
+    invariant out[..header_size] == (old out)[..header_size]
+    invariant every i in 0..at { is_saved_page(out[bounds[i]..bounds[i + 1]], entries[i]) }
+
+    // The claims show that each part has its page, which a guard can't see across threads.
+    if entries.get(at) is some(entry) { write_page(entry, edit part) }
+  })
+}
+
 fn write_page(entry: Entry, edit out: [u8]) {
+  proved require entry.key < key_count and out.size == bytes_before(entry.page, slot_count)
+  claim is_saved_page(out, entry)
+
   var start: Size = 0
   for slot in 0..slot_count {
-    chunk = entry.page.get(slot) else continue
-    (kind, end) = (smallest_kind(chunk.tally), start + chunk_bytes(chunk))
-    out.store_le16(start, u16(entry.key * slot_count + slot))
-    out[start + 2] = code_of(kind)
-    out.store_le16(start + 3, u16(kind.bytes_for(chunk.tally) / item_size(kind)))
-    if kind == chunk.form.kind() {
-      write_items(chunk.form, edit out[start + chunk_header_size..end])
-    } else {
-      write_items(chunk.form.converted(kind), edit out[start + chunk_header_size..end])
-    }
+    invariant start == bytes_before(entry.page, slot)
+    invariant every k in 0..slot { is_saved_slot(out, entry, k) }
 
+    proof slots_rise(entry.page, slot_count)
+    chunk = entry.page.get(slot) else continue
+    end = start + chunk_bytes(chunk)
+    prove end == bytes_before(entry.page, slot + 1) and end <= out.size
+    spec before = out
+    write_chunk(u16(entry.key * slot_count + slot), chunk, edit out[start..end])
+    proof slots_stay_saved(before, out, entry, slot)
     start = end
   }
 }
 
+inline fn write_chunk(key: u16, chunk: Chunk, edit out: [u8]) {
+  proved require out.size == chunk_bytes(chunk) and chunk.tally.points > 0
+  claim is_saved_chunk(out, key, chunk)
+
+  kind = smallest_kind(chunk.tally)
+  out.store_le16(0, key)
+  out[2] = code_of(kind)
+  out.store_le16(3, u16(kind.bytes_for(chunk.tally) / item_size(kind)))
+  if kind == chunk.form.kind() {
+    write_items(chunk.form, edit out[chunk_header_size..])
+  } else {
+    write_items(chunk.form.converted(kind), edit out[chunk_header_size..])
+  }
+
+  proof {
+    unfold are_good_items(kind, out[chunk_header_size..])
+    unfold is_saved_chunk(out, key, chunk)
+  }
+}
+
 simd fn write_items(form: Form, edit out: [u8]) {
+  proved require form.is_sound() and out.size == size_in(form.kind(), form.bits())
+  claim are_in_order(form.kind(), out) and item_bits(form.kind(), out) == form.bits()
+
   match form {
     :array(offsets) => {
-      edit items = out[..2 * offsets.size]
-      for at, offset in offsets { items.store_le16(2 * at, offset) }
+      proof array.lists_its_bits(offsets)
+      write_array(offsets, edit out[..2 * offsets.size])
     }
-    :bitmap(bits) => {
-      edit items = out[..8 * word_count]
-      for at, word in bits.words { items.store_le64(8 * at, word) }
-    }
+    :bitmap(bits) => write_bitmap(bits.words, edit out[..8 * word_count])
     :runs(list) => {
-      edit items = out[..4 * list.size]
-      for at, run in list {
-        items.store_le32(4 * at, u32(run.first) | (u32(run.last) << 16))
-      }
+      proof runs.has_its_tally(list)
+      write_runs(list, edit out[..4 * list.size])
     }
   }
+
+  proof unfold item_bits(form.kind(), out)
+}
+
+inline fn write_array(offsets: [u16], edit out: [u8]) {
+  require out.size == 2 * offsets.size
+  claim offsets_in(out) == offsets
+
+  for at, offset in offsets {
+    invariant every i in 0..at { out.load_le16(2 * i) == offsets[i] }
+
+    out.store_le16(2 * at, offset)
+  }
+}
+
+inline fn write_bitmap(words: Words, edit out: [u8]) {
+  require out.size == 8 * word_count
+  claim words_in(out) == words
+
+  for at, word in words {
+    invariant every i in 0..at { out.load_le64(8 * i) == words[i] }
+
+    out.store_le64(8 * at, word)
+  }
+}
+
+inline fn write_runs(list: [Run], edit out: [u8]) {
+  require out.size == 4 * list.size
+  claim runs_in(out) == list
+  claim every i in 0..list.size { out.load_le16(4 * i) <= out.load_le16(4 * i + 2) }
+
+  for at, run in list {
+    invariant every i in 0..at {
+      out.load_le16(4 * i) == list[i].first and out.load_le16(4 * i + 2) == list[i].last
+    }
+
+    out.store_le32(4 * at, packed(run))
+  }
+}
+
+inline fn packed(run: Run) -> u32 {
+  claim result == run.first + 65_536 * run.last
+
+  u32(run.first) | (u32(run.last) << 16)
 }
 
 // A saved chunk whose items haven't been looked at yet.

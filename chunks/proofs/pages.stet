@@ -260,3 +260,10 @@ pub proof fn same_bits_same_pages(a: [Entry], b: [Entry]) {
   prove a.get(a.size) == b.get(a.size)
   prove every i in 0..a.size { a.get(i) == b.get(i) }
 }
+
+pub proof fn keys_limit_size(entries: [Entry]) {
+  require are_in_order(entries)
+  claim entries.size <= key_count
+
+  pigeonhole_in_range(entries, entry => Int(entry.key), 0, key_count)
+}
