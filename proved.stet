@@ -1,0 +1,50 @@
+// Laws about several calls. This file is only here for its proofs, and users can't import it.
+
+import ./model/bits { is_rising, is_set, members, rank }
+import ./model/listing { members_rise }
+import ./pointset { PointSet, equal_if_same_points, point_limit }
+
+// A saved set is never refused, and loads back identical.
+pub fn saved_and_loaded(set: PointSet) -> PointSet? {
+  claim never panics
+  claim terminates
+  claim result == set
+
+  loaded = PointSet.load(set.save()) catch _ { return none }
+  proof equal_if_same_points(loaded, set)
+  loaded
+}
+
+// Sets with the same points save to the same bytes, however they were built.
+pub proof fn same_points_same_bytes(a: PointSet, b: PointSet) {
+  require a.bits() == b.bits()
+  claim a.save() == b.save()
+
+  equal_if_same_points(a, b)
+}
+
+// A loop over a set's points meets each of them once, in rising order, and nothing else.
+pub fn visited(set: PointSet) -> List<Int> {
+  claim result.size == set.size and is_rising(result)
+  claim every at in 0..point_limit { result.has(at) == set.bits()[at] }
+
+  var seen = List<Int>()
+  for point in set.points() {
+    invariant seen + _rest.remaining() == members(set.bits())
+
+    seen.push(point)
+  }
+
+  proof members_rise(set.bits())
+  seen
+}
+
+// Cutting one set by another loses no point and makes none up, and the two pieces share none.
+pub fn cut_and_joined(set: PointSet, knife: PointSet) -> Bool {
+  claim result
+
+  (inside, outside) = (set.intersection(knife), set.difference(knife))
+  joined = inside.union(outside)
+  proof equal_if_same_points(joined, set)
+  joined == set and inside.intersection(outside).is_empty()
+}
