@@ -14,7 +14,7 @@ import ./chunks/chunk { Chunk, has_shrunk }
 import ./chunks/gather
 import ./chunks/offsets { Count, chunk_size }
 import ./chunks/operation { Operation }
-import ./chunks/page { Page, page_size, slot_count, slot_has_points, slot_is_part }
+import ./chunks/page { Page, PageEdge, page_size, slot_count, slot_has_points, slot_is_part }
 import ./chunks/pages { Entry, key_count, key_of, offset_of, points_before, slot_of }
 import ./model/bits { members, of_list, of_range, rank, total }
 import ./model/counting { has_part, none_between, rank_in_part, empty_or_full, rank_grows }
@@ -395,7 +395,10 @@ simd fn PointSet.edit_part_of_page(edit self, operation: Operation, start: Bound
     return
   }
 
-  change = edit_page(edit @pages, at, operation, start, end, proof_only((@below, @size)))
+  base = Int(key) * page_size
+  spec before = @pages
+  change = edit_page(edit @pages, at, operation, start - base, end - base)
+  proof counts_still_fit(before, @below, @size, at, change)
   @size += change
   count_change(edit @below, at, change)
   if @pages[at].page.is_full() { pages.share_one(edit @pages, at) }
@@ -429,40 +432,33 @@ inline fn insert_page(
   proof empty_page_adds_nothing(entries, at)
 }
 
-// Returns how many points the page gained. For proofs, `counts` has the set's counts before that.
+// Returns how many points the page gained.
 inline fn edit_page(
   edit entries: [Entry],
   at: Size,
   operation: Operation,
-  start: Bound,
-  end: Bound,
-  counts: ProofOnly<(List<u32>, Int)>,
+  start: PageEdge,
+  end: PageEdge,
 ) -> Int {
+  spec base = (old entries)[at].key * page_size
+  require at < entries.size, start < end
   proved require are_sound_but(entries, at) and operation.keeps_left_only
-  proved require entries[at].key * page_size <= start < end <= (entries[at].key + 1) * page_size
-  proved require are_counted(entries, counts.0, counts.1)
   claim are_sound_but(entries, at)
-    and is_edited(pages.bits_of(entries), pages.bits_of(old entries), operation, start, end)
+  claim is_edited(
+    pages.bits_of(entries),
+    pages.bits_of(old entries),
+    operation,
+    base + start,
+    base + end,
+  )
   claim result == entries[at].page.size - (old entries)[at].page.size
   claim every i in 0..entries.size {
     i == at or entries[i].page.size == (old entries)[i].page.size
   }
 
-  claim 0 <= counts.1 + result <= point_limit
-  claim every i in at + 1..entries.size { 0 <= counts.0[i] + result < point_limit }
-
-  base = Int(entries[at].key) * page_size
   size_before = entries[at].page.size
-  entries[at].page.edit_value(page => page.edit_range(operation, start - base, end - base))
-  proof page_is_edited(old entries, entries, at, operation, start, end)
-  prove every i in at + 1..entries.size + 1 {
-    0
-      <= count_at(counts.0, counts.1, i) - size_before
-      <= (pages.key_or_end(old entries, i) - 1) * page_size
-  } by {
-    others_are_bounded(old entries, counts.0, counts.1, at, i)
-  }
-
+  entries[at].page.edit_value(page => page.edit_range(operation, start, end))
+  proof page_is_edited(old entries, entries, at, operation, base + start, base + end)
   Int(entries[at].page.size) - size_before
 }
 

@@ -360,7 +360,7 @@ fn of_shuffled(points: [u32]) -> List<Entry> {
     var in_order = copy points
     numbers.sort_u32s(edit in_order)
     prove never_falls(in_order) and of_list(in_order, number_count) == goal
-    return of_sorted(in_order) catch OutOfOrder(_) { never }
+    return of_surely_sorted(in_order)
   }
 
   work = points.size / points_per_chunk
@@ -385,6 +385,13 @@ fn of_shuffled(points: [u32]) -> List<Entry> {
   }
 
   pages.without_gaps(results, proof_only(goal), proof_only(keys))
+}
+
+fn of_surely_sorted(points: [u32]) -> List<Entry> {
+  proved require never_falls(points)
+  claim pages.holds(result, of_list(points, number_count))
+
+  of_sorted(points) catch OutOfOrder(_) { never }
 }
 
 fn batches_of(points: [u32], first_bucket: Size, bucket_count: Size, work: Int) -> List<Batch> {

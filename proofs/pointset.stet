@@ -44,6 +44,18 @@ proof fn counts_are_ranks(entries: [Entry], below: [u32], size: Int, i: Int) {
 }
 
 // However one page changes, the counts after it still fit.
+proof fn counts_still_fit(entries: [Entry], below: [u32], size: Int, at: Int, change: Int) {
+  require pages.are_in_order(entries), are_counted(entries, below, size), 0 <= at < entries.size
+  require 0 <= entries[at].page.size + change <= page_size
+  claim 0 <= size + change <= point_limit by {
+    others_are_bounded(entries, below, size, at, entries.size)
+  }
+
+  claim every i in at + 1..entries.size { 0 <= below[i] + change < point_limit } by {
+    others_are_bounded(entries, below, size, at, i)
+  }
+}
+
 proof fn others_are_bounded(entries: [Entry], below: [u32], size: Int, at: Int, i: Int) {
   require pages.are_in_order(entries),
     are_counted(entries, below, size),
