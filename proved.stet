@@ -2,6 +2,7 @@
 
 import ./model/bits { is_rising, is_set, members, rank }
 import ./model/listing { members_rise }
+import ./model/one_file { same_bits_same_file }
 import ./pointset { PointSet, equal_if_same_points, point_limit }
 
 // A saved set is never refused, and loads back identical.
@@ -13,6 +14,15 @@ pub fn saved_and_loaded(set: PointSet) -> PointSet? {
   loaded = PointSet.load(set.save()) catch _ { return none }
   proof equal_if_same_points(loaded, set)
   loaded
+}
+
+// `load` accepts no bytes but those that `save` writes.
+pub fn loaded_and_saved(bytes: [u8]) -> List<u8>? {
+  claim if result is some(again) { again == bytes }
+
+  again = (PointSet.load(bytes) catch _ { return none }).save()
+  proof same_bits_same_file(again, bytes)
+  again
 }
 
 // Sets with the same points save to the same bytes, however they were built.
