@@ -68,6 +68,7 @@ pub fn PointSet.new() -> PointSet {
 
 // Makes a set from points in any order, which may repeat.
 pub fn PointSet.of(points: [u32]) -> PointSet {
+  claim terminates
   claim every at in 0..point_limit { result.bits()[at] == points.has(at) }
 
   of_pages(gather.pages_of(points))
@@ -76,6 +77,7 @@ pub fn PointSet.of(points: [u32]) -> PointSet {
 // Makes a set of every point from `start` up to `end`, which is left out.
 pub fn PointSet.of_range(start: Bound, end: Bound) -> PointSet {
   require start <= end
+  claim terminates
   claim every at in 0..point_limit { result.bits()[at] == (start <= at < end) }
 
   var set = PointSet.new()
@@ -91,6 +93,7 @@ pub fn PointSet.is_empty(self) -> Bool {
 }
 
 pub simd fn PointSet.has(self, point: u32) -> Bool {
+  claim terminates
   claim result == @bits()[point]
 
   at = pages.position_of(@pages, key_of(point))
@@ -101,6 +104,7 @@ pub simd fn PointSet.has(self, point: u32) -> Bool {
 
 // Counts the points below a number. So the lowest point has rank 0, and the next has rank 1.
 pub simd fn PointSet.rank(self, number: Bound) -> Size {
+  claim terminates
   claim result == rank(@bits(), number)
 
   point = u32.of(number) else return @size
@@ -117,6 +121,7 @@ pub simd fn PointSet.rank(self, number: Bound) -> Size {
 
 pub fn PointSet.count_range(self, start: Bound, end: Bound) -> Size {
   require start <= end
+  claim terminates
   claim result == rank(@bits(), end) - rank(@bits(), start)
 
   proof rank_grows(@bits(), start, end)
@@ -125,6 +130,7 @@ pub fn PointSet.count_range(self, start: Bound, end: Bound) -> Size {
 
 // Returns true if the point is new to the set.
 pub fn PointSet.add(edit self, point: u32) -> ignorable Bool {
+  claim terminates
   claim result == not (old self).bits()[point]
   claim every at in 0..point_limit { @bits()[at] == ((old self).bits()[at] or at == point) }
 
@@ -135,6 +141,7 @@ pub fn PointSet.add(edit self, point: u32) -> ignorable Bool {
 
 // Returns true if the set had the point.
 pub fn PointSet.remove(edit self, point: u32) -> ignorable Bool {
+  claim terminates
   claim result == (old self).bits()[point]
   claim every at in 0..point_limit { @bits()[at] == ((old self).bits()[at] and at != point) }
 
@@ -145,6 +152,7 @@ pub fn PointSet.remove(edit self, point: u32) -> ignorable Bool {
 
 pub fn PointSet.add_range(edit self, start: Bound, end: Bound) {
   require start <= end
+  claim terminates
   claim every at in 0..point_limit { @bits()[at] == ((old self).bits()[at] or start <= at < end) }
 
   @edit_range(:union, start, end)
@@ -152,6 +160,7 @@ pub fn PointSet.add_range(edit self, start: Bound, end: Bound) {
 
 pub fn PointSet.remove_range(edit self, start: Bound, end: Bound) {
   require start <= end
+  claim terminates
   claim every at in 0..point_limit {
     @bits()[at] == ((old self).bits()[at] and not (start <= at < end))
   }
@@ -162,6 +171,7 @@ pub fn PointSet.remove_range(edit self, start: Bound, end: Bound) {
 // Removes the range's points that the set has, and adds those that it lacks.
 pub fn PointSet.flip_range(edit self, start: Bound, end: Bound) {
   require start <= end
+  claim terminates
   claim every at in 0..point_limit {
     @bits()[at] == ((old self).bits()[at] != (start <= at < end))
   }
@@ -171,6 +181,7 @@ pub fn PointSet.flip_range(edit self, start: Bound, end: Bound) {
 
 // Returns the points that are in either set.
 pub fn PointSet.union(self, other: PointSet) -> PointSet {
+  claim terminates
   claim every at in 0..point_limit { result.bits()[at] == (@bits()[at] or other.bits()[at]) }
 
   @combine(:union, other)
@@ -178,6 +189,7 @@ pub fn PointSet.union(self, other: PointSet) -> PointSet {
 
 // Returns the points that are in both sets.
 pub fn PointSet.intersection(self, other: PointSet) -> PointSet {
+  claim terminates
   claim every at in 0..point_limit { result.bits()[at] == (@bits()[at] and other.bits()[at]) }
 
   @combine(:intersection, other)
@@ -185,6 +197,7 @@ pub fn PointSet.intersection(self, other: PointSet) -> PointSet {
 
 // Returns the points that are in this set and not in the other.
 pub fn PointSet.difference(self, other: PointSet) -> PointSet {
+  claim terminates
   claim every at in 0..point_limit { result.bits()[at] == (@bits()[at] and not other.bits()[at]) }
 
   @combine(:difference, other)
@@ -192,6 +205,7 @@ pub fn PointSet.difference(self, other: PointSet) -> PointSet {
 
 // Returns the points that are in exactly one of the two sets.
 pub fn PointSet.symmetric_difference(self, other: PointSet) -> PointSet {
+  claim terminates
   claim every at in 0..point_limit { result.bits()[at] == (@bits()[at] != other.bits()[at]) }
 
   @combine(:symmetric_difference, other)
@@ -199,6 +213,7 @@ pub fn PointSet.symmetric_difference(self, other: PointSet) -> PointSet {
 
 // Returns bytes that `load` turns back into this set. Equal sets give equal bytes.
 pub fn PointSet.save(self) -> List<u8> {
+  claim terminates
   claim is_well_formed(result) and bits_saved_in(result) == @bits()
   claim result.size == @saved_size()
 
@@ -216,10 +231,15 @@ pub fn PointSet.load(bytes: [u8]) -> PointSet fails Malformed {
 }
 
 // The number of bytes that `save` would return.
-pub fn PointSet.saved_size(self) -> Size { saved.encoded_size(@pages) }
+pub fn PointSet.saved_size(self) -> Size {
+  claim terminates
+
+  saved.encoded_size(@pages)
+}
 
 // Returns the points in rising order, beginning with the lowest that's at least `start`.
 pub fn PointSet.points(self, start: u32 = 0) -> Points {
+  claim terminates
   claim result.remaining() == members(@bits())[rank(@bits(), start)..]
 
   at = pages.position_of(@pages, key_of(start))
@@ -235,9 +255,12 @@ pub fn PointSet.points(self, start: u32 = 0) -> Points {
       }
 
       points.at = points.offsets[..points.end].partition_point(offset => offset < offset_of(start))
+      prove points.at == rank(@bits(), start) - rank(@bits(), points.base)
     }
   }
 
+  prove unpacked(points.rest, points.slot, points.bits) - points.end + points.at
+    == rank(@bits(), start)
   points
 }
 
@@ -264,6 +287,7 @@ pub spec fn Points.remaining(self) -> [Int] {
 
 pub Points is Iterator {
   fn next(edit self) -> u32? {
+    claim terminates
     claim match result {
       some(point) => (old self).remaining() == [Int(point)] + @remaining()
       none => (old self).remaining().size == 0 and @remaining().size == 0
@@ -316,6 +340,8 @@ fn Points.unpack_next_chunk(edit self) -> ignorable Bool {
     } else {
       old @slot == slot_count or not has_bit((old @rest)[0].page.occupied, old @slot)
     }
+
+    decreases @rest.size
 
     for slot in @slot..slot_count {
       invariant unpacked(@rest, slot, @bits) == passed

@@ -25,12 +25,13 @@ pub fn loaded_and_saved(bytes: [u8]) -> List<u8>? {
   again
 }
 
-// Sets with the same points save to the same bytes, however they were built.
-pub proof fn same_points_same_bytes(a: PointSet, b: PointSet) {
-  require a.bits() == b.bits()
-  claim a.save() == b.save()
+// Sets with the same points save to the same bytes, however they were built, and no others do.
+pub fn save_alike(a: PointSet, b: PointSet) -> Bool {
+  claim result == (a.bits() == b.bits())
 
-  equal_if_same_points(a, b)
+  (saved_a, saved_b) = (a.save(), b.save())
+  proof if a.bits() == b.bits() { same_bits_same_file(saved_a, saved_b) }
+  saved_a == saved_b
 }
 
 // A loop over a set's points meets each of them once, in rising order, and nothing else.

@@ -92,6 +92,8 @@ pub fn encode(entries: [Entry]) -> List<u8> {
   var bounds: List<Int> = [header_size], end = header_size, chunk_count = 0
   for i, entry in entries {
     invariant bounds.size == i + 1 and every k in 0..i + 1 { bounds[k] == page_start(entries, k) }
+    invariant 0 <= end and bounds.last() == end
+    invariant every k in 1..bounds.size { 0 <= bounds[k - 1] <= bounds[k] <= end }
     invariant end == page_start(entries, i) and chunk_count == chunks_before(entries, i)
 
     end += page_bytes(entry)
@@ -170,8 +172,8 @@ inline fn write_header(chunk_count: u32, edit out: [u8]) {
 
 // Each page goes from one of the bounds up to the next.
 fn write_pages(entries: [Entry], bounds: [Int], chunk_count: Int, edit out: [u8]) {
-  require bounds.size == entries.size + 1
-  proved require pages.are_in_order(entries)
+  require every k in 1..bounds.size { 0 <= bounds[k - 1] <= bounds[k] <= out.size }
+  proved require pages.are_in_order(entries) and bounds.size == entries.size + 1
   proved require every i in 0..bounds.size { bounds[i] == page_start(entries, i) }
   proved require page_start(entries, entries.size) <= out.size
   claim out[..header_size] == (old out)[..header_size]

@@ -169,6 +169,8 @@ pub fn Page.combine(self, operation: Operation, right: Page) -> Page {
       has_bit(rest, k) or page.slot_bits(k) == operation.applied(@slot_bits(k), right.slot_bits(k))
     }
 
+    decreases slot_count - done
+
     slot = masks.first_set_bit(rest)
     rest = masks.clear_first_set_bit(rest)
     spec done = slot + 1

@@ -180,6 +180,7 @@ fn sources_of(operation: Operation, left: [Entry], right: [Entry]) -> List<Sourc
     invariant every k in 0..left.size { (left[k].key < done) == (k < i) }
     invariant every k in 0..right.size { (right[k].key < done) == (k < j) }
     invariant are_sources_below(sources, operation, left, right, done)
+    decreases left.size - i + right.size - j
 
     spec before = sources
     spec key = min(key_or_end(left, i), key_or_end(right, j))

@@ -20,6 +20,8 @@ pub inline fn results<T: Owned, E>(
 
 // Runs a job on each part of a list, from one of the bounds up to the next.
 pub inline fn parts(edit bytes: [u8], bounds: [Int], chunks: Int, job: pure fn(Int, edit [u8])) {
+  require every k in 1..bounds.size { 0 <= bounds[k - 1] <= bounds[k] <= bytes.size }
+
   if chunks < chunks_worth_sharing {
     for at in 0..bounds.size - 1 { job(at, edit bytes[bounds[at]..bounds[at + 1]]) }
   } else {
