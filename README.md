@@ -53,23 +53,29 @@ These are for a hundred million points, on four cores of a shared server with AV
 | An edit of a point or a short range | 0.1 to 0.4 µs, and about 1 µs more if it changes a chunk's form |
 | Going through the points | 0.4 to 3 ns each |
 | Building a set from a list | 0.25 ns a point if it's dense and in order, and 2 ns if it's shuffled |
-| The whole scan as one selection | 6 KB |
-| 10,000 scattered points | 130 KB |
+| The whole scan as one selection, whether it was a range, loaded, painted or a union | 5 to 6.5 KB |
+| 10,000 scattered points | 115 KB |
 | Random noise | 12.9 MB, against a plain bitmap's 12.5 |
 
 Speed comes before size. A chunk with more than 1,024 points and more than 256 runs is a bitmap in memory, even where a list would be smaller. It's always saved in its smallest form.
 
 ## What's proved
-- `load` accepts no bytes whose checksum is wrong.
-- Going by the numbers of points and runs that a chunk records, an array has at most 1,024 points, a list at most 256 runs, and a bitmap more than both. No chunk's form takes more than eight times the bytes of its smallest one. Keeping those numbers right is only tested.
-- The rule that chooses a chunk's saved form picks the one with the fewest bytes. That `save` follows it is only tested.
-- The step that combines two 64-bit words of a bitmap is right for each operation and each bit.
+The claims in pointset.stet speak of `bits()`, the plain bitmap that a set stands for, with a Bool for each of the 2^32 numbers. model/bits.stet says what it is to count or list such a bitmap, and proved.stet has the laws about several calls. These hold for every set and every input.
+
+- **Answers.** `has`, `size`, `is_empty`, `rank` and `count_range` give the plain bitmap's answer. `new`, `of`, `of_range`, each edit and the four operations give just the points that it would have, whichever forms the chunks take. `points` gives each point from its start on, once and in rising order.
+- **Equality.** Two sets are `==` exactly when they have the same points.
+- **Every set is sound.** Its offsets, runs and pages are in order, no chunk or page is empty, and each tally and running count is right. An array has at most 1,024 points, a list at most 256 runs, and a bitmap more than both. No form's items take more than eight times the bytes of the smallest form's.
+- **Saving.** `save` writes a well-formed file with just the set's points, each chunk in its smallest form, and `saved_size` is its size. It's never refused, and loads back identical. Sets with the same points save to the same bytes.
+- **Loading.** `load` accepts exactly the well-formed files, which are the ones that `save` writes, and gives a sound set with the file's points. model/format.stet says what's well formed, which includes the checksum.
+- **No call panics or runs forever,** and that includes `load` on any bytes. The exceptions are a caller's mistakes, which are checked at run time: a range that ends before it starts, and a bound or a point that's out of range.
+
+The proofs take the claims of Stet's own libraries as given, such as those of its sort, its CRC-32 and its parallel loops. They say nothing about running out of memory. Some indexes and sums that they show to be safe are still checked at run time.
 
 ## What's only tested
-- **Answers.** Generated layers and series of edits are compared with a plain bitmap, and each of the 36 pairings of an operation and two forms with plain sets. test/full_size.stet does that for a session on a hundred million points, test/cave.stet for a cave's eight layers and the counts of every operation on them, and slow/every_pairing.stet for every point of 196 operations.
-- **Independence.** Changing a result doesn't alter its sources. That follows from the language's rules for values, and is tested where chunks are shared.
-- **Saving.** A saved set has the bytes that a plain version writes, and loads back identical. `load` refuses bytes that are cut short or damaged, and any chunk that `save` wouldn't write, even if its checksum is right.
-- **That no bytes make `load` panic or run forever.** It's tried on damaged and forged files.
-- **Time and memory,** by test/full_size.stet and test/memory.stet.
+- **Which fault `load` names,** and that it's the earliest. The proofs only say whether it refuses.
+- **Time and memory,** by test/full_size.stet and test/memory.stet. That includes which pages and bitmaps are shared, and that spare room is given back. The memory test reaches the whole scan in six ways, and allows 8 KB for each.
+- **Independence.** Changing a result doesn't alter its sources. That follows from the language's rules for values, so it has no claim of its own, and is tested where chunks are shared.
 
-The indexes and sums that aren't proved safe are checked at run time.
+Tests also check what's proved, in case a claim says the wrong thing. Generated layers and series of edits are compared with a plain bitmap that really runs, and saved bytes with a plain version's and with files worked by hand. test/full_size.stet does that for a session on a hundred million points, test/cave.stet for a cave's eight layers, and slow/every_pairing.stet for every point of 196 operations.
+
+`stet add` mentions one loop that may not terminate. It doesn't read the claims, which show that every public call ends.
