@@ -404,24 +404,17 @@ simd fn PointSet.edit_part_of_page(edit self, operation: Operation, start: Bound
   claim is_edited(@bits(), (old self).bits(), operation, start, end)
 
   key = key_of(u32(start))
+  base = Int(key) * page_size
   at = pages.position_of(@pages, key)
   if @pages.get(at)?.key != key {
     proof pages.gap_before(@pages, at, start)
     if operation is :difference { return }
     insert_page(edit @pages, edit @below, @size, at, key)
-  }
-
-  if operation is :union and @pages[at].page.is_full() {
-    proof {
-      pages.entry_is_part(@pages, at)
-      empty_or_full(@pages[at].page.bits())
-      counts_are_ranks(@pages, @below, @size, @pages.size)
-    }
-
+  } else if not @pages[at].page.is_changed_by(operation, start - base, end - base) {
+    proof pages.entry_is_part(@pages, at)
     return
   }
 
-  base = Int(key) * page_size
   spec before = @pages
   change = edit_page(edit @pages, at, operation, start - base, end - base)
   proof counts_still_fit(before, @below, @size, at, change)

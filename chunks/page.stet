@@ -7,7 +7,9 @@ part proofs/page
 
 import masks
 import ../model/bits { of_range, rank, total }
-import ../model/counting { empty_or_full, has_part, none_between, part_replaced, rank_in_part }
+import ../model/counting {
+  empty_or_full, empty_or_full_between, has_part, none_between, part_replaced, rank_in_part,
+}
 import ../model/words { counts_ones, no_ones_between, ones_below, same_bits }
 import ./chunk { Chunk, bits_in, has_shrunk, is_chunk_of, no_bits, same_bits_same_chunk }
 import ./offsets { Run, chunk_size }
@@ -207,6 +209,27 @@ inline fn Page.combine_slot(self, operation: Operation, right: Page, slot: Slot)
   a.combine(operation, b)
 }
 
+// Whether an edit of a range would add or remove any point. Making an edit copies whatever it
+// touches that's shared, so one that wouldn't has to be skipped.
+pub simd fn Page.is_changed_by(self, operation: Operation, start: PageEdge, end: PageEdge) -> Bool {
+  require start < end
+  proved require operation.keeps_left_only
+  claim result == any at in start..end { operation.keeps(@bits()[at], true) != @bits()[at] }
+
+  // The first point usually settles it, without any counting.
+  has_first = @has(start / chunk_size, u16(start % chunk_size))
+  if operation.keeps(has_first, true) != has_first { return true }
+
+  proof empty_or_full_between(@bits(), start, end)
+  @rank(end) - @rank(start) != if has_first { end - start } else { 0 }
+}
+
+inline fn Page.rank(self, edge: PageEdge) -> Size {
+  claim result == rank(@bits(), edge)
+
+  if edge == page_size { @size } else { @count_below(edge / chunk_size, u16(edge % chunk_size)) }
+}
+
 // Adds, removes or flips a range, which may leave the page empty.
 pub fn Page.edit_range(edit self, operation: Operation, start: PageEdge, end: PageEdge) {
   require start < end
@@ -222,7 +245,10 @@ pub fn Page.edit_range(edit self, operation: Operation, start: PageEdge, end: Pa
     }
 
     base = slot * chunk_size
-    @edit_chunk(slot, operation, Run.between(max(start - base, 0), min(end - base, chunk_size)))
+    run = Run.between(max(start - base, 0), min(end - base, chunk_size))
+    if @is_changed_by(operation, base + run.start(), base + run.end()) {
+      @edit_chunk(slot, operation, run)
+    }
   }
 }
 
@@ -236,7 +262,6 @@ simd fn Page.edit_chunk(edit self, slot: Slot, operation: Operation, run: Run) {
   proof positions_rise(@occupied, slot, slot_count)
   spec after = at + Int(has_bit(@occupied, slot))
   if not @has_slot(slot) {
-    if operation is :difference { return }
     @chunks.insert(at, Chunk.empty())
     @occupied |= bit_of(slot)
   }

@@ -22,6 +22,27 @@ pub proof fn all_between(bits: [Bool], start: Int, end: Int) {
   claim rank(bits, end) == rank(bits, start) + end - start
 }
 
+// A range's count shows whether none of its numbers is set, and whether all of them are.
+pub proof fn empty_or_full_between(bits: [Bool], start: Int, end: Int) {
+  spec count = rank(bits, end) - rank(bits, start)
+
+  require 0 <= start <= end <= bits.size
+
+  claim (count == 0) == every at in start..end { not bits[at] }
+  claim (count == end - start) == every at in start..end { bits[at] }
+
+  prove every at in start..end {
+    if bits[at] { count > 0 } else { count < end - start }
+  } by {
+    rank_grows(bits, start, at)
+    rank_step(bits, at)
+    rank_grows(bits, at + 1, end)
+  }
+
+  if every at in start..end { not bits[at] } { none_between(bits, start, end) }
+  if every at in start..end { bits[at] } { all_between(bits, start, end) }
+}
+
 pub proof fn same_between(a: [Bool], b: [Bool], start: Int, end: Int) {
   require 0 <= start <= end <= min(a.size, b.size), every at in start..end { a[at] == b[at] }
   claim rank(a, end) - rank(a, start) == rank(b, end) - rank(b, start)
