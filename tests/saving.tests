@@ -162,3 +162,9 @@ test "the longest lists that a chunk can hold are refused" {
 
   expect PointSet.load(file_of([bad])) fails :bad_chunk(9)
 }
+
+test "a whole file with an impossible count isn't said to be cut short" {
+  var bytes = PointSet.of(List.filled_by(32_768, i => u32(2 * i))).save()
+  bytes.store_le16(12, 1025)  // A bitmap always has 1,024 words.
+  expect PointSet.load(bytes) fails :bad_chunk(9)
+}
