@@ -168,3 +168,31 @@ test "a whole file with an impossible count isn't said to be cut short" {
   bytes.store_le16(12, 1025)  // A bitmap always has 1,024 words.
   expect PointSet.load(bytes) fails :bad_chunk(9)
 }
+
+// An array is saved with at most 4,096 offsets, and a list with at most 2,047 runs.
+test "a bad field of a chunk's header is reported wherever the file ends after it" (drawn: u16) {
+  for key in [u16(3), 4, 5] {
+    for code in [u8(0), 1, 2, 3, 255] {
+      for count in [0, 1, 1023, 1024, 1025, 2047, 2048, 4096, 4097, Int(drawn)] {
+        is_possible = [1 <= count <= 4096, count == 1024, 1 <= count <= 2047].get(code) else false
+        bytes = file_of([chunk(4, 0, 1, [5]), chunk(key, code, count, [])])
+        for kept in 0..=6 {
+          is_bad =
+            (kept >= 2 and key <= 4) or (kept >= 3 and code > 2) or (kept >= 5 and not is_possible)
+          expect fault_in(bytes[..16 + kept])
+            == if is_bad { Malformed.bad_chunk(16) } else { Malformed.truncated }
+        }
+      }
+    }
+  }
+}
+
+test "a good file that's cut anywhere is said to be cut short" (layer: Layer, at: u16) {
+  bytes = PointSet.of(layer.plain().points()).save()
+  expect fault_in(bytes[..4 + at % (bytes.size - 4)]) == Malformed.truncated
+}
+
+fn fault_in(bytes: [u8]) -> Malformed? {
+  _ = PointSet.load(bytes) catch e { return e }
+  none
+}
