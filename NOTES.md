@@ -15,6 +15,7 @@
 - `rank` doesn't count the number itself, so the lowest point has rank 0.
 - A range whose start equals its end is empty, and editing it does nothing.
 - Sets with the same points save to the same bytes, however they were built.
-- If saved bytes have several faults, `load` reports the earliest.
+- If saved bytes have several faults, `load` reports the earliest. If they end inside a chunk, its key, form and count are checked, but its items aren't.
+- Bytes that end too soon are `truncated`, unless there are fewer than four, which are `not_a_set`. A count that's damaged into another possible one can look the same.
 - `load` takes exactly one set, so it refuses bytes that have anything after it.
 - The checksum catches accidents. It doesn't show who wrote a file, since anyone can work it out.

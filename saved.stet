@@ -148,6 +148,14 @@ table item_size(kind: Kind) -> Size {
   :runs   => 4
 }
 
+// Whether any chunk is saved with this many items.
+table is_possible_count(kind: Kind, count: Int) -> Bool {
+  :array  | 1..=4096 => true
+  :bitmap | 1024     => true
+  :runs   | 1..=2047 => true
+  _       | _        => false
+}
+
 fn page_bytes(entry: Entry) -> Size {
   claim result == bytes_before(entry.page, slot_count)
 
@@ -355,9 +363,16 @@ inline fn read_frame(
   key = input.le16()
   if last_key is some(last) and key <= last { fail Malformed.bad_chunk(position) }
   code = input.u8()
-  count = Int(input.le16())
   kind = Kind.all.first_where(each => code_of(each) == code) else fail Malformed.bad_chunk(position)
-  Frame { position, key, kind, items: input.bytes(count * item_size(kind)) }
+  count = Int(input.le16())
+
+  // A chunk that's all there is judged by its items, and one that isn't by its count.
+  items = input.bytes(count * item_size(kind)) catch _ {
+    if is_possible_count(kind, count) { fail Malformed.truncated }
+    fail Malformed.bad_chunk(position)
+  }
+
+  Frame { position, key, kind, items }
 }
 
 fn read_pages(frames: [Frame]) -> List<Entry> fails Malformed {
