@@ -364,9 +364,13 @@ inline fn pass_edges(
     }
 
     below = are_below.count_ones()
-    passed += are_passed.count_ones()
     kept += if is_copied { below } else { 0 }
-    if below < row_size { return }
+    if below < row_size {
+      passed += are_passed.count_ones()
+      return
+    }
+
+    passed += row_size
   }
 }
 
