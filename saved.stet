@@ -196,9 +196,16 @@ fn write_pages(entries: [Entry], bounds: [Int], chunk_count: Int, edit out: [u8]
     invariant out[..header_size] == (old out)[..header_size]
     invariant every i in 0..at { is_saved_page(out[bounds[i]..bounds[i + 1]], entries[i]) }
 
-    // The claims show that each part has its page, which a guard can't see across threads.
-    if entries.get(at) is some(entry) { write_page(entry, edit part) }
+    write_page(entry_at(entries, at), edit part)
   })
+}
+
+// Only the claims show that a part's number is in range. Without this `proved require` to say so,
+// `stet add` reports the index as unproved.
+fn entry_at(entries: [Entry], at: Int) -> read Entry {
+  proved require 0 <= at < entries.size
+
+  entries[at]
 }
 
 fn write_page(entry: Entry, edit out: [u8]) {
