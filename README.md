@@ -72,10 +72,9 @@ The claims in pointset.stet speak of `bits()`, the plain bitmap that a set stand
 The proofs take the claims of Stet's own libraries as given, such as those of its sort, its CRC-32 and its parallel loops. They say nothing about running out of memory. Some indexes and sums that they show to be safe are still checked at run time.
 
 ## What's only tested
-- **Which fault `load` names,** and that it's the earliest. The proofs only say whether it refuses.
-- **Time and memory,** by test/full_size.stet and test/memory.stet. That includes which pages and bitmaps are shared, and that spare room is given back. The memory test reaches the whole scan in six ways, and allows 8 KB for each.
-- **Independence.** Changing a result doesn't alter its sources. That follows from the language's rules for values, so it has no claim of its own, and is tested where chunks are shared.
+- **Which fault `load` names,** by the rules in NOTES.md. The proofs only say whether it refuses.
+- **Time.** test/full_size.stet limits the time of the four operations. The other calls are timed by the benchmarks, which have no limits.
+- **Memory.** test/memory.stet checks that full pages are shared, and that spare room is given back. It reaches the whole scan in six ways, and allows 8 KB for each. tests/sharing.tests checks that an edit of a copy pays only for the pages and bitmaps that it changes.
+- **Independence.** Changing a result doesn't alter its sources. That follows from the language's rules for values, so it has no claim of its own, and is tested where chunks are shared. test/threads.stet does so on several cores at once.
 
 Tests also check what's proved, in case a claim says the wrong thing. Generated layers and series of edits are compared with a plain bitmap that really runs, and saved bytes with a plain version's and with files worked by hand. test/full_size.stet does that for a session on a hundred million points, test/cave.stet for a cave's eight layers, and slow/every_pairing.stet for every point of 196 operations.
-
-`stet add` mentions one loop that may not terminate. It doesn't read the claims, which show that every public call ends.
