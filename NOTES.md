@@ -2,6 +2,8 @@
 
 ## Open questions
 - **How high do point numbers go?** SPEC.md speaks of a hundred million points and gives no limit. A point number here is a `u32`, which is enough for 42 such scans. A scan of more than 4,294,967,296 points would need wider chunk keys and a new version of the saved format.
+- **Will a program under `must not panic` use this?** SPEC.md doesn't ask for that, and today such a program can't be released (README.md, What's proved). The package's own proof passes, but repeating it from the caller's side would take more work on the proofs.
+- **Should `points` take any range's end as its start?** It takes a `u32`, so `points(start: point_limit)` is a caller's mistake, though `rank` and the ranges accept that number. It could take a `Bound`, and give no points there.
 
 ## Rules that must always hold
 1. Every answer I get is the one that a plain, uncompressed bitmap would give, whichever forms the chunks have taken.

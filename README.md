@@ -71,6 +71,8 @@ The claims in pointset.stet speak of `bits()`, the plain bitmap that a set stand
 
 The proofs take the claims of Stet's own libraries as given, such as those of its sort, its CRC-32 and its parallel loops. They say nothing about running out of memory. Some indexes and sums that they show to be safe are still checked at run time.
 
+The proof that no call panics is made here, and doesn't all carry over to a program that adds the package. Under its own `must not panic`, `stet prove` rejects most of the calls, including those in the example above. `must only panic explicitly` accepts them.
+
 ## What's only tested
 - **Which fault `load` names,** by the rules in NOTES.md. The proofs only say whether it refuses.
 - **Time.** test/full_size.stet limits the time of the four operations. The other calls are timed by the benchmarks, which have no limits.
