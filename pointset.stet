@@ -54,7 +54,6 @@ pub proof fn equal_if_same_points(a: PointSet, b: PointSet) {
     pages.same_bits_same_pages(a.pages, b.pages)
     prove every i in 0..a.below.size { a.below[i] == b.below[i] } by {
       counts_are_ranks(a.pages, a.below, a.size, i)
-      counts_are_ranks(b.pages, b.below, b.size, i)
     }
   }
 }
@@ -62,7 +61,6 @@ pub proof fn equal_if_same_points(a: PointSet, b: PointSet) {
 pub fn PointSet.new() -> PointSet {
   claim every at in 0..point_limit { not result.bits()[at] }
 
-  proof pages.gap_before([], 0, 0)
   PointSet { pages: [], below: [], size: 0 }
 }
 
@@ -97,7 +95,6 @@ pub simd fn PointSet.has(self, point: u32) -> Bool {
   claim result == @bits()[point]
 
   at = pages.position_of(@pages, key_of(point))
-  proof pages.find_number(@pages, at, point)
   entry = @pages.get(at) else return false
   entry.key == key_of(point) and entry.page.has(slot_of(point), offset_of(point))
 }
@@ -124,7 +121,6 @@ pub fn PointSet.count_range(self, start: Bound, end: Bound) -> Size {
   claim terminates
   claim result == rank(@bits(), end) - rank(@bits(), start)
 
-  proof rank_grows(@bits(), start, end)
   @rank(end) - @rank(start)
 }
 
@@ -249,18 +245,12 @@ pub fn PointSet.points(self, start: u32 = 0) -> Points {
     points.slot = slot_of(start)
     if entry.page.has_slot(slot_of(start)) {
       points.unpack_next_chunk()
-      prove every i in 0..points.end {
-        (points.offsets[i] < offset_of(start))
-          == (i < rank(@bits(), start) - rank(@bits(), points.base))
-      }
 
       points.at = points.offsets[..points.end].partition_point(offset => offset < offset_of(start))
       prove points.at == rank(@bits(), start) - rank(@bits(), points.base)
     }
   }
 
-  prove unpacked(points.rest, points.slot, points.bits) - points.end + points.at
-    == rank(@bits(), start)
   points
 }
 
@@ -374,11 +364,11 @@ fn PointSet.edit_range(edit self, operation: Operation, start: Bound, end: Bound
   whole_start = min(start.round_up(page_size), end)
   whole_end = max(end.round_down(page_size), whole_start)
   if start < whole_start { @edit_part_of_page(operation, start, whole_start) }
-  prove is_edited(@bits(), (old self).bits(), operation, start, whole_start)
   if whole_start < whole_end {
     @edit_whole_pages(operation, whole_start / page_size, whole_end / page_size)
   }
 
+  // Only the last part of a page is left to do.
   prove is_edited(@bits(), (old self).bits(), operation, start, whole_end)
   if whole_end < end { @edit_part_of_page(operation, whole_end, end) }
 }
@@ -477,7 +467,6 @@ inline fn edit_page(
 
   size_before = entries[at].page.size
   entries[at].page.edit_value(page => page.edit_range(operation, start, end))
-  proof page_is_edited(old entries, entries, at, operation, base + start, base + end)
   Int(entries[at].page.size) - size_before
 }
 
@@ -530,8 +519,6 @@ fn of_pages(take entries: List<Entry>) -> PointSet {
 
   prove every i in 0..entries.size {
     count_at(below, size, i + 1) == below[i] + entries[i].page.size
-  } by {
-    pages.page_is_counted(entries, i)
   }
 
   entries.shrink_to_fit()

@@ -128,8 +128,6 @@ pub fn decode(bytes: [u8]) -> List<Entry> fails Malformed {
     }
   }
 
-  proof frames_are_file(frames, bytes)
-
   // The first thing that's wrong is the one to report, and that may be inside an earlier chunk.
   entries = read_pages(frames)
   if problem is some(malformed) { fail malformed }
@@ -188,12 +186,8 @@ fn write_pages(entries: [Entry], bounds: [Int], chunk_count: Int, edit out: [u8]
   claim are_saved_pages(out[..page_start(entries, entries.size)], entries)
 
   proof starts_rise(entries)
-  prove every i in 0..entries.size {
-    bounds[i + 1] - bounds[i] == bytes_before(entries[i].page, slot_count)
-  }
 
   spread.parts(edit out, bounds, chunk_count, (at, edit part) => {
-    invariant out[..header_size] == (old out)[..header_size]
     invariant every i in 0..at { is_saved_page(out[bounds[i]..bounds[i + 1]], entries[i]) }
 
     write_page(entry_at(entries, at), edit part)
@@ -327,10 +321,8 @@ fn read_frames(bytes: [u8], edit frames: List<Frame>) {
   saved_version = input.u8()
   if saved_version != version { fail Malformed.unknown_version(saved_version) }
   count = input.le32()
-  proof unfold start_of(bytes, 0)
   for i in 0..count {
     invariant frames.size == i and are_first_frames(frames, bytes)
-    invariant input.position() == start_of(bytes, i) and is_reading(input, bytes)
     invariant every k in 0..i { has_frame(bytes, k) }
 
     frames.push(read_frame(edit input, frames.last()?.key, proof_only((bytes, Int(i)))))
@@ -365,7 +357,6 @@ inline fn read_frame(
       and input.position() == start_of(bytes, i + 1)
   }
 
-  proof unfold start_of(bytes, i + 1)
   position = input.position()
   key = input.le16()
   if last_key is some(last) and key <= last { fail Malformed.bad_chunk(position) }
@@ -458,11 +449,7 @@ fn read_chunk(frame: Frame) -> Chunk? {
   claim (result is not none) == frame.is_good()
   claim if result is some(chunk) { chunk.bits() == bits and chunk.tally.points > 0 }
 
-  proof {
-    unfold are_good_items(frame.kind, frame.items)
-    unfold item_bits(frame.kind, frame.items)
-    empty_or_full(bits)
-  }
+  proof unfold are_good_items(frame.kind, frame.items)
 
   chunk = try Chunk.of(try match frame.kind {
     :array => read_array(frame.items)
@@ -479,7 +466,6 @@ simd fn read_array(bytes: [u8]) -> Form? {
   claim if result is some(form) { form.holds(array.bits_of(offsets_in(bytes))) }
 
   offsets = bytes.load_le16s(offset => offset)
-  prove offsets == offsets_in(bytes)
   var is_in_order = true
   for i in 1..offsets.size {
     invariant is_in_order == is_rising(offsets[..min(i, offsets.size)])
@@ -514,10 +500,8 @@ fn read_runs(bytes: [u8]) -> Form? {
   for at in 0..bytes.size / 4 {
     invariant list == runs_in(bytes)[..at] and are_spaced(list)
     invariant earliest_start == if at == 0 { 0 } else { list[at - 1].last + 2 }
-    invariant every i in 0..at { bytes.load_le16(4 * i) <= bytes.load_le16(4 * i + 2) }
 
     (first, last) = (bytes.load_le16(4 * at), bytes.load_le16(4 * at + 2))
-    prove first == runs_in(bytes)[at].first
     if first < earliest_start or last < first { return none }
     list.push(Run { first, last })
     earliest_start = Int(last) + 2

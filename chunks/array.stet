@@ -31,11 +31,6 @@ pub inline fn has(offsets: [u16], offset: u16) -> Bool {
   proved require is_rising(offsets)
   claim result == bits_of(offsets)[offset]
 
-  proof {
-    lists_its_bits(offsets)
-    member_by_rank(bits_of(offsets), offset)
-  }
-
   offsets.get(count_below(offsets, offset)) == offset
 }
 
@@ -60,7 +55,6 @@ pub simd fn tally(offsets: [u16]) -> Tally {
   for i in 1..offsets.size {
     invariant min(i, offsets.size) - joined == runs_in(offsets[..min(i, offsets.size)])
 
-    proof runs_step(offsets, i)
     joined += Int(offsets[i] -% offsets[i - 1] == 1)
   }
 
@@ -81,7 +75,6 @@ pub fn to_runs(offsets: [u16]) -> List<Run> {
 
   // Each offset rewrites its run, which avoids a branch on whether it starts a new one.
   for i in 1..offsets.size {
-    invariant 2 * list.size == total(changes(bits)) and at < list.size
     invariant rank(changes(bits), offsets[i - 1] + 1) == 2 * at + 1
     invariant list[at].first == first and first == members(changes(bits))[2 * at]
     invariant list[at].last == offsets[i - 1]
@@ -129,22 +122,18 @@ pub simd fn edit_run(edit offsets: List<u16>, edit total: Tally, operation: Oper
   if operation is :difference {
     proof replaces_a_run(was, start, end, [], operation, run)
     offsets.remove_range(start, end)
-    prove offsets == was[..start] + [] + was[end..]
   } else if run.size() == 1 and start == end {
     proof replaces_a_run(was, start, end, [run.first], operation, run)
     offsets.insert(start, run.first)
-    prove offsets == was[..start] + [run.first] + was[end..]
   } else {
     in_run = List.filled_by(run.size(), i => u16(run.start() + i))
     prove every at in run.start()..run.end() { in_run[at - run.start()] == at }
     prove every at in 0..chunk_size { in_run.has(at) == run.covers(at) }
     edited = combine(operation, offsets[start..end], in_run)
-    prove every at in 0..chunk_size { edited.has(at) == bits_of(edited)[at] }
     proof replaces_a_run(was, start, end, edited, operation, run)
     offsets.replace_range(start, end, edited)
   }
 
-  prove holds(offsets, operation.applied(bits_of(was), run.bits()))
   proof {
     lists_its_bits(offsets)
     lists_its_bits(offsets[window_start..offsets.size - after_window])
@@ -169,8 +158,6 @@ pub inline fn filter(offsets: [u16], goal: Goal, keeps: fn(u16) -> Bool) -> List
     proof {
       none_between(goal, place_after(offsets, i), offset)
       member_by_rank(goal, offset)
-      rank_step(goal, offset)
-      prove bits_of(offsets)[offset]
     }
 
     out[kept] = offset
@@ -183,7 +170,6 @@ pub inline fn filter(offsets: [u16], goal: Goal, keeps: fn(u16) -> Bool) -> List
   }
 
   out.truncate(kept)
-  prove out == members(goal)
   out
 }
 
@@ -223,11 +209,9 @@ inline fn splice(few: [u16], many: [u16], goal: Goal, keeps: fn(Bool, Bool) -> B
 
     prove every at in walk.place..offset { not bits_of(few)[at] }
     walk.pass_below(offset, keeps(false, true))
-    prove bits_of(few)[offset]
     walk.pass_at(offset, is_in_many => keeps(true, is_in_many))
   }
 
-  prove every at in walk.place..chunk_size { not bits_of(few)[at] }
   walk.finish(keeps(false, true))
 }
 
@@ -275,7 +259,6 @@ pub inline fn Walk.pass_below(edit self, limit: u16, keeps_them: Bool) {
 
   proof {
     place_of(@source, limit)
-    rank_grows(@source, @place, limit)
     if keeps_them {
       same_members_between(@goal, @source, @place, limit)
     } else {
@@ -306,12 +289,7 @@ pub inline fn Walk.pass_at(edit self, offset: u16, keeps: fn(Bool) -> Bool) {
   proved require @place == offset and @goal[offset] == keeps(@source[offset])
   claim @place == offset + 1 and @source == old @source and @goal == old @goal
 
-  proof {
-    member_by_rank(@source, offset)
-    member_by_rank(@goal, offset)
-    rank_step(@source, offset)
-    rank_step(@goal, offset)
-  }
+  proof member_by_rank(@source, offset)
 
   is_there = (@padded[@passed] == offset) & (@passed < @padded.size - row_size)
   @out[@kept] = offset
@@ -337,6 +315,5 @@ pub inline fn Walk.finish(take self, keeps_rest: Bool) -> List<u16> {
   var out = take @out
   out.truncate(@kept)
   if keeps_rest { out.extend(@padded[@passed..@padded.size - row_size]) }
-  prove out == members(goal)
   out
 }

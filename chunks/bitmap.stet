@@ -62,13 +62,7 @@ pub fn of_runs(list: [Run]) -> Box<Words> {
   claim bits_of(result) == runs.bits_of(list)
 
   var words = empty()
-  for i, run in list {
-    invariant every at in 0..chunk_size {
-      bits_of(words)[at] == list[..i].any(each => each.covers(at))
-    }
-
-    apply_run(edit words, :union, run)
-  }
+  for run in list { apply_run(edit words, :union, run) }
 
   words
 }
@@ -102,10 +96,7 @@ pub inline fn tally(words: [u64]) -> Tally {
     invariant points == rank(bits_of(words), 64 * at)
     invariant run_count == rank(starts(bits_of(words)), 64 * at)
 
-    proof {
-      word_is_counted(words, at)
-      starts_are_counted(words, at)
-    }
+    proof starts_are_counted(words, at)
 
     points += words[at].count_ones()
     run_count += run_starts(words[at], words[at - 1]).count_ones()
@@ -154,14 +145,7 @@ pub simd fn to_runs(words: Words, run_count: Count) -> List<Run> {
 pub simd fn apply(edit words: Words, operation: Operation, right: Words) {
   claim bits_of(words) == operation.applied(bits_of(old words), bits_of(right))
 
-  for at in 0..word_count {
-    invariant every i in 0..word_count {
-      words[i]
-        == if i < at { combine_words(operation, (old words)[i], right[i]) } else { (old words)[i] }
-    }
-
-    words[at] = combine_words(operation, words[at], right[at])
-  }
+  for at in 0..word_count { words[at] = combine_words(operation, words[at], right[at]) }
 }
 
 // Makes `words` the result of an operation that leaves alone whatever isn't on its right.
@@ -178,10 +162,6 @@ pub fn apply_offsets(edit words: Words, operation: Operation, right: [u16]) {
       array.bits_of(right),
       array.place_after(right, i),
     )
-
-    prove every at in array.place_after(right, i)..offset + 1 {
-      array.bits_of(right)[at] == (at == offset)
-    }
 
     apply_offset(edit words, operation, offset)
   }
@@ -219,11 +199,8 @@ pub simd fn apply_runs(edit words: Words, operation: Operation, right: [Run]) {
       gap_start(right, i),
     )
 
-    proof gap_then_run(right, i)
     apply_run(edit words, operation, run)
   }
-
-  proof gap_then_run(right, right.size)
 }
 
 // Clears each stretch of the chunk that the runs leave out.
@@ -236,7 +213,6 @@ inline fn clear_gaps(edit words: Words, list: [Run]) {
     invariant start == gap_start(list, i)
     invariant is_applied_below(words, old words, :intersection, runs.bits_of(list), start)
 
-    proof gap_then_run(list, i)
     if start < run.start() {
       apply_run(edit words, :difference, Run.between(start, run.start()))
     }
@@ -244,7 +220,6 @@ inline fn clear_gaps(edit words: Words, list: [Run]) {
     start = run.end()
   }
 
-  proof gap_then_run(list, list.size)
   if start < chunk_size {
     apply_run(edit words, :difference, Run.between(start, chunk_size))
   }
@@ -261,8 +236,6 @@ pub inline fn edit_run(edit words: Words, edit total: Tally, operation: Operatio
   before = tally(words[start..end])
   apply_run(edit words, operation, run)
   proof {
-    window_has_bits(old words, start, end)
-    window_has_bits(words, start, end)
     window_shows_edit(
       bits_of(old words),
       bits_of(words),

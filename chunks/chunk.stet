@@ -54,17 +54,13 @@ pub fn Chunk.of(take form: Form) -> Chunk? {
 pub fn Chunk.empty() -> Chunk {
   claim result.bits() == no_bits() and result.tally.points == 0
 
-  proof array.lists_its_bits([])
   Chunk { tally: Tally { points: 0, runs: 0 }, form: :array([]) }
 }
 
 pub fn Chunk.of_run(run: Run) -> Chunk {
   claim result.bits() == run.bits() and result.tally.points == run.size()
 
-  proof {
-    runs.bits_of_one(run)
-    runs.has_its_tally([run])
-  }
+  proof runs.has_its_tally([run])
 
   tally = Tally { points: run.size(), runs: 1 }
   Chunk { tally, form: working_form(:runs([run]), tally) }

@@ -53,7 +53,6 @@ pub proof fn same_bits_same_form(a: Form, b: Form) {
   if a is :runs(left) and b is :runs(right) {
     runs.lists_its_changes(left)
     runs.lists_its_changes(right)
-    prove every i in 0..left.size { left[i] == right[i] }
   }
 }
 
@@ -177,7 +176,6 @@ pub fn Form.converted(self, kind: Kind) -> Form {
       points = @tally().points
       @write_offsets(points, edit offsets)
       offsets.truncate(points)
-      prove offsets == members(@bits())
       proof members_rise(@bits())
       :array(offsets)
     }

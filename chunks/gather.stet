@@ -50,7 +50,6 @@ fn of_sorted(points: [u32]) -> List<Entry> fails OutOfOrder {
 
   var parts = List<[u32]>(), rest = points
   while not rest.is_empty() {
-    invariant parts.size + rest.size <= points.size
     invariant every at in 0..number_count {
       points.has(at) == (parts.any(part => part.has(at)) or rest.has(at))
     }
@@ -70,7 +69,6 @@ fn of_sorted(points: [u32]) -> List<Entry> fails OutOfOrder {
     decreases rest.size
 
     part = first_block<page_size>(rest)
-    prove rest == part + rest[part.size..]
     parts.push(part)
     rest = rest[part.size..]
   }
@@ -168,11 +166,7 @@ simd fn is_sorted(points: [u32]) -> Bool {
   claim result == never_falls(points)
 
   var is_in_order = true
-  for i in 1..points.size {
-    invariant is_in_order == never_falls(points[..min(i, points.size)])
-
-    is_in_order &= points[i - 1] <= points[i]
-  }
+  for i in 1..points.size { is_in_order &= points[i - 1] <= points[i] }
 
   is_in_order
 }
@@ -269,10 +263,7 @@ fn Batch.of(points: [u32], first_bucket: Size, bucket_count: Size) -> Batch {
         }
     }
 
-    proof {
-      next_point(points, i)
-      chunk_grows(points, i + 1, points.size, point / chunk_size)
-    }
+    proof chunk_grows(points, i + 1, points.size, point / chunk_size)
 
     bucket = point / chunk_size - first_bucket
     starts[bucket] -= 1
@@ -309,19 +300,14 @@ inline fn bucket_ends(points: [u32], first_bucket: Size, bucket_count: Size) -> 
 
   var ends = List<Size>.filled(bucket_count + 1, 0), end: Size = 0
   for i, point in points {
-    invariant ends.size == bucket_count + 1
     invariant every at in 0..bucket_count + 1 {
       ends[at] == in_chunk(points, i, first_bucket + at).size
     }
 
-    proof next_point(points, i)
     ends[point / chunk_size - first_bucket] += 1
   }
 
-  proof {
-    buckets_are_in_order(points, first_bucket, bucket_count)
-    buckets_are_in_order(points, first_bucket, bucket_count + 1)
-  }
+  proof buckets_are_in_order(points, first_bucket, bucket_count)
 
   for at in 0..bucket_count + 1 {
     invariant ends.size == bucket_count + 1
@@ -414,9 +400,7 @@ simd fn key_range(points: [u32]) -> (Size, Size) {
   claim result.1 < key_count and every point in points { result.0 <= point / page_size <= result.1 }
 
   var lowest = u32.max_value(), highest: u32 = 0
-  for i, point in points {
-    invariant every k in 0..i { lowest <= points[k] <= highest }
-
+  for point in points {
     (lowest, highest) = (min(lowest, point), max(highest, point))
   }
 

@@ -45,7 +45,6 @@ pub inline fn Indexed.count_below(self, offset: u16) -> Size {
   var count = Int(@below[block]) + bits_below(@words[word_at], offset % 64).count_ones()
   spec in_word = count - @below[block]
   proof {
-    word_has_bits(@words, word_at)
     word_in_bits(
       bits_below(@words[word_at], offset % 64),
       bits_of(@words),
@@ -100,6 +99,7 @@ pub simd fn Indexed.edit_run(edit self, operation: Operation, run: Run) {
 
   change = i32(@tally.points - points_before)
   for block in 0..block_count {
+    // The counts up to the run's last block are right already, and the later ones all move alike.
     invariant every i in 0..block_count {
       @below[i]
         == if i < block or i <= last {
@@ -120,7 +120,6 @@ simd fn count_all(words: Words, edit below: [u16; block_count]) -> Tally {
   var points = 0
   for block in 0..block_count {
     invariant points == rank(bits_of(words), block * block_size)
-    invariant every i in 0..block { below[i] == rank(bits_of(words), i * block_size) }
 
     below[block] = u16(points)
     points += count_block(words, block)
@@ -138,7 +137,6 @@ inline fn count_block(words: Words, block: Int) -> Int {
   var row = [u64(0); block_words], count = 0
   for k in 0..block_words { row[k] = words[block * block_words + k] }
   for k in 0..block_words {
-    invariant 0 <= count <= 64 * k
     invariant rank(bits_of(words), block * block_size + 64 * k)
       == rank(bits_of(words), block * block_size) + count
 
@@ -175,7 +173,6 @@ inline fn count_runs(words: Words) -> Int {
         one_changed(twos_were, twos, k, 8)
         one_changed(fours_were, fours, k, 8)
         one_changed(eights_were, eights, k, k)
-        unfold ones_in(eights, k + 1)
       }
     }
 

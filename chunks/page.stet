@@ -72,7 +72,6 @@ pub fn Page.empty(room: Size = 0) -> Page {
 
   var chunks = List<Chunk>()
   chunks.reserve_exact(room)
-  proof no_slots_no_points()
   Page { chunks }
 }
 
@@ -81,7 +80,6 @@ pub fn Page.full() -> Page {
 
   var page = Page.empty(room: slot_count)
   for slot in 0..slot_count {
-    invariant page.is_empty_from(slot)
     invariant every k in 0..slot { page.slot_bits(k) == of_range(0, chunk_size, chunk_size) }
 
     page.push(slot, Chunk.full())
@@ -148,7 +146,6 @@ pub inline fn Page.count_below(self, slot: Slot, offset: u16) -> Size {
   claim result == rank(@bits(), slot * chunk_size + offset)
 
   proof {
-    slot_is_part(@occupied, @chunks, slot)
     rank_in_part(@bits(), @slot_bits(slot), slot * chunk_size, offset)
     none_between(no_bits(), 0, offset)
   }
@@ -295,10 +292,6 @@ inline fn count_change(edit below: [i32; slot_count], slot: Slot, change: Int) {
   }
 
   for later in 0..slot_count {
-    invariant every k in 0..slot_count {
-      below[k] == (old below)[k] + if slot < k < later { change } else { 0 }
-    }
-
     below[later] += if later > slot { i32(change) } else { 0 }
   }
 }

@@ -104,8 +104,6 @@ pub fn share_full(edit entries: [Entry]) {
 
   first = entries.find_where(entry => entry.page.is_full()) else return
   for at in first + 1..entries.size {
-    invariant entries == old entries
-
     if entries[at].page.is_full() {
       proof full_pages_are_equal(entries[at].page, entries[first].page)
       entries[at].page = entries[first].page
@@ -182,7 +180,6 @@ fn sources_of(operation: Operation, left: [Entry], right: [Entry]) -> List<Sourc
     invariant are_sources_below(sources, operation, left, right, done)
     decreases left.size - i + right.size - j
 
-    spec before = sources
     spec key = min(key_or_end(left, i), key_or_end(right, j))
     if j == right.size or (i < left.size and left[i].key < right[j].key) {
       if operation.keeps_left_only { sources.push(:left(i)) }
@@ -195,8 +192,6 @@ fn sources_of(operation: Operation, left: [Entry], right: [Entry]) -> List<Sourc
       (i, j) = (i + 1, j + 1)
     }
 
-    prove every k in 0..before.size { sources[k] == before[k] }
-    prove sources.size == before.size or key_at(sources[before.size], left, right) == key
     spec done = key + 1
   }
 
@@ -223,7 +218,6 @@ pub fn without_gaps(
     invariant entries.size <= i
       and holds_below(entries, goal, if i == 0 { 0 } else { keys[i - 1] + 1 })
 
-    proof next_page(entries, goal, if i == 0 { 0 } else { keys[i - 1] + 1 }, keys[i], result)
     entries.push(take result else continue)
   }
 

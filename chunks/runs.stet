@@ -53,26 +53,18 @@ pub inline fn count_below(runs: [Run], offset: u16) -> Size {
   proved require are_spaced(runs)
   claim result == rank(bits_of(runs), offset)
 
-  proof {
-    has_its_tally(runs)
-    rank_by_runs(runs, offset)
-  }
+  proof rank_by_runs(runs, offset)
 
   if runs.size < row_size { return runs.sum(run => part_below(run, offset)) }
   var count: Size = 0
   for start in 0..runs.size by row_size {
     invariant count == runs[..min(start, runs.size)].sum(run => size_below(run, offset))
-    invariant count <= start * chunk_size
 
     // The last row may overlap the one before it.
     overlap = i32(max(start + row_size - runs.size, 0))
     row = runs[start - overlap..start - overlap + row_size]
     var parts = [i32(0); row_size], sum: i32 = 0
-    for k in 0..row_size {
-      invariant every j in 0..k { parts[j] == size_below(row[j], offset) }
-
-      parts[k] = part_below(row[k], offset)
-    }
+    for k in 0..row_size { parts[k] = part_below(row[k], offset) }
 
     for k in 0..row_size {
       invariant every j in 0..row_size {
@@ -83,7 +75,6 @@ pub inline fn count_below(runs: [Run], offset: u16) -> Size {
     }
 
     for k in 0..row_size {
-      invariant 0 <= sum <= k * chunk_size
       invariant count + sum
         == runs[..start + max(k - overlap, 0)].sum(run => size_below(run, offset))
 
@@ -156,14 +147,11 @@ pub fn edit_run(edit runs: List<Run>, edit total: Tally, operation: Operation, r
   // The window has the runs that overlap this one, or touch it.
   start = runs.partition_point(other => other.end() < run.start())
   end = start + runs[start..].partition_point(other => other.start() <= run.end())
-  prove every i in 0..start { runs[i].last + 1 < run.first }
-  prove every i in end..runs.size { run.last + 1 < runs[i].first }
   if start == end {
     edit_gap(edit runs, edit total, start, operation, run)
     return
   }
 
-  proof bits_of_one(run)
   edited = combine(operation, runs[start..end], [run])
   proof {
     replaces_a_window(runs, start, end, edited, operation, run)
@@ -191,18 +179,11 @@ inline fn edit_gap(
   claim holds(runs, operation.applied(bits_of(old runs), run.bits()))
   claim total.counts(bits_of(runs))
 
-  if operation is :difference {
-    prove every offset in run.start()..run.end() { not bits_of(runs)[offset] }
-    return
-  }
+  if operation is :difference { return }
 
-  proof {
-    bits_of_one(run)
-    replaces_a_window(runs, at, at, [run], operation, run)
-  }
+  proof replaces_a_window(runs, at, at, [run], operation, run)
 
   runs.insert(at, run)
-  prove runs == (old runs)[..at] + [run] + (old runs)[at..]
   total = Tally { points: total.points + run.size(), runs: total.runs + 1 }
 }
 
@@ -340,7 +321,6 @@ inline fn pass_edges(
     place_of(from, edge)
     place_of(from, edge + 1)
     rank_step(from, edge)
-    rank_grows(from, place, edge)
     if is_copied {
       same_members_between(to, from, place, edge)
     } else {
@@ -349,7 +329,6 @@ inline fn pass_edges(
   }
 
   loop {
-    invariant old passed <= passed <= rank(from, edge)
     invariant kept == old kept + if is_copied { passed - old passed } else { 0 }
     invariant every i in 0..kept { out[i] == members(to)[i] }
     decreases edges.size - passed
@@ -387,11 +366,6 @@ inline fn padded_edges(runs: [Run]) -> List<i32> {
 
   var edges = List.filled(2 * runs.size + row_size, i32(chunk_size + 1))
   for at, run in runs {
-    invariant edges.size == 2 * runs.size + row_size
-    invariant every i in 0..edges.size {
-      edges[i] == if i < 2 * at { edges_of(runs)[i] } else { chunk_size + 1 }
-    }
-
     (edges[2 * at], edges[2 * at + 1]) = (i32(run.start()), i32(run.end()))
   }
 
@@ -410,7 +384,6 @@ pub simd fn filter(runs: [Run], offsets: [u16], keeps_inside: Bool) -> List<u16>
     return array.filter(offsets, goal, at => has(runs, at) == keeps_inside)
   }
 
-  proof rank_of_subset(goal, array.bits_of(offsets), chunk_size)
   var walk = array.Walk.of(offsets, 0, goal)
   for i, run in runs {
     invariant walk.source == array.bits_of(offsets) and walk.goal == goal

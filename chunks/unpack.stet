@@ -90,9 +90,6 @@ simd fn word_by_word(words: Words, edit out: [u16]) {
 
   var end: Size = 0
   for at in 0..word_count {
-    invariant end == rank(bits_of(words), 64 * at) and lists_below(out, bits_of(words), 64 * at)
-
-    proof word_has_bits(words, at)
     end = write_word<7>(words[at], at, end, edit out, proof_only(bits_of(words)))
   }
 }
@@ -105,7 +102,6 @@ simd fn byte_by_byte(words: Words, edit out: [u16]) {
   for at in 0..word_count {
     invariant end == rank(bits_of(words), 64 * at) and lists_below(out, bits_of(words), 64 * at)
 
-    proof word_has_bits(words, at)
     end += write_bytes(words[at], at, edit out[end..end + 64], proof_only(bits_of(words)))
   }
 }
@@ -117,7 +113,6 @@ inline fn write_bytes(word: u64, at: Int, edit window: [u16], goal: Goal) -> Int
     and every k in 0..64 { has_bit(word, k) == goal[64 * at + k] }
   claim lists_between(window, goal, 64 * at, 64 * at + 64, result)
 
-  proof place_of(goal, 64 * at)
   var used = 0
   for byte in 0..8 {
     invariant 0 <= used <= 8 * byte
@@ -152,15 +147,8 @@ inline fn write_word<at_once>(
   proved require out.size >= total(goal) + overrun
   claim result == rank(goal, 64 * at + 64) and lists_below(out, goal, 64 * at + 64)
 
-  proof {
-    next_in_word(word, goal, 64 * at, 0)
-    unfold without_first(word, 0)
-  }
-
   var left = word, next = start
   loop {
-    invariant start <= next <= start + word.count_ones()
-      and left == without_first(word, next - start)
     invariant every i in 0..next { out[i] == members(goal)[i] }
     decreases out.size - next
 
@@ -200,9 +188,6 @@ inline fn write_group<at_once>(
 
   for i in 0..at_once {
     invariant left == without_first(word, gone + i)
-    invariant every j in 0..min(i, word.count_ones() - gone) {
-      first + j < total(goal) and group[j] == members(goal)[first + j]
-    }
 
     proof next_in_word(word, goal, 64 * at, gone + i)
 

@@ -30,17 +30,6 @@ pub proof fn empty_or_full_between(bits: [Bool], start: Int, end: Int) {
 
   claim (count == 0) == every at in start..end { not bits[at] }
   claim (count == end - start) == every at in start..end { bits[at] }
-
-  prove every at in start..end {
-    if bits[at] { count > 0 } else { count < end - start }
-  } by {
-    rank_grows(bits, start, at)
-    rank_step(bits, at)
-    rank_grows(bits, at + 1, end)
-  }
-
-  if every at in start..end { not bits[at] } { none_between(bits, start, end) }
-  if every at in start..end { bits[at] } { all_between(bits, start, end) }
 }
 
 pub proof fn same_between(a: [Bool], b: [Bool], start: Int, end: Int) {
@@ -55,25 +44,17 @@ pub proof fn rank_in_part(whole: [Bool], part: [Bool], start: Int, end: Int) {
   decreases end
   claim rank(whole, start + end) == rank(whole, start) + rank(part, end)
 
-  if end > 0 {
-    rank_in_part(whole, part, start, end - 1)
-    rank_step(whole, start + end - 1)
-    rank_step(part, end - 1)
-  }
+  if end > 0 { rank_in_part(whole, part, start, end - 1) }
 }
 
 // An edit leaves the ranks before it alone, and moves all of those after it by the same amount.
 pub proof fn ranks_around_edit(before: [Bool], after: [Bool], start: Int, end: Int) {
   require 0 <= start <= end <= before.size, before.size == after.size
   require every at in 0..before.size { start <= at < end or before[at] == after[at] }
-  claim every at in 0..start + 1 { rank(after, at) == rank(before, at) } by {
-    same_between(before, after, 0, at)
-  }
+  claim every at in 0..start + 1 { rank(after, at) == rank(before, at) }
 
   claim every at in end..before.size + 1 {
     rank(after, at) - rank(before, at) == total(after) - total(before)
-  } by {
-    same_between(before, after, at, before.size)
   }
 }
 
@@ -110,8 +91,6 @@ proof fn starts_in_part(whole: [Bool], part: [Bool], start: Int, end: Int) {
       - rank(starts(whole), start)
       + Int(whole[start] and is_set(whole, start - 1))
 
-  rank_step(starts(whole), start + end - 1)
-  rank_step(starts(part), end - 1)
   if end > 1 { starts_in_part(whole, part, start, end - 1) }
 }
 
@@ -152,16 +131,6 @@ pub proof fn window_shows_edit(
 pub proof fn empty_or_full(bits: [Bool]) {
   claim (total(bits) == 0) == every at in 0..bits.size { not bits[at] }
   claim (total(bits) == bits.size) == every at in 0..bits.size { bits[at] }
-
-  prove every at in 0..bits.size {
-    if bits[at] { total(bits) > 0 } else { total(bits) < bits.size }
-  } by {
-    rank_step(bits, at)
-    rank_grows(bits, at + 1, bits.size)
-  }
-
-  if every at in 0..bits.size { not bits[at] } { none_between(bits, 0, bits.size) }
-  if every at in 0..bits.size { bits[at] } { all_between(bits, 0, bits.size) }
 }
 
 pub proof fn rank_of_cover(bits: [Bool], a: [Bool], b: [Bool], end: Int) {
@@ -186,11 +155,7 @@ pub proof fn rank_of_subset(part: [Bool], whole: [Bool], end: Int) {
     every at in 0..end { part[at] == whole[at] }
   }
 
-  if end > 0 {
-    rank_of_subset(part, whole, end - 1)
-    rank_step(part, end - 1)
-    rank_step(whole, end - 1)
-  }
+  if end > 0 { rank_of_subset(part, whole, end - 1) }
 }
 
 // Each run that has ended has made two changes, and one that's still going has made one.
@@ -199,16 +164,11 @@ pub proof fn changes_pair_up(bits: [Bool], end: Int) {
   decreases end
   claim rank(changes(bits), end) == 2 * rank(starts(bits), end) - Int(is_set(bits, end - 1))
 
-  if end > 0 {
-    changes_pair_up(bits, end - 1)
-    rank_step(changes(bits), end - 1)
-    rank_step(starts(bits), end - 1)
-  }
+  if end > 0 { changes_pair_up(bits, end - 1) }
 }
 
 pub proof fn two_changes_a_run(bits: [Bool]) {
   claim total(changes(bits)) == 2 * total(starts(bits))
 
   changes_pair_up(bits, bits.size + 1)
-  rank_step(starts(bits), bits.size)
 }

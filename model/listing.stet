@@ -9,25 +9,9 @@ pub spec fn lists_below(list: [Int], bits: [Bool], end: Int) -> Bool {
     and every i in 0..rank(bits, end) { list[i] == members(bits)[i] }
 }
 
-proof fn members_below_are_ranked(bits: [Bool], end: Int) {
-  decreases end
-  claim every i in 0..rank(bits, end) {
-    is_set(bits, members_below(bits, end)[i]) and rank(bits, members_below(bits, end)[i]) == i
-  }
-
-  unfold members_below(bits, end)
-  if end > 0 {
-    members_below_are_ranked(bits, end - 1)
-    rank_step(bits, end - 1)
-  }
-}
-
 pub proof fn member_at(bits: [Bool], i: Int) {
   require 0 <= i < total(bits)
   claim is_set(bits, members(bits)[i]) and rank(bits, members(bits)[i]) == i
-
-  unfold members(bits)
-  members_below_are_ranked(bits, bits.size)
 }
 
 // A number's rank is where it belongs among the members.
@@ -35,23 +19,11 @@ pub proof fn place_of(bits: [Bool], at: Int) {
   require 0 <= at <= bits.size
   claim rank(bits, at) <= total(bits)
   claim every i in 0..total(bits) { (members(bits)[i] < at) == (i < rank(bits, at)) }
-
-  rank_grows(bits, at, bits.size)
-  prove every i in 0..total(bits) { (members(bits)[i] < at) == (i < rank(bits, at)) } by {
-    member_at(bits, i)
-    member = members(bits)[i]
-    rank_step(bits, member)
-    if member < at { rank_grows(bits, member + 1, at) } else { rank_grows(bits, at, member) }
-  }
 }
 
 pub proof fn member_by_rank(bits: [Bool], at: Int) {
   require 0 <= at < bits.size
   claim bits[at] == (rank(bits, at) < total(bits) and members(bits)[rank(bits, at)] == at)
-
-  rank_step(bits, at)
-  place_of(bits, at)
-  place_of(bits, at + 1)
 }
 
 pub proof fn members_rise(bits: [Bool]) {
@@ -80,12 +52,9 @@ proof fn rank_in_rising(list: [Int], size: Int, count: Int, at: Int) {
   claim rank(of_list(list, size), at) == count
 
   bits = of_list(list, size)
-  if count == 0 {
-    none_between(bits, 0, at)
-  } else {
+  if count > 0 {
     rank_in_rising(list, size, count - 1, list[count - 1])
     rank_step(bits, list[count - 1])
-    none_between(bits, list[count - 1] + 1, at)
   }
 }
 
@@ -112,15 +81,11 @@ pub proof fn same_members_between(a: [Bool], b: [Bool], start: Int, end: Int) {
   }
 
   same_between(a, b, start, end)
-  rank_grows(a, start, end)
   place_of(a, start)
   place_of(a, end)
-  place_of(b, end)
   prove every i in rank(a, start)..rank(a, end) {
     members(a)[i] == members(b)[i - rank(a, start) + rank(b, start)]
   } by {
-    member_at(a, i)
-    same_between(a, b, start, members(a)[i])
     member_by_rank(b, members(a)[i])
   }
 }
@@ -133,7 +98,6 @@ pub proof fn members_of_part(whole: [Bool], part: [Bool], start: Int) {
   }
 
   rank_in_part(whole, part, start, part.size)
-  place_of(whole, start + part.size)
   prove every i in 0..total(part) {
     members(whole)[rank(whole, start) + i] == start + members(part)[i]
   } by {

@@ -4,7 +4,6 @@ import ../chunks/array
 import ../chunks/bitmap
 import ../chunks/form { Kind }
 import ../chunks/runs
-import ./bits { members }
 import ./format {
   are_good_items, bits_saved_in, byte_at, count_in, has_frame, has_good_items, has_point,
   is_well_formed, item_bits, items_of, key_of, kind_of, offsets_in, runs_in, start_of, u16_at,
@@ -20,10 +19,6 @@ pub proof fn same_bits_same_file(a: [u8], b: [u8]) {
   same_first_chunks(a, b, count)
   no_earlier_chunk(a, b, count)
   no_earlier_chunk(b, a, count)
-  prove count_in(a) == count_in(b) and a.size == b.size
-  prove every at in 0..9 { a[at] == b[at] } by { cases at }
-  prove a[..a.size - 4] == b[..b.size - 4]
-  prove every k in 0..4 { a[a.size - 4 + k] == b[a.size - 4 + k] } by { cases k }
 }
 
 spec fn are_alike(a: [u8], b: [u8]) -> Bool {
@@ -32,22 +27,10 @@ spec fn are_alike(a: [u8], b: [u8]) -> Bool {
 
 spec fn bits_of(bytes: [u8], i: Int) -> [Bool] { item_bits(kind_of(bytes, i), items_of(bytes, i)) }
 
-proof fn keys_rise(bytes: [u8], j: Int) {
-  require is_well_formed(bytes), 0 <= j < count_in(bytes)
-  decreases j
-  claim every i in 0..j { key_of(bytes, i) < key_of(bytes, j) }
-
-  prove has_frame(bytes, j)
-
-  if j > 0 { keys_rise(bytes, j - 1) }
-}
-
 proof fn all_keys_rise(bytes: [u8]) {
   require is_well_formed(bytes)
   claim every j in 0..count_in(bytes) {
     every i in 0..j { key_of(bytes, i) < key_of(bytes, j) }
-  } by {
-    keys_rise(bytes, j)
   }
 }
 
@@ -58,7 +41,6 @@ proof fn chunk_is_part(bytes: [u8], i: Int) {
 
   claim every at in 0..65_536 { bits_of(bytes, i)[at] == bits_saved_in(bytes)[base + at] } by {
     all_keys_rise(bytes)
-    prove has_point(bytes, i, base + at) == bits_of(bytes, i)[at]
   }
 }
 
@@ -69,13 +51,8 @@ proof fn no_earlier_chunk(a: [u8], b: [u8], i: Int) {
   claim if i < count_in(a) { i < count_in(b) and key_of(b, i) <= key_of(a, i) }
 
   if i < count_in(a) {
-    prove has_good_items(a, i) and has_frame(a, i)
-    unfold are_good_items(kind_of(a, i), items_of(a, i))
     member_at(bits_of(a, i), 0)
     chunk_is_part(a, i)
-    point = key_of(a, i) * 65_536 + members(bits_of(a, i))[0]
-    prove bits_saved_in(b)[point] and point / 65_536 == key_of(a, i)
-    prove any k in 0..count_in(b) { key_of(b, k) == key_of(a, i) }
     all_keys_rise(b)
   }
 }
@@ -87,20 +64,13 @@ proof fn same_first_chunks(a: [u8], b: [u8], count: Int) {
   claim count == 0 or key_of(a, count - 1) == key_of(b, count - 1)
   claim every at in 9..start_of(a, count) { byte_at(a, at) == byte_at(b, at) }
 
-  if count == 0 {
-    unfold start_of(a, 0)
-    unfold start_of(b, 0)
-  } else {
+  if count > 0 {
     i = count - 1
     same_first_chunks(a, b, i)
     no_earlier_chunk(a, b, i)
     no_earlier_chunk(b, a, i)
     chunk_is_part(a, i)
     chunk_is_part(b, i)
-    prove bits_of(a, i) == bits_of(b, i)
-    unfold start_of(a, count)
-    unfold start_of(b, count)
-    prove are_whole(kind_of(a, i), items_of(a, i)) and are_whole(kind_of(b, i), items_of(b, i))
     same_items(kind_of(a, i), items_of(a, i), kind_of(b, i), items_of(b, i))
     same_frame(a, b, i)
   }
@@ -116,14 +86,6 @@ proof fn same_frame(a: [u8], b: [u8], i: Int) {
 
   claim start_of(a, i + 1) == start_of(b, i + 1)
   claim every at in start..start_of(a, i + 1) { byte_at(a, at) == byte_at(b, at) }
-
-  unfold start_of(a, i + 1)
-  unfold start_of(b, i + 1)
-  prove start_of(a, i + 1) == start_of(b, i + 1) and u16_at(a, start + 3) == u16_at(b, start + 3)
-  prove every k in 0..5 { byte_at(a, start + k) == byte_at(b, start + k) } by { cases k }
-  prove every at in start + 5..start_of(a, i + 1) { a[at] == b[at] } by {
-    prove items_of(a, i)[at - start - 5] == items_of(b, i)[at - start - 5]
-  }
 }
 
 proof fn same_items(kind: Kind, a: [u8], other_kind: Kind, b: [u8]) {
@@ -133,8 +95,6 @@ proof fn same_items(kind: Kind, a: [u8], other_kind: Kind, b: [u8]) {
   claim kind == other_kind
   claim if are_whole(kind, a) and are_whole(kind, b) { a == b }
 
-  unfold are_good_items(kind, a)
-  unfold are_good_items(other_kind, b)
   unfold item_bits(kind, a)
   unfold item_bits(other_kind, b)
   if are_whole(kind, a) and are_whole(kind, b) {
@@ -142,7 +102,6 @@ proof fn same_items(kind: Kind, a: [u8], other_kind: Kind, b: [u8]) {
       :array => {
         array.lists_its_bits(offsets_in(a))
         array.lists_its_bits(offsets_in(b))
-        same_pairs(a, b)
       }
       :bitmap => {
         bitmap.same_bits_same_words(words_in(a), words_in(b))
@@ -151,7 +110,6 @@ proof fn same_items(kind: Kind, a: [u8], other_kind: Kind, b: [u8]) {
       :runs => {
         runs.lists_its_changes(runs_in(a))
         runs.lists_its_changes(runs_in(b))
-        prove every i in 0..a.size / 4 { runs_in(a)[i] == runs_in(b)[i] }
         prove every i in 0..a.size / 2 { a.load_le16(2 * i) == b.load_le16(2 * i) } by {
           prove runs_in(a)[i / 2] == runs_in(b)[i / 2]
         }
@@ -170,8 +128,4 @@ proof fn same_pairs(a: [u8], b: [u8]) {
   require a.size == b.size, a.size % 2 == 0
   require every i in 0..a.size / 2 { a.load_le16(2 * i) == b.load_le16(2 * i) }
   claim a == b
-
-  prove every at in 0..a.size { a[at] == b[at] } by {
-    prove a.load_le16(2 * (at / 2)) == b.load_le16(2 * (at / 2))
-  }
 }

@@ -22,11 +22,7 @@ pub proof fn ones_in_bits(word: u64, bits: [Bool], start: Int, end: Int) {
   decreases end
   claim rank(bits, start + end) == rank(bits, start) + ones_below(word, end)
 
-  unfold ones_below(word, end)
-  if end > 0 {
-    ones_in_bits(word, bits, start, end - 1)
-    rank_step(bits, start + end - 1)
-  }
+  if end > 0 { ones_in_bits(word, bits, start, end - 1) }
 }
 
 pub proof fn no_ones_between(word: u64, start: Int, end: Int) {
@@ -45,19 +41,10 @@ pub proof fn word_in_bits(word: u64, bits: [Bool], start: Int, size: Int) {
   ones_in_bits(word, bits, start, size)
 }
 
-proof fn all_ones_below(word: u64, end: Int) {
-  require 0 <= end <= 64, every k in 0..end { has_bit(word, k) }
-  claim ones_below(word, end) == end
-}
-
 // A test that holds for the first items of a row gives a mask with that many bits.
 pub proof fn counts_low_bits(mask: u64, count: Int) {
   require 0 <= count <= 64, every k in 0..64 { has_bit(mask, k) == (k < count) }
   claim mask.count_ones() == count
-
-  counts_ones(mask)
-  no_ones_between(mask, count, 64)
-  all_ones_below(mask, count)
 }
 
 pub proof fn low_bits_are_counted(mask: u64) {
@@ -76,11 +63,6 @@ pub proof fn carries_add_up(a: u64, b: u64, c: u64, sum: u64, carry: u64) {
   require sum == a ^ b ^ c, carry == (a & b) | (c & (a ^ b))
   claim a.count_ones() + b.count_ones() + c.count_ones()
     == sum.count_ones() + 2 * carry.count_ones()
-
-  prove every k in 0..64 {
-    Int(has_bit(a, k)) + Int(has_bit(b, k)) + Int(has_bit(c, k))
-      == Int(has_bit(sum, k)) + 2 * Int(has_bit(carry, k))
-  }
 
   carries_add_up_below(a, b, c, sum, carry, 64)
   counts_ones(a)

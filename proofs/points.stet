@@ -16,15 +16,6 @@ spec fn is_rest_of(rest: [Entry], slot: Int, bits: [Bool]) -> Bool {
     and every at in place_in(rest, 0)..point_limit { bits[at] == pages.bits_of(rest)[at] }
 }
 
-proof fn skips_pages(entries: [Entry], count: Int) {
-  require pages.are_in_order(entries), 0 <= count <= entries.size
-  claim is_rest_of(entries[count..], 0, pages.bits_of(entries))
-
-  prove every at in place_in(entries[count..], 0)..point_limit {
-    every i in 0..count { not entries[i].has(at) }
-  }
-}
-
 proof fn next_slot(rest: [Entry], slot: Int, bits: [Bool]) {
   spec part = rest[0].page.slot_bits(slot)
   spec passed = unpacked(rest, slot, bits)
@@ -39,10 +30,6 @@ proof fn next_slot(rest: [Entry], slot: Int, bits: [Bool]) {
 
   pages.entry_is_part(rest, 0)
   slot_is_part(rest[0].page.occupied, rest[0].page.chunks, slot)
-  slot_has_points(rest[0].page, slot)
-  prove every at in 0..chunk_size { part[at] == bits[place_in(rest, slot) + at] } by {
-    prove part[at] == rest[0].page.bits()[slot * chunk_size + at]
-  }
 
   members_of_part(bits, part, place_in(rest, slot))
 }
@@ -51,10 +38,6 @@ proof fn next_page(rest: [Entry], bits: [Bool]) {
   require is_rest_of(rest, 0, bits), rest.size > 0
   claim is_rest_of(rest[1..], 0, bits)
   claim unpacked(rest[1..], 0, bits) == unpacked(rest, slot_count, bits)
-
-  skips_pages(rest, 1)
-  pages.gap_before(rest, 1, place_in(rest, slot_count))
-  none_between(bits, place_in(rest, slot_count), place_in(rest[1..], 0))
 }
 
 // `at` is where the page of `start` is, or would be.
@@ -78,14 +61,7 @@ proof fn starts_from(entries: [Entry], at: Int, start: u32) {
     unpacked(rest, 0, bits) == rank(bits, start)
   }
 
-  skips_pages(entries, at)
   place_of(bits, start)
   place_of(bits, place_in(rest, 0))
-  if pages.key_or_end(rest, 0) == key_of(start) {
-    next_slot(rest, slot_of(start), bits)
-    rank_grows(bits, place_in(rest, slot_of(start)), start)
-    rank_grows(bits, start, place_in(rest, slot_of(start) + 1))
-  } else {
-    pages.gap_before(entries, at, start)
-  }
+  if pages.key_or_end(rest, 0) == key_of(start) { next_slot(rest, slot_of(start), bits) }
 }

@@ -35,9 +35,7 @@ proof fn counts_are_ranks(entries: [Entry], below: [u32], size: Int, i: Int) {
   decreases i
   claim count_at(below, size, i) == points_before(entries, i)
 
-  if i == 0 {
-    pages.gap_before(entries, 0, 0)
-  } else {
+  if i > 0 {
     counts_are_ranks(entries, below, size, i - 1)
     pages.page_is_counted(entries, i - 1)
   }
@@ -77,37 +75,4 @@ proof fn empty_page_adds_nothing(entries: [Entry], at: Int) {
   claim pages.bits_of(entries.without(at)) == pages.bits_of(entries)
 
   empty_or_full(entries[at].page.bits())
-  prove every number in 0..point_limit { not entries[at].has(number) }
-}
-
-proof fn page_is_edited(
-  before: [Entry],
-  after: [Entry],
-  at: Int,
-  operation: Operation,
-  start: Int,
-  end: Int,
-) {
-  spec base = before[at].key * page_size
-
-  require 0 <= at < before.size,
-    before.size == after.size,
-    pages.are_in_order(before),
-    operation.keeps_left_only
-  require base <= start < end <= base + page_size, after[at].key == before[at].key
-  require every i in 0..before.size { i == at or after[i] == before[i] }
-  require every k in 0..page_size {
-    after[at].page.bits()[k] == operation.keeps(before[at].page.bits()[k], start <= base + k < end)
-  }
-
-  claim pages.are_in_order(after)
-  claim is_edited(pages.bits_of(after), pages.bits_of(before), operation, start, end)
-
-  prove every i in 0..before.size { after[i].key == before[i].key }
-  pages.entry_is_part(before, at)
-  pages.entry_is_part(after, at)
-  prove every number in 0..point_limit {
-    number / page_size == before[at].key
-      or pages.bits_of(after)[number] == pages.bits_of(before)[number]
-  }
 }

@@ -43,17 +43,6 @@ spec fn are_first_frames(frames: [Frame], bytes: [u8]) -> Bool {
     and every i in 0..frames.size { frames[i].is_in(bytes, i) }
 }
 
-proof fn frames_are_file(frames: [Frame], bytes: [u8]) {
-  require are_first_frames(frames, bytes)
-  claim if frames.size == count_in(bytes) { bits_of(frames) == bits_saved_in(bytes) }
-  claim are_good(frames) == every i in 0..frames.size { has_good_items(bytes, i) }
-
-  prove every i in 0..frames.size { frames[i].is_good() == has_good_items(bytes, i) }
-  prove every i in 0..frames.size {
-    every at in 0..number_count { frames[i].has(at) == has_point(bytes, i, at) }
-  }
-}
-
 spec fn is_one_page(frames: [Frame]) -> Bool {
   frames.size > 0
     and are_rising(frames)
@@ -84,9 +73,6 @@ proof fn groups_are_pages(frames: [Frame]) {
   if frames.size > 0 {
     end = groups[0].size
     rest = frames[end..].chunks_by(page_key)
-    prove identical(groups, [frames[..end]] + rest)
-    prove every i in 0..end { page_key(frames[i]) == page_key(frames[0]) }
-    prove end == frames.size or page_key(frames[end]) != page_key(frames[0])
     groups_are_pages(frames[end..])
     one_more_page(frames, end, rest)
   }
@@ -97,12 +83,6 @@ proof fn one_more_page(frames: [Frame], end: Int, rest: [[Frame]]) {
   require every i in 0..end { page_key(frames[i]) == page_key(frames[0]) }
   require rest.size == 0 or page_key(rest[0][0]) > page_key(frames[0])
   claim are_pages_of([frames[..end]] + rest, frames)
-
-  prove is_one_page(frames[..end])
-  prove are_good(frames) == (are_good(frames[..end]) and are_good(frames[end..]))
-  prove every at in 0..number_count {
-    bits_of(frames)[at] == (bits_of(frames[..end])[at] or bits_of(frames[end..])[at])
-  }
 }
 
 spec fn is_page_with(entry: Entry, frames: [Frame]) -> Bool {
@@ -118,12 +98,4 @@ proof fn pages_hold_frames(entries: [Entry], groups: [[Frame]], frames: [Frame])
   require are_pages_of(groups, frames), entries.size == groups.size
   require every i in 0..groups.size { is_page_with(entries[i], groups[i]) }
   claim pages.holds(entries, bits_of(frames))
-
-  prove every i in 0..groups.size {
-    entries[i].key == groups[i][0].key / slot_count
-      and entries[i].page.size > 0
-      and every at in 0..number_count { entries[i].has(at) == bits_of(groups[i])[at] }
-  } by {
-    unfold is_page_with(entries[i], groups[i])
-  }
 }

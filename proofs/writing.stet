@@ -47,11 +47,7 @@ proof fn slots_add_up(page: Page, slot: Int) {
   claim count <= page.chunks.size
     and page.chunks[..count].sum(chunk_bytes) == bytes_before(page, slot)
 
-  unfold ones_below(page.occupied, slot)
-  if slot > 0 {
-    slots_add_up(page, slot - 1)
-    slot_has_points(page, slot - 1)
-  }
+  if slot > 0 { slots_add_up(page, slot - 1) }
 }
 
 proof fn slots_rise(page: Page, end: Int) {
@@ -65,17 +61,7 @@ proof fn slots_rise(page: Page, end: Int) {
 proof fn starts_rise(entries: [Entry]) {
   claim every j in 0..entries.size + 1 {
     every i in 0..j + 1 { page_start(entries, i) <= page_start(entries, j) }
-  } by {
-    starts_rise_to(entries, j)
   }
-}
-
-proof fn starts_rise_to(entries: [Entry], end: Int) {
-  require 0 <= end <= entries.size
-  decreases end
-  claim every i in 0..end + 1 { page_start(entries, i) <= page_start(entries, end) }
-
-  if end > 0 { starts_rise_to(entries, end - 1) }
 }
 
 // These three say what has been written to one part of a file.
@@ -121,22 +107,12 @@ proof fn slots_stay_saved(before: [u8], after: [u8], entry: Entry, slot: Int) {
   require every i in 0..end { before[i] == after[i] }
   require every k in 0..slot { is_saved_slot(before, entry, k) }
 
-  claim every k in 0..slot { is_saved_slot(after, entry, k) } by {
-    slots_rise(entry.page, slot)
-    (from, to) = (bytes_before(entry.page, k), bytes_before(entry.page, k + 1))
-    prove is_saved_slot(before, entry, k) and to <= end
-    prove after[from..to] == before[from..to]
-  }
+  claim every k in 0..slot { is_saved_slot(after, entry, k) }
 }
 
 proof fn pages_stay_saved(body: [u8], bytes: [u8], entries: [Entry]) {
   require are_saved_pages(body, entries), body.size <= bytes.size, bytes[..body.size] == body
   claim are_saved_pages(bytes, entries)
-
-  prove every i in 0..entries.size {
-    bytes[page_start(entries, i)..page_start(entries, i + 1)]
-      == body[page_start(entries, i)..page_start(entries, i + 1)]
-  }
 }
 
 // The file's first few chunks are well formed, and have just the bitmap's points below some key.
@@ -160,9 +136,6 @@ proof fn one_more_chunk(bytes: [u8], count: Int, bits: [Bool], key: Int, chunk: 
   claim saves_below(bytes, count + 1, bits, key + 1) and start_of(bytes, count + 1) == end
 
   chunk_is_frame(bytes, count, key, chunk, end)
-  prove every at in 0..number_count {
-    has_point(bytes, count, at) == (at / chunk_size == key and bits[at])
-  }
 }
 
 proof fn chunk_is_frame(bytes: [u8], i: Int, key: Int, chunk: Chunk, end: Int) {
@@ -173,18 +146,6 @@ proof fn chunk_is_frame(bytes: [u8], i: Int, key: Int, chunk: Chunk, end: Int) {
   claim start_of(bytes, i + 1) == end and key_of(bytes, i) == key and byte_at(bytes, start + 2) <= 2
   claim has_good_items(bytes, i)
     and item_bits(kind_of(bytes, i), items_of(bytes, i)) == chunk.bits()
-
-  unfold is_saved_chunk(bytes[start..end], key, chunk)
-  unfold start_of(bytes, i + 1)
-  prove kind_of(bytes, i) == kind_at(bytes[start..end], 0)
-  prove start_of(bytes, i + 1) == end
-  prove items_of(bytes, i) == bytes[start..end][chunk_header_size..]
-}
-
-proof fn no_more_chunks(bytes: [u8], count: Int, bits: [Bool], key: Int, later: Int) {
-  require saves_below(bytes, count, bits, key), key <= later <= key_count * slot_count
-  require every at in key * chunk_size..later * chunk_size { not bits[at] }
-  claim saves_below(bytes, count, bits, later)
 }
 
 proof fn page_is_saved(bytes: [u8], count: Int, bits: [Bool], entry: Entry, slot: Int) {
@@ -200,55 +161,14 @@ proof fn page_is_saved(bytes: [u8], count: Int, bits: [Bool], entry: Entry, slot
   claim saves_below(bytes, done, bits, entry.key * slot_count + slot)
   claim start_of(bytes, done) == start + bytes_before(entry.page, slot)
 
-  unfold ones_below(entry.page.occupied, slot)
   if slot > 0 {
     page_is_saved(bytes, count, bits, entry, slot - 1)
     slot_has_points(entry.page, slot - 1)
-    slot_is_in_file(bytes, start, end, entry, slot - 1)
-    slot_is_in_bits(bits, entry, slot - 1)
     key = entry.key * slot_count + slot - 1
     if entry.page.chunk_in(slot - 1) is some(chunk) {
       one_more_chunk(bytes, done - 1, bits, key, chunk, start + bytes_before(entry.page, slot))
-    } else {
-      no_more_chunks(bytes, done, bits, key, key + 1)
     }
   }
-}
-
-proof fn slot_is_in_file(bytes: [u8], start: Int, end: Int, entry: Entry, slot: Int) {
-  spec from = bytes_before(entry.page, slot)
-  spec to = bytes_before(entry.page, slot + 1)
-
-  require 0 <= slot < slot_count,
-    0 <= start <= end <= bytes.size,
-    is_saved_page(bytes[start..end], entry)
-
-  claim from <= to <= end - start
-  claim if entry.page.chunk_in(slot) is some(chunk) {
-    is_saved_chunk(bytes[start + from..start + to], entry.key * slot_count + slot, chunk)
-  }
-
-  unfold is_saved_page(bytes[start..end], entry)
-  prove is_saved_slot(bytes[start..end], entry, slot)
-  prove bytes[start..end][from..to] == bytes[start + from..start + to]
-}
-
-proof fn slot_is_in_bits(bits: [Bool], entry: Entry, slot: Int) {
-  spec start = (entry.key * slot_count + slot) * chunk_size
-
-  require 0 <= slot < slot_count, has_part(bits, entry.page.bits(), entry.key * page_size)
-
-  claim has_part(bits, entry.page.slot_bits(slot), start)
-  claim if entry.page.chunk_in(slot) is none {
-    every at in start..start + chunk_size { not bits[at] }
-  }
-
-  slot_is_part(entry.page.occupied, entry.page.chunks, slot)
-  prove every at in start..start + chunk_size {
-    bits[at] == entry.page.bits()[at - entry.key * page_size]
-  }
-
-  prove every at in start..start + chunk_size { bits[at] == entry.page.slot_bits(slot)[at - start] }
 }
 
 proof fn pages_are_saved(bytes: [u8], entries: [Entry], i: Int) {
@@ -261,17 +181,10 @@ proof fn pages_are_saved(bytes: [u8], entries: [Entry], i: Int) {
   claim saves_below(bytes, count, bits, key_or_end(entries, i) * slot_count)
   claim start_of(bytes, count) == page_start(entries, i)
 
-  next_key = if i == 0 { 0 } else { entries[i - 1].key + 1 }
-  if i == 0 {
-    unfold start_of(bytes, 0)
-  } else {
+  if i > 0 {
     pages_are_saved(bytes, entries, i - 1)
-    pages.entry_is_part(entries, i - 1)
     page_is_saved(bytes, chunks_before(entries, i - 1), bits, entries[i - 1], slot_count)
   }
-
-  pages.gap_before(entries, i, next_key * page_size)
-  no_more_chunks(bytes, count, bits, next_key * slot_count, key_or_end(entries, i) * slot_count)
 }
 
 proof fn file_is_saved(bytes: [u8], entries: [Entry]) {

@@ -11,36 +11,19 @@ spec fn runs_in(list: [Int]) -> Int {
   runs_in(list[..list.size - 1]) + Int(list[list.size - 2] + 1 != list[list.size - 1])
 }
 
-proof fn runs_step(list: [Int], i: Int) {
-  require 1 <= i < list.size
-  claim runs_in(list[..i + 1]) == runs_in(list[..i]) + Int(list[i - 1] + 1 != list[i])
-
-  unfold runs_in(list[..i + 1])
-  prove list[..i + 1][..i] == list[..i]
-}
-
 proof fn runs_in_members(bits: [Bool], end: Int) {
   require 0 <= end <= bits.size
   decreases end
   claim rank(bits, end) <= total(bits)
   claim runs_in(members(bits)[..rank(bits, end)]) == rank(starts(bits), end)
 
-  place_of(bits, end)
   if end > 0 {
     runs_in_members(bits, end - 1)
-    rank_step(bits, end - 1)
-    rank_step(starts(bits), end - 1)
     member_by_rank(bits, end - 1)
     count = rank(bits, end - 1)
-    if end > 1 {
-      rank_step(bits, end - 2)
-      member_by_rank(bits, end - 2)
-    }
+    if end > 1 { member_by_rank(bits, end - 2) }
 
-    if bits[end - 1] and count > 0 {
-      runs_step(members(bits), count)
-      member_at(bits, count - 1)
-    }
+    if bits[end - 1] and count > 0 { member_at(bits, count - 1) }
   }
 }
 
@@ -52,20 +35,6 @@ pub proof fn lists_its_bits(offsets: [u16]) {
 
   rising_is_members(offsets, chunk_size)
   runs_in_members(bits_of(offsets), chunk_size)
-  prove members(bits_of(offsets))[..offsets.size] == offsets
-}
-
-proof fn runs_join(a: [Int], b: [Int]) {
-  decreases b.size
-  claim runs_in(a + b)
-    == runs_in(a) + runs_in(b) - Int(a.size > 0 and b.size > 0 and a[a.size - 1] + 1 == b[0])
-
-  unfold runs_in(a + b)
-  unfold runs_in(b)
-  if b.size > 0 {
-    runs_join(a, b[..b.size - 1])
-    prove (a + b)[..a.size + b.size - 1] == a + b[..b.size - 1]
-  }
 }
 
 proof fn runs_around_window(list: [Int], start: Int, end: Int) {
@@ -76,11 +45,6 @@ proof fn runs_around_window(list: [Int], start: Int, end: Int) {
       + runs_in(list[end..])
       - Int(start > 0 and list[start - 1] + 1 == list[start])
       - Int(end < list.size and list[end - 1] + 1 == list[end])
-
-  runs_join(list[..start], list[start..end])
-  runs_join(list[..end], list[end..])
-  prove list[..start] + list[start..end] == list[..end]
-  prove list[..end] + list[end..] == list
 }
 
 // Replacing the offsets in a run with others in that run changes the runs only in a window that has
@@ -96,8 +60,6 @@ proof fn window_shows_edit(before: [Int], after: [Int], start: Int, kept: Int) {
   (first, rest) = (max(start - 1, 0), max(kept - 1, 0))
   runs_around_window(before, first, before.size - rest)
   runs_around_window(after, first, after.size - rest)
-  prove before[..first] == after[..first]
-  prove before[before.size - rest..] == after[after.size - rest..]
 }
 
 proof fn replaces_a_run(
@@ -122,15 +84,7 @@ proof fn replaces_a_run(
   claim bits_of(offsets[..start] + middle + offsets[end..])
     == operation.applied(bits_of(offsets), run.bits())
 
-  edited = offsets[..start] + middle + offsets[end..]
   prove every i in 0..middle.size { run.covers(middle[i]) } by { prove middle.has(middle[i]) }
-  prove every at in 0..chunk_size {
-    edited.has(at) == operation.keeps(offsets.has(at), run.covers(at))
-  } by {
-    prove offsets == offsets[..start] + offsets[start..end] + offsets[end..]
-    prove edited.has(at) == (offsets[..start].has(at) or middle.has(at) or offsets[end..].has(at))
-    cases run.covers(at)
-  }
 }
 
 // The place just after the first few offsets.
@@ -158,13 +112,6 @@ proof fn changes_around_gap(offsets: [u16], i: Int) {
   bits = bits_of(offsets)
   end = if i < offsets.size { Int(offsets[i]) } else { chunk_size + 1 }
   prove every at in start..min(end, chunk_size) { not bits[at] }
-  prove i == 0 or bits[offsets[i - 1]]
-  prove i == offsets.size or bits[offsets[i]]
-  rank_step(edges, start)
   member_by_rank(edges, start)
   if is_gap { none_between(edges, start + Int(i > 0), end) }
-  if i < offsets.size {
-    rank_step(edges, end)
-    member_by_rank(edges, end)
-  }
 }

@@ -9,7 +9,6 @@ pub proof fn word_is_counted(words: [u64], at: Int) {
   require 0 <= at < words.size
   claim rank(bits_of(words), 64 * at + 64) == rank(bits_of(words), 64 * at) + words[at].count_ones()
 
-  word_has_bits(words, at)
   word_in_bits(words[at], bits_of(words), 64 * at, 64)
 }
 
@@ -23,10 +22,6 @@ proof fn shift_has_bits(words: [u64], at: Int) {
     has_bit(shifted_up(words[at], word_before(words, at)), k)
       == is_set(bits_of(words), 64 * at + k - 1)
   }
-
-  word_has_bits(words, at)
-  if at > 0 { word_has_bits(words, at - 1) }
-  prove has_bit(word_before(words, at), 63) == is_set(bits_of(words), 64 * at - 1)
 }
 
 pub proof fn starts_are_counted(words: [u64], at: Int) {
@@ -35,8 +30,6 @@ pub proof fn starts_are_counted(words: [u64], at: Int) {
     == rank(starts(bits_of(words)), 64 * at)
       + run_starts(words[at], word_before(words, at)).count_ones()
 
-  word_has_bits(words, at)
-  shift_has_bits(words, at)
   word_in_bits(run_starts(words[at], word_before(words, at)), starts(bits_of(words)), 64 * at, 64)
 }
 
@@ -45,11 +38,7 @@ pub proof fn same_bits_same_words(a: [u64], b: [u64]) {
   require bits_of(a) == bits_of(b)
   claim a == b
 
-  prove every at in 0..a.size { a[at] == b[at] } by {
-    word_has_bits(a, at)
-    word_has_bits(b, at)
-    same_bits(a[at], b[at])
-  }
+  prove every at in 0..a.size { a[at] == b[at] } by { same_bits(a[at], b[at]) }
 }
 
 // The operation has been applied below `end`, and the rest is as it was.
@@ -70,13 +59,6 @@ spec fn is_applied_below(
   }
 }
 
-proof fn window_has_bits(words: [u64], start: Int, end: Int) {
-  require 0 <= start <= end <= words.size
-  claim every at in 0..64 * (end - start) {
-    bits_of(words[start..end])[at] == bits_of(words)[64 * start + at]
-  }
-}
-
 // The words have all of the bitmap's changes but the one at the very end.
 proof fn lists_changes(words: Words, changed: Words) {
   require every i in 0..word_count {
@@ -92,14 +74,10 @@ proof fn lists_changes(words: Words, changed: Words) {
 
   prove every at in 0..chunk_size { bits_of(changed)[at] == all[at] } by {
     shift_has_bits(words, at / 64)
-    prove has_bit(changed[at / 64], at % 64)
-      == (has_bit(words[at / 64], at % 64)
-        != has_bit(shifted_up(words[at / 64], word_before(words, at / 64)), at % 64))
   }
 
   two_changes_a_run(bits_of(words))
   same_members_between(bits_of(changed), all, 0, chunk_size)
   prove all[chunk_size] == has_bit(words[word_count - 1], 63)
   rank_step(all, chunk_size)
-  member_by_rank(all, chunk_size)
 }

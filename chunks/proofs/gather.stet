@@ -35,10 +35,6 @@ proof fn offsets_are_chunk(points: [u32]) {
   claim every j in 0..offsets.size {
     every i in 0..j { offsets[i] <= offsets[j] }
   }
-
-  prove every i in 0..points.size {
-    points[i] == points[0] / chunk_size * chunk_size + offsets[i]
-  }
 }
 
 // The bits that any of the batches has in one bucket.
@@ -64,33 +60,12 @@ spec fn in_chunk(points: [u32], count: Int, chunk: Int) -> [u16] {
     + if point / chunk_size == chunk { [u16(point % chunk_size)] } else { [] }
 }
 
-proof fn next_point(points: [u32], i: Int) {
-  require 0 <= i < points.size
-  claim every chunk in 0..key_count * slot_count + 1 {
-    in_chunk(points, i + 1, chunk)
-      == in_chunk(points, i, chunk)
-        + if points[i] / chunk_size == chunk { [u16(points[i] % chunk_size)] } else { [] }
-  } by {
-    unfold in_chunk(points, i + 1, chunk)
-  }
-}
-
 proof fn chunk_grows(points: [u32], count: Int, more: Int, chunk: Int) {
   require 0 <= count <= more <= points.size
   decreases more
   claim in_chunk(points, count, chunk).size <= in_chunk(points, more, chunk).size
 
-  unfold in_chunk(points, more, chunk)
   if count < more { chunk_grows(points, count, more - 1, chunk) }
-}
-
-proof fn chunk_has_points(points: [u32], count: Int, chunk: Int, at: Int) {
-  require 0 <= count <= points.size, 0 <= at < chunk_size
-  decreases count
-  claim in_chunk(points, count, chunk).has(at) == points[..count].has(chunk * chunk_size + at)
-
-  unfold in_chunk(points, count, chunk)
-  if count > 0 { chunk_has_points(points, count - 1, chunk, at) }
 }
 
 // A bucket has its chunk's offsets backward.
@@ -102,10 +77,7 @@ proof fn bucket_has_chunk(bucket: [u16], points: [u32], chunk: Int) {
 
   claim array.bits_of(bucket) == chunk_bits(points, chunk)
 
-  prove bucket == forward.reversed()
-  prove every at in 0..chunk_size { bucket.has(at) == points.has(chunk * chunk_size + at) } by {
-    chunk_has_points(points, points.size, chunk, at)
-  }
+  prove every at in 0..chunk_size { bucket.has(at) == points.has(chunk * chunk_size + at) }
 }
 
 // How many of the first few points are in the buckets before one.
@@ -124,12 +96,7 @@ proof fn point_is_counted(points: [u32], i: Int, first: Int, bucket: Int) {
     == before_bucket(points, i, first, bucket)
       + Int(first <= points[i] / chunk_size < first + bucket)
 
-  unfold in_chunk(points, i + 1, first + bucket - 1)
   if bucket > 0 { point_is_counted(points, i, first, bucket - 1) }
-}
-
-proof fn nothing_is_counted(points: [u32], first: Int, bucket: Int) {
-  claim before_bucket(points, 0, first, bucket) == 0
 }
 
 proof fn all_are_counted(points: [u32], count: Int, first: Int, bucket: Int) {
@@ -138,18 +105,10 @@ proof fn all_are_counted(points: [u32], count: Int, first: Int, bucket: Int) {
   decreases count
   claim before_bucket(points, count, first, bucket) == count
 
-  if count == 0 {
-    nothing_is_counted(points, first, bucket)
-  } else {
+  if count > 0 {
     all_are_counted(points, count - 1, first, bucket)
     point_is_counted(points, count - 1, first, bucket)
   }
-}
-
-proof fn buckets_rise(points: [u32], first: Int, bucket: Int, later: Int) {
-  require 0 <= bucket <= later
-  claim before_bucket(points, points.size, first, bucket)
-    <= before_bucket(points, points.size, first, later)
 }
 
 proof fn buckets_are_in_order(points: [u32], first: Int, count: Int) {
@@ -163,12 +122,4 @@ proof fn buckets_are_in_order(points: [u32], first: Int, count: Int) {
   }
 
   all_are_counted(points, points.size, first, count)
-  prove every later in 0..count + 1 {
-    every bucket in 0..later + 1 {
-      before_bucket(points, points.size, first, bucket)
-        <= before_bucket(points, points.size, first, later)
-    }
-  } by {
-    buckets_rise(points, first, bucket, later)
-  }
 }

@@ -44,5 +44,4 @@ pub proof fn same_bits_same_index(a: Indexed, b: Indexed) {
   claim a == b
 
   bitmap.same_bits_same_words(a.words, b.words)
-  prove every block in 0..block_count { a.below[block] == b.below[block] }
 }

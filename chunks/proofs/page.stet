@@ -5,7 +5,6 @@ proof fn positions_rise(occupied: u32, slot: Int, later: Int) {
   decreases later
   claim ones_below(occupied, slot) + Int(has_bit(occupied, slot)) <= ones_below(occupied, later)
 
-  unfold ones_below(occupied, later)
   if slot + 1 < later { positions_rise(occupied, slot, later - 1) }
 }
 
@@ -13,7 +12,6 @@ proof fn counts_slots_below(occupied: u32, slot: Slot) {
   claim (occupied & ((u32(1) << slot) - 1)).count_ones() == ones_below(occupied, slot)
 
   lower = occupied & ((u32(1) << slot) - 1)
-  prove every k in 0..64 { has_bit(lower, k) == (k < slot and has_bit(occupied, k)) }
   counts_ones(lower)
   no_ones_between(lower, slot, 64)
   positions_move(occupied, lower, slot_count, slot)
@@ -27,8 +25,6 @@ proof fn positions_move(before: u32, after: u32, slot: Int, end: Int) {
   claim ones_below(after, end) - ones_below(before, end)
     == if slot < end { Int(has_bit(after, slot)) - Int(has_bit(before, slot)) } else { 0 }
 
-  unfold ones_below(after, end)
-  unfold ones_below(before, end)
   if end > 0 { positions_move(before, after, slot, end - 1) }
 }
 
@@ -72,21 +68,9 @@ proof fn slot_changed(page: Page, occupied: u32, chunks: [Chunk], slot: Slot, no
   } by {
     positions_move(page.occupied, occupied, slot, k)
     positions_rise(page.occupied, k, slot_count)
-    if k < slot { positions_rise(page.occupied, k, slot) }
-    if slot < k { positions_rise(page.occupied, slot, k) }
   }
 
-  slot_is_part(page.occupied, page.chunks, slot)
-  slot_is_part(occupied, chunks, slot)
   part_replaced(page.bits(), bits, page.slot_bits(slot), bits_in(now.first()), slot * chunk_size)
-}
-
-proof fn no_slots_no_points() {
-  claim every at in 0..page_size + 1 { rank(bits_of(0, []), at) == 0 } by {
-    none_between(bits_of(0, []), 0, at)
-  }
-
-  claim ones_below(0, slot_count) == 0 by { no_ones_between(0, 0, slot_count) }
 }
 
 // A slot has a chunk exactly when it has points.
@@ -95,7 +79,6 @@ pub proof fn slot_has_points(page: Page, slot: Slot) {
   claim has_bit(page.occupied, slot) == (page.chunk_in(slot) is not none)
 
   positions_rise(page.occupied, slot, slot_count)
-  empty_or_full(no_bits())
 }
 
 proof fn same_first_chunks(a: Page, b: Page, end: Int) {
@@ -105,13 +88,10 @@ proof fn same_first_chunks(a: Page, b: Page, end: Int) {
   claim ones_below(a.occupied, end) == ones_below(b.occupied, end)
   claim every i in 0..ones_below(a.occupied, end) { a.chunks.get(i) == b.chunks.get(i) }
 
-  unfold ones_below(a.occupied, end)
-  unfold ones_below(b.occupied, end)
   if end > 0 {
     same_first_chunks(a, b, end - 1)
     slot_is_part(a.occupied, a.chunks, end - 1)
     slot_is_part(b.occupied, b.chunks, end - 1)
-    prove a.slot_bits(end - 1) == b.slot_bits(end - 1)
     slot_has_points(a, end - 1)
     slot_has_points(b, end - 1)
     if a.chunk_in(end - 1) is some(left) and b.chunk_in(end - 1) is some(right) {
@@ -126,6 +106,4 @@ pub proof fn same_bits_same_page(a: Page, b: Page) {
 
   same_first_chunks(a, b, slot_count)
   same_bits(a.occupied, b.occupied)
-  prove a.chunks == b.chunks
-  prove a.below == b.below
 }

@@ -3,12 +3,6 @@ part of pages
 pub proof fn entry_is_part(entries: [Entry], i: Int) {
   require are_in_order(entries), 0 <= i < entries.size
   claim has_part(bits_of(entries), entries[i].page.bits(), entries[i].key * page_size)
-
-  prove every at in 0..page_size {
-    entries[i].page.bits()[at] == bits_of(entries)[entries[i].key * page_size + at]
-  } by {
-    prove entries[i].has(entries[i].key * page_size + at) == entries[i].page.bits()[at]
-  }
 }
 
 proof fn full_pages_are_equal(a: Page, b: Page) {
@@ -79,13 +73,6 @@ pub proof fn next_page(entries: [Entry], bits: [Bool], end: Int, key: Int, entry
   require holds_below(entries, bits, end), 0 <= end <= key, is_page_of(entry, bits, key)
   require every at in end * page_size..key * page_size { not bits[at] }
   claim holds_below(if entry is some(next) { entries + [next] } else { entries }, bits, key + 1)
-
-  if entry is some(next) {
-    prove every at in 0..number_count { next.has(at) == (at / page_size == key and bits[at]) }
-    prove every at in 0..number_count {
-      bits_of(entries + [next])[at] == (bits_of(entries)[at] or next.has(at))
-    }
-  }
 }
 
 // The numbers between two pages have no points. `i` is the position of the later one.
@@ -97,9 +84,6 @@ pub proof fn gap_before(entries: [Entry], i: Int, number: Int) {
 
   claim every at in number..end { not bits_of(entries)[at] }
   claim rank(bits_of(entries), number) == rank(bits_of(entries), end)
-
-  prove every at in number..end { not bits_of(entries)[at] }
-  none_between(bits_of(entries), number, end)
 }
 
 // How many points are in the pages before a position.
@@ -111,7 +95,6 @@ pub proof fn page_is_counted(entries: [Entry], i: Int) {
   require are_in_order(entries), 0 <= i < entries.size
   claim points_before(entries, i + 1) == points_before(entries, i) + entries[i].page.size
 
-  entry_is_part(entries, i)
   rank_in_part(bits_of(entries), entries[i].page.bits(), entries[i].key * page_size, page_size)
   gap_before(entries, i + 1, (entries[i].key + 1) * page_size)
 }
@@ -127,18 +110,6 @@ pub proof fn find_number(entries: [Entry], i: Int, number: Int) {
   claim rank(bits_of(entries), number)
     == points_before(entries, i)
       + if is_there { rank(entries[i].page.bits(), number % page_size) } else { 0 }
-
-  if is_there {
-    entry_is_part(entries, i)
-    rank_in_part(
-      bits_of(entries),
-      entries[i].page.bits(),
-      entries[i].key * page_size,
-      number % page_size,
-    )
-  } else {
-    gap_before(entries, i, number)
-  }
 }
 
 // The pages from `start` up to `end` are those with some range of keys, and others replace them.
@@ -176,27 +147,6 @@ pub proof fn pages_replaced(
     bits_of(entries[start..end])[at]
       == (start_key <= at / page_size < end_key and bits_of(entries)[at])
   }
-
-  bits_of_joined(entries[..start], middle, entries[end..])
-  bits_of_joined(entries[..start], entries[start..end], entries[end..])
-  prove entries == entries[..start] + entries[start..end] + entries[end..]
-  keys_bound_bits(entries[..start], 0, start_key)
-  keys_bound_bits(middle, start_key, end_key)
-  keys_bound_bits(entries[start..end], start_key, end_key)
-  keys_bound_bits(entries[end..], end_key, key_count)
-}
-
-proof fn bits_of_joined(a: [Entry], b: [Entry], c: [Entry]) {
-  claim every at in 0..number_count {
-    bits_of(a + b + c)[at] == (bits_of(a)[at] or bits_of(b)[at] or bits_of(c)[at])
-  }
-}
-
-proof fn keys_bound_bits(entries: [Entry], start_key: Int, end_key: Int) {
-  require every entry in entries { start_key <= entry.key < end_key }
-  claim every at in 0..number_count {
-    start_key <= at / page_size < end_key or not bits_of(entries)[at]
-  }
 }
 
 // Returns a number that a page has.
@@ -210,7 +160,6 @@ proof fn has_a_point(entries: [Entry], i: Int) {
     and point_of(entries[i]) / page_size == entries[i].key
 
   member_at(entries[i].page.bits(), 0)
-  entry_is_part(entries, i)
 }
 
 pub proof fn bits_bound_keys(entries: [Entry], start_key: Int, end_key: Int) {
@@ -232,13 +181,10 @@ proof fn same_first_pages(a: [Entry], b: [Entry], count: Int) {
   if count > 0 {
     i = count - 1
     same_first_pages(a, b, i)
-    prove i <= b.size and (i == 0 or a[i - 1].key == b[i - 1].key)
     no_earlier_page(a, b, i)
     no_earlier_page(b, a, i)
     if i < a.size {
       entry_is_part(a, i)
-      entry_is_part(b, i)
-      prove a[i].page.bits() == b[i].page.bits()
       same_bits_same_page(a[i].page, b[i].page)
     }
   }
@@ -257,7 +203,6 @@ pub proof fn same_bits_same_pages(a: [Entry], b: [Entry]) {
   claim a == b
 
   same_first_pages(a, b, a.size + 1)
-  prove a.get(a.size) == b.get(a.size)
   prove every i in 0..a.size { a.get(i) == b.get(i) }
 }
 

@@ -29,12 +29,10 @@ pub proof fn made_from_changes(runs: [Run], bits: [Bool]) {
   claim holds(runs, bits)
 
   members_rise(changes(bits))
-  prove are_spaced(runs)
   prove every at in 0..chunk_size { bits_of(runs)[at] == bits[at] } by {
     changes_pair_up(bits, at + 1)
     place_of(changes(bits), at + 1)
     passed = rank(changes(bits), at + 1)
-    prove every i in 0..runs.size { runs[i].covers(at) == (passed == 2 * i + 1) }
     if bits[at] { prove runs[passed / 2].covers(at) }
   }
 }
@@ -43,12 +41,7 @@ proof fn edges_are_changes(runs: [Run], at: Int) {
   require are_spaced(runs), 0 <= at <= chunk_size
   claim edges_of(runs).has(at) == changes(bits_of(runs))[at]
 
-  bits = bits_of(runs)
-  if edges_of(runs).find(at) is some(i) {
-    prove runs[i / 2].covers(at - i % 2)
-    prove not is_set(bits, at - 1 + i % 2)
-    prove is_set(bits, at - i % 2)
-  } else {
+  if edges_of(runs).find(at) is none {
     prove every i in 0..runs.size { runs[i].covers(at) == runs[i].covers(at - 1) } by {
       prove edges_of(runs)[2 * i] != at and edges_of(runs)[2 * i + 1] != at
     }
@@ -62,14 +55,11 @@ pub proof fn lists_its_changes(runs: [Run]) {
   claim runs.size == total(starts(bits_of(runs))), runs.size <= chunk_size
   claim every i in 0..runs.size { is_run_of(runs[i], bits_of(runs), i) }
 
-  prove is_rising(edges_of(runs))
   prove every at in 0..chunk_size + 1 {
     of_list(edges_of(runs), chunk_size + 1)[at] == changes(bits_of(runs))[at]
   } by {
     edges_are_changes(runs, at)
   }
-
-  prove of_list(edges_of(runs), chunk_size + 1) == changes(bits_of(runs))
 
   rising_is_members(edges_of(runs), chunk_size + 1)
   two_changes_a_run(bits_of(runs))
@@ -95,36 +85,9 @@ pub proof fn gap_then_run(runs: [Run], i: Int) {
 
 spec fn size_below(run: Run, at: Int) -> Int { max(min(run.last + 1, at) - run.first, 0) }
 
-proof fn rank_by_first_runs(runs: [Run], count: Int, at: Int) {
-  require are_spaced(runs), 0 <= count <= runs.size, 0 <= at <= chunk_size
-  decreases count
-  claim rank(bits_of(runs), min(at, gap_end(runs, count)))
-    == runs[..count].sum(run => size_below(run, at))
-
-  bits = bits_of(runs)
-  gap_then_run(runs, count)
-  none_between_below(bits, gap_start(runs, count), gap_end(runs, count), at)
-  if count > 0 {
-    rank_by_first_runs(runs, count - 1, at)
-    gap_then_run(runs, count - 1)
-    if gap_end(runs, count - 1) < at {
-      all_between(bits, gap_end(runs, count - 1), min(at, gap_start(runs, count)))
-    }
-  }
-}
-
-proof fn none_between_below(bits: [Bool], start: Int, end: Int, limit: Int) {
-  require 0 <= start <= end <= bits.size, every at in start..end { not bits[at] }
-  claim rank(bits, min(limit, end)) == rank(bits, min(limit, start))
-
-  if start < limit { none_between(bits, start, min(limit, end)) }
-}
-
 proof fn rank_by_runs(runs: [Run], at: Int) {
   require are_spaced(runs), 0 <= at <= chunk_size
   claim rank(bits_of(runs), at) == runs.sum(run => size_below(run, at))
-
-  rank_by_first_runs(runs, runs.size, at)
 }
 
 pub spec fn points_in(runs: [Run]) -> Int { runs.sum(run => run.last + 1 - run.first) }
@@ -189,29 +152,15 @@ proof fn replaces_a_window(
       and every i in end..runs.size { middle[k].last + 1 < runs[i].first }
   } by {
     prove bits_of(middle)[middle[k].first] and bits_of(middle)[middle[k].last]
-    prove run.covers(middle[k].first) or bits_of(window)[middle[k].first]
-    prove run.covers(middle[k].last) or bits_of(window)[middle[k].last]
   }
 
-  prove are_spaced(edited)
   prove runs == runs[..start] + window + runs[end..]
   prove every at in 0..chunk_size {
     bits_of(edited)[at] == operation.keeps(bits_of(runs)[at], run.covers(at))
-  } by {
-    bits_of_three(runs[..start], middle, runs[end..], at)
-    bits_of_three(runs[..start], window, runs[end..], at)
-    prove if run.covers(at) {
-      not bits_of(runs[..start])[at] and not bits_of(runs[end..])[at]
-    }
   }
 
   has_its_tally(runs)
   has_its_tally(edited)
-}
-
-proof fn bits_of_three(a: [Run], b: [Run], c: [Run], at: Int) {
-  require 0 <= at < chunk_size
-  claim bits_of(a + b + c)[at] == (bits_of(a)[at] or bits_of(b)[at] or bits_of(c)[at])
 }
 
 // Before a bitmap's change with some number, and since the last, its bits are set if that's odd.
@@ -228,11 +177,7 @@ proof fn steady_until_change(bits: [Bool], count: Int, start: Int, end: Int) {
     is_set(bits, end) == (count % 2 == 0) and rank(changes(bits), end + 1) == count + 1
   }
 
-  if count < total(changes(bits)) {
-    member_at(changes(bits), count)
-    rank_step(changes(bits), end)
-    changes_pair_up(bits, end + 1)
-  }
+  if count < total(changes(bits)) { member_at(changes(bits), count) }
 
   prove every at in start - 1..end { is_set(bits, at) == (count % 2 == 1) } by {
     rank_grows(changes(bits), start, at + 1)

@@ -29,12 +29,9 @@ proof fn clears_in_order(word: u64, bits: [Bool], base: Int, from: Int) {
     has_bit(without_first(word, count), k) == (k >= from and has_bit(word, k))
   }
 
-  unfold without_first(word, count)
   if from > 0 {
     clears_in_order(word, bits, base, from - 1)
-    rank_step(bits, base + from - 1)
     rank_grows(bits, base, base + from - 1)
-    if has_bit(word, from - 1) { lowest_bit(without_first(word, count - 1), from - 1) }
   }
 }
 
@@ -51,7 +48,6 @@ proof fn stays_empty(word: u64, count: Int, more: Int) {
   decreases more
   claim without_first(word, more) == 0
 
-  unfold without_first(word, more)
   if count < more { stays_empty(word, count, more - 1) }
 }
 
@@ -71,7 +67,6 @@ proof fn next_in_word(word: u64, bits: [Bool], base: Int, count: Int) {
 
   claim without_first(word, count + 1) == masks.clear_first_set_bit(left)
 
-  unfold without_first(word, count + 1)
   word_in_bits(word, bits, base, 64)
   place_of(bits, base)
   place_of(bits, base + 64)
@@ -133,9 +128,7 @@ proof fn skips_no_bits(words: [u64], count: Int) {
   claim rank(bits_of(words), 64 * next) == rank(bits_of(words), 64 * word_after(words, count))
 
   members_rise(in_use(words))
-  prove every at in word_after(words, count)..next { words[at] == 0 } by {
-    member_by_rank(in_use(words), at)
-  }
+  prove every at in word_after(words, count)..next { words[at] == 0 }
 
   none_between(bits_of(words), 64 * word_after(words, count), 64 * next)
 }
