@@ -1,10 +1,5 @@
 # Notes
 
-## Open questions
-- **How high do point numbers go?** SPEC.md speaks of a hundred million points and gives no limit. A point number here is a `u32`, which is enough for 42 such scans. A scan of more than 4,294,967,296 points would need wider chunk keys and a new version of the saved format.
-- **Will a program under `must not panic` use this?** SPEC.md doesn't ask for that, and today such a program can't be released (README.md, What's proved). The package's own proof passes, but repeating it from the caller's side would take more work on the proofs.
-- **Should `points` take any range's end as its start?** It takes a `u32`, so `points(start: point_limit)` is a caller's mistake, though `rank` and the ranges accept that number. It could take a `Bound`, and give no points there.
-
 ## Rules that must always hold
 1. Every answer I get is the one that a plain, uncompressed bitmap would give, whichever forms the chunks have taken.
 2. Changing a result never alters the sets that it came from, and changing those never alters the result.
@@ -12,6 +7,9 @@
 4. Malformed bytes are refused. They never crash my program, or give me a set that misbehaves later.
 5. A sparse or unbroken selection takes little memory, however I arrived at it.
 6. Hundreds of operations on layers of a hundred million points take seconds at most.
+7. I can add the package to a new program, and README.md's example runs as shown.
+8. A result that I keep costs me no second copy of a bitmap that the operation left as it was, whichever side it came from.
+9. From any bound, `points` gives just the points that are at least that bound, once each and in rising order. From `point_limit`, that's none.
 
 ## Other rules
 - `rank` doesn't count the number itself, so the lowest point has rank 0.
