@@ -78,5 +78,6 @@ The proof that no call panics is made here, and doesn't all carry over to a prog
 - **Time.** test/full_size.stet limits the time of the four operations. The other calls are timed by the benchmarks, which have no limits.
 - **Memory.** test/memory.stet checks that full pages are shared, and that spare room is given back. It reaches the whole scan in six ways, and allows 8 KB for each. tests/sharing.tests checks that an edit of a copy pays only for the pages and bitmaps that it changes.
 - **Independence.** Changing a result doesn't alter its sources. That follows from the language's rules for values, so it has no claim of its own, and is tested where chunks are shared. test/threads.stet does so on several cores at once.
+- **Installing.** slow/install.sh adds the package to a new program, with no error and no warning of unproved guards, and checks what the example at the top of this page prints. It takes as long as a first build, so `stet test --scripts` leaves it out. **Run it before you land any change to the package's code, its proofs or that example, and after you upgrade Stet,** since `stet add` can reject what `stet prove` accepts.
 
 Tests also check what's proved, in case a claim says the wrong thing. Generated layers and series of edits are compared with a plain bitmap that really runs, and saved bytes with a plain version's and with files worked by hand. test/full_size.stet does that for a session on a hundred million points, test/cave.stet for a cave's eight layers, and slow/every_pairing.stet for every point of 196 operations.
