@@ -37,12 +37,12 @@ demo/main.stet is a longer example. Build it with `stet build demo/main.stet -o 
 
 A point is a `u32`. A range leaves out its end, which can be up to `point_limit`, or 2^32. A range that ends before it starts is the caller's mistake, and panics.
 
-A set is a value, and `==` compares its points. A copy shares its memory with the original until one of them is edited. Even then they share every page of 32 chunks, and every bitmap, that the edit left alone, so keeping old selections for undo is cheap.
+A set is a value, and `==` compares its points. A copy shares its memory with the original until one of them is edited. Even then they share every page of 32 chunks, and every bitmap, that the edit left alone, so keeping old selections for undo is cheap. So is keeping a result of the four operations: it shares with its sources every bitmap that the operation left as it was, whichever side that came from.
 
 The four operations, `of`, `save`, `load` and long range edits use all of the cores on a large set. Set `STET_CORES` to limit that. The answers are the same on any number.
 
 ## Speed and memory
-These are for a hundred million points, on four cores of a shared server with AVX-512. bench/session.stet times an editing session, bench/main.stet single calls, and bench/unusual.stet tiny and unusual sets. test/memory.stet measures the memory.
+These are for a hundred million points, on four cores of a shared server with AVX-512. bench/session.stet times an editing session, bench/main.stet single calls, and bench/unusual.stet tiny and unusual sets. test/memory.stet and test/results.stet measure the memory.
 
 | | |
 |-|-|
@@ -55,6 +55,7 @@ These are for a hundred million points, on four cores of a shared server with AV
 | Building a set from a list | 0.25 ns a point if it's dense and in order, and 2 ns if it's shuffled |
 | The whole scan as one selection, whether it was a range, loaded, painted or a union | 5 to 6.5 KB |
 | 10,000 scattered points | 115 KB |
+| A result that left a dense layer's bitmaps as they were, while that layer is kept | 85 KB more |
 | Random noise | 12.9 MB, against a plain bitmap's 12.5 |
 
 Speed comes before size. A chunk with more than 1,024 points and more than 256 runs is a bitmap in memory, even where a list would be smaller. It's always saved in its smallest form.
@@ -76,7 +77,7 @@ The proof that no call panics is made here, and doesn't all carry over to a prog
 ## What's only tested
 - **Which fault `load` names,** by the rules in NOTES.md. The proofs only say whether it refuses.
 - **Time.** test/full_size.stet limits the time of the four operations. The other calls are timed by the benchmarks, which have no limits.
-- **Memory.** test/memory.stet checks that full pages are shared, and that spare room is given back. It reaches the whole scan in six ways, and allows 8 KB for each. tests/sharing.tests checks that an edit of a copy pays only for the pages and bitmaps that it changes.
+- **Memory.** test/memory.stet checks that full pages are shared, and that spare room is given back. It reaches the whole scan in six ways, and allows 8 KB for each. tests/sharing.tests checks that an edit of a copy pays only for the pages and bitmaps that it changes, and that a result shares the bitmaps that it left alone, for each operation, side and form of the other chunk. test/results.stet allows such a result 200 KB on a hundred million points.
 - **Independence.** Changing a result doesn't alter its sources. That follows from the language's rules for values, so it has no claim of its own, and is tested where chunks are shared. test/threads.stet does so on several cores at once.
 - **Installing.** slow/install.sh adds the package to a new program, with no error and no warning of unproved guards, and checks what the example at the top of this page prints. It takes as long as a first build, so `stet test --scripts` leaves it out. **Run it before you land any change to the package's code, its proofs or that example, and after you upgrade Stet,** since `stet add` can reject what `stet prove` accepts.
 

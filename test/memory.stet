@@ -1,56 +1,17 @@
 // Measures the memory that sparse and unbroken selections really hold. A plain bitmap of the same
 // scan takes 12,500,000 bytes.
 
-import io
 import pointset { PointSet }
 import random
 import ../plain/scan { scan_size }
+import ./resident { check_memory, skip_without_proc }
 
 // What each kind of selection may take, however it was reached.
 const unbroken_bytes = 8000
 const sparse_bytes = 160_000
 
-// Enough that the steps in which the allocator grows are a small part of it.
-const growth = 16_000_000
-
-fn resident_bytes() -> Int {
-  status = io.read("/proc/self/status").utf8_lossy()
-  line = status.lines().first_where(line => line.starts_with("VmRSS:")) else panic("no VmRSS")
-  1024 * (line.words().get(1)?.to_int() else panic("VmRSS isn't a number"))
-}
-
-// Keeps new sets until the process has grown by some bytes, and returns its growth for each set.
-fn grow(edit kept: List<PointSet>, bytes: Int, make: fn() -> PointSet) -> Int {
-  (bytes_before, sets_before) = (resident_bytes(), kept.size)
-  loop {
-    kept.push(make())
-    grown = resident_bytes() - bytes_before
-    if grown >= bytes { return grown / (kept.size - sets_before) }
-  }
-}
-
-// The sets are kept until the end, so that a later measure can't reuse their memory.
-fn check_memory(edit kept: List<PointSet>, what: Str, allowed: Int, make: fn() -> PointSet) {
-  kept.push(make())  // This grows the heap by whatever scratch space it needs.
-
-  // Sets that fit in freed memory seem to take none, so use that up first.
-  _ = grow(edit kept, growth / 4, make)
-  bytes = grow(edit kept, growth, make)
-  Console.print("{what}: {bytes} bytes")
-  if bytes > allowed { panic("{what} takes more than {allowed} bytes") }
-  if bytes < allowed / 4 {
-    panic("{what} takes so little that the measure or its limit is wrong")
-  }
-}
-
 fn main() {
-  if not io.exists("/proc/self/status") {
-    io.save(
-      "{Env.get("SKIP_FILE") else panic("no SKIP_FILE")}",
-      "there's no /proc to read memory from",
-    )
-    return
-  }
+  if skip_without_proc() { return }
 
   var rng = random.new(1), kept = List<PointSet>()
   kept.reserve_exact(100_000)  // Moving this list would be mistaken for growth.

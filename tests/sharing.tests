@@ -1,10 +1,11 @@
-// What it costs to keep a set for undo, which is whatever an edit of its copy allocates.
+// What it costs to keep a set for undo, which is whatever it doesn't share with the others.
 
 import pointset { PointSet }
 import sim
 import ../chunks/offsets { chunk_size }
 import ../chunks/page { page_size, slot_count }
-import ./layers { Layer, limit }
+import ../plain/scan { Operation }
+import ./layers { Layer, Texture, limit }
 
 const bitmap_bytes = chunk_size / 8
 
@@ -70,4 +71,36 @@ test "an edit of one point copies one bitmap and one page, however large the set
 
   // The list of pages is copied too.
   expect bytes_to_edit(speckled(4 * slot_count), (edit set) => { set.add(1) }) <= bytes + 100
+}
+
+// Whether a result shares the bitmap that holds a number. An operation's own allocations can't
+// show that, since they include scratch space. But an edit only copies a bitmap that's shared.
+fn shares_bitmap(operation: Operation, left: PointSet, right: PointSet, number: Int) -> Bool {
+  var result = operation.of_sets(left, right)
+  bytes = sim.bytes_allocated(() => result.flip_range(number, number + 1))
+
+  // Using the sources here keeps them until the edit is over.
+  result.flip_range(number, number + 1)
+  expect result == operation.of_sets(left, right)
+  bytes >= bitmap_bytes
+}
+
+// The other set's chunk has each form, and overlaps the bitmap, or is inside it, outside it or
+// around it. Where it has no such chunk, it may or may not have the page.
+test "a result shares a bitmap just when the operation left it as it was, on either side" {
+  noise = Layer { textures: [:empty, :noise, :empty], seed: 1 }.plain()
+  layer = Layer { textures: [each(:empty, :dust), each(Texture.all), :empty], seed: 2 }.plain()
+  plain = each([copy layer, layer.intersection(noise), layer.difference(noise), layer.union(noise)])
+  (bitmap, other) = (PointSet.of(noise.points()), PointSet.of(plain.points()))
+  (left, right) = if each(false, true) { (bitmap, other) } else { (other, bitmap) }
+
+  chunk = PointSet.of_range(chunk_size, 2 * chunk_size)
+  for operation in Operation.all {
+    outcome = operation.of_sets(left, right).intersection(chunk)
+    if outcome == bitmap {
+      expect shares_bitmap(operation, left, right, chunk_size)
+    } else if outcome != other.intersection(chunk) {
+      expect not shares_bitmap(operation, left, right, chunk_size)
+    }
+  }
 }
