@@ -29,13 +29,13 @@ demo/main.stet is a longer example. Build it with `stet build demo/main.stet -o 
 | `PointSet.new()`, `of(points)`, `of_range(start, end)` | Makes a set. The points can be in any order, and can repeat. |
 | `size`, `is_empty()`, `has(point)` | Reads it. `size` is kept up to date, so it costs nothing. |
 | `rank(number)`, `count_range(start, end)` | Counts the points below a number, or in a range. |
-| `points()`, `points(start)` | Goes through the points in rising order. |
+| `points()`, `points(start)` | Goes through the points in rising order, leaving out any below `start`. |
 | `add(point)`, `remove(point)` | Edits one point, and returns whether that changed the set. |
 | `add_range`, `remove_range`, `flip_range` | Edits the points from `start` up to `end`. |
 | `union`, `intersection`, `difference`, `symmetric_difference` | Returns a new set. |
 | `save()`, `saved_size()`, `PointSet.load(bytes)` | Converts to and from bytes, in the format at the top of saved.stet. `load` fails with a `Malformed`, which says what's wrong. |
 
-A point is a `u32`. A range leaves out its end, which can be up to `point_limit`, or 2^32. A range that ends before it starts is the caller's mistake, and panics.
+A point is a `u32`. A range leaves out its end, which can be up to `point_limit`, or 2^32. `rank` and `points` take any such `Bound`, so you can go on from a range's end, or from one past the last point that you saw. From `point_limit`, `points` gives nothing. A bound below 0 or above `point_limit` is the caller's mistake, and panics, as does a range that ends before it starts.
 
 A set is a value, and `==` compares its points. A copy shares its memory with the original until one of them is edited. Even then they share every page of 32 chunks, and every bitmap, that the edit left alone, so keeping old selections for undo is cheap. So is keeping a result of the four operations: it shares with its sources every bitmap that the operation left as it was, whichever side that came from.
 

@@ -234,7 +234,16 @@ pub fn PointSet.saved_size(self) -> Size {
 }
 
 // Returns the points in rising order, beginning with the lowest that's at least `start`.
-pub fn PointSet.points(self, start: u32 = 0) -> Points {
+pub inline fn PointSet.points(self, start: Bound = 0) -> Points {
+  claim terminates
+  claim result.remaining() == members(@bits())[rank(@bits(), start)..]
+
+  // This is inlined, and kept apart from the rest, so that it costs nothing for a u32.
+  point = u32.of(start) else return Points { rest: [], bits: proof_only(@bits()) }
+  @points_from(point)
+}
+
+fn PointSet.points_from(self, start: u32) -> Points {
   claim terminates
   claim result.remaining() == members(@bits())[rank(@bits(), start)..]
 
