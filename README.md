@@ -63,7 +63,7 @@ Speed comes before size. A chunk with more than 1,024 points and more than 256 r
 ## What's proved
 The claims in pointset.stet speak of `bits()`, the plain bitmap that a set stands for, with a Bool for each of the 2^32 numbers. model/bits.stet says what it is to count or list such a bitmap, and proved.stet has the laws about several calls. These hold for every set and every input.
 
-- **Answers.** `has`, `size`, `is_empty`, `rank` and `count_range` give the plain bitmap's answer. `new`, `of`, `of_range`, each edit and the four operations give just the points that it would have, whichever forms the chunks take. `points` gives each point from its start on, once and in rising order.
+- **Answers.** `has`, `size`, `is_empty`, `rank` and `count_range` give the plain bitmap's answer. `new`, `of`, `of_range`, each edit and the four operations give just the points that it would have, whichever forms the chunks take. From any bound, `point_limit` included, `points` gives just the points that are at least that bound, once each and in rising order.
 - **Equality.** Two sets are `==` exactly when they have the same points.
 - **Every set is sound.** Its offsets, runs and pages are in order, no chunk or page is empty, and each tally and running count is right. An array has at most 1,024 points, a list at most 256 runs, and a bitmap more than both. No form's items take more than eight times the bytes of the smallest form's.
 - **Saving.** `save` writes a well-formed file with just the set's points, each chunk in its smallest form, and `saved_size` is its size. It's never refused, and loads back identical. Sets with the same points save to the same bytes.

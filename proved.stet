@@ -1,9 +1,9 @@
 // Laws about several calls. This file is only here for its proofs, and users can't import it.
 
 import ./model/bits { is_rising, is_set, members, rank }
-import ./model/listing { members_rise }
+import ./model/listing { members_rise, place_of }
 import ./model/one_file { same_bits_same_file }
-import ./pointset { PointSet, equal_if_same_points, point_limit }
+import ./pointset { Bound, PointSet, equal_if_same_points, point_limit }
 
 // A saved set is never refused, and loads back identical.
 pub fn saved_and_loaded(set: PointSet) -> PointSet? {
@@ -47,6 +47,26 @@ pub fn visited(set: PointSet) -> List<Int> {
   }
 
   proof members_rise(set.bits())
+  seen
+}
+
+// From any bound, it meets just the points that are at least that bound.
+pub fn visited_from(set: PointSet, start: Bound) -> List<Int> {
+  claim is_rising(result) and every point in result { start <= point < point_limit }
+  claim every at in start..point_limit { result.has(at) == set.bits()[at] }
+
+  var seen = List<Int>()
+  for point in set.points(start) {
+    invariant seen + _rest.remaining() == members(set.bits())[rank(set.bits(), start)..]
+
+    seen.push(point)
+  }
+
+  proof {
+    members_rise(set.bits())
+    place_of(set.bits(), start)
+  }
+
   seen
 }
 
