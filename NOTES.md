@@ -10,9 +10,15 @@
 7. I can add the package to a new program, and README.md's example runs as shown.
 8. A result that I keep costs me no second copy of a bitmap that the operation left as it was, whichever side it came from.
 9. From any bound, `points` gives just the points that are at least that bound, once each and in rising order. From `point_limit`, that's none.
+10. Narrowing, widening and the point of a rank give me the answers that plain bitmaps would.
+11. If I narrow a layer and widen it again, I get back just its points that the part has. If I widen a layer and it isn't refused, narrowing it again gives me back that layer.
+12. Widening refuses a layer that has a number that isn't below the part's size, and tells me the lowest. It never drops such a number or wraps it round.
+13. A narrowed or widened layer shares the layer's bitmaps that lie wholly below the first number that the part lacks.
+14. On four cores, narrowing or widening takes under a tenth of a second on a scan of a hundred million points, and on unbroken sets over all 2^32 numbers. On such a scan, the point of a rank takes under a microsecond.
 
 ## Other rules
 - `rank` doesn't count the number itself, so the lowest point has rank 0.
+- A rank that isn't below the size has no point, and is no mistake. One that isn't a `Bound` panics, as it would for `rank`.
 - A range whose start equals its end is empty, and editing it does nothing.
 - Sets with the same points save to the same bytes, however they were built.
 - If saved bytes have several faults, `load` reports the earliest. If they end inside a chunk, its key, form and count are checked, but its items aren't.
