@@ -116,6 +116,14 @@ pub simd fn PointSet.rank(self, number: Bound) -> Size {
   @below[at] + entry.page.count_below(slot_of(point), offset_of(point))
 }
 
+// Returns the point that has this many points below it, or none if the rank isn't below the size.
+pub simd fn PointSet.point_of_rank(self, wanted: Bound) -> u32? {
+  if wanted >= @size { return none }
+  at = @below.partition_point(count => count <= wanted) - 1
+  entry = @pages[at]
+  u32(Int(entry.key) * page_size + entry.page.place_of_rank(wanted - @below[at]))
+}
+
 pub fn PointSet.count_range(self, start: Bound, end: Bound) -> Size {
   require start <= end
   claim terminates

@@ -121,6 +121,36 @@ test "ranks and counts agree with a plain bitmap" (layer: Layer) {
   }
 }
 
+test "the point of a rank, worked by hand" {
+  set = PointSet.of([2, 3, 5, 8, 9])
+  expect set.point_of_rank(0) == 2 and set.point_of_rank(4) == 9
+  expect set.point_of_rank(each(5, point_limit)) is none
+  expect PointSet.new().point_of_rank(0) is none
+}
+
+test "the highest point number can have either of the highest ranks" {
+  var set = PointSet.of_range(0, point_limit)
+  expect set.point_of_rank(4_294_967_295) == 4_294_967_295
+  expect set.point_of_rank(point_limit) is none
+  set.remove(7)
+  expect set.point_of_rank(4_294_967_294) == 4_294_967_295
+  expect set.point_of_rank(4_294_967_295) is none
+}
+
+test "a rank that isn't a bound is the caller's mistake" {
+  sim.allow_panics(1)
+  wanted = each(-1, point_limit + 1)
+  expect tasks.isolated(() => PointSet.of([5]).point_of_rank(wanted)) fails tasks.StopReport { .. }
+}
+
+test "every rank has the point that a plain bitmap lists there" {
+  texture = each(Texture.all)
+  points = Layer { textures: [texture, each(:empty, :dust), texture], seed: 1 }.plain().points()
+  set = PointSet.of(points)
+  for at, point in points { expect set.point_of_rank(at) == point }
+  expect set.point_of_rank(points.size) is none
+}
+
 test "the four operations, worked by hand" {
   a = PointSet.of([1, 2, 70_000, 200_000])
   b = PointSet.of([2, 3, 140_000, 200_000, 0xffff_ffff])
@@ -367,9 +397,10 @@ fn check_stretches(set: PointSet, plain: PlainBitmap, bounds: [Bound]) {
     expect set.has(u32(start)) == plain.has(at) and set.has(u32(end - 1)) == plain.has(at)
     expect set.rank(start) == rank
     next = plain.points().first_where(later => later >= at).map(later => u32(bounds[later]))
-    expect set.points(u32(start)).first() == next
+    expect set.points(u32(start)).first() == next and set.point_of_rank(rank) == next
     if plain.has(at) {
       rank += end - start
+      expect set.point_of_rank(rank - 1) == u32(end - 1)
       afresh.add_range(start, end)
     }
   }

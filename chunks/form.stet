@@ -146,6 +146,17 @@ pub inline fn Form.count_below(self, offset: u16) -> Size {
   }
 }
 
+// Returns the offset that has this many others below it.
+pub inline fn Form.offset_of_rank(self, wanted: Size) -> u16 {
+  proved require @is_sound() and wanted < total(@bits())
+
+  match self {
+    :array(offsets) => offsets[wanted]
+    :bitmap(bits) => bits.offset_of_rank(wanted)
+    :runs(list) => runs.offset_of_rank(list, wanted)
+  }
+}
+
 // Writes the offsets at the start of a buffer, in rising order. The buffer grows if it has to, and
 // never shrinks, so that it needn't be cleared when it's used again.
 pub fn Form.write_offsets(self, points: Count, edit out: List<u16>) {

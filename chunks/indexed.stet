@@ -4,6 +4,7 @@ must not panic
 
 part proofs/indexed
 
+import masks
 import ../model/bits { rank, starts, total }
 import ../model/counting { rank_grows, ranks_around_edit }
 import ../model/words { carries_add_up, word_in_bits }
@@ -78,6 +79,21 @@ inline fn bits_below(word: u64, place: u16) -> u64 {
   claim every k in 0..64 { has_bit(result, k) == (k < place and has_bit(word, k)) }
 
   word & ((u64(1) << place) - 1)
+}
+
+pub inline fn Indexed.offset_of_rank(self, wanted: Size) -> u16 {
+  proved require wanted < @tally.points
+
+  block = @below.partition_point(count => count <= wanted) - 1
+  var at = block * block_words, left = wanted - @below[block]
+  while left >= @words[at].count_ones() {
+    left -= @words[at].count_ones()
+    at += 1
+  }
+
+  var word = @words[at]
+  for _ in 0..left { word = masks.clear_first_set_bit(word) }
+  u16(64 * at + masks.first_set_bit(word))
 }
 
 // Adds, removes or flips a run's offsets in place.

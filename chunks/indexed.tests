@@ -7,5 +7,7 @@ test "every block's points and runs are counted, at any density" {
   offsets = List.filled_by(65_536, i => u16(i)).filter(_ => rng.chance(chance))
   indexed = Indexed.of(Box.of(plain_words(offsets)))
   expect indexed.tally == plain_tally(offsets)
-  for at, offset in offsets { expect indexed.count_below(offset) == at }
+  for at, offset in offsets {
+    expect indexed.count_below(offset) == at and indexed.offset_of_rank(at) == offset
+  }
 }

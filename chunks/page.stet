@@ -153,6 +153,15 @@ pub inline fn Page.count_below(self, slot: Slot, offset: u16) -> Size {
   Int(@below[slot]) + if @get(slot) is some(chunk) { chunk.form.count_below(offset) } else { 0 }
 }
 
+// Returns the place of the point that has this many of the page's points below it.
+pub inline fn Page.place_of_rank(self, wanted: Size) -> Size {
+  proved require wanted < @size
+
+  slot = @below.partition_point(count => count <= wanted) - 1
+  chunk = @chunks[@position_of(slot)]
+  slot * chunk_size + chunk.form.offset_of_rank(wanted - @below[slot])
+}
+
 pub fn Page.is_full(self) -> Bool { @size == page_size }
 
 pub fn Page.combine(self, operation: Operation, right: Page) -> Page {

@@ -91,6 +91,18 @@ inline fn part_below(run: Run, offset: u16) -> i32 {
   max(min(i32(run.last) + 1, i32(offset)) - i32(run.first), 0)
 }
 
+pub inline fn offset_of_rank(runs: [Run], wanted: Size) -> u16 {
+  proved require are_spaced(runs) and wanted < total(bits_of(runs))
+
+  var at: Size = 0, left = wanted
+  while left >= runs[at].size() {
+    left -= runs[at].size()
+    at += 1
+  }
+
+  u16(runs[at].start() + left)
+}
+
 pub fn tally(runs: [Run]) -> Tally {
   proved require are_spaced(runs)
   claim result.counts(bits_of(runs))
