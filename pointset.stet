@@ -8,15 +8,19 @@ pub module
 
 must not panic
 
-part proofs/points, proofs/pointset
+part renumbering, proofs/points, proofs/pointset
 
+import ./chunks/bitmap
 import ./chunks/chunk { Chunk, has_shrunk }
+import ./chunks/form { Form }
 import ./chunks/gather
 import ./chunks/offsets { Count, chunk_size }
 import ./chunks/operation { Operation }
+import ./chunks/packing
 import ./chunks/page { Page, PageEdge, page_size, slot_count, slot_has_points, slot_is_part }
 import ./chunks/pages { Entry, key_count, key_of, offset_of, points_before, slot_of }
-import ./model/bits { members, of_list, of_range, rank, total }
+import ./chunks/spread
+import ./model/bits { members, narrowed, of_list, of_range, rank, total }
 import ./model/counting { has_part, none_between, rank_in_part, empty_or_full, rank_grows }
 import ./model/format { bits_saved_in, is_well_formed }
 import ./model/listing { members_of_part, place_of }
@@ -213,6 +217,13 @@ pub fn PointSet.symmetric_difference(self, other: PointSet) -> PointSet {
   claim every at in 0..point_limit { result.bits()[at] == (@bits()[at] != other.bits()[at]) }
 
   @combine(:symmetric_difference, other)
+}
+
+// A part's points, in rising order, make a smaller scan, where they're numbered from 0. Returns the
+// numbers that this set's points have there, and drops those that the part lacks.
+pub fn PointSet.narrow_to(self, part: PointSet) -> PointSet {
+  whole = PointSet.of_range(0, part.size)
+  Renumbering { layer: self, part, whole }.carried()
 }
 
 // Returns bytes that `load` turns back into this set. Equal sets give equal bytes.

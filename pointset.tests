@@ -2,7 +2,7 @@ import random
 import sim
 import tasks
 import ./chunks/form { most_offsets, most_runs }
-import ./plain/bitmap { PlainBitmap }
+import ./plain/bitmap as plain_bitmap { PlainBitmap }
 import ./tests/layers { Layer, Texture, limit }
 
 fn PointSet.kinds(self) -> List<Str> {

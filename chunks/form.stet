@@ -172,6 +172,16 @@ pub fn Form.write_offsets(self, points: Count, edit out: List<u16>) {
   }
 }
 
+pub fn Form.to_words(self) -> Box<Words> {
+  claim bitmap.bits_of(result) == @bits()
+
+  match self {
+    :array(offsets) => bitmap.of_offsets(offsets)
+    :bitmap(bits) => bits.words
+    :runs(list) => bitmap.of_runs(list)
+  }
+}
+
 // Returns the same points in the given kind of form.
 pub fn Form.converted(self, kind: Kind) -> Form {
   proved require @is_sound()

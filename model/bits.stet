@@ -59,6 +59,18 @@ pub spec fn of_range(start: Int, end: Int, size: Int) -> [Bool] {
   range_list(0, size).map(at => start <= at < end)
 }
 
+// Has a bit for each of the part's numbers, in order, which is set if the layer has that number.
+pub spec fn narrowed(layer: [Bool], part: [Bool]) -> [Bool] {
+  opaque
+
+  claim result.size == part.size
+  claim every at in 0..part.size {
+    result[at] == (at < total(part) and is_set(layer, members(part)[at]))
+  }
+
+  range_list(0, part.size).map(at => at < total(part) and is_set(layer, members(part)[at]))
+}
+
 // Marks the first number of each run of set numbers.
 pub spec fn starts(bits: [Bool]) -> [Bool] {
   opaque

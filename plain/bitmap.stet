@@ -38,6 +38,12 @@ pub fn PlainBitmap.symmetric_difference(self, other: PlainBitmap) -> PlainBitmap
   @zip(other, (a, b) => a ^ b)
 }
 
+pub fn PlainBitmap.narrow_to(self, part: PlainBitmap) -> PlainBitmap {
+  var narrowed = PlainBitmap.new(64 * part.words.size)
+  for rank, point in part.points() { narrowed.put(rank, @has(point)) }
+  narrowed
+}
+
 pub fn PlainBitmap.size(self) -> Size { @words.sum(word => word.count_ones()) }
 
 pub fn PlainBitmap.rank(self, number: Size) -> Size {

@@ -1,0 +1,69 @@
+// Carries a layer between a scan and the smaller scan that a part's points make.
+//
+// Each page of the result, and then each chunk, comes from one range of the layer. Counting the
+// layer's points in that range often settles it, so only broken stretches are moved as bitmaps.
+
+part of pointset
+
+// `whole` is what the layer would become if it had every number.
+type Renumbering { layer: read PointSet, part: read PointSet, whole: read PointSet }
+
+fn Renumbering.carried(self) -> PointSet {
+  entries = @whole.pages
+  chunks = @part.pages.sum(entry => entry.page.chunks.size)
+  results = spread.results(entries.size, chunks, at => @carried_page(entries[at]))
+  spec keys = entries.map(entry => Int(entry.key))
+  of_pages(
+    pages.without_gaps(results, proof_only(narrowed(@layer.bits(), @part.bits())), proof_only(keys))
+  )
+}
+
+// Returns the result's share of one of the whole's pages.
+fn Renumbering.carried_page(self, entry: Entry) -> Entry? {
+  base = Int(entry.key) * page_size
+  (start, end) = @source(base, base + page_size)
+  count = @layer.count_range(start, end)
+  if count == 0 { return none }
+  if count == end - start { return entry }
+
+  var page = Page.empty(room: entry.page.chunks.size)
+  for slot in 0..slot_count {
+    whole = entry.page.get(slot) else continue
+    page.push(slot, @carried_chunk(base + slot * chunk_size, whole) else continue)
+  }
+
+  page.release_spare_room()
+  Entry.of(entry.key, page)
+}
+
+// Returns the result's share of the whole's chunk that starts at `base`.
+fn Renumbering.carried_chunk(self, base: Size, whole: Chunk) -> Chunk? {
+  (start, end) = @source(base, base + chunk_size)
+  count = @layer.count_range(start, end)
+  if count == 0 { return none }
+  if count == end - start { return whole }
+
+  var words = bitmap.empty()
+  for index in start / chunk_size..(end - 1) / chunk_size + 1 {
+    layer = @layer.chunk_at(index) else continue
+    part = @part.chunk_at(index) else continue
+    place = @part.rank(index * chunk_size) - base
+    packing.narrow(edit words, place, layer.form.to_words(), part.form.to_words())
+  }
+
+  Chunk.of(Form.of_words(words))
+}
+
+// Returns the range of the layer that a range of the result comes from.
+fn Renumbering.source(self, start: Bound, end: Bound) -> (Bound, Bound) {
+  first = @part.point_of_rank(start) else never
+  last = @part.point_of_rank(min(end, @part.size) - 1) else never
+  (first, Int(last) + 1)
+}
+
+// The chunks of the whole number range are indexed from 0.
+fn PointSet.chunk_at(self, index: Size) -> read Chunk? {
+  key = index / slot_count
+  entry = try @pages.get(pages.position_of(@pages, key))
+  if entry.key == key { entry.page.get(index % slot_count) } else { none }
+}

@@ -1,0 +1,110 @@
+// Narrowing a layer to a part.
+
+import pointset { PointSet, point_limit }
+import ../chunks/offsets { chunk_size }
+import ../chunks/page { page_size }
+import ../plain/bitmap { PlainBitmap }
+import ./layers { Layer, Texture, limit }
+
+// Comparing with a set that's built afresh also checks each chunk's form and tally.
+fn check_same(set: PointSet, points: [u32]) {
+  afresh = PointSet.of(points)
+  expect set.size == points.size and set == afresh and set.save() == afresh.save()
+}
+
+fn check_carried(layer: PlainBitmap, part: PlainBitmap) {
+  (layer_set, part_set) = (PointSet.of(layer.points()), PointSet.of(part.points()))
+  check_same(layer_set.narrow_to(part_set), layer.narrow_to(part).points())
+}
+
+test "a small part, worked by hand" {
+  part = PointSet.of([2, 3, 5, 8, 9])
+  check_same(PointSet.of([0, 3, 4, 8, 9, 20]).narrow_to(part), [1, 3, 4])
+}
+
+test "the empty part makes an empty scan" (points: List<u32>) {
+  layer = each([PointSet.of(points), PointSet.of_range(0, point_limit)])
+  expect layer.narrow_to(PointSet.new()) == PointSet.new()
+  expect PointSet.new().narrow_to(layer) == PointSet.new()
+}
+
+test "deleting two ranges" {
+  var part = PointSet.of_range(0, 100_000_000)
+  part.remove_range(10_000_000, 10_000_003)
+  part.remove_range(40_000_000, 41_000_000)
+  narrowed = PointSet.of_range(20_000_000, 55_000_000).narrow_to(part)
+  expected = PointSet.of_range(19_999_997, 53_999_997)
+  expect narrowed == expected and narrowed.save() == expected.save()
+}
+
+test "a part can have all 2^32 numbers, or all but one" {
+  all = PointSet.of_range(0, point_limit)
+  expect all.narrow_to(all) == all
+
+  part = all.difference(PointSet.of([7]))
+  expect all.narrow_to(part) == PointSet.of_range(0, 4_294_967_295)
+  check_same(PointSet.of([6, 7, 8, 0xffff_ffff]).narrow_to(part), [6, 7, 0xffff_fffe])
+}
+
+test "a layer that's its own part is the whole of the smaller scan" (layer: Layer) {
+  part = PointSet.of(layer.plain().points())
+  whole = PointSet.of_range(0, part.size)
+  expect part.narrow_to(part) == whole
+}
+
+test "any layer and part agree with plain bitmaps" (layer: Layer, part: Layer, is_deleted: Bool) {
+  var plain = part.plain()
+  if is_deleted { plain.flip_range(0, limit) }
+  check_carried(layer.plain(), plain)
+}
+
+test "every texture of layer is carried by every texture of part" {
+  set_time_limit(120s)
+  (layer, part) = (each(Texture.all), each(Texture.all))
+  check_carried(
+    Layer { textures: [layer, layer, :dust], seed: 1 }.plain(),
+    Layer { textures: [part, part, :full], seed: 2 }.plain(),
+  )
+}
+
+// A number near the edge of a word, a chunk or a page, at either end of the number range.
+type Place { page: Int where 0 <= it <= 4, slot: Int where 0 <= it <= 2, shift: i8 }
+type Places = List<Place> where it.size <= 12
+
+fn Place.bound(self) -> Int {
+  base = [0, 1, 2, 2047, 2048][@page] * page_size + [0, 1, 31][@slot] * chunk_size
+  (base + @shift).clamp(0, point_limit)
+}
+
+// The set changes at each of the places, so it's made of ranges of any length.
+fn changing_at(places: [Place]) -> PointSet {
+  var set = PointSet.new()
+  for place in places { set.flip_range(place.bound(), point_limit) }
+  set
+}
+
+// No plain bitmap has room for these. But between two neighboring places, the part's points are all
+// in the layer or all out of it, and they keep together.
+test "ranges are carried across pages" (layer_places: Places, part_places: Places) {
+  (layer, part) = (changing_at(layer_places), changing_at(part_places))
+  bounds =
+    Set.of((layer_places + part_places).map(place => place.bound()) + [point_limit]).keys().sorted()
+  var expected = PointSet.new(), count = 0
+  for at in 0..bounds.size - 1 {
+    (first, size) = (u32(bounds[at]), bounds[at + 1] - bounds[at])
+    if not part.has(first) { continue }
+    if layer.has(first) { expected.add_range(count, count + size) }
+    count += size
+  }
+
+  expect layer.narrow_to(part) == expected
+}
+
+test "a part can be spread thinly over the whole number range" (
+  kept: List<u32>,
+  others: List<u32>,
+) {
+  part = Set.of(kept + others).keys().sorted()
+  ranks = List.filled_by(part.size, at => u32(at)).filter(at => kept.has(part[at]))
+  check_same(PointSet.of(kept).narrow_to(PointSet.of(part)), ranks)
+}
