@@ -10,7 +10,7 @@ must not panic
 
 part renumbering, proofs/points, proofs/pointset
 
-import ./chunks/bitmap
+import ./chunks/bitmap { Words }
 import ./chunks/chunk { Chunk, has_shrunk }
 import ./chunks/form { Form }
 import ./chunks/gather
@@ -20,7 +20,7 @@ import ./chunks/packing
 import ./chunks/page { Page, PageEdge, page_size, slot_count, slot_has_points, slot_is_part }
 import ./chunks/pages { Entry, key_count, key_of, offset_of, points_before, slot_of }
 import ./chunks/spread
-import ./model/bits { members, narrowed, of_list, of_range, rank, total }
+import ./model/bits { members, narrowed, of_list, of_range, rank, total, widened }
 import ./model/counting { has_part, none_between, rank_in_part, empty_or_full, rank_grows }
 import ./model/format { bits_saved_in, is_well_formed }
 import ./model/listing { members_of_part, place_of }
@@ -34,6 +34,16 @@ pub type Bound = Int where 0 <= it <= point_limit
 
 // Why `load` refused its bytes.
 pub type Malformed = saved.Malformed
+
+// Why `widen_from` refused a layer. This is the layer's lowest number that isn't below the part's
+// size.
+pub data OutsidePart { number: u32 }
+
+OutsidePart is Shown {
+  fn text(self) -> Text {
+    "the layer has number {@number}, and the part has no point of that rank"
+  }
+}
 
 // A set is a value, so changing one never changes another. Two sets are equal if they have the same
 // points.
@@ -223,7 +233,14 @@ pub fn PointSet.symmetric_difference(self, other: PointSet) -> PointSet {
 // numbers that this set's points have there, and drops those that the part lacks.
 pub fn PointSet.narrow_to(self, part: PointSet) -> PointSet {
   whole = PointSet.of_range(0, part.size)
-  Renumbering { layer: self, part, whole }.carried()
+  Renumbering { direction: :narrow, layer: self, part, whole }.carried()
+}
+
+// Goes the other way, so each of this set's numbers becomes the part's point of that rank. Fails if
+// one of them isn't below the part's size.
+pub fn PointSet.widen_from(self, part: PointSet) -> PointSet fails OutsidePart {
+  if @point_of_rank(@rank(part.size)) is some(number) { fail OutsidePart { number } }
+  Renumbering { direction: :widen, layer: self, part, whole: part }.carried()
 }
 
 // Returns bytes that `load` turns back into this set. Equal sets give equal bytes.

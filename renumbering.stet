@@ -5,17 +5,29 @@
 
 part of pointset
 
-// `whole` is what the layer would become if it had every number.
-type Renumbering { layer: read PointSet, part: read PointSet, whole: read PointSet }
+type Direction = narrow | widen
+
+// `whole` has every point that the result could have: all of the smaller scan, or else the part.
+type Renumbering {
+  direction: Direction,
+  layer: read PointSet,
+  part: read PointSet,
+  whole: read PointSet,
+}
+
+spec fn Renumbering.goal(self) -> [Bool] {
+  match @direction {
+    :narrow => narrowed(@layer.bits(), @part.bits())
+    :widen => widened(@layer.bits(), @part.bits())
+  }
+}
 
 fn Renumbering.carried(self) -> PointSet {
   entries = @whole.pages
   chunks = @part.pages.sum(entry => entry.page.chunks.size)
   results = spread.results(entries.size, chunks, at => @carried_page(entries[at]))
   spec keys = entries.map(entry => Int(entry.key))
-  of_pages(
-    pages.without_gaps(results, proof_only(narrowed(@layer.bits(), @part.bits())), proof_only(keys))
-  )
+  of_pages(pages.without_gaps(results, proof_only(@goal()), proof_only(keys)))
 }
 
 // Returns the result's share of one of the whole's pages.
@@ -43,22 +55,49 @@ fn Renumbering.carried_chunk(self, base: Size, whole: Chunk) -> Chunk? {
   if count == 0 { return none }
   if count == end - start { return whole }
 
-  var words = bitmap.empty()
-  for index in start / chunk_size..(end - 1) / chunk_size + 1 {
-    layer = @layer.chunk_at(index) else continue
-    part = @part.chunk_at(index) else continue
-    place = @part.rank(index * chunk_size) - base
-    packing.narrow(edit words, place, layer.form.to_words(), part.form.to_words())
-  }
-
-  Chunk.of(Form.of_words(words))
+  Chunk.of(Form.of_words(match @direction {
+    :narrow => narrowed_words(@layer, @part, base, start, end)
+    :widen => widened_words(@layer, whole, start, end)
+  }))
 }
 
 // Returns the range of the layer that a range of the result comes from.
 fn Renumbering.source(self, start: Bound, end: Bound) -> (Bound, Bound) {
+  if @direction is :widen { return (@part.rank(start), @part.rank(end)) }
   first = @part.point_of_rank(start) else never
   last = @part.point_of_rank(min(end, @part.size) - 1) else never
   (first, Int(last) + 1)
+}
+
+// Gathers a chunk of the smaller scan, from any number of the layer's.
+fn narrowed_words(
+  layer: PointSet,
+  part: PointSet,
+  base: Size,
+  start: Bound,
+  end: Bound,
+) -> Box<Words> {
+  var words = bitmap.empty()
+  for index in start / chunk_size..end.ceil_div(chunk_size) {
+    points = layer.chunk_at(index) else continue
+    mask = part.chunk_at(index) else continue
+    place = part.rank(index * chunk_size) - base
+    packing.narrow(edit words, place, points.form.to_words(), mask.form.to_words())
+  }
+
+  words
+}
+
+// Fills in a chunk of the part, from one or two of the layer's.
+fn widened_words(layer: PointSet, part: Chunk, start: Bound, end: Bound) -> Box<Words> {
+  mask = part.form.to_words()
+  var words = bitmap.empty()
+  for index in start / chunk_size..end.ceil_div(chunk_size) {
+    points = layer.chunk_at(index) else continue
+    packing.widen(edit words, start - index * chunk_size, points.form.to_words(), mask)
+  }
+
+  words
 }
 
 // The chunks of the whole number range are indexed from 0.

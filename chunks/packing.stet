@@ -1,4 +1,4 @@
-// Renumbers a bitmap's points, by closing up the offsets that a part lacks.
+// Renumbers a bitmap's points, by closing up the offsets that a part lacks, or opening them again.
 
 must not panic
 
@@ -6,8 +6,9 @@ import ./bitmap { Words, word_count }
 import ./offsets { chunk_size }
 import ./unpack { byte_of }
 
-// What `pack_byte` gives for every mask and byte.
+// What these functions give for every mask and byte.
 const packed_bytes = table_of(pack_byte)
+const scattered_bytes = table_of(scatter_byte)
 
 // Adds to `out` the layer's points that the part has. Each goes to `start` plus its rank in the
 // part, and is left out if that isn't an offset.
@@ -16,6 +17,18 @@ pub simd fn narrow(edit out: Words, start: Int, layer: Words, part: Words) {
   for at in 0..word_count {
     if layer[at] & part[at] != 0 and -64 < place < chunk_size {
       add_word(edit out, place, pack(layer[at], part[at]))
+    }
+
+    place += part[at].count_ones()
+  }
+}
+
+// Adds to `out` each of the part's points for which the layer has `start` plus that point's rank.
+pub simd fn widen(edit out: Words, start: Int, layer: Words, part: Words) {
+  var place = start
+  for at in 0..word_count {
+    if part[at] != 0 and -64 < place < chunk_size {
+      out[at] |= scatter(word_from(layer, place), part[at])
     }
 
     place += part[at].count_ones()
@@ -31,6 +44,16 @@ inline fn add_word(edit words: Words, place: Int, word: u64) {
   if next < word_count { words[next] |= word >> 1 >> (63 - shift) }
 }
 
+// Returns the 64 bits from a place on. Any that are outside the bitmap are clear.
+inline fn word_from(words: Words, place: Int) -> u64 {
+  require -64 < place < chunk_size
+
+  (next, shift) = ((place + 64) / 64, (place + 64) % 64)
+  low = if next > 0 { words[next - 1] >> shift } else { 0 }
+  high = if next < word_count { words[next] <<% 1 <<% (63 - shift) } else { 0 }
+  low | high
+}
+
 // Moves the bits that the mask picks out to the bottom of the word, in order.
 inline fn pack(word: u64, mask: u64) -> u64 {
   if mask == u64.max_value() { return word }
@@ -43,6 +66,18 @@ inline fn pack(word: u64, mask: u64) -> u64 {
   packed
 }
 
+// Moves the word's lowest bits to the places that the mask picks out, in order.
+inline fn scatter(word: u64, mask: u64) -> u64 {
+  if mask == u64.max_value() or word == 0 { return word }
+  var scattered: u64 = 0, count = 0
+  for byte in 0..8 {
+    scattered |= u64(scattered_bytes[byte_of(mask, byte)][byte_of(word >> count, 0)]) << (8 * byte)
+    count += byte_of(mask, byte).count_ones()
+  }
+
+  scattered
+}
+
 fn pack_byte(byte: u8, mask: u8) -> u8 {
   var packed: u8 = 0, count = 0
   for bit in 0..8 {
@@ -52,6 +87,17 @@ fn pack_byte(byte: u8, mask: u8) -> u8 {
   }
 
   packed
+}
+
+fn scatter_byte(byte: u8, mask: u8) -> u8 {
+  var scattered: u8 = 0, count = 0
+  for bit in 0..8 {
+    if (mask >> bit) & 1 == 0 { continue }
+    scattered |= ((byte >> count) & 1) << bit
+    count += 1
+  }
+
+  scattered
 }
 
 fn table_of(answer: fn(u8, u8) -> u8) -> [[u8; 256]; 256] {

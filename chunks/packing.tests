@@ -6,3 +6,8 @@ test "a word is packed as it would be a bit at a time" (word: u64, mask: u64) {
 
   expect pack(word, mask) == expected
 }
+
+test "scattering undoes packing" (word: u64, mask: u64) {
+  expect scatter(pack(word, mask), mask) == word & mask
+  expect scatter(word, mask) & ~mask == 0
+}

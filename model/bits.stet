@@ -71,6 +71,16 @@ pub spec fn narrowed(layer: [Bool], part: [Bool]) -> [Bool] {
   range_list(0, part.size).map(at => at < total(part) and is_set(layer, members(part)[at]))
 }
 
+// Keeps each of the part's numbers whose rank the layer has.
+pub spec fn widened(layer: [Bool], part: [Bool]) -> [Bool] {
+  opaque
+
+  claim result.size == part.size
+  claim every at in 0..part.size { result[at] == (part[at] and is_set(layer, rank(part, at))) }
+
+  range_list(0, part.size).map(at => is_set(part, at) and is_set(layer, rank(part, at)))
+}
+
 // Marks the first number of each run of set numbers.
 pub spec fn starts(bits: [Bool]) -> [Bool] {
   opaque

@@ -44,6 +44,14 @@ pub fn PlainBitmap.narrow_to(self, part: PlainBitmap) -> PlainBitmap {
   narrowed
 }
 
+// Panics if this has a number that isn't below the part's size.
+pub fn PlainBitmap.widen_from(self, part: PlainBitmap) -> PlainBitmap {
+  points = part.points()
+  var widened = PlainBitmap.new(64 * part.words.size)
+  for number in @points() { widened.put(points[number], true) }
+  widened
+}
+
 pub fn PlainBitmap.size(self) -> Size { @words.sum(word => word.count_ones()) }
 
 pub fn PlainBitmap.rank(self, number: Size) -> Size {

@@ -1,6 +1,6 @@
-// Narrowing a layer to a part.
+// Narrowing a layer to a part, and widening one from it.
 
-import pointset { PointSet, point_limit }
+import pointset { OutsidePart, PointSet, point_limit }
 import ../chunks/offsets { chunk_size }
 import ../chunks/page { page_size }
 import ../plain/bitmap { PlainBitmap }
@@ -12,20 +12,48 @@ fn check_same(set: PointSet, points: [u32]) {
   expect set.size == points.size and set == afresh and set.save() == afresh.save()
 }
 
+fn refusal(layer: PointSet, part: PointSet) -> u32? {
+  _ = layer.widen_from(part) catch e { return e.number }
+  none
+}
+
 fn check_carried(layer: PlainBitmap, part: PlainBitmap) {
   (layer_set, part_set) = (PointSet.of(layer.points()), PointSet.of(part.points()))
-  check_same(layer_set.narrow_to(part_set), layer.narrow_to(part).points())
+  narrowed = layer_set.narrow_to(part_set)
+  check_same(narrowed, layer.narrow_to(part).points())
+  check_same(narrowed.widen_from(part_set), layer.intersection(part).points())
+
+  if layer.points().first_where(number => number >= part_set.size) is some(lowest) {
+    expect refusal(layer_set, part_set) == lowest
+  }
+
+  var inside = copy layer
+  inside.put_range(part_set.size, limit, false)
+  widened = PointSet.of(inside.points()).widen_from(part_set)
+  check_same(widened, inside.widen_from(part).points())
+  check_same(widened.narrow_to(part_set), inside.points())
 }
 
 test "a small part, worked by hand" {
   part = PointSet.of([2, 3, 5, 8, 9])
   check_same(PointSet.of([0, 3, 4, 8, 9, 20]).narrow_to(part), [1, 3, 4])
+  check_same(PointSet.of([1, 3, 4]).widen_from(part), [3, 8, 9])
 }
 
-test "the empty part makes an empty scan" (points: List<u32>) {
-  layer = each([PointSet.of(points), PointSet.of_range(0, point_limit)])
+test "widening is refused with the lowest number that isn't below the part's size" {
+  part = PointSet.of([2, 3, 5, 8, 9])
+  expect PointSet.of([1, 5, 7]).widen_from(part) fails OutsidePart { number: 5 }
+  expect PointSet.of([1, 7, 9]).widen_from(part) fails OutsidePart { number: 7 }
+  expect PointSet.of([0]).widen_from(PointSet.new()) fails OutsidePart { number: 0 }
+  expect "{OutsidePart { number: 5 }}"
+    == "the layer has number 5, and the part has no point of that rank"
+}
+
+test "the empty part makes an empty scan" {
+  layer = each([PointSet.new(), PointSet.of([0, 70_000]), PointSet.of_range(0, point_limit)])
   expect layer.narrow_to(PointSet.new()) == PointSet.new()
   expect PointSet.new().narrow_to(layer) == PointSet.new()
+  expect PointSet.new().widen_from(layer) == PointSet.new()
 }
 
 test "deleting two ranges" {
@@ -35,21 +63,33 @@ test "deleting two ranges" {
   narrowed = PointSet.of_range(20_000_000, 55_000_000).narrow_to(part)
   expected = PointSet.of_range(19_999_997, 53_999_997)
   expect narrowed == expected and narrowed.save() == expected.save()
+  expect narrowed.widen_from(part)
+    == PointSet.of_range(20_000_000, 40_000_000).union(PointSet.of_range(41_000_000, 55_000_000))
+}
+
+test "appending a scan" {
+  part = PointSet.of_range(100_000_000, point_limit)
+  var layer = PointSet.of([0, 65_536, 4_194_967_295])
+  check_same(layer.widen_from(part), [100_000_000, 100_065_536, 4_294_967_295])
+  layer.add(4_194_967_296)
+  expect layer.widen_from(part) fails OutsidePart { number: 4_194_967_296 }
 }
 
 test "a part can have all 2^32 numbers, or all but one" {
   all = PointSet.of_range(0, point_limit)
-  expect all.narrow_to(all) == all
+  expect all.narrow_to(all) == all and all.widen_from(all) == all
 
   part = all.difference(PointSet.of([7]))
   expect all.narrow_to(part) == PointSet.of_range(0, 4_294_967_295)
+  expect PointSet.of_range(0, 4_294_967_295).widen_from(part) == part
+  expect all.widen_from(part) fails OutsidePart { number: 4_294_967_295 }
   check_same(PointSet.of([6, 7, 8, 0xffff_ffff]).narrow_to(part), [6, 7, 0xffff_fffe])
 }
 
 test "a layer that's its own part is the whole of the smaller scan" (layer: Layer) {
   part = PointSet.of(layer.plain().points())
   whole = PointSet.of_range(0, part.size)
-  expect part.narrow_to(part) == whole
+  expect part.narrow_to(part) == whole and whole.widen_from(part) == part
 }
 
 test "any layer and part agree with plain bitmaps" (layer: Layer, part: Layer, is_deleted: Bool) {
@@ -98,13 +138,18 @@ test "ranges are carried across pages" (layer_places: Places, part_places: Place
   }
 
   expect layer.narrow_to(part) == expected
+  expect expected.widen_from(part) == layer.intersection(part)
+  expect refusal(layer, part) == layer.points(part.size).first()
 }
 
+type FewPoints = List<u32> where it.size <= 16
+
 test "a part can be spread thinly over the whole number range" (
-  kept: List<u32>,
-  others: List<u32>,
+  kept: FewPoints,
+  others: FewPoints,
 ) {
   part = Set.of(kept + others).keys().sorted()
   ranks = List.filled_by(part.size, at => u32(at)).filter(at => kept.has(part[at]))
   check_same(PointSet.of(kept).narrow_to(PointSet.of(part)), ranks)
+  expect PointSet.of(ranks).widen_from(PointSet.of(part)) == PointSet.of(kept)
 }
