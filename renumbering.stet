@@ -33,6 +33,10 @@ fn Renumbering.carried(self) -> PointSet {
 // Returns the result's share of one of the whole's pages.
 fn Renumbering.carried_page(self, entry: Entry) -> Entry? {
   base = Int(entry.key) * page_size
+
+  // Below the first number that the part lacks, nothing is renumbered.
+  if @part.rank(base + page_size) == base + page_size { return copy @layer.entry_at(entry.key) }
+
   (start, end) = @source(base, base + page_size)
   count = @layer.count_range(start, end)
   if count == 0 { return none }
@@ -55,10 +59,15 @@ fn Renumbering.carried_chunk(self, base: Size, whole: Chunk) -> Chunk? {
   if count == 0 { return none }
   if count == end - start { return whole }
 
-  Chunk.of(Form.of_words(match @direction {
+  words = match @direction {
     :narrow => narrowed_words(@layer, @part, base, start, end)
     :widen => widened_words(@layer, whole, start, end)
-  }))
+  }
+
+  // A chunk that comes out as it went in shares its bitmap, even if it has moved.
+  chunk = try Chunk.of(Form.of_words(words))
+  if @layer.chunk_at(start / chunk_size) is some(original) and original == chunk { return original }
+  chunk
 }
 
 // Returns the range of the layer that a range of the result comes from.
@@ -100,9 +109,13 @@ fn widened_words(layer: PointSet, part: Chunk, start: Bound, end: Bound) -> Box<
   words
 }
 
-// The chunks of the whole number range are indexed from 0.
-fn PointSet.chunk_at(self, index: Size) -> read Chunk? {
-  key = index / slot_count
+fn PointSet.entry_at(self, key: Size) -> read Entry? {
   entry = try @pages.get(pages.position_of(@pages, key))
-  if entry.key == key { entry.page.get(index % slot_count) } else { none }
+  if entry.key == key { entry } else { none }
+}
+
+// Returns the chunk that starts at `index * chunk_size`.
+fn PointSet.chunk_at(self, index: Size) -> read Chunk? {
+  entry = try @entry_at(index / slot_count)
+  entry.page.get(index % slot_count)
 }

@@ -1,6 +1,7 @@
 // What it costs to keep a set for undo, which is whatever it doesn't share with the others.
 
 import pointset { PointSet }
+import random
 import sim
 import ../chunks/offsets { chunk_size }
 import ../chunks/page { page_size, slot_count }
@@ -103,4 +104,59 @@ test "a result shares a bitmap just when the operation left it as it was, on eit
       expect not shares_bitmap(operation, left, right, chunk_size)
     }
   }
+}
+
+type Direction = narrow | widen
+
+fn Direction.carry(self, layer: PointSet, part: PointSet) -> PointSet {
+  if self is :narrow { layer.narrow_to(part) } else { layer.widen_from(part) }
+}
+
+// Returns the first few chunks whose bitmaps a result shares, found in the same way. Each edit is
+// undone, so the result stays the same and its sources must too.
+fn shared_chunks(direction: Direction, layer: PointSet, part: PointSet, count: Int) -> List<Int> {
+  sources = (layer.save(), part.save())
+  var result = direction.carry(layer, part), shared = List<Int>()
+  for index in 0..count {
+    number = index * chunk_size
+    bytes = sim.bytes_allocated(() => result.flip_range(number, number + 1))
+    if bytes >= bitmap_bytes { shared.push(index) }
+    expect (layer.save(), part.save()) == sources
+    result.flip_range(number, number + 1)
+  }
+
+  expect result == direction.carry(layer, part)
+  shared
+}
+
+// The first gap is at the edge of a chunk or a page, or on either side of it.
+test "a renumbered layer shares just its bitmaps that are below the part's first gap" {
+  count = slot_count + 3
+  gap = each(2, slot_count, slot_count + 2) * chunk_size + each(-1, 0, 1)
+
+  // The layer has the gap and no pattern, so no later chunk comes out the same by chance.
+  var rng = random.new(1), part = PointSet.of_range(0, 2 * page_size)
+  layer =
+    PointSet.of(List.filled_by(2000 * count, _ => u32(rng.below(count * chunk_size))) + [u32(gap)])
+  part.remove(u32(gap))
+  expect shared_chunks(each(Direction.all), layer, part, count)
+    == List.filled_by(gap / chunk_size, index => index)
+}
+
+test "it shares a bitmap whose points are all below the gap, though its chunk isn't" {
+  layer = speckled(2).intersection(PointSet.of_range(0, 100_000))
+  part = PointSet.of_range(0, 100_000).union(PointSet.of_range(110_000, each(110_000, 200_000)))
+  expect shared_chunks(each(Direction.all), layer, part, 2) == [0, 1]
+}
+
+test "it shares a bitmap that has moved by whole chunks" {
+  part = PointSet.of_range(chunk_size, page_size)
+  expect shared_chunks(:narrow, speckled(3), part, 2) == [0, 1]
+  expect shared_chunks(:widen, speckled(2), part, 3) == [1, 2]
+}
+
+test "widening shares each of the part's bitmaps that it fills" {
+  part = speckled(3)
+  layer = PointSet.of_range(1, part.size)
+  expect shared_chunks(:widen, layer, part, 3) == [1, 2]
 }
