@@ -160,3 +160,14 @@ test "widening shares each of the part's bitmaps that it fills" {
   layer = PointSet.of_range(1, part.size)
   expect shared_chunks(:widen, layer, part, 3) == [1, 2]
 }
+
+// An edit only copies a page that's shared, which takes more than the edit itself.
+test "an unbroken result shares its full pages, however broken its sources were" {
+  part = PointSet.of_range(0, 3 * page_size).difference(speckled(3 * slot_count))
+  var narrowed = part.narrow_to(part), range = PointSet.of_range(0, part.size)
+  var alone = PointSet.of_range(0, page_size)
+  bytes = sim.bytes_allocated(() => { narrowed.remove(7) })
+  expect bytes == sim.bytes_allocated(() => { range.remove(7) })
+  expect bytes > sim.bytes_allocated(() => { alone.remove(7) })
+  expect narrowed == range and alone.size == page_size - 1
+}
