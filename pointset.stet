@@ -23,7 +23,7 @@ import ./chunks/spread
 import ./model/bits { members, narrowed, of_list, of_range, rank, total, widened }
 import ./model/counting { has_part, none_between, rank_in_part, empty_or_full, rank_grows }
 import ./model/format { bits_saved_in, is_well_formed }
-import ./model/listing { members_of_part, place_of }
+import ./model/listing { member_at, members_of_part, place_of }
 import ./saved
 
 // One more than the highest point number.
@@ -132,9 +132,24 @@ pub simd fn PointSet.rank(self, number: Bound) -> Size {
 
 // Returns the point that has this many points below it, or none if the rank isn't below the size.
 pub simd fn PointSet.point_of_rank(self, wanted: Bound) -> u32? {
+  claim terminates
+  claim match result {
+    some(point) => wanted < @size and point == members(@bits())[wanted]
+    none => wanted >= @size
+  }
+
+  claim if result is some(point) { @bits()[point] and rank(@bits(), point) == wanted }
+
   if wanted >= @size { return none }
   at = @below.partition_point(count => count <= wanted) - 1
   entry = @pages[at]
+  proof {
+    counts_are_ranks(@pages, @below, @size, at)
+    pages.entry_is_part(@pages, at)
+    members_of_part(@bits(), entry.page.bits(), entry.key * page_size)
+    member_at(@bits(), wanted)
+  }
+
   u32(Int(entry.key) * page_size + entry.page.place_of_rank(wanted - @below[at]))
 }
 

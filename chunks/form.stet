@@ -149,7 +149,9 @@ pub inline fn Form.count_below(self, offset: u16) -> Size {
 // Returns the offset that has this many others below it.
 pub inline fn Form.offset_of_rank(self, wanted: Size) -> u16 {
   proved require @is_sound() and wanted < total(@bits())
+  claim result == members(@bits())[wanted]
 
+  proof if self is :array(offsets) { array.lists_its_bits(offsets) }
   match self {
     :array(offsets) => offsets[wanted]
     :bitmap(bits) => bits.offset_of_rank(wanted)

@@ -5,7 +5,7 @@ must not panic
 part proofs/indexed
 
 import masks
-import ../model/bits { rank, starts, total }
+import ../model/bits { members, rank, starts, total }
 import ../model/counting { rank_grows, ranks_around_edit }
 import ../model/words { carries_add_up, word_in_bits }
 import ./bitmap {
@@ -13,6 +13,7 @@ import ./bitmap {
 }
 import ./offsets { Run, Tally, chunk_size }
 import ./operation { Operation }
+import ./unpack { next_in_word, without_first }
 
 const block_words = 16
 const block_size = 64 * block_words
@@ -83,16 +84,31 @@ inline fn bits_below(word: u64, place: u16) -> u64 {
 
 pub inline fn Indexed.offset_of_rank(self, wanted: Size) -> u16 {
   proved require wanted < @tally.points
+  claim result == members(bits_of(@words))[wanted]
 
   block = @below.partition_point(count => count <= wanted) - 1
   var at = block * block_words, left = wanted - @below[block]
   while left >= @words[at].count_ones() {
+    invariant 0 <= at < word_count and 0 <= left == wanted - rank(bits_of(@words), 64 * at)
+    decreases word_count - at
+
+    proof word_is_counted(@words, at)
     left -= @words[at].count_ones()
     at += 1
   }
 
   var word = @words[at]
-  for _ in 0..left { word = masks.clear_first_set_bit(word) }
+  for gone in 0..left {
+    invariant word == without_first(@words[at], gone)
+
+    word = masks.clear_first_set_bit(word)
+  }
+
+  proof {
+    word_has_bits(@words, at)
+    next_in_word(@words[at], bits_of(@words), 64 * at, left)
+  }
+
   u16(64 * at + masks.first_set_bit(word))
 }
 

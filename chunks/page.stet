@@ -6,10 +6,11 @@ must not panic
 part proofs/page
 
 import masks
-import ../model/bits { of_range, rank, total }
+import ../model/bits { members, of_range, rank, total }
 import ../model/counting {
   empty_or_full, empty_or_full_between, has_part, none_between, part_replaced, rank_in_part,
 }
+import ../model/listing { members_of_part }
 import ../model/words { counts_ones, no_ones_between, ones_below, same_bits }
 import ./chunk { Chunk, bits_in, has_shrunk, is_chunk_of, no_bits, same_bits_same_chunk }
 import ./offsets { Run, chunk_size }
@@ -156,8 +157,15 @@ pub inline fn Page.count_below(self, slot: Slot, offset: u16) -> Size {
 // Returns the place of the point that has this many of the page's points below it.
 pub inline fn Page.place_of_rank(self, wanted: Size) -> Size {
   proved require wanted < @size
+  claim result == members(@bits())[wanted] and result < page_size
 
   slot = @below.partition_point(count => count <= wanted) - 1
+  proof {
+    slot_is_part(@occupied, @chunks, slot)
+    members_of_part(@bits(), @slot_bits(slot), slot * chunk_size)
+    slot_has_points(self, slot)
+  }
+
   chunk = @chunks[@position_of(slot)]
   slot * chunk_size + chunk.form.offset_of_rank(wanted - @below[slot])
 }

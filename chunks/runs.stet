@@ -93,13 +93,20 @@ inline fn part_below(run: Run, offset: u16) -> i32 {
 
 pub inline fn offset_of_rank(runs: [Run], wanted: Size) -> u16 {
   proved require are_spaced(runs) and wanted < total(bits_of(runs))
+  claim result == members(bits_of(runs))[wanted]
 
+  proof ends_with_last_run(runs)
   var at: Size = 0, left = wanted
   while left >= runs[at].size() {
+    invariant at < runs.size and left == wanted - rank(bits_of(runs), gap_start(runs, at))
+    decreases runs.size - at
+
+    proof members_of_run(runs, at)
     left -= runs[at].size()
     at += 1
   }
 
+  proof members_of_run(runs, at)
   u16(runs[at].start() + left)
 }
 

@@ -9,7 +9,7 @@ spec fn lists_between(list: [u16], bits: [Bool], start: Int, end: Int, count: In
 }
 
 // The word without its first few set bits.
-spec fn without_first(word: u64, count: Int) -> u64 {
+pub spec fn without_first(word: u64, count: Int) -> u64 {
   opaque
 
   decreases count
@@ -52,7 +52,7 @@ proof fn stays_empty(word: u64, count: Int, more: Int) {
 }
 
 // What's left of a word once some of its members have been written.
-proof fn next_in_word(word: u64, bits: [Bool], base: Int, count: Int) {
+pub proof fn next_in_word(word: u64, bits: [Bool], base: Int, count: Int) {
   require 0 <= base, 0 <= count, base + 64 <= bits.size
   require every k in 0..64 { has_bit(word, k) == bits[base + k] }
 
