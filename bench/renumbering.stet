@@ -65,6 +65,7 @@ fn main() {
   var parts = Layer.all.map(layer => (layer.name, PointSet.of(layer.plain(2).points())))
   scan = PointSet.of_range(0, scan_size)
   parts.push(("all but scatter", scan.difference(parts[Int(Layer.scatter)].1)))
+  parts.push(("every other point", PointSet.of(List.filled_by(scan_size / 2, at => u32(2 * at)))))
   parts.push(("a scan's range", PointSet.of_range(12_345, scan_size + 12_345)))
 
   Console.print("ms for a layer and a part".pad_end(42) + "   narrow    widen")

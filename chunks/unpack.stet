@@ -125,7 +125,7 @@ inline fn write_bytes(word: u64, at: Int, edit window: [u16], goal: Goal) -> Int
   used
 }
 
-pub inline fn byte_of(word: u64, byte: Int) -> u8 {
+inline fn byte_of(word: u64, byte: Int) -> u8 {
   require 0 <= byte < 8
   claim every k in 0..8 { has_bit(result, k) == has_bit(word, 8 * byte + k) }
 
