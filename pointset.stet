@@ -8,10 +8,10 @@ pub module
 
 must not panic
 
-part renumbering, proofs/points, proofs/pointset
+part renumbering, proofs/points, proofs/pointset, proofs/renumbering
 
 import ./chunks/bitmap { Words }
-import ./chunks/chunk { Chunk, has_shrunk }
+import ./chunks/chunk { Chunk, bits_in, has_shrunk }
 import ./chunks/form { Form }
 import ./chunks/gather
 import ./chunks/offsets { Count, chunk_size }
@@ -20,10 +20,15 @@ import ./chunks/packing
 import ./chunks/page { Page, PageEdge, page_size, slot_count, slot_has_points, slot_is_part }
 import ./chunks/pages { Entry, key_count, key_of, offset_of, points_before, slot_of }
 import ./chunks/spread
-import ./model/bits { members, narrowed, of_list, of_range, rank, total, widened }
-import ./model/counting { has_part, none_between, rank_in_part, empty_or_full, rank_grows }
+import ./model/bits {
+  is_rising, is_set, members, narrowed, of_list, of_range, rank, total, widened,
+}
+import ./model/counting {
+  all_between, empty_or_full, empty_or_full_between, has_part, none_between, rank_grows,
+  rank_in_part, rank_step,
+}
 import ./model/format { bits_saved_in, is_well_formed }
-import ./model/listing { member_at, members_of_part, place_of }
+import ./model/listing { member_at, member_by_rank, members_of_part, members_rise, place_of }
 import ./saved
 
 // One more than the highest point number.
@@ -247,6 +252,9 @@ pub fn PointSet.symmetric_difference(self, other: PointSet) -> PointSet {
 // A part's points, in rising order, make a smaller scan, where they're numbered from 0. Returns the
 // numbers that this set's points have there, and drops those that the part lacks.
 pub fn PointSet.narrow_to(self, part: PointSet) -> PointSet {
+  claim terminates
+  claim result.bits() == narrowed(@bits(), part.bits())
+
   whole = PointSet.of_range(0, part.size)
   Renumbering { direction: :narrow, layer: self, part, whole }.carried()
 }
@@ -254,6 +262,14 @@ pub fn PointSet.narrow_to(self, part: PointSet) -> PointSet {
 // Goes the other way, so each of this set's numbers becomes the part's point of that rank. Fails if
 // one of them isn't below the part's size.
 pub fn PointSet.widen_from(self, part: PointSet) -> PointSet fails OutsidePart {
+  claim terminates
+  claim succeeds == every at in part.size..point_limit { not @bits()[at] }
+  claim if succeeds { result.bits() == widened(@bits(), part.bits()) }
+  claim if fails OutsidePart { number } {
+    number >= part.size and @bits()[number] and every at in part.size..number { not @bits()[at] }
+  }
+
+  proof next_member(@bits(), part.size)
   if @point_of_rank(@rank(part.size)) is some(number) { fail OutsidePart { number } }
   Renumbering { direction: :widen, layer: self, part, whole: part }.carried()
 }
