@@ -1,7 +1,7 @@
 // Laws about several calls. This file is only here for its proofs, and users can't import it.
 
 import ./model/bits { is_rising, is_set, members, rank }
-import ./model/listing { members_rise, place_of }
+import ./model/listing { member_at, member_by_rank, members_rise, place_of }
 import ./model/one_file { same_bits_same_file }
 import ./pointset { Bound, PointSet, equal_if_same_points, point_limit }
 
@@ -78,4 +78,44 @@ pub fn cut_and_joined(set: PointSet, knife: PointSet) -> Bool {
   joined = inside.union(outside)
   proof equal_if_same_points(joined, set)
   joined == set and inside.intersection(outside).is_empty()
+}
+
+// Narrowing a layer and widening it again is never refused, and gives just its points that the part
+// has.
+pub fn narrowed_and_widened(layer: PointSet, part: PointSet) -> Bool {
+  claim result
+
+  again = layer.narrow_to(part).widen_from(part) catch _ { return false }
+  inside = layer.intersection(part)
+  prove every at in 0..point_limit { again.bits()[at] == inside.bits()[at] } by {
+    member_by_rank(part.bits(), at)
+  }
+
+  proof equal_if_same_points(again, inside)
+  again == inside
+}
+
+// Widening loses no number and makes none up. Unless it's refused, narrowing gives the layer back.
+pub fn widened_and_narrowed(layer: PointSet, part: PointSet) -> Bool {
+  claim result
+
+  again = (layer.widen_from(part) catch _ { return true }).narrow_to(part)
+  prove every at in 0..point_limit { again.bits()[at] == layer.bits()[at] } by {
+    if at < part.size { member_at(part.bits(), at) }
+  }
+
+  proof equal_if_same_points(again, layer)
+  again == layer
+}
+
+// A deletion never puts a point that remains into a layer, or takes one out. Its new number is its
+// rank, and leads back to it.
+pub fn keeps_its_layer(layer: PointSet, remaining: PointSet, point: u32) -> Bool {
+  claim result
+
+  if not remaining.has(point) { return true }
+  proof member_by_rank(remaining.bits(), point)
+  number = remaining.rank(point)
+  layer.narrow_to(remaining).has(u32(number)) == layer.has(point)
+    and remaining.point_of_rank(number) == point
 }
