@@ -7,7 +7,7 @@
 4. Malformed bytes are refused. They never crash my program, or give me a set that misbehaves later.
 5. A sparse or unbroken selection takes little memory, however I arrived at it.
 6. Hundreds of operations on layers of a hundred million points take seconds at most.
-7. I can add the package to a new program, and README.md's example runs as shown.
+7. I can add the package to a new program, and README.md's examples run as shown.
 8. A result that I keep costs me no second copy of a bitmap that the operation left as it was, whichever side it came from.
 9. From any bound, `points` gives just the points that are at least that bound, once each and in rising order. From `point_limit`, that's none.
 10. Narrowing, widening and the point of a rank give me the answers that plain bitmaps would.

@@ -31,33 +31,73 @@ demo/main.stet is a longer example. Build it with `stet build demo/main.stet -o 
 | `PointSet.new()`, `of(points)`, `of_range(start, end)` | Makes a set. The points can be in any order, and can repeat. |
 | `size`, `is_empty()`, `has(point)` | Reads it. `size` is kept up to date, so it costs nothing. |
 | `rank(number)`, `count_range(start, end)` | Counts the points below a number, or in a range. |
+| `point_of_rank(rank)` | Finds the point that has that many below it, or none if the rank isn't below `size`. |
 | `points()`, `points(start)` | Goes through the points in rising order, leaving out any below `start`. |
 | `add(point)`, `remove(point)` | Edits one point, and returns whether that changed the set. |
 | `add_range`, `remove_range`, `flip_range` | Edits the points from `start` up to `end`. |
 | `union`, `intersection`, `difference`, `symmetric_difference` | Returns a new set. |
+| `narrow_to(part)`, `widen_from(part)` | Returns a new set, renumbered as below. `widen_from` can fail with an `OutsidePart`. |
 | `save()`, `saved_size()`, `PointSet.load(bytes)` | Converts to and from bytes, in the format at the top of saved.stet. `load` fails with a `Malformed`, which says what's wrong. |
 
-A point is a `u32`. A range leaves out its end, which can be up to `point_limit`, or 2^32. `rank` and `points` take any such `Bound`, so you can go on from a range's end, or from one past the last point that you saw. From `point_limit`, `points` gives nothing. A bound below 0 or above `point_limit` is the caller's mistake, and panics, as does a range that ends before it starts.
+A point is a `u32`. A range leaves out its end, which can be up to `point_limit`, or 2^32. `rank`, `point_of_rank` and `points` take any such `Bound`, so you can go on from a range's end, or from one past the last point that you saw. From `point_limit`, `points` gives nothing. A bound below 0 or above `point_limit` is the caller's mistake, and panics, as does a range that ends before it starts.
 
 A set is a value, and `==` compares its points. A copy shares its memory with the original until one of them is edited. Even then they share every page of 32 chunks, and every bitmap, that the edit left alone, so keeping old selections for undo is cheap. So is keeping a result of the four operations: it shares with its sources every bitmap that the operation left as it was, whichever side that came from.
 
-The four operations, `of`, `save`, `load` and long range edits use all of the cores on a large set. Set `STET_CORES` to limit that. The answers are the same on any number.
+The four operations, narrowing, widening, `of`, `save`, `load` and long range edits use all of the cores on a large set. Set `STET_CORES` to limit that. The answers are the same on any number.
+
+## Deleting points and appending a scan
+Any set can be a *part*. Its points, in rising order, make a smaller scan, where they're numbered from 0. `narrow_to` carries a layer to that scan, and drops the points that the part lacks. `widen_from` brings a layer back, as from a preview or an export, and `point_of_rank` does that for one point.
+
+```stet
+import cave/pointset { PointSet }
+
+fn main() {
+  scan = PointSet.of_range(0, 100_000_000)
+  chamber = PointSet.of_range(20_000_000, 55_000_000)
+
+  // To delete points, narrow each layer to the points that remain.
+  remaining = scan.difference(PointSet.of([7, 30_000_000, 30_000_001]))
+  cleaned = chamber.narrow_to(remaining)
+  Console.print("{cleaned == PointSet.of_range(19_999_999, 54_999_997)}")  // true
+
+  // The point that's now number 7 used to be number 8.
+  if remaining.point_of_rank(7) is some(point) { Console.print("{point}") }
+
+  // To append a scan, widen each of its layers from the range that it will occupy.
+  place = PointSet.of_range(remaining.size, remaining.size + 5_000_000)
+  appended = PointSet.of([0, 42]).widen_from(place) catch e {
+    Console.print("the new scan has no point {e.number}")
+    return
+  }
+
+  for point in appended.points() { Console.print("{point}") }  // 99999997 and 100000039
+}
+```
+
+A number that isn't below the part's size doesn't belong to the smaller scan. If the layer has any, `widen_from` fails with an `OutsidePart`, whose `number` is the lowest. Narrowing never fails.
+
+Nothing is renumbered below the first number that the part lacks. A result shares the layer's bitmaps that lie wholly below it, so a deletion late in the scan is cheap to undo.
 
 ## Speed and memory
-These are for a hundred million points, on four cores of a shared server with AVX-512. bench/session.stet times an editing session, bench/main.stet single calls, and bench/unusual.stet tiny and unusual sets. test/memory.stet and test/results.stet measure the memory.
+These are for a hundred million points, on four cores of a shared server with AVX-512. bench/session.stet times an editing session, bench/main.stet single calls, bench/renumbering.stet narrowing, widening and `point_of_rank`, and bench/unusual.stet tiny and unusual sets. test/memory.stet, test/results.stet and test/renumbering.stet measure the memory.
 
 | | |
 |-|-|
 | An editing session with 556 operations, 1.2 million lookups and 230 million points visited | 0.56 s, or 1.1 s on one core |
 | One operation with an unbroken selection, or on two sparse ones | 0.01 to 1.5 ms |
 | One operation on layers that are broken up all over | 0.4 to 3 ms |
+| Narrowing or widening, when the layer and the part are broken up all over | 3 to 25 ms |
+| The same, on unbroken sets over all 2^32 numbers | 0.3 ms |
+| The same, on sets that are broken up over all 2^32 numbers | up to 0.8 s |
 | `has` or `rank` | 15 to 60 ns |
+| `point_of_rank` | 20 to 300 ns |
 | An edit of a point or a short range | 0.1 to 0.4 µs, and about 1 µs more if it changes a chunk's form |
 | Going through the points | 0.4 to 3 ns each |
 | Building a set from a list | 0.25 ns a point if it's dense and in order, and 2 ns if it's shuffled |
 | The whole scan as one selection, whether it was a range, loaded, painted or a union | 5 to 6.5 KB |
 | 10,000 scattered points | 115 KB |
 | A result that left a dense layer's bitmaps as they were, while that layer is kept | 85 KB more |
+| A dense layer after a deletion at point 99,000,000, while the old one is kept | 170 KB more |
 | Random noise | 12.9 MB, against a plain bitmap's 12.5 |
 
 Speed comes before size. A chunk with more than 1,024 points and more than 256 runs is a bitmap in memory, even where a list would be smaller. It's always saved in its smallest form.
@@ -66,21 +106,22 @@ Speed comes before size. A chunk with more than 1,024 points and more than 256 r
 The claims in pointset.stet speak of `bits()`, the plain bitmap that a set stands for, with a Bool for each of the 2^32 numbers. model/bits.stet says what it is to count or list such a bitmap, and proved.stet has the laws about several calls. These hold for every set and every input.
 
 - **Answers.** `has`, `size`, `is_empty`, `rank` and `count_range` give the plain bitmap's answer. `new`, `of`, `of_range`, each edit and the four operations give just the points that it would have, whichever forms the chunks take. From any bound, `point_limit` included, `points` gives just the points that are at least that bound, once each and in rising order.
+- **Renumbering.** `narrow_to`, `widen_from` and `point_of_rank` give the plain bitmaps' answers. `widen_from` fails exactly when the layer has a number that isn't below the part's size, and gives the lowest. Narrowing a layer and widening it again is never refused, and gives just its points that the part has. Widening a layer, unless it's refused, and narrowing it again gives back that layer.
 - **Equality.** Two sets are `==` exactly when they have the same points.
 - **Every set is sound.** Its offsets, runs and pages are in order, no chunk or page is empty, and each tally and running count is right. An array has at most 1,024 points, a list at most 256 runs, and a bitmap more than both. No form's items take more than eight times the bytes of the smallest form's.
 - **Saving.** `save` writes a well-formed file with just the set's points, each chunk in its smallest form, and `saved_size` is its size. It's never refused, and loads back identical. Sets with the same points save to the same bytes.
 - **Loading.** `load` accepts exactly the well-formed files, which are the ones that `save` writes, and gives a sound set with the file's points. model/format.stet says what's well formed, which includes the checksum.
-- **No call panics or runs forever,** and that includes `load` on any bytes. The exceptions are a caller's mistakes, which are checked at run time: a range that ends before it starts, and a bound or a point that's out of range.
+- **No call panics or runs forever,** and that includes `load` on any bytes. The exceptions are a caller's mistakes, which are checked at run time: a range that ends before it starts, and a bound, a rank or a point that's out of range.
 
 The proofs take the claims of Stet's own libraries as given, such as those of its sort, its CRC-32 and its parallel loops. They say nothing about running out of memory. Some indexes and sums that they show to be safe are still checked at run time.
 
-The proof that no call panics is made here, and doesn't all carry over to a program that adds the package. Under its own `must not panic`, `stet prove` rejects most of the calls, including those in the example above. `must only panic explicitly` accepts them.
+The proof that no call panics is made here, and doesn't all carry over to a program that adds the package. Under its own `must not panic`, `stet prove` rejects most of the calls, including those in the first example. `must only panic explicitly` accepts them.
 
 ## What's only tested
 - **Which fault `load` names,** by the rules in NOTES.md. The proofs only say whether it refuses.
-- **Time.** test/full_size.stet limits the time of the four operations. The other calls are timed by the benchmarks, which have no limits.
-- **Memory.** test/memory.stet checks that full pages are shared, and that spare room is given back. It reaches the whole scan in six ways, and allows 8 KB for each. tests/sharing.tests checks that an edit of a copy pays only for the pages and bitmaps that it changes, and that a result shares the bitmaps that it left alone, for each operation, side and form of the other chunk. test/results.stet allows such a result 200 KB on a hundred million points.
+- **Time.** test/full_size.stet limits the time of the four operations. test/renumbering_time.sh allows narrowing or widening a tenth of a second, on a scan's layers and on unbroken sets over all 2^32 numbers, and `point_of_rank` a microsecond on average. The other calls are timed by the benchmarks, which have no limits.
+- **Memory.** test/memory.stet checks that full pages are shared, and that spare room is given back. It reaches the whole scan in six ways, and allows 8 KB for each. tests/sharing.tests checks that an edit of a copy pays only for the pages and bitmaps that it changes, and that a result shares the bitmaps that it left alone, for each operation, side and form of the other chunk. test/results.stet allows such a result 200 KB on a hundred million points. For narrowing and widening, tests/sharing.tests checks which bitmaps a result shares, and test/renumbering.stet measures an unbroken result, a sparse one and a late deletion.
 - **Independence.** Changing a result doesn't alter its sources. That follows from the language's rules for values, so it has no claim of its own, and is tested where chunks are shared. test/threads.stet does so on several cores at once.
-- **Installing.** slow/install.sh adds the package to a new program, with no error and no warning of unproved guards, and checks what the example at the top of this page prints. It takes as long as a first build, so `stet test --scripts` leaves it out. **Run it before you land any change to the package's code, its proofs or that example, and after you upgrade Stet,** since `stet add` can reject what `stet prove` accepts.
+- **Installing.** slow/install.sh adds the package to a new program, with no error and no warning of unproved guards, and checks what the two examples on this page print. It takes as long as a first build, so `stet test --scripts` leaves it out. **Run it before you land any change to the package's code, its proofs or those examples, and after you upgrade Stet,** since `stet add` can reject what `stet prove` accepts.
 
-Tests also check what's proved, in case a claim says the wrong thing. Generated layers and series of edits are compared with a plain bitmap that really runs, and saved bytes with a plain version's and with files worked by hand. test/full_size.stet does that for a session on a hundred million points, test/cave.stet for a cave's eight layers, and slow/every_pairing.stet for every point of 196 operations.
+Tests also check what's proved, in case a claim says the wrong thing. Generated layers and series of edits are compared with a plain bitmap that really runs, and saved bytes with a plain version's and with files worked by hand. test/full_size.stet does that for a session on a hundred million points, test/cave.stet for a cave's eight layers, test/renumbering.stet for narrowing and widening, and slow/every_pairing.stet for every point of 196 operations.

@@ -1,5 +1,5 @@
 #!/bin/sh
-# Does what a new user does: adds the package to an empty program, and runs README.md's example.
+# Does what a new user does: adds the package to an empty program, and runs README.md's examples.
 # `stet add` can reject a guard that `stet prove` accepts here, so no other test covers this.
 
 set -eu
@@ -24,11 +24,20 @@ cat "$work/added"
 # A package with no `must not panic` is added anyway, with a warning.
 if grep -qi unproved "$work/added"; then fail "adding the package warns of unproved guards"; fi
 
-awk '/^```$/ && inside { exit } inside; /^```stet$/ { inside = 1 }' "$package/README.md" >src/main.stet
-stet build -o "$work/example" || fail "README.md's example doesn't build"
-"$work/example" >"$work/printed" || fail "README.md's example fails"
+# Takes the example's number, and then the lines that it should print.
+check_example() {
+  number=$1
+  shift
+  awk -v wanted="$number" '/^```$/ && seen == wanted { exit } seen == wanted; /^```stet$/ { seen++ }' \
+    "$package/README.md" >src/main.stet
+  stet build -o "$work/example" || fail "README.md's example $number doesn't build"
+  "$work/example" >"$work/printed" || fail "README.md's example $number fails"
 
-printf '%s\n' '24000003 points' 61000007 70500300 true >"$work/expected"
-diff "$work/expected" "$work/printed" || fail "README.md's example prints something else"
+  printf '%s\n' "$@" >"$work/expected"
+  diff "$work/expected" "$work/printed" || fail "README.md's example $number prints something else"
+}
 
-echo "The package installs, and README.md's example runs as shown."
+check_example 1 '24000003 points' 61000007 70500300 true
+check_example 2 true 8 99999997 100000039
+
+echo "The package installs, and README.md's examples run as shown."
