@@ -25,7 +25,7 @@ import ./model/bits {
 }
 import ./model/counting {
   all_between, empty_or_full, empty_or_full_between, has_part, none_between, rank_grows,
-  rank_in_part, rank_step,
+  rank_in_part,
 }
 import ./model/format { bits_saved_in, is_well_formed }
 import ./model/listing { member_at, member_by_rank, members_of_part, members_rise, place_of }
@@ -150,7 +150,6 @@ pub simd fn PointSet.point_of_rank(self, wanted: Bound) -> u32? {
   entry = @pages[at]
   proof {
     counts_are_ranks(@pages, @below, @size, at)
-    pages.entry_is_part(@pages, at)
     members_of_part(@bits(), entry.page.bits(), entry.key * page_size)
     member_at(@bits(), wanted)
   }

@@ -127,11 +127,7 @@ fn Renumbering.source(self, start: Bound, end: Bound) -> (Bound, Bound) {
     return (@part.rank(start), @part.rank(end))
   }
 
-  proof {
-    empty_or_full_between(@whole.bits(), start, end)
-    members_rise(@part.bits())
-  }
-
+  proof members_rise(@part.bits())
   first = @part.point_of_rank(start) else never
   last = @part.point_of_rank(min(end, @part.size) - 1) else never
   (first, Int(last) + 1)
@@ -211,7 +207,6 @@ fn PointSet.entry_at(self, key: Size) -> read Entry? {
 
   at = pages.position_of(@pages, key)
   entry = try @pages.get(at)
-  proof pages.entry_is_part(@pages, at)
   if entry.key == key { entry } else { none }
 }
 
@@ -221,6 +216,5 @@ fn PointSet.chunk_at(self, index: Size) -> read Chunk? {
   claim has_part(@bits(), bits_in(result), index * chunk_size)
 
   entry = try @entry_at(index / slot_count)
-  proof slot_is_part(entry.page.occupied, entry.page.chunks, index % slot_count)
   entry.page.get(index % slot_count)
 }

@@ -104,11 +104,7 @@ pub inline fn Indexed.offset_of_rank(self, wanted: Size) -> u16 {
     word = masks.clear_first_set_bit(word)
   }
 
-  proof {
-    word_has_bits(@words, at)
-    next_in_word(@words[at], bits_of(@words), 64 * at, left)
-  }
-
+  proof next_in_word(@words[at], bits_of(@words), 64 * at, left)
   u16(64 * at + masks.first_set_bit(word))
 }
 

@@ -4,11 +4,10 @@ must not panic
 
 part proofs/packing
 
-import ../model/bits { is_set, members, narrowed, rank, total }
-import ../model/counting { rank_grows }
+import ../model/bits { is_set, narrowed, rank }
 import ../model/listing { member_at, place_of }
-import ../model/words { counts_ones, no_ones_between, ones_below, ones_in_bits }
-import ./bitmap { Words, bits_of, word_count, word_has_bits, word_is_counted }
+import ../model/words { ones_below }
+import ./bitmap { Words, bits_of, word_count, word_is_counted }
 import ./offsets { chunk_size }
 import ./pages { number_count }
 
@@ -137,7 +136,6 @@ inline fn join(low: u64, high: u64, shift: Int) -> u64 {
 inline fn pack(word: u64, mask: u64) -> u64 {
   claim is_packed(result, word, mask, 64)
 
-  proof all_ones_below()
   if mask == u64.max_value() { return word }
   var packed: u64 = 0, count = 0
   for at in 0..16 {

@@ -95,7 +95,6 @@ pub inline fn offset_of_rank(runs: [Run], wanted: Size) -> u16 {
   proved require are_spaced(runs) and wanted < total(bits_of(runs))
   claim result == members(bits_of(runs))[wanted]
 
-  proof ends_with_last_run(runs)
   var at: Size = 0, left = wanted
   while left >= runs[at].size() {
     invariant at < runs.size and left == wanted - rank(bits_of(runs), gap_start(runs, at))

@@ -23,14 +23,10 @@ proof fn has_room_for_goal(job: Renumbering) {
   claim job.goal().size == point_limit and is_rising(keys)
   claim every at in 0..point_limit {
     if job.goal()[at] { keys.has(at / page_size) }
-  } by {
-    prove not job.goal()[at] or job.whole.bits()[at]
   }
 
   claim every i in 0..entries.size {
     pages.is_page_of(entries[i], job.whole.bits(), entries[i].key)
-  } by {
-    pages.entry_is_part(entries, i)
   }
 }
 
@@ -47,12 +43,7 @@ proof fn next_member(bits: [Bool], start: Int) {
       and every at in start..members(bits)[place] { not bits[at] }
   }
 
-  place_of(bits, start)
-  empty_or_full_between(bits, start, bits.size)
-  if place < total(bits) {
-    member_at(bits, place)
-    empty_or_full_between(bits, start, members(bits)[place])
-  }
+  if place < total(bits) { member_at(bits, place) }
 }
 
 proof fn settled_by_count(job: Renumbering, start: Int, end: Int, from: Int, to: Int) {
@@ -90,21 +81,13 @@ proof fn has_points_in(whole: [Bool], part: [Bool], start: Int) {
 
 proof fn ranks_in_part(whole: [Bool], part: [Bool], start: Int) {
   require has_part(whole, part, start)
-  claim every k in 0..part.size {
-    rank(whole, start + k) == rank(whole, start) + rank(part, k)
-  } by {
-    rank_in_part(whole, part, start, k)
-  }
+  claim every k in 0..part.size { rank(whole, start + k) == rank(whole, start) + rank(part, k) }
 }
 
 proof fn ranks_between(bits: [Bool], start: Int, end: Int) {
   require 0 <= start <= end <= bits.size
   claim every at in start..end {
     if bits[at] { rank(bits, start) <= rank(bits, at) < rank(bits, end) }
-  } by {
-    rank_grows(bits, start, at)
-    rank_step(bits, at)
-    rank_grows(bits, at + 1, end)
   }
 }
 
@@ -146,8 +129,5 @@ proof fn narrowed_in_part(layer: [Bool], part: [Bool], start: Int, base: Int) {
 
   claim every i in 0..total(part) { is_set(part, members(part)[i]) }
 
-  members_rise(part)
   members_of_part(part, part[start..end], start)
-  place_of(part, start)
-  place_of(part, end)
 }

@@ -21,9 +21,8 @@ proof fn tables_are_right(bits: Nibble, mask: Nibble) {
   claim is_packed(packed_nibbles[mask][bits], bits, mask, 4)
   claim is_scattered(scattered_nibbles[mask][bits], bits, mask, 4)
 
-  counts_in_nibble(mask)
   (packed, scattered) = (packed_nibbles[mask][bits], scattered_nibbles[mask][bits])
-  prove every k in 0..4 { is_right_at(packed, scattered, bits, mask, k) } by { cases mask }
+  prove every k in 0..4 { is_right_at(packed, scattered, bits, mask, k) }
 }
 
 spec fn ones_in(nibble: u8, end: Int) -> Int {
@@ -41,10 +40,6 @@ spec fn is_right_at(packed: u8, scattered: u8, bits: u8, mask: u8, k: Int) -> Bo
     and has_bit(scattered, k) == (has_bit(mask, k) and has_bit(bits, ones_in(mask, k)))
 }
 
-proof fn counts_in_nibble(nibble: Nibble) {
-  claim every k in 0..5 { ones_below(nibble, k) == ones_in(nibble, k) } by { cases k }
-}
-
 proof fn all_ones_below() {
   claim every k in 0..65 { ones_below(u64.max_value(), k) == k }
 }
@@ -55,30 +50,13 @@ proof fn ones_in_nibble(word: u64, nibble: Nibble, start: Int) {
   claim nibble.count_ones() == ones_below(nibble, 4)
   claim every k in start..start + 5 {
     ones_below(word, k) == ones_below(word, start) + ones_below(nibble, k - start)
-  } by {
-    ones_move(word, nibble, start, k - start)
   }
-
-  counts_ones(nibble)
-  no_ones_between(nibble, 4, 64)
-}
-
-proof fn ones_move(word: u64, nibble: Nibble, start: Int, end: Int) {
-  require 0 <= start <= 60, 0 <= end <= 4
-  require every k in 0..4 { has_bit(nibble, k) == has_bit(word, start + k) }
-  decreases end
-  claim ones_below(word, start + end) == ones_below(word, start) + ones_below(nibble, end)
-
-  if end > 0 { ones_move(word, nibble, start, end - 1) }
 }
 
 proof fn ranks_in_word(words: Words, at: Int) {
   require 0 <= at < word_count
   claim every k in 64 * at..64 * at + 65 {
     rank(bits_of(words), k) == rank(bits_of(words), 64 * at) + ones_below(words[at], k - 64 * at)
-  } by {
-    word_has_bits(words, at)
-    ones_in_bits(words[at], bits_of(words), 64 * at, k - 64 * at)
   }
 }
 
@@ -98,13 +76,9 @@ proof fn packed_is_narrowed(packed: u64, layer: Words, part: Words, at: Int) {
   ranks_in_word(part, at)
   place_of(bits_of(part), 64 * at)
   place_of(bits_of(part), 64 * at + 64)
-  word_has_bits(layer, at)
-  word_has_bits(part, at)
   prove every k in before..after {
     is_set(narrowed(bits_of(layer), bits_of(part)), k) == has_bit(packed, k - before)
   } by {
     member_at(bits_of(part), k)
-    place = members(bits_of(part))[k] - 64 * at
-    prove has_bit(part[at], place) and ones_below(part[at], place) == k - before
   }
 }

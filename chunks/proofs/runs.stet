@@ -124,14 +124,6 @@ proof fn members_of_run(runs: [Run], i: Int) {
   }
 }
 
-proof fn ends_with_last_run(runs: [Run]) {
-  require are_spaced(runs)
-  claim rank(bits_of(runs), gap_start(runs, runs.size)) == total(bits_of(runs))
-
-  gap_then_run(runs, runs.size)
-  none_between(bits_of(runs), gap_start(runs, runs.size), chunk_size)
-}
-
 pub proof fn bits_of_one(run: Run) { claim holds([run], run.bits()) }
 
 // The window from `start` up to `end` has the runs that overlap the edit, or touch it.
