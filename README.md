@@ -3,7 +3,7 @@ A compressed set of point numbers, for the selections and layers of a large lase
 
 Add it to a Stet program with `stet add DIR cave/pointset`, where DIR is this folder.
 
-**The first build takes two to three minutes on four cores,** or about ten minutes of processor time, nearly all of it in `stet add`. The package promises that it won't panic, so Stet proves that again on your machine. It keeps the result in its cache, and later builds take a few seconds at most. So does adding the same version to another program.
+**The first build takes about three minutes on four cores,** or twelve minutes of processor time, nearly all of it in `stet add`. The package promises that it won't panic, so Stet proves that again on your machine. It keeps the result in its cache, and later builds take a few seconds at most. So does adding the same version to another program.
 
 ```stet
 import cave/pointset { PointSet }
