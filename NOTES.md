@@ -15,6 +15,9 @@
 12. Widening refuses a layer that has a number that isn't below the part's size, and tells me the lowest. It never drops such a number or wraps it round.
 13. A narrowed or widened layer shares the layer's bitmaps that lie wholly below the first number that the part lacks.
 14. On four cores, narrowing or widening takes under a tenth of a second on a scan of a hundred million points, and on unbroken sets over all 2^32 numbers. On such a scan, the point of a rank takes under a microsecond.
+15. From a set that I saved, `load_range` gives me just its points that are in the range, as an ordinary set.
+16. Opening one station of a layer never costs me the memory of the whole layer. On a scan of a hundred million points, `load_range` needs at most 2 MB more than its result, beyond the bytes that I pass in.
+17. For one station of a dense layer, `load_range` takes no longer than `load`.
 
 ## Other rules
 - `rank` doesn't count the number itself, so the lowest point has rank 0.
@@ -24,4 +27,5 @@
 - If saved bytes have several faults, `load` reports the earliest. If they end inside a chunk, its key, form and count are checked, but its items aren't.
 - Bytes that end too soon are `truncated`, unless there are fewer than four, which are `not_a_set`. A count that's damaged into another possible one can look the same.
 - `load` takes exactly one set, so it refuses bytes that have anything after it.
+- `load_range` refuses the same bytes as `load`, and names the same fault. By rule 4, that holds even if the fault is outside the range, or the range is empty.
 - The checksum catches accidents. It doesn't show who wrote a file, since anyone can work it out.
