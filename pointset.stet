@@ -37,7 +37,7 @@ pub const point_limit = 1 << 32
 // The start or the end of a range. A range includes its start, and leaves out its end.
 pub type Bound = Int where 0 <= it <= point_limit
 
-// Why `load` refused its bytes.
+// Why `load` or `load_range` refused its bytes.
 pub type Malformed = saved.Malformed
 
 // Why `widen_from` refused a layer. This is the layer's lowest number that isn't below the part's
@@ -289,7 +289,28 @@ pub fn PointSet.load(bytes: [u8]) -> PointSet fails Malformed {
   claim succeeds == is_well_formed(bytes)
   claim if succeeds { result.bits() == bits_saved_in(bytes) }
 
-  of_pages(saved.decode(bytes))
+  of_pages(saved.decode(bytes, saved.all_keys))
+}
+
+// Reads just the saved points from `start` up to `end`, without building the rest of the set. It
+// refuses the same bytes as `load`, even if their fault is outside the range.
+pub fn PointSet.load_range(bytes: [u8], start: Bound, end: Bound) -> PointSet fails Malformed {
+  require start <= end
+  claim never panics
+  claim terminates
+  claim succeeds == is_well_formed(bytes)
+  claim if succeeds {
+    every at in 0..point_limit {
+      result.bits()[at] == (start <= at < end and bits_saved_in(bytes)[at])
+    }
+  }
+
+  // Only whole chunks can be read, so the first and the last are trimmed.
+  keys = saved.KeyRange { start: start / chunk_size, end: end.ceil_div(chunk_size) }
+  var set = of_pages(saved.decode(bytes, keys))
+  set.remove_range(keys.start * chunk_size, start)
+  set.remove_range(end, keys.end * chunk_size)
+  set
 }
 
 // The number of bytes that `save` would return.

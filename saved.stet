@@ -115,13 +115,25 @@ pub fn encode(entries: [Entry]) -> List<u8> {
   out
 }
 
-pub fn decode(bytes: [u8]) -> List<Entry> fails Malformed {
+// The chunks whose keys are from `start` up to `end`.
+pub data KeyRange { start: Size, end: Size }
+
+pub const all_keys = KeyRange { start: 0, end: number_count / chunk_size }
+
+pub fn KeyRange.has(self, key: Size) -> Bool { @start <= key < @end }
+
+// Builds just the chunks that are wanted, but checks every one.
+pub fn decode(bytes: [u8], wanted: KeyRange) -> List<Entry> fails Malformed {
   claim succeeds == is_well_formed(bytes)
-  claim if succeeds { pages.holds(result, bits_saved_in(bytes)) }
+  claim if succeeds {
+    pages.are_sound(result) and every at in 0..number_count {
+      pages.bits_of(result)[at] == (wanted.has(at / chunk_size) and bits_saved_in(bytes)[at])
+    }
+  }
 
   if not bytes.starts_with(magic) { fail :not_a_set }
-  var frames = List<Frame>(), problem: Malformed? = none
-  read_frames(bytes, edit frames) catch e {
+  var frames = List<Frame>(), skipped = List<Frame>(), problem: Malformed? = none
+  read_frames(bytes, wanted, edit frames, edit skipped) catch e {
     problem = match e {
       Malformed(malformed) => malformed
       cursor.Error(_) => Malformed.truncated
@@ -129,7 +141,10 @@ pub fn decode(bytes: [u8]) -> List<Entry> fails Malformed {
   }
 
   // The first thing that's wrong is the one to report, and that may be inside an earlier chunk.
+  earlier = skipped.partition_point(frame => frame.key < wanted.start)
+  check_frames(skipped[..earlier])
   entries = read_pages(frames)
+  check_frames(skipped[earlier..])
   if problem is some(malformed) { fail malformed }
   entries
 }
@@ -308,7 +323,7 @@ type Frame { position: Size, key: u16, kind: Kind, items: [u8] }
 
 // Checks everything but the magic and the chunks' items. The list grows as frames are found, so a
 // false count can't make it reserve memory.
-fn read_frames(bytes: [u8], edit frames: List<Frame>) {
+fn read_frames(bytes: [u8], wanted: KeyRange, edit frames: List<Frame>, edit skipped: List<Frame>) {
   from bytes
 
   proved require frames.size == 0 and bytes.starts_with(magic)
@@ -321,11 +336,14 @@ fn read_frames(bytes: [u8], edit frames: List<Frame>) {
   saved_version = input.u8()
   if saved_version != version { fail Malformed.unknown_version(saved_version) }
   count = input.le32()
+  var last_key: u16? = none
   for i in 0..count {
     invariant frames.size == i and are_first_frames(frames, bytes)
     invariant every k in 0..i { has_frame(bytes, k) }
 
-    frames.push(read_frame(edit input, frames.last()?.key, proof_only((bytes, Int(i)))))
+    frame = read_frame(edit input, last_key, proof_only((bytes, Int(i))))
+    last_key = frame.key
+    if wanted.has(frame.key) { frames.push(frame) } else { skipped.push(frame) }
   }
 
   checksum = crc.crc32(0, bytes[..input.position()])
@@ -451,13 +469,27 @@ fn read_chunk(frame: Frame) -> Chunk? {
 
   proof unfold are_good_items(frame.kind, frame.items)
 
-  chunk = try Chunk.of(try match frame.kind {
+  chunk = try Chunk.of(try read_form(frame))
+  if smallest_kind(chunk.tally) == frame.kind { chunk } else { none }
+}
+
+// Refuses the same frames as `read_pages`, and keeps nothing.
+fn check_frames(frames: [Frame]) fails Malformed {
+  _ = spread.results(frames.size, frames.size, at => check_frame(frames[at]))
+}
+
+// This is faster than `read_chunk`, since it doesn't convert a long list to a bitmap.
+fn check_frame(frame: Frame) fails Malformed {
+  tally = read_form(frame)?.tally() else fail :bad_chunk(frame.position)
+  if tally.points == 0 or smallest_kind(tally) != frame.kind { fail :bad_chunk(frame.position) }
+}
+
+inline fn read_form(frame: Frame) -> Form? {
+  match frame.kind {
     :array => read_array(frame.items)
     :bitmap => read_bitmap(frame.items)
     :runs => read_runs(frame.items)
-  })
-
-  if smallest_kind(chunk.tally) == frame.kind { chunk } else { none }
+  }
 }
 
 simd fn read_array(bytes: [u8]) -> Form? {

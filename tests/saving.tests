@@ -1,5 +1,5 @@
 import crc
-import pointset { Malformed, PointSet, point_limit }
+import pointset { Bound, Malformed, PointSet, point_limit }
 import ./layers { Layer }
 
 fn sealed(body: [u8]) -> List<u8> { concat([body, crc.crc32(0, body).le_bytes()]) }
@@ -81,11 +81,13 @@ test "a chunk that save would never write is refused, even with the right checks
   ])
 
   expect PointSet.load(file_of([bad])) fails :bad_chunk(9)
+  expect_ranges_agree(file_of([bad]))
 }
 
 test "chunks that are out of order, or repeat, are refused" {
   bytes = file_of([chunk(4, 0, 1, [5]), chunk(each(3, 4), 0, 1, [6])])
   expect PointSet.load(bytes) fails :bad_chunk(16)
+  expect_ranges_agree(bytes)
 }
 
 fn try_load(bytes: [u8]) -> PointSet? {
@@ -109,6 +111,7 @@ test "whatever loads is a sound set, with just those bytes" (layer: Layer, at: u
     var body = set.save()
     body.truncate(body.size - 4)
     body[at % body.size] = byte
+    expect_ranges_agree(sealed(body))
     loaded = try_load(sealed(body)) else continue
     expect loaded == PointSet.of(loaded.points().list()) and loaded.save() == sealed(body)
   }
@@ -147,6 +150,7 @@ test "a forged chunk of any size is refused, or is a sound set" (forgery: Forger
   for (code, per_item) in [(u8(0), 1), (1, 4), (2, 2)] {
     count = numbers.size / per_item
     bytes = file_of([chunk(key, code, count, numbers[..count * per_item])])
+    expect_ranges_agree(bytes)
     loaded = try_load(bytes) else continue
     expect loaded == PointSet.of(loaded.points().list()) and loaded.save() == bytes
   }
@@ -161,6 +165,7 @@ test "the longest lists that a chunk can hold are refused" {
   ])
 
   expect PointSet.load(file_of([bad])) fails :bad_chunk(9)
+  expect_ranges_agree(file_of([bad]))
 }
 
 test "a whole file with an impossible count isn't said to be cut short" {
@@ -195,4 +200,51 @@ test "a good file that's cut anywhere is said to be cut short" (layer: Layer, at
 fn fault_in(bytes: [u8]) -> Malformed? {
   _ = PointSet.load(bytes) catch e { return e }
   none
+}
+
+fn fault_in_range(bytes: [u8], start: Bound, end: Bound) -> Malformed? {
+  _ = PointSet.load_range(bytes, start, end) catch e { return e }
+  none
+}
+
+// Any chunk is inside one of these ranges, and outside another.
+fn expect_ranges_agree(bytes: [u8]) {
+  fault = fault_in(bytes)
+  for (start, end) in [(0, 0), (7, 7), (65_536, 70_000), (0, point_limit)] {
+    expect fault_in_range(bytes, start, end) == fault
+  }
+}
+
+test "a range of bytes that aren't a set is refused" {
+  expect PointSet.load_range("hello", 0, 10) fails :not_a_set
+  expect "{Malformed.not_a_set}" == "this isn't a saved point set"
+}
+
+test "a range of a file that's damaged, cut or too long is refused as the whole file is" {
+  bytes = small_set().save()
+  expect_ranges_agree(bytes + [0])
+  for at in 0..bytes.size {
+    expect_ranges_agree(bytes[..at])
+    for bit in 0..8 {
+      var damaged = copy bytes
+      damaged[at] ^= u8(1) << bit
+      expect_ranges_agree(damaged)
+    }
+  }
+}
+
+test "the first thing that's wrong is reported, whether it's before a range, in it or after it" {
+  places = [0, 99, 100, 109, 110, 199]
+  good = List.filled_by(200, at => chunk(u16(at), 0, 2, [5, 7]))
+  for i, first in places {
+    for second in places[i..] {
+      var chunks = copy good
+      for at in [first, second] { chunks[at] = chunk(u16(at), 0, 2, [7, 5]) }
+      bytes = file_of(chunks)
+      for cut in [0, 1] {
+        expect fault_in_range(bytes[..bytes.size - cut], 100 * 65_536, 110 * 65_536)
+          == Malformed.bad_chunk(9 + 9 * first)
+      }
+    }
+  }
 }
