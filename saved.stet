@@ -46,6 +46,10 @@ const chunk_header_size = 5
 const checksum_size = 4
 const most_chunk_bytes = chunk_header_size + 8 * word_count
 
+// Chunks that aren't wanted are checked this many at a time. That's enough to share among the
+// cores, and keeps a large file from taking more memory than a small one.
+const skipped_batch = 256
+
 // `bad_chunk` has the position of the chunk's first byte.
 pub type Malformed =
   | not_a_set
@@ -321,8 +325,8 @@ inline fn packed(run: Run) -> u32 {
 // A saved chunk whose items haven't been looked at yet.
 type Frame { position: Size, key: u16, kind: Kind, items: [u8] }
 
-// Checks everything but the magic and the chunks' items. The list grows as frames are found, so a
-// false count can't make it reserve memory.
+// Checks everything but the magic, and the items of the frames that it leaves in the two lists. The
+// lists grow as frames are found, so a false count can't make it reserve memory.
 fn read_frames(bytes: [u8], wanted: KeyRange, edit frames: List<Frame>, edit skipped: List<Frame>) {
   from bytes
 
@@ -344,6 +348,10 @@ fn read_frames(bytes: [u8], wanted: KeyRange, edit frames: List<Frame>, edit ski
     frame = read_frame(edit input, last_key, proof_only((bytes, Int(i))))
     last_key = frame.key
     if wanted.has(frame.key) { frames.push(frame) } else { skipped.push(frame) }
+    if skipped.size == skipped_batch {
+      check_frames(skipped)
+      skipped.clear()
+    }
   }
 
   checksum = crc.crc32(0, bytes[..input.position()])
@@ -475,7 +483,7 @@ fn read_chunk(frame: Frame) -> Chunk? {
 
 // Refuses the same frames as `read_pages`, and keeps nothing.
 fn check_frames(frames: [Frame]) fails Malformed {
-  _ = spread.results(frames.size, frames.size, at => check_frame(frames[at]))
+  spread.each_chunk(frames.size, at => check_frame(frames[at]))
 }
 
 // This is faster than `read_chunk`, since it doesn't convert a long list to a bitmap.

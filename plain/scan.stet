@@ -29,6 +29,13 @@ pub fn Layer.plain(self, seed: Int) -> PlainBitmap {
   plain
 }
 
+// This needs no large list, whose release would be mistaken for a saving.
+pub fn multiples(step: Int, end: Int) -> PointSet {
+  var set = PointSet.new()
+  for point in 0..end by step { set.add(u32(point)) }
+  set
+}
+
 pub table Operation    | sign: Str {
   union                | "or"
   intersection         | "and"

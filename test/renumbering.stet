@@ -2,7 +2,7 @@
 // the results add to the memory of their sources.
 
 import pointset { PointSet }
-import ../plain/scan { Layer, check_same, scan_size }
+import ../plain/scan { Layer, check_same, multiples, scan_size }
 import ./resident { check_memory, skip_without_proc }
 
 const unbroken_bytes = 8000
@@ -14,13 +14,6 @@ const restored_bytes = 80_000
 
 fn check(is_right: Bool, what: Str) {
   if not is_right { panic("{what} is wrong") }
-}
-
-// This needs no large list, whose release would be mistaken for a saving.
-fn multiples(step: Int, end: Int) -> PointSet {
-  var set = PointSet.new()
-  for point in 0..end by step { set.add(u32(point)) }
-  set
 }
 
 fn widened(layer: PointSet, part: PointSet) -> PointSet {

@@ -6,10 +6,15 @@ import pointset { PointSet }
 // Enough that the steps in which the allocator grows are a small part of it.
 const growth = 16_000_000
 
-fn resident_bytes() -> Int {
+pub fn resident_bytes() -> Int { status_bytes("VmRSS") }
+
+// The most that the process has ever held.
+pub fn peak_bytes() -> Int { status_bytes("VmHWM") }
+
+fn status_bytes(name: Str) -> Int {
   status = io.read("/proc/self/status").utf8_lossy()
-  line = status.lines().first_where(line => line.starts_with("VmRSS:")) else panic("no VmRSS")
-  1024 * (line.words().get(1)?.to_int() else panic("VmRSS isn't a number"))
+  line = status.lines().first_where(line => line.starts_with("{name}:")) else panic("no {name}")
+  1024 * (line.words().get(1)?.to_int() else panic("{name} isn't a number"))
 }
 
 // Keeps new sets until the process has grown by some bytes, and returns its growth for each set.

@@ -233,16 +233,17 @@ test "a range of a file that's damaged, cut or too long is refused as the whole 
   }
 }
 
+// The chunks outside the range are checked in batches, which end at chunks 255, 521 and 777.
 test "the first thing that's wrong is reported, whether it's before a range, in it or after it" {
-  places = [0, 99, 100, 109, 110, 199]
-  good = List.filled_by(200, at => chunk(u16(at), 0, 2, [5, 7]))
+  places = [0, 255, 256, 299, 300, 309, 310, 521, 522, 777, 778, 799]
+  good = List.filled_by(800, at => chunk(u16(at), 0, 2, [5, 7]))
   for i, first in places {
     for second in places[i..] {
       var chunks = copy good
       for at in [first, second] { chunks[at] = chunk(u16(at), 0, 2, [7, 5]) }
       bytes = file_of(chunks)
       for cut in [0, 1] {
-        expect fault_in_range(bytes[..bytes.size - cut], 100 * 65_536, 110 * 65_536)
+        expect fault_in_range(bytes[..bytes.size - cut], 300 * 65_536, 310 * 65_536)
           == Malformed.bad_chunk(9 + 9 * first)
       }
     }

@@ -1,0 +1,32 @@
+#!/bin/sh
+# Holds `load_range` to its limits. A script that's written in Stet isn't optimized, so this builds
+# the benchmark as a user's program would be.
+
+set -eu
+
+# A peak includes starting the threads, so it depends on how many there are.
+export STET_CORES=4
+
+if [ ! -e /proc/self/status ]; then
+  echo "there's no /proc to read memory from" >"$SKIP_FILE"
+  exit 0
+fi
+
+work=$(mktemp -d)
+trap 'rm -rf "$work"' EXIT
+
+stet build bench/load_range.stet -o "$work/bench"
+mkdir "$work/layers"
+"$work/bench" save "$work/layers"
+
+# A station's result is small enough to fit in the 2 MB that are allowed beside it.
+for file in "$work"/layers/*; do
+  printf '%s: ' "${file##*/}"
+  "$work/bench" memory "$file" 20000000 25000000 2000000
+done
+
+# These results are nearly all of a layer of bitmaps, and take at least 12.9 MB.
+for name in dense noise; do
+  printf '%s: ' "$name"
+  "$work/bench" memory "$work/layers/$name" 1 99999999 14900000
+done
