@@ -30,3 +30,9 @@ for name in dense noise; do
   printf '%s: ' "$name"
   "$work/bench" memory "$work/layers/$name" 1 99999999 14900000
 done
+
+# These dense layers are saved as arrays, as bitmaps and as runs.
+for name in dense noise scan_lines; do
+  printf '%s: ' "$name"
+  "$work/bench" time "$work/layers/$name" 20000000 25000000
+done
