@@ -25,6 +25,39 @@ pub fn loaded_and_saved(bytes: [u8]) -> List<u8>? {
   again
 }
 
+// A range of a saved set is never refused, and is the set that cutting it down would give.
+pub fn range_of_saved(set: PointSet, start: Bound, end: Bound) -> Bool {
+  require start <= end
+  claim result
+
+  loaded = PointSet.load_range(set.save(), start, end) catch _ { return false }
+  cut = set.intersection(PointSet.of_range(start, end))
+  proof equal_if_same_points(loaded, cut)
+  loaded == cut
+}
+
+// Opening a layer as two stations loses no point, and puts none in both, wherever they meet.
+pub fn opened_as_stations(set: PointSet, edge: Bound) -> Bool {
+  claim result
+
+  bytes = set.save()
+  first = PointSet.load_range(bytes, 0, edge) catch _ { return false }
+  second = PointSet.load_range(bytes, edge, point_limit) catch _ { return false }
+  joined = first.union(second)
+  proof equal_if_same_points(joined, set)
+  joined == set and first.intersection(second).is_empty()
+}
+
+// No choice of range lets a damaged file pass for a good one.
+pub fn refused_alike(bytes: [u8], start: Bound, end: Bound) -> Bool {
+  require start <= end
+  claim result
+
+  whole: PointSet? = PointSet.load(bytes) catch _ { none }
+  range: PointSet? = PointSet.load_range(bytes, start, end) catch _ { none }
+  (whole is none) == (range is none)
+}
+
 // Sets with the same points save to the same bytes, however they were built, and no others do.
 pub fn save_alike(a: PointSet, b: PointSet) -> Bool {
   claim result == (a.bits() == b.bits())

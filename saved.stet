@@ -330,10 +330,10 @@ type Frame { position: Size, key: u16, kind: Kind, items: [u8] }
 fn read_frames(bytes: [u8], wanted: KeyRange, edit frames: List<Frame>, edit skipped: List<Frame>) {
   from bytes
 
-  proved require frames.size == 0 and bytes.starts_with(magic)
-  claim are_first_frames(frames, bytes)
-  claim succeeds == is_framed(bytes)
-  claim if succeeds { frames.size == count_in(bytes) }
+  proved require frames.size == 0 and skipped.size == 0 and bytes.starts_with(magic)
+  claim are_rising(frames) and are_even(skipped)
+  claim is_well_formed(bytes) == (succeeds and are_good(frames) and are_good(skipped))
+  claim if succeeds { has_wanted_points(frames, wanted, bytes, count_in(bytes)) }
 
   var input = cursor.new(bytes)
   _ = input.bytes(magic.size)
@@ -342,8 +342,12 @@ fn read_frames(bytes: [u8], wanted: KeyRange, edit frames: List<Frame>, edit ski
   count = input.le32()
   var last_key: u16? = none
   for i in 0..count {
-    invariant frames.size == i and are_first_frames(frames, bytes)
+    invariant are_rising(frames) and are_even(skipped) and skipped.size < skipped_batch
+    invariant every frame in frames { i > 0 and frame.key <= key_of(bytes, i - 1) }
     invariant every k in 0..i { has_frame(bytes, k) }
+    invariant (every k in 0..i { has_good_items(bytes, k) })
+      == (are_good(frames) and are_good(skipped))
+    invariant has_wanted_points(frames, wanted, bytes, i)
 
     frame = read_frame(edit input, last_key, proof_only((bytes, Int(i))))
     last_key = frame.key
@@ -483,16 +487,27 @@ fn read_chunk(frame: Frame) -> Chunk? {
 
 // Refuses the same frames as `read_pages`, and keeps nothing.
 fn check_frames(frames: [Frame]) fails Malformed {
+  proved require are_even(frames)
+  claim succeeds == are_good(frames)
+
   spread.each_chunk(frames.size, at => check_frame(frames[at]))
 }
 
 // This is faster than `read_chunk`, since it doesn't convert a long list to a bitmap.
 fn check_frame(frame: Frame) fails Malformed {
+  proved require frame.items.size % 2 == 0
+  claim succeeds == frame.is_good()
+
+  proof unfold are_good_items(frame.kind, frame.items)
   tally = read_form(frame)?.tally() else fail :bad_chunk(frame.position)
   if tally.points == 0 or smallest_kind(tally) != frame.kind { fail :bad_chunk(frame.position) }
 }
 
 inline fn read_form(frame: Frame) -> Form? {
+  proved require frame.items.size % 2 == 0
+  claim (result is not none) == are_in_order(frame.kind, frame.items)
+  claim if result is some(form) { form.holds(item_bits(frame.kind, frame.items)) }
+
   match frame.kind {
     :array => read_array(frame.items)
     :bitmap => read_bitmap(frame.items)

@@ -18,6 +18,10 @@ spec fn are_good(frames: [Frame]) -> Bool {
   every frame in frames { frame.is_good() }
 }
 
+spec fn are_even(frames: [Frame]) -> Bool {
+  every frame in frames { frame.items.size % 2 == 0 }
+}
+
 spec fn are_rising(frames: [Frame]) -> Bool {
   every j in 0..frames.size {
     frames[j].items.size % 2 == 0 and every i in 0..j { frames[i].key < frames[j].key }
@@ -37,10 +41,12 @@ spec fn is_reading(input: cursor.Cursor, bytes: [u8]) -> Bool {
   input.position() <= bytes.size and input.rest == bytes[input.position()..]
 }
 
-spec fn are_first_frames(frames: [Frame], bytes: [u8]) -> Bool {
-  frames.size <= count_in(bytes)
-    and are_rising(frames)
-    and every i in 0..frames.size { frames[i].is_in(bytes, i) }
+// Whether the frames have just the points that are wanted from the file's first few chunks.
+spec fn has_wanted_points(frames: [Frame], wanted: KeyRange, bytes: [u8], count: Int) -> Bool {
+  every at in 0..number_count {
+    bits_of(frames)[at]
+      == (wanted.has(at / chunk_size) and any i in 0..count { has_point(bytes, i, at) })
+  }
 }
 
 spec fn is_one_page(frames: [Frame]) -> Bool {
