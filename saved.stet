@@ -342,11 +342,12 @@ fn read_frames(bytes: [u8], wanted: KeyRange, edit frames: List<Frame>, edit ski
   count = input.le32()
   var last_key: u16? = none
   for i in 0..count {
-    invariant are_rising(frames) and are_even(skipped) and skipped.size < skipped_batch
     invariant every frame in frames { i > 0 and frame.key <= key_of(bytes, i - 1) }
     invariant every k in 0..i { has_frame(bytes, k) }
     invariant (every k in 0..i { has_good_items(bytes, k) })
       == (are_good(frames) and are_good(skipped))
+
+    // The prover can do without this, but it says what the loop is collecting.
     invariant has_wanted_points(frames, wanted, bytes, i)
 
     frame = read_frame(edit input, last_key, proof_only((bytes, Int(i))))
@@ -498,7 +499,6 @@ fn check_frame(frame: Frame) fails Malformed {
   proved require frame.items.size % 2 == 0
   claim succeeds == frame.is_good()
 
-  proof unfold are_good_items(frame.kind, frame.items)
   tally = read_form(frame)?.tally() else fail :bad_chunk(frame.position)
   if tally.points == 0 or smallest_kind(tally) != frame.kind { fail :bad_chunk(frame.position) }
 }
