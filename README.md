@@ -21,6 +21,9 @@ fn main() {
 
   loaded = PointSet.load(selection.save())  // This fails if the bytes are malformed.
   Console.print("{loaded == selection}")    // true
+
+  station = PointSet.load_range(selection.save(), 50_000_000, 65_000_000)
+  Console.print("{station.size} points")  // 5000001 points
 }
 ```
 
@@ -38,12 +41,13 @@ demo/main.stet is a longer example. Build it with `stet build demo/main.stet -o 
 | `union`, `intersection`, `difference`, `symmetric_difference` | Returns a new set. |
 | `narrow_to(part)`, `widen_from(part)` | Returns a new set, renumbered as below. `widen_from` can fail with an `OutsidePart`. |
 | `save()`, `saved_size()`, `PointSet.load(bytes)` | Converts to and from bytes, in the format at the top of saved.stet. `load` fails with a `Malformed`, which says what's wrong. |
+| `PointSet.load_range(bytes, start, end)` | Loads just the saved points in a range, with the same numbers, and doesn't build the rest. It still checks all of the bytes, so it fails just as `load` would, even if the range is empty. |
 
 A point is a `u32`. A range leaves out its end, which can be up to `point_limit`, or 2^32. `rank`, `point_of_rank` and `points` take any such `Bound`, so you can go on from a range's end, or from one past the last point that you saw. From `point_limit`, `points` gives nothing. A bound below 0 or above `point_limit` is the caller's mistake, and panics, as does a range that ends before it starts.
 
 A set is a value, and `==` compares its points. A copy shares its memory with the original until one of them is edited. Even then they share every page of 32 chunks, and every bitmap, that the edit left alone, so keeping old selections for undo is cheap. So is keeping a result of the four operations: it shares with its sources every bitmap that the operation left as it was, whichever side that came from.
 
-The four operations, narrowing, widening, `of`, `save`, `load` and long range edits use all of the cores on a large set. Set `STET_CORES` to limit that. The answers are the same on any number.
+The four operations, narrowing, widening, `of`, `save`, `load`, `load_range` and long range edits use all of the cores on a large set. Set `STET_CORES` to limit that. The answers are the same on any number.
 
 ## Deleting points and appending a scan
 Any set can be a *part*. Its points, in rising order, make a smaller scan, where they're numbered from 0. `narrow_to` carries a layer to that scan, and drops the points that the part lacks. `widen_from` brings a layer back, as from a preview or an export, and `point_of_rank` does that for one point.
@@ -79,7 +83,7 @@ A number that isn't below the part's size doesn't belong to the smaller scan. If
 Nothing is renumbered below the first number that the part lacks. A result shares the layer's bitmaps that lie wholly below it, so a deletion late in the scan is cheap to undo.
 
 ## Speed and memory
-These are for a hundred million points, on four cores of a shared server with AVX-512. bench/session.stet times an editing session, bench/main.stet single calls, bench/renumbering.stet narrowing, widening and `point_of_rank`, and bench/unusual.stet tiny and unusual sets. test/memory.stet, test/results.stet and test/renumbering.stet measure the memory.
+These are for a hundred million points, on four cores of a shared server with AVX-512. bench/session.stet times an editing session, bench/main.stet single calls, bench/renumbering.stet narrowing, widening and `point_of_rank`, and bench/unusual.stet tiny and unusual sets. test/memory.stet, test/results.stet and test/renumbering.stet measure the memory, and test/load_range.sh both for `load_range`.
 
 | | |
 |-|-|
@@ -94,6 +98,10 @@ These are for a hundred million points, on four cores of a shared server with AV
 | An edit of a point or a short range | 0.1 to 0.4 µs, and about 1 µs more if it changes a chunk's form |
 | Going through the points | 0.4 to 3 ns each |
 | Building a set from a list | 0.25 ns a point if it's dense and in order, and 2 ns if it's shuffled |
+| Loading one station of a dense layer, which is a twentieth of the scan | 1.4 ms, against 3.3 ms for the whole layer |
+| The same, of random noise | 1.1 ms, against 1.3 ms |
+| Either of those at its peak, with its result, beyond the saved bytes | 1.2 MB, of which each core's thread takes about 0.1 |
+| The peak for an unbroken set over all 2^32 numbers | 0.5 MB for a station, and 8 MB for the whole range |
 | The whole scan as one selection, whether it was a range, loaded, painted or a union | 5 to 6.5 KB |
 | 10,000 scattered points | 115 KB |
 | A result that left a dense layer's bitmaps as they were, while that layer is kept | 85 KB more |
@@ -111,17 +119,18 @@ The claims in pointset.stet speak of `bits()`, the plain bitmap that a set stand
 - **Every set is sound.** Its offsets, runs and pages are in order, no chunk or page is empty, and each tally and running count is right. An array has at most 1,024 points, a list at most 256 runs, and a bitmap more than both. No form's items take more than eight times the bytes of the smallest form's.
 - **Saving.** `save` writes a well-formed file with just the set's points, each chunk in its smallest form, and `saved_size` is its size. It's never refused, and loads back identical. Sets with the same points save to the same bytes.
 - **Loading.** `load` accepts exactly the well-formed files, which are the ones that `save` writes, and gives a sound set with the file's points. model/format.stet says what's well formed, which includes the checksum.
-- **No call panics or runs forever,** and that includes `load` on any bytes. The exceptions are a caller's mistakes, which are checked at run time: a range that ends before it starts, and a bound, a rank or a point that's out of range.
+- **Loading a range.** `load_range` accepts exactly the files that `load` does, whatever the range, and gives a sound set with just the file's points in that range. From a saved set it's never refused, and the result equals that set's intersection with the range.
+- **No call panics or runs forever,** and that includes `load` and `load_range` on any bytes. The exceptions are a caller's mistakes, which are checked at run time: a range that ends before it starts, and a bound, a rank or a point that's out of range.
 
 The proofs take the claims of Stet's own libraries as given, such as those of its sort, its CRC-32 and its parallel loops. They say nothing about running out of memory. Some indexes and sums that they show to be safe are still checked at run time.
 
 The proof that no call panics is made here, and doesn't all carry over to a program that adds the package. Under its own `must not panic`, `stet prove` rejects most of the calls, including those in the first example. `must only panic explicitly` accepts them.
 
 ## What's only tested
-- **Which fault `load` names,** by the rules in NOTES.md. The proofs only say whether it refuses.
-- **Time.** test/full_size.stet limits the time of the four operations. test/renumbering_time.sh allows narrowing or widening a tenth of a second, on a scan's layers and on unbroken sets over all 2^32 numbers, and `point_of_rank` a microsecond on average. The other calls are timed by the benchmarks, which have no limits.
-- **Memory.** test/memory.stet checks that full pages are shared, and that spare room is given back. It reaches the whole scan in six ways, and allows 8 KB for each. tests/sharing.tests checks that an edit of a copy pays only for the pages and bitmaps that it changes, and that a result shares the bitmaps that it left alone, for each operation, side and form of the other chunk. test/results.stet allows such a result 200 KB on a hundred million points. For narrowing and widening, tests/sharing.tests checks which bitmaps a result shares, and test/renumbering.stet measures an unbroken result, a sparse one and a late deletion.
+- **Which fault `load` names,** by the rules in NOTES.md, and that `load_range` names the same one. The proofs only say whether they refuse.
+- **Time.** test/full_size.stet limits the time of the four operations. test/renumbering_time.sh allows narrowing or widening a tenth of a second, on a scan's layers and on unbroken sets over all 2^32 numbers, and `point_of_rank` a microsecond on average. test/load_range.sh allows a station of a dense layer no longer than loading it whole. The other calls are timed by the benchmarks, which have no limits.
+- **Memory.** test/memory.stet checks that full pages are shared, and that spare room is given back. It reaches the whole scan in six ways, and allows 8 KB for each. tests/sharing.tests checks that an edit of a copy pays only for the pages and bitmaps that it changes, and that a result shares the bitmaps that it left alone, for each operation, side and form of the other chunk. test/results.stet allows such a result 200 KB on a hundred million points. For narrowing and widening, tests/sharing.tests checks which bitmaps a result shares, and test/renumbering.stet measures an unbroken result, a sparse one and a late deletion. test/load_range.sh allows `load_range` a peak of 2 MB beyond its result, on four cores, for a station of each of eleven layers and for nearly all of two dense ones.
 - **Independence.** Changing a result doesn't alter its sources. That follows from the language's rules for values, so it has no claim of its own, and is tested where chunks are shared. test/threads.stet does so on several cores at once.
 - **Installing.** slow/install.sh adds the package to a new program, with no error and no warning of unproved guards, and checks what the two examples on this page print. It takes as long as a first build, so `stet test --scripts` leaves it out. **Run it before you land any change to the package's code, its proofs or those examples, and after you upgrade Stet,** since `stet add` can reject what `stet prove` accepts.
 
-Tests also check what's proved, in case a claim says the wrong thing. Generated layers and series of edits are compared with a plain bitmap that really runs, and saved bytes with a plain version's and with files worked by hand. test/full_size.stet does that for a session on a hundred million points, test/cave.stet for a cave's eight layers, test/renumbering.stet for narrowing and widening, and slow/every_pairing.stet for every point of 196 operations.
+Tests also check what's proved, in case a claim says the wrong thing. Generated layers and series of edits are compared with a plain bitmap that really runs, and saved bytes with a plain version's and with files worked by hand. test/full_size.stet does that for a session on a hundred million points, test/cave.stet for a cave's eight layers, test/renumbering.stet for narrowing and widening, test/stations.stet for loading a range, and slow/every_pairing.stet for every point of 196 operations.

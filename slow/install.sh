@@ -37,7 +37,7 @@ check_example() {
   diff "$work/expected" "$work/printed" || fail "README.md's example $number prints something else"
 }
 
-check_example 1 '24000003 points' 61000007 70500300 true
+check_example 1 '24000003 points' 61000007 70500300 true '5000001 points'
 check_example 2 true 8 99999997 100000039
 
 echo "The package installs, and README.md's examples run as shown."
