@@ -111,16 +111,16 @@ These are for a hundred million points, on four cores of a shared server with AV
 Speed comes before size. A chunk with more than 1,024 points and more than 256 runs is a bitmap in memory, even where a list would be smaller. It's always saved in its smallest form.
 
 ## What's proved
-The claims in pointset.stet speak of `bits()`, the plain bitmap that a set stands for, with a Bool for each of the 2^32 numbers. model/bits.stet says what it is to count or list such a bitmap, and proved.stet has the laws about several calls. These hold for every set and every input.
+These hold for every set and every input. The *plain bitmap* is the one that a set stands for, with a Bool for each of the 2^32 numbers. The claims are in pointset.stet, which calls it `bits()`, and in proved.stet. model/bits.stet says what it is to count or list it.
 
 - **Answers.** `has`, `size`, `is_empty`, `rank` and `count_range` give the plain bitmap's answer. `new`, `of`, `of_range`, each edit and the four operations give just the points that it would have, whichever forms the chunks take. From any bound, `point_limit` included, `points` gives just the points that are at least that bound, once each and in rising order.
 - **Renumbering.** `narrow_to`, `widen_from` and `point_of_rank` give the plain bitmaps' answers. `widen_from` fails exactly when the layer has a number that isn't below the part's size, and gives the lowest. Narrowing a layer and widening it again is never refused, and gives just its points that the part has. Widening a layer, unless it's refused, and narrowing it again gives back that layer.
 - **Equality.** Two sets are `==` exactly when they have the same points.
-- **Every set is sound.** Its offsets, runs and pages are in order, no chunk or page is empty, and each tally and running count is right. An array has at most 1,024 points, a list at most 256 runs, and a bitmap more than both. No form's items take more than eight times the bytes of the smallest form's.
-- **Saving.** `save` writes a well-formed file with just the set's points, each chunk in its smallest form, and `saved_size` is its size. It's never refused, and loads back identical. Sets with the same points save to the same bytes.
-- **Loading.** `load` accepts exactly the well-formed files, which are the ones that `save` writes, and gives a sound set with the file's points. model/format.stet says what's well formed, which includes the checksum.
-- **Loading a range.** `load_range` accepts exactly the files that `load` does, whatever the range, and gives a sound set with just the file's points in that range. From a saved set it's never refused, and the result equals that set's intersection with the range.
-- **No call panics or runs forever,** and that includes `load` and `load_range` on any bytes. The exceptions are a caller's mistakes, which are checked at run time: a range that ends before it starts, and a bound, a rank or a point that's out of range.
+- **Forms.** However a set was made or loaded, it keeps no empty chunk. An array has at most 1,024 points, a list at most 256 runs, and a bitmap more than both. A chunk's contents take at most eight times the bytes that they would in its smallest form. That leaves out bookkeeping and spare room, which can be most of a sparse set, so the memory that a set really takes is only tested.
+- **Saving.** `save` writes a well-formed file with just the set's points, each chunk in its smallest form, and `saved_size` is its size. That file always loads, and gives back an identical set. Sets with the same points save to the same bytes.
+- **Loading.** `load` accepts exactly the well-formed files, which are the ones that `save` writes, and gives just the file's points. model/format.stet says what's well formed, which includes the checksum. A file that was changed into another well-formed one, checksum and all, loads as that other set.
+- **Loading a range.** `load_range` accepts exactly the files that `load` does, whatever the range, and gives just the file's points in that range. So from a saved set, it always gives that set's intersection with the range.
+- **No call panics or runs forever,** and that includes `load` and `load_range` on any bytes. The exceptions are a caller's mistakes, which are checked at run time: a range that ends before it starts, a bound or a rank that's below 0 or above `point_limit`, and a point that doesn't fit a `u32`.
 
 The proofs take the claims of Stet's own libraries as given, such as those of its sort, its CRC-32 and its parallel loops. They say nothing about running out of memory. Some indexes and sums that they show to be safe are still checked at run time.
 
@@ -128,7 +128,7 @@ The proof that no call panics is made here, and doesn't all carry over to a prog
 
 ## What's only tested
 - **Which fault `load` names,** by the rules in NOTES.md, and that `load_range` names the same one. The proofs only say whether they refuse.
-- **Time.** test/full_size.stet limits the time of the four operations. test/renumbering_time.sh allows narrowing or widening a tenth of a second, on a scan's layers and on unbroken sets over all 2^32 numbers, and `point_of_rank` a microsecond on average. test/load_range.sh allows a station of a dense layer no longer than loading it whole. The other calls are timed by the benchmarks, which have no limits.
+- **Time.** test/full_size.stet limits the time of the four operations. test/renumbering_time.sh allows narrowing or widening a tenth of a second, on a scan's layers and on unbroken sets over all 2^32 numbers, and `point_of_rank` a microsecond on average. test/load_range.sh allows a station no longer than loading its whole layer, for three dense layers that span the scan. The other calls are timed by the benchmarks, which have no limits.
 - **Memory.** test/memory.stet checks that full pages are shared, and that spare room is given back. It reaches the whole scan in six ways, and allows 8 KB for each. tests/sharing.tests checks that an edit of a copy pays only for the pages and bitmaps that it changes, and that a result shares the bitmaps that it left alone, for each operation, side and form of the other chunk. test/results.stet allows such a result 200 KB on a hundred million points. For narrowing and widening, tests/sharing.tests checks which bitmaps a result shares, and test/renumbering.stet measures an unbroken result, a sparse one and a late deletion. test/load_range.sh allows `load_range` a peak of 2 MB beyond its result, on four cores, for a station of each of eleven layers and for nearly all of two dense ones.
 - **Independence.** Changing a result doesn't alter its sources. That follows from the language's rules for values, so it has no claim of its own, and is tested where chunks are shared. test/threads.stet does so on several cores at once.
 - **Installing.** slow/install.sh adds the package to a new program, with no error and no warning of unproved guards, and checks what the two examples on this page print. It takes as long as a first build, so `stet test --scripts` leaves it out. **Run it before you land any change to the package's code, its proofs or those examples, and after you upgrade Stet,** since `stet add` can reject what `stet prove` accepts.
