@@ -25,3 +25,27 @@ README.md or NOTES.md names each of these gaps, and they look deliberate.
 ### Also noticed
 - README.md gives 3 to 25 ms for narrowing, when the layer and the part are broken up all over. Narrowing to a preview of every 48th or 64th point took up to 62 ms. That's still within rule 14.
 - README.md says that each core's thread adds 0.1 MB to a peak, so rule 16's 2 MB may not hold on twenty cores or more. I couldn't try that, since this machine has four and `STET_CORES` doesn't go past them.
+
+## 2027-01-07, a second review, at 1b6f73b
+I looked where the review above didn't, and found no wrong answer, lost point, leak or panic. There's one new bug, about time. The code hasn't changed since that review, so its bug and its questions are still open.
+
+### What I tried
+Nearly all of it ran in a separate program that added the package.
+- **Other builds.** 200 sessions of edits, operations, renumbering and loading matched a list of Bools, near 0, a page's edge, 2^31 and 2^32. They did so in a plain build, with `--no-avx512`, `--dev` and `--min`, in JavaScript and in Wasm, and the saved bytes had the same digest in all six. `stet release` of the package passes. I couldn't try ARM, or an x86 without AVX2.
+- **Several callers.** 64 jobs that load, combine, edit, renumber and save the same layers gave the same answers in turn, as tasks and inside a parallel loop. 4,500 calls that were stopped part of the way by a CPU limit left their sources as they were.
+- **Long runs.** Memory stayed level through those stops, 11,000 refused loads, 50,000 refused widenings, 500,000 abandoned walks, and 50,000 steps with undo on a hundred million points.
+- **Files.** A set whose bitmap spells out another saved set loads as itself. Every cut of that file, every flipped bit, and a newer save that stopped at any byte over it were refused, by `load` and `load_range` alike. Files of up to 79 MB with oversized chunks cost `load_range` under 1 MB to refuse.
+- **A caller's mistakes.** Each call that takes a bound panics on one below 0 or above `point_limit`, or on a range that ends before it starts, and accepts `point_limit` itself.
+- **Time.** Narrowing and widening kept rule 14 on 48 pairs of layers and thin previews, with and without AVX-512, at 45 ms or less. I also timed stations on one, two and four cores, and walks that stop and go on.
+
+### Bugs
+1. **Stepping through a selection with `points(start)` takes minutes where seconds would do.** The answers are right.
+   - *Input:* take README.md's chamber, `PointSet.of_range(20_000_000, 55_000_000)`. Starting with `from` at 0, call `chamber.points(from).first()`, set `from` to one past that point, and repeat until there's none.
+   - *Right answer:* it takes a few seconds at most. README.md says that you can go on "from one past the last point that you saw", and gives 0.4 to 3 ns a point, with no cost for starting. The same loop with `chamber.point_of_rank(chamber.rank(from))` takes 2.4 s, and one unbroken walk takes 27 ms.
+   - *What it did:* 284 s, or 8 µs a call. Taking 100 points from each call still takes 2.9 s, and 6.4 s for noise over half of the scan's points, against 67 ms for one walk. So it hurts a caller that skips ahead or works in small batches, and not one that starts only a few walks.
+
+### For the owner to decide
+- **Should a kept result be cheap if its layer isn't dense?** README.md calls keeping a result cheap, but it and rule 8 only promise to share bitmaps. Each kept union of every 64th point of the scan with 48 points, spread along the scan, costs 3.6 MB, which is the whole layer again. It costs 3.2 MB if the layer already had those points. For every 63rd point, the same two cost 0.5 MB and 82 KB. A layer with 200 of every 300 points costs 1.4 MB either way. So a hundred such steps of undo can take 360 MB. Edits in place stayed cheap, at 55 KB or less for one point.
+
+### Also noticed
+- Rule 17 has almost no margin on some layers that do span the scan, which adds to the first review's bug. With 200 of every 300 points, on four cores, a station and the whole layer both take about 0.27 ms, and either can win. bench/load_range.stet panicked in one of 120 runs on ten striped layers. That was for 128 of every 257 points, from 20,000,000 to 24,000,000, at 0.30 ms against 0.28.
