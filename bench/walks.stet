@@ -3,7 +3,11 @@
 
 import pointset { Bound, PointSet }
 import random
+import ../chunks/offsets { chunk_size }
 import ../plain/scan { multiples, scan_size }
+
+// How many walks a layer's average is taken over.
+const walks = 20_000
 
 // Takes the best of three times. If that's over the limit, it keeps trying for a while, so that a
 // busy machine isn't mistaken for slow code.
@@ -73,7 +77,74 @@ fn coin_flips() -> PointSet {
   PointSet.of(points)
 }
 
+// Times a viewer that goes on from where it was, and one that jumps about. Each try starts in new
+// places, so that the last try's aren't waiting in the cache.
+fn check_starts(edit total: u64, name: Str, set: PointSet) {
+  var rng = random.new(1), seen = Seen {}
+  for (batch, allowed_ns) in [(1, 300), (100, 1500)] {
+    allowed = walks * allowed_ns / 1000 * 1us
+    check_time("{name}, going on by {batch}", allowed, () => {
+      for _ in 0..walks {
+        before = seen.count
+        seen.add_from(set, seen.next, batch)
+        if seen.count < before + batch { seen.next = 0 }
+      }
+    })
+
+    check_time("{name}, {batch} from anywhere", allowed, () => {
+      for _ in 0..walks { seen.add_from(set, rng.below(scan_size), batch) }
+    })
+  }
+
+  total +%= seen.digest
+}
+
+// A series of stretches and gaps, each of a random size up to these.
+fn drawn(longest_stretch: Int, longest_gap: Int) -> PointSet {
+  var rng = random.new(1), points = List<u32>(), start = 0
+  while start < scan_size {
+    end = min(start + 1 + rng.below(longest_stretch), scan_size)
+    for point in start..end { points.push(u32(point)) }
+    start = end + 1 + rng.below(longest_gap)
+  }
+
+  PointSet.of(points)
+}
+
+// Each chunk is a bitmap, with most of its points at its start, and then only every so many.
+fn lopsided(step: Int) -> PointSet {
+  var set = multiples(step, scan_size)
+  for base in 0..scan_size by chunk_size {
+    for point in base..base + 2100 by 2 { set.add(u32(point)) }
+  }
+
+  set
+}
+
+// These reach each form, from its emptiest to its fullest, and leave out chunks and pages.
+fn check_every_texture(edit total: u64) {
+  for stretch in [1, 4, 40, 1000] {
+    for gap in [1, 20, 120, 140, 600, 10_000, 100_000, 1_000_000] {
+      check_starts(edit total, "stretches to {stretch} and gaps to {gap}", drawn(stretch, gap))
+    }
+  }
+
+  for step in [63, 64, chunk_size] {
+    check_starts(edit total, "every {step}", multiples(step, scan_size))
+  }
+
+  for step in [700, chunk_size] {
+    check_starts(edit total, "lopsided, then every {step}", lopsided(step))
+  }
+
+  check_starts(edit total, "the whole scan", PointSet.of_range(0, scan_size))
+}
+
 fn main() {
+  var total: u64 = 0
+  check_every_texture(edit total)
+  Console.print("The answers add up to {total}")
+
   chamber = PointSet.of_range(20_000_000, 55_000_000)
   check_steps("stepping through a chamber", chamber, 1, series(20_000_000, 1, 2_000_000), 600ms)
 
