@@ -18,6 +18,7 @@
 15. From a set that I saved, `load_range` gives me just its points that are in the range, as an ordinary set.
 16. Opening one station of a layer never costs me the memory of the whole layer. On a scan of a hundred million points, `load_range` needs at most 2 MB more than its result, beyond the bytes that I pass in.
 17. For one station of a dense layer, `load_range` takes no longer than `load`.
+18. Going on from one past the last point that I saw is cheap, whatever form its chunk has. On any layer of a scan of a hundred million points, starting a walk and taking its first point takes under 0.3 µs on average, and taking 100 takes under 1.5 µs.
 
 ## Other rules
 - `rank` doesn't count the number itself, so the lowest point has rank 0.

@@ -14,7 +14,7 @@ import ./chunks/bitmap { Words }
 import ./chunks/chunk { Chunk, bits_in, has_shrunk }
 import ./chunks/form { Form }
 import ./chunks/gather
-import ./chunks/offsets { Count, chunk_size }
+import ./chunks/offsets { Count, batch_row, chunk_size }
 import ./chunks/operation { Operation }
 import ./chunks/packing
 import ./chunks/page { Page, PageEdge, page_size, slot_count, slot_has_points, slot_is_part }
@@ -325,18 +325,96 @@ pub inline fn PointSet.points(self, start: Bound = 0) -> Points {
   claim terminates
   claim result.remaining() == members(@bits())[rank(@bits(), start)..]
 
-  // This is inlined, and kept apart from the rest, so that it costs nothing for a u32.
-  point = u32.of(start) else return Points { rest: [], bits: proof_only(@bits()) }
-  @points_from(point)
+  Points { set: self, start, chunks: ChunkWalk { rest: [], bits: proof_only(@bits()) } }
 }
 
-fn PointSet.points_from(self, start: u32) -> Points {
+// Unpacking a whole chunk is the fastest way through it, but takes microseconds. So a walk finds
+// its first point alone, and the next ones in small batches. It only turns to chunks once it's
+// long.
+const batch_size = 104
+const long_walk = 1024
+
+type BatchEnd = Int where 0 <= it <= batch_size
+
+// Goes through a set's points, and unpacks only a batch or a chunk at a time.
+pub type Points {
+  set: read PointSet,
+  start: Bound,      // Where the next batch starts, or `point_limit` if there will be no more.
+  listed: Size = 0,  // How many points have been in batches.
+  batch: [u32; batch_size + batch_row] = [0; batch_size + batch_row],
+  at: Size = 0,
+  end: BatchEnd = 0,
+  chunks: ChunkWalk,  // This has no points until the batches are over.
+}
+  claim @at <= @end
+  claim @chunks.remaining().size == 0 or (@at == @end and @start == point_limit)
+
+// The points that it has yet to give.
+pub spec fn Points.remaining(self) -> [Int] {
+  @batch[@at..@end] + members(@set.bits())[rank(@set.bits(), @start)..] + @chunks.remaining()
+}
+
+pub Points is Iterator {
+  fn next(edit self) -> u32? {
+    claim terminates
+    claim match result {
+      some(point) => (old self).remaining() == [Int(point)] + @remaining()
+      none => (old self).remaining().size == 0 and @remaining().size == 0
+    }
+
+    // With the usual case first and on its own, a caller's loop is twice as fast.
+    if @chunks.at < @chunks.end { return @chunks.next_unpacked() }
+    if @at < @end { return @next_in_batch() }
+    @unpack_and_next()
+  }
+}
+
+inline fn Points.next_in_batch(edit self) -> u32 {
+  require @at < @end
+  claim (old self).remaining() == [Int(result)] + @remaining()
+
+  @at += 1
+  @batch[@at - 1]
+}
+
+// Being `simd` also keeps this out of a caller's loop, where it would take up registers.
+simd fn Points.unpack_and_next(edit self) -> u32? {
+  proved require @at == @end and @chunks.at == @chunks.end
+  claim match result {
+    some(point) => (old self).remaining() == [Int(point)] + @remaining()
+    none => (old self).remaining().size == 0 and @remaining().size == 0
+  }
+
+  if u32.of(@start) is some(start) {
+    if @listed < long_walk {
+      @list_batch(start)
+      return if @end > 0 { @next_in_batch() } else { none }
+    }
+
+    (@chunks, @start) = (@set.chunks_from(start), point_limit)
+  }
+
+  if @chunks.at == @chunks.end and not @chunks.unpack_next_chunk() { return none }
+  @chunks.next_unpacked()
+}
+
+inline fn Points.list_batch(edit self, start: u32) {
+  proved require start == @start and @at == @end and @listed < long_walk
+  claim @remaining() == (old self).remaining() and @at == 0 and (@end > 0 or @remaining().size == 0)
+
+  wanted = if @listed == 0 { 1 } else { batch_size }
+  count = pages.write_batch(@set.pages, start, edit @batch[..wanted + batch_row])
+  @start = if count < wanted { point_limit } else { Int(@batch[count - 1]) + 1 }
+  (@at, @end, @listed) = (0, count, @listed + count)
+}
+
+fn PointSet.chunks_from(self, start: u32) -> ChunkWalk {
   claim terminates
   claim result.remaining() == members(@bits())[rank(@bits(), start)..]
 
   at = pages.position_of(@pages, key_of(start))
   proof starts_from(@pages, at, start)
-  var points = Points { rest: @pages[at..], bits: proof_only(@bits()) }
+  var points = ChunkWalk { rest: @pages[at..], bits: proof_only(@bits()) }
   if points.rest.first() is some(entry) and entry.key == key_of(start) {
     points.slot = slot_of(start)
     if entry.page.has_slot(slot_of(start)) {
@@ -350,8 +428,8 @@ fn PointSet.points_from(self, start: u32) -> Points {
   points
 }
 
-// Goes through a set's points, and unpacks only one chunk at a time.
-pub type Points {
+// Goes through a set's points, and unpacks one whole chunk at a time.
+type ChunkWalk {
   rest: [Entry],
   slot: Size = 0,  // The first slot of `rest[0]` that hasn't been unpacked.
   base: u32 = 0,   // The point number that the offsets count from.
@@ -366,30 +444,17 @@ pub type Points {
     @base + @offsets[i] == members(@bits)[unpacked(@rest, @slot, @bits) - @end + i]
   }
 
-// The points that it has yet to give.
-pub spec fn Points.remaining(self) -> [Int] {
+spec fn ChunkWalk.remaining(self) -> [Int] {
   members(@bits)[unpacked(@rest, @slot, @bits) - @end + @at..]
 }
 
-pub Points is Iterator {
-  fn next(edit self) -> u32? {
-    claim terminates
-    claim match result {
-      some(point) => (old self).remaining() == [Int(point)] + @remaining()
-      none => (old self).remaining().size == 0 and @remaining().size == 0
-    }
+inline fn ChunkWalk.next_unpacked(edit self) -> u32 {
+  require @at < @end
+  claim (old self).remaining() == [Int(result)] + @remaining()
 
-    // With the usual case first and on its own, a caller's loop is twice as fast.
-    if @at < @end {
-      point = point_at(@base, @offsets[@at])
-      @at += 1
-      return point
-    }
-
-    if not @unpack_next_chunk() { return none }
-    @at = 1
-    point_at(@base, @offsets[0])
-  }
+  point = point_at(@base, @offsets[@at])
+  @at += 1
+  point
 }
 
 inline fn point_at(base: u32, offset: u16) -> u32 {
@@ -399,7 +464,7 @@ inline fn point_at(base: u32, offset: u16) -> u32 {
 }
 
 // Returns false if there are no more.
-fn Points.unpack_next_chunk(edit self) -> ignorable Bool {
+fn ChunkWalk.unpack_next_chunk(edit self) -> ignorable Bool {
   spec passed = unpacked(old @rest, old @slot, old @bits)
   proved require @at == @end
   claim @bits == old @bits and @at + Int(result) <= @end

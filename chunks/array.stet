@@ -6,13 +6,15 @@ part proofs/array
 
 import masks
 import ../model/bits { changes, is_rising, members, of_list, rank, starts, total }
-import ../model/counting { none_between, rank_grows, rank_of_cover, rank_step, two_changes_a_run }
+import ../model/counting {
+  has_part, none_between, rank_grows, rank_of_cover, rank_step, two_changes_a_run,
+}
 import ../model/listing {
   lists_below, member_at, member_by_rank, members_rise, place_of, rising_is_members,
   same_members_between,
 }
 import ../model/words { counts_low_bits }
-import ./offsets { Goal, Run, Tally, chunk_size }
+import ./offsets { Goal, Run, Tally, batch_row, chunk_size, is_batch }
 import ./operation { Operation }
 import ./runs
 import ./search
@@ -44,6 +46,31 @@ pub inline fn count_below(offsets: [u16], offset: u16) -> Size {
   }
 
   search.count_before<2, u16>(offsets, offset, other => other < offset)
+}
+
+pub inline fn write_batch(
+  offsets: [u16],
+  base: u32,
+  start: u16,
+  edit out: [u32],
+  set: Goal,
+) -> Size {
+  proved require is_rising(offsets)
+  proved require has_part(set, bits_of(offsets), base)
+    and set.size == 1 << 32
+    and out.size > batch_row
+  claim is_batch(out, result, set, base + start, base + chunk_size)
+
+  // A very sparse set spends most of a batch's time on starting these loops.
+  if offsets is [only] {
+    out[0] = base + only
+    return Int(only >= start)
+  }
+
+  passed = if start == 0 { 0 } else { count_below(offsets, start) }
+  count = min(offsets.size - passed, out.size - batch_row)
+  for i in 0..count { out[i] = base +% u32(offsets[passed + i]) }
+  count
 }
 
 pub simd fn tally(offsets: [u16]) -> Tally {

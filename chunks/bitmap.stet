@@ -294,6 +294,14 @@ inline fn apply_run(edit words: Words, operation: Operation, run: Run) {
   words[last_word] = combine_words(operation, words[last_word], last_mask)
 }
 
+// Clears a word's bits below a place.
+pub inline fn without_lowest(word: u64, place: Int) -> u64 {
+  require 0 <= place < 64
+  claim every k in 0..64 { has_bit(result, k) == (k >= place and has_bit(word, k)) }
+
+  word & bits_from(u16(place))
+}
+
 inline fn bits_from(first: u16) -> u64 {
   require first < 64
   claim every k in 0..64 { has_bit(result, k) == (k >= first) }

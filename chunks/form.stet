@@ -3,11 +3,12 @@
 must not panic
 
 import ../model/bits { is_rising, members, rank, total }
+import ../model/counting { has_part }
 import ../model/listing { lists_below, members_rise }
 import ./array
 import ./bitmap { Words }
 import ./indexed { Indexed }
-import ./offsets { Count, Run, Tally, chunk_size }
+import ./offsets { Count, Goal, Run, Tally, batch_row, chunk_size, is_batch }
 import ./operation { Operation }
 import ./runs
 import ./unpack
@@ -171,6 +172,20 @@ pub fn Form.write_offsets(self, points: Count, edit out: List<u16>) {
     :array(offsets) => out[..points].copy_from(offsets)
     :bitmap(bits) => unpack.write_offsets(bits.words, points, edit out)
     :runs(list) => runs.write_offsets(list, edit out)
+  }
+}
+
+// Writes the first points from an offset on, and reads little more of the chunk than those. `base`
+// is the chunk's first number.
+pub inline fn Form.write_batch(self, base: u32, start: u16, edit out: [u32], set: Goal) -> Size {
+  proved require @is_sound()
+  proved require has_part(set, @bits(), base) and set.size == 1 << 32 and out.size > batch_row
+  claim is_batch(out, result, set, base + start, base + chunk_size)
+
+  match self {
+    :array(offsets) => array.write_batch(offsets, base, start, edit out, set)
+    :bitmap(bits) => bits.write_batch(base, start, edit out, set)
+    :runs(list) => runs.write_batch(list, base, start, edit out, set)
   }
 }
 

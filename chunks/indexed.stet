@@ -6,18 +6,23 @@ part proofs/indexed
 
 import masks
 import ../model/bits { members, rank, starts, total }
-import ../model/counting { rank_grows, ranks_around_edit }
+import ../model/counting { has_part, rank_grows, ranks_around_edit }
 import ../model/words { carries_add_up, word_in_bits }
 import ./bitmap {
   Words, bits_of, run_starts, starts_are_counted, word_count, word_has_bits, word_is_counted,
+  without_lowest,
 }
-import ./offsets { Run, Tally, chunk_size }
+import ./offsets { Goal, Run, Tally, batch_row, chunk_size, is_batch }
 import ./operation { Operation }
 import ./unpack { next_in_word, without_first }
 
 const block_words = 16
 const block_size = 64 * block_words
 const block_count = word_count / block_words
+
+// A batch looks at a few words one by one, and then at a group at a time.
+const near_words = 4
+const group_words = 64
 
 // The words are in a box, since editing a Frozen moves all that it holds directly.
 pub type Indexed {
@@ -106,6 +111,75 @@ pub inline fn Indexed.offset_of_rank(self, wanted: Size) -> u16 {
 
   proof next_in_word(@words[at], bits_of(@words), 64 * at, left)
   u16(64 * at + masks.first_set_bit(word))
+}
+
+// A bitmap is seldom in the cache, so this asks for its words early. It skips an empty group by the
+// counts, without reading it.
+pub simd fn Indexed.write_batch(self, base: u32, start: u16, edit out: [u32], set: Goal) -> Size {
+  proved require has_part(set, bits_of(@words), base)
+    and set.size == 1 << 32
+    and out.size > batch_row
+  claim is_batch(out, result, set, base + start, base + chunk_size)
+
+  (first, wanted) = (Int(start) / 64, out.size - batch_row)
+  far = if @is_empty_group(first / group_words) {
+    first
+  } else {
+    min(first + near_words, word_count)
+  }
+
+  @words.prefetch(far)
+  var count: Size = 0
+  for at in first..far {
+    skipped = max(start - 64 * at, 0)
+    count += unpack.write_batch(@words[at], base + u32(64 * at), skipped, edit out[count..], set)
+    if count == wanted { return count }
+  }
+
+  for group in far / group_words..word_count / group_words {
+    if @is_empty_group(group) { continue }
+    at = group * group_words
+    for line in 0..group_words / 8 { @words.prefetch(at + group_words + 8 * line) }
+    count += write_group(
+      @words[at..at + group_words],
+      base + u32(64 * at),
+      max(far - at, 0),
+      edit out[count..],
+      set,
+    )
+    if count == wanted { break }
+  }
+
+  count
+}
+
+inline fn Indexed.is_empty_group(self, group: Size) -> Bool {
+  require group < word_count / group_words
+  claim if result {
+    rank(bits_of(@words), 64 * group_words * group)
+      == rank(bits_of(@words), 64 * group_words * (group + 1))
+  }
+
+  blocks = group_words / block_words
+  @below[blocks * group] == (@below.get(blocks * (group + 1)) else @tally.points)
+}
+
+// Goes straight from one word that has points to the next, beginning at word number `first`.
+inline fn write_group(words: [u64], base: u32, first: Size, edit out: [u32], set: Goal) -> Size {
+  require words.size == group_words, first < group_words
+  proved require has_part(set, bits_of(words), base)
+    and set.size == 1 << 32
+    and out.size > batch_row
+  claim is_batch(out, result, set, base + 64 * first, base + 64 * group_words)
+
+  var in_use = without_lowest(masks.bitmask_x64(k => words[k] != 0), first), count: Size = 0
+  while in_use != 0 and count < out.size - batch_row {
+    at = masks.first_set_bit(in_use)
+    in_use = masks.clear_first_set_bit(in_use)
+    count += unpack.write_batch(words[at], base + u32(64 * at), 0, edit out[count..], set)
+  }
+
+  count
 }
 
 // Adds, removes or flips a run's offsets in place.

@@ -12,8 +12,9 @@ import ../model/counting {
 }
 import ../model/listing { members_of_part }
 import ../model/words { counts_ones, no_ones_between, ones_below, same_bits }
+import ./bitmap
 import ./chunk { Chunk, bits_in, has_shrunk, is_chunk_of, no_bits, same_bits_same_chunk }
-import ./offsets { Run, chunk_size }
+import ./offsets { Goal, Run, batch_row, chunk_size, is_batch }
 import ./operation { Operation }
 
 pub const slot_count = 32
@@ -168,6 +169,25 @@ pub inline fn Page.place_of_rank(self, wanted: Size) -> Size {
 
   chunk = @chunks[@position_of(slot)]
   slot * chunk_size + chunk.form.offset_of_rank(wanted - @below[slot])
+}
+
+// Writes the first points from a place in the page on. `base` is the page's first number.
+pub inline fn Page.write_batch(self, base: Size, start: Size, edit out: [u32], set: Goal) -> Size {
+  proved require has_part(set, @bits(), base) and set.size == 1 << 32
+  proved require start < page_size and out.size > batch_row
+  claim is_batch(out, result, set, base + start, base + page_size)
+
+  first = start / chunk_size
+  var slots = bitmap.without_lowest(@occupied, first), count: Size = 0
+  for chunk in @chunks[@position_of(first)..] {
+    place = masks.first_set_bit(slots) * chunk_size
+    slots = masks.clear_first_set_bit(slots)
+    offset = u16(max(start - place, 0))
+    count += chunk.form.write_batch(u32(base + place), offset, edit out[count..], set)
+    if count == out.size - batch_row { break }
+  }
+
+  count
 }
 
 pub fn Page.is_full(self) -> Bool { @size == page_size }

@@ -7,7 +7,7 @@ part proofs/pages
 import ../model/bits { is_rising, is_set, members, of_range, rank, total }
 import ../model/counting { empty_or_full, has_part, none_between, part_replaced, rank_in_part }
 import ../model/listing { member_at }
-import ./offsets { chunk_size }
+import ./offsets { Goal, batch_row, chunk_size, is_batch }
 import ./operation { Operation }
 import ./page { Page, Slot, page_size, same_bits_same_page, slot_count }
 import ./spread
@@ -83,6 +83,22 @@ pub inline fn position_of(pages: [Entry], key: Int) -> Size {
   guess = key - (pages.first() else return 0).key
   if pages.get(guess)?.key == key { return guess }
   pages.partition_point(entry => entry.key < key)
+}
+
+// Writes the first points from `start` on, and returns how many.
+pub inline fn write_batch(entries: [Entry], start: u32, edit out: [u32]) -> Size {
+  proved require are_in_order(entries) and out.size > batch_row
+  claim is_batch(out, result, bits_of(entries), start, number_count)
+
+  set: Goal = proof_only(bits_of(entries))
+  var count: Size = 0
+  for entry in entries[position_of(entries, key_of(start))..] {
+    base = Int(entry.key) * page_size
+    count += entry.page.write_batch(base, max(start - base, 0), edit out[count..], set)
+    if count == out.size - batch_row { break }
+  }
+
+  count
 }
 
 // Returns a full page for each key from `start` up to `end`. They all share their memory.

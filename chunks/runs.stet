@@ -7,7 +7,7 @@ part proofs/runs
 import masks
 import ../model/bits { changes, is_rising, is_set, members, of_list, rank, starts, total }
 import ../model/counting {
-  all_between, changes_pair_up, none_between, rank_grows, rank_of_subset, rank_step,
+  all_between, changes_pair_up, has_part, none_between, rank_grows, rank_of_subset, rank_step,
   two_changes_a_run,
 }
 import ../model/listing {
@@ -16,7 +16,7 @@ import ../model/listing {
 }
 import ../model/words { counts_low_bits }
 import ./array
-import ./offsets { Goal, Run, Tally, chunk_size }
+import ./offsets { Goal, Run, Tally, batch_row, chunk_size, is_batch }
 import ./operation { Operation, filtered }
 import ./search
 
@@ -148,6 +148,43 @@ inline fn write_row(first: u16, edit row: [u16]) {
   claim every k in 0..32 { first + k >= chunk_size or row[k] == first + k }
 
   for k in 0..32 { row[k] = first +% u16(k) }  // Only those past the run's end can wrap.
+}
+
+pub inline fn write_batch(runs: [Run], base: u32, start: u16, edit out: [u32], set: Goal) -> Size {
+  proved require are_spaced(runs)
+  proved require has_part(set, bits_of(runs), base) and set.size == 1 << 32 and out.size > batch_row
+  claim is_batch(out, result, set, base + start, base + chunk_size)
+
+  passed = if start == 0 {
+    0
+  } else {
+    search.count_before<1, Run>(runs, start, run => run.last < start)
+  }
+
+  var count: Size = 0
+  for run in runs[passed..] {
+    first = max(run.first, start)
+    count += write_stretch(base + first, run.end() - first, edit out[count..], set)
+    if count == out.size - batch_row { break }
+  }
+
+  count
+}
+
+inline fn write_stretch(first: u32, size: Size, edit out: [u32], set: Goal) -> Size {
+  proved require first + size <= set.size and every at in first..first + size { set[at] }
+  proved require set.size == 1 << 32 and out.size > batch_row
+  claim is_batch(out, result, set, first, first + size)
+
+  count = min(size, out.size - batch_row)
+  for done in 0..count by batch_row {
+    edit row = out[done..done + batch_row]
+
+    // Only those past the end can wrap.
+    for k in 0..batch_row { row[k] = u32.wrap(first + done + k) }
+  }
+
+  count
 }
 
 // Adds, removes or flips a run's offsets in place, and keeps the list's tally up to date.

@@ -10,8 +10,8 @@ import ../model/bits { members, rank, total }
 import ../model/counting { none_between, rank_grows, rank_step }
 import ../model/listing { lists_below, member_at, member_by_rank, members_rise, place_of }
 import ../model/words { same_bits, word_in_bits }
-import ./bitmap { Words, bits_of, word_count, word_has_bits }
-import ./offsets { Count, Goal, chunk_size }
+import ./bitmap { Words, bits_of, word_count, word_has_bits, without_lowest }
+import ./offsets { Count, Goal, batch_row, chunk_size, is_batch }
 
 // How many items past the last offset may be written over.
 pub const overrun = 64
@@ -216,6 +216,27 @@ inline fn write_byte(bits: u8, base: u16, edit out: [u16], goal: Goal) -> Int {
   }
 
   bits.count_ones()
+}
+
+// Writes a word's first points, leaving out its lowest `skipped` numbers. `base` is its first
+// number.
+pub inline fn write_batch(word: u64, base: u32, skipped: Size, edit out: [u32], set: Goal) -> Size {
+  proved require skipped < 64 and base + 64 <= set.size == 1 << 32 and out.size > batch_row
+  proved require every k in 0..64 { has_bit(word, k) == set[base + k] }
+  claim is_batch(out, result, set, base + skipped, base + 64)
+
+  var left = without_lowest(word, skipped), done: Size = 0
+  count = min(left.count_ones(), out.size - batch_row)
+  loop {
+    edit row = out[done..done + 4]
+    for k in 0..4 {
+      row[k] = base +% u32(masks.first_set_bit(left))  // Only those past the last bit can wrap.
+      left = masks.clear_first_set_bit(left)
+    }
+
+    done += 4
+    if done >= count { return count }
+  }
 }
 
 fn are_right_places(places: [[u16; 8]; 256]) -> Bool {

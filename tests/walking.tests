@@ -1,8 +1,10 @@
 // Walks that start inside a chunk, or stop early.
 
-import pointset { PointSet }
+import pointset { PointSet, point_limit }
 import sim
-import ./layers { Layer, limit }
+import ../chunks/offsets { chunk_size }
+import ../chunks/page { page_size }
+import ./layers { Layer, Texture, limit }
 
 type Place = Int where 0 <= it <= limit
 
@@ -19,5 +21,52 @@ test "a walk unpacks little more than is taken from it" (layer: Layer, start: Pl
     })
 
     expect taken == min(wanted, set.count_range(start, limit)) and bytes <= allowed
+  }
+}
+
+// The layer's last chunk is in another page, or is the last of all.
+const bases = [page_size - 2 * chunk_size, point_limit - limit]
+
+test "a walk from any place gives the points that are left" (layer: Layer, place: Place) {
+  base = each(bases)
+  points = layer.plain().points().map(point => u32(base + point))
+  expect PointSet.of(points).points(base + place).list()
+    == points.filter(point => point >= base + place)
+}
+
+test "going on a few points at a time gives each point once, whatever the chunk's form" {
+  texture = each(Texture.all)
+  points = Layer { textures: [:dust, :empty, texture], seed: 1 }.plain()
+    .points()
+    .map(point => u32(point_limit - limit + point))
+  (set, step) = (PointSet.of(points), each(7, 100))
+  var seen = List<u32>(), start = 0
+  for _ in 0..points.size.ceil_div(step) {
+    var walk = set.points(start)
+    for _ in 0..step { seen.push(walk.next() else break) }
+    start = Int(seen[seen.size - 1]) + 1
+  }
+
+  expect seen == points and set.points(start).first() is none
+}
+
+// A walk changes its way of unpacking after 1, 105 and 1,041 points.
+test "a walk can end with any batch, and stays ended" {
+  count = each(1, 105, 1041) + each(-1, 0, 1)
+  step = each(1, 2, 5000, page_size)
+  last = point_limit - each(1, 2)
+  points = List.filled_by(count, i => u32(last - step * (count - 1 - i)))
+  set = PointSet.of(points)
+  var walk = set.points()
+  for point in points { expect walk.next() == point }
+  for _ in 0..3 { expect walk.next() is none }
+}
+
+test "a walk crosses a bitmap's empty stretches" {
+  far = each(2304, 4095, 4096, 40_000, 65_535)
+  points = List.filled_by(1100, i => u32(2 * i)) + [u32(far), 70_000]
+  set = PointSet.of(points)
+  for start in [2190, 2199, far - 300, far, far + 1] {
+    expect set.points(start).list() == points.filter(point => point >= start)
   }
 }
