@@ -36,6 +36,13 @@ pub fn multiples(step: Int, end: Int) -> PointSet {
   set
 }
 
+// The points below `end` whose remainder by `period` is under `width`.
+pub fn stripes(width: Int, period: Int, end: Int) -> PointSet {
+  var set = PointSet.new()
+  for start in 0..end by period { set.add_range(start, min(start + width, end)) }
+  set
+}
+
 pub table Operation    | sign: Str {
   union                | "or"
   intersection         | "and"

@@ -1,0 +1,58 @@
+// Measures what a step of undo adds to the memory of a layer whose chunks are lists. A second copy
+// of the thin layer would take 3.2 MB, and one of the striped layer 1.4 MB.
+
+import pointset { PointSet }
+import ../plain/scan { multiples, scan_size, stripes }
+import ./resident { check_memory, skip_without_proc }
+
+// What a step may take if it changed 48 chunks, and if it changed none.
+const changed_bytes = 600_000
+const unchanged_bytes = 200_000
+
+fn check_changed(edit kept: List<PointSet>, what: Str, size: Int, make: fn() -> PointSet) {
+  if make().size != size { panic("{what} has the wrong size") }
+  check_memory(edit kept, what, changed_bytes, make)
+}
+
+fn check_unchanged(edit kept: List<PointSet>, what: Str, layer: PointSet, make: fn() -> PointSet) {
+  if make() != layer { panic("{what} has the wrong points") }
+  check_memory(edit kept, what, unchanged_bytes, make)
+}
+
+fn one_by_one(layer: PointSet, extras: PointSet) -> PointSet {
+  var set = copy layer
+  for point in extras.points() { set.add(point) }
+  set
+}
+
+fn main() {
+  if skip_without_proc() { return }
+
+  var kept = List<PointSet>()
+  kept.reserve_exact(100_000)  // Moving this list would be mistaken for growth.
+  marks = multiples(2_112_000, scan_size)
+  extras = PointSet.of(marks.points().map(mark => mark + 251))
+  (thin, striped) = (multiples(64, scan_size), stripes(200, 300, scan_size))
+
+  check_changed(edit kept, "thin or extras", 1_562_548, () => thin.union(extras))
+  check_changed(edit kept, "extras or thin", 1_562_548, () => extras.union(thin))
+  check_changed(edit kept, "thin xor extras", 1_562_548, () => thin.symmetric_difference(extras))
+  check_changed(edit kept, "thin, with extras added", 1_562_548, () => one_by_one(thin, extras))
+  check_unchanged(edit kept, "thin or marks", thin, () => thin.union(marks))
+  check_unchanged(edit kept, "thin minus extras", thin, () => thin.difference(extras))
+
+  check_changed(edit kept, "striped or extras", 66_666_748, () => striped.union(extras))
+  check_changed(edit kept, "striped minus marks", 66_666_652, () => striped.difference(marks))
+  check_changed(edit kept, "striped, with extras added", 66_666_748, () => {
+    one_by_one(striped, extras)
+  })
+
+  check_unchanged(edit kept, "striped or marks", striped, () => striped.union(marks))
+  if (marks.size, thin.size, striped.size) != (48, 1_562_500, 66_666_700) {
+    panic("the sources are wrong")
+  }
+
+  // These would otherwise be freed at their last use, and hide what's allocated after it.
+  kept.append([marks, extras, thin, striped])
+  Console.print("{kept.sum(set => set.size)} points were held in all")
+}
