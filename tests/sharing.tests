@@ -106,6 +106,79 @@ test "a result shares a bitmap just when the operation left it as it was, on eit
   }
 }
 
+// README.md's limit for the contents of a chunk that may be copied.
+const tiny_bytes = 32
+
+fn in_chunk(set: PointSet, index: Int) -> PointSet {
+  set.intersection(PointSet.of_range(index * chunk_size, (index + 1) * chunk_size))
+}
+
+// The bytes that a lone chunk's contents take in their smallest form, without the file's headers.
+fn content_bytes(chunk: PointSet) -> Int {
+  if chunk.is_empty() { 0 } else { chunk.saved_size() - 18 }
+}
+
+fn bytes_to_remove(take set: PointSet, point: u32) -> Int {
+  sim.bytes_allocated(() => { set.remove(point) })
+}
+
+// Removing a point copies its chunk if that's shared, so it takes more than in a set that's new.
+fn expect_unchanged_chunks_shared(sources: [PointSet], make: fn() -> PointSet) {
+  outcome = PointSet.load(make().save()) catch e { panic("{e}") }
+  for index in 0..3 {
+    chunk = in_chunk(outcome, index)
+    if content_bytes(chunk) <= tiny_bytes { continue }
+    if not sources.any(source => in_chunk(source, index) == chunk) { continue }
+    point = chunk.points().first() else panic("no point")
+    alone = bytes_to_remove(PointSet.of(outcome.points().list()), point)
+    expect bytes_to_remove(make(), point) >= alone + content_bytes(chunk)
+  }
+}
+
+// How the second set is made from the first and another, so that many chunks come out unchanged.
+type Relation = unrelated | inside | outside | around
+
+test "a result shares each chunk that it left as it was, in any form and from either side" (
+  one: Layer,
+  another: Layer,
+  relation: Relation,
+) {
+  (a, b) = (one.plain(), another.plain())
+  related = match relation {
+    :unrelated => b
+    :inside => b.intersection(a)
+    :outside => b.difference(a)
+    :around => b.union(a)
+  }
+
+  sources = [PointSet.of(a.points()), PointSet.of(related.points())]
+  for operation in Operation.all {
+    for left in 0..2 {
+      expect_unchanged_chunks_shared(sources, () => {
+        operation.of_sets(sources[left], sources[1 - left])
+      })
+    }
+  }
+}
+
+test "an edit of a copy doesn't pay for the page's other chunks, in any form" (layer: Layer) {
+  original = PointSet.of(layer.plain().points() + [u32(limit)])
+  dots = PointSet.of(List.filled_by(4, index => u32(index * chunk_size)))
+  expect bytes_to_edit(original, (edit set) => { set.add(limit + 2) })
+    <= bytes_to_edit(dots, (edit set) => { set.add(limit + 2) }) + 3 * tiny_bytes
+}
+
+test "a list is shared as soon as edits have made it more than tiny" {
+  (count, size) = each((tiny_bytes / 2 + 1, 1), (tiny_bytes / 4 + 1, 5))
+  var set = PointSet.of([chunk_size])
+  for i in 0..count { set.add_range(10 * i, 10 * i + size) }
+  expect_unchanged_chunks_shared([set], () => {
+    var edited = copy set
+    edited.add(chunk_size + 2)
+    edited
+  })
+}
+
 type Direction = narrow | widen
 
 fn Direction.carry(self, layer: PointSet, part: PointSet) -> PointSet {
