@@ -8,7 +8,7 @@
 5. A sparse or unbroken selection takes little memory, however I arrived at it.
 6. Hundreds of operations on layers of a hundred million points take seconds at most.
 7. I can add the package to a new program, and README.md's examples run as shown.
-8. A result that I keep costs me no second copy of a bitmap that the operation left as it was, whichever side it came from.
+8. A step that I keep for undo costs me about what it changed, and never the whole layer again. A result of the four operations, or an edited copy, pays for bookkeeping and for the chunks that changed. It has no second copy of a chunk that was left as it was, whatever its form and whichever side it came from, unless its contents take at most 32 bytes.
 9. From any bound, `points` gives just the points that are at least that bound, once each and in rising order. From `point_limit`, that's none.
 10. Narrowing, widening and the point of a rank give me the answers that plain bitmaps would.
 11. If I narrow a layer and widen it again, I get back just its points that the part has. If I widen a layer and it isn't refused, narrowing it again gives me back that layer.

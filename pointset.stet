@@ -502,7 +502,7 @@ fn ChunkWalk.unpack_next_chunk(edit self) -> ignorable Bool {
       chunk = entry.page.get(slot) else continue
       @end = 0
       var offsets = @offsets.take()
-      chunk.form.write_offsets(chunk.tally.points, edit offsets)
+      chunk.form().write_offsets(chunk.tally.points, edit offsets)
       @offsets = offsets
       @end = chunk.tally.points
       (@slot, @base, @at) = (slot + 1, u32(Int(entry.key) * page_size + slot * chunk_size), 0)

@@ -6,7 +6,7 @@ import ./plain/bitmap as plain_bitmap { PlainBitmap }
 import ./tests/layers { Layer, Texture, limit }
 
 fn PointSet.kinds(self) -> List<Str> {
-  @pages.flat_map(entry => entry.page.chunks.map(chunk => chunk.form.kind().name))
+  @pages.flat_map(entry => entry.page.chunks.map(chunk => chunk.form().kind().name))
 }
 
 // Comparing with a set that's built afresh also checks each chunk's form and tally. Every set that

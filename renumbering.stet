@@ -110,7 +110,7 @@ fn Renumbering.carried_chunk(self, base: Size, whole: Chunk) -> Chunk? {
 
   prove has_part(@goal(), bitmap.bits_of(words), base)
 
-  // A chunk that comes out as it went in shares its bitmap, even if it has moved.
+  // A chunk that comes out as it went in shares its memory, even if it has moved.
   chunk = try Chunk.of(Form.of_words(words))
   if @layer.chunk_at(start / chunk_size) is some(original) and original == chunk { return original }
   chunk
@@ -170,7 +170,7 @@ fn narrowed_words(
     prove points.bits() == layer.bits()[from..from + chunk_size]
     prove mask.bits() == part.bits()[from..from + chunk_size]
     place = part.rank(index * chunk_size) - base
-    packing.narrow(edit words, place, points.form.to_words(), mask.form.to_words())
+    packing.narrow(edit words, place, points.form().to_words(), mask.form().to_words())
   }
 
   words
@@ -185,7 +185,7 @@ fn widened_words(layer: PointSet, part: Chunk, start: Bound, end: Bound) -> Box<
 
   claim every k in 0..chunk_size { part.bits()[k] or not bitmap.bits_of(result)[k] }
 
-  mask = part.form.to_words()
+  mask = part.form().to_words()
   var words = bitmap.empty()
   for index in start / chunk_size..end.ceil_div(chunk_size) {
     invariant every k in 0..chunk_size {
@@ -195,7 +195,7 @@ fn widened_words(layer: PointSet, part: Chunk, start: Bound, end: Bound) -> Box<
     }
 
     points = layer.chunk_at(index) else continue
-    packing.widen(edit words, start - index * chunk_size, points.form.to_words(), mask)
+    packing.widen(edit words, start - index * chunk_size, points.form().to_words(), mask)
   }
 
   words

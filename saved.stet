@@ -249,10 +249,10 @@ inline fn write_chunk(key: u16, chunk: Chunk, edit out: [u8]) {
   out.store_le16(0, key)
   out[2] = code_of(kind)
   out.store_le16(3, u16(kind.bytes_for(chunk.tally) / item_size(kind)))
-  if kind == chunk.form.kind() {
-    write_items(chunk.form, edit out[chunk_header_size..])
+  if kind == chunk.form().kind() {
+    write_items(chunk.form(), edit out[chunk_header_size..])
   } else {
-    write_items(chunk.form.converted(kind), edit out[chunk_header_size..])
+    write_items(chunk.form().converted(kind), edit out[chunk_header_size..])
   }
 
   proof {

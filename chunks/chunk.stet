@@ -14,13 +14,44 @@ import ./runs
 // Writing out a longer run's offsets in an array costs more than making a new chunk does.
 const long_run = 1024
 
+// A list of up to this many bytes is copied along with its page. Sharing it would take more memory
+// than the copy does.
+const tiny_bytes = 32
+
+// Copying a page copies whatever its chunks own, so any other list is shared. A bitmap needn't be,
+// since its form shares it already.
+type Holder = owned(Form) | shared(Frozen<Form>)
+
+fn is_shared(tally: Tally) -> Bool {
+  kind = working_kind(tally)
+  kind is not :bitmap and kind.bytes_for(tally) > tiny_bytes
+}
+
+inline fn Holder.of(take form: Form, tally: Tally) -> Holder {
+  claim result.form() == old form and (result is :shared(_)) == is_shared(tally)
+
+  if is_shared(tally) { :shared(Frozen.of(form)) } else { :owned(form) }
+}
+
+inline fn Holder.form(self) -> read Form {
+  match self {
+    :owned(form) => form
+    :shared(form) => form.value
+  }
+}
+
 // A chunk's form depends only on its points, so two chunks with the same points are equal part by
 // part.
-pub type Chunk { pub readonly tally: Tally, pub readonly form: Form }
-  claim @form.is_sound() and @tally.counts(@form.bits())
-  claim @form.kind() == working_kind(@tally)
+pub type Chunk { pub readonly tally: Tally, holder: Holder }
+  claim @holder.form().is_sound() and @tally.counts(@holder.form().bits())
+  claim @holder.form().kind() == working_kind(@tally)
+  claim (@holder is :shared(_)) == is_shared(@tally)
 
-pub spec fn Chunk.bits(self) -> [Bool] { @form.bits() }
+Chunk is Equal
+
+pub inline fn Chunk.form(self) -> read Form { @holder.form() }
+
+pub spec fn Chunk.bits(self) -> [Bool] { @form().bits() }
 
 pub spec fn no_bits() -> [Bool] { of_range(0, 0, chunk_size) }
 
@@ -37,7 +68,7 @@ pub proof fn same_bits_same_chunk(a: Chunk, b: Chunk) {
   require a.bits() == b.bits()
   claim a == b
 
-  same_bits_same_form(a.form, b.form)
+  same_bits_same_form(a.form(), b.form())
 }
 
 // Takes a form of any kind. Returns none if it has no points.
@@ -48,13 +79,13 @@ pub fn Chunk.of(take form: Form) -> Chunk? {
   tally = form.tally()
   proof empty_or_full(form.bits())
   if tally.points == 0 { return none }
-  Chunk { tally, form: working_form(form, tally) }
+  Chunk.of_counted(form, tally)
 }
 
 pub fn Chunk.empty() -> Chunk {
   claim result.bits() == no_bits() and result.tally.points == 0
 
-  Chunk { tally: Tally { points: 0, runs: 0 }, form: :array([]) }
+  Chunk { tally: Tally { points: 0, runs: 0 }, holder: :owned(:array([])) }
 }
 
 pub fn Chunk.of_run(run: Run) -> Chunk {
@@ -62,8 +93,7 @@ pub fn Chunk.of_run(run: Run) -> Chunk {
 
   proof runs.has_its_tally([run])
 
-  tally = Tally { points: run.size(), runs: 1 }
-  Chunk { tally, form: working_form(:runs([run]), tally) }
+  Chunk.of_counted(:runs([run]), Tally { points: run.size(), runs: 1 })
 }
 
 pub fn Chunk.full() -> Chunk { Chunk.of_run(Run.between(0, chunk_size)) }
@@ -78,19 +108,32 @@ pub fn Chunk.edit_run(edit self, operation: Operation, run: Run) {
     return
   }
 
-  if run.size() > long_run and @form is :array(_) {
+  if run.size() > long_run and @form() is :array(_) {
     self = @combine(operation, Chunk.of_run(run)) else Chunk.empty()
     return
   }
 
-  bytes_before = @form.kind().bytes_for(@tally)
-  @form.edit_run(edit @tally, operation, run)
-  kind = working_kind(@tally)
-  if kind != @form.kind() {
-    @form = @form.converted(kind)
-    @form.release_spare_room()
-  } else if has_shrunk(bytes_before, kind.bytes_for(@tally)) {
-    @form.release_spare_room()
+  match edit @holder {
+    :owned(form) => edit_form(edit form, edit @tally, operation, run)
+    :shared(frozen) => frozen.edit_value(form => edit_form(edit form, edit @tally, operation, run))
+  }
+
+  if (@holder is :shared(_)) != is_shared(@tally) { @holder = Holder.of(@holder.form(), @tally) }
+}
+
+fn edit_form(edit form: Form, edit tally: Tally, operation: Operation, run: Run) {
+  proved require operation.keeps_left_only and form.is_sound() and tally.counts(form.bits())
+  claim form.holds(operation.applied((old form).bits(), run.bits())) and tally.counts(form.bits())
+  claim form.kind() == working_kind(tally)
+
+  bytes_before = form.kind().bytes_for(tally)
+  form.edit_run(edit tally, operation, run)
+  kind = working_kind(tally)
+  if kind != form.kind() {
+    form = form.converted(kind)
+    form.release_spare_room()
+  } else if has_shrunk(bytes_before, kind.bytes_for(tally)) {
+    form.release_spare_room()
   }
 }
 
@@ -121,17 +164,15 @@ pub fn Chunk.combine(self, operation: Operation, right: Chunk) -> Chunk? {
     :union | :intersection if self == right => self
     :difference | :symmetric_difference if self == right => none
     else => {
-      form = pairing.combine(operation, @form, right.form)
-      if form is :bitmap(bits) and @same_side(operation, right, bits.tally.points) is some(side) {
-        return side
-      }
-
-      Chunk.of(form)
+      form = pairing.combine(operation, @form(), right.form())
+      tally = form.tally()
+      if tally.points == 0 { return none }
+      @same_side(operation, right, tally.points) else Chunk.of_counted(form, tally)
     }
   }
 }
 
-// Returns the side that a result with this many points must equal, so that they can share a bitmap.
+// Returns the side that a result with this many points must equal, so that they can share memory.
 // If one set contains another and they're the same size, they're the same set.
 fn Chunk.same_side(self, operation: Operation, right: Chunk, points: Count) -> Chunk? {
   spec goal = operation.applied(@bits(), right.bits())
@@ -157,12 +198,12 @@ fn Chunk.same_side(self, operation: Operation, right: Chunk, points: Count) -> C
 
 fn Chunk.is_full(self) -> Bool { @tally.points == chunk_size }
 
-fn working_form(take form: Form, tally: Tally) -> Form {
-  proved require form.is_sound()
-  claim result.holds((old form).bits()) and result.kind() == working_kind(tally)
+inline fn Chunk.of_counted(take form: Form, tally: Tally) -> Chunk {
+  proved require form.is_sound() and tally.counts(form.bits())
+  claim result.bits() == (old form).bits() and result.tally == tally
 
   kind = working_kind(tally)
   var best = if form.kind() == kind { form } else { form.converted(kind) }
   best.release_spare_room()
-  best
+  Chunk { tally, holder: Holder.of(best, tally) }
 }

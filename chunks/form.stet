@@ -16,7 +16,7 @@ import ./unpack
 pub type Kind = array | bitmap | runs
 
 // Sets that have a bitmap in common share its memory, until one of them changes it. A list is
-// small enough to copy.
+// shared by its chunk.
 pub type Form = array(List<u16>) | bitmap(Frozen<Indexed>) | runs(List<Run>)
 
 pub spec fn Form.bits(self) -> [Bool] {

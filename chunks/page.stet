@@ -141,7 +141,7 @@ pub fn Page.position_of(self, slot: Slot) -> Size {
 pub inline fn Page.has(self, slot: Slot, offset: u16) -> Bool {
   claim result == @bits()[slot * chunk_size + offset]
 
-  @get(slot) is some(chunk) and chunk.form.has(offset)
+  @get(slot) is some(chunk) and chunk.form().has(offset)
 }
 
 pub inline fn Page.count_below(self, slot: Slot, offset: u16) -> Size {
@@ -152,7 +152,7 @@ pub inline fn Page.count_below(self, slot: Slot, offset: u16) -> Size {
     none_between(no_bits(), 0, offset)
   }
 
-  Int(@below[slot]) + if @get(slot) is some(chunk) { chunk.form.count_below(offset) } else { 0 }
+  Int(@below[slot]) + if @get(slot) is some(chunk) { chunk.form().count_below(offset) } else { 0 }
 }
 
 // Returns the place of the point that has this many of the page's points below it.
@@ -168,7 +168,7 @@ pub inline fn Page.place_of_rank(self, wanted: Size) -> Size {
   }
 
   chunk = @chunks[@position_of(slot)]
-  slot * chunk_size + chunk.form.offset_of_rank(wanted - @below[slot])
+  slot * chunk_size + chunk.form().offset_of_rank(wanted - @below[slot])
 }
 
 // Writes the first points from a place in the page on. `base` is the page's first number.
@@ -183,7 +183,7 @@ pub inline fn Page.write_batch(self, base: Size, start: Size, edit out: [u32], s
     place = masks.first_set_bit(slots) * chunk_size
     slots = masks.clear_first_set_bit(slots)
     offset = u16(max(start - place, 0))
-    count += chunk.form.write_batch(u32(base + place), offset, edit out[count..], set)
+    count += chunk.form().write_batch(u32(base + place), offset, edit out[count..], set)
     if count == out.size - batch_row { break }
   }
 

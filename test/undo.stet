@@ -5,13 +5,20 @@ import pointset { PointSet }
 import ../plain/scan { multiples, scan_size, stripes }
 import ./resident { check_memory, skip_without_proc }
 
-// What a step may take if it changed 48 chunks, and if it changed none.
-const changed_bytes = 600_000
+// What a step may take if it changed no chunk, or 48 of them. Each of the thin layer's becomes a
+// bitmap.
 const unchanged_bytes = 200_000
+const striped_bytes = 300_000
+const thin_bytes = 600_000
 
-fn check_changed(edit kept: List<PointSet>, what: Str, size: Int, make: fn() -> PointSet) {
+fn check_thin(edit kept: List<PointSet>, what: Str, make: fn() -> PointSet) {
+  if make().size != 1_562_548 { panic("{what} has the wrong size") }
+  check_memory(edit kept, what, thin_bytes, make)
+}
+
+fn check_striped(edit kept: List<PointSet>, what: Str, size: Int, make: fn() -> PointSet) {
   if make().size != size { panic("{what} has the wrong size") }
-  check_memory(edit kept, what, changed_bytes, make)
+  check_memory(edit kept, what, striped_bytes, make)
 }
 
 fn check_unchanged(edit kept: List<PointSet>, what: Str, layer: PointSet, make: fn() -> PointSet) {
@@ -34,16 +41,16 @@ fn main() {
   extras = PointSet.of(marks.points().map(mark => mark + 251))
   (thin, striped) = (multiples(64, scan_size), stripes(200, 300, scan_size))
 
-  check_changed(edit kept, "thin or extras", 1_562_548, () => thin.union(extras))
-  check_changed(edit kept, "extras or thin", 1_562_548, () => extras.union(thin))
-  check_changed(edit kept, "thin xor extras", 1_562_548, () => thin.symmetric_difference(extras))
-  check_changed(edit kept, "thin, with extras added", 1_562_548, () => one_by_one(thin, extras))
+  check_thin(edit kept, "thin or extras", () => thin.union(extras))
+  check_thin(edit kept, "extras or thin", () => extras.union(thin))
+  check_thin(edit kept, "thin xor extras", () => thin.symmetric_difference(extras))
+  check_thin(edit kept, "thin, with extras added", () => one_by_one(thin, extras))
   check_unchanged(edit kept, "thin or marks", thin, () => thin.union(marks))
   check_unchanged(edit kept, "thin minus extras", thin, () => thin.difference(extras))
 
-  check_changed(edit kept, "striped or extras", 66_666_748, () => striped.union(extras))
-  check_changed(edit kept, "striped minus marks", 66_666_652, () => striped.difference(marks))
-  check_changed(edit kept, "striped, with extras added", 66_666_748, () => {
+  check_striped(edit kept, "striped or extras", 66_666_748, () => striped.union(extras))
+  check_striped(edit kept, "striped minus marks", 66_666_652, () => striped.difference(marks))
+  check_striped(edit kept, "striped, with extras added", 66_666_748, () => {
     one_by_one(striped, extras)
   })
 
