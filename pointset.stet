@@ -364,8 +364,8 @@ pub Points is Iterator {
 
     // With the usual case first and on its own, a caller's loop is twice as fast.
     if @chunks.at < @chunks.end { return @chunks.next_unpacked() }
-    if @at < @end { return @next_in_batch() }
-    @unpack_and_next()
+    if @at == @end and not @unpack_more() { return none }
+    if @at < @end { @next_in_batch() } else { @chunks.next_unpacked() }
   }
 }
 
@@ -377,25 +377,23 @@ inline fn Points.next_in_batch(edit self) -> u32 {
   @batch[@at - 1]
 }
 
-// Being `simd` also keeps this out of a caller's loop, where it would take up registers.
-simd fn Points.unpack_and_next(edit self) -> u32? {
+// Returns false if there are no more points. Being `simd` also keeps it out of a caller's loop,
+// where it would take up registers.
+simd fn Points.unpack_more(edit self) -> Bool {
   proved require @at == @end and @chunks.at == @chunks.end
-  claim match result {
-    some(point) => (old self).remaining() == [Int(point)] + @remaining()
-    none => (old self).remaining().size == 0 and @remaining().size == 0
-  }
+  claim @remaining() == (old self).remaining()
+  claim if result { @at < @end or @chunks.at < @chunks.end } else { @remaining().size == 0 }
 
   if u32.of(@start) is some(start) {
     if @listed < long_walk {
       @list_batch(start)
-      return if @end > 0 { @next_in_batch() } else { none }
+      return @end > 0
     }
 
     (@chunks, @start) = (@set.chunks_from(start), point_limit)
   }
 
-  if @chunks.at == @chunks.end and not @chunks.unpack_next_chunk() { return none }
-  @chunks.next_unpacked()
+  @chunks.at < @chunks.end or @chunks.unpack_next_chunk()
 }
 
 inline fn Points.list_batch(edit self, start: u32) {

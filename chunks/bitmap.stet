@@ -141,11 +141,14 @@ pub simd fn to_runs(words: Words, run_count: Count) -> List<Run> {
   list
 }
 
-// Makes `words` the result of the operation, with itself on the left.
-pub simd fn apply(edit words: Words, operation: Operation, right: Words) {
-  claim bits_of(words) == operation.applied(bits_of(old words), bits_of(right))
+// Reading both sides at once is faster than editing a copy of one, since their waits overlap.
+pub simd fn combine(operation: Operation, left: Words, right: Words) -> Box<Words> {
+  claim bits_of(result) == operation.applied(bits_of(left), bits_of(right))
 
-  for at in 0..word_count { words[at] = combine_words(operation, words[at], right[at]) }
+  var words = empty()
+  for at in 0..word_count { words[at] = combine_words(operation, left[at], right[at]) }
+
+  words
 }
 
 // Makes `words` the result of an operation that leaves alone whatever isn't on its right.

@@ -4,8 +4,8 @@ test "a bitmap combines with each form as plain sets do" (a: Stretches, b: Stret
   (left, right) = (offsets_of(a), offsets_of(b))
   for operation in Operation.all {
     expected = plain_words(plain_combine(operation, left, right))
-    var by_words = plain_words(left), by_runs = plain_words(left), by_offsets = plain_words(left)
-    apply(edit by_words, operation, plain_words(right))
+    by_words = combine(operation, plain_words(left), plain_words(right)).value
+    var by_runs = plain_words(left), by_offsets = plain_words(left)
     apply_runs(edit by_runs, operation, plain_runs(right))
     expect by_words == expected and by_runs == expected
 

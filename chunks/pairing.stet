@@ -36,7 +36,7 @@ pub fn combine(operation: Operation, left: Form, right: Form) -> Form {
     (:array(a), :bitmap(b)) => array_with_bitmap(operation, a, b.words)
     (:array(a), :runs(b)) => array_with_runs(operation, a, b)
     (:bitmap(a), :array(b)) => bitmap_with_array(operation, a.words, b)
-    (:bitmap(a), :bitmap(b)) => bitmap_with_bitmap(operation, a.words, b.words)
+    (:bitmap(a), :bitmap(b)) => Form.of_words(bitmap.combine(operation, a.words, b.words))
     (:bitmap(a), :runs(b)) => bitmap_with_runs(operation, a.words, b)
     (:runs(a), :array(b)) => runs_with_array(operation, a, b)
     (:runs(a), :bitmap(b)) => runs_with_bitmap(operation, a, b.words)
@@ -91,13 +91,6 @@ fn with_offsets(operation: Operation, take words: Box<Words>, right: [u16]) -> F
 
   bitmap.apply_offsets(edit words, operation, right)
   Form.of_words(words)
-}
-
-fn bitmap_with_bitmap(operation: Operation, take left: Box<Words>, right: Words) -> Form {
-  claim result.holds(operation.applied(bitmap.bits_of(old left), bitmap.bits_of(right)))
-
-  bitmap.apply(edit left, operation, right)
-  Form.of_words(left)
 }
 
 fn bitmap_with_runs(operation: Operation, take left: Box<Words>, right: [Run]) -> Form {
