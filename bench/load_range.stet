@@ -3,12 +3,21 @@
 //   save FOLDER                     saves some layers there
 //   memory FILE START END ALLOWED   measures the peak of one call, in bytes
 //   time FILE START END             times the call beside `load`
+//   narrow                          does so for layers that span less than the scan
 
 import io
 import pointset { Bound, Malformed, PointSet, point_limit }
 import ../chunks/offsets { chunk_size }
-import ../plain/scan { Layer, multiples, scan_size }
+import ../plain/scan { Layer, multiples, scan_size, stripes }
 import ../test/resident { peak_bytes, resident_bytes }
+
+// Where a station and its layer take about as long, a tenth more counts as timing noise.
+table Limit | percent: Int | tries: Int | most_tries: Int {
+  strict    | 100          | 20         | 500
+  close     | 110          | 500        | 5000
+}
+
+fn Limit.allows(self, range: Duration, whole: Duration) -> Bool { range * 100 <= whole * @percent }
 
 fn save_layers(folder: Path) {
   for layer in Layer.all {
@@ -38,18 +47,42 @@ fn time(edit total: Int, load: fn() -> PointSet fails Malformed) -> Duration {
   taken
 }
 
-// Compares the best of twenty times each. If the range's is longer, it keeps trying for a while, so
-// that a busy machine isn't mistaken for slow code.
-fn check_time(bytes: [u8], start: Bound, end: Bound) {
+// Compares the best times. If the range's is too long, it keeps trying for a while, so that a busy
+// machine isn't mistaken for slow code.
+fn check_time(bytes: [u8], start: Bound, end: Bound, limit: Limit) {
   var whole = 1h, range = 1h, total = 0
-  for tries in 1..=500 {
+  for tries in 1..=limit.most_tries {
     whole = min(whole, time(edit total, () => PointSet.load(bytes)))
     range = min(range, time(edit total, () => PointSet.load_range(bytes, start, end)))
-    if tries >= 20 and range <= whole { break }
+    if tries >= limit.tries and limit.allows(range, whole) { break }
   }
 
   Console.print("{range} for the range and {whole} for the whole, with {total} points in all")
-  if range > whole { panic("the range takes longer than the whole layer") }
+  if not limit.allows(range, whole) { panic("the range takes longer than the whole layer") }
+}
+
+// `expected` has the station's size, and its first and last points.
+fn check_station(bytes: [u8], start: Bound, end: Bound, expected: (Int, u32, u32)) {
+  station = PointSet.load_range(bytes, start, end)
+  (size, first, last) = expected
+  if station.size != size
+      or station.point_of_rank(0) != first
+      or station.point_of_rank(size - 1) != last {
+    panic("the station has the wrong points")
+  }
+
+  check_time(bytes, start, end, :close)
+}
+
+fn check_narrow_layers() {
+  (striped, dense) = (stripes(30, 60, 10_000_000), multiples(17, 10_000_000))
+  if (striped.size, striped.saved_size(), dense.size, dense.saved_size())
+      != (5_000_010, 667_730, 588_236, 1_177_250) {
+    panic("the layers are wrong")
+  }
+
+  check_station(striped.save(), 2_000_000, 6_000_000, (1_999_990, 2_000_000, 5_999_969))
+  check_station(dense.save(), 3_000_000, 7_000_000, (235_294, 3_000_007, 6_999_988))
 }
 
 fn number(argument: Setting) -> Int { argument.to_int() else panic("{argument} isn't a number") }
@@ -60,7 +93,8 @@ fn main() {
     ["memory", file, start, end, allowed] => {
       check_peak(io.read("{file}"), number(start), number(end), number(allowed))
     }
-    ["time", file, start, end] => check_time(io.read("{file}"), number(start), number(end))
+    ["time", file, start, end] => check_time(io.read("{file}"), number(start), number(end), :strict)
+    ["narrow"] => check_narrow_layers()
     else => panic("unknown arguments")
   }
 }

@@ -36,3 +36,5 @@ for name in dense noise scan_lines; do
   printf '%s: ' "$name"
   "$work/bench" time "$work/layers/$name" 20000000 25000000
 done
+
+"$work/bench" narrow
