@@ -3,7 +3,8 @@
 //   save FOLDER                     saves some layers there
 //   memory FILE START END ALLOWED   measures the peak of one call, in bytes
 //   time FILE START END             times the call beside `load`
-//   narrow                          does so for layers that span less than the scan
+//   narrow                          does so for two layers that span a tenth of the scan
+//   widths                          and for layers of many textures and widths
 
 import io
 import pointset { Bound, Malformed, PointSet, point_limit }
@@ -39,11 +40,12 @@ fn check_peak(bytes: [u8], start: Bound, end: Bound, allowed: Int) {
   if peak > allowed { panic("the call takes more than {allowed} bytes") }
 }
 
-fn time(edit total: Int, load: fn() -> PointSet fails Malformed) -> Duration {
+// The clock counts microseconds, so a small file is loaded several times over.
+fn time(edit total: Int, bytes: [u8], load: fn() -> PointSet fails Malformed) -> Duration {
   start = Clock.monotonic()
-  set = load()
+  sets = List.filled_by((200_000 / bytes.size).clamp(1, 100), _ => load())
   taken = Clock.monotonic() - start
-  total += set.size
+  total += sets.sum(set => set.size)
   taken
 }
 
@@ -52,9 +54,11 @@ fn time(edit total: Int, load: fn() -> PointSet fails Malformed) -> Duration {
 fn check_time(bytes: [u8], start: Bound, end: Bound, limit: Limit) {
   var whole = 1h, range = 1h, total = 0
   for tries in 1..=limit.most_tries {
-    whole = min(whole, time(edit total, () => PointSet.load(bytes)))
-    range = min(range, time(edit total, () => PointSet.load_range(bytes, start, end)))
-    if tries >= limit.tries and limit.allows(range, whole) { break }
+    // One lucky time for the whole would otherwise spoil all of the later tries.
+    if tries % 500 == 1 { (whole, range) = (1h, 1h) }
+    whole = min(whole, time(edit total, bytes, () => PointSet.load(bytes)))
+    range = min(range, time(edit total, bytes, () => PointSet.load_range(bytes, start, end)))
+    if tries % limit.tries == 0 and limit.allows(range, whole) { break }
   }
 
   Console.print("{range} for the range and {whole} for the whole, with {total} points in all")
@@ -85,6 +89,30 @@ fn check_narrow_layers() {
   check_station(dense.save(), 3_000_000, 7_000_000, (235_294, 3_000_007, 6_999_988))
 }
 
+// The widths are on each side of those at which loading is shared among the cores.
+fn check_every_width(name: Str, layer: PointSet) {
+  for width in [2_000_000, 4_000_000, 4_300_000, 6_000_000, 10_000_000, 13_000_000, 25_000_000] {
+    bytes = layer.intersection(PointSet.of_range(0, width)).save()
+    for (start, end) in [(width * 3 / 10, width * 7 / 10), (width / 10, width / 5)] {
+      Console.print("{name} below {width}, from {start} to {end}:")
+      check_time(bytes, start, end, :close)
+    }
+  }
+}
+
+fn check_every_texture() {
+  for layer in [Layer.stalactites, :scatter, :thick_spray, :noise, :floor, :scan_lines] {
+    check_every_width(layer.name, PointSet.of(layer.plain(1).points()))
+  }
+
+  check_every_width("the scan", PointSet.of_range(0, scan_size))
+  for (width, period) in [(200, 300), (128, 257)] {
+    striped = stripes(width, period, scan_size)
+    check_every_width("{width} of every {period}", striped)
+    check_time(striped.save(), 20_000_000, 24_000_000, :close)
+  }
+}
+
 fn number(argument: Setting) -> Int { argument.to_int() else panic("{argument} isn't a number") }
 
 fn main() {
@@ -95,6 +123,7 @@ fn main() {
     }
     ["time", file, start, end] => check_time(io.read("{file}"), number(start), number(end), :strict)
     ["narrow"] => check_narrow_layers()
+    ["widths"] => check_every_texture()
     else => panic("unknown arguments")
   }
 }

@@ -38,3 +38,4 @@ for name in dense noise scan_lines; do
 done
 
 "$work/bench" narrow
+"$work/bench" widths
