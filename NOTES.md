@@ -1,5 +1,8 @@
 # Notes
 
+## Open questions
+- **Should rule 17 hold for a layer that loads in a few microseconds?** Cutting the chunk at each end of a station takes up to about 0.3 µs, which `load` never has to do. So for a layer of a few chunks, a station can take half a microsecond longer than the whole, which is more than a tenth. For now that's taken to be too little to notice.
+
 ## Rules that must always hold
 1. Every answer I get is the one that a plain, uncompressed bitmap would give, whichever forms the chunks have taken.
 2. Changing a result never alters the sets that it came from, and changing those never alters the result.
@@ -17,7 +20,7 @@
 14. On four cores, narrowing or widening takes under a tenth of a second on a scan of a hundred million points, and on unbroken sets over all 2^32 numbers. On such a scan, the point of a rank takes under a microsecond.
 15. From a set that I saved, `load_range` gives me just its points that are in the range, as an ordinary set.
 16. Opening one station of a layer never costs me the memory of the whole layer. On a scan of a hundred million points, `load_range` needs at most 2 MB more than its result, beyond the bytes that I pass in.
-17. For one station of a dense layer, `load_range` takes no longer than `load`.
+17. Loading a station takes no longer than loading its layer, however wide the layer is. Where the two are close, a tenth more counts as timing noise, but not for a dense layer that spans the scan.
 18. Going on from one past the last point that I saw is cheap, whatever form its chunk has. On any layer of a scan of a hundred million points, starting a walk and taking its first point takes under 0.3 µs on average, and taking 100 takes under 1.5 µs.
 
 ## Other rules

@@ -289,7 +289,7 @@ pub fn PointSet.load(bytes: [u8]) -> PointSet fails Malformed {
   claim succeeds == is_well_formed(bytes)
   claim if succeeds { result.bits() == bits_saved_in(bytes) }
 
-  of_pages(saved.decode(bytes, saved.all_keys))
+  of_pages(saved.decode(bytes, saved.all_numbers))
 }
 
 // Reads just the saved points from `start` up to `end`, without building the rest of the set. It
@@ -305,12 +305,7 @@ pub fn PointSet.load_range(bytes: [u8], start: Bound, end: Bound) -> PointSet fa
     }
   }
 
-  // Only whole chunks can be read, so the first and the last are trimmed.
-  keys = saved.KeyRange { start: start / chunk_size, end: end.ceil_div(chunk_size) }
-  var set = of_pages(saved.decode(bytes, keys))
-  set.remove_range(keys.start * chunk_size, start)
-  set.remove_range(end, keys.end * chunk_size)
-  set
+  of_pages(saved.decode(bytes, saved.Range { start, end }))
 }
 
 // The number of bytes that `save` would return.

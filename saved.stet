@@ -23,7 +23,7 @@ import crc
 import cursor
 import ./chunks/array
 import ./chunks/bitmap { Words, word_count }
-import ./chunks/chunk { Chunk }
+import ./chunks/chunk { Chunk, bits_in }
 import ./chunks/form { Form, Kind, smallest_kind }
 import ./chunks/offsets { Run, chunk_size }
 import ./chunks/page { Page, chunk_in, page_size, slot_count, slot_has_points, slot_is_part }
@@ -46,9 +46,9 @@ const chunk_header_size = 5
 const checksum_size = 4
 const most_chunk_bytes = chunk_header_size + 8 * word_count
 
-// Chunks that aren't wanted are checked this many at a time. That's enough to share among the
-// cores, and keeps a large file from taking more memory than a small one.
-const skipped_batch = 256
+// Chunks are read about this many at a time. That's enough to share among the cores, and keeps a
+// large file from taking more memory than a small one.
+const batch_chunks = 2048
 
 // `bad_chunk` has the position of the chunk's first byte.
 pub type Malformed =
@@ -119,25 +119,26 @@ pub fn encode(entries: [Entry]) -> List<u8> {
   out
 }
 
-// The chunks whose keys are from `start` up to `end`.
-pub data KeyRange { start: Size, end: Size }
+// The point numbers from `start` up to `end`.
+pub data Range { start: Size, end: Size }
 
-pub const all_keys = KeyRange { start: 0, end: number_count / chunk_size }
+pub const all_numbers = Range { start: 0, end: number_count }
 
-pub fn KeyRange.has(self, key: Size) -> Bool { @start <= key < @end }
+pub spec fn Range.has(self, at: Int) -> Bool { @start <= at < @end }
 
-// Builds just the chunks that are wanted, but checks every one.
-pub fn decode(bytes: [u8], wanted: KeyRange) -> List<Entry> fails Malformed {
+// Builds just the points that are wanted, but checks every chunk. The range makes no difference to
+// how the work is shared among the cores, so no core has more to do than for the whole file.
+pub fn decode(bytes: [u8], wanted: Range) -> List<Entry> fails Malformed {
   claim succeeds == is_well_formed(bytes)
   claim if succeeds {
     pages.are_sound(result) and every at in 0..number_count {
-      pages.bits_of(result)[at] == (wanted.has(at / chunk_size) and bits_saved_in(bytes)[at])
+      pages.bits_of(result)[at] == (wanted.has(at) and bits_saved_in(bytes)[at])
     }
   }
 
   if not bytes.starts_with(magic) { fail :not_a_set }
-  var frames = List<Frame>(), skipped = List<Frame>(), problem: Malformed? = none
-  read_frames(bytes, wanted, edit frames, edit skipped) catch e {
+  var entries = List<Entry>(), frames = List<Frame>(), problem: Malformed? = none
+  read_frames(bytes, wanted, edit entries, edit frames) catch e {
     problem = match e {
       Malformed(malformed) => malformed
       cursor.Error(_) => Malformed.truncated
@@ -145,10 +146,7 @@ pub fn decode(bytes: [u8], wanted: KeyRange) -> List<Entry> fails Malformed {
   }
 
   // The first thing that's wrong is the one to report, and that may be inside an earlier chunk.
-  earlier = skipped.partition_point(frame => frame.key < wanted.start)
-  check_frames(skipped[..earlier])
-  entries = read_pages(frames)
-  check_frames(skipped[earlier..])
+  entries.append(read_pages(frames, wanted))
   if problem is some(malformed) { fail malformed }
   entries
 }
@@ -325,15 +323,16 @@ inline fn packed(run: Run) -> u32 {
 // A saved chunk whose items haven't been looked at yet.
 type Frame { position: Size, key: u16, kind: Kind, items: [u8] }
 
-// Checks everything but the magic, and the items of the frames that it leaves in the two lists. The
-// lists grow as frames are found, so a false count can't make it reserve memory.
-fn read_frames(bytes: [u8], wanted: KeyRange, edit frames: List<Frame>, edit skipped: List<Frame>) {
+// Checks everything but the magic, and the items of the last batch, which it leaves in `frames`.
+// The lists grow as frames are found, so a false count can't make it reserve memory.
+fn read_frames(bytes: [u8], wanted: Range, edit entries: List<Entry>, edit frames: List<Frame>) {
   from bytes
 
-  proved require frames.size == 0 and skipped.size == 0 and bytes.starts_with(magic)
-  claim are_rising(frames) and are_even(skipped)
-  claim is_well_formed(bytes) == (succeeds and are_good(frames) and are_good(skipped))
-  claim if succeeds { has_wanted_points(frames, wanted, bytes, count_in(bytes)) }
+  proved require entries.size == 0 and frames.size == 0 and bytes.starts_with(magic)
+  claim are_rising(frames) and is_well_formed(bytes) == (succeeds and are_good(frames))
+  claim if succeeds {
+    has_wanted_points(entries, frames, wanted, bytes, count_in(bytes))
+  }
 
   var input = cursor.new(bytes)
   _ = input.bytes(magic.size)
@@ -342,21 +341,22 @@ fn read_frames(bytes: [u8], wanted: KeyRange, edit frames: List<Frame>, edit ski
   count = input.le32()
   var last_key: u16? = none
   for i in 0..count {
-    invariant every frame in frames { i > 0 and frame.key <= key_of(bytes, i - 1) }
+    invariant are_rising(frames) and (frames.size == 0) == (i == 0)
+    invariant i == 0 or frames[frames.size - 1].key == key_of(bytes, i - 1)
     invariant every k in 0..i { has_frame(bytes, k) }
-    invariant (every k in 0..i { has_good_items(bytes, k) })
-      == (are_good(frames) and are_good(skipped))
-
-    // The prover can do without this, but it says what the loop is collecting.
-    invariant has_wanted_points(frames, wanted, bytes, i)
+    invariant (every k in 0..i { has_good_items(bytes, k) }) == are_good(frames)
+    invariant has_wanted_points(entries, frames, wanted, bytes, i)
 
     frame = read_frame(edit input, last_key, proof_only((bytes, Int(i))))
     last_key = frame.key
-    if wanted.has(frame.key) { frames.push(frame) } else { skipped.push(frame) }
-    if skipped.size == skipped_batch {
-      check_frames(skipped)
-      skipped.clear()
+
+    // A batch has whole pages.
+    if frames.size >= batch_chunks and page_key(frame) != page_key(frames[frames.size - 1]) {
+      entries.append(read_pages(frames, wanted))
+      frames.clear()
     }
+
+    frames.push(frame)
   }
 
   checksum = crc.crc32(0, bytes[..input.position()])
@@ -404,15 +404,16 @@ inline fn read_frame(
   Frame { position, key, kind, items }
 }
 
-fn read_pages(frames: [Frame]) -> List<Entry> fails Malformed {
+fn read_pages(frames: [Frame], wanted: Range) -> List<Entry> fails Malformed {
   proved require are_rising(frames)
   claim succeeds == are_good(frames)
-  claim if succeeds { pages.holds(result, bits_of(frames)) }
+  claim if succeeds { pages.holds(result, wanted_bits(frames, wanted)) }
 
   groups = by_page(frames)
-  entries = read_groups(groups, frames.size)
-  proof pages_hold_frames(entries, groups, frames)
-  entries
+  results = read_groups(groups, frames.size, wanted)
+  spec keys = groups.map(page_of)
+  proof groups_hold_frames(results, groups, frames, wanted)
+  pages.without_gaps(results, proof_only(wanted_bits(frames, wanted)), proof_only(keys))
 }
 
 inline fn by_page(frames: [Frame]) -> List<[Frame]> {
@@ -425,82 +426,89 @@ inline fn by_page(frames: [Frame]) -> List<[Frame]> {
 
 fn page_key(frame: Frame) -> u16 { frame.key / slot_count }
 
-fn read_groups(groups: [[Frame]], chunks: Size) -> List<Entry> fails Malformed {
+fn read_groups(groups: [[Frame]], chunks: Size, wanted: Range) -> List<Entry?> fails Malformed {
   proved require every group in groups { is_one_page(group) }
   claim succeeds == every group in groups { are_good(group) }
   claim if succeeds {
-    result.size == groups.size and every i in 0..groups.size { is_page_with(result[i], groups[i]) }
+    result.size == groups.size
+      and every i in 0..groups.size { is_page_with(result[i], groups[i], wanted) }
   }
 
-  spread.results(groups.size, chunks, at => read_page(groups[at]))
+  spread.results(groups.size, chunks, at => read_page(groups[at], wanted))
 }
 
-fn read_page(frames: [Frame]) -> Entry fails Malformed {
+// Returns none if it has no points that are wanted.
+fn read_page(frames: [Frame], wanted: Range) -> Entry? fails Malformed {
   proved require is_one_page(frames)
   claim succeeds == are_good(frames)
-  claim if succeeds { is_page_with(result, frames) }
+  claim if succeeds { is_page_with(result, frames, wanted) }
 
   spec base = frames[0].key / slot_count * page_size
-  var page = Page.empty()
+  var page = Page.empty(room: frames.count(frame => wanted.overlaps(frame)))
   for i, frame in frames {
     invariant page.is_empty_from(if i == 0 { 0 } else { frames[i - 1].key % slot_count + 1 })
-    invariant (i == 0 or page.size > 0) and every k in 0..i { frames[k].is_good() }
+    invariant every k in 0..i { frames[k].is_good() }
     invariant every at in 0..page_size {
-      page.bits()[at] == any k in 0..i { frames[k].has(base + at) }
+      page.bits()[at] == (wanted.has(base + at) and any k in 0..i { frames[k].has(base + at) })
     }
 
-    push_frame(edit page, frame)
+    push_frame(edit page, frame, wanted)
   }
 
   page.release_spare_room()
-  Entry { key: frames[0].key / slot_count, page: Frozen.of(page) }
+  Entry.of(frames[0].key / slot_count, page)
 }
 
-inline fn push_frame(edit page: Page, frame: Frame) fails Malformed {
+inline fn push_frame(edit page: Page, frame: Frame, wanted: Range) fails Malformed {
   spec base = frame.key / slot_count * page_size
   proved require page.is_empty_from(frame.key % slot_count) and frame.items.size % 2 == 0
   claim succeeds == frame.is_good()
-  claim if succeeds {
-    page.is_empty_from(frame.key % slot_count + 1) and page.size > 0
-  }
-
+  claim if succeeds { page.is_empty_from(frame.key % slot_count + 1) }
   claim if succeeds {
     every at in 0..page_size {
-      page.bits()[at] == ((old page).bits()[at] or frame.has(base + at))
+      page.bits()[at] == ((old page).bits()[at] or (wanted.has(base + at) and frame.has(base + at)))
     }
   }
 
-  page.push(frame.key % slot_count, read_chunk(frame) else fail :bad_chunk(frame.position))
+  page.push(frame.key % slot_count, read_chunk(frame, wanted) else return)
 }
 
-// Returns none unless `encode` would write these items.
-fn read_chunk(frame: Frame) -> Chunk? {
+fn Range.overlaps(self, frame: Frame) -> Bool {
+  base = Int(frame.key) * chunk_size
+  max(@start, base) < min(@end, base + chunk_size)
+}
+
+// Fails unless `encode` would write these items. Returns none if it has no points that are wanted.
+fn read_chunk(frame: Frame, wanted: Range) -> Chunk? fails Malformed {
   spec bits = item_bits(frame.kind, frame.items)
   proved require frame.items.size % 2 == 0
-  claim (result is not none) == frame.is_good()
-  claim if result is some(chunk) { chunk.bits() == bits and chunk.tally.points > 0 }
+  claim succeeds == frame.is_good()
+  claim if succeeds and result is some(chunk) { chunk.tally.points > 0 }
+  claim if succeeds {
+    every at in 0..chunk_size {
+      bits_in(result)[at] == (wanted.has(frame.key * chunk_size + at) and bits[at])
+    }
+  }
 
   proof unfold are_good_items(frame.kind, frame.items)
-
-  chunk = try Chunk.of(try read_form(frame))
-  if smallest_kind(chunk.tally) == frame.kind { chunk } else { none }
-}
-
-// Refuses the same frames as `read_pages`, and keeps nothing.
-fn check_frames(frames: [Frame]) fails Malformed {
-  proved require are_even(frames)
-  claim succeeds == are_good(frames)
-
-  spread.each_chunk(frames.size, at => check_frame(frames[at]))
-}
-
-// This is faster than `read_chunk`, since it doesn't convert a long list to a bitmap.
-fn check_frame(frame: Frame) fails Malformed {
-  proved require frame.items.size % 2 == 0
-  claim succeeds == frame.is_good()
-
-  tally = read_form(frame)?.tally() else fail :bad_chunk(frame.position)
+  var form = read_form(frame) else fail :bad_chunk(frame.position)
+  var tally = form.tally()
   if tally.points == 0 or smallest_kind(tally) != frame.kind { fail :bad_chunk(frame.position) }
+  if not wanted.overlaps(frame) { return none }
+
+  // It's cut first, so that a long list's other points aren't converted to a bitmap.
+  base = Int(frame.key) * chunk_size
+  (start, end) = (wanted.start - base, wanted.end - base)
+  if end < chunk_size {
+    form.edit_run(edit tally, :difference, Run.between(end, chunk_size))
+  }
+
+  if start > 0 {
+    form.edit_run(edit tally, :difference, Run.between(0, start))
+  }
+
+  proof empty_or_full(form.bits())
+  if tally.points == 0 { none } else { Chunk.of_counted(form, tally) }
 }
 
 inline fn read_form(frame: Frame) -> Form? {

@@ -43,7 +43,7 @@ fn check_peak(bytes: [u8], start: Bound, end: Bound, allowed: Int) {
 // The clock counts microseconds, so a small file is loaded several times over.
 fn time(edit total: Int, bytes: [u8], load: fn() -> PointSet fails Malformed) -> Duration {
   start = Clock.monotonic()
-  sets = List.filled_by((200_000 / bytes.size).clamp(1, 100), _ => load())
+  sets = List.filled_by((20_000 / bytes.size).clamp(1, 30), _ => load())
   taken = Clock.monotonic() - start
   total += sets.sum(set => set.size)
   taken

@@ -198,7 +198,7 @@ fn Chunk.same_side(self, operation: Operation, right: Chunk, points: Count) -> C
 
 fn Chunk.is_full(self) -> Bool { @tally.points == chunk_size }
 
-inline fn Chunk.of_counted(take form: Form, tally: Tally) -> Chunk {
+pub inline fn Chunk.of_counted(take form: Form, tally: Tally) -> Chunk {
   proved require form.is_sound() and tally.counts(form.bits())
   claim result.bits() == (old form).bits() and result.tally == tally
 

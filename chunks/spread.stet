@@ -18,15 +18,6 @@ pub inline fn results<T: Owned, E>(
   }
 }
 
-// Runs a job for each of some chunks, and fails as the earliest one that fails does.
-pub inline fn each_chunk<E>(chunks: Size, job: pure fn(Int) fails E) fails E {
-  if chunks < chunks_worth_sharing {
-    for at in 0..chunks { job(at) }
-  } else {
-    parallel.each_index(chunks, at => job(at))
-  }
-}
-
 // Runs a job on each part of a list, from one of the bounds up to the next.
 pub inline fn parts(edit bytes: [u8], bounds: [Int], chunks: Int, job: pure fn(Int, edit [u8])) {
   require every k in 1..bounds.size { 0 <= bounds[k - 1] <= bounds[k] <= bytes.size }

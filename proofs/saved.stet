@@ -18,10 +18,6 @@ spec fn are_good(frames: [Frame]) -> Bool {
   every frame in frames { frame.is_good() }
 }
 
-spec fn are_even(frames: [Frame]) -> Bool {
-  every frame in frames { frame.items.size % 2 == 0 }
-}
-
 spec fn are_rising(frames: [Frame]) -> Bool {
   every j in 0..frames.size {
     frames[j].items.size % 2 == 0 and every i in 0..j { frames[i].key < frames[j].key }
@@ -41,12 +37,35 @@ spec fn is_reading(input: cursor.Cursor, bytes: [u8]) -> Bool {
   input.position() <= bytes.size and input.rest == bytes[input.position()..]
 }
 
-// Whether the frames have just the points that are wanted from the file's first few chunks.
-spec fn has_wanted_points(frames: [Frame], wanted: KeyRange, bytes: [u8], count: Int) -> Bool {
-  every at in 0..number_count {
-    bits_of(frames)[at]
-      == (wanted.has(at / chunk_size) and any i in 0..count { has_point(bytes, i, at) })
-  }
+spec fn wanted_bits(frames: [Frame], wanted: Range) -> [Bool] {
+  opaque
+
+  claim result.size == number_count
+  claim every at in 0..number_count { result[at] == (wanted.has(at) and bits_of(frames)[at]) }
+
+  range_list(0, number_count).map(at => wanted.has(at) and bits_of(frames)[at])
+}
+
+// Whether the pages that have been read, and the frames that come after them, have just the points
+// that are wanted from the file's first few chunks.
+spec fn has_wanted_points(
+  entries: [Entry],
+  frames: [Frame],
+  wanted: Range,
+  bytes: [u8],
+  count: Int,
+) -> Bool {
+  pages.are_sound(entries)
+    and (every entry in entries { frames.size > 0 and entry.key < page_of(frames) })
+    and every at in 0..number_count {
+      (pages.bits_of(entries)[at] or wanted_bits(frames, wanted)[at])
+        == (wanted.has(at) and any i in 0..count { has_point(bytes, i, at) })
+    }
+}
+
+// The key of the first frame's page.
+spec fn page_of(frames: [Frame]) -> Int {
+  if frames.size > 0 { frames[0].key / slot_count } else { 0 }
 }
 
 spec fn is_one_page(frames: [Frame]) -> Bool {
@@ -91,17 +110,21 @@ proof fn one_more_page(frames: [Frame], end: Int, rest: [[Frame]]) {
   claim are_pages_of([frames[..end]] + rest, frames)
 }
 
-spec fn is_page_with(entry: Entry, frames: [Frame]) -> Bool {
+spec fn is_page_with(entry: Entry?, frames: [Frame], wanted: Range) -> Bool {
   opaque
 
-  frames.size > 0
-    and entry.key == frames[0].key / slot_count
-    and entry.page.size > 0
-    and every at in 0..number_count { entry.has(at) == bits_of(frames)[at] }
+  pages.is_page_of(entry, wanted_bits(frames, wanted), page_of(frames))
 }
 
-proof fn pages_hold_frames(entries: [Entry], groups: [[Frame]], frames: [Frame]) {
-  require are_pages_of(groups, frames), entries.size == groups.size
-  require every i in 0..groups.size { is_page_with(entries[i], groups[i]) }
-  claim pages.holds(entries, bits_of(frames))
+proof fn groups_hold_frames(results: [Entry?], groups: [[Frame]], frames: [Frame], wanted: Range) {
+  spec goal = wanted_bits(frames, wanted)
+  spec keys = groups.map(page_of)
+
+  require are_pages_of(groups, frames), results.size == groups.size
+  require every i in 0..groups.size { is_page_with(results[i], groups[i], wanted) }
+
+  claim is_rising(keys) and every i in 0..keys.size { pages.is_page_of(results[i], goal, keys[i]) }
+  claim every at in 0..number_count {
+    if goal[at] { keys.has(at / page_size) }
+  }
 }

@@ -233,7 +233,6 @@ test "a range of a file that's damaged, cut or too long is refused as the whole 
   }
 }
 
-// The chunks outside the range are checked in batches, which end at chunks 255, 521 and 777.
 test "the first thing that's wrong is reported, whether it's before a range, in it or after it" {
   places = [0, 255, 256, 299, 300, 309, 310, 521, 522, 777, 778, 799]
   good = List.filled_by(800, at => chunk(u16(at), 0, 2, [5, 7]))
@@ -246,6 +245,26 @@ test "the first thing that's wrong is reported, whether it's before a range, in 
         expect fault_in_range(bytes[..bytes.size - cut], 300 * 65_536, 310 * 65_536)
           == Malformed.bad_chunk(9 + 9 * first)
       }
+    }
+  }
+}
+
+// A file is read in batches of whole pages. This one's first ends with the chunk at 2,074, whose
+// key is the last of its page.
+test "a fault is found, and a page kept whole, on either side of the end of a batch" {
+  good = List.filled_by(2200, at => chunk(u16(at + 5), 0, 2, [5, 7]))
+  expect PointSet.load(file_of(good)).save() == file_of(good)
+  expect PointSet.load_range(file_of(good), 2045 * 65_536, 2105 * 65_536).save()
+    == file_of(good[2040..2100])
+
+  places = [0, 2047, 2048, 2074, 2075, 2199]
+  for i, first in places {
+    for second in places[i..] {
+      var chunks = copy good
+      for at in [first, second] { chunks[at] = chunk(u16(at + 5), 0, 2, [7, 5]) }
+      bytes = file_of(chunks)
+      expect fault_in(bytes[..bytes.size - 1]) == Malformed.bad_chunk(9 + 9 * first)
+      expect_ranges_agree(bytes)
     }
   }
 }
