@@ -10,11 +10,12 @@ must not panic
 
 part renumbering, proofs/points, proofs/pointset, proofs/renumbering
 
+import ./chunks/batch { batch_row, is_batch }
 import ./chunks/bitmap { Words }
 import ./chunks/chunk { Chunk, bits_in, has_shrunk }
 import ./chunks/form { Form }
 import ./chunks/gather
-import ./chunks/offsets { Count, batch_row, chunk_size }
+import ./chunks/offsets { Count, chunk_size }
 import ./chunks/operation { Operation }
 import ./chunks/packing
 import ./chunks/page { Page, PageEdge, page_size, slot_count, slot_has_points, slot_is_part }
@@ -326,7 +327,7 @@ pub inline fn PointSet.points(self, start: Bound = 0) -> Points {
 // Unpacking a whole chunk is the fastest way through it, but takes microseconds. So a walk finds
 // its first point alone, and the next ones in small batches. It only turns to chunks once it's
 // long.
-const batch_size = 104
+const batch_size = 13 * batch_row  // Just enough for a viewer that takes a hundred.
 const long_walk = 1024
 
 type BatchEnd = Int where 0 <= it <= batch_size
@@ -398,6 +399,7 @@ inline fn Points.list_batch(edit self, start: u32) {
   wanted = if @listed == 0 { 1 } else { batch_size }
   count = pages.write_batch(@set.pages, start, edit @batch[..wanted + batch_row])
   @start = if count < wanted { point_limit } else { Int(@batch[count - 1]) + 1 }
+  proof batch_comes_next(@batch[..wanted + batch_row], count, @set.bits(), start, @start)
   (@at, @end, @listed) = (0, count, @listed + count)
 }
 

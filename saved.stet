@@ -146,8 +146,10 @@ pub fn decode(bytes: [u8], wanted: Range) -> List<Entry> fails Malformed {
   }
 
   // The first thing that's wrong is the one to report, and that may be inside an earlier chunk.
-  entries.append(read_pages(frames, wanted))
+  last_pages = read_pages(frames, wanted)
   if problem is some(malformed) { fail malformed }
+  proof batch_follows(entries, last_pages, frames, wanted)
+  entries.append(last_pages)
   entries
 }
 
@@ -352,7 +354,9 @@ fn read_frames(bytes: [u8], wanted: Range, edit entries: List<Entry>, edit frame
 
     // A batch has whole pages.
     if frames.size >= batch_chunks and page_key(frame) != page_key(frames[frames.size - 1]) {
-      entries.append(read_pages(frames, wanted))
+      new_pages = read_pages(frames, wanted)
+      proof batch_follows(entries, new_pages, frames, wanted)
+      entries.append(new_pages)
       frames.clear()
     }
 
@@ -444,6 +448,7 @@ fn read_page(frames: [Frame], wanted: Range) -> Entry? fails Malformed {
   claim if succeeds { is_page_with(result, frames, wanted) }
 
   spec base = frames[0].key / slot_count * page_size
+  proof pigeonhole_in_range(frames, frame => Int(frame.key) % slot_count, 0, slot_count)
   var page = Page.empty(room: frames.count(frame => wanted.overlaps(frame)))
   for i, frame in frames {
     invariant page.is_empty_from(if i == 0 { 0 } else { frames[i - 1].key % slot_count + 1 })

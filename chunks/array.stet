@@ -7,14 +7,15 @@ part proofs/array
 import masks
 import ../model/bits { changes, is_rising, members, of_list, rank, starts, total }
 import ../model/counting {
-  has_part, none_between, rank_grows, rank_of_cover, rank_step, two_changes_a_run,
+  has_part, none_between, rank_grows, rank_in_part, rank_of_cover, rank_step, two_changes_a_run,
 }
 import ../model/listing {
-  lists_below, member_at, member_by_rank, members_rise, place_of, rising_is_members,
-  same_members_between,
+  lists_below, member_at, member_by_rank, members_of_part, members_rise, place_of,
+  rising_is_members, same_members_between,
 }
 import ../model/words { counts_low_bits }
-import ./offsets { Goal, Run, Tally, batch_row, chunk_size, is_batch }
+import ./batch { batch_row, has_room, is_batch }
+import ./offsets { Goal, Run, Tally, chunk_size }
 import ./operation { Operation }
 import ./runs
 import ./search
@@ -56,12 +57,17 @@ pub inline fn write_batch(
   set: Goal,
 ) -> Size {
   proved require is_rising(offsets)
-  proved require has_part(set, bits_of(offsets), base)
-    and set.size == 1 << 32
-    and out.size > batch_row
+  proved require has_part(set, bits_of(offsets), base) and has_room(out, set)
   claim is_batch(out, result, set, base + start, base + chunk_size)
 
-  // A very sparse set spends most of a batch's time on starting these loops.
+  proof {
+    lists_its_bits(offsets)
+    place_of(bits_of(offsets), start)
+    members_of_part(set, bits_of(offsets), base)
+    rank_in_part(set, bits_of(offsets), base, start)
+  }
+
+  // A very sparse set would spend most of a batch's time on starting the loop below.
   if offsets is [only] {
     out[0] = base + only
     return Int(only >= start)
@@ -69,7 +75,12 @@ pub inline fn write_batch(
 
   passed = if start == 0 { 0 } else { count_below(offsets, start) }
   count = min(offsets.size - passed, out.size - batch_row)
-  for i in 0..count { out[i] = base +% u32(offsets[passed + i]) }
+  for i in 0..count {
+    invariant every j in 0..i { out[j] == members(set)[rank(set, base + start) + j] }
+
+    out[i] = base + u32(offsets[passed + i])
+  }
+
   count
 }
 

@@ -166,6 +166,7 @@ pub fn Chunk.combine(self, operation: Operation, right: Chunk) -> Chunk? {
     else => {
       form = pairing.combine(operation, @form(), right.form())
       tally = form.tally()
+      proof empty_or_full(form.bits())
       if tally.points == 0 { return none }
       @same_side(operation, right, tally.points) else Chunk.of_counted(form, tally)
     }

@@ -6,9 +6,10 @@ import ../model/bits { is_rising, members, rank, total }
 import ../model/counting { has_part }
 import ../model/listing { lists_below, members_rise }
 import ./array
+import ./batch { has_room, is_batch }
 import ./bitmap { Words }
 import ./indexed { Indexed }
-import ./offsets { Count, Goal, Run, Tally, batch_row, chunk_size, is_batch }
+import ./offsets { Count, Goal, Run, Tally, chunk_size }
 import ./operation { Operation }
 import ./runs
 import ./unpack
@@ -179,7 +180,7 @@ pub fn Form.write_offsets(self, points: Count, edit out: List<u16>) {
 // is the chunk's first number.
 pub inline fn Form.write_batch(self, base: u32, start: u16, edit out: [u32], set: Goal) -> Size {
   proved require @is_sound()
-  proved require has_part(set, @bits(), base) and set.size == 1 << 32 and out.size > batch_row
+  proved require has_part(set, @bits(), base) and has_room(out, set)
   claim is_batch(out, result, set, base + start, base + chunk_size)
 
   match self {

@@ -6,13 +6,15 @@ part proofs/indexed
 
 import masks
 import ../model/bits { members, rank, starts, total }
-import ../model/counting { has_part, rank_grows, ranks_around_edit }
+import ../model/counting { has_part, none_between, rank_grows, rank_in_part, ranks_around_edit }
+import ../model/listing { place_of }
 import ../model/words { carries_add_up, word_in_bits }
+import ./batch { batch_continued, batch_row, has_room, is_batch }
 import ./bitmap {
   Words, bits_of, run_starts, starts_are_counted, word_count, word_has_bits, word_is_counted,
   without_lowest,
 }
-import ./offsets { Goal, Run, Tally, batch_row, chunk_size, is_batch }
+import ./offsets { Goal, Run, Tally, chunk_size }
 import ./operation { Operation }
 import ./unpack { next_in_word, without_first }
 
@@ -116,9 +118,7 @@ pub inline fn Indexed.offset_of_rank(self, wanted: Size) -> u16 {
 // A bitmap is seldom in the cache, so this asks for its words early. It skips an empty group by the
 // counts, without reading it.
 pub simd fn Indexed.write_batch(self, base: u32, start: u16, edit out: [u32], set: Goal) -> Size {
-  proved require has_part(set, bits_of(@words), base)
-    and set.size == 1 << 32
-    and out.size > batch_row
+  proved require has_part(set, bits_of(@words), base) and has_room(out, set)
   claim is_batch(out, result, set, base + start, base + chunk_size)
 
   (first, wanted) = (Int(start) / 64, out.size - batch_row)
@@ -130,24 +130,39 @@ pub simd fn Indexed.write_batch(self, base: u32, start: u16, edit out: [u32], se
 
   @words.prefetch(far)
   var count: Size = 0
+  proof place_of(set, base + start)
   for at in first..far {
+    invariant count < wanted and is_batch(out, count, set, base + start, base + max(64 * at, start))
+
     skipped = max(start - 64 * at, 0)
-    count += unpack.write_batch(@words[at], base + u32(64 * at), skipped, edit out[count..], set)
+    proof word_is_part(set, base, @words, at)
+    spec (before, part) = (out, (base + 64 * at + skipped, base + 64 * at + 64))
+    more = unpack.write_batch(@words[at], u32(base + 64 * at), skipped, edit out[count..], set)
+    proof batch_continued(before, out, count, more, set, base + start, part)
+    count += more
     if count == wanted { return count }
   }
 
+  spec reached = max(64 * far, start)
   for group in far / group_words..word_count / group_words {
-    if @is_empty_group(group) { continue }
+    invariant count < wanted
+    invariant is_batch(out, count, set, base + start, base + max(64 * group_words * group, reached))
+
     at = group * group_words
+    proof group_is_part(set, base, @words, group, max(64 * at, reached))
+    if @is_empty_group(group) { continue }
     for line in 0..group_words / 8 { @words.prefetch(at + group_words + 8 * line) }
-    count += write_group(
+    spec (before, part) = (out, (base + 64 * max(at, far), base + 64 * (at + group_words)))
+    more = write_used_words(
       @words[at..at + group_words],
-      base + u32(64 * at),
+      u32(base + 64 * at),
       max(far - at, 0),
       edit out[count..],
       set,
     )
-    if count == wanted { break }
+    proof batch_continued(before, out, count, more, set, base + start, part)
+    count += more
+    if count == wanted { return count }
   }
 
   count
@@ -155,30 +170,49 @@ pub simd fn Indexed.write_batch(self, base: u32, start: u16, edit out: [u32], se
 
 inline fn Indexed.is_empty_group(self, group: Size) -> Bool {
   require group < word_count / group_words
-  claim if result {
-    rank(bits_of(@words), 64 * group_words * group)
-      == rank(bits_of(@words), 64 * group_words * (group + 1))
-  }
+  claim result == has_empty_group(@words, group)
 
   blocks = group_words / block_words
   @below[blocks * group] == (@below.get(blocks * (group + 1)) else @tally.points)
 }
 
 // Goes straight from one word that has points to the next, beginning at word number `first`.
-inline fn write_group(words: [u64], base: u32, first: Size, edit out: [u32], set: Goal) -> Size {
+inline fn write_used_words(
+  words: [u64],
+  base: u32,
+  first: Size,
+  edit out: [u32],
+  set: Goal,
+) -> Size {
   require words.size == group_words, first < group_words
-  proved require has_part(set, bits_of(words), base)
-    and set.size == 1 << 32
-    and out.size > batch_row
+  proved require has_part(set, bits_of(words), base) and has_room(out, set)
   claim is_batch(out, result, set, base + 64 * first, base + 64 * group_words)
 
   var in_use = without_lowest(masks.bitmask_x64(k => words[k] != 0), first), count: Size = 0
-  while in_use != 0 and count < out.size - batch_row {
+  spec var done = first
+  proof place_of(set, base + 64 * first)
+  while in_use != 0 {
+    invariant first <= done <= group_words and count < out.size - batch_row
+    invariant every k in 0..64 { has_bit(in_use, k) == (k >= done and words[k] != 0) }
+    invariant is_batch(out, count, set, base + 64 * first, base + 64 * done)
+    decreases group_words - done
+
     at = masks.first_set_bit(in_use)
     in_use = masks.clear_first_set_bit(in_use)
-    count += unpack.write_batch(words[at], base + u32(64 * at), 0, edit out[count..], set)
+    proof {
+      skips_empty_words(set, base, words, done, at)
+      word_is_part(set, base, words, at)
+    }
+
+    spec (before, part) = (out, (base + 64 * at, base + 64 * at + 64))
+    more = unpack.write_batch(words[at], u32(base + 64 * at), 0, edit out[count..], set)
+    proof batch_continued(before, out, count, more, set, base + 64 * first, part)
+    count += more
+    if count == out.size - batch_row { return count }
+    spec done = at + 1
   }
 
+  proof skips_empty_words(set, base, words, done, group_words)
   count
 }
 

@@ -2,7 +2,7 @@
 //
 // A chunk covers 65,536 consecutive point numbers. A point's offset is its place in its chunk.
 
-import ../model/bits { members, of_range, rank, starts, total }
+import ../model/bits { of_range, starts, total }
 
 pub const chunk_size = 65_536
 
@@ -32,18 +32,6 @@ pub fn Run.size(self) -> Count { @end() - @start() }
 pub spec fn Run.covers(self, at: Int) -> Bool { @first <= at <= @last }
 
 pub spec fn Run.bits(self) -> [Bool] { of_range(@first, @last + 1, chunk_size) }
-
-// A batch is a few of a set's points, for a short walk. It's written a row at a time, so its list
-// has room for the points that are wanted and for one more row.
-pub const batch_row = 8
-
-// Whether a list begins with the set's points from `start` up to `end`, or as many as it wants.
-pub spec fn is_batch(list: [Int], count: Int, set: [Bool], start: Int, end: Int) -> Bool {
-  0 <= count
-    and count == min(list.size - batch_row, rank(set, end) - rank(set, start))
-    and rank(set, start) + count <= total(set)
-    and every i in 0..count { list[i] == members(set)[rank(set, start) + i] }
-}
 
 // How many points a chunk has, and how many runs they make. Those decide which form is smallest.
 pub data Tally { points: Count, runs: Count }

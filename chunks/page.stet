@@ -10,11 +10,12 @@ import ../model/bits { members, of_range, rank, total }
 import ../model/counting {
   empty_or_full, empty_or_full_between, has_part, none_between, part_replaced, rank_in_part,
 }
-import ../model/listing { members_of_part }
+import ../model/listing { members_of_part, place_of }
 import ../model/words { counts_ones, no_ones_between, ones_below, same_bits }
+import ./batch { batch_continued, batch_row, has_room, is_batch }
 import ./bitmap
 import ./chunk { Chunk, bits_in, has_shrunk, is_chunk_of, no_bits, same_bits_same_chunk }
-import ./offsets { Goal, Run, batch_row, chunk_size, is_batch }
+import ./offsets { Goal, Run, chunk_size }
 import ./operation { Operation }
 
 pub const slot_count = 32
@@ -173,20 +174,37 @@ pub inline fn Page.place_of_rank(self, wanted: Size) -> Size {
 
 // Writes the first points from a place in the page on. `base` is the page's first number.
 pub inline fn Page.write_batch(self, base: Size, start: Size, edit out: [u32], set: Goal) -> Size {
-  proved require has_part(set, @bits(), base) and set.size == 1 << 32
-  proved require start < page_size and out.size > batch_row
+  require start < page_size
+  proved require has_part(set, @bits(), base) and has_room(out, set)
   claim is_batch(out, result, set, base + start, base + page_size)
 
   first = start / chunk_size
   var slots = bitmap.without_lowest(@occupied, first), count: Size = 0
-  for chunk in @chunks[@position_of(first)..] {
-    place = masks.first_set_bit(slots) * chunk_size
-    slots = masks.clear_first_set_bit(slots)
-    offset = u16(max(start - place, 0))
-    count += chunk.form().write_batch(u32(base + place), offset, edit out[count..], set)
-    if count == out.size - batch_row { break }
+  spec var done = first
+  proof {
+    place_of(set, base + start)
+    positions_rise(@occupied, first, slot_count)
   }
 
+  for at in @position_of(first)..@chunks.size {
+    invariant first <= done <= slot_count and at == ones_below(@occupied, done)
+    invariant every k in 0..64 { has_bit(slots, k) == (k >= done and has_bit(@occupied, k)) }
+    invariant count < out.size - batch_row
+    invariant is_batch(out, count, set, base + start, base + max(done * chunk_size, start))
+
+    proof next_chunk(self, slots, done, set, base, start)
+    slot = masks.first_set_bit(slots)
+    slots = masks.clear_first_set_bit(slots)
+    (chunk_base, offset) = (u32(base + slot * chunk_size), u16(max(start - slot * chunk_size, 0)))
+    spec (before, part) = (out, (chunk_base + offset, chunk_base + chunk_size))
+    more = @chunks[at].form().write_batch(chunk_base, offset, edit out[count..], set)
+    proof batch_continued(before, out, count, more, set, base + start, part)
+    count += more
+    if count == out.size - batch_row { return count }
+    spec done = slot + 1
+  }
+
+  proof next_chunk(self, slots, done, set, base, start)
   count
 }
 

@@ -6,8 +6,9 @@ part proofs/pages
 
 import ../model/bits { is_rising, is_set, members, of_range, rank, total }
 import ../model/counting { empty_or_full, has_part, none_between, part_replaced, rank_in_part }
-import ../model/listing { member_at }
-import ./offsets { Goal, batch_row, chunk_size, is_batch }
+import ../model/listing { member_at, place_of }
+import ./batch { batch_continued, batch_row, is_batch }
+import ./offsets { Goal, chunk_size }
 import ./operation { Operation }
 import ./page { Page, Slot, page_size, same_bits_same_page, slot_count }
 import ./spread
@@ -91,11 +92,28 @@ pub inline fn write_batch(entries: [Entry], start: u32, edit out: [u32]) -> Size
   claim is_batch(out, result, bits_of(entries), start, number_count)
 
   set: Goal = proof_only(bits_of(entries))
+  first = position_of(entries, key_of(start))
   var count: Size = 0
-  for entry in entries[position_of(entries, key_of(start))..] {
-    base = Int(entry.key) * page_size
-    count += entry.page.write_batch(base, max(start - base, 0), edit out[count..], set)
-    if count == out.size - batch_row { break }
+  proof {
+    place_of(set, start)
+    if start < key_or_end(entries, first) * page_size { gap_before(entries, first, start) }
+  }
+
+  for at in first..entries.size {
+    invariant count < out.size - batch_row
+    invariant is_batch(out, count, set, start, max(key_or_end(entries, at) * page_size, start))
+
+    base = Int(entries[at].key) * page_size
+    proof {
+      entry_is_part(entries, at)
+      gap_before(entries, at + 1, base + page_size)
+    }
+
+    spec (before, part) = (out, (max(base, start), base + page_size))
+    more = entries[at].page.write_batch(base, max(start - base, 0), edit out[count..], set)
+    proof batch_continued(before, out, count, more, set, start, part)
+    count += more
+    if count == out.size - batch_row { return count }
   }
 
   count

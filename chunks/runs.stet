@@ -16,7 +16,8 @@ import ../model/listing {
 }
 import ../model/words { counts_low_bits }
 import ./array
-import ./offsets { Goal, Run, Tally, batch_row, chunk_size, is_batch }
+import ./batch { batch_continued, batch_row, has_room, is_batch }
+import ./offsets { Goal, Run, Tally, chunk_size }
 import ./operation { Operation, filtered }
 import ./search
 
@@ -152,7 +153,7 @@ inline fn write_row(first: u16, edit row: [u16]) {
 
 pub inline fn write_batch(runs: [Run], base: u32, start: u16, edit out: [u32], set: Goal) -> Size {
   proved require are_spaced(runs)
-  proved require has_part(set, bits_of(runs), base) and set.size == 1 << 32 and out.size > batch_row
+  proved require has_part(set, bits_of(runs), base) and has_room(out, set)
   claim is_batch(out, result, set, base + start, base + chunk_size)
 
   passed = if start == 0 {
@@ -162,29 +163,45 @@ pub inline fn write_batch(runs: [Run], base: u32, start: u16, edit out: [u32], s
   }
 
   var count: Size = 0
-  for run in runs[passed..] {
-    first = max(run.first, start)
-    count += write_stretch(base + first, run.end() - first, edit out[count..], set)
-    if count == out.size - batch_row { break }
+  proof place_of(set, base + start)
+  for i in passed..runs.size {
+    invariant count < out.size - batch_row
+    invariant is_batch(out, count, set, base + start, base + max(gap_start(runs, i), start))
+
+    first = max(runs[i].first, start)
+    proof gap_then_run_in(set, base, runs, i, start)
+    spec (before, part) = (out, (base + first, base + runs[i].end()))
+    more = write_stretch(base + first, runs[i].end() - first, edit out[count..], set)
+    proof batch_continued(before, out, count, more, set, base + start, part)
+    count += more
+    if count == out.size - batch_row { return count }
   }
 
+  proof gap_then_run_in(set, base, runs, runs.size, start)
   count
 }
 
 inline fn write_stretch(first: u32, size: Size, edit out: [u32], set: Goal) -> Size {
   proved require first + size <= set.size and every at in first..first + size { set[at] }
-  proved require set.size == 1 << 32 and out.size > batch_row
+  proved require has_room(out, set)
   claim is_batch(out, result, set, first, first + size)
 
+  proof members_of_stretch(set, first, size)
   count = min(size, out.size - batch_row)
   for done in 0..count by batch_row {
-    edit row = out[done..done + batch_row]
+    invariant every i in 0..min(done, count) { out[i] == first + i }
 
-    // Only those past the end can wrap.
-    for k in 0..batch_row { row[k] = u32.wrap(first + done + k) }
+    write_point_row(u32(first + done), edit out[done..done + batch_row])
   }
 
   count
+}
+
+inline fn write_point_row(first: u32, edit row: [u32]) {
+  require row.size == batch_row
+  claim every k in 0..batch_row { first + k >= 1 << 32 or row[k] == first + k }
+
+  for k in 0..batch_row { row[k] = first +% u32(k) }  // Only those past the run's end can wrap.
 }
 
 // Adds, removes or flips a run's offsets in place, and keeps the list's tally up to date.

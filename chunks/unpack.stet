@@ -9,9 +9,10 @@ import masks
 import ../model/bits { members, rank, total }
 import ../model/counting { none_between, rank_grows, rank_step }
 import ../model/listing { lists_below, member_at, member_by_rank, members_rise, place_of }
-import ../model/words { same_bits, word_in_bits }
+import ../model/words { counts_ones, ones_below, same_bits, word_in_bits }
+import ./batch { batch_row, has_room, is_batch }
 import ./bitmap { Words, bits_of, word_count, word_has_bits, without_lowest }
-import ./offsets { Count, Goal, batch_row, chunk_size, is_batch }
+import ./offsets { Count, Goal, chunk_size }
 
 // How many items past the last offset may be written over.
 pub const overrun = 64
@@ -221,21 +222,58 @@ inline fn write_byte(bits: u8, base: u16, edit out: [u16], goal: Goal) -> Int {
 // Writes a word's first points, leaving out its lowest `skipped` numbers. `base` is its first
 // number.
 pub inline fn write_batch(word: u64, base: u32, skipped: Size, edit out: [u32], set: Goal) -> Size {
-  proved require skipped < 64 and base + 64 <= set.size == 1 << 32 and out.size > batch_row
+  proved require skipped < 64 and base + 64 <= set.size and has_room(out, set)
   proved require every k in 0..64 { has_bit(word, k) == set[base + k] }
   claim is_batch(out, result, set, base + skipped, base + 64)
 
+  spec gone = rank(set, base + skipped) - rank(set, base)
   var left = without_lowest(word, skipped), done: Size = 0
+  proof leaves_the_rest(word, left, set, base, skipped)
   count = min(left.count_ones(), out.size - batch_row)
   loop {
-    edit row = out[done..done + 4]
-    for k in 0..4 {
-      row[k] = base +% u32(masks.first_set_bit(left))  // Only those past the last bit can wrap.
-      left = masks.clear_first_set_bit(left)
+    invariant done <= count and left == without_first(word, gone + done)
+    invariant every i in 0..done { out[i] == members(set)[rank(set, base + skipped) + i] }
+    decreases count - done
+
+    write_points(edit left, base, edit out[done..done + 4], set, proof_only((word, gone + done)))
+    prove every i in done..min(done + 4, count) {
+      out[i] == members(set)[rank(set, base + skipped) + i]
+    } by {
+      prove out[done..done + 4][i - done]
+        == members(set)[rank(set, base) + gone + done + (i - done)]
     }
 
     done += 4
     if done >= count { return count }
+  }
+}
+
+// Does for a batch what `write_group` does for a chunk's offsets.
+inline fn write_points(
+  edit left: u64,
+  base: u32,
+  edit group: [u32],
+  set: Goal,
+  progress: ProofOnly<(u64, Int)>,
+) {
+  require group.size == 4
+  spec word = progress.0
+  spec gone = progress.1
+  spec first = rank(set, base) + gone
+  proved require base + 64 <= set.size == 1 << 32
+    and every k in 0..64 { has_bit(word, k) == set[base + k] }
+  proved require 0 <= gone and left == without_first(word, gone)
+  claim left == without_first(word, gone + 4)
+  claim every i in 0..min(4, word.count_ones() - gone) {
+    first + i < total(set) and group[i] == members(set)[first + i]
+  }
+
+  for i in 0..4 {
+    invariant left == without_first(word, gone + i)
+
+    proof next_in_word(word, set, base, gone + i)
+    group[i] = base +% u32(masks.first_set_bit(left))  // Only those past the last bit can wrap.
+    left = masks.clear_first_set_bit(left)
   }
 }
 

@@ -65,3 +65,13 @@ proof fn starts_from(entries: [Entry], at: Int, start: u32) {
   place_of(bits, place_in(rest, 0))
   if pages.key_or_end(rest, 0) == key_of(start) { next_slot(rest, slot_of(start), bits) }
 }
+
+// `next` is one past a full batch's last point, or else the end of the set.
+proof fn batch_comes_next(list: [Int], count: Int, set: [Bool], start: Int, next: Int) {
+  require 0 <= start <= set.size, list.size > batch_row, is_batch(list, count, set, start, set.size)
+  require next == if count < list.size - batch_row { set.size } else { list[count - 1] + 1 }
+  claim 0 <= next <= set.size and rank(set, next) == rank(set, start) + count
+  claim members(set)[rank(set, start)..] == list[..count] + members(set)[rank(set, next)..]
+
+  if count > 0 { member_at(set, rank(set, start) + count - 1) }
+}

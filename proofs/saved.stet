@@ -63,6 +63,28 @@ spec fn has_wanted_points(
     }
 }
 
+// A batch's pages go after those that were read before it.
+proof fn batch_follows(entries: [Entry], more: [Entry], frames: [Frame], wanted: Range) {
+  spec joined = entries + more
+
+  require pages.are_sound(entries),
+    are_rising(frames),
+    pages.holds(more, wanted_bits(frames, wanted))
+  require every entry in entries { frames.size > 0 and entry.key < page_of(frames) }
+
+  claim pages.are_sound(joined)
+  claim every entry in joined {
+    frames.size > 0 and entry.key <= frames[frames.size - 1].key / slot_count
+  }
+
+  claim every at in 0..number_count {
+    pages.bits_of(joined)[at] == (pages.bits_of(entries)[at] or wanted_bits(frames, wanted)[at])
+  }
+
+  end_key = if frames.size > 0 { frames[frames.size - 1].key / slot_count + 1 } else { 0 }
+  pages.bits_bound_keys(more, page_of(frames), end_key)
+}
+
 // The key of the first frame's page.
 spec fn page_of(frames: [Frame]) -> Int {
   if frames.size > 0 { frames[0].key / slot_count } else { 0 }

@@ -81,6 +81,38 @@ pub proof fn slot_has_points(page: Page, slot: Slot) {
   positions_rise(page.occupied, slot, slot_count)
 }
 
+// The page is the set's at `base`, and `slots` has its occupied slots from `done` on. There are no
+// points before the first of those, leaving out whatever is below `start`.
+proof fn next_chunk(page: Page, slots: u64, done: Int, set: [Bool], base: Int, start: Int) {
+  spec slot = if slots == 0 { slot_count } else { masks.first_set_bit(slots) }
+  spec at = ones_below(page.occupied, done)
+
+  require has_part(set, page.bits(), base), 0 <= done <= slot_count, 0 <= start < page_size
+  require every k in 0..64 {
+    has_bit(slots, k) == (k >= done and has_bit(page.occupied, k))
+  }
+
+  claim done <= slot <= slot_count and (slots != 0) == (at < page.chunks.size)
+  claim rank(set, base + max(done * chunk_size, start))
+    == rank(set, base + max(slot * chunk_size, start))
+  claim if slots != 0 {
+    slot < slot_count
+      and ones_below(page.occupied, slot + 1) == at + 1
+      and has_part(set, page.chunks[at].bits(), base + slot * chunk_size)
+  }
+
+  prove done <= slot <= slot_count and every k in done..slot { not has_bit(page.occupied, k) }
+  no_ones_between(page.occupied, done, slot)
+  none_between(page.bits(), max(done * chunk_size, start), max(slot * chunk_size, start))
+  rank_in_part(set, page.bits(), base, max(done * chunk_size, start))
+  rank_in_part(set, page.bits(), base, max(slot * chunk_size, start))
+  if slots != 0 {
+    prove slot < slot_count and has_bit(page.occupied, slot)
+    positions_rise(page.occupied, slot, slot_count)
+    slot_is_part(page.occupied, page.chunks, slot)
+  }
+}
+
 proof fn same_first_chunks(a: Page, b: Page, end: Int) {
   require a.bits() == b.bits(), 0 <= end <= slot_count
   decreases end

@@ -124,6 +124,37 @@ proof fn members_of_run(runs: [Run], i: Int) {
   }
 }
 
+// The runs are those of the set's chunk at `base`. This leaves out whatever is below `start`.
+proof fn gap_then_run_in(set: [Bool], base: Int, runs: [Run], i: Int, start: Int) {
+  require are_spaced(runs), has_part(set, bits_of(runs), base)
+  require 0 <= i <= runs.size, 0 <= start < chunk_size
+  claim rank(set, base + max(gap_start(runs, i), start))
+    == rank(set, base + max(gap_end(runs, i), start))
+  claim if i < runs.size {
+    every at in base + runs[i].first..base + runs[i].last + 1 { set[at] }
+  }
+
+  gap_then_run(runs, i)
+  prove every at in base..base + chunk_size { set[at] == bits_of(runs)[at - base] }
+  none_between(set, base + max(gap_start(runs, i), start), base + max(gap_end(runs, i), start))
+}
+
+proof fn members_of_stretch(set: [Bool], first: Int, size: Int) {
+  require 0 <= first,
+    0 <= size,
+    first + size <= set.size,
+    every at in first..first + size { set[at] }
+  claim rank(set, first + size) == rank(set, first) + size <= total(set)
+  claim every i in 0..size { members(set)[rank(set, first) + i] == first + i }
+
+  all_between(set, first, first + size)
+  place_of(set, first + size)
+  prove every i in 0..size { members(set)[rank(set, first) + i] == first + i } by {
+    all_between(set, first, first + i)
+    member_by_rank(set, first + i)
+  }
+}
+
 pub proof fn bits_of_one(run: Run) { claim holds([run], run.bits()) }
 
 // The window from `start` up to `end` has the runs that overlap the edit, or touch it.

@@ -82,6 +82,34 @@ pub proof fn next_in_word(word: u64, bits: [Bool], base: Int, count: Int) {
   }
 }
 
+// `left` is the word without the bits below a place.
+proof fn leaves_the_rest(word: u64, left: u64, bits: [Bool], base: Int, place: Int) {
+  require 0 <= base, 0 <= place < 64, base + 64 <= bits.size
+  require every k in 0..64 { has_bit(word, k) == bits[base + k] }
+  require every k in 0..64 { has_bit(left, k) == (k >= place and has_bit(word, k)) }
+
+  spec gone = rank(bits, base + place) - rank(bits, base)
+  claim 0 <= gone and left == without_first(word, gone)
+  claim left.count_ones() == word.count_ones() - gone
+  claim rank(bits, base + 64) == rank(bits, base) + word.count_ones() <= total(bits)
+
+  rank_grows(bits, base, base + place)
+  clears_in_order(word, bits, base, place)
+  same_bits(left, without_first(word, gone))
+  next_in_word(word, bits, base, 0)
+  counts_ones(left)
+  ones_from(left, bits, base, place, 64)
+}
+
+proof fn ones_from(left: u64, bits: [Bool], base: Int, place: Int, end: Int) {
+  require 0 <= base, 0 <= place, 0 <= end <= 64, base + 64 <= bits.size
+  require every k in 0..64 { has_bit(left, k) == (k >= place and bits[base + k]) }
+  decreases end
+  claim ones_below(left, end) == rank(bits, base + max(end, place)) - rank(bits, base + place)
+
+  if end > 0 { ones_from(left, bits, base, place, end - 1) }
+}
+
 // The byte has eight of the bitmap's bits, from `base` on.
 spec fn is_byte_of(byte: u8, bits: [Bool], base: Int) -> Bool {
   0 <= base and base + 8 <= bits.size and every k in 0..8 { has_bit(byte, k) == bits[base + k] }
