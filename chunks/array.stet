@@ -75,11 +75,7 @@ pub inline fn write_batch(
 
   passed = if start == 0 { 0 } else { count_below(offsets, start) }
   count = min(offsets.size - passed, out.size - batch_row)
-  for i in 0..count {
-    invariant every j in 0..i { out[j] == members(set)[rank(set, base + start) + j] }
-
-    out[i] = base + u32(offsets[passed + i])
-  }
+  for i in 0..count { out[i] = base + u32(offsets[passed + i]) }
 
   count
 }

@@ -2,7 +2,6 @@
 // write one from any place, and a batch goes on from one chunk to the next until it's full.
 
 import ../model/bits { members, rank, total }
-import ../model/counting { rank_grows }
 
 // A batch is written a row at a time, so its list has room for the points that are wanted and for
 // one more row.
@@ -40,11 +39,5 @@ pub proof fn batch_continued(
   require 0 <= end, is_batch(after[count..], more, set, from, end)
 
   claim is_batch(after, count + more, set, start, end)
-  claim every later in end..set.size + 1 { rank(set, end) <= rank(set, later) } by {
-    rank_grows(set, end, later)
-  }
-
-  prove every i in count..count + more { after[i] == members(set)[rank(set, start) + i] } by {
-    prove after[count..][i - count] == members(set)[rank(set, from) + (i - count)]
-  }
+  claim every later in end..set.size + 1 { rank(set, end) <= rank(set, later) }
 }

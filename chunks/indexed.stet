@@ -7,7 +7,6 @@ part proofs/indexed
 import masks
 import ../model/bits { members, rank, starts, total }
 import ../model/counting { has_part, none_between, rank_grows, rank_in_part, ranks_around_edit }
-import ../model/listing { place_of }
 import ../model/words { carries_add_up, word_in_bits }
 import ./batch { batch_continued, batch_row, has_room, is_batch }
 import ./bitmap {
@@ -130,12 +129,10 @@ pub simd fn Indexed.write_batch(self, base: u32, start: u16, edit out: [u32], se
 
   @words.prefetch(far)
   var count: Size = 0
-  proof place_of(set, base + start)
   for at in first..far {
     invariant count < wanted and is_batch(out, count, set, base + start, base + max(64 * at, start))
 
     skipped = max(start - 64 * at, 0)
-    proof word_is_part(set, base, @words, at)
     spec (before, part) = (out, (base + 64 * at + skipped, base + 64 * at + 64))
     more = unpack.write_batch(@words[at], u32(base + 64 * at), skipped, edit out[count..], set)
     proof batch_continued(before, out, count, more, set, base + start, part)
@@ -145,7 +142,6 @@ pub simd fn Indexed.write_batch(self, base: u32, start: u16, edit out: [u32], se
 
   spec reached = max(64 * far, start)
   for group in far / group_words..word_count / group_words {
-    invariant count < wanted
     invariant is_batch(out, count, set, base + start, base + max(64 * group_words * group, reached))
 
     at = group * group_words
@@ -190,9 +186,7 @@ inline fn write_used_words(
 
   var in_use = without_lowest(masks.bitmask_x64(k => words[k] != 0), first), count: Size = 0
   spec var done = first
-  proof place_of(set, base + 64 * first)
   while in_use != 0 {
-    invariant first <= done <= group_words and count < out.size - batch_row
     invariant every k in 0..64 { has_bit(in_use, k) == (k >= done and words[k] != 0) }
     invariant is_batch(out, count, set, base + 64 * first, base + 64 * done)
     decreases group_words - done

@@ -10,7 +10,7 @@ import ../model/bits { members, of_range, rank, total }
 import ../model/counting {
   empty_or_full, empty_or_full_between, has_part, none_between, part_replaced, rank_in_part,
 }
-import ../model/listing { members_of_part, place_of }
+import ../model/listing { members_of_part }
 import ../model/words { counts_ones, no_ones_between, ones_below, same_bits }
 import ./batch { batch_continued, batch_row, has_room, is_batch }
 import ./bitmap
@@ -181,16 +181,13 @@ pub inline fn Page.write_batch(self, base: Size, start: Size, edit out: [u32], s
   first = start / chunk_size
   var slots = bitmap.without_lowest(@occupied, first), count: Size = 0
   spec var done = first
-  proof {
-    place_of(set, base + start)
-    positions_rise(@occupied, first, slot_count)
-  }
 
   for at in @position_of(first)..@chunks.size {
     invariant first <= done <= slot_count and at == ones_below(@occupied, done)
-    invariant every k in 0..64 { has_bit(slots, k) == (k >= done and has_bit(@occupied, k)) }
-    invariant count < out.size - batch_row
     invariant is_batch(out, count, set, base + start, base + max(done * chunk_size, start))
+
+    // The prover can do without this, but it says how `slots` keeps step with `at`.
+    invariant every k in 0..64 { has_bit(slots, k) == (k >= done and has_bit(@occupied, k)) }
 
     proof next_chunk(self, slots, done, set, base, start)
     slot = masks.first_set_bit(slots)

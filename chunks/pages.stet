@@ -7,7 +7,7 @@ part proofs/pages
 import ../model/bits { is_rising, is_set, members, of_range, rank, total }
 import ../model/counting { empty_or_full, has_part, none_between, part_replaced, rank_in_part }
 import ../model/listing { member_at, place_of }
-import ./batch { batch_continued, batch_row, is_batch }
+import ./batch { batch_row, is_batch }
 import ./offsets { Goal, chunk_size }
 import ./operation { Operation }
 import ./page { Page, Slot, page_size, same_bits_same_page, slot_count }
@@ -104,14 +104,8 @@ pub inline fn write_batch(entries: [Entry], start: u32, edit out: [u32]) -> Size
     invariant is_batch(out, count, set, start, max(key_or_end(entries, at) * page_size, start))
 
     base = Int(entries[at].key) * page_size
-    proof {
-      entry_is_part(entries, at)
-      gap_before(entries, at + 1, base + page_size)
-    }
-
-    spec (before, part) = (out, (max(base, start), base + page_size))
+    proof entry_is_part(entries, at)
     more = entries[at].page.write_batch(base, max(start - base, 0), edit out[count..], set)
-    proof batch_continued(before, out, count, more, set, start, part)
     count += more
     if count == out.size - batch_row { return count }
   }

@@ -16,7 +16,7 @@ import ../model/listing {
 }
 import ../model/words { counts_low_bits }
 import ./array
-import ./batch { batch_continued, batch_row, has_room, is_batch }
+import ./batch { batch_row, has_room, is_batch }
 import ./offsets { Goal, Run, Tally, chunk_size }
 import ./operation { Operation, filtered }
 import ./search
@@ -163,16 +163,12 @@ pub inline fn write_batch(runs: [Run], base: u32, start: u16, edit out: [u32], s
   }
 
   var count: Size = 0
-  proof place_of(set, base + start)
   for i in passed..runs.size {
-    invariant count < out.size - batch_row
     invariant is_batch(out, count, set, base + start, base + max(gap_start(runs, i), start))
 
     first = max(runs[i].first, start)
     proof gap_then_run_in(set, base, runs, i, start)
-    spec (before, part) = (out, (base + first, base + runs[i].end()))
     more = write_stretch(base + first, runs[i].end() - first, edit out[count..], set)
-    proof batch_continued(before, out, count, more, set, base + start, part)
     count += more
     if count == out.size - batch_row { return count }
   }

@@ -231,17 +231,10 @@ pub inline fn write_batch(word: u64, base: u32, skipped: Size, edit out: [u32], 
   proof leaves_the_rest(word, left, set, base, skipped)
   count = min(left.count_ones(), out.size - batch_row)
   loop {
-    invariant done <= count and left == without_first(word, gone + done)
     invariant every i in 0..done { out[i] == members(set)[rank(set, base + skipped) + i] }
     decreases count - done
 
     write_points(edit left, base, edit out[done..done + 4], set, proof_only((word, gone + done)))
-    prove every i in done..min(done + 4, count) {
-      out[i] == members(set)[rank(set, base + skipped) + i]
-    } by {
-      prove out[done..done + 4][i - done]
-        == members(set)[rank(set, base) + gone + done + (i - done)]
-    }
 
     done += 4
     if done >= count { return count }

@@ -72,6 +72,4 @@ proof fn batch_comes_next(list: [Int], count: Int, set: [Bool], start: Int, next
   require next == if count < list.size - batch_row { set.size } else { list[count - 1] + 1 }
   claim 0 <= next <= set.size and rank(set, next) == rank(set, start) + count
   claim members(set)[rank(set, start)..] == list[..count] + members(set)[rank(set, next)..]
-
-  if count > 0 { member_at(set, rank(set, start) + count - 1) }
 }

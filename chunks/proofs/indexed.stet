@@ -49,9 +49,7 @@ pub proof fn same_bits_same_index(a: Indexed, b: Indexed) {
 // The words are the set's from `base` on.
 proof fn word_is_part(set: [Bool], base: Int, words: [u64], at: Int) {
   require has_part(set, bits_of(words), base), 0 <= at < words.size
-  claim every k in 0..64 { has_bit(words[at], k) == set[base + 64 * at + k] } by {
-    prove bits_of(words)[64 * at + k] == has_bit(words[at], k)
-  }
+  claim every k in 0..64 { has_bit(words[at], k) == set[base + 64 * at + k] }
 }
 
 proof fn skips_empty_words(set: [Bool], base: Int, words: [u64], start: Int, end: Int) {
@@ -60,8 +58,6 @@ proof fn skips_empty_words(set: [Bool], base: Int, words: [u64], start: Int, end
   claim rank(set, base + 64 * start) == rank(set, base + 64 * end)
 
   none_between(bits_of(words), 64 * start, 64 * end)
-  rank_in_part(set, bits_of(words), base, 64 * start)
-  rank_in_part(set, bits_of(words), base, 64 * end)
 }
 
 spec fn has_empty_group(words: [u64], group: Int) -> Bool {
@@ -81,7 +77,6 @@ proof fn group_is_part(set: [Bool], base: Int, words: [u64], group: Int, place: 
   claim has_part(set, part, base + start)
   claim if has_empty_group(words, group) { rank(set, base + place) == rank(set, base + end) }
 
-  prove every at in 0..end - start { part[at] == bits_of(words)[start + at] }
   rank_grows(bits_of(words), start, place)
   rank_grows(bits_of(words), place, end)
   rank_in_part(set, bits_of(words), base, place)

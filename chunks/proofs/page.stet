@@ -101,13 +101,11 @@ proof fn next_chunk(page: Page, slots: u64, done: Int, set: [Bool], base: Int, s
       and has_part(set, page.chunks[at].bits(), base + slot * chunk_size)
   }
 
-  prove done <= slot <= slot_count and every k in done..slot { not has_bit(page.occupied, k) }
   no_ones_between(page.occupied, done, slot)
   none_between(page.bits(), max(done * chunk_size, start), max(slot * chunk_size, start))
   rank_in_part(set, page.bits(), base, max(done * chunk_size, start))
   rank_in_part(set, page.bits(), base, max(slot * chunk_size, start))
   if slots != 0 {
-    prove slot < slot_count and has_bit(page.occupied, slot)
     positions_rise(page.occupied, slot, slot_count)
     slot_is_part(page.occupied, page.chunks, slot)
   }

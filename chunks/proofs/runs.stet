@@ -133,10 +133,6 @@ proof fn gap_then_run_in(set: [Bool], base: Int, runs: [Run], i: Int, start: Int
   claim if i < runs.size {
     every at in base + runs[i].first..base + runs[i].last + 1 { set[at] }
   }
-
-  gap_then_run(runs, i)
-  prove every at in base..base + chunk_size { set[at] == bits_of(runs)[at - base] }
-  none_between(set, base + max(gap_start(runs, i), start), base + max(gap_end(runs, i), start))
 }
 
 proof fn members_of_stretch(set: [Bool], first: Int, size: Int) {
@@ -148,7 +144,6 @@ proof fn members_of_stretch(set: [Bool], first: Int, size: Int) {
   claim every i in 0..size { members(set)[rank(set, first) + i] == first + i }
 
   all_between(set, first, first + size)
-  place_of(set, first + size)
   prove every i in 0..size { members(set)[rank(set, first) + i] == first + i } by {
     all_between(set, first, first + i)
     member_by_rank(set, first + i)
