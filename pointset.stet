@@ -328,15 +328,15 @@ pub inline fn PointSet.points(self, start: Bound = 0) -> Points {
 // its first point alone, and the next ones in small batches. It only turns to chunks once it's
 // long.
 const batch_size = 13 * batch_row  // Just enough for a viewer that takes a hundred.
-const long_walk = 1024
+const most_batches = 11
 
 type BatchEnd = Int where 0 <= it <= batch_size
 
 // Goes through a set's points, and unpacks only a batch or a chunk at a time.
 pub type Points {
   set: read PointSet,
-  start: Bound,      // Where the next batch starts, or `point_limit` if there will be no more.
-  listed: Size = 0,  // How many points have been in batches.
+  start: Bound,  // Where the next batch starts, or `point_limit` if there will be no more.
+  batches_left: Size = most_batches,
   batch: [u32; batch_size + batch_row] = [0; batch_size + batch_row],
   at: Size = 0,
   end: BatchEnd = 0,
@@ -381,7 +381,7 @@ simd fn Points.unpack_more(edit self) -> Bool {
   claim if result { @at < @end or @chunks.at < @chunks.end } else { @remaining().size == 0 }
 
   if u32.of(@start) is some(start) {
-    if @listed < long_walk {
+    if @batches_left > 0 {
       @list_batch(start)
       return @end > 0
     }
@@ -393,14 +393,14 @@ simd fn Points.unpack_more(edit self) -> Bool {
 }
 
 inline fn Points.list_batch(edit self, start: u32) {
-  proved require start == @start and @at == @end and @listed < long_walk
+  proved require start == @start and @at == @end and @batches_left > 0
   claim @remaining() == (old self).remaining() and @at == 0 and (@end > 0 or @remaining().size == 0)
 
-  wanted = if @listed == 0 { 1 } else { batch_size }
+  wanted = if @batches_left == most_batches { 1 } else { batch_size }
   count = pages.write_batch(@set.pages, start, edit @batch[..wanted + batch_row])
   @start = if count < wanted { point_limit } else { Int(@batch[count - 1]) + 1 }
   proof batch_comes_next(@batch[..wanted + batch_row], count, @set.bits(), start, @start)
-  (@at, @end, @listed) = (0, count, @listed + count)
+  (@at, @end, @batches_left) = (0, count, @batches_left - 1)
 }
 
 fn PointSet.chunks_from(self, start: u32) -> ChunkWalk {
