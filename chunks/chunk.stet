@@ -118,7 +118,15 @@ pub fn Chunk.edit_run(edit self, operation: Operation, run: Run) {
     :shared(frozen) => frozen.edit_value(form => edit_form(edit form, edit @tally, operation, run))
   }
 
-  if (@holder is :shared(_)) != is_shared(@tally) { @holder = Holder.of(@holder.form(), @tally) }
+  // The form is moved, since a copy of a list would go on to double from an odd size.
+  if (@holder is :shared(_)) != is_shared(@tally) {
+    form = match replace(edit @holder, :owned(:array([]))) {
+      :owned(form) => form
+      :shared(frozen) => frozen.into_owned()
+    }
+
+    @holder = Holder.of(form, @tally)
+  }
 }
 
 fn edit_form(edit form: Form, edit tally: Tally, operation: Operation, run: Run) {

@@ -41,6 +41,7 @@ fn main() {
   extras = PointSet.of(marks.points().map(mark => mark + 251))
   (thin, striped) = (multiples(64, scan_size), stripes(200, 300, scan_size))
 
+  check_memory(edit kept, "the thin layer itself", 4_000_000, () => multiples(64, scan_size))
   check_thin(edit kept, "thin or extras", () => thin.union(extras))
   check_thin(edit kept, "extras or thin", () => extras.union(thin))
   check_thin(edit kept, "thin xor extras", () => thin.symmetric_difference(extras))
