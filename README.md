@@ -43,9 +43,11 @@ demo/main.stet is a longer example. Build it with `stet build demo/main.stet -o 
 | `save()`, `saved_size()`, `PointSet.load(bytes)` | Converts to and from bytes, in the format at the top of saved.stet. `load` fails with a `Malformed`, which says what's wrong. |
 | `PointSet.load_range(bytes, start, end)` | Loads just the saved points in a range, with the same numbers, and doesn't build the rest. It still checks all of the bytes, so it fails just as `load` would, even if the range is empty. |
 
-A point is a `u32`. A range leaves out its end, which can be up to `point_limit`, or 2^32. `rank`, `point_of_rank` and `points` take any such `Bound`, so you can go on from a range's end, or from one past the last point that you saw. From `point_limit`, `points` gives nothing. A bound below 0 or above `point_limit` is the caller's mistake, and panics, as does a range that ends before it starts.
+A point is a `u32`. A range leaves out its end, which can be up to `point_limit`, or 2^32. `rank`, `point_of_rank` and `points` take any such `Bound`, so you can go on from a range's end, or from one past the last point that you saw. Starting a walk is cheap, whatever form its chunk has. From `point_limit`, `points` gives nothing. A bound below 0 or above `point_limit` is the caller's mistake, and panics, as does a range that ends before it starts.
 
-A set is a value, and `==` compares its points. A copy shares its memory with the original until one of them is edited. Even then they share every page of 32 chunks, and every bitmap, that the edit left alone, so keeping old selections for undo is cheap. So is keeping a result of the four operations: it shares with its sources every bitmap that the operation left as it was, whichever side that came from.
+A set is a value, and `==` compares its points. A copy shares its memory with the original until one of them is edited. Even then they share every page of 32 chunks, and every chunk, that the edit left alone, so keeping old selections for undo is cheap. So is keeping a result of the four operations: it shares with its sources every chunk that the operation left as it was, whatever its form and whichever side it came from.
+
+A kept step pays for the chunks that changed, and for bookkeeping: about 2 KB for each page that was edited or that both sources have, or 100 KB for all of a scan's. **A chunk whose contents take at most 32 bytes is copied** with its page, and isn't shared. That's up to 16 scattered points, or 8 runs.
 
 The four operations, narrowing, widening, `of`, `save`, `load`, `load_range` and long range edits use all of the cores on a large set. Set `STET_CORES` to limit that. The answers are the same on any number.
 
@@ -83,7 +85,7 @@ A number that isn't below the part's size doesn't belong to the smaller scan. If
 Nothing is renumbered below the first number that the part lacks. A result shares the layer's bitmaps that lie wholly below it, so a deletion late in the scan is cheap to undo.
 
 ## Speed and memory
-These are for a hundred million points, on four cores of a shared server with AVX-512. bench/session.stet times an editing session, bench/main.stet single calls, bench/renumbering.stet narrowing, widening and `point_of_rank`, and bench/unusual.stet tiny and unusual sets. test/memory.stet, test/results.stet and test/renumbering.stet measure the memory, and test/load_range.sh both for `load_range`.
+These are for a hundred million points, on four cores of a shared server with AVX-512. bench/session.stet times an editing session, bench/main.stet single calls, bench/walks.stet walks that stop and go on, bench/renumbering.stet narrowing, widening and `point_of_rank`, and bench/unusual.stet tiny and unusual sets. test/memory.stet, test/results.stet, test/undo.stet and test/renumbering.stet measure the memory, and test/load_range.sh both for `load_range`.
 
 | | |
 |-|-|
@@ -97,18 +99,27 @@ These are for a hundred million points, on four cores of a shared server with AV
 | `point_of_rank` | 20 to 300 ns |
 | An edit of a point or a short range | 0.1 to 0.4 µs, and about 1 µs more if it changes a chunk's form |
 | Going through the points | 0.4 to 3 ns each |
+| Starting a walk and taking its first point | 40 to 80 ns, and up to 0.3 µs in a bitmap that isn't in the cache |
+| The same, taking 100 | 0.2 to 0.9 µs, and up to 1.4 µs in such a bitmap |
 | Building a set from a list | 0.25 ns a point if it's dense and in order, and 2 ns if it's shuffled |
 | Loading one station of a dense layer, which is a twentieth of the scan | 1.4 ms, against 3.3 ms for the whole layer |
 | The same, of random noise | 1.1 ms, against 1.3 ms |
-| Either of those at its peak, with its result, beyond the saved bytes | 1.2 MB, of which each core's thread takes about 0.1 |
-| The peak for an unbroken set over all 2^32 numbers | 0.5 MB for a station, and 8 MB for the whole range |
-| The whole scan as one selection, whether it was a range, loaded, painted or a union | 5 to 6.5 KB |
-| 10,000 scattered points | 115 KB |
-| A result that left a dense layer's bitmaps as they were, while that layer is kept | 85 KB more |
+| Either of those at its peak, with its result, beyond the saved bytes | 1.3 MB, of which each core's thread takes about 0.1 |
+| Loading two fifths of a dense layer that spans a tenth of the scan | 0.2 ms, against 0.3 ms |
+| The peak for an unbroken set over all 2^32 numbers | 0.6 MB for a station, and 5.4 MB for the whole range |
+| The whole scan as one selection, whether it was a range, loaded, painted or a union | 5.4 to 7 KB |
+| 10,000 scattered points | 126 KB |
+| A result that left a dense, thin or striped layer as it was, while that layer is kept | 100 KB more |
+| The same, with 48 points added along every 64th point | 560 KB more, since those chunks become bitmaps |
+| The same, along 200 of every 300 points | 145 to 190 KB more |
 | A dense layer after a deletion at point 99,000,000, while the old one is kept | 170 KB more |
 | Random noise | 12.9 MB, against a plain bitmap's 12.5 |
 
 Speed comes before size. A chunk with more than 1,024 points and more than 256 runs is a bitmap in memory, even where a list would be smaller. It's always saved in its smallest form.
+
+**So a thin layer can cost as much as a plain bitmap.** That begins just past one point in 64: every 64th point of the scan takes under 4 MB, and every 63rd takes 14 MB.
+
+**A file can load to about nine times its size,** and `load` has no limit that you can set. A 68 MB file over all 2^32 numbers can take 630 MB. A file with only a point or a run in each chunk can grow by more than that, but never past about 6 MB.
 
 ## What's proved
 These hold for every set and every input. The *plain bitmap* is the one that a set stands for, with a Bool for each of the 2^32 numbers. The claims are in pointset.stet, which calls it `bits()`, and in proved.stet. model/bits.stet says what it is to count or list it.
@@ -128,8 +139,8 @@ The proof that no call panics is made here, and doesn't all carry over to a prog
 
 ## What's only tested
 - **Which fault `load` names,** by the rules in NOTES.md, and that `load_range` names the same one. The proofs only say whether they refuse.
-- **Time.** test/full_size.stet limits the time of the four operations. test/renumbering_time.sh allows narrowing or widening a tenth of a second, on a scan's layers and on unbroken sets over all 2^32 numbers, and `point_of_rank` a microsecond on average. test/load_range.sh allows a station no longer than loading its whole layer, for three dense layers that span the scan. The other calls are timed by the benchmarks, which have no limits.
-- **Memory.** test/memory.stet checks that full pages are shared, and that spare room is given back. It reaches the whole scan in six ways, and allows 8 KB for each. tests/sharing.tests checks that an edit of a copy pays only for the pages and bitmaps that it changes, and that a result shares the bitmaps that it left alone, for each operation, side and form of the other chunk. test/results.stet allows such a result 200 KB on a hundred million points. For narrowing and widening, tests/sharing.tests checks which bitmaps a result shares, and test/renumbering.stet measures an unbroken result, a sparse one and a late deletion. test/load_range.sh allows `load_range` a peak of 2 MB beyond its result, on four cores, for a station of each of eleven layers and for nearly all of two dense ones.
+- **Time.** test/full_size.stet limits the time of the four operations. test/renumbering_time.sh allows narrowing or widening a tenth of a second, on a scan's layers and on unbroken sets over all 2^32 numbers, and `point_of_rank` a microsecond on average. test/walks.sh allows starting a walk 0.3 µs on average with its first point, and 1.5 µs with 100, on 38 layers, whether it goes on or jumps about. tests/walking.tests limits the memory that such a walk asks for. test/load_range.sh allows a station no longer than loading its whole layer, for three dense layers that span the scan. It allows a tenth more, for timing noise, on nine textures of layer at seven widths from 2,000,000 points. For a layer of just a few chunks, cutting a station's two ends can make it up to half a microsecond slower than the whole. The other calls are timed by the benchmarks, which have no limits.
+- **Memory.** test/memory.stet checks that full pages are shared, and that spare room is given back. It reaches the whole scan in six ways, and allows 8 KB for each. tests/sharing.tests checks that an edit of a copy pays only for the pages and chunks that it changes, and that a result shares the chunks that it left alone, for each operation, side and form. On a hundred million points, test/results.stet and test/undo.stet allow such a result 200 KB, for a dense layer, a thin one and a striped one, and at most 600 KB if 48 chunks changed. For narrowing and widening, tests/sharing.tests checks which bitmaps a result shares, and test/renumbering.stet measures an unbroken result, a sparse one and a late deletion. test/load_range.sh allows `load_range` a peak of 2 MB beyond its result, on four cores, for a station of each of eleven layers and for nearly all of two dense ones.
 - **Independence.** Changing a result doesn't alter its sources. That follows from the language's rules for values, so it has no claim of its own, and is tested where chunks are shared. test/threads.stet does so on several cores at once.
 - **Installing.** slow/install.sh adds the package to a new program, with no error and no warning of unproved guards, and checks what the two examples on this page print. It takes as long as a first build, so `stet test --scripts` leaves it out. **Run it before you land any change to the package's code, its proofs or those examples, and after you upgrade Stet,** since `stet add` can reject what `stet prove` accepts.
 
