@@ -110,6 +110,12 @@ test "rank counts the points below a number" {
   expect set.count_range(0, point_limit) == 6 and PointSet.new().rank(9) == 0
 }
 
+test "a number to rank that isn't a bound is the caller's mistake" {
+  sim.allow_panics(1)
+  number = each(-1, point_limit + 1)
+  expect tasks.isolated(() => PointSet.of([5]).rank(number)) fails tasks.StopReport { .. }
+}
+
 test "ranks and counts agree with a plain bitmap" (layer: Layer) {
   plain = layer.plain()
   set = PointSet.of(plain.points())
@@ -222,6 +228,32 @@ test "range edits, worked by hand" {
   set.add_range(3, 5)
   set.add_range(9, 9)
   expect set == PointSet.of([3, 4, 65_533, 65_534, 65_537, 65_540, 65_541])
+}
+
+type RangeCall = of_range | count_range | add_range | remove_range | flip_range
+
+fn RangeCall.make(self, start: Bound, end: Bound) {
+  var set = PointSet.of([5])
+  match self {
+    :of_range => _ = PointSet.of_range(start, end)
+    :count_range => _ = set.count_range(start, end)
+    :add_range => set.add_range(start, end)
+    :remove_range => set.remove_range(start, end)
+    :flip_range => set.flip_range(start, end)
+  }
+}
+
+test "a range that ends before it starts is the caller's mistake" {
+  sim.allow_panics(1)
+  call = each(RangeCall.all)
+  call.make(5, 6)
+  expect tasks.isolated(() => call.make(6, 5)) fails tasks.StopReport { .. }
+}
+
+test "a range that ends where it starts makes the empty set" {
+  bound = each(5, point_limit)
+  set = PointSet.of_range(bound, bound)
+  expect set == PointSet.new() and set.save().size == 13
 }
 
 test "a range can cover every point number" {

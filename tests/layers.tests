@@ -1,5 +1,6 @@
 // Made-up layers over three chunks, for comparing a PointSet with a plain bitmap.
 
+import pointset { PointSet }
 import random
 import ../chunks/form { most_offsets, most_runs }
 import ../plain/bitmap { PlainBitmap }
@@ -49,3 +50,6 @@ pub fn Layer.plain(self) -> PlainBitmap {
 
   plain
 }
+
+// The 11,765 multiples of 17 below 200,000.
+pub fn specks() -> PointSet { PointSet.of(List.filled_by(11_765, i => u32(17 * i))) }

@@ -5,7 +5,7 @@ import sim
 import tasks
 import ../chunks/offsets { chunk_size }
 import ../chunks/page { page_size }
-import ./layers { Layer, limit }
+import ./layers { Layer, limit, specks }
 
 test "a range includes its start, and leaves out its end" {
   bytes = PointSet.of([3, 5, 8, 9, 70_000]).save()
@@ -64,4 +64,16 @@ test "a range can start and end on either side of a chunk's edge, or a page's" {
   for i, start in bounds {
     for end in bounds[i..] { expect_just_the_range(points, start, end) }
   }
+}
+
+test "a station can be narrowed to its range, and widened again" {
+  station = PointSet.load_range(specks().save(), 60_000, 140_000)
+  expect station.size == 4706
+  expect station.point_of_rank(0) == 60_010 and station.point_of_rank(4705) == 139_995
+
+  range = PointSet.of_range(60_000, 140_000)
+  narrowed = station.narrow_to(range)
+  expect narrowed.size == 4706
+  expect narrowed.point_of_rank(0) == 10 and narrowed.point_of_rank(4705) == 79_995
+  expect narrowed.widen_from(range) == station
 }

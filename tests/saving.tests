@@ -59,6 +59,15 @@ test "a refusal says what's wrong" {
 test "a refusal can be shown to a person" {
   expect "{Malformed.bad_chunk(9)}" == "the point set's chunk at byte 9 is invalid"
   expect "{Malformed.truncated}" == "the point set is cut short"
+  expect "{Malformed.unknown_version(2)}" == "the point set was saved in version 2 of the format"
+  expect "{Malformed.bad_checksum}" == "the point set doesn't match its checksum"
+  expect "{Malformed.trailing_bytes}" == "there's more data after the point set"
+}
+
+test "fewer than four bytes aren't a set" {
+  text = each("", "PSE")
+  expect PointSet.load(text) fails :not_a_set
+  expect PointSet.load_range(text, 0, 10) fails :not_a_set
 }
 
 test "a chunk that save would never write is refused, even with the right checksum" {

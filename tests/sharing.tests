@@ -179,6 +179,16 @@ test "a list is shared as soon as edits have made it more than tiny" {
   })
 }
 
+test "a shared list that an edit makes tiny equals a new one, and leaves its source alone" {
+  original = PointSet.of(List.filled_by(17, i => u32(10 * i)))
+  var edited = copy original
+  edited.remove(160)
+  expect edited == PointSet.of(List.filled_by(16, i => u32(10 * i))) and edited.save().size == 50
+  expect original.size == 17 and original.save().size == 52
+  edited.add(160)
+  expect edited == original
+}
+
 type Direction = narrow | widen
 
 fn Direction.carry(self, layer: PointSet, part: PointSet) -> PointSet {

@@ -4,7 +4,7 @@ import pointset { PointSet, point_limit }
 import sim
 import ../chunks/offsets { chunk_size }
 import ../chunks/page { page_size }
-import ./layers { Layer, Texture, limit }
+import ./layers { Layer, Texture, limit, specks }
 
 type Place = Int where 0 <= it <= limit
 
@@ -69,4 +69,24 @@ test "a walk crosses a bitmap's empty stretches" {
   for start in [2190, 2199, far - 300, far, far + 1] {
     expect set.points(start).list() == points.filter(point => point >= start)
   }
+}
+
+test "two walks of one set can take turns" {
+  set = specks()
+  var first = set.points(0), second = set.points(100_000)
+  pairs = List.filled_by(2000, _ => (first.next(), second.next()))
+  expect pairs == List.filled_by(2000, i => (some(u32(17 * i)), some(u32(100_011 + 17 * i))))
+  expect pairs[1999] == (some(u32(33_983)), some(u32(133_994)))
+}
+
+test "a walk of a copy goes on after the original is emptied" {
+  var original = specks()
+  kept = copy original
+  var walk = kept.points()
+  expect List.filled_by(1100, _ => walk.next())[1099] == 18_683
+
+  original.remove_range(0, 200_000)
+  rest = (take walk).list()
+  expect rest == List.filled_by(10_665, i => u32(18_700 + 17 * i)) and rest.last() == 199_988
+  expect original.is_empty()
 }
