@@ -8,7 +8,7 @@ pub module
 
 must not panic
 
-part renumbering, proofs/points, proofs/pointset, proofs/renumbering
+part renumbering, walking, proofs/pointset, proofs/renumbering, proofs/walking
 
 import ./chunks/batch { batch_row, is_batch }
 import ./chunks/bitmap { Words }
@@ -322,193 +322,6 @@ pub inline fn PointSet.points(self, start: Bound = 0) -> Points {
   claim result.remaining() == members(@bits())[rank(@bits(), start)..]
 
   Points { set: self, start, chunks: ChunkWalk { rest: [], bits: proof_only(@bits()) } }
-}
-
-// Unpacking a whole chunk is the fastest way through it, but takes microseconds. So a walk finds
-// its first point alone, and the next ones in small batches. It only turns to chunks once it's
-// long.
-const batch_size = 13 * batch_row  // Just enough for a viewer that takes a hundred.
-const most_batches = 11
-
-type BatchEnd = Int where 0 <= it <= batch_size
-
-// Goes through a set's points, and unpacks only a batch or a chunk at a time.
-pub type Points {
-  set: read PointSet,
-  start: Bound,  // Where the next batch starts, or `point_limit` if there will be no more.
-  batches_left: Size = most_batches,
-  batch: [u32; batch_size + batch_row] = [0; batch_size + batch_row],
-  at: Size = 0,
-  end: BatchEnd = 0,
-  chunks: ChunkWalk,  // This has no points until the batches are over.
-}
-  claim @at <= @end
-  claim @chunks.remaining().size == 0 or (@at == @end and @start == point_limit)
-
-// The points that it has yet to give.
-pub spec fn Points.remaining(self) -> [Int] {
-  @batch[@at..@end] + members(@set.bits())[rank(@set.bits(), @start)..] + @chunks.remaining()
-}
-
-pub Points is Iterator {
-  fn next(edit self) -> u32? {
-    claim terminates
-    claim match result {
-      some(point) => (old self).remaining() == [Int(point)] + @remaining()
-      none => (old self).remaining().size == 0 and @remaining().size == 0
-    }
-
-    // With the usual case first and on its own, a caller's loop is twice as fast.
-    if @chunks.at < @chunks.end { return @chunks.next_unpacked() }
-    if @at == @end and not @unpack_more() { return none }
-    if @at < @end { @next_in_batch() } else { @chunks.next_unpacked() }
-  }
-}
-
-inline fn Points.next_in_batch(edit self) -> u32 {
-  require @at < @end
-  claim (old self).remaining() == [Int(result)] + @remaining()
-
-  @at += 1
-  @batch[@at - 1]
-}
-
-// Returns false if there are no more points. Being `simd` also keeps it out of a caller's loop,
-// where it would take up registers.
-simd fn Points.unpack_more(edit self) -> Bool {
-  proved require @at == @end and @chunks.at == @chunks.end
-  claim @remaining() == (old self).remaining()
-  claim if result { @at < @end or @chunks.at < @chunks.end } else { @remaining().size == 0 }
-
-  if u32.of(@start) is some(start) {
-    if @batches_left > 0 {
-      @list_batch(start)
-      return @end > 0
-    }
-
-    (@chunks, @start) = (@set.chunks_from(start), point_limit)
-  }
-
-  @chunks.at < @chunks.end or @chunks.unpack_next_chunk()
-}
-
-inline fn Points.list_batch(edit self, start: u32) {
-  proved require start == @start and @at == @end and @batches_left > 0
-  claim @remaining() == (old self).remaining() and @at == 0 and (@end > 0 or @remaining().size == 0)
-
-  wanted = if @batches_left == most_batches { 1 } else { batch_size }
-  count = pages.write_batch(@set.pages, start, edit @batch[..wanted + batch_row])
-  @start = if count < wanted { point_limit } else { Int(@batch[count - 1]) + 1 }
-  proof batch_comes_next(@batch[..wanted + batch_row], count, @set.bits(), start, @start)
-  (@at, @end, @batches_left) = (0, count, @batches_left - 1)
-}
-
-fn PointSet.chunks_from(self, start: u32) -> ChunkWalk {
-  claim terminates
-  claim result.remaining() == members(@bits())[rank(@bits(), start)..]
-
-  at = pages.position_of(@pages, key_of(start))
-  proof starts_from(@pages, at, start)
-  var points = ChunkWalk { rest: @pages[at..], bits: proof_only(@bits()) }
-  if points.rest.first() is some(entry) and entry.key == key_of(start) {
-    points.slot = slot_of(start)
-    if entry.page.has_slot(slot_of(start)) {
-      points.unpack_next_chunk()
-
-      points.at = points.offsets[..points.end].partition_point(offset => offset < offset_of(start))
-      prove points.at == rank(@bits(), start) - rank(@bits(), points.base)
-    }
-  }
-
-  points
-}
-
-// Goes through a set's points, and unpacks one whole chunk at a time.
-type ChunkWalk {
-  rest: [Entry],
-  slot: Size = 0,  // The first slot of `rest[0]` that hasn't been unpacked.
-  base: u32 = 0,   // The point number that the offsets count from.
-  offsets: List<u16> = [],
-  at: Size = 0,
-  end: Count = 0,               // Any items after this are left over from earlier chunks.
-  bits: ProofOnly<List<Bool>>,  // The whole set's.
-} where end <= offsets.size
-  claim is_rest_of(@rest, @slot, @bits)
-  claim @at <= @end <= unpacked(@rest, @slot, @bits) <= total(@bits) and @base % chunk_size == 0
-  claim every i in 0..@end {
-    @base + @offsets[i] == members(@bits)[unpacked(@rest, @slot, @bits) - @end + i]
-  }
-
-spec fn ChunkWalk.remaining(self) -> [Int] {
-  members(@bits)[unpacked(@rest, @slot, @bits) - @end + @at..]
-}
-
-inline fn ChunkWalk.next_unpacked(edit self) -> u32 {
-  require @at < @end
-  claim (old self).remaining() == [Int(result)] + @remaining()
-
-  point = point_at(@base, @offsets[@at])
-  @at += 1
-  point
-}
-
-inline fn point_at(base: u32, offset: u16) -> u32 {
-  claim if base % chunk_size == 0 { result == Int(base) + offset }
-
-  base | u32(offset)
-}
-
-// Returns false if there are no more.
-fn ChunkWalk.unpack_next_chunk(edit self) -> ignorable Bool {
-  spec passed = unpacked(old @rest, old @slot, old @bits)
-  proved require @at == @end
-  claim @bits == old @bits and @at + Int(result) <= @end
-  claim if result {
-    @at == 0
-      and rank(@bits, @base) == passed
-      and unpacked(@rest, @slot, @bits) == passed + @end
-      and @base + chunk_size == place_in(@rest, @slot)
-  } else {
-    @at == @end and passed == total(@bits) and unpacked(@rest, @slot, @bits) == passed
-  }
-
-  claim if (old @rest).first() is some(entry)
-      and old @slot < slot_count
-      and has_bit(entry.page.occupied, old @slot) {
-    result and @base == place_in(old @rest, old @slot)
-  }
-
-  while @rest.first() is some(entry) {
-    invariant is_rest_of(@rest, @slot, @bits) and unpacked(@rest, @slot, @bits) == passed
-    invariant @rest.size <= old @rest.size
-    invariant if @rest.size == old @rest.size {
-      @rest == old @rest and @slot == old @slot
-    } else {
-      old @slot == slot_count or not has_bit((old @rest)[0].page.occupied, old @slot)
-    }
-
-    decreases @rest.size
-
-    for slot in @slot..slot_count {
-      invariant unpacked(@rest, slot, @bits) == passed
-        and (slot == @slot or not has_bit(entry.page.occupied, @slot))
-
-      proof next_slot(@rest, slot, @bits)
-      chunk = entry.page.get(slot) else continue
-      @end = 0
-      var offsets = @offsets.take()
-      chunk.form().write_offsets(chunk.tally.points, edit offsets)
-      @offsets = offsets
-      @end = chunk.tally.points
-      (@slot, @base, @at) = (slot + 1, u32(Int(entry.key) * page_size + slot * chunk_size), 0)
-      return true
-    }
-
-    proof next_page(@rest, @bits)
-    (@rest, @slot) = (@rest[1..], 0)
-  }
-
-  false
 }
 
 // A range is the end of one page, some whole pages, and the start of another. Any of the three may
