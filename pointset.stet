@@ -324,7 +324,7 @@ pub inline fn PointSet.points(self, start: Bound = 0) -> Points {
   claim terminates
   claim result.remaining() == members(@bits())[rank(@bits(), start)..]
 
-  Points { set: self, start, chunks: ChunkWalk { rest: [], bits: proof_only(@bits()) } }
+  @walk_from(start)
 }
 
 fn PointSet.combine(self, operation: Operation, other: PointSet) -> PointSet {

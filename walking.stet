@@ -1,31 +1,54 @@
 // Goes through a set's points in rising order, from any bound.
+//
+// Unpacking a whole chunk is the fastest way through it, but takes microseconds. So a walk has
+// three stages. It finds its first point alone, and the next 1,040 in small batches. Only after
+// those 1,041 points does it turn to whole chunks.
 
 part of pointset
 
-// Unpacking a whole chunk is the fastest way through it, but takes microseconds. So a walk finds
-// its first point alone, and the next ones in small batches. It only turns to chunks once it's
-// long.
 const batch_size = 13 * batch_row  // Just enough for a viewer that takes a hundred.
-const most_batches = 11
+
+// A point from a batch takes at least twice as long as one from a chunk. Ten batches add only a
+// microsecond or two to a long walk, and a walk that gets past them has taken a thousand points to
+// spread the cost of its first chunk over.
+const most_batches = 10
 
 type BatchEnd = Int where 0 <= it <= batch_size
+
+// How a walk will find more points, once it has given those that it has unpacked. The first two
+// stages have the bound to look from, and the second also has how many batches are left.
+type Stage = first_point(Bound) | batches(Bound, Size) | chunks
+
+// The set's points that are left to the first two stages.
+spec fn Stage.remaining(self, bits: [Bool]) -> [Int] {
+  match self {
+    :first_point(start) | :batches(start, _) => members(bits)[rank(bits, start)..]
+    :chunks => []
+  }
+}
 
 // Goes through a set's points, and unpacks only a batch or a chunk at a time.
 pub type Points {
   set: read PointSet,
-  start: Bound,  // Where the next batch starts, or `point_limit` if there will be no more.
-  batches_left: Size = most_batches,
+  stage: Stage,
   batch: [u32; batch_size + batch_row] = [0; batch_size + batch_row],
   at: Size = 0,
   end: BatchEnd = 0,
-  chunks: ChunkWalk,  // This has no points until the batches are over.
+  chunks: ChunkWalk,  // This has no points until the last stage.
 }
   claim @at <= @end
-  claim @chunks.remaining().size == 0 or (@at == @end and @start == point_limit)
+  claim if @stage is :chunks { @at == @end } else { @chunks.remaining().size == 0 }
 
 // The points that it has yet to give.
 pub spec fn Points.remaining(self) -> [Int] {
-  @batch[@at..@end] + members(@set.bits())[rank(@set.bits(), @start)..] + @chunks.remaining()
+  @batch[@at..@end] + @stage.remaining(@set.bits()) + @chunks.remaining()
+}
+
+inline fn PointSet.walk_from(self, start: Bound) -> Points {
+  claim result.remaining() == members(@bits())[rank(@bits(), start)..]
+
+  chunks = ChunkWalk { rest: [], bits: proof_only(@bits()) }
+  Points { set: self, stage: :first_point(start), chunks }
 }
 
 pub Points is Iterator {
@@ -58,27 +81,38 @@ simd fn Points.unpack_more(edit self) -> Bool {
   claim @remaining() == (old self).remaining()
   claim if result { @at < @end or @chunks.at < @chunks.end } else { @remaining().size == 0 }
 
-  if u32.of(@start) is some(start) {
-    if @batches_left > 0 {
-      @list_batch(start)
-      return @end > 0
-    }
-
-    (@chunks, @start) = (@set.chunks_from(start), point_limit)
+  match @stage {
+    :first_point(start) => @list_batch(start, 1, most_batches)
+    :batches(start, 0) => @turn_to_chunks(start)
+    :batches(start, left) => @list_batch(start, batch_size, left - 1)
+    :chunks => @chunks.unpack_next_chunk()
   }
-
-  @chunks.at < @chunks.end or @chunks.unpack_next_chunk()
 }
 
-inline fn Points.list_batch(edit self, start: u32) {
-  proved require start == @start and @at == @end and @batches_left > 0
-  claim @remaining() == (old self).remaining() and @at == 0 and (@end > 0 or @remaining().size == 0)
+// Lists up to `wanted` points, and allows `left` more batches after them. Returns false if there
+// are no points.
+inline fn Points.list_batch(edit self, start: Bound, wanted: BatchEnd, left: Size) -> Bool {
+  proved require @is_waiting_at(start) and wanted > 0
+  claim @remaining() == (old self).remaining()
+  claim if result { @at < @end } else { @remaining().size == 0 }
 
-  wanted = if @batches_left == most_batches { 1 } else { batch_size }
-  count = pages.write_batch(@set.pages, start, edit @batch[..wanted + batch_row])
-  @start = if count < wanted { point_limit } else { Int(@batch[count - 1]) + 1 }
-  proof batch_comes_next(@batch[..wanted + batch_row], count, @set.bits(), start, @start)
-  (@at, @end, @batches_left) = (0, count, @batches_left - 1)
+  first = u32.of(start) else return false
+  count = pages.write_batch(@set.pages, first, edit @batch[..wanted + batch_row])
+  next = if count < wanted { point_limit } else { Int(@batch[count - 1]) + 1 }
+  proof batch_comes_next(@batch[..wanted + batch_row], count, @set.bits(), start, next)
+  (@at, @end, @stage) = (0, count, :batches(next, left))
+  count > 0
+}
+
+// Returns false if there are no points.
+inline fn Points.turn_to_chunks(edit self, start: Bound) -> Bool {
+  proved require @is_waiting_at(start)
+  claim @remaining() == (old self).remaining()
+  claim if result { @chunks.at < @chunks.end } else { @remaining().size == 0 }
+
+  first = u32.of(start) else return false
+  (@chunks, @stage) = (@set.chunks_from(first), :chunks)
+  @chunks.at < @chunks.end or @chunks.unpack_next_chunk()
 }
 
 fn PointSet.chunks_from(self, start: u32) -> ChunkWalk {

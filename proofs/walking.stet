@@ -1,5 +1,10 @@
 part of pointset
 
+// Whether a walk in its first two stages has given all that it unpacked, and goes on from `start`.
+spec fn Points.is_waiting_at(self, start: Int) -> Bool {
+  @at == @end and @stage is :first_point(from) | :batches(from, _) and from == start
+}
+
 // The first number of a slot in the first of some pages, or `point_limit` if there are none.
 spec fn place_in(rest: [Entry], slot: Int) -> Int {
   pages.key_or_end(rest, 0) * page_size + slot * chunk_size
