@@ -40,7 +40,7 @@ demo/main.stet is a longer example. Build it with `stet build demo/main.stet -o 
 | `add_range`, `remove_range`, `flip_range` | Edits the points from `start` up to `end`. |
 | `union`, `intersection`, `difference`, `symmetric_difference` | Returns a new set. |
 | `narrow_to(part)`, `widen_from(part)` | Returns a new set, renumbered as below. `widen_from` can fail with an `OutsidePart`. |
-| `save()`, `saved_size()`, `PointSet.load(bytes)` | Converts to and from bytes, in the format at the top of saved.stet. `load` fails with a `Malformed`, which says what's wrong. |
+| `save()`, `saved_size()`, `PointSet.load(bytes)` | Converts to and from bytes, in the format at the top of saved/layout.stet. `load` fails with a `Malformed`, which says what's wrong. |
 | `PointSet.load_range(bytes, start, end)` | Loads just the saved points in a range, with the same numbers, and doesn't build the rest. It still checks all of the bytes, so it fails just as `load` would, even if the range is empty. |
 
 A point is a `u32`. A range leaves out its end, which can be up to `point_limit`, or 2^32. `rank`, `point_of_rank` and `points` take any such `Bound`, so you can go on from a range's end, or from one past the last point that you saw. Starting a walk is cheap, whatever form its chunk has. From `point_limit`, `points` gives nothing. A bound below 0 or above `point_limit` is the caller's mistake, and panics, as does a range that ends before it starts.

@@ -33,7 +33,8 @@ import ./model/counting {
 }
 import ./model/format { bits_saved_in, is_well_formed }
 import ./model/listing { member_at, member_by_rank, members_of_part, members_rise, place_of }
-import ./saved
+import ./saved/reading
+import ./saved/writing
 
 // One more than the highest point number.
 pub const point_limit = 1 << 32
@@ -42,7 +43,7 @@ pub const point_limit = 1 << 32
 pub type Bound = Int where 0 <= it <= point_limit
 
 // Why `load` or `load_range` refused its bytes.
-pub type Malformed = saved.Malformed
+pub type Malformed = reading.Malformed
 
 // Why `widen_from` refused a layer. This is the layer's lowest number that isn't below the part's
 // size.
@@ -283,7 +284,7 @@ pub fn PointSet.save(self) -> List<u8> {
   claim is_well_formed(result) and bits_saved_in(result) == @bits()
   claim result.size == @saved_size()
 
-  saved.encode(@pages)
+  writing.encode(@pages)
 }
 
 // Reads what `save` wrote, and refuses any other bytes.
@@ -293,7 +294,7 @@ pub fn PointSet.load(bytes: [u8]) -> PointSet fails Malformed {
   claim succeeds == is_well_formed(bytes)
   claim if succeeds { result.bits() == bits_saved_in(bytes) }
 
-  of_pages(saved.decode(bytes, saved.all_numbers))
+  of_pages(reading.decode(bytes, reading.all_numbers))
 }
 
 // Reads just the saved points from `start` up to `end`, without building the rest of the set. It
@@ -309,14 +310,14 @@ pub fn PointSet.load_range(bytes: [u8], start: Bound, end: Bound) -> PointSet fa
     }
   }
 
-  of_pages(saved.decode(bytes, saved.Range { start, end }))
+  of_pages(reading.decode(bytes, reading.Range { start, end }))
 }
 
 // The number of bytes that `save` would return.
 pub fn PointSet.saved_size(self) -> Size {
   claim terminates
 
-  saved.encoded_size(@pages)
+  writing.encoded_size(@pages)
 }
 
 // Returns the points in rising order, beginning with the lowest that's at least `start`.

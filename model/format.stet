@@ -1,5 +1,5 @@
-// The saved format that's described at the top of saved.stet, as the claims speak of it. It's
-// written from that description, and shares no code with `save` or `load`.
+// The saved format that's described at the top of saved/layout.stet, as the claims speak of it.
+// It's written from that description, and shares no code with `save` or `load`.
 
 import crc
 import ../chunks/array
