@@ -258,9 +258,9 @@ test "the first thing that's wrong is reported, whether it's before a range, in 
   }
 }
 
-// A file is read in batches of whole pages. This one's first ends with the chunk at 2,074, whose
+// A file is read in rounds of whole pages. This one's first ends with the chunk at 2,074, whose
 // key is the last of its page.
-test "a fault is found, and a page kept whole, on either side of the end of a batch" {
+test "a fault is found, and a page kept whole, on either side of the end of a round" {
   good = List.filled_by(2200, at => chunk(u16(at + 5), 0, 2, [5, 7]))
   expect PointSet.load(file_of(good)).save() == file_of(good)
   expect PointSet.load_range(file_of(good), 2045 * 65_536, 2105 * 65_536).save()
