@@ -236,21 +236,21 @@ inline fn splice(few: [u16], many: [u16], goal: Goal, keeps: fn(Bool, Bool) -> B
     rank_of_cover(goal, bits_of(few), bits_of(many), chunk_size)
   }
 
-  var walk = Walk.of(many, few.size, goal)
+  var splicer = Splicer.of(many, few.size, goal)
   for i, offset in few {
-    invariant walk.source == bits_of(many) and walk.goal == goal
-    invariant walk.place == place_after(few, i)
+    invariant splicer.source == bits_of(many) and splicer.goal == goal
+    invariant splicer.place == place_after(few, i)
 
-    prove every at in walk.place..offset { not bits_of(few)[at] }
-    walk.pass_below(offset, keeps(false, true))
-    walk.pass_at(offset, is_in_many => keeps(true, is_in_many))
+    prove every at in splicer.place..offset { not bits_of(few)[at] }
+    splicer.pass_below(offset, keeps(false, true))
+    splicer.pass_at(offset, is_in_many => keeps(true, is_in_many))
   }
 
-  walk.finish(keeps(false, true))
+  splicer.finish(keeps(false, true))
 }
 
 // Goes through an array a row at a time, and builds another from parts of it.
-pub type Walk {
+pub type Splicer {
   padded: List<u16>,  // The array, and then a row that's below no offset.
   passed: Size = 0,
   out: List<u16>,
@@ -268,7 +268,7 @@ pub type Walk {
   claim @kept == rank(@goal, @place) and lists_below(@out, @goal, @place)
 
 // `room` is the most offsets that the result can have besides the array's.
-pub inline fn Walk.of(offsets: [u16], room: Size, goal: Goal) -> Walk {
+pub inline fn Splicer.of(offsets: [u16], room: Size, goal: Goal) -> Splicer {
   proved require is_rising(offsets) and room <= chunk_size
   proved require goal.size == chunk_size and total(goal) <= offsets.size + room
   claim result.source == bits_of(offsets) and result.goal == goal and result.place == 0
@@ -276,7 +276,7 @@ pub inline fn Walk.of(offsets: [u16], room: Size, goal: Goal) -> Walk {
   proof lists_its_bits(offsets)
   var padded = List.filled(offsets.size + row_size, u16.max_value())
   padded[..offsets.size].copy_from(offsets)
-  Walk {
+  Splicer {
     out: List.filled(padded.size + room, u16(0)),
     padded,
     source: proof_only(bits_of(offsets)),
@@ -286,7 +286,7 @@ pub inline fn Walk.of(offsets: [u16], room: Size, goal: Goal) -> Walk {
 }
 
 // Passes the array's offsets that are below a limit.
-pub inline fn Walk.pass_below(edit self, limit: u16, keeps_them: Bool) {
+pub inline fn Splicer.pass_below(edit self, limit: u16, keeps_them: Bool) {
   proved require @place <= limit
   proved require every at in @place..limit { @goal[at] == (keeps_them and @source[at]) }
   claim @place == limit and @source == old @source and @goal == old @goal
@@ -319,7 +319,7 @@ pub inline fn Walk.pass_below(edit self, limit: u16, keeps_them: Bool) {
 }
 
 // Passes an offset if it's the array's next. `keeps` is told whether it was.
-pub inline fn Walk.pass_at(edit self, offset: u16, keeps: fn(Bool) -> Bool) {
+pub inline fn Splicer.pass_at(edit self, offset: u16, keeps: fn(Bool) -> Bool) {
   proved require @place == offset and @goal[offset] == keeps(@source[offset])
   claim @place == offset + 1 and @source == old @source and @goal == old @goal
 
@@ -332,7 +332,7 @@ pub inline fn Walk.pass_at(edit self, offset: u16, keeps: fn(Bool) -> Bool) {
   @place = proof_only(Int(offset) + 1)
 }
 
-pub inline fn Walk.finish(take self, keeps_rest: Bool) -> List<u16> {
+pub inline fn Splicer.finish(take self, keeps_rest: Bool) -> List<u16> {
   proved require every at in @place..chunk_size { @goal[at] == (keeps_rest and @source[at]) }
   claim holds(result, old @goal)
 

@@ -25,8 +25,8 @@ const short_list = 64
 // With this many points in a chunk, it's quicker to mark bytes and pack them than to set bits.
 const dense_chunk = 8192
 
-const most_batches = 16
-const least_batch_size = 1 << 16
+const most_portions = 16
+const least_portion_size = 1 << 16
 
 type OutOfOrder {}
 
@@ -216,28 +216,28 @@ simd fn mark_and_pack(points: [u32], edit words: Words) {
   }
 }
 
-// Some of the points, in a bucket for each chunk of a range of pages.
-type Batch { offsets: List<u16>, starts: List<Size> }
+// One job's share of the points, in a bucket for each chunk of a range of pages.
+type Portion { offsets: List<u16>, starts: List<Size> }
 
 // Whether it has a bucket for each of some chunks, with the offsets of that chunk's points.
-spec fn Batch.holds(self, points: [u32], first_bucket: Int, bucket_count: Int) -> Bool {
+spec fn Portion.holds(self, points: [u32], first_bucket: Int, bucket_count: Int) -> Bool {
   @has_buckets(bucket_count)
     and every at in 0..bucket_count { @bits(at) == chunk_bits(points, first_bucket + at) }
 }
 
-spec fn Batch.has_buckets(self, count: Int) -> Bool {
+spec fn Portion.has_buckets(self, count: Int) -> Bool {
   @starts.size == count + 1
     and every at in 0..count { @starts[at] <= @starts[at + 1] <= @offsets.size }
 }
 
-spec fn Batch.bits(self, at: Int) -> [Bool] {
+spec fn Portion.bits(self, at: Int) -> [Bool] {
   claim result.size == chunk_size
 
   is_there = 0 <= at and at + 1 < @starts.size and @starts[at] <= @starts[at + 1] <= @offsets.size
   array.bits_of(if is_there { @offsets[@starts[at]..@starts[at + 1]] } else { [] })
 }
 
-fn Batch.of(points: [u32], first_bucket: Size, bucket_count: Size) -> Batch {
+fn Portion.of(points: [u32], first_bucket: Size, bucket_count: Size) -> Portion {
   proved require first_bucket + bucket_count <= key_count * slot_count
   proved require every point in points {
     first_bucket <= point / chunk_size < first_bucket + bucket_count
@@ -274,16 +274,18 @@ fn Batch.of(points: [u32], first_bucket: Size, bucket_count: Size) -> Batch {
     starts[at] == before_bucket(points, points.size, first_bucket, at)
   }
 
-  batch = Batch { offsets, starts }
-  prove every at in 0..bucket_count { batch.bits(at) == chunk_bits(points, first_bucket + at) } by {
+  portion = Portion { offsets, starts }
+  prove every at in 0..bucket_count {
+    portion.bits(at) == chunk_bits(points, first_bucket + at)
+  } by {
     bucket_has_chunk(
-      batch.offsets[batch.starts[at]..batch.starts[at + 1]],
+      portion.offsets[portion.starts[at]..portion.starts[at + 1]],
       points,
       first_bucket + at,
     )
   }
 
-  batch
+  portion
 }
 
 // Returns where each bucket ends, and then where the last one does again.
@@ -328,7 +330,7 @@ inline fn bucket_ends(points: [u32], first_bucket: Size, bucket_count: Size) -> 
   ends
 }
 
-fn Batch.bucket(self, at: Size) -> [u16] {
+fn Portion.bucket(self, at: Size) -> [u16] {
   proved require at + 1 < @starts.size and @starts[at] <= @starts[at + 1] <= @offsets.size
   claim array.bits_of(result) == @bits(at)
 
@@ -350,15 +352,15 @@ fn of_shuffled(points: [u32]) -> List<Entry> {
   }
 
   work = points.size / points_per_chunk
-  batches = batches_of(points, first_key * slot_count, page_count * slot_count, work)
+  portions = portions_of(points, first_key * slot_count, page_count * slot_count, work)
   results = spread.results(page_count, work + page_count * slot_count, at => {
-    Entry.of(u16(first_key + at), bucket_page(batches, at))
+    Entry.of(u16(first_key + at), bucket_page(portions, at))
   })
 
   spec keys = range_list(first_key, last_key + 1)
   prove every at in 0..page_count { is_page_of(results[at], goal, first_key + at) } by {
     prove every k in 0..page_size {
-      in_any(batches, at * slot_count + k / chunk_size)[k % chunk_size]
+      in_any(portions, at * slot_count + k / chunk_size)[k % chunk_size]
         == goal[(first_key + at) * page_size + k]
     }
   }
@@ -380,20 +382,22 @@ fn of_surely_sorted(points: [u32]) -> List<Entry> {
   of_sorted(points) catch OutOfOrder(_) { never }
 }
 
-fn batches_of(points: [u32], first_bucket: Size, bucket_count: Size, work: Int) -> List<Batch> {
+fn portions_of(points: [u32], first_bucket: Size, bucket_count: Size, work: Int) -> List<Portion> {
   proved require first_bucket + bucket_count <= key_count * slot_count
   proved require every point in points {
     first_bucket <= point / chunk_size < first_bucket + bucket_count
   }
 
-  claim result.size <= most_batches and every batch in result { batch.has_buckets(bucket_count) }
+  claim result.size <= most_portions
+    and every portion in result { portion.has_buckets(bucket_count) }
   claim every at in 0..bucket_count { in_any(result, at) == chunk_bits(points, first_bucket + at) }
 
-  parts = points.chunks(max(points.size.ceil_div(most_batches), least_batch_size)).list()
+  parts = points.chunks(max(points.size.ceil_div(most_portions), least_portion_size)).list()
   prove every at in 0..number_count { points.has(at) == parts.any(part => part.has(at)) }
-  batches = spread.results(parts.size, work, at => Batch.of(parts[at], first_bucket, bucket_count))
-  prove every i in 0..parts.size { batches[i].holds(parts[i], first_bucket, bucket_count) }
-  batches
+  portions =
+    spread.results(parts.size, work, at => Portion.of(parts[at], first_bucket, bucket_count))
+  prove every i in 0..parts.size { portions[i].holds(parts[i], first_bucket, bucket_count) }
+  portions
 }
 
 simd fn key_range(points: [u32]) -> (Size, Size) {
@@ -407,61 +411,61 @@ simd fn key_range(points: [u32]) -> (Size, Size) {
   (key_of(lowest), key_of(highest))
 }
 
-fn bucket_page(batches: [Batch], at: Size) -> Page {
-  proved require at < key_count and batches.size <= most_batches
-  proved require every batch in batches {
-    (at + 1) * slot_count < batch.starts.size and batch.has_buckets(batch.starts.size - 1)
+fn bucket_page(portions: [Portion], at: Size) -> Page {
+  proved require at < key_count and portions.size <= most_portions
+  proved require every portion in portions {
+    (at + 1) * slot_count < portion.starts.size and portion.has_buckets(portion.starts.size - 1)
   }
 
   claim every k in 0..page_size {
-    result.bits()[k] == in_any(batches, at * slot_count + k / chunk_size)[k % chunk_size]
+    result.bits()[k] == in_any(portions, at * slot_count + k / chunk_size)[k % chunk_size]
   }
 
   var page = Page.empty(room: slot_count)
   for slot in 0..slot_count {
     invariant page.is_empty_from(slot)
-    invariant every k in 0..slot { page.slot_bits(k) == in_any(batches, at * slot_count + k) }
+    invariant every k in 0..slot { page.slot_bits(k) == in_any(portions, at * slot_count + k) }
 
-    page.push(slot, bucket_chunk(batches, at * slot_count + slot) else continue)
+    page.push(slot, bucket_chunk(portions, at * slot_count + slot) else continue)
   }
 
   page.release_spare_room()
   page
 }
 
-simd fn bucket_chunk(batches: [Batch], at: Size) -> Chunk? {
-  proved require batches.size <= most_batches
-  proved require every batch in batches {
-    at + 1 < batch.starts.size and batch.has_buckets(batch.starts.size - 1)
+simd fn bucket_chunk(portions: [Portion], at: Size) -> Chunk? {
+  proved require portions.size <= most_portions
+  proved require every portion in portions {
+    at + 1 < portion.starts.size and portion.has_buckets(portion.starts.size - 1)
   }
 
-  claim is_chunk_of(result, in_any(batches, at))
+  claim is_chunk_of(result, in_any(portions, at))
 
-  if batches.sum(batch => batch.bucket(at).size) <= short_list {
+  if portions.sum(portion => portion.bucket(at).size) <= short_list {
     var offsets = List<u16>()
-    for i, batch in batches {
+    for i, portion in portions {
       invariant every k in 0..chunk_size {
-        offsets.has(k) == batches[..i].any(each => each.bits(at)[k])
+        offsets.has(k) == portions[..i].any(each => each.bits(at)[k])
       }
 
-      offsets.extend(batch.bucket(at))
+      offsets.extend(portion.bucket(at))
     }
 
     offsets.sort()
     offsets.dedup()
-    prove array.bits_of(offsets) == in_any(batches, at)
+    prove array.bits_of(offsets) == in_any(portions, at)
     return Chunk.of(:array(offsets))
   }
 
   var words = bitmap.empty()
-  for i, batch in batches {
+  for i, portion in portions {
     invariant every k in 0..chunk_size {
-      bitmap.bits_of(words)[k] == batches[..i].any(each => each.bits(at)[k])
+      bitmap.bits_of(words)[k] == portions[..i].any(each => each.bits(at)[k])
     }
 
-    bitmap.add_all(edit words, batch.bucket(at))
+    bitmap.add_all(edit words, portion.bucket(at))
   }
 
-  prove bitmap.bits_of(words) == in_any(batches, at)
+  prove bitmap.bits_of(words) == in_any(portions, at)
   Chunk.of(Form.of_words(words))
 }

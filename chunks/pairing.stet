@@ -3,7 +3,7 @@
 //   pairing         result is part of an array    otherwise
 //   array, array    probe a bitmap of the other   splice the shorter into the longer
 //   array, bitmap   probe the bitmap              edit a copy of the bitmap, bit by bit
-//   array, runs     walk the shorter list         treat the array as runs
+//   array, runs     follow the shorter list       treat the array as runs
 //   bitmap, bitmap                                combine them word by word
 //   bitmap, runs                                  edit a copy of the bitmap, run by run
 //   runs, runs                                    splice the shorter into the longer

@@ -452,17 +452,17 @@ pub simd fn filter(runs: [Run], offsets: [u16], keeps_inside: Bool) -> List<u16>
     return array.filter(offsets, goal, at => has(runs, at) == keeps_inside)
   }
 
-  var walk = array.Walk.of(offsets, 0, goal)
+  var splicer = array.Splicer.of(offsets, 0, goal)
   for i, run in runs {
-    invariant walk.source == array.bits_of(offsets) and walk.goal == goal
-    invariant walk.place == gap_start(runs, i)
+    invariant splicer.source == array.bits_of(offsets) and splicer.goal == goal
+    invariant splicer.place == gap_start(runs, i)
 
     proof gap_then_run(runs, i)
-    walk.pass_below(run.first, not keeps_inside)
-    walk.pass_below(run.last, keeps_inside)
-    walk.pass_at(run.last, is_there => is_there & keeps_inside)
+    splicer.pass_below(run.first, not keeps_inside)
+    splicer.pass_below(run.last, keeps_inside)
+    splicer.pass_at(run.last, is_there => is_there & keeps_inside)
   }
 
   proof gap_then_run(runs, runs.size)
-  walk.finish(not keeps_inside)
+  splicer.finish(not keeps_inside)
 }

@@ -37,14 +37,16 @@ proof fn offsets_are_chunk(points: [u32]) {
   }
 }
 
-// The bits that any of the batches has in one bucket.
-spec fn in_any(batches: [Batch], bucket: Int) -> [Bool] {
+// The bits that any of the portions has in one bucket.
+spec fn in_any(portions: [Portion], bucket: Int) -> [Bool] {
   opaque
 
   claim result.size == chunk_size
-  claim every at in 0..chunk_size { result[at] == batches.any(batch => batch.bits(bucket)[at]) }
+  claim every at in 0..chunk_size {
+    result[at] == portions.any(portion => portion.bits(bucket)[at])
+  }
 
-  range_list(0, chunk_size).map(at => batches.any(batch => batch.bits(bucket)[at]))
+  range_list(0, chunk_size).map(at => portions.any(portion => portion.bits(bucket)[at]))
 }
 
 // The offsets of those of the first few points that are in one chunk.
