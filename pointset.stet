@@ -15,9 +15,10 @@ part proofs/editing, proofs/pointset, proofs/renumbering, proofs/walking
 
 import ./chunks/batch { batch_row, is_batch }
 import ./chunks/bitmap { Words }
-import ./chunks/chunk { Chunk, bits_in, has_shrunk }
+import ./chunks/chunk { Chunk, bits_in }
 import ./chunks/form { Form }
 import ./chunks/gather
+import ./chunks/holder { has_shrunk }
 import ./chunks/offsets { Count, chunk_size }
 import ./chunks/operation { Operation }
 import ./chunks/packing

@@ -1,7 +1,7 @@
 import random
 import sim
 import tasks
-import ./chunks/form { most_offsets, most_runs }
+import ./chunks/holder { most_offsets, most_runs }
 import ./plain/bitmap as plain_bitmap { PlainBitmap }
 import ./tests/layers { Layer, Texture, limit }
 

@@ -5,7 +5,8 @@ must not panic
 import ../model/bits { of_range, total }
 import ../model/counting { empty_or_full, rank_of_subset }
 import ./array
-import ./form { Form, same_bits_same_form, working_kind }
+import ./form { Form, same_bits_same_form }
+import ./holder { Holder, is_shared, working_kind }
 import ./offsets { Count, Run, Tally, chunk_size }
 import ./operation { Operation }
 import ./pairing
@@ -13,32 +14,6 @@ import ./runs
 
 // Writing out a longer run's offsets in an array costs more than making a new chunk does.
 const long_run = 1024
-
-// A list of up to this many bytes is copied along with its page. Sharing it would take more memory
-// than the copy does.
-const tiny_bytes = 32
-
-// Copying a page copies whatever its chunks own, so any other list is shared. A bitmap needn't be,
-// since its form shares it already.
-type Holder = owned(Form) | shared(Frozen<Form>)
-
-fn is_shared(tally: Tally) -> Bool {
-  kind = working_kind(tally)
-  kind is not :bitmap and kind.bytes_for(tally) > tiny_bytes
-}
-
-inline fn Holder.of(take form: Form, tally: Tally) -> Holder {
-  claim result.form() == old form and (result is :shared(_)) == is_shared(tally)
-
-  if is_shared(tally) { :shared(Frozen.of(form)) } else { :owned(form) }
-}
-
-inline fn Holder.form(self) -> read Form {
-  match self {
-    :owned(form) => form
-    :shared(form) => form.value
-  }
-}
 
 // A chunk's form depends only on its points, so two chunks with the same points are equal part by
 // part.
@@ -85,7 +60,7 @@ pub fn Chunk.of(take form: Form) -> Chunk? {
 pub fn Chunk.empty() -> Chunk {
   claim result.bits() == no_bits() and result.tally.points == 0
 
-  Chunk { tally: Tally { points: 0, runs: 0 }, holder: :owned(:array([])) }
+  Chunk { tally: Tally { points: 0, runs: 0 }, holder: Holder.empty() }
 }
 
 pub fn Chunk.of_run(run: Run) -> Chunk {
@@ -113,42 +88,7 @@ pub fn Chunk.edit_run(edit self, operation: Operation, run: Run) {
     return
   }
 
-  match edit @holder {
-    :owned(form) => edit_form(edit form, edit @tally, operation, run)
-    :shared(frozen) => frozen.edit_value(form => edit_form(edit form, edit @tally, operation, run))
-  }
-
-  // The form is moved, since a copy of a list would go on to double from an odd size.
-  if (@holder is :shared(_)) != is_shared(@tally) {
-    form = match replace(edit @holder, :owned(:array([]))) {
-      :owned(form) => form
-      :shared(frozen) => frozen.into_owned()
-    }
-
-    @holder = Holder.of(form, @tally)
-  }
-}
-
-fn edit_form(edit form: Form, edit tally: Tally, operation: Operation, run: Run) {
-  proved require operation.keeps_left_only and form.is_sound() and tally.counts(form.bits())
-  claim form.holds(operation.applied((old form).bits(), run.bits())) and tally.counts(form.bits())
-  claim form.kind() == working_kind(tally)
-
-  bytes_before = form.kind().bytes_for(tally)
-  form.edit_run(edit tally, operation, run)
-  kind = working_kind(tally)
-  if kind != form.kind() {
-    form = form.converted(kind)
-    form.release_spare_room()
-  } else if has_shrunk(bytes_before, kind.bytes_for(tally)) {
-    form.release_spare_room()
-  }
-}
-
-// Whether a list should give back its spare room. Doing that whenever its size falls below a power
-// of two keeps its memory in proportion to its items, without a copy on every removal.
-pub fn has_shrunk(size_before: Size, size_after: Size) -> Bool {
-  size_after.bit_width() < size_before.bit_width()
+  @holder.edit_run(edit @tally, operation, run)
 }
 
 // Returns none if no points are left.
@@ -211,8 +151,5 @@ pub inline fn Chunk.of_counted(take form: Form, tally: Tally) -> Chunk {
   proved require form.is_sound() and tally.counts(form.bits())
   claim result.bits() == (old form).bits() and result.tally == tally
 
-  kind = working_kind(tally)
-  var best = if form.kind() == kind { form } else { form.converted(kind) }
-  best.release_spare_room()
-  Chunk { tally, holder: Holder.of(best, tally) }
+  Chunk { tally, holder: Holder.of(form, tally) }
 }

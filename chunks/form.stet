@@ -1,4 +1,4 @@
-// The three ways to store a chunk's points, and the rule that chooses among them.
+// The three ways to store a chunk's points. holder.stet chooses among them for a chunk in memory.
 
 must not panic
 
@@ -16,8 +16,7 @@ import ./unpack
 
 pub type Kind = array | bitmap | runs
 
-// Sets that have a bitmap in common share its memory, until one of them changes it. A list is
-// shared by its chunk.
+// holder.stet says why a bitmap is frozen here, and a list isn't.
 pub type Form = array(List<u16>) | bitmap(Frozen<Indexed>) | runs(List<Run>)
 
 pub spec fn Form.bits(self) -> [Bool] {
@@ -71,25 +70,6 @@ pub fn Kind.bytes_for(self, tally: Tally) -> Size {
     :bitmap => 8 * bitmap.word_count
     :runs => 4 * tally.runs
   }
-}
-
-// A list that's longer than these is smaller than a bitmap, but much slower to work on.
-pub const most_offsets = 1024
-pub const most_runs = 256
-
-// The kind of form that a chunk has in memory.
-pub fn working_kind(tally: Tally) -> Kind {
-  // A list never gets long, and a bitmap is never spent on a few points or a few runs.
-  claim match result {
-    :array => tally.points <= 1024
-    :bitmap => tally.points > 1024 and tally.runs > 256
-    :runs => tally.runs <= 256
-  }
-
-  claim every kind: Kind { result.bytes_for(tally) <= 8 * kind.bytes_for(tally) }
-
-  if tally.runs <= most_runs and 2 * tally.runs < tally.points { return :runs }
-  if tally.points <= most_offsets { :array } else { :bitmap }
 }
 
 // The kind of form that a chunk is saved in. A tie goes to an array, and then to a bitmap.

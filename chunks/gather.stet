@@ -10,7 +10,8 @@ import ../model/bits { is_rising, of_list }
 import ./array
 import ./bitmap { Words, word_count }
 import ./chunk { Chunk, bits_in, is_chunk_of }
-import ./form { Form, most_offsets }
+import ./form { Form }
+import ./holder { most_offsets }
 import ./offsets { chunk_size }
 import ./page { Page, Slot, page_size, slot_count }
 import ./pages { Entry, is_page_of, key_count, key_of, number_count, offset_of, slot_of }

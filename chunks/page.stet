@@ -14,7 +14,8 @@ import ../model/listing { members_of_part }
 import ../model/words { counts_ones, no_ones_between, ones_below, same_bits }
 import ./batch { batch_continued, batch_row, has_room, is_batch }
 import ./bitmap
-import ./chunk { Chunk, bits_in, has_shrunk, is_chunk_of, no_bits, same_bits_same_chunk }
+import ./chunk { Chunk, bits_in, is_chunk_of, no_bits, same_bits_same_chunk }
+import ./holder { has_shrunk }
 import ./offsets { Goal, Run, chunk_size }
 import ./operation { Operation }
 

@@ -2,7 +2,7 @@
 
 import pointset { PointSet }
 import random
-import ../chunks/form { most_offsets, most_runs }
+import ../chunks/holder { most_offsets, most_runs }
 import ../plain/bitmap { PlainBitmap }
 
 pub const limit = 3 * 65_536
