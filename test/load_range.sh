@@ -1,6 +1,6 @@
 #!/bin/sh
 # Holds `load_range` to its limits. A script that's written in Stet isn't optimized, so this builds
-# the benchmark as a user's program would be.
+# the check as a user's program would be.
 
 set -eu
 
@@ -15,27 +15,27 @@ fi
 work=$(mktemp -d)
 trap 'rm -rf "$work"' EXIT
 
-stet build bench/load_range.stet -o "$work/bench"
+stet build limits/load_range.stet -o "$work/check"
 mkdir "$work/layers"
-"$work/bench" save "$work/layers"
+"$work/check" save "$work/layers"
 
 # A station's result is small enough to fit in the 2 MB that are allowed beside it.
 for file in "$work"/layers/*; do
   printf '%s: ' "${file##*/}"
-  "$work/bench" memory "$file" 20000000 25000000 2000000
+  "$work/check" memory "$file" 20000000 25000000 2000000
 done
 
 # These results are nearly all of a layer of bitmaps, and take at least 12.9 MB.
 for name in dense noise; do
   printf '%s: ' "$name"
-  "$work/bench" memory "$work/layers/$name" 1 99999999 14900000
+  "$work/check" memory "$work/layers/$name" 1 99999999 14900000
 done
 
 # These dense layers are saved as arrays, as bitmaps and as runs.
 for name in dense noise scan_lines; do
   printf '%s: ' "$name"
-  "$work/bench" time "$work/layers/$name" 20000000 25000000
+  "$work/check" time "$work/layers/$name" 20000000 25000000
 done
 
-"$work/bench" narrow
-"$work/bench" widths
+"$work/check" narrow
+"$work/check" widths

@@ -1,4 +1,4 @@
-// Times walks that stop and go on, and panics if one is over its limit. test/walks.sh builds and
+// Times walks that stop and go on, and panics if one is over its limit. test/times.sh builds and
 // runs it.
 
 import pointset { Bound, PointSet }

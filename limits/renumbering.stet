@@ -1,5 +1,5 @@
 // Times narrowing, widening and the point of a rank, and panics if one is over its limit.
-// test/renumbering_time.sh builds and runs it.
+// test/times.sh builds and runs it.
 
 import pointset { PointSet, point_limit }
 import random
