@@ -11,6 +11,7 @@ import pointset { Bound, Malformed, PointSet, point_limit }
 import ../chunks/offsets { chunk_size }
 import ../plain/scan { Layer, multiples, scan_size, stripes }
 import ../test/resident { peak_bytes, resident_bytes }
+import ./timing { Patience, keep_trying }
 
 // Where a station and its layer take about as long, a tenth more counts as timing noise.
 table Limit | percent: Int | tries: Int | most_tries: Int {
@@ -49,20 +50,20 @@ fn time(edit total: Int, bytes: [u8], load: fn() -> PointSet fails Malformed) ->
   taken
 }
 
-// Compares the best times. If the range's is too long, it keeps trying for a while, so that a busy
-// machine isn't mistaken for slow code.
-fn check_time(bytes: [u8], start: Bound, end: Bound, limit: Limit) {
+// Compares the best times, each time that it has made `limit.tries` more tries.
+fn check_beside_whole(bytes: [u8], start: Bound, end: Bound, limit: Limit) {
   var whole = 1h, range = 1h, total = 0
-  for tries in 1..=limit.most_tries {
+  patience = Patience { least_tries: limit.tries, most_tries: limit.most_tries }
+  is_met = keep_trying(patience, tries => {
     // One lucky time for the whole would otherwise spoil all of the later tries.
     if tries % 500 == 1 { (whole, range) = (1h, 1h) }
     whole = min(whole, time(edit total, bytes, () => PointSet.load(bytes)))
     range = min(range, time(edit total, bytes, () => PointSet.load_range(bytes, start, end)))
-    if tries % limit.tries == 0 and limit.allows(range, whole) { break }
-  }
+    tries % limit.tries == 0 and limit.allows(range, whole)
+  })
 
   Console.print("{range} for the range and {whole} for the whole, with {total} points in all")
-  if not limit.allows(range, whole) { panic("the range takes longer than the whole layer") }
+  if not is_met { panic("the range takes longer than the whole layer") }
 }
 
 // `expected` has the station's size, and its first and last points.
@@ -75,7 +76,7 @@ fn check_station(bytes: [u8], start: Bound, end: Bound, expected: (Int, u32, u32
     panic("the station has the wrong points")
   }
 
-  check_time(bytes, start, end, :close)
+  check_beside_whole(bytes, start, end, :close)
 }
 
 fn check_narrow_layers() {
@@ -95,7 +96,7 @@ fn check_every_width(name: Str, layer: PointSet) {
     bytes = layer.intersection(PointSet.of_range(0, width)).save()
     for (start, end) in [(width * 3 / 10, width * 7 / 10), (width / 10, width / 5)] {
       Console.print("{name} below {width}, from {start} to {end}:")
-      check_time(bytes, start, end, :close)
+      check_beside_whole(bytes, start, end, :close)
     }
   }
 }
@@ -109,7 +110,7 @@ fn check_every_texture() {
   for (width, period) in [(200, 300), (128, 257)] {
     striped = stripes(width, period, scan_size)
     check_every_width("{width} of every {period}", striped)
-    check_time(striped.save(), 20_000_000, 24_000_000, :close)
+    check_beside_whole(striped.save(), 20_000_000, 24_000_000, :close)
   }
 }
 
@@ -121,7 +122,8 @@ fn main() {
     ["memory", file, start, end, allowed] => {
       check_peak(io.read("{file}"), number(start), number(end), number(allowed))
     }
-    ["time", file, start, end] => check_time(io.read("{file}"), number(start), number(end), :strict)
+    ["time", file, start, end] =>
+      check_beside_whole(io.read("{file}"), number(start), number(end), :strict)
     ["narrow"] => check_narrow_layers()
     ["widths"] => check_every_texture()
     else => panic("unknown arguments")

@@ -4,32 +4,23 @@
 import pointset { PointSet, point_limit }
 import random
 import ../plain/scan { Layer, scan_size }
+import ./timing { Patience, check_time }
 
 const call_allowed = 100ms
 const lookup_allowed = 1us
 const lookups = 10_000
-
-// Returns the best of five times. If that's over the limit, it keeps trying for a while, so that a
-// busy machine isn't mistaken for slow code.
-fn time(edit total: Int, what: Str, allowed: Duration, work: fn() -> Int) -> Duration {
-  var best = 1h
-  for tries in 1..=200 {
-    start = Clock.monotonic()
-    total += work()
-    best = min(best, Clock.monotonic() - start)
-    if tries >= 5 and best < allowed { return best }
-  }
-
-  panic("{what} took {best}, and is allowed {allowed}")
-}
+const patience = Patience { least_tries: 5, most_tries: 200 }
 
 fn cell(number: F64) -> Text { number.to_fixed(2).pad_start(9) }
 
 fn time_both_ways(edit total: Int, what: Str, layer: PointSet, part: PointSet) {
   inside = layer.intersection(PointSet.of_range(0, part.size))
-  narrowing = time(edit total, "narrowing {what}", call_allowed, () => layer.narrow_to(part).size)
-  widening = time(edit total, "widening {what}", call_allowed, () => {
-    inside.widen_from(part).size catch e { panic("{e}") }
+  narrowing = check_time("narrowing {what}", call_allowed, patience, () => {
+    total += layer.narrow_to(part).size
+  })
+
+  widening = check_time("widening {what}", call_allowed, patience, () => {
+    total += inside.widen_from(part).size catch e { panic("{e}") }
   })
 
   Console.print(
@@ -40,13 +31,10 @@ fn time_both_ways(edit total: Int, what: Str, layer: PointSet, part: PointSet) {
 // Each try looks up new ranks, so that the last try's aren't waiting in the cache.
 fn time_lookups(edit total: Int, what: Str, set: PointSet) {
   var rng = random.new(1)
-  taken = time(edit total, "finding points in {what}", lookup_allowed * lookups, () => {
-    var sum = 0
+  taken = check_time("finding points in {what}", lookup_allowed * lookups, patience, () => {
     for _ in 0..lookups {
-      sum += set.point_of_rank(rng.below(set.size)) else panic("no point")
+      total += set.point_of_rank(rng.below(set.size)) else panic("no point")
     }
-
-    sum
   })
 
   Console.print(what.pad_end(42) + cell(taken.float_seconds() * 1e6 / F64(lookups)))

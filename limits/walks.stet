@@ -5,25 +5,15 @@ import pointset { Bound, PointSet }
 import random
 import ../chunks/offsets { chunk_size }
 import ../plain/scan { multiples, scan_size }
+import ./timing { Patience, check_time }
 
 // How many walks a layer's average is taken over.
 const walks = 20_000
 
-// Takes the best of three times. If that's over the limit, it keeps trying for a while, so that a
-// busy machine isn't mistaken for slow code.
-fn check_time(what: Str, allowed: Duration, work: fn()) {
-  var best = 1h, tries = 0
-  give_up = Clock.monotonic() + 20s
-  while tries < 3 or best >= allowed {
-    start = Clock.monotonic()
-    if tries > 0 and start > give_up { break }
-    work()
-    best = min(best, Clock.monotonic() - start)
-    tries += 1
-  }
+const patience = Patience { least_tries: 3, most_time: 20s }
 
-  Console.print("{what}: {best}, and it's allowed {allowed}")
-  if best >= allowed { panic("a walk is too slow") }
+fn check_walks(what: Str, allowed: Duration, work: fn()) {
+  Console.print("{what}: {check_time(what, allowed, patience, work)}, and it's allowed {allowed}")
 }
 
 // The points that were met. The digest depends on each of them, and on their order.
@@ -56,7 +46,7 @@ fn unbroken(set: PointSet, count: Int) -> Seen {
 }
 
 fn check_steps(what: Str, set: PointSet, batch: Int, expected: Seen, allowed: Duration) {
-  check_time(what, allowed, () => {
+  check_walks(what, allowed, () => {
     if stepped(set, batch, expected.count) != expected { panic("{what} gave the wrong points") }
   })
 }
@@ -83,7 +73,7 @@ fn check_starts(edit total: u64, name: Str, set: PointSet) {
   var rng = random.new(1), seen = Seen {}
   for (batch, allowed_ns) in [(1, 300), (100, 1500)] {
     allowed = walks * allowed_ns / 1000 * 1us
-    check_time("{name}, going on by {batch}", allowed, () => {
+    check_walks("{name}, going on by {batch}", allowed, () => {
       for _ in 0..walks {
         before = seen.count
         seen.add_from(set, seen.next, batch)
@@ -91,7 +81,7 @@ fn check_starts(edit total: u64, name: Str, set: PointSet) {
       }
     })
 
-    check_time("{name}, {batch} from anywhere", allowed, () => {
+    check_walks("{name}, {batch} from anywhere", allowed, () => {
       for _ in 0..walks { seen.add_from(set, rng.below(scan_size), batch) }
     })
   }
