@@ -3,7 +3,7 @@
 
 import pointset { PointSet, point_limit }
 import random
-import ../plain/scan { Layer, scan_size }
+import ../plain/scan { Layer, scan_size, stripes }
 import ./timing { Patience, check_time }
 
 const call_allowed = 100ms
@@ -40,13 +40,6 @@ fn time_lookups(edit total: Int, what: Str, set: PointSet) {
   Console.print(what.pad_end(42) + cell(taken.float_seconds() * 1e6 / F64(lookups)))
 }
 
-// Each chunk has 256 runs, which is the slowest form to find a rank in.
-fn stripes() -> PointSet {
-  var set = PointSet.new()
-  for start in 0..scan_size by 256 { set.add_range(start, start + 200) }
-  set
-}
-
 fn main() {
   var total = 0
   layers = Layer.all.map(layer => (layer.name, PointSet.of(layer.plain(1).points())))
@@ -71,6 +64,8 @@ fn main() {
   Console.print("\nus for the point of a rank")
   for (name, part) in parts { time_lookups(edit total, name, part) }
   time_lookups(edit total, "all but one", nearly_all)
-  time_lookups(edit total, "the longest lists of runs", stripes())
+
+  // Each chunk has 256 runs, which is the slowest form to find a rank in.
+  time_lookups(edit total, "the longest lists of runs", stripes(200, 256, scan_size))
   Console.print("The answers add up to {total}")
 }

@@ -4,7 +4,7 @@
 import pointset { Bound, PointSet }
 import random
 import ../chunks/offsets { chunk_size }
-import ../plain/scan { multiples, scan_size }
+import ../plain/scan { drawn, multiples, one_in, scan_size }
 import ./timing { Patience, check_time }
 
 // How many walks a layer's average is taken over.
@@ -57,16 +57,6 @@ fn series(first: Int, step: Int, count: Int) -> Seen {
   seen
 }
 
-// Has each of the scan's points with even odds.
-fn coin_flips() -> PointSet {
-  var rng = random.new(1), points = List<u32>()
-  for point in 0..scan_size {
-    if rng.below(2) == 0 { points.push(u32(point)) }
-  }
-
-  PointSet.of(points)
-}
-
 // Times a viewer that goes on from where it was, and one that jumps about. Each try starts in new
 // places, so that the last try's aren't waiting in the cache.
 fn check_starts(edit total: u64, name: Str, set: PointSet) {
@@ -89,18 +79,6 @@ fn check_starts(edit total: u64, name: Str, set: PointSet) {
   total +%= seen.digest
 }
 
-// A series of stretches and gaps, each of a random size up to these.
-fn drawn(longest_stretch: Int, longest_gap: Int) -> PointSet {
-  var rng = random.new(1), points = List<u32>(), start = 0
-  while start < scan_size {
-    end = min(start + 1 + rng.below(longest_stretch), scan_size)
-    for point in start..end { points.push(u32(point)) }
-    start = end + 1 + rng.below(longest_gap)
-  }
-
-  PointSet.of(points)
-}
-
 // Each chunk is a bitmap, with most of its points at its start, and then only every so many.
 fn lopsided(step: Int) -> PointSet {
   var set = multiples(step, scan_size)
@@ -115,7 +93,9 @@ fn lopsided(step: Int) -> PointSet {
 fn check_every_texture(edit total: u64) {
   for stretch in [1, 4, 40, 1000] {
     for gap in [1, 20, 120, 140, 600, 10_000, 100_000, 1_000_000] {
-      check_starts(edit total, "stretches to {stretch} and gaps to {gap}", drawn(stretch, gap))
+      var rng = random.new(1)
+      set = PointSet.of(drawn(0, stretch, gap, edit rng).points())
+      check_starts(edit total, "stretches to {stretch} and gaps to {gap}", set)
     }
   }
 
@@ -142,6 +122,7 @@ fn main() {
   if dense.size != in_dense.count or in_dense.next != 99_999_985 { panic("the layer is wrong") }
   check_steps("stepping through the multiples of 17", dense, 1, in_dense, 1.8s)
 
-  noise = coin_flips()
+  var rng = random.new(1)
+  noise = PointSet.of(one_in(2, edit rng))
   check_steps("going through noise 100 at a time", noise, 100, unbroken(noise, noise.size), 750ms)
 }

@@ -3,7 +3,7 @@
 
 import pointset { PointSet }
 import random { Rng }
-import ./scan { scan_size }
+import ./scan { one_in, scan_size }
 
 pub const column_size = 2000
 pub const column_count = scan_size / column_size
@@ -64,15 +64,6 @@ fn walls(edit rng: Rng) -> List<u32> {
     for point in start..end {
       if rng.below(64) != 0 { points.push(u32(point)) }
     }
-  }
-
-  points
-}
-
-fn one_in(odds: Int, edit rng: Rng) -> List<u32> {
-  var points = List<u32>()
-  for point in 0..scan_size {
-    if rng.below(odds) == 0 { points.push(u32(point)) }
   }
 
   points

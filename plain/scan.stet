@@ -1,12 +1,12 @@
 // Made-up layers over a scan of a hundred million points, for tests and benchmarks.
 
 import pointset { PointSet }
-import random
+import random { Rng }
 import ./bitmap { PlainBitmap }
 
 pub const scan_size = 100_000_000
 
-// A layer is a series of stretches and gaps, each of a random size up to these.
+// The sizes that each layer is drawn with.
 pub table Layer | longest_stretch: Int | longest_gap: Int {
   stalactites   | 1                    | 20_000
   scatter       | 1                    | 200
@@ -18,15 +18,31 @@ pub table Layer | longest_stretch: Int | longest_gap: Int {
 }
 
 pub fn Layer.plain(self, seed: Int) -> PlainBitmap {
-  var plain = PlainBitmap.new(scan_size), rng = random.stream(seed, Int(self))
-  var start = rng.below(@longest_gap)
+  var rng = random.stream(seed, Int(self))
+  first = rng.below(@longest_gap)
+  drawn(first, @longest_stretch, @longest_gap, edit rng)
+}
+
+// A series of stretches and gaps from `first` on, each of a random size up to these.
+pub fn drawn(first: Int, longest_stretch: Int, longest_gap: Int, edit rng: Rng) -> PlainBitmap {
+  var plain = PlainBitmap.new(scan_size), start = first
   while start < scan_size {
-    end = min(start + 1 + rng.below(@longest_stretch), scan_size)
+    end = min(start + 1 + rng.below(longest_stretch), scan_size)
     plain.put_range(start, end, true)
-    start = end + 1 + rng.below(@longest_gap)
+    start = end + 1 + rng.below(longest_gap)
   }
 
   plain
+}
+
+// Picks each of the scan's points with these odds.
+pub fn one_in(odds: Int, edit rng: Rng) -> List<u32> {
+  var points = List<u32>()
+  for point in 0..scan_size {
+    if rng.below(odds) == 0 { points.push(u32(point)) }
+  }
+
+  points
 }
 
 // This needs no large list, whose release would be mistaken for a saving.
