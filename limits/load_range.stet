@@ -10,7 +10,7 @@ import io
 import pointset { Bound, Malformed, PointSet, point_limit }
 import ../chunks/offsets { chunk_size }
 import ../plain/scan { Layer, multiples, scan_size, stripes }
-import ../test/resident { peak_bytes, resident_bytes }
+import ../test/gauge { peak_bytes, resident_bytes }
 import ./timing { Patience, keep_trying }
 
 // Where a station and its layer take about as long, a tenth more counts as timing noise.

@@ -3,70 +3,60 @@
 
 import pointset { PointSet }
 import random
-import ../plain/scan { scan_size }
-import ./resident { check_memory, skip_without_proc }
+import ../plain/scan { multiples, scan_size }
+import ./gauge { Gauge, sparse_bytes, unbroken_bytes, with_gauge }
 
-// What each kind of selection may take, however it was reached.
-const unbroken_bytes = 8000
-const sparse_bytes = 160_000
-
-fn main() {
-  if skip_without_proc() { return }
-
-  var rng = random.new(1), kept = List<PointSet>()
-  kept.reserve_exact(100_000)  // Moving this list would be mistaken for growth.
+fn check_selections(edit gauge: Gauge) {
+  var rng = random.new(1)
   sparse = List.filled_by(10_000, _ => u32(rng.below(scan_size)))
-
-  // This is built without a large list, whose release would be mistaken for a saving.
-  var dense = PointSet.new()
-  for point in 0..scan_size by 17 { dense.add(u32(point)) }
+  dense = multiples(17, scan_size)
   nearly_dense = dense.symmetric_difference(PointSet.of(sparse))
   whole = PointSet.of_range(0, scan_size)
   inverse = whole.difference(dense)
   (saved_whole, saved_sparse) = (whole.save(), PointSet.of(sparse).save())
 
-  check_memory(edit kept, "the whole scan", unbroken_bytes, () => PointSet.of_range(0, scan_size))
-  check_memory(edit kept, "the same, loaded", unbroken_bytes, () => loaded(saved_whole))
-  check_memory(edit kept, "the same, from a dense layer and its inverse", unbroken_bytes, () => {
+  gauge.check("the whole scan", unbroken_bytes, () => PointSet.of_range(0, scan_size))
+  gauge.check("the same, loaded", unbroken_bytes, () => loaded(saved_whole))
+  gauge.check("the same, from a dense layer and its inverse", unbroken_bytes, () => {
     dense.union(inverse)
   })
 
-  check_memory(edit kept, "the same, painted in strokes", unbroken_bytes, () => {
+  gauge.check("the same, painted in strokes", unbroken_bytes, () => {
     var set = PointSet.new()
     for start in 0..scan_size by 500_000 { set.add_range(start, start + 500_000) }
     set
   })
 
-  check_memory(edit kept, "the same, painted over a dense layer", unbroken_bytes, () => {
+  gauge.check("the same, painted over a dense layer", unbroken_bytes, () => {
     var set = copy dense
     set.add_range(0, scan_size)
     set
   })
 
-  check_memory(edit kept, "the same, with holes made and mended", unbroken_bytes, () => {
+  gauge.check("the same, with holes made and mended", unbroken_bytes, () => {
     var set = PointSet.of_range(0, scan_size)
     for point in sparse[..200] { set.remove(point) }
     for point in sparse[..200] { set.add(point) }
     set
   })
 
-  check_memory(edit kept, "10,000 scattered points", sparse_bytes, () => PointSet.of(sparse))
-  check_memory(edit kept, "the same, loaded", sparse_bytes, () => loaded(saved_sparse))
-  check_memory(edit kept, "the same, left over from two dense layers", sparse_bytes, () => {
+  gauge.check("10,000 scattered points", sparse_bytes, () => PointSet.of(sparse))
+  gauge.check("the same, loaded", sparse_bytes, () => loaded(saved_sparse))
+  gauge.check("the same, left over from two dense layers", sparse_bytes, () => {
     dense.symmetric_difference(nearly_dense)
   })
 
-  check_memory(edit kept, "a dense layer, erased down to a few points", sparse_bytes, () => {
+  gauge.check("a dense layer, erased down to a few points", sparse_bytes, () => {
     var set = copy dense
     for start in 0..scan_size by 1000 { set.remove_range(start + 1, start + 1000) }
     set
   })
 
-  // These would otherwise be freed at their last use, and hide what's allocated after it.
-  kept.append([dense, nearly_dense, inverse])
-  Console.print("{kept.sum(set => set.size)} points were held in all")
+  gauge.keep([dense, nearly_dense, inverse])
 }
 
 fn loaded(bytes: [u8]) -> PointSet {
   PointSet.load(bytes) catch e { panic("{e}") }
 }
+
+fn main() { with_gauge(check_selections) }

@@ -3,10 +3,8 @@
 
 import pointset { PointSet }
 import ../plain/scan { Layer, check_same, multiples, scan_size }
-import ./resident { check_memory, skip_without_proc }
+import ./gauge { Gauge, sparse_bytes, unbroken_bytes, with_gauge }
 
-const unbroken_bytes = 8000
-const sparse_bytes = 160_000
 const late_deletion_bytes = 400_000
 
 // Widening may take as much, but here it also shares the later chunks, since they repeat.
@@ -28,7 +26,7 @@ fn check_preview(dense: PointSet) {
   check(painted == PointSet.of([20_000, 20_020, 20_040]), "the painted range")
 }
 
-fn check_outliers(edit kept: List<PointSet>, scan: PointSet, dense: PointSet) {
+fn check_outliers(edit gauge: Gauge, scan: PointSet, dense: PointSet) {
   outliers = multiples(128, scan_size)
   part = scan.difference(outliers)
   check(part.point_of_rank(126) == 127 and part.point_of_rank(127) == 129, "the point of a rank")
@@ -41,21 +39,21 @@ fn check_outliers(edit kept: List<PointSet>, scan: PointSet, dense: PointSet) {
   check(widened(narrowed, part) == dense.difference(outliers), "dense, widened again")
 
   // The part is broken in every chunk, and these results aren't.
-  check_memory(edit kept, "the scan, narrowed", unbroken_bytes, () => scan.narrow_to(part))
+  gauge.check("the scan, narrowed", unbroken_bytes, () => scan.narrow_to(part))
   sparse = outliers.union(multiples(10_001, scan_size))
-  check_memory(edit kept, "10,000 points, narrowed", sparse_bytes, () => sparse.narrow_to(part))
-  kept.append([outliers, part, narrowed, sparse])
+  gauge.check("10,000 points, narrowed", sparse_bytes, () => sparse.narrow_to(part))
+  gauge.keep([outliers, part, narrowed, sparse])
 }
 
-fn check_late_deletion(edit kept: List<PointSet>, scan: PointSet, dense: PointSet) {
+fn check_late_deletion(edit gauge: Gauge, scan: PointSet, dense: PointSet) {
   part = scan.difference(PointSet.of([99_000_000]))
   var narrowed = dense.narrow_to(part), restored = widened(narrowed, part)
   check(narrowed.size == 5_882_353, "the count after a late deletion")
   check(narrowed.point_of_rank(5_882_352) == 99_999_983, "the last point")
   check(restored == dense, "the restored layer")
 
-  check_memory(edit kept, "a late deletion", late_deletion_bytes, () => dense.narrow_to(part))
-  check_memory(edit kept, "the same, undone", restored_bytes, () => widened(narrowed, part))
+  gauge.check("a late deletion", late_deletion_bytes, () => dense.narrow_to(part))
+  gauge.check("the same, undone", restored_bytes, () => widened(narrowed, part))
   check(narrowed.remove(17) and restored.remove(17) and dense.has(17), "the source of an edit")
 }
 
@@ -70,14 +68,11 @@ fn check_with_plain(layer: Layer, part: Layer) {
 }
 
 fn main() {
-  if skip_without_proc() { return }
-
-  var kept = List<PointSet>()
-  kept.reserve_exact(100_000)  // Moving this list would be mistaken for growth.
-  (scan, dense) = (PointSet.of_range(0, scan_size), multiples(17, scan_size))
-  check_late_deletion(edit kept, scan, dense)
-  check_outliers(edit kept, scan, dense)
-  check_preview(dense)
-  check_with_plain(:thick_spray, :scan_lines)
-  Console.print("{kept.sum(set => set.size)} points were held in all")
+  with_gauge((edit gauge) => {
+    (scan, dense) = (PointSet.of_range(0, scan_size), multiples(17, scan_size))
+    check_late_deletion(edit gauge, scan, dense)
+    check_outliers(edit gauge, scan, dense)
+    check_preview(dense)
+    check_with_plain(:thick_spray, :scan_lines)
+  })
 }

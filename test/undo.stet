@@ -1,29 +1,111 @@
-// Measures what a step of undo adds to the memory of a layer whose chunks are lists. A second copy
-// of the thin layer would take 3.2 MB, and one of the striped layer 1.4 MB.
+// Measures what a step of undo adds to the memory of its sources, on a layer of each form. A second
+// copy of the dense layer would take 13 MB, of the thin one 3.2 MB, and of the striped one 1.4 MB.
 
 import pointset { PointSet }
 import ../plain/scan { multiples, scan_size, stripes }
-import ./resident { check_memory, skip_without_proc }
+import ./gauge { Gauge, with_gauge }
 
-// What a step may take if it changed no chunk, or 48 of them. Each of the thin layer's becomes a
-// bitmap.
-const unchanged_bytes = 200_000
+// What a step may take if it changed two chunks at most, or 48 of them. Each of the thin layer's
+// becomes a bitmap.
+const shared_bytes = 200_000
 const striped_bytes = 300_000
 const thin_bytes = 600_000
 
-fn check_thin(edit kept: List<PointSet>, what: Str, make: fn() -> PointSet) {
-  if make().size != 1_562_548 { panic("{what} has the wrong size") }
-  check_memory(edit kept, what, thin_bytes, make)
+// What a step should give.
+type Outcome = equals(read PointSet) | size(Int)
+
+fn check_step(
+  edit gauge: Gauge,
+  what: Str,
+  allowed: Int,
+  outcome: Outcome,
+  make: fn() -> PointSet,
+) {
+  is_right = match outcome {
+    :equals(layer) => make() == layer
+    :size(size) => make().size == size
+  }
+
+  if not is_right { panic("{what} has the wrong points") }
+  gauge.check(what, allowed, make)
 }
 
-fn check_striped(edit kept: List<PointSet>, what: Str, size: Int, make: fn() -> PointSet) {
-  if make().size != size { panic("{what} has the wrong size") }
-  check_memory(edit kept, what, striped_bytes, make)
+fn check_bitmaps(edit gauge: Gauge) {
+  (dense, inside) = (multiples(17, scan_size), multiples(17_000, scan_size))
+  var outside = PointSet.of(inside.points().map(mark => mark + 1))
+  more = dense.union(outside)
+  if (dense.size, more.size) != (5_882_353, 5_888_236) { panic("the sources are wrong") }
+
+  same = Outcome.equals(dense)
+  check_step(edit gauge, "dense minus outside", shared_bytes, same, () => dense.difference(outside))
+  check_step(edit gauge, "dense or inside", shared_bytes, same, () => dense.union(inside))
+  check_step(edit gauge, "inside or dense", shared_bytes, same, () => inside.union(dense))
+  check_step(edit gauge, "dense and more", shared_bytes, same, () => dense.intersection(more))
+  check_step(edit gauge, "more and dense", shared_bytes, same, () => more.intersection(dense))
+
+  outside.add(17)
+  check_step(edit gauge, "dense minus outside, with 17", shared_bytes, :size(5_882_352), () => {
+    dense.difference(outside)
+  })
+
+  check_step(edit gauge, "the same, with a point removed", shared_bytes, :size(5_882_351), () => {
+    var result = dense.difference(outside)
+    result.remove(1_700_000)
+    result
+  })
+
+  if not (dense.has(17) and dense.has(1_700_000)) { panic("a result has changed its source") }
+  gauge.keep([dense, inside, outside, more])
 }
 
-fn check_unchanged(edit kept: List<PointSet>, what: Str, layer: PointSet, make: fn() -> PointSet) {
-  if make() != layer { panic("{what} has the wrong points") }
-  check_memory(edit kept, what, unchanged_bytes, make)
+fn check_arrays(edit gauge: Gauge, marks: PointSet, extras: PointSet) {
+  thin = multiples(64, scan_size)
+  gauge.check("the thin layer itself", 4_000_000, () => multiples(64, scan_size))
+
+  (same, more) = (Outcome.equals(thin), Outcome.size(1_562_548))
+  check_step(edit gauge, "thin or extras", thin_bytes, more, () => thin.union(extras))
+  check_step(edit gauge, "extras or thin", thin_bytes, more, () => extras.union(thin))
+  check_step(
+    edit gauge,
+    "thin xor extras",
+    thin_bytes,
+    more,
+    () => thin.symmetric_difference(extras),
+  )
+  check_step(
+    edit gauge,
+    "thin, with extras added",
+    thin_bytes,
+    more,
+    () => one_by_one(thin, extras),
+  )
+  check_step(edit gauge, "thin or marks", shared_bytes, same, () => thin.union(marks))
+  check_step(edit gauge, "thin minus extras", shared_bytes, same, () => thin.difference(extras))
+
+  if thin.size != 1_562_500 { panic("the thin layer is wrong") }
+  gauge.keep([thin])
+}
+
+fn check_runs(edit gauge: Gauge, marks: PointSet, extras: PointSet) {
+  striped = stripes(200, 300, scan_size)
+  (same, more, fewer) =
+    (Outcome.equals(striped), Outcome.size(66_666_748), Outcome.size(66_666_652))
+  check_step(edit gauge, "striped or extras", striped_bytes, more, () => striped.union(extras))
+  check_step(
+    edit gauge,
+    "striped minus marks",
+    striped_bytes,
+    fewer,
+    () => striped.difference(marks),
+  )
+  check_step(edit gauge, "striped, with extras added", striped_bytes, more, () => {
+    one_by_one(striped, extras)
+  })
+
+  check_step(edit gauge, "striped or marks", shared_bytes, same, () => striped.union(marks))
+
+  if striped.size != 66_666_700 { panic("the striped layer is wrong") }
+  gauge.keep([striped])
 }
 
 fn one_by_one(layer: PointSet, extras: PointSet) -> PointSet {
@@ -33,34 +115,12 @@ fn one_by_one(layer: PointSet, extras: PointSet) -> PointSet {
 }
 
 fn main() {
-  if skip_without_proc() { return }
-
-  var kept = List<PointSet>()
-  kept.reserve_exact(100_000)  // Moving this list would be mistaken for growth.
-  marks = multiples(2_112_000, scan_size)
-  extras = PointSet.of(marks.points().map(mark => mark + 251))
-  (thin, striped) = (multiples(64, scan_size), stripes(200, 300, scan_size))
-
-  check_memory(edit kept, "the thin layer itself", 4_000_000, () => multiples(64, scan_size))
-  check_thin(edit kept, "thin or extras", () => thin.union(extras))
-  check_thin(edit kept, "extras or thin", () => extras.union(thin))
-  check_thin(edit kept, "thin xor extras", () => thin.symmetric_difference(extras))
-  check_thin(edit kept, "thin, with extras added", () => one_by_one(thin, extras))
-  check_unchanged(edit kept, "thin or marks", thin, () => thin.union(marks))
-  check_unchanged(edit kept, "thin minus extras", thin, () => thin.difference(extras))
-
-  check_striped(edit kept, "striped or extras", 66_666_748, () => striped.union(extras))
-  check_striped(edit kept, "striped minus marks", 66_666_652, () => striped.difference(marks))
-  check_striped(edit kept, "striped, with extras added", 66_666_748, () => {
-    one_by_one(striped, extras)
+  with_gauge((edit gauge) => {
+    marks = multiples(2_112_000, scan_size)
+    extras = PointSet.of(marks.points().map(mark => mark + 251))
+    check_arrays(edit gauge, marks, extras)
+    check_runs(edit gauge, marks, extras)
+    check_bitmaps(edit gauge)
+    if marks.size != 48 { panic("the marks are wrong") }
   })
-
-  check_unchanged(edit kept, "striped or marks", striped, () => striped.union(marks))
-  if (marks.size, thin.size, striped.size) != (48, 1_562_500, 66_666_700) {
-    panic("the sources are wrong")
-  }
-
-  // These would otherwise be freed at their last use, and hide what's allocated after it.
-  kept.append([marks, extras, thin, striped])
-  Console.print("{kept.sum(set => set.size)} points were held in all")
 }
