@@ -85,7 +85,7 @@ A number that isn't below the part's size doesn't belong to the smaller scan. If
 Nothing is renumbered below the first number that the part lacks. A result shares the layer's bitmaps that lie wholly below it, so a deletion late in the scan is cheap to undo.
 
 ## Speed and memory
-These are for a hundred million points, on four cores of a shared server with AVX-512. bench/session.stet times an editing session, bench/main.stet single calls, limits/walks.stet walks that stop and go on, limits/renumbering.stet narrowing, widening and `point_of_rank`, and bench/unusual.stet tiny and unusual sets. test/memory.stet, test/undo.stet and test/renumbering.stet measure the memory, and test/load_range.sh both for `load_range`.
+These are for a hundred million points, on four cores of a shared server with AVX-512. bench/session.stet times an editing session, bench/main.stet single calls, limits/walks.stet walks that stop and go on, limits/renumbering.stet narrowing, widening and `point_of_rank`, and bench/unusual.stet tiny and unusual sets. test/unbroken.stet, test/sparse.stet, test/undo.stet and test/renumbering.stet measure the memory, and test/load_range.sh both for `load_range`.
 
 | | |
 |-|-|
@@ -140,7 +140,7 @@ The proof that no call panics is made here, and doesn't all carry over to a prog
 ## What's only tested
 - **Which fault `load` names,** by the rules in NOTES.md, and that `load_range` names the same one. The proofs only say whether they refuse.
 - **Time.** test/full_size.stet limits the time of the four operations. test/times.sh allows narrowing or widening a tenth of a second, on a scan's layers and on unbroken sets over all 2^32 numbers, and `point_of_rank` a microsecond on average. test/times.sh allows starting a walk 0.3 µs on average with its first point, and 1.5 µs with 100, on 38 layers, whether it goes on or jumps about. tests/walking.tests limits the memory that such a walk asks for. test/load_range.sh allows a station no longer than loading its whole layer, for three dense layers that span the scan. It allows a tenth more, for timing noise, on nine textures of layer at seven widths from 2,000,000 points. For a layer of just a few chunks, cutting a station's two ends can make it up to half a microsecond slower than the whole. The other calls are timed by the benchmarks, which have no limits.
-- **Memory.** test/memory.stet checks that full pages are shared, and that spare room is given back. It reaches the whole scan in six ways, and allows 8 KB for each. tests/sharing.tests checks that an edit of a copy pays only for the pages and chunks that it changes, and that a result shares the chunks that it left alone, for each operation, side and form. On a hundred million points, test/undo.stet allows such a result 200 KB, for a dense layer, a thin one and a striped one, and at most 600 KB if 48 chunks changed. For narrowing and widening, tests/sharing.tests checks which bitmaps a result shares, and test/renumbering.stet measures an unbroken result, a sparse one and a late deletion. test/load_range.sh allows `load_range` a peak of 2 MB beyond its result, on four cores, for a station of each of eleven layers and for nearly all of two dense ones.
+- **Memory.** test/sparse.stet checks that spare room is given back, and test/unbroken.stet that full pages are shared. It reaches the whole scan in six ways, and allows 8 KB for each. tests/sharing.tests checks that an edit of a copy pays only for the pages and chunks that it changes, and that a result shares the chunks that it left alone, for each operation, side and form. On a hundred million points, test/undo.stet allows such a result 200 KB, for a dense layer, a thin one and a striped one, and at most 600 KB if 48 chunks changed. For narrowing and widening, tests/sharing.tests checks which bitmaps a result shares, and test/renumbering.stet measures an unbroken result, a sparse one and a late deletion. test/load_range.sh allows `load_range` a peak of 2 MB beyond its result, on four cores, for a station of each of eleven layers and for nearly all of two dense ones.
 - **Independence.** Changing a result doesn't alter its sources. That follows from the language's rules for values, so it has no claim of its own, and is tested where chunks are shared. test/threads.stet does so on several cores at once.
 - **Installing.** slow/install.sh adds the package to a new program, with no error and no warning of unproved guards, and checks what the two examples on this page print. It takes as long as a first build, so `stet test --scripts` leaves it out. **Run it before you land any change to the package's code, its proofs or those examples, and after you upgrade Stet,** since `stet add` can reject what `stet prove` accepts.
 

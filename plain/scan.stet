@@ -45,6 +45,12 @@ pub fn one_in(odds: Int, edit rng: Rng) -> List<u32> {
   points
 }
 
+// Some points from anywhere in the scan, in no order.
+pub fn scattered(count: Int) -> List<u32> {
+  var rng = random.new(1)
+  List.filled_by(count, _ => u32(rng.below(scan_size)))
+}
+
 // This needs no large list, whose release would be mistaken for a saving.
 pub fn multiples(step: Int, end: Int) -> PointSet {
   var set = PointSet.new()

@@ -39,7 +39,7 @@ pub fn with_gauge<E>(checks: fn(edit Gauge) fails E) {
 }
 
 // Panics if a set that's made in this way adds more than is allowed to the memory of its sources.
-pub fn Gauge.check(edit self, what: Str, allowed: Int, make: fn() -> PointSet) {
+pub fn Gauge.check<E>(edit self, what: Str, allowed: Int, make: fn() -> PointSet fails E) {
   @kept.push(make())  // This grows the heap by whatever scratch space it needs.
 
   // Sets that fit in freed memory seem to take none, so use that up first.
@@ -56,7 +56,7 @@ pub fn Gauge.check(edit self, what: Str, allowed: Int, make: fn() -> PointSet) {
 pub fn Gauge.keep(edit self, take sources: List<PointSet>) { @kept.append(sources) }
 
 // Keeps new sets until the process has grown by some bytes, and returns its growth for each set.
-fn Gauge.grow(edit self, bytes: Int, make: fn() -> PointSet) -> Int {
+fn Gauge.grow<E>(edit self, bytes: Int, make: fn() -> PointSet fails E) -> Int {
   (bytes_before, sets_before) = (resident_bytes(), @kept.size)
   loop {
     @kept.push(make())
