@@ -11,23 +11,18 @@ const shared_bytes = 200_000
 const striped_bytes = 300_000
 const thin_bytes = 600_000
 
-// What a step should give.
+// What a step should give, and the bytes that it may take.
+data Expected { outcome: Outcome, allowed: Int }
 type Outcome = equals(read PointSet) | size(Int)
 
-fn check_step(
-  edit gauge: Gauge,
-  what: Str,
-  allowed: Int,
-  outcome: Outcome,
-  make: fn() -> PointSet,
-) {
-  is_right = match outcome {
+fn Expected.check(self, edit gauge: Gauge, what: Str, make: fn() -> PointSet) {
+  is_right = match @outcome {
     :equals(layer) => make() == layer
     :size(size) => make().size == size
   }
 
   if not is_right { panic("{what} has the wrong points") }
-  gauge.check(what, allowed, make)
+  gauge.check(what, @allowed, make)
 }
 
 fn check_bitmaps(edit gauge: Gauge) {
@@ -36,19 +31,18 @@ fn check_bitmaps(edit gauge: Gauge) {
   more = dense.union(outside)
   if (dense.size, more.size) != (5_882_353, 5_888_236) { panic("the sources are wrong") }
 
-  same = Outcome.equals(dense)
-  check_step(edit gauge, "dense minus outside", shared_bytes, same, () => dense.difference(outside))
-  check_step(edit gauge, "dense or inside", shared_bytes, same, () => dense.union(inside))
-  check_step(edit gauge, "inside or dense", shared_bytes, same, () => inside.union(dense))
-  check_step(edit gauge, "dense and more", shared_bytes, same, () => dense.intersection(more))
-  check_step(edit gauge, "more and dense", shared_bytes, same, () => more.intersection(dense))
+  same = Expected { outcome: :equals(dense), allowed: shared_bytes }
+  same.check(edit gauge, "dense minus outside", () => dense.difference(outside))
+  same.check(edit gauge, "dense or inside", () => dense.union(inside))
+  same.check(edit gauge, "inside or dense", () => inside.union(dense))
+  same.check(edit gauge, "dense and more", () => dense.intersection(more))
+  same.check(edit gauge, "more and dense", () => more.intersection(dense))
 
   outside.add(17)
-  check_step(edit gauge, "dense minus outside, with 17", shared_bytes, :size(5_882_352), () => {
-    dense.difference(outside)
-  })
-
-  check_step(edit gauge, "the same, with a point removed", shared_bytes, :size(5_882_351), () => {
+  one_fewer = Expected { outcome: :size(5_882_352), allowed: shared_bytes }
+  two_fewer = Expected { outcome: :size(5_882_351), allowed: shared_bytes }
+  one_fewer.check(edit gauge, "dense minus outside, with 17", () => dense.difference(outside))
+  two_fewer.check(edit gauge, "the same, with a point removed", () => {
     var result = dense.difference(outside)
     result.remove(1_700_000)
     result
@@ -62,25 +56,14 @@ fn check_arrays(edit gauge: Gauge, marks: PointSet, extras: PointSet) {
   thin = multiples(64, scan_size)
   gauge.check("the thin layer itself", 4_000_000, () => multiples(64, scan_size))
 
-  (same, more) = (Outcome.equals(thin), Outcome.size(1_562_548))
-  check_step(edit gauge, "thin or extras", thin_bytes, more, () => thin.union(extras))
-  check_step(edit gauge, "extras or thin", thin_bytes, more, () => extras.union(thin))
-  check_step(
-    edit gauge,
-    "thin xor extras",
-    thin_bytes,
-    more,
-    () => thin.symmetric_difference(extras),
-  )
-  check_step(
-    edit gauge,
-    "thin, with extras added",
-    thin_bytes,
-    more,
-    () => one_by_one(thin, extras),
-  )
-  check_step(edit gauge, "thin or marks", shared_bytes, same, () => thin.union(marks))
-  check_step(edit gauge, "thin minus extras", shared_bytes, same, () => thin.difference(extras))
+  same = Expected { outcome: :equals(thin), allowed: shared_bytes }
+  more = Expected { outcome: :size(1_562_548), allowed: thin_bytes }
+  more.check(edit gauge, "thin or extras", () => thin.union(extras))
+  more.check(edit gauge, "extras or thin", () => extras.union(thin))
+  more.check(edit gauge, "thin xor extras", () => thin.symmetric_difference(extras))
+  more.check(edit gauge, "thin, with extras added", () => one_by_one(thin, extras))
+  same.check(edit gauge, "thin or marks", () => thin.union(marks))
+  same.check(edit gauge, "thin minus extras", () => thin.difference(extras))
 
   if thin.size != 1_562_500 { panic("the thin layer is wrong") }
   gauge.keep([thin])
@@ -88,21 +71,13 @@ fn check_arrays(edit gauge: Gauge, marks: PointSet, extras: PointSet) {
 
 fn check_runs(edit gauge: Gauge, marks: PointSet, extras: PointSet) {
   striped = stripes(200, 300, scan_size)
-  (same, more, fewer) =
-    (Outcome.equals(striped), Outcome.size(66_666_748), Outcome.size(66_666_652))
-  check_step(edit gauge, "striped or extras", striped_bytes, more, () => striped.union(extras))
-  check_step(
-    edit gauge,
-    "striped minus marks",
-    striped_bytes,
-    fewer,
-    () => striped.difference(marks),
-  )
-  check_step(edit gauge, "striped, with extras added", striped_bytes, more, () => {
-    one_by_one(striped, extras)
-  })
-
-  check_step(edit gauge, "striped or marks", shared_bytes, same, () => striped.union(marks))
+  same = Expected { outcome: :equals(striped), allowed: shared_bytes }
+  more = Expected { outcome: :size(66_666_748), allowed: striped_bytes }
+  fewer = Expected { outcome: :size(66_666_652), allowed: striped_bytes }
+  more.check(edit gauge, "striped or extras", () => striped.union(extras))
+  fewer.check(edit gauge, "striped minus marks", () => striped.difference(marks))
+  more.check(edit gauge, "striped, with extras added", () => one_by_one(striped, extras))
+  same.check(edit gauge, "striped or marks", () => striped.union(marks))
 
   if striped.size != 66_666_700 { panic("the striped layer is wrong") }
   gauge.keep([striped])
