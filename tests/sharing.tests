@@ -10,6 +10,9 @@ import ./layers { Layer, Texture, limit }
 
 const bitmap_bytes = chunk_size / 8
 
+// README.md's limit for the contents of a chunk that may be copied.
+const tiny_bytes = 32
+
 fn bytes_to_edit(original: PointSet, change: fn(edit PointSet)) -> Int {
   var set = copy original
   bytes = sim.bytes_allocated(() => change(edit set))
@@ -74,16 +77,47 @@ test "an edit of one point copies one bitmap and one page, however large the set
   expect bytes_to_edit(speckled(4 * slot_count), (edit set) => { set.add(1) }) <= bytes + 100
 }
 
-// Whether a result shares the bitmap that holds a number. An operation's own allocations can't
-// show that, since they include scratch space. But an edit only copies a bitmap that's shared.
-fn shares_bitmap(operation: Operation, left: PointSet, right: PointSet, number: Int) -> Bool {
-  var result = operation.of_sets(left, right)
-  bytes = sim.bytes_allocated(() => result.flip_range(number, number + 1))
+fn in_chunk(set: PointSet, index: Int) -> PointSet {
+  set.intersection(PointSet.of_range(index * chunk_size, (index + 1) * chunk_size))
+}
 
-  // Using the sources here keeps them until the edit is over.
-  result.flip_range(number, number + 1)
-  expect result == operation.of_sets(left, right)
-  bytes >= bitmap_bytes
+// The bytes that a lone chunk's contents take in their smallest form, without the file's headers.
+fn content_bytes(chunk: PointSet) -> Int {
+  if chunk.is_empty() { 0 } else { chunk.saved_size() - 18 }
+}
+
+// The least that a copy of a lone chunk takes, by README.md's rule for what's a bitmap in memory.
+fn copy_bytes(chunk: PointSet) -> Int {
+  points = chunk.points().list()
+  var runs = 0
+  for at, point in points { runs += Int(at == 0 or points[at - 1] + 1 < point) }
+  if points.size > 1024 and runs > 256 { bitmap_bytes } else { content_bytes(chunk) }
+}
+
+fn bytes_to_remove(edit set: PointSet, point: u32) -> Int {
+  sim.bytes_allocated(() => { set.remove(point) })
+}
+
+// Returns those of a result's first few chunks that it shares. Making the result can't show that,
+// since its allocations include scratch space. But removing a point copies a chunk that's shared,
+// so it takes that much more than it does in an equal set that shares nothing.
+fn shared_chunks(sources: [PointSet], count: Int, make: fn() -> PointSet) -> List<Int> {
+  saved = sources.map(source => source.save())
+  var result = make(), shared = List<Int>()
+  var alone = PointSet.load(result.save()) catch e { panic("{e}") }
+  for index in 0..count {
+    point = in_chunk(alone, index).points().first() else continue
+    least = copy_bytes(in_chunk(alone, index))
+    extra = bytes_to_remove(edit result, point) - bytes_to_remove(edit alone, point)
+    if extra >= least { shared.push(index) }
+
+    // Using the sources here also keeps them until the edits are over.
+    expect sources.map(source => source.save()) == saved
+    expect result.add(point) and alone.add(point)
+  }
+
+  expect result == make()
+  shared
 }
 
 // The other set's chunk has each form, and overlaps the bitmap, or is inside it, outside it or
@@ -98,40 +132,21 @@ test "a result shares a bitmap just when the operation left it as it was, on eit
   chunk = PointSet.of_range(chunk_size, 2 * chunk_size)
   for operation in Operation.all {
     outcome = operation.of_sets(left, right).intersection(chunk)
+    is_shared = shared_chunks([left, right], 2, () => operation.of_sets(left, right)).has(1)
     if outcome == bitmap {
-      expect shares_bitmap(operation, left, right, chunk_size)
+      expect is_shared
     } else if outcome != other.intersection(chunk) {
-      expect not shares_bitmap(operation, left, right, chunk_size)
+      expect not is_shared
     }
   }
 }
 
-// README.md's limit for the contents of a chunk that may be copied.
-const tiny_bytes = 32
-
-fn in_chunk(set: PointSet, index: Int) -> PointSet {
-  set.intersection(PointSet.of_range(index * chunk_size, (index + 1) * chunk_size))
-}
-
-// The bytes that a lone chunk's contents take in their smallest form, without the file's headers.
-fn content_bytes(chunk: PointSet) -> Int {
-  if chunk.is_empty() { 0 } else { chunk.saved_size() - 18 }
-}
-
-fn bytes_to_remove(take set: PointSet, point: u32) -> Int {
-  sim.bytes_allocated(() => { set.remove(point) })
-}
-
-// Removing a point copies its chunk if that's shared, so it takes more than in a set that's new.
 fn expect_unchanged_chunks_shared(sources: [PointSet], make: fn() -> PointSet) {
-  outcome = PointSet.load(make().save()) catch e { panic("{e}") }
+  (result, shared) = (make(), shared_chunks(sources, 3, make))
   for index in 0..3 {
-    chunk = in_chunk(outcome, index)
-    if content_bytes(chunk) <= tiny_bytes { continue }
-    if not sources.any(source => in_chunk(source, index) == chunk) { continue }
-    point = chunk.points().first() else panic("no point")
-    alone = bytes_to_remove(PointSet.of(outcome.points().list()), point)
-    expect bytes_to_remove(make(), point) >= alone + content_bytes(chunk)
+    chunk = in_chunk(result, index)
+    is_unchanged = sources.any(source => in_chunk(source, index) == chunk)
+    if is_unchanged and content_bytes(chunk) > tiny_bytes { expect shared.has(index) }
   }
 }
 
@@ -191,25 +206,14 @@ test "a shared list that an edit makes tiny equals a new one, and leaves its sou
 
 type Direction = narrow | widen
 
-fn Direction.carry(self, layer: PointSet, part: PointSet) -> PointSet {
-  if self is :narrow { layer.narrow_to(part) } else { layer.widen_from(part) }
-}
-
-// Returns the first few chunks whose bitmaps a result shares, found in the same way. Each edit is
-// undone, so the result stays the same and its sources must too.
-fn shared_chunks(direction: Direction, layer: PointSet, part: PointSet, count: Int) -> List<Int> {
-  sources = (layer.save(), part.save())
-  var result = direction.carry(layer, part), shared = List<Int>()
-  for index in 0..count {
-    number = index * chunk_size
-    bytes = sim.bytes_allocated(() => result.flip_range(number, number + 1))
-    if bytes >= bitmap_bytes { shared.push(index) }
-    expect (layer.save(), part.save()) == sources
-    result.flip_range(number, number + 1)
-  }
-
-  expect result == direction.carry(layer, part)
-  shared
+fn Direction.shares(self, layer: PointSet, part: PointSet, count: Int) -> List<Int> {
+  shared_chunks([layer, part], count, () => {
+    if self is :narrow {
+      layer.narrow_to(part)
+    } else {
+      layer.widen_from(part) catch e { panic("{e}") }
+    }
+  })
 }
 
 // The first gap is at the edge of a chunk or a page, or on either side of it.
@@ -222,26 +226,26 @@ test "a renumbered layer shares just its bitmaps that are below the part's first
   layer =
     PointSet.of(List.filled_by(2000 * count, _ => u32(rng.below(count * chunk_size))) + [u32(gap)])
   part.remove(u32(gap))
-  expect shared_chunks(each(Direction.all), layer, part, count)
+  expect each(Direction.all).shares(layer, part, count)
     == List.filled_by(gap / chunk_size, index => index)
 }
 
 test "it shares a bitmap whose points are all below the gap, though its chunk isn't" {
   layer = speckled(2).intersection(PointSet.of_range(0, 100_000))
   part = PointSet.of_range(0, 100_000).union(PointSet.of_range(110_000, each(110_000, 200_000)))
-  expect shared_chunks(each(Direction.all), layer, part, 2) == [0, 1]
+  expect each(Direction.all).shares(layer, part, 2) == [0, 1]
 }
 
 test "it shares a bitmap that has moved by whole chunks" {
   part = PointSet.of_range(chunk_size, page_size)
-  expect shared_chunks(:narrow, speckled(3), part, 2) == [0, 1]
-  expect shared_chunks(:widen, speckled(2), part, 3) == [1, 2]
+  expect Direction.narrow.shares(speckled(3), part, 2) == [0, 1]
+  expect Direction.widen.shares(speckled(2), part, 3) == [1, 2]
 }
 
 test "widening shares each of the part's bitmaps that it fills" {
   part = speckled(3)
   layer = PointSet.of_range(1, part.size)
-  expect shared_chunks(:widen, layer, part, 3) == [1, 2]
+  expect Direction.widen.shares(layer, part, 3) == [1, 2]
 }
 
 // An edit only copies a page that's shared, which takes more than the edit itself.
