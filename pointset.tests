@@ -52,56 +52,6 @@ test "a set has the points of its plain bitmap, in order" (layer: Layer) {
   }
 }
 
-test "iteration can start at any number" (points: List<u32>, start: u32) {
-  in_order = Set.of(points).keys().sorted()
-  set = PointSet.of(points)
-  for from in points + [start] {
-    for near in [from -% 1, from, from +% 1] {
-      expect set.points(near).list() == in_order.filter(point => point >= near)
-    }
-  }
-}
-
-test "iteration can start at any bound" (points: List<u32>, start: Bound) {
-  in_order = Set.of(points).keys().sorted()
-  set = PointSet.of(points)
-  for from in points.map(point => Int(point) + 1) + [0, start, point_limit] {
-    expect set.points(from).list() == in_order.filter(point => point >= from)
-  }
-}
-
-test "iteration can start on either side of the highest point number" {
-  set = PointSet.of([5, 0xffff_ffff])
-  expect set.points(each(0, 5)).list() == [5, 0xffff_ffff]
-  expect set.points(each(6, 0xffff_ffff)).list() == [0xffff_ffff]
-  expect set.points(point_limit).list() == []
-  expect PointSet.of_range(0, point_limit).points(point_limit - 2).list()
-    == [0xffff_fffe, 0xffff_ffff]
-}
-
-test "iteration from point_limit gives nothing, however often it's asked" {
-  set = each([PointSet.new(), PointSet.of_range(0, point_limit)])
-  var points = set.points(point_limit)
-  for _ in 0..3 { expect points.next() is none }
-}
-
-test "a start that isn't a bound is the caller's mistake" {
-  sim.allow_panics(1)
-  start = each(-1, point_limit + 1)
-  expect tasks.isolated(() => PointSet.of([5]).points(start).count()) fails tasks.StopReport { .. }
-}
-
-test "a caller can go on from one past the last point shown" {
-  set = PointSet.of([0, 65_535, 65_536, 0xffff_ffff])
-  var shown = List<u32>(), start: Bound = 0
-  while set.points(start).first() is some(point) {
-    shown.push(point)
-    start = point + 1
-  }
-
-  expect shown == [0, 65_535, 65_536, 0xffff_ffff]
-}
-
 test "rank counts the points below a number" {
   set = PointSet.of([0, 10, 11, 12, 65_536, 0xffff_ffff])
   ranks = [0, 1, 10, 11, 13, 65_536, 65_537, point_limit - 1, point_limit].map(n => set.rank(n))

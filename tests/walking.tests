@@ -1,12 +1,55 @@
-// Walks that start inside a chunk, or stop early.
+// Walks through a set's points: where they start, how they go on and how they end.
 
-import pointset { PointSet, point_limit }
+import pointset { Bound, PointSet, point_limit }
 import sim
+import tasks
 import ../chunks/offsets { chunk_size }
 import ../chunks/page { page_size }
 import ./layers { Layer, Texture, limit, specks }
 
 type Place = Int where 0 <= it <= limit
+
+// A number's neighbors wrap around, so the two ends of the numbers are next to each other.
+test "a walk can start at any bound" (points: List<u32>, number: u32, start: Bound) {
+  in_order = Set.of(points).keys().sorted()
+  set = PointSet.of(points)
+  near = (points + [number]).flat_map(point => [point -% 1, point, point +% 1])
+  for from in near.map(point => Int(point)) + [0, start, point_limit] {
+    expect set.points(from).list() == in_order.filter(point => point >= from)
+  }
+}
+
+test "a walk can start on either side of the highest point number" {
+  set = PointSet.of([5, 0xffff_ffff])
+  expect set.points(each(0, 5)).list() == [5, 0xffff_ffff]
+  expect set.points(each(6, 0xffff_ffff)).list() == [0xffff_ffff]
+  expect set.points(point_limit).list() == []
+  expect PointSet.of_range(0, point_limit).points(point_limit - 2).list()
+    == [0xffff_fffe, 0xffff_ffff]
+}
+
+test "a walk from point_limit gives nothing, however often it's asked" {
+  set = each([PointSet.new(), PointSet.of_range(0, point_limit)])
+  var points = set.points(point_limit)
+  for _ in 0..3 { expect points.next() is none }
+}
+
+test "a start that isn't a bound is the caller's mistake" {
+  sim.allow_panics(1)
+  start = each(-1, point_limit + 1)
+  expect tasks.isolated(() => PointSet.of([5]).points(start).count()) fails tasks.StopReport { .. }
+}
+
+test "a caller can go on from one past the last point shown" {
+  set = PointSet.of([0, 65_535, 65_536, 0xffff_ffff])
+  var shown = List<u32>(), start: Bound = 0
+  while set.points(start).first() is some(point) {
+    shown.push(point)
+    start = point + 1
+  }
+
+  expect shown == [0, 65_535, 65_536, 0xffff_ffff]
+}
 
 // A walk unpacks its points into a list, so its memory shows how far ahead it has worked.
 test "a walk unpacks little more than is taken from it" (layer: Layer, start: Place) {
@@ -50,7 +93,7 @@ test "going on a few points at a time gives each point once, whatever the chunk'
   expect seen == points and set.points(start).first() is none
 }
 
-// A walk changes its way of unpacking after 1, 105 and 1,041 points.
+// A walk's first point, first batch and last batch end after 1, 105 and 1,041 points.
 test "a walk can end with any batch, and stays ended" {
   count = each(1, 105, 1041) + each(-1, 0, 1)
   step = each(1, 2, 5000, page_size)
