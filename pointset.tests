@@ -3,7 +3,7 @@ import sim
 import tasks
 import ./chunks/holder { most_offsets, most_runs }
 import ./plain/bitmap as plain_bitmap { PlainBitmap }
-import ./tests/layers { Layer, Texture, limit }
+import ./tests/layers { SmallLayer, Texture, limit }
 
 fn PointSet.kinds(self) -> List<Str> {
   @pages.flat_map(entry => entry.page.chunks.map(chunk => chunk.form().kind().name))
@@ -11,7 +11,7 @@ fn PointSet.kinds(self) -> List<Str> {
 
 // Comparing with a set that's built afresh also checks each chunk's form and tally. Every set that
 // comes here is saved and loaded too.
-fn check_same(set: PointSet, plain: PlainBitmap) {
+fn expect_matches_plain(set: PointSet, plain: PlainBitmap) {
   points = plain.points()
   expect set.size == points.size and set.points().list() == points
   expect set == PointSet.of(points)
@@ -35,11 +35,11 @@ test "points can come in any order, and repeat" {
 }
 
 test "each chunk takes the form that suits it" {
-  plain = Layer { textures: [:scatter, :noise, :patches], seed: 1 }.plain()
+  plain = SmallLayer { textures: [:scatter, :noise, :patches], seed: 1 }.plain()
   expect PointSet.of(plain.points()).kinds() == ["array", "bitmap", "runs"]
 }
 
-test "a set has the points of its plain bitmap, in order" (layer: Layer) {
+test "a set has the points of its plain bitmap, in order" (layer: SmallLayer) {
   plain = layer.plain()
   points = plain.points()
   set = PointSet.of(points)
@@ -66,7 +66,7 @@ test "a number to rank that isn't a bound is the caller's mistake" {
   expect tasks.isolated(() => PointSet.of([5]).rank(number)) fails tasks.StopReport { .. }
 }
 
-test "ranks and counts agree with a plain bitmap" (layer: Layer) {
+test "ranks and counts agree with a plain bitmap" (layer: SmallLayer) {
   plain = layer.plain()
   set = PointSet.of(plain.points())
   var rng = random.new(layer.seed)
@@ -101,7 +101,8 @@ test "a rank that isn't a bound is the caller's mistake" {
 
 test "every rank has the point that a plain bitmap lists there" {
   texture = each(Texture.all)
-  points = Layer { textures: [texture, each(:empty, :dust), texture], seed: 1 }.plain().points()
+  points =
+    SmallLayer { textures: [texture, each(:empty, :dust), texture], seed: 1 }.plain().points()
   set = PointSet.of(points)
   for at, point in points { expect set.point_of_rank(at) == point }
   expect set.point_of_rank(points.size) is none
@@ -120,19 +121,19 @@ test "the four operations, worked by hand" {
 
 fn check_operations(left: PlainBitmap, right: PlainBitmap) {
   (a, b) = (PointSet.of(left.points()), PointSet.of(right.points()))
-  check_same(a.union(b), left.union(right))
-  check_same(a.intersection(b), left.intersection(right))
-  check_same(a.difference(b), left.difference(right))
-  check_same(a.symmetric_difference(b), left.symmetric_difference(right))
+  expect_matches_plain(a.union(b), left.union(right))
+  expect_matches_plain(a.intersection(b), left.intersection(right))
+  expect_matches_plain(a.difference(b), left.difference(right))
+  expect_matches_plain(a.symmetric_difference(b), left.symmetric_difference(right))
 }
 
-test "the four operations agree with a plain bitmap" (left: Layer, right: Layer) {
+test "the four operations agree with a plain bitmap" (left: SmallLayer, right: SmallLayer) {
   check_operations(left.plain(), right.plain())
 }
 
 test "every texture of chunk combines with every other" {
-  left = Layer { textures: [:empty, each(Texture.all), :dust], seed: 1 }
-  right = Layer { textures: [:dust, each(Texture.all), :empty], seed: 2 }
+  left = SmallLayer { textures: [:empty, each(Texture.all), :dust], seed: 1 }
+  right = SmallLayer { textures: [:dust, each(Texture.all), :empty], seed: 2 }
   check_operations(left.plain(), right.plain())
 }
 
@@ -156,7 +157,7 @@ test "one point can change a chunk from any form to any other" {
   expect dots.kinds() + stripes.kinds() + pair.kinds() == ["array", "runs", "array"]
 }
 
-test "edits of single points agree with a plain bitmap" (layer: Layer) {
+test "edits of single points agree with a plain bitmap" (layer: SmallLayer) {
   var plain = layer.plain(), rng = random.new(layer.seed)
   var set = PointSet.of(plain.points())
   for _ in 0..300 {
@@ -168,7 +169,7 @@ test "edits of single points agree with a plain bitmap" (layer: Layer) {
     plain.put(point, is_in)
   }
 
-  check_same(set, plain)
+  expect_matches_plain(set, plain)
 }
 
 test "range edits, worked by hand" {
@@ -283,7 +284,7 @@ fn take_step(edit sets: [PointSet], edit plains: [PlainBitmap], slot: Slot, acti
 
 // Results become the operands of later steps, and all three sets are checked at the end, so an edit
 // that reached a chunk shared with another set would show.
-test "any series of steps agrees with plain bitmaps" (layers: [Layer; 3], steps: Steps) {
+test "any series of steps agrees with plain bitmaps" (layers: [SmallLayer; 3], steps: Steps) {
   var plains = layers.map(layer => layer.plain())
   var sets = plains.map(plain => PointSet.of(plain.points()))
   for (slot, action) in steps {
@@ -291,11 +292,11 @@ test "any series of steps agrees with plain bitmaps" (layers: [Layer; 3], steps:
     expect sets[slot].size == plains[slot].size()
   }
 
-  for slot, set in sets { check_same(set, plains[slot]) }
+  for slot, set in sets { expect_matches_plain(set, plains[slot]) }
 }
 
 test "a result and the sets that it came from never change each other" {
-  plain = Layer { textures: [:scatter, :noise, :patches], seed: 1 }.plain()
+  plain = SmallLayer { textures: [:scatter, :noise, :patches], seed: 1 }.plain()
   var source = PointSet.of(plain.points())
   var results = [
     source.union(PointSet.new()),
@@ -307,16 +308,16 @@ test "a result and the sets that it came from never change each other" {
 
   for edit result in results {
     for key in 0..3 { result.flip_range(key * 65_536 + 5, key * 65_536 + 90) }
-    check_same(source, plain)
+    expect_matches_plain(source, plain)
   }
 
   kept = source.union(PointSet.new())
   for key in 0..3 { source.flip_range(key * 65_536 + 5, key * 65_536 + 90) }
-  check_same(kept, plain)
+  expect_matches_plain(kept, plain)
   expect results.all(result => result == source)
 }
 
-test "full chunks share a form, but are edited one by one" {
+test "removing a point from a full chunk leaves the other full chunks alone" {
   var set = PointSet.of_range(0, limit)
   set.remove(70_000)
   expect set.has(70_000 - 65_536) and set.has(70_000 + 65_536) and set.size == limit - 1
@@ -412,7 +413,7 @@ test "a list gives the same set in any order" {
   var points = List.filled_by(each(2, 64, 65, 200, 3000, 70_000), _ => u32(rng.below(span)))
   for point in points { plain.put(point, true) }
   set = PointSet.of(points)
-  check_same(set, plain)
+  expect_matches_plain(set, plain)
   points.sort()
   expect PointSet.of(points) == set
 
@@ -436,7 +437,7 @@ test "a few points at the edges of chunks and pages can come in any order" (pick
 }
 
 test "a chunk combines with itself, with part of itself, and with another of the same size" {
-  whole = Layer { textures: [:scatter, :noise, :patches], seed: 1 }.plain()
+  whole = SmallLayer { textures: [:scatter, :noise, :patches], seed: 1 }.plain()
   var part = copy whole, shifted = PlainBitmap.new(limit)
   for key in 0..3 { part.put_range(key * 65_536, key * 65_536 + 9000, false) }
   for point in whole.points() { shifted.put(point ^ 0xffff, true) }

@@ -2,7 +2,7 @@
 
 import pointset { PointSet }
 import random
-import ../plain/scan { Layer, Operation, scan_size }
+import ../plain/scan { Operation, ScanLayer, scan_size }
 
 // Returns the time that some work takes, and adds its answer to a total so that it isn't dropped.
 fn time(edit total: Int, work: fn() -> Int) -> Duration {
@@ -14,16 +14,16 @@ fn time(edit total: Int, work: fn() -> Int) -> Duration {
 fn cell(time: Duration) -> Text { (time.float_seconds() * 1e3).to_fixed(2).pad_start(9) }
 
 fn time_operations(edit total: Int) {
-  left_plains = Layer.all.map(layer => layer.plain(1))
-  right_plains = Layer.all.map(layer => layer.plain(2))
+  left_plains = ScanLayer.all.map(layer => layer.plain(1))
+  right_plains = ScanLayer.all.map(layer => layer.plain(2))
   lefts = left_plains.map(plain => PointSet.of(plain.points()))
   rights = right_plains.map(plain => PointSet.of(plain.points()))
 
   Console.print("\nms for an operation and its count")
   Console.print(" ".repeat(26) + Operation.all.map(each => each.sign.pad_start(9)).join(""))
   var set_time = 0s, plain_time = 0s
-  for i, left in Layer.all {
-    for j, right in Layer.all {
+  for i, left in ScanLayer.all {
+    for j, right in ScanLayer.all {
       var line = "{left.name}, {right.name}".pad_end(26)
       for operation in Operation.all {
         taken = time(edit total, () => operation.of_sets(lefts[i], rights[j]).size)
@@ -39,11 +39,11 @@ fn time_operations(edit total: Int) {
     }
   }
 
-  count = Layer.all.size * Layer.all.size * Operation.all.size
+  count = ScanLayer.all.size * ScanLayer.all.size * Operation.all.size
   Console.print("{count} operations took {set_time}, and {plain_time} on plain bitmaps")
 }
 
-fn time_layer(edit total: Int, layer: Layer) {
+fn time_layer(edit total: Int, layer: ScanLayer) {
   var rng = random.new(1), points = layer.plain(1).points()
   places = List.filled_by(100_000, _ => u32(rng.below(scan_size)))
   var set = PointSet.of(points)
@@ -82,7 +82,7 @@ fn main() {
       + "bytes".pad_start(11)
       + titles.map(title => title.pad_start(9)).join("")
   )
-  for layer in Layer.all { time_layer(edit total, layer) }
+  for layer in ScanLayer.all { time_layer(edit total, layer) }
   time_operations(edit total)
   Console.print("The answers add up to {total}")
 }

@@ -9,7 +9,7 @@
 import io
 import pointset { Bound, Malformed, PointSet, point_limit }
 import ../chunks/offsets { chunk_size }
-import ../plain/scan { Layer, multiples, scan_size, stripes }
+import ../plain/scan { ScanLayer, multiples, scan_size, stripes }
 import ../test/gauge { peak_bytes, resident_bytes }
 import ./timing { Patience, keep_trying }
 
@@ -22,7 +22,7 @@ table Limit | percent: Int | tries: Int | most_tries: Int {
 fn Limit.allows(self, range: Duration, whole: Duration) -> Bool { range * 100 <= whole * @percent }
 
 fn save_layers(folder: Path) {
-  for layer in Layer.all {
+  for layer in ScanLayer.all {
     io.save("{folder}/{layer.name}", PointSet.of(layer.plain(1).points()).save())
   }
 
@@ -102,7 +102,7 @@ fn check_every_width(name: Str, layer: PointSet) {
 }
 
 fn check_every_texture() {
-  for layer in [Layer.stalactites, :scatter, :thick_spray, :noise, :floor, :scan_lines] {
+  for layer in [ScanLayer.stalactites, :scatter, :thick_spray, :noise, :floor, :scan_lines] {
     check_every_width(layer.name, PointSet.of(layer.plain(1).points()))
   }
 

@@ -3,7 +3,7 @@
 
 import pointset { PointSet, point_limit }
 import random
-import ../plain/scan { Layer, scan_size, stripes }
+import ../plain/scan { ScanLayer, scan_size, stripes }
 import ./timing { Patience, check_time }
 
 const call_allowed = 100ms
@@ -42,10 +42,10 @@ fn time_lookups(edit total: Int, what: Str, set: PointSet) {
 
 fn main() {
   var total = 0
-  layers = Layer.all.map(layer => (layer.name, PointSet.of(layer.plain(1).points())))
-  var parts = Layer.all.map(layer => (layer.name, PointSet.of(layer.plain(2).points())))
+  layers = ScanLayer.all.map(layer => (layer.name, PointSet.of(layer.plain(1).points())))
+  var parts = ScanLayer.all.map(layer => (layer.name, PointSet.of(layer.plain(2).points())))
   scan = PointSet.of_range(0, scan_size)
-  parts.push(("all but scatter", scan.difference(parts[Int(Layer.scatter)].1)))
+  parts.push(("all but scatter", scan.difference(parts[Int(ScanLayer.scatter)].1)))
   parts.push(("every other point", PointSet.of(List.filled_by(scan_size / 2, at => u32(2 * at)))))
   parts.push(("a scan's range", PointSet.of_range(12_345, scan_size + 12_345)))
 

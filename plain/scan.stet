@@ -7,17 +7,17 @@ import ./bitmap { PlainBitmap }
 pub const scan_size = 100_000_000
 
 // The sizes that each layer is drawn with.
-pub table Layer | longest_stretch: Int | longest_gap: Int {
-  stalactites   | 1                    | 20_000
-  scatter       | 1                    | 200
-  thick_spray   | 1                    | 32
-  noise         | 3                    | 3
-  floor         | 400                  | 1200
-  scan_lines    | 30                   | 60
-  chambers      | 10_000_000           | 10_000_000
+pub table ScanLayer | longest_stretch: Int | longest_gap: Int {
+  stalactites       | 1                    | 20_000
+  scatter           | 1                    | 200
+  thick_spray       | 1                    | 32
+  noise             | 3                    | 3
+  floor             | 400                  | 1200
+  scan_lines        | 30                   | 60
+  chambers          | 10_000_000           | 10_000_000
 }
 
-pub fn Layer.plain(self, seed: Int) -> PlainBitmap {
+pub fn ScanLayer.plain(self, seed: Int) -> PlainBitmap {
   var rng = random.stream(seed, Int(self))
   first = rng.below(@longest_gap)
   drawn(first, @longest_stretch, @longest_gap, edit rng)
@@ -91,7 +91,7 @@ pub fn Operation.of_plain(self, a: PlainBitmap, b: PlainBitmap) -> PlainBitmap {
 }
 
 // Panics unless the set has exactly the bitmap's points, in order, and loads back.
-pub fn check_same(what: Str, set: PointSet, plain: PlainBitmap) {
+pub fn check_against_plain(what: Str, set: PointSet, plain: PlainBitmap) {
   var count = 0, previous = -1
   for point in set.points() {
     if point <= previous or not plain.has(point) { panic("{what}: point {point} is wrong") }

@@ -5,7 +5,7 @@ import pointset { PointSet }
 import random
 import ../plain/bitmap { PlainBitmap }
 import ../plain/cave { CaveLayer, Source }
-import ../plain/scan { Operation, check_same, scan_size }
+import ../plain/scan { Operation, check_against_plain, scan_size }
 
 fn plain_of(source: Source) -> PlainBitmap {
   var plain = PlainBitmap.new(scan_size)
@@ -26,7 +26,7 @@ fn main() {
   for layer in CaveLayer.all {
     var source = layer.source()
     (set, plain) = (source.set(), plain_of(source))
-    check_same(layer.name, set, plain)
+    check_against_plain(layer.name, set, plain)
     if set.save() != plain.saved() { panic("{layer.name}: the saved bytes are wrong") }
     if edit source is :points(points) {
       rng.shuffle(edit points)

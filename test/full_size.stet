@@ -4,7 +4,7 @@
 import pointset { PointSet }
 import random { Rng }
 import ../plain/bitmap { PlainBitmap }
-import ../plain/scan { Layer, Operation, check_same, scan_size }
+import ../plain/scan { Operation, ScanLayer, check_against_plain, scan_size }
 
 const steps = 200
 
@@ -31,7 +31,7 @@ fn edit_a_range(edit rng: Rng, edit set: PointSet, edit plain: PlainBitmap) {
 }
 
 fn main() {
-  plains = Layer.all.map(layer => layer.plain(1))
+  plains = ScanLayer.all.map(layer => layer.plain(1))
   sets = plains.map(plain => PointSet.of(plain.points()))
   var rng = random.new(3), set = PointSet.new(), plain = PlainBitmap.new(scan_size), spent = 0s
   for step in 0..steps {
@@ -46,10 +46,13 @@ fn main() {
     number = rng.below(scan_size)
     if set.rank(number) != plain.rank(number) { panic("step {step}: rank {number} is wrong") }
     if set.size != plain.size() { panic("step {step}: the count is wrong") }
-    if step % 10 == 9 { check_same("step {step}", set, plain) }
+    if step % 10 == 9 { check_against_plain("step {step}", set, plain) }
   }
 
-  for i, layer in Layer.all { check_same("{layer.name}, afterward", sets[i], plains[i]) }
+  for i, layer in ScanLayer.all {
+    check_against_plain("{layer.name}, afterward", sets[i], plains[i])
+  }
+
   Console.print("{steps} operations took {spent}")
   if spent > time_allowed { panic("that's more than {time_allowed}") }
 }

@@ -2,7 +2,7 @@
 // the results add to the memory of their sources.
 
 import pointset { PointSet }
-import ../plain/scan { Layer, check_same, multiples, scan_size }
+import ../plain/scan { ScanLayer, check_against_plain, multiples, scan_size }
 import ./gauge { Gauge, sparse_bytes, unbroken_bytes, with_gauge }
 
 const late_deletion_bytes = 400_000
@@ -58,13 +58,17 @@ fn check_late_deletion(edit gauge: Gauge, scan: PointSet, dense: PointSet) {
 }
 
 // Unlike a test, a script really shares its work among the cores.
-fn check_with_plain(layer: Layer, part: Layer) {
+fn check_with_plain(layer: ScanLayer, part: ScanLayer) {
   (plain_layer, plain_part) = (layer.plain(1), part.plain(2))
   part_set = PointSet.of(plain_part.points())
   narrowed = PointSet.of(plain_layer.points()).narrow_to(part_set)
   what = "{layer.name} in {part.name}"
-  check_same("{what}, narrowed", narrowed, plain_layer.narrow_to(plain_part))
-  check_same("{what}, widened", widened(narrowed, part_set), plain_layer.intersection(plain_part))
+  check_against_plain("{what}, narrowed", narrowed, plain_layer.narrow_to(plain_part))
+  check_against_plain(
+    "{what}, widened",
+    widened(narrowed, part_set),
+    plain_layer.intersection(plain_part),
+  )
 }
 
 fn main() {

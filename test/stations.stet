@@ -3,7 +3,7 @@
 
 import crc
 import pointset { Malformed, PointSet, point_limit }
-import ../plain/scan { Layer, check_same, multiples, scan_size }
+import ../plain/scan { ScanLayer, check_against_plain, multiples, scan_size }
 
 fn check(is_right: Bool, what: Str) {
   if not is_right { panic("{what} is wrong") }
@@ -50,12 +50,12 @@ fn station_fault(bytes: [u8]) -> Malformed? {
   none
 }
 
-fn check_with_plain(layer: Layer) {
+fn check_with_plain(layer: ScanLayer) {
   var plain = layer.plain(1)
   station = PointSet.load_range(PointSet.of(plain.points()).save(), 20_000_000, 25_000_000)
   plain.put_range(0, 20_000_000, false)
   plain.put_range(25_000_000, scan_size, false)
-  check_same("a station of {layer.name}", station, plain)
+  check_against_plain("a station of {layer.name}", station, plain)
 }
 
 fn main() {
@@ -63,5 +63,5 @@ fn main() {
   bytes = dense.save()
   check_dense(dense, bytes)
   check_faults(bytes)
-  for layer in [Layer.scatter, :noise, :floor] { check_with_plain(layer) }
+  for layer in [ScanLayer.scatter, :noise, :floor] { check_with_plain(layer) }
 }

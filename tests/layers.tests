@@ -21,9 +21,9 @@ pub type Texture =
   | most_saved_dots
   | most_saved_stripes
 
-pub data Layer { textures: [Texture; 3], seed: u16 }
+pub data SmallLayer { textures: [Texture; 3], seed: u16 }
 
-pub fn Layer.plain(self) -> PlainBitmap {
+pub fn SmallLayer.plain(self) -> PlainBitmap {
   var plain = PlainBitmap.new(limit), rng = random.new(@seed)
   for key, texture in @textures {
     // Each stretch has this many points at most, and is followed by a gap.

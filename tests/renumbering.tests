@@ -4,10 +4,10 @@ import pointset { OutsidePart, PointSet, point_limit }
 import ../chunks/offsets { chunk_size }
 import ../chunks/page { page_size }
 import ../plain/bitmap { PlainBitmap }
-import ./layers { Layer, Texture, limit }
+import ./layers { SmallLayer, Texture, limit }
 
 // Comparing with a set that's built afresh also checks each chunk's form and tally.
-fn check_same(set: PointSet, points: [u32]) {
+fn expect_points(set: PointSet, points: [u32]) {
   afresh = PointSet.of(points)
   expect set.size == points.size and set == afresh and set.save() == afresh.save()
 }
@@ -20,8 +20,8 @@ fn refusal(layer: PointSet, part: PointSet) -> u32? {
 fn check_carried(layer: PlainBitmap, part: PlainBitmap) {
   (layer_set, part_set) = (PointSet.of(layer.points()), PointSet.of(part.points()))
   narrowed = layer_set.narrow_to(part_set)
-  check_same(narrowed, layer.narrow_to(part).points())
-  check_same(narrowed.widen_from(part_set), layer.intersection(part).points())
+  expect_points(narrowed, layer.narrow_to(part).points())
+  expect_points(narrowed.widen_from(part_set), layer.intersection(part).points())
 
   if layer.points().first_where(number => number >= part_set.size) is some(lowest) {
     expect refusal(layer_set, part_set) == lowest
@@ -30,14 +30,14 @@ fn check_carried(layer: PlainBitmap, part: PlainBitmap) {
   var inside = copy layer
   inside.put_range(part_set.size, limit, false)
   widened = PointSet.of(inside.points()).widen_from(part_set)
-  check_same(widened, inside.widen_from(part).points())
-  check_same(widened.narrow_to(part_set), inside.points())
+  expect_points(widened, inside.widen_from(part).points())
+  expect_points(widened.narrow_to(part_set), inside.points())
 }
 
 test "a small part, worked by hand" {
   part = PointSet.of([2, 3, 5, 8, 9])
-  check_same(PointSet.of([0, 3, 4, 8, 9, 20]).narrow_to(part), [1, 3, 4])
-  check_same(PointSet.of([1, 3, 4]).widen_from(part), [3, 8, 9])
+  expect_points(PointSet.of([0, 3, 4, 8, 9, 20]).narrow_to(part), [1, 3, 4])
+  expect_points(PointSet.of([1, 3, 4]).widen_from(part), [3, 8, 9])
 }
 
 test "widening is refused with the lowest number that isn't below the part's size" {
@@ -70,7 +70,7 @@ test "deleting two ranges" {
 test "appending a scan" {
   part = PointSet.of_range(100_000_000, point_limit)
   var layer = PointSet.of([0, 65_536, 4_194_967_295])
-  check_same(layer.widen_from(part), [100_000_000, 100_065_536, 4_294_967_295])
+  expect_points(layer.widen_from(part), [100_000_000, 100_065_536, 4_294_967_295])
   layer.add(4_194_967_296)
   expect layer.widen_from(part) fails OutsidePart { number: 4_194_967_296 }
 }
@@ -83,16 +83,20 @@ test "a part can have all 2^32 numbers, or all but one" {
   expect all.narrow_to(part) == PointSet.of_range(0, 4_294_967_295)
   expect PointSet.of_range(0, 4_294_967_295).widen_from(part) == part
   expect all.widen_from(part) fails OutsidePart { number: 4_294_967_295 }
-  check_same(PointSet.of([6, 7, 8, 0xffff_ffff]).narrow_to(part), [6, 7, 0xffff_fffe])
+  expect_points(PointSet.of([6, 7, 8, 0xffff_ffff]).narrow_to(part), [6, 7, 0xffff_fffe])
 }
 
-test "a layer that's its own part is the whole of the smaller scan" (layer: Layer) {
+test "a layer that's its own part is the whole of the smaller scan" (layer: SmallLayer) {
   part = PointSet.of(layer.plain().points())
   whole = PointSet.of_range(0, part.size)
   expect part.narrow_to(part) == whole and whole.widen_from(part) == part
 }
 
-test "any layer and part agree with plain bitmaps" (layer: Layer, part: Layer, is_deleted: Bool) {
+test "any layer and part agree with plain bitmaps" (
+  layer: SmallLayer,
+  part: SmallLayer,
+  is_deleted: Bool,
+) {
   var plain = part.plain()
   if is_deleted { plain.flip_range(0, limit) }
   check_carried(layer.plain(), plain)
@@ -102,8 +106,8 @@ test "every texture of layer is carried by every texture of part" {
   set_time_limit(120s)
   (layer, part) = (each(Texture.all), each(Texture.all))
   check_carried(
-    Layer { textures: [layer, layer, :dust], seed: 1 }.plain(),
-    Layer { textures: [part, part, :full], seed: 2 }.plain(),
+    SmallLayer { textures: [layer, layer, :dust], seed: 1 }.plain(),
+    SmallLayer { textures: [part, part, :full], seed: 2 }.plain(),
   )
 }
 
@@ -150,6 +154,6 @@ test "a part can be spread thinly over the whole number range" (
 ) {
   part = Set.of(kept + others).keys().sorted()
   ranks = List.filled_by(part.size, at => u32(at)).filter(at => kept.has(part[at]))
-  check_same(PointSet.of(kept).narrow_to(PointSet.of(part)), ranks)
+  expect_points(PointSet.of(kept).narrow_to(PointSet.of(part)), ranks)
   expect PointSet.of(ranks).widen_from(PointSet.of(part)) == PointSet.of(kept)
 }

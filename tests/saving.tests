@@ -1,6 +1,6 @@
 import crc
 import pointset { Bound, Malformed, PointSet, point_limit }
-import ./layers { Layer }
+import ./layers { SmallLayer }
 
 fn sealed(body: [u8]) -> List<u8> { concat([body, crc.crc32(0, body).le_bytes()]) }
 
@@ -36,12 +36,12 @@ test "the empty set and the full one load back" {
   }
 }
 
-test "a saved set loads back identical" (layer: Layer, more: List<u32>) {
+test "a saved set loads back identical" (layer: SmallLayer, more: List<u32>) {
   set = PointSet.of(layer.plain().points() + more)
   expect PointSet.load(set.save()) == set
 }
 
-test "a set is saved as the plain version saves it" (layer: Layer) {
+test "a set is saved as the plain version saves it" (layer: SmallLayer) {
   plain = layer.plain()
   expect PointSet.of(plain.points()).save() == plain.saved()
 }
@@ -115,7 +115,7 @@ test "any one damaged byte is noticed" {
 }
 
 // The checksum is mended after the damage, as someone who forged a file would mend it.
-test "whatever loads is a sound set, with just those bytes" (layer: Layer, at: u16, byte: u8) {
+test "whatever loads is a sound set, with just those bytes" (layer: SmallLayer, at: u16, byte: u8) {
   for set in [small_set(), PointSet.of(layer.plain().points())] {
     var body = set.save()
     body.truncate(body.size - 4)
@@ -201,7 +201,7 @@ test "a bad field of a chunk's header is reported wherever the file ends after i
   }
 }
 
-test "a good file that's cut anywhere is said to be cut short" (layer: Layer, at: u16) {
+test "a good file that's cut anywhere is said to be cut short" (layer: SmallLayer, at: u16) {
   bytes = PointSet.of(layer.plain().points()).save()
   expect fault_in(bytes[..4 + at % (bytes.size - 4)]) == Malformed.truncated
 }

@@ -6,7 +6,7 @@ import sim
 import ../chunks/offsets { chunk_size }
 import ../chunks/page { page_size, slot_count }
 import ../plain/scan { Operation }
-import ./layers { Layer, Texture, limit }
+import ./layers { SmallLayer, Texture, limit }
 
 const bitmap_bytes = chunk_size / 8
 
@@ -44,7 +44,7 @@ fn Brush.stroke(self, edit set: PointSet, start: Int, end: Int) {
 // The stroke goes over three chunks, of which the last is in another page. In the chunks that are
 // `done`, it has been made once already.
 test "a stroke pays only for the chunks that it changes" (
-  layer: Layer,
+  layer: SmallLayer,
   brush: Brush,
   margins: (u16, u16),
   done: [Bool; 3],
@@ -123,8 +123,8 @@ fn shared_chunks(sources: [PointSet], count: Int, make: fn() -> PointSet) -> Lis
 // The other set's chunk has each form, and overlaps the bitmap, or is inside it, outside it or
 // around it. Where it has no such chunk, it may or may not have the page.
 test "a result shares a bitmap just when the operation left it as it was, on either side" {
-  noise = Layer { textures: [:empty, :noise, :empty], seed: 1 }.plain()
-  layer = Layer { textures: [each(:empty, :dust), each(Texture.all), :empty], seed: 2 }.plain()
+  noise = SmallLayer { textures: [:empty, :noise, :empty], seed: 1 }.plain()
+  layer = SmallLayer { textures: [each(:empty, :dust), each(Texture.all), :empty], seed: 2 }.plain()
   plain = each([copy layer, layer.intersection(noise), layer.difference(noise), layer.union(noise)])
   (bitmap, other) = (PointSet.of(noise.points()), PointSet.of(plain.points()))
   (left, right) = if each(false, true) { (bitmap, other) } else { (other, bitmap) }
@@ -154,8 +154,8 @@ fn expect_unchanged_chunks_shared(sources: [PointSet], make: fn() -> PointSet) {
 type Relation = unrelated | inside | outside | around
 
 test "a result shares each chunk that it left as it was, in any form and from either side" (
-  one: Layer,
-  another: Layer,
+  one: SmallLayer,
+  another: SmallLayer,
   relation: Relation,
 ) {
   (a, b) = (one.plain(), another.plain())
@@ -176,7 +176,7 @@ test "a result shares each chunk that it left as it was, in any form and from ei
   }
 }
 
-test "an edit of a copy doesn't pay for the page's other chunks, in any form" (layer: Layer) {
+test "an edit of a copy doesn't pay for the page's other chunks, in any form" (layer: SmallLayer) {
   original = PointSet.of(layer.plain().points() + [u32(limit)])
   dots = PointSet.of(List.filled_by(4, index => u32(index * chunk_size)))
   expect bytes_to_edit(original, (edit set) => { set.add(limit + 2) })

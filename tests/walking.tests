@@ -5,7 +5,7 @@ import sim
 import tasks
 import ../chunks/offsets { chunk_size }
 import ../chunks/page { page_size }
-import ./layers { Layer, Texture, limit, specks }
+import ./layers { SmallLayer, Texture, limit, specks }
 
 type Place = Int where 0 <= it <= limit
 
@@ -52,7 +52,7 @@ test "a caller can go on from one past the last point shown" {
 }
 
 // A walk unpacks its points into a list, so its memory shows how far ahead it has worked.
-test "a walk unpacks little more than is taken from it" (layer: Layer, start: Place) {
+test "a walk unpacks little more than is taken from it" (layer: SmallLayer, start: Place) {
   set = PointSet.of(layer.plain().points())
   for (wanted, allowed) in [(1, 1024), (100, 8192)] {
     var taken = 0
@@ -70,7 +70,7 @@ test "a walk unpacks little more than is taken from it" (layer: Layer, start: Pl
 // The layer's last chunk is in another page, or is the last of all.
 const bases = [page_size - 2 * chunk_size, point_limit - limit]
 
-test "a walk from any place gives the points that are left" (layer: Layer, place: Place) {
+test "a walk from any place gives the points that are left" (layer: SmallLayer, place: Place) {
   base = each(bases)
   points = layer.plain().points().map(point => u32(base + point))
   expect PointSet.of(points).points(base + place).list()
@@ -79,7 +79,7 @@ test "a walk from any place gives the points that are left" (layer: Layer, place
 
 test "going on a few points at a time gives each point once, whatever the chunk's form" {
   texture = each(Texture.all)
-  points = Layer { textures: [:dust, :empty, texture], seed: 1 }.plain()
+  points = SmallLayer { textures: [:dust, :empty, texture], seed: 1 }.plain()
     .points()
     .map(point => u32(point_limit - limit + point))
   (set, step) = (PointSet.of(points), each(7, 100))

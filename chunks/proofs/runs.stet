@@ -150,8 +150,6 @@ proof fn members_of_stretch(set: [Bool], first: Int, size: Int) {
   }
 }
 
-pub proof fn bits_of_one(run: Run) { claim holds([run], run.bits()) }
-
 // The window from `start` up to `end` has the runs that overlap the edit, or touch it.
 proof fn replaces_a_window(
   runs: [Run],
