@@ -3,7 +3,7 @@ import sim
 import tasks
 import ./chunks/holder { most_offsets, most_runs }
 import ./plain/bitmap as plain_bitmap { PlainBitmap }
-import ./tests/layers { SmallLayer, Texture, limit }
+import ./tests/layers { FarPlace, SmallLayer, Texture, limit }
 
 fn PointSet.kinds(self) -> List<Str> {
   @pages.flat_map(entry => entry.page.chunks.map(chunk => chunk.form().kind().name))
@@ -219,28 +219,28 @@ test "a range can cover every point number" {
   expect set == PointSet.of([0, 0xffff_ffff])
 }
 
-// A bound near the edge of a chunk, or near a place inside one.
-type Place { chunk: Int where 0 <= it <= 3, inside: Inside, shift: i8 }
+// A place in a small layer, near the edge of a chunk or near a fixed spot inside one.
+type NearPlace { chunk: Int where 0 <= it <= 3, inside: Inside, shift: i8 }
 type Inside = Int where 0 <= it <= 2
 
-fn Place.bound(self) -> Bound {
+fn NearPlace.bound(self) -> Bound {
   (@chunk * 65_536 + [0, 1000, 30_000][@inside] + @shift).clamp(0, limit)
 }
 
 type Slot = Int where 0 <= it < 3
 
 type Action =
-  | add(Place)
-  | remove(Place)
-  | add_range(Place, Place)
-  | remove_range(Place, Place)
-  | flip_range(Place, Place)
+  | add(NearPlace)
+  | remove(NearPlace)
+  | add_range(NearPlace, NearPlace)
+  | remove_range(NearPlace, NearPlace)
+  | flip_range(NearPlace, NearPlace)
   | copy_of(Slot)
   | combine(Operation, Slot, Slot)
 
 type Steps = List<(Slot, Action)> where it.size <= 12
 
-fn in_order(a: Place, b: Place) -> (Bound, Bound) {
+fn in_order(a: NearPlace, b: NearPlace) -> (Bound, Bound) {
   (min(a.bound(), b.bound()), max(a.bound(), b.bound()))
 }
 
@@ -336,22 +336,14 @@ test "full pages come to share their memory, but are edited one by one" {
   expect set.has(page_size + 7) and set.rank(2 * page_size) == 2 * page_size - 1
 }
 
-// A bound near the edge of a page, or of a chunk inside one. Some pages have others between them.
-type FarPlace { page: Int where 0 <= it <= 5, slot: Int where 0 <= it <= 2, shift: i8 }
-
-fn FarPlace.bound(self, first_page: Int) -> Bound {
-  base = (first_page + [0, 1, 2, 5, 8, 9][@page]) * page_size + [0, 1, 31][@slot] * chunk_size
-  (base + @shift).clamp(0, point_limit)
-}
-
 type FarRanges = List<(Operation, FarPlace, FarPlace)> where it.size <= 6
 
 // No plain bitmap has room for every page. So this one has a bit for each stretch between two
 // neighboring bounds, whose points are all in a set or all out of it.
-fn far_set(ranges: FarRanges, first_page: Int, bounds: [Bound]) -> (PointSet, PlainBitmap) {
+fn far_set(ranges: FarRanges, page_keys: [Int; 6], bounds: [Bound]) -> (PointSet, PlainBitmap) {
   var set = PointSet.new(), plain = PlainBitmap.new(bounds.size)
   for (operation, a, b) in ranges {
-    (one, other) = (a.bound(first_page), b.bound(first_page))
+    (one, other) = (a.bound(page_keys), b.bound(page_keys))
     (start, end) = (min(one, other), max(one, other))
     (first, last) = (bounds.count(bound => bound < start), bounds.count(bound => bound < end))
     match operation {
@@ -392,11 +384,12 @@ fn check_stretches(set: PointSet, plain: PlainBitmap, bounds: [Bound]) {
 }
 
 test "edits, operations and ranks agree across pages" (left: FarRanges, right: FarRanges) {
-  first_page = each(0, point_limit / page_size - 9)
-  places = (left + right).flat_map(((_, a, b)) => [a.bound(first_page), b.bound(first_page)])
+  // Some of the pages have others between them, and they're at either end of the number range.
+  page_keys = each([0, 1, 2, 5, 8, 9], [2039, 2040, 2041, 2044, 2047, 2048])
+  places = (left + right).flat_map(((_, a, b)) => [a.bound(page_keys), b.bound(page_keys)])
   bounds = Set.of(places + [0, point_limit]).keys().sorted()
-  (a, plain_a) = far_set(left, first_page, bounds)
-  (b, plain_b) = far_set(right, first_page, bounds)
+  (a, plain_a) = far_set(left, page_keys, bounds)
+  (b, plain_b) = far_set(right, page_keys, bounds)
   check_stretches(a.union(b), plain_a.union(plain_b), bounds)
   check_stretches(a.intersection(b), plain_a.intersection(plain_b), bounds)
   check_stretches(a.difference(b), plain_a.difference(plain_b), bounds)

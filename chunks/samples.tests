@@ -6,18 +6,18 @@ import ./operation { Operation }
 
 // A short pattern, placed where mistakes are likely: at either end of the chunk, or across words.
 pub type Stretches = List<Stretch> where it.size <= 8
-pub data Stretch { place: Place, shift: u8, size: u8, is_dotted: Bool }
+pub data Stretch { region: Region, shift: u8, size: u8, is_dotted: Bool }
 
-pub table Place | start: Int {
-  bottom        | 0
-  middle        | 32_700
-  top           | 65_336
+pub table Region | start: Int {
+  bottom         | 0
+  middle         | 32_700
+  top            | 65_336
 }
 
 pub fn offsets_of(stretches: [Stretch]) -> List<u16> {
   var offsets = List<u16>()
   for stretch in stretches {
-    start = stretch.place.start + stretch.shift
+    start = stretch.region.start + stretch.shift
     step = if stretch.is_dotted { 2 } else { 1 }
     for offset in start..min(start + stretch.size, chunk_size) by step { offsets.push(u16(offset)) }
   }

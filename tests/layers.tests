@@ -1,8 +1,11 @@
-// Made-up layers over three chunks, for comparing a PointSet with a plain bitmap.
+// Made-up layers over three chunks, for comparing a PointSet with a plain bitmap, and bounds to
+// try.
 
-import pointset { PointSet }
+import pointset { Bound, PointSet, point_limit }
 import random
 import ../chunks/holder { most_offsets, most_runs }
+import ../chunks/offsets { chunk_size }
+import ../chunks/page { page_size }
 import ../plain/bitmap { PlainBitmap }
 
 pub const limit = 3 * 65_536
@@ -53,3 +56,14 @@ pub fn SmallLayer.plain(self) -> PlainBitmap {
 
 // The 11,765 multiples of 17 below 200,000.
 pub fn specks() -> PointSet { PointSet.of(List.filled_by(11_765, i => u32(17 * i))) }
+
+// Any bound of a small layer.
+pub type SmallBound = Int where 0 <= it <= limit
+
+// A place near the edge of a word, a chunk or a page, in one of six pages that may be far apart.
+pub data FarPlace { page: Int where 0 <= it < 6, slot: Int where 0 <= it < 3, shift: i8 }
+
+pub fn FarPlace.bound(self, page_keys: [Int; 6]) -> Bound {
+  base = page_keys[@page] * page_size + [0, 1, 31][@slot] * chunk_size
+  (base + @shift).clamp(0, point_limit)
+}

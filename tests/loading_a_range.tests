@@ -5,7 +5,7 @@ import sim
 import tasks
 import ../chunks/offsets { chunk_size }
 import ../chunks/page { page_size }
-import ./layers { SmallLayer, limit, specks }
+import ./layers { SmallBound, SmallLayer, limit, specks }
 
 test "a range includes its start, and leaves out its end" {
   bytes = PointSet.of([3, 5, 8, 9, 70_000]).save()
@@ -43,10 +43,12 @@ fn expect_just_the_range(points: [u32], start: Bound, end: Bound) {
   expect loaded == expected and loaded.save() == expected.save()
 }
 
-type Place = Int where 0 <= it <= limit
-
 // The layer's last chunk is in another page.
-test "a range of a layer has just its points there" (layer: SmallLayer, a: Place, b: Place) {
+test "a range of a layer has just its points there" (
+  layer: SmallLayer,
+  a: SmallBound,
+  b: SmallBound,
+) {
   base = page_size - 2 * chunk_size
   points = layer.plain().points().map(point => u32(base + point))
   expect_just_the_range(points, base + min(a, b), base + max(a, b))

@@ -1,10 +1,8 @@
 // Narrowing a layer to a part, and widening one from it.
 
 import pointset { OutsidePart, PointSet, point_limit }
-import ../chunks/offsets { chunk_size }
-import ../chunks/page { page_size }
 import ../plain/bitmap { PlainBitmap }
-import ./layers { SmallLayer, Texture, limit }
+import ./layers { FarPlace, SmallLayer, Texture, limit }
 
 // Comparing with a set that's built afresh also checks each chunk's form and tally.
 fn expect_points(set: PointSet, points: [u32]) {
@@ -111,28 +109,24 @@ test "every texture of layer is carried by every texture of part" {
   )
 }
 
-// A number near the edge of a word, a chunk or a page, at either end of the number range.
-type Place { page: Int where 0 <= it <= 4, slot: Int where 0 <= it <= 2, shift: i8 }
-type Places = List<Place> where it.size <= 12
+// These are at either end of the number range.
+const page_keys = [0, 1, 2, 2046, 2047, 2048]
 
-fn Place.bound(self) -> Int {
-  base = [0, 1, 2, 2047, 2048][@page] * page_size + [0, 1, 31][@slot] * chunk_size
-  (base + @shift).clamp(0, point_limit)
-}
+type FarPlaces = List<FarPlace> where it.size <= 12
 
 // The set changes at each of the places, so it's made of ranges of any length.
-fn changing_at(places: [Place]) -> PointSet {
+fn changing_at(places: [FarPlace]) -> PointSet {
   var set = PointSet.new()
-  for place in places { set.flip_range(place.bound(), point_limit) }
+  for place in places { set.flip_range(place.bound(page_keys), point_limit) }
   set
 }
 
 // No plain bitmap has room for these. But between two neighboring places, the part's points are all
 // in the layer or all out of it, and they keep together.
-test "ranges are carried across pages" (layer_places: Places, part_places: Places) {
+test "ranges are carried across pages" (layer_places: FarPlaces, part_places: FarPlaces) {
   (layer, part) = (changing_at(layer_places), changing_at(part_places))
-  bounds =
-    Set.of((layer_places + part_places).map(place => place.bound()) + [point_limit]).keys().sorted()
+  places = (layer_places + part_places).map(place => place.bound(page_keys))
+  bounds = Set.of(places + [point_limit]).keys().sorted()
   var expected = PointSet.new(), count = 0
   for at in 0..bounds.size - 1 {
     (first, size) = (u32(bounds[at]), bounds[at + 1] - bounds[at])

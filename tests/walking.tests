@@ -5,9 +5,7 @@ import sim
 import tasks
 import ../chunks/offsets { chunk_size }
 import ../chunks/page { page_size }
-import ./layers { SmallLayer, Texture, limit, specks }
-
-type Place = Int where 0 <= it <= limit
+import ./layers { SmallBound, SmallLayer, Texture, limit, specks }
 
 // A number's neighbors wrap around, so the two ends of the numbers are next to each other.
 test "a walk can start at any bound" (points: List<u32>, number: u32, start: Bound) {
@@ -52,7 +50,7 @@ test "a caller can go on from one past the last point shown" {
 }
 
 // A walk unpacks its points into a list, so its memory shows how far ahead it has worked.
-test "a walk unpacks little more than is taken from it" (layer: SmallLayer, start: Place) {
+test "a walk unpacks little more than is taken from it" (layer: SmallLayer, start: SmallBound) {
   set = PointSet.of(layer.plain().points())
   for (wanted, allowed) in [(1, 1024), (100, 8192)] {
     var taken = 0
@@ -70,7 +68,7 @@ test "a walk unpacks little more than is taken from it" (layer: SmallLayer, star
 // The layer's last chunk is in another page, or is the last of all.
 const bases = [page_size - 2 * chunk_size, point_limit - limit]
 
-test "a walk from any place gives the points that are left" (layer: SmallLayer, place: Place) {
+test "a walk from any place gives the points that are left" (layer: SmallLayer, place: SmallBound) {
   base = each(bases)
   points = layer.plain().points().map(point => u32(base + point))
   expect PointSet.of(points).points(base + place).list()
