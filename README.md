@@ -1,9 +1,12 @@
 # pointset
-A compressed set of point numbers, for the selections and layers of a large laser scan. It divides the numbers into chunks of 65,536, and stores each as a sorted array, a bitmap or a list of runs, switching as its contents change.
+This Stet package holds the selections and layers of a large laser scan, as sets of point numbers. With it, an editor can take everything in a chamber, remove the floor, add some scattered stalactites and show the count at once, even on a hundred million points. The sets are compressed, so sparse and unbroken ones take little memory, and old ones are cheap to keep for undo.
 
-Add it to a Stet program with `stet add DIR cave/pointset`, where DIR is this folder.
+## Getting started
+Add the package to a Stet program with `stet add DIR cave/pointset`, where DIR is this folder.
 
 **The first build takes about three minutes on four cores,** or twelve minutes of processor time, nearly all of it in `stet add`. The package promises that it won't panic, so Stet proves that again on your machine. It keeps the result in its cache, and later builds take a few seconds at most. So does adding the same version to another program.
+
+The program below makes a selection from three layers, edits it and counts it. It then lists the last points, saves the selection, and loads it twice: once whole, and once for just a *station*, which is a range of the scan. Put it in your program's src/main.stet, and run it with `stet run`. The comments show what it prints.
 
 ```stet
 import cave/pointset { PointSet }
@@ -29,6 +32,7 @@ fn main() {
 
 demo/main.stet is a longer example. Build it with `stet build demo/main.stet -o tmp/demo`, and run `tmp/demo`.
 
+## The calls
 | Call | What it does |
 |-|-|
 | `PointSet.new()`, `of(points)`, `of_range(start, end)` | Makes a set. The points can be in any order, and can repeat. |
@@ -43,16 +47,14 @@ demo/main.stet is a longer example. Build it with `stet build demo/main.stet -o 
 | `save()`, `saved_size()`, `PointSet.load(bytes)` | Converts to and from bytes, in the format at the top of saved/layout.stet. `load` fails with a `Malformed`, which says what's wrong. |
 | `PointSet.load_range(bytes, start, end)` | Loads just the saved points in a range, with the same numbers, and doesn't build the rest. It still checks all of the bytes, so it fails just as `load` would, even if the range is empty. |
 
-A point is a `u32`. A range leaves out its end, which can be up to `point_limit`, or 2^32. `rank`, `point_of_rank` and `points` take any such `Bound`, so you can go on from a range's end, or from one past the last point that you saw. Starting a walk is cheap, whatever form its chunk has. From `point_limit`, `points` gives nothing. A bound below 0 or above `point_limit` is the caller's mistake, and panics, as does a range that ends before it starts.
+A point is a `u32`. A range leaves out its end, which can be up to `point_limit`, or 2^32. `rank`, `point_of_rank` and `points` take any such `Bound`, so you can go on from a range's end, or from one past the last point that you saw. Starting such a *walk* through the points is cheap, and from `point_limit` it gives nothing. A bound below 0 or above `point_limit` is the caller's mistake, and panics, as does a range that ends before it starts.
 
-A set is a value, and `==` compares its points. A copy shares its memory with the original until one of them is edited. Even then they share every page of 32 chunks, and every chunk, that the edit left alone, so keeping old selections for undo is cheap. So is keeping a result of the four operations: it shares with its sources every chunk that the operation left as it was, whatever its form and whichever side it came from.
-
-A kept step pays for the chunks that changed, and for bookkeeping: about 2 KB for each page that was edited or that both sources have, or 100 KB for all of a scan's. **A chunk whose contents take at most 32 bytes is copied** with its page, and isn't shared. That's up to 16 scattered points, or 8 runs.
+A set is a value, so changing one never changes another, and `==` compares their points.
 
 The four operations, narrowing, widening, `of`, `save`, `load`, `load_range` and long range edits use all of the cores on a large set. Set `STET_CORES` to limit that. The answers are the same on any number.
 
 ## Deleting points and appending a scan
-Any set can be a *part*. Its points, in rising order, make a smaller scan, where they're numbered from 0. `narrow_to` carries a layer to that scan, and drops the points that the part lacks. `widen_from` brings a layer back, as from a preview or an export, and `point_of_rank` does that for one point.
+Any set can be a *part*. Its points, in rising order, make a smaller scan, where they're numbered from 0. `narrow_to` carries a layer to that scan, and drops the points that the part lacks. `widen_from` brings a layer back, as from a preview or an export, and `point_of_rank` does that for one point. The program below deletes three points from a scan, and then appends another scan to it.
 
 ```stet
 import cave/pointset { PointSet }
@@ -85,44 +87,29 @@ A number that isn't below the part's size doesn't belong to the smaller scan. If
 Nothing is renumbered below the first number that the part lacks. A result shares the layer's bitmaps that lie wholly below it, so a deletion late in the scan is cheap to undo.
 
 ## Speed and memory
-These are for a hundred million points, on four cores of a shared server with AVX-512. bench/session.stet times an editing session, bench/main.stet single calls, limits/walks.stet walks that stop and go on, limits/renumbering.stet narrowing, widening and `point_of_rank`, and bench/unusual.stet tiny and unusual sets. test/unbroken.stet, test/sparse.stet, test/undo.stet and test/renumbering.stet measure the memory, and test/load_range.sh both for `load_range`.
+A set divides the numbers into *chunks* of 65,536, and groups those into *pages* of 32. Each chunk that has points takes one of three *forms*, and switches as its contents change. It's a sorted array, a bitmap or a list of runs.
 
-| | |
+These figures are for a scan of a hundred million points, on four cores of a shared server with AVX-512. A plain bitmap of that scan takes 12.5 MB.
+
+| Job | Cost |
 |-|-|
-| An editing session with 556 operations, 1.2 million lookups and 230 million points visited | 0.56 s, or 1.1 s on one core |
-| One operation with an unbroken selection, or on two sparse ones | 0.01 to 1.5 ms |
-| One operation on layers that are broken up all over | 0.4 to 3 ms |
-| Narrowing or widening, when the layer and the part are broken up all over | 3 to 25 ms |
-| The same, on unbroken sets over all 2^32 numbers | 0.3 ms |
-| The same, on sets that are broken up over all 2^32 numbers | up to 0.8 s |
-| `has` or `rank` | 15 to 60 ns |
-| `point_of_rank` | 20 to 300 ns |
-| An edit of a point or a short range | 0.1 to 0.4 µs, and about 1 µs more if it changes a chunk's form |
-| Going through the points | 0.4 to 3 ns each |
-| Starting a walk and taking its first point | 40 to 80 ns, and up to 0.3 µs in a bitmap that isn't in the cache |
-| The same, taking 100 | 0.2 to 0.9 µs, and up to 1.4 µs in such a bitmap |
-| Building a set from a list | 0.25 ns a point if it's dense and in order, and 2 ns if it's shuffled |
-| Loading one station of a dense layer, which is a twentieth of the scan | 1.4 ms, against 3.3 ms for the whole layer |
-| The same, of random noise | 1.1 ms, against 1.3 ms |
-| Either of those at its peak, with its result, beyond the saved bytes | 1.3 MB, of which each core's thread takes about 0.1 |
-| Loading two fifths of a dense layer that spans a tenth of the scan | 0.2 ms, against 0.3 ms |
-| The peak for an unbroken set over all 2^32 numbers | 0.6 MB for a station, and 5.4 MB for the whole range |
-| The whole scan as one selection, whether it was a range, loaded, painted or a union | 5.4 to 7 KB |
-| 10,000 scattered points | 126 KB |
-| A result that left a dense, thin or striped layer as it was, while that layer is kept | 100 KB more |
-| The same, with 48 points added along every 64th point | 560 KB more, since those chunks become bitmaps |
-| The same, along 200 of every 300 points | 145 to 190 KB more |
-| A dense layer after a deletion at point 99,000,000, while the old one is kept | 170 KB more |
-| Random noise | 12.9 MB, against a plain bitmap's 12.5 |
+| One of the four operations | 0.01 to 3 ms |
+| `has`, `rank`, `point_of_rank`, or an edit of a point or a short range | 15 to 400 ns, and about 1 µs more if a chunk changes its form |
+| Going through the points | 0.4 to 3 ns each, and up to 0.3 µs to start |
+| Narrowing or widening a layer that's broken up all over | 3 to 25 ms, and about 60 ms for a thin preview |
+| Loading a dense layer | 3.3 ms, or 1.4 ms for a twentieth of it |
+| Holding the whole scan as one selection | 5 to 7 KB |
+| Holding 10,000 scattered points | 126 KB |
+| Holding random noise | 12.9 MB |
 
-Speed comes before size. A chunk with more than 1,024 points and more than 256 runs is a bitmap in memory, even where a list would be smaller. It's always saved in its smallest form.
+**Undo is cheap.** To keep a step, keep a copy of the set. An edited copy, or a result of the four operations, shares with its sources every chunk that was left as it was. So a step pays for the chunks that changed, and for bookkeeping: about 2 KB for each page that was edited or that both sources have, or 100 KB for all of a scan's. A chunk whose contents take at most 32 bytes is copied with its page, and isn't shared. That's up to 16 scattered points, or 8 runs.
 
-**So a thin layer can cost as much as a plain bitmap.** That begins just past one point in 64: every 64th point of the scan takes under 4 MB, and every 63rd takes 14 MB.
+**A thin layer can cost as much as a plain bitmap.** Speed comes before size, so a chunk with more than 1,024 points and more than 256 runs is a bitmap in memory, even where a list would be smaller. That begins just past one point in 64: every 64th point of the scan takes under 4 MB, and every 63rd takes 14 MB. A chunk is always saved in its smallest form.
 
 **A file can load to about nine times its size,** and `load` has no limit that you can set. A 68 MB file over all 2^32 numbers can take 630 MB. A file with only a point or a run in each chunk can grow by more than that, but never past about 6 MB.
 
 ## What's proved
-These hold for every set and every input. The *plain bitmap* is the one that a set stands for, with a Bool for each of the 2^32 numbers. The claims are in pointset.stet, which calls it `bits()`, and in proved.stet. model/bits.stet says what it is to count or list it.
+These hold for every set and every input. The *plain bitmap* is the one that a set stands for, with a Bool for each of the 2^32 numbers. The claims are on the calls in pointset.stet and walking.stet, which call it `bits()`, and in proved.stet.
 
 - **Answers.** `has`, `size`, `is_empty`, `rank` and `count_range` give the plain bitmap's answer. `new`, `of`, `of_range`, each edit and the four operations give just the points that it would have, whichever forms the chunks take. From any bound, `point_limit` included, `points` gives just the points that are at least that bound, once each and in rising order.
 - **Renumbering.** `narrow_to`, `widen_from` and `point_of_rank` give the plain bitmaps' answers. `widen_from` fails exactly when the layer has a number that isn't below the part's size, and gives the lowest. Narrowing a layer and widening it again is never refused, and gives just its points that the part has. Widening a layer, unless it's refused, and narrowing it again gives back that layer.
@@ -138,10 +125,33 @@ The proofs take the claims of Stet's own libraries as given, such as those of it
 The proof that no call panics is made here, and doesn't all carry over to a program that adds the package. Under its own `must not panic`, `stet prove` rejects most of the calls, including those in the first example. `must only panic explicitly` accepts them.
 
 ## What's only tested
-- **Which fault `load` names,** by the rules in NOTES.md, and that `load_range` names the same one. The proofs only say whether they refuse.
-- **Time.** test/full_size.stet limits the time of the four operations. test/times.sh allows narrowing or widening a tenth of a second, on a scan's layers and on unbroken sets over all 2^32 numbers, and `point_of_rank` a microsecond on average. test/times.sh allows starting a walk 0.3 µs on average with its first point, and 1.5 µs with 100, on 38 layers, whether it goes on or jumps about. tests/walking.tests limits the memory that such a walk asks for. test/load_range.sh allows a station no longer than loading its whole layer, for three dense layers that span the scan. It allows a tenth more, for timing noise, on nine textures of layer at seven widths from 2,000,000 points. For a layer of just a few chunks, cutting a station's two ends can make it up to half a microsecond slower than the whole. The other calls are timed by the benchmarks, which have no limits.
-- **Memory.** test/sparse.stet checks that spare room is given back, and test/unbroken.stet that full pages are shared. It reaches the whole scan in six ways, and allows 8 KB for each. tests/sharing.tests checks that an edit of a copy pays only for the pages and chunks that it changes, and that a result shares the chunks that it left alone, for each operation, side and form. On a hundred million points, test/undo.stet allows such a result 200 KB, for a dense layer, a thin one and a striped one, and at most 600 KB if 48 chunks changed. For narrowing and widening, tests/sharing.tests checks which bitmaps a result shares, and test/renumbering.stet measures an unbroken result, a sparse one and a late deletion. test/load_range.sh allows `load_range` a peak of 2 MB beyond its result, on four cores, for a station of each of eleven layers and for nearly all of two dense ones.
-- **Independence.** Changing a result doesn't alter its sources. That follows from the language's rules for values, so it has no claim of its own, and is tested where chunks are shared. test/threads.stet does so on several cores at once.
-- **Installing.** slow/install.sh adds the package to a new program, with no error and no warning of unproved guards, and checks what the two examples on this page print. It takes as long as a first build, so `stet test --scripts` leaves it out. **Run it before you land any change to the package's code, its proofs or those examples, and after you upgrade Stet,** since `stet add` can reject what `stet prove` accepts.
+NOTES.md gives the exact rules and limits that these tests check.
 
-Tests also check what's proved, in case a claim says the wrong thing. Generated layers and series of edits are compared with a plain bitmap that really runs, and saved bytes with a plain version's and with files worked by hand. test/full_size.stet does that for a session on a hundred million points, test/cave.stet for a cave's eight layers, test/renumbering.stet for narrowing and widening, test/stations.stet for loading a range, and slow/every_pairing.stet for every point of 196 operations.
+- **Which fault is named.** When bytes are refused, `load` and `load_range` name the same fault, which is the earliest. The proofs only say whether they refuse.
+- **Time.** The four operations, narrowing, widening, `point_of_rank`, starting a walk and loading a station are each held to a limit, on layers of many kinds. Stations are timed on layers that are at least 2,000,000 points wide. The other calls are timed by the benchmarks, which have no limits.
+- **Memory.** Sparse and unbroken selections, steps of undo and the peak of `load_range` are measured at full size, and held to limits. Smaller tests check just which chunks a result shares.
+- **Independence.** Changing a result doesn't alter its sources. That follows from the language's rules for values, so it has no claim of its own. It's tested where chunks are shared, and on several cores at once.
+- **Installing.** A script adds the package to a new program, and checks what the two examples on this page print.
+
+Tests also check what's proved, in case a claim says the wrong thing. They compare the package with a plain bitmap that really runs, both on small generated layers and on a hundred million points, and compare saved bytes with files that were worked by hand.
+
+## Working on the package
+Start at pointset.stet, which has the public calls. editing.stet, renumbering.stet and walking.stet are its parts, and proved.stet has the laws about several calls. A .tests file beside a module has that module's tests.
+
+| Folder | What it's for |
+|-|-|
+| chunks/ | It has the chunks, their three forms and the pages. |
+| saved/ | It has the saved format, with its writer and its reader. |
+| model/ | It defines the terms that claims use, such as a bitmap's rank and a well-formed file. Only the prover reads it. |
+| proofs/ | It has the lemmas for the code beside it, as do chunks/proofs/ and saved/proofs/. Stet keeps its long searches in proofs/found/. |
+| plain/ | It has a plain bitmap that really runs, and made-up layers, for the tests and benchmarks. |
+| tests/ | It has small tests of the public calls, by topic, which `stet test` runs. |
+| test/ | It has scripts that work at full size, which `stet test --scripts` runs too. |
+| limits/ | It has programs that fail if a call is over its limit. Scripts in test/ build and run them. |
+| bench/ | It has programs that only print times. |
+| slow/ | It has checks that take minutes, which you run by hand. |
+| demo/ | It has the longer example. |
+
+model/ and plain/bitmap.stet repeat the package's rules on purpose. Don't merge them with the code that they check, since one slip would then change both.
+
+Before you land a change, run `stet prove --thorough` and `stet test --thorough --scripts`. **Also run slow/install.sh if you changed the package's code, its proofs or this page's examples, and after you upgrade Stet,** since `stet add` can reject what `stet prove` accepts. It takes as long as a first build.
