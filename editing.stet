@@ -25,7 +25,6 @@ fn PointSet.edit_whole_pages(edit self, operation: Operation, start_key: Size, e
   claim is_edited(@bits(), (old self).bits(), operation, start_key * page_size, end_key * page_size)
 
   (start, end) = (pages.position_of(@pages, start_key), pages.position_of(@pages, end_key))
-  proof pages.pages_replaced(@pages, start, end, [], start_key, end_key)
   edited = pages.combine(operation, @pages[start..end], pages.full(start_key, end_key))
   proof {
     pages.bits_bound_keys(edited, start_key, end_key)
@@ -44,11 +43,9 @@ simd fn PointSet.edit_part_of_page(edit self, operation: Operation, start: Bound
   base = Int(key) * page_size
   at = pages.position_of(@pages, key)
   if @pages.get(at)?.key != key {
-    proof pages.gap_before(@pages, at, start)
     if operation is :difference { return }
     insert_page(edit @pages, edit @below, @size, at, key)
   } else if not @pages[at].page.is_changed_by(operation, start - base, end - base) {
-    proof pages.entry_is_part(@pages, at)
     return
   }
 

@@ -192,7 +192,6 @@ fn ChunkWalk.unpack_next_chunk(edit self) -> ignorable Bool {
 
   while @rest.first() is some(entry) {
     invariant is_rest_of(@rest, @slot, @bits) and unpacked(@rest, @slot, @bits) == passed
-    invariant @rest.size <= old @rest.size
     invariant if @rest.size == old @rest.size {
       @rest == old @rest and @slot == old @slot
     } else {
