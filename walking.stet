@@ -8,7 +8,7 @@ part of pointset
 
 const batch_size = 13 * batch_row  // Just enough for a viewer that takes a hundred.
 
-// A point from a batch takes at least twice as long as one from a chunk. Ten batches add only a
+// A point from a batch takes up to three times as long as one from a chunk. Ten batches add only a
 // microsecond or two to a long walk, and a walk that gets past them has taken a thousand points to
 // spread the cost of its first chunk over.
 const most_batches = 10

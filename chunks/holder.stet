@@ -51,7 +51,7 @@ pub fn has_shrunk(size_before: Size, size_after: Size) -> Bool {
 }
 
 // Gives some points the form that they're kept in. A list that's being edited keeps its spare room
-// until it has shrunk, since it would otherwise go on to double from an odd size, and overshoot.
+// until it has shrunk. If it lost that, it would go on to double from an odd size, and overshoot.
 inline fn fit(edit form: Form, tally: Tally, keeps_room: Bool) {
   proved require form.is_sound()
   claim form.holds((old form).bits()) and form.kind() == working_kind(tally)
