@@ -44,7 +44,7 @@ demo/main.stet is a longer example. Build it with `stet build demo/main.stet -o 
 | `add_range`, `remove_range`, `flip_range` | Edits the points from `start` up to `end`. |
 | `union`, `intersection`, `difference`, `symmetric_difference` | Returns a new set. |
 | `narrow_to(part)`, `widen_from(part)` | Returns a new set, renumbered as below. `widen_from` can fail with an `OutsidePart`. |
-| `save()`, `saved_size()`, `PointSet.load(bytes)` | Converts to and from bytes, in the format at the top of saved/layout.stet. `load` fails with a `Malformed`, which says what's wrong. |
+| `save()`, `saved_size()`, `PointSet.load(bytes)` | Converts to and from bytes, in the format at the top of saving/layout.stet. `load` fails with a `Malformed`, which says what's wrong. |
 | `PointSet.load_range(bytes, start, end)` | Loads just the saved points in a range, with the same numbers, and doesn't build the rest. It still checks all of the bytes, so it fails just as `load` would, even if the range is empty. |
 
 A point is a `u32`. A range leaves out its end, which can be up to `point_limit`, or 2^32. `rank`, `point_of_rank` and `points` take any such `Bound`, so you can go on from a range's end, or from one past the last point that you saw. Starting such a *walk* through the points is cheap, and from `point_limit` it gives nothing. A bound below 0 or above `point_limit` is the caller's mistake, and panics, as does a range that ends before it starts.
@@ -141,9 +141,9 @@ Start at pointset.stet, which has the public calls. editing.stet, renumbering.st
 | Folder | What it's for |
 |-|-|
 | chunks/ | It has the chunks, their three forms and the pages. |
-| saved/ | It has the saved format, with its writer and its reader. |
+| saving/ | It has the saved format, with its writer and its reader. |
 | model/ | It defines the terms that claims use, such as a bitmap's rank and a well-formed file. Only the prover reads it. |
-| proofs/ | It has the lemmas for the code beside it, as do chunks/proofs/ and saved/proofs/. Stet keeps its long searches in proofs/found/. |
+| proofs/ | It has the lemmas for the code beside it, as do chunks/proofs/ and saving/proofs/. Stet keeps its long searches in proofs/found/. |
 | plain/ | It has a plain bitmap that really runs, and made-up layers, for the tests and benchmarks. |
 | tests/ | It has small tests of the public calls, by topic, which `stet test` runs. |
 | test/ | It has scripts that work at full size, which `stet test --scripts` runs too. |

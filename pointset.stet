@@ -34,8 +34,8 @@ import ./model/counting {
 }
 import ./model/format { bits_saved_in, is_well_formed }
 import ./model/listing { member_at, member_by_rank, members_of_part, members_rise, place_of }
-import ./saved/reading
-import ./saved/writing
+import ./saving/reading
+import ./saving/writing
 
 // One more than the highest point number.
 pub const point_limit = 1 << 32

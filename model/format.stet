@@ -1,4 +1,4 @@
-// The saved format that's described at the top of saved/layout.stet, as the claims speak of it.
+// The saved format that's described at the top of saving/layout.stet, as the claims speak of it.
 // It's written from that description, and shares no code with `save` or `load`.
 
 import crc
