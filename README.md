@@ -109,7 +109,7 @@ These figures are for a scan of a hundred million points, on four cores of a sha
 **A file can load to about nine times its size,** and `load` has no limit that you can set. A 68 MB file over all 2^32 numbers can take 630 MB. A file with only a point or a run in each chunk can grow by more than that, but never past about 6 MB.
 
 ## What's proved
-These hold for every set and every input. The *plain bitmap* is the one that a set stands for, with a Bool for each of the 2^32 numbers. The claims are on the calls in pointset.stet and walking.stet, which call it `bits()`, and in proved.stet.
+These hold for every set and every input. The *plain bitmap* is the one that a set stands for, with a Bool for each of the 2^32 numbers. The main claims are on the calls in pointset.stet and walking.stet, which call it `bits()`, and in proved.stet.
 
 - **Answers.** `has`, `size`, `is_empty`, `rank` and `count_range` give the plain bitmap's answer. `new`, `of`, `of_range`, each edit and the four operations give just the points that it would have, whichever forms the chunks take. From any bound, `point_limit` included, `points` gives just the points that are at least that bound, once each and in rising order.
 - **Renumbering.** `narrow_to`, `widen_from` and `point_of_rank` give the plain bitmaps' answers. `widen_from` fails exactly when the layer has a number that isn't below the part's size, and gives the lowest. Narrowing a layer and widening it again is never refused, and gives just its points that the part has. Widening a layer, unless it's refused, and narrowing it again gives back that layer.
@@ -125,7 +125,7 @@ The proofs take the claims of Stet's own libraries as given, such as those of it
 The proof that no call panics is made here, and doesn't all carry over to a program that adds the package. Under its own `must not panic`, `stet prove` rejects most of the calls, including those in the first example. `must only panic explicitly` accepts them.
 
 ## What's only tested
-NOTES.md gives the exact rules and limits that these tests check.
+NOTES.md gives the rules that these tests check, and the scripts in test/ and limits/ have the exact limits.
 
 - **Which fault is named.** When bytes are refused, `load` and `load_range` name the same fault, which is the earliest. The proofs only say whether they refuse.
 - **Time.** The four operations, narrowing, widening, `point_of_rank`, starting a walk and loading a station are each held to a limit, on layers of many kinds. Stations are timed on layers that are at least 2,000,000 points wide. The other calls are timed by the benchmarks, which have no limits.
